@@ -1,0 +1,20 @@
+// What publishing needs to know about a file's contents.
+
+// The other files that a file refers to.
+pub data Document {
+  // What a browser loads in order to show it, such as images, styles, fonts and scripts.
+  needs: Set<Text> = Set(),
+  // Where a visitor can go from it.
+  links: Set<Text> = Set(),
+  // Names that may or may not be references, such as a string in a script. They keep a file from
+  // being retired, but are never reported as broken.
+  mentions: Set<Text> = Set(),
+  redirect: Redirect? = none,
+}
+
+pub type Redirect = to(Text) | off_site
+
+// The file on this site that it redirects to, if any.
+pub fn Document.destination(self) -> Str? {
+  if @redirect is some(:to(file)) { file } else { none }
+}

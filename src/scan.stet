@@ -1,0 +1,176 @@
+// Reads a file for the other files that it refers to.
+import html
+import extra/mime
+import ./address { Home, Location }
+import ./css
+import ./document { Document }
+
+// Returns what the file at `path` refers to. References to itself are left out.
+pub fn scan(home: Home, path: Str, contents: [u8]) -> Document {
+  var scanner = Scanner { home, path, base: home.location_of(path) }
+  match format_of(path) {
+    :markup => scanner.read_markup(mime.decode_web_page_lossy(contents, ""))
+    :stylesheet => scanner.read_css(contents)
+    :opaque => {}
+  }
+
+  scanner.found
+}
+
+// Whether a file of this name can refer to others.
+pub fn can_refer(path: Str) -> Bool { format_of(path) is not :opaque }
+
+type Format = markup | stylesheet | opaque
+
+fn format_of(path: Str) -> Format {
+  match address.extension(path) {
+    "html" | "htm" | "svg" => :markup
+    "css" => :stylesheet
+    else => :opaque
+  }
+}
+
+type Role = need | link | mention
+
+// What an attribute's value is.
+type Value = address(Role) | image_candidates | style | other
+
+table value_of(tag: Str, attribute: Str) -> Value {
+  "a" or "area"                     | "href" or "xlink:href"    => :address(:link)
+  "iframe" or "frame"               | "src"                     => :address(:link)
+  "form"                            | "action"                  => :address(:mention)
+  "image" or "use" or "feimage"     | "href" or "xlink:href"    => :address(:need)
+  "object"                          | "data"                    => :address(:need)
+  "img" or "source"                 | "data-src"                => :address(:need)
+  "img" or "source"                 | "data-srcset"             => :image_candidates
+  "body" or "table" or "td" or "th" | "background"              => :address(:need)
+  _                                 | "src" or "poster"         => :address(:need)
+  _                                 | "srcset" or "imagesrcset" => :image_candidates
+  _                                 | "style"                   => :style
+  _                                 | _                         => :other
+}
+
+const loaded_relations: List<Text> = [
+  "stylesheet", "icon", "apple-touch-icon", "mask-icon", "manifest", "preload", "modulepreload",
+]
+
+type Scanner {
+  home: Home,
+  path: Str,
+  base: Location,
+  has_base_tag: Bool = false,
+  is_in_noscript: Bool = false,
+  found: Document = Document {},
+}
+
+fn Scanner.add(edit self, role: Role, href: Str) {
+  if href.is_blank() or href.trim().starts_with("#") { return }
+  location = @base.follow(href) else return
+  (file, sure_role) = match @home.target(location) {
+    :file(name) => (name, role)
+    :perhaps(name) => (name, Role.mention)
+    :outside => return
+  }
+
+  if file == @path { return }
+  match sure_role {
+    :need => @found.needs.put(file)
+    :link => @found.links.put(file)
+    :mention => @found.mentions.put(file)
+  }
+}
+
+fn Scanner.read_css(edit self, contents: [u8]) {
+  for href in css.addresses(contents) { @add(:need, href) }
+}
+
+fn Scanner.read_markup(edit self, text: Str) {
+  var tokens = html.tokenizer(text), open_tag = "", raw_text = ""
+  while tokens.next() is some(token) {
+    match token {
+      :start(tag) => {
+        @read_tag(tag)
+        open_tag = tag.name
+      }
+      :text(piece) => if open_tag == "style" { raw_text.add(piece) }
+      :end(name) => {
+        if name == "style" { @read_css(raw_text) }
+        if name == "noscript" { @is_in_noscript = false }
+        (open_tag, raw_text) = ("", "")
+      }
+      :comment(_) => {}
+    }
+  }
+}
+
+fn Scanner.read_tag(edit self, tag: html.Tag) {
+  match tag.name {
+    "base" => if not @has_base_tag and tag.get("href") is some(href) {
+      @has_base_tag = true
+      if @base.follow(href) is some(base) { @base = base }
+    }
+    "link" => {
+      relations = (tag.get("rel") else "").lower_ascii()
+      is_loaded = relations.words().any(relation => loaded_relations.has(relation))
+      @add(if is_loaded { :need } else { :link }, tag.get("href") else "")
+    }
+    "meta" => @read_meta(tag)
+    "noscript" => @is_in_noscript = true
+    else => {}
+  }
+
+  for (attribute, value) in tag.attributes {
+    match value_of(tag.name, attribute) {
+      :address(role) => @add(role, value)
+      :image_candidates => for href in candidate_addresses(value) { @add(:need, href) }
+      :style => @read_css(value)
+      :other => {}
+    }
+  }
+}
+
+fn Scanner.read_meta(edit self, tag: html.Tag) {
+  content = tag.get("content") else return
+  if (tag.get("property") else tag.get("name")) is some("og:image" | "twitter:image") {
+    @add(:need, content)
+  }
+
+  if not (tag.get("http-equiv") else "").equals_no_case_ascii("refresh") { return }
+  refresh = parse_refresh(content) else return
+
+  // A page that's shown for a while, or to everyone with scripts, is a real page with a link.
+  if not refresh.is_immediate or @is_in_noscript { return @add(:link, refresh.href) }
+
+  location = @base.follow(refresh.href) else return
+  if @found.redirect is not none { return }
+  @found.redirect = if @home.target(location) is :file(file) { :to(file) } else { :off_site }
+  @add(:mention, refresh.href)
+}
+
+data Refresh { is_immediate: Bool, href: Str }
+
+// Reads a value such as `0; url='new.html'`. Returns none if it only reloads the page.
+fn parse_refresh(content: Str) -> Refresh? {
+  separator = try content.find_in(ascii_set(";,"))
+  var href = content[separator + 1..].trim()
+  if href.cut('=') is (name, some(value)) and name.trim().equals_no_case_ascii("url") {
+    href = value.trim()
+  }
+
+  href = href.trim_chars(ascii_set("'\""))
+  if href.is_empty() { return none }
+  Refresh { is_immediate: (try content[..separator].trim().to_float()) < 1.0, href }
+}
+
+// Returns the addresses in a srcset, such as "a.png 1x, b.png 2x". An address may contain commas.
+fn candidate_addresses(srcset: Str) -> List<Str> {
+  var found = List<Str>(), is_in_descriptors = false
+  for word in srcset.words() {
+    candidate = if is_in_descriptors { word.cut(',').1 else continue } else { word }
+    href = candidate.trim_chars(",")
+    if not href.is_empty() { found.push(href) }
+    is_in_descriptors = not href.is_empty() and not candidate.ends_with(",")
+  }
+
+  found
+}

@@ -1,0 +1,63 @@
+fn scanned(path: Str, contents: [u8]) -> Document {
+  scan(Home.parse("https://example.com") else panic("that's an address"), path, contents)
+}
+
+fn needs(page: Str) -> Text { scanned("a/page.html", page).needs.keys().join(" ") }
+
+fn links(page: Str) -> Text { scanned("a/page.html", page).links.keys().join(" ") }
+
+fn redirect(page: Str) -> document.Redirect? { scanned("a/page.html", page).redirect }
+
+test needs {
+  `<IMG SRC=b.png><script src="/c.js"></script>`                             => "a/b.png c.js"
+  `<link rel="Alternate Stylesheet" href="../b.css?v=1">`                    => "b.css"
+  `<img srcset="/b.png 1x,/c,d.png 2x , /e.png, /f.png">`                    => "b.png c,d.png e.png f.png"
+  `<video poster=/b.jpg><source src=/c.mp4></video><img data-src=/d.png>`    => "b.jpg c.mp4 d.png"
+  `<p style="background: url(&quot;/b.png&quot;)"><style>@import "/c.css";</style>` => "b.png c.css"
+  `<svg><use xlink:href="/icons.svg#cat"/><use href="#dog"/></svg>`          => "icons.svg"
+  `<meta property="og:image" content="https://www.example.com/b.png">`       => "b.png"
+  `<base href="/img/"><base href="/other/"><img src="b.png">`                => "img/b.png"
+  `<base href="https://cdn.example/"><img src="b.png">`                      => ""
+  `<!-- <img src=b.png> --><textarea><img src=c.png></textarea><img src="">` => ""
+  `<noscript><img src=/b.png></noscript>`                                    => "b.png"
+}
+
+test links {
+  `<a href="/">Home</a> <a href="b.html#top">B</a>`                               => "index.html a/b.html"
+  `<link rel=next href=/b.html><iframe src=/c.html></iframe>`                     => "b.html c.html"
+  `<a href="page.html"></a><a href="tel:123"></a><a href="//other.example/"></a>` => ""
+  `<meta http-equiv=refresh content="5; url=/b.pdf">`                             => "b.pdf"
+}
+
+test redirect {
+  `<meta http-equiv="Refresh" content="0; URL='../b.html'">`                => :to("b.html")
+  `<meta http-equiv=refresh content="0,b/?x=1">`                            => :to("a/b/index.html")
+  `<meta http-equiv=refresh content="0; url=https://other.example/">`       => :off_site
+  `<meta http-equiv=refresh content="5; url=/b.html">`                      => none
+  `<meta http-equiv=refresh content="0">`                                   => none
+  `<noscript><meta http-equiv=refresh content="0; url=/b.html"></noscript>` => none
+}
+
+test "a stylesheet's addresses are relative to the stylesheet" {
+  expect scanned("css/site.CSS", "a \{ b: url(../b.png) }").needs.keys() == ["b.png"]
+}
+
+test "an image on another host may be this site's, so it's only mentioned" {
+  expect scanned("a.html", `<img src="https://cdn.example/b.png">`)
+    == Document { mentions: Set.of(["b.png"]) }
+}
+
+test "a page is read in its own charset" {
+  page = concat([`<meta charset="latin1"><img src="caf`, [0xe9], `.png">`])
+  expect scanned("a.html", page).needs.keys() == ["café.png"]
+}
+
+test "a damaged page never needs itself, or stops the scan" (position: u16, new_byte: u8?) {
+  var page = concat([
+    `<base href=//x/é/><meta http-equiv=refresh content="0;url='é'"><a href=%c3%a9:/..>`,
+    `<img srcset="/a.html 1x,é, b" style="b:url(\e9)"><style>@import "é"</style>`,
+  ])
+  index = Int(position) % page.size
+  if new_byte is some(byte) { page[index] = byte } else { page.truncate(index) }
+  expect not scanned("a.html", page).needs.has("a.html")
+}
