@@ -30,6 +30,9 @@ pub fn Home.location_of(self, file: Str) -> Location {
   Location { host: none, path: encoded("{@folder}{file}") }
 }
 
+// Returns an href that means, from any file, what `href` means from the top of the site.
+pub fn Home.from_top(self, href: Str) -> Text { encoded(@folder) + href }
+
 pub fn Home.target(self, location: Location) -> Target {
   path = decoded(location.path)
   below = path.strip_prefix(@folder) else if "{path}/" == @folder { "" } else { return :outside }

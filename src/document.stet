@@ -18,3 +18,7 @@ pub type Redirect = to(Text) | off_site
 pub fn Document.destination(self) -> Str? {
   if @redirect is some(:to(file)) { file } else { none }
 }
+
+pub fn Document.redirects_to(self, file: Str) -> Bool {
+  @redirect is some(:to(page)) and page == file
+}

@@ -4,6 +4,7 @@ import extra/mime
 import ./address { Home, Location }
 import ./css
 import ./document { Document }
+import ./media
 
 // Returns what the file at `path` refers to. References to itself are left out.
 pub fn scan(home: Home, path: Str, contents: [u8]) -> Document {
@@ -11,6 +12,7 @@ pub fn scan(home: Home, path: Str, contents: [u8]) -> Document {
   match format_of(path) {
     :markup => scanner.read_markup(mime.decode_web_page_lossy(contents, ""))
     :stylesheet => scanner.read_css(contents)
+    :script_or_data => scanner.read_mentions(contents.utf8_lossy())
     :opaque => {}
   }
 
@@ -20,12 +22,13 @@ pub fn scan(home: Home, path: Str, contents: [u8]) -> Document {
 // Whether a file of this name can refer to others.
 pub fn can_refer(path: Str) -> Bool { format_of(path) is not :opaque }
 
-type Format = markup | stylesheet | opaque
+type Format = markup | stylesheet | script_or_data | opaque
 
 fn format_of(path: Str) -> Format {
   match address.extension(path) {
     "html" | "htm" | "svg" => :markup
     "css" => :stylesheet
+    "js" | "mjs" | "json" | "webmanifest" | "xml" => :script_or_data
     else => :opaque
   }
 }
@@ -84,6 +87,29 @@ fn Scanner.read_css(edit self, contents: [u8]) {
   for href in css.addresses(contents) { @add(:need, href) }
 }
 
+// Only running a script would show what it loads, so this takes whatever looks like a file's name.
+// Such a name may be meant from the file that has it, or from the top of the site.
+fn Scanner.read_mentions(edit self, text: Str) {
+  for piece in text.split_in(name_delimiters) {
+    @read_mention(piece)  // A name may have spaces in it, or be one of several words.
+    if piece.has(' ') {
+      for word in piece.words() { @read_mention(word) }
+    }
+  }
+}
+
+const name_delimiters = ascii_set("\"'`<>(),\n")
+
+fn Scanner.read_mention(edit self, text: Str) {
+  href = text.trim().replace("\\/", "/").trim_suffix("\\")  // JSON escapes slashes and quotes.
+  name = href.cut('#').0.cut('?').0
+  is_folder = name.size > 1 and name.ends_with("/")
+  if not is_folder and media.media_type(name) is none { return }
+
+  @add(:mention, href)
+  if not href.starts_with("/") and not href.has(':') { @add(:mention, @home.from_top(href)) }
+}
+
 fn Scanner.read_markup(edit self, text: Str) {
   var tokens = html.tokenizer(text), open_tag = "", raw_text = ""
   while tokens.next() is some(token) {
@@ -92,9 +118,10 @@ fn Scanner.read_markup(edit self, text: Str) {
         @read_tag(tag)
         open_tag = tag.name
       }
-      :text(piece) => if open_tag == "style" { raw_text.add(piece) }
+      :text(piece) => if open_tag is "style" | "script" { raw_text.add(piece) }
       :end(name) => {
         if name == "style" { @read_css(raw_text) }
+        if name == "script" { @read_mentions(raw_text) }
         if name == "noscript" { @is_in_noscript = false }
         (open_tag, raw_text) = ("", "")
       }
@@ -124,7 +151,7 @@ fn Scanner.read_tag(edit self, tag: html.Tag) {
       :address(role) => @add(role, value)
       :image_candidates => for href in candidate_addresses(value) { @add(:need, href) }
       :style => @read_css(value)
-      :other => {}
+      :other => if attribute != "href" { @read_mentions(value) }
     }
   }
 }

@@ -61,3 +61,14 @@ test "a damaged page never needs itself, or stops the scan" (position: u16, new_
   if new_byte is some(byte) { page[index] = byte } else { page.truncate(index) }
   expect not scanned("a.html", page).needs.has("a.html")
 }
+
+fn mentions(path: Str, contents: Str) -> Text { scanned(path, contents).mentions.keys().join("|") }
+
+test mentions {
+  "js/a.js", `import("./b.js"); c.src = '/my cat.png?v=2'`                 => "js/b.js|b.js|my cat.png|js/cat.png|cat.png"
+  "a.js", `let total = price / count; window.open(next)`                   => ""
+  "a.json", `{"icon": "\/b.png", "html": "<img src=\"/c.png\">"}`          => "b.png|c.png"
+  "sitemap.xml", `<url><loc>https://example.com/team/</loc></url>`         => "team/index.html"
+  "a.html", `<div data-zoom="b.jpg"></div><script>load("c.json")</script>` => "b.jpg|c.json"
+  "a.html", `<p>See b.png</p><link rel=stylesheet href=c.css>`             => ""
+}

@@ -1,0 +1,102 @@
+// The site as visitors find it, and the rules for changing one of its files.
+import ./document { Document }
+
+pub data Site { files: Map<Text, Document> = Map() }
+
+// Why a file can't be changed yet. Each case names the other file that's in the way.
+pub type Obstacle =
+  | lacks(Text)            // it needs a file that isn't there
+  | no_real_page(Text)     // it redirects to something that's missing, or is a redirect too
+  | redirected_from(Text)  // it has to stay a real page for a redirect
+  | needed_by(Text)
+
+pub fn Site.has_real_page(self, path: Str) -> Bool {
+  @files.get(path) is some(document) and document.redirect is none
+}
+
+// Returns a reason why `document` can't be put at `path` yet, or none if it can.
+pub fn Site.obstacle_to_put(self, path: Str, document: Document) -> Obstacle? {
+  claim (result is none) == @allows_put(path, document)
+
+  for need in document.needs {
+    if not @files.has(need) { return :lacks(need) }
+  }
+
+  if document.redirect is none { return none }
+  if document.redirect is some(:to(page)) and (page == path or not @has_real_page(page)) {
+    return :no_real_page(page)
+  }
+
+  for other, theirs in @files {
+    if other != path and theirs.redirects_to(path) { return :redirected_from(other) }
+  }
+
+  none
+}
+
+// Returns a reason why the file at `path` can't be removed yet, or none if it can.
+pub fn Site.obstacle_to_removal(self, path: Str) -> Obstacle? {
+  claim (result is none) == @allows_removal(path)
+
+  for other, theirs in @files {
+    if other == path { continue }
+    if theirs.needs.has(path) { return :needed_by(other) }
+    if theirs.redirects_to(path) { return :redirected_from(other) }
+  }
+
+  none
+}
+
+pub spec fn Site.allows_put(self, path: Str, document: Document) -> Bool {
+  (every need in document.needs { @files.has(need) })
+    and (if document.redirect is some(:to(page)) { page != path and @has_real_page(page) })
+    and (if document.redirect is not none {
+      every other, theirs in @files { other == path or not theirs.redirects_to(path) }
+    })
+}
+
+pub spec fn Site.allows_removal(self, path: Str) -> Bool {
+  every other, theirs in @files {
+    other == path or not (theirs.needs.has(path) or theirs.redirects_to(path))
+  }
+}
+
+// The two harms, as a visitor meets them. The client can cause either, so the claims below don't
+// suppose that the site is sound. They say that a change never adds a harm, and that the changed
+// file has none.
+
+spec fn Site.shows_without(self, page: Text, asset: Text) -> Bool {
+  @files.get(page) is some(document) and document.needs.has(asset) and not @files.has(asset)
+}
+
+spec fn Site.misdirects(self, address: Text) -> Bool {
+  :to(page) = @files.get(address)?.redirect else return false
+  arrival = @files.get(page) else return true
+  arrival.redirect is not none
+}
+
+pub fn Site.put(edit self, path: Str, take document: Document) {
+  proved require @allows_put(path, document)
+  claim every page: Text, asset: Text {
+    if @shows_without(page, asset) { page != path and (old self).shows_without(page, asset) }
+  }
+
+  claim every address: Text {
+    if @misdirects(address) { address != path and (old self).misdirects(address) }
+  }
+
+  @files[path] = document
+}
+
+pub fn Site.remove(edit self, path: Str) {
+  proved require @allows_removal(path)
+  claim every page: Text, asset: Text {
+    if @shows_without(page, asset) { (old self).shows_without(page, asset) }
+  }
+
+  claim every address: Text {
+    if @misdirects(address) { (old self).misdirects(address) }
+  }
+
+  _ = @files.swap_remove(path)
+}
