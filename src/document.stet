@@ -1,4 +1,6 @@
 // What publishing needs to know about a file's contents.
+import codec
+import sha256
 
 // The other files that a file refers to.
 pub data Document {
@@ -22,3 +24,8 @@ pub fn Document.destination(self) -> Str? {
 pub fn Document.redirects_to(self, file: Str) -> Bool {
   @redirect is some(:to(page)) and page == file
 }
+
+// One version of a file: the hash of its contents, and what those refer to.
+pub data Version { hash: Text, document: Document }
+
+pub fn hash_of(contents: [u8]) -> Text { codec.hex(sha256.sha256(contents)) }

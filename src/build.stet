@@ -1,0 +1,49 @@
+// The built site, in a folder on this machine.
+import io
+import ./address { Home }
+import ./document { Version, hash_of }
+import ./failure { Failure }
+import ./scan
+
+pub type Build { folder: Path, pub readonly files: Map<Text, Version> }
+
+// Scans every file in `folder`. Their contents aren't kept.
+pub fn read(folder: Path, home: Home) -> Build {
+  var files = Map<Text, Version>()
+  {
+    for entry in io.walk(folder, below => not is_git_data(below)) {
+      if entry.stat.kind is :folder or is_git_data(entry.name) { continue }
+      contents = io.read(entry.path)
+      files[entry.name] = Version {
+        hash: hash_of(contents),
+        document: scan.scan(home, entry.name, contents),
+      }
+    }
+  } catch e {
+    fail Failure.bad_input("can't read the build: {e}")
+  }
+
+  // Publishing what's left of a failed build would retire the site's files.
+  if not files.any((path, _) => address.is_page(path)) {
+    fail Failure.bad_input("the build has no pages")
+  }
+
+  Build { folder, files }
+}
+
+// Returns a file's contents as they were scanned. Any others might refer to files that the plan
+// knows nothing of.
+pub fn Build.contents(self, path: Str) -> List<u8> {
+  claim if succeeds { hash_of(result) == @files.get(path)?.hash }
+
+  file = @folder.inside(path) else panic("a file of the build is inside its folder")
+  contents = io.read(file) catch e { fail Failure.stopped("can't read the build: {e}") }
+  if hash_of(contents) != @files.get(path)?.hash {
+    fail Failure.stopped("{path} changed in the build while it was being published")
+  }
+
+  contents
+}
+
+// A build is often a checkout, whose history mustn't be published.
+fn is_git_data(path: Str) -> Bool { (path.cut_last('/').1 else path) == ".git" }
