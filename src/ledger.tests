@@ -1,0 +1,35 @@
+import system { FakeDisk }
+
+with Fs, Disk, FileInfo, FileControl = FakeDisk.new()
+
+fn version(hash: Str, number: Int) -> Published { Published { hash, etag: ETag("\"{number}\"") } }
+
+fn with_one_page() -> Ledger {
+  var ledger = Ledger { host: "https://host.example" }
+  ledger.record("a.html", version("first", 1))
+  ledger
+}
+
+test "a ledger reads back, but only for its own host" {
+  expect load(".", "https://host.example").published.is_empty()
+  with_one_page().save(".")
+  expect load(".", "https://host.example") == with_one_page()
+  expect load(".", "https://other.example") fails :bad_input(_)
+}
+
+test "a damaged ledger isn't taken for an empty one" {
+  io.save("ledger.json", each("", "\{}", `{"host": "https://host.example", "publ`))
+  expect load(".", "https://host.example") fails :bad_input(_)
+}
+
+test "contents that were published or built are the publisher's, under any ETag" {
+  var ledger = with_one_page()
+  ledger.observe("a.html", version(each("first", "second"), 2), built_hash: "second")
+  expect ledger.etag("a.html") == `"2"`
+}
+
+test "any other contents are the client's" {
+  var ledger = with_one_page()
+  ledger.observe(each("a.html", "b.html"), version("edited", 2), built_hash: "second")
+  expect ledger == with_one_page()
+}

@@ -1,0 +1,50 @@
+// Decides whether a file on the host is the publisher's to change.
+import ./document { hash_of }
+
+// The host's name for one version of a file. A weak one would never match, and * would match any.
+pub type ETag = Text
+  where it.size >= 2 and it.starts_with("\"") and it.ends_with("\""),
+    "must be a strong ETag, in quotes"
+
+// The agency's consent to lose one version of one file, written as PATH@VERSION. If the client
+// changes the file again, it no longer applies.
+pub data Approval { path: Text, version: Text }
+
+pub Approval is Shown {
+  fn text(self) -> Text { "{@path}@{@version}" }
+}
+
+pub Approval is FromText {
+  misfit = "must be PATH@VERSION, as the report gives it"
+
+  fn read(text: Str) -> Approval? {
+    (path, version) = text.cut_last('@')
+    Approval { path, version: try version }
+  }
+}
+
+// The approval that it takes to change a file that has this ETag, or that the client deleted.
+pub fn approval_for(path: Str, on_host: ETag?) -> Approval {
+  claim result.path == path
+
+  etag = on_host else return Approval { path, version: "deleted" }
+  Approval { path, version: hash_of(etag).first_bytes(12) }
+}
+
+// Leave to change one file, provided that it still has the ETag `expected`, or is still absent if
+// that's none. Only `grant` makes one.
+pub type Permit { pub readonly path: Text, pub readonly expected: ETag? }
+
+// `published` is the version that the publisher last left at `path`, if any.
+pub fn grant(path: Str, on_host: ETag?, published: ETag?, approvals: [Approval]) -> Permit? {
+  claim (result is not none) == (on_host == published or approvals.has(approval_for(path, on_host)))
+  claim if result is some(permit) { permit.path == path and permit.expected == on_host }
+
+  // With no approval that names the file, the only version that can be lost is the publisher's.
+  claim if result?.expected is some(lost) and not approvals.any(given => given.path == path) {
+    published == lost
+  }
+
+  if on_host != published and not approvals.has(approval_for(path, on_host)) { return none }
+  Permit { path, expected: on_host }
+}

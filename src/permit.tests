@@ -1,0 +1,29 @@
+const ours: ETag = `"1"`
+const theirs: ETag = `"2"`
+
+test "a new file, or one that's as it was published, needs no approval" {
+  expect grant("a.html", none, none, []) == Permit { path: "a.html", expected: none }
+  expect grant("a.html", ours, ours, []) == Permit { path: "a.html", expected: ours }
+}
+
+test "a file that the client edited, made or deleted needs approval" {
+  changes: List<(ETag?, ETag?)> = [(theirs, ours), (theirs, none), (none, ours)]
+  for (on_host, published) in changes {
+    expect grant("a.html", on_host, published, []) is none
+    expect grant("a.html", on_host, published, [approval_for("a.html", on_host)])
+      == Permit { path: "a.html", expected: on_host }
+  }
+}
+
+test "an approval covers one version of one file" {
+  approvals = [approval_for("a.html", theirs)]
+  expect grant("a.html", ETag(`"3"`), ours, approvals) is none
+  expect grant("a.html", none, ours, approvals) is none
+  expect grant("b.html", theirs, ours, approvals) is none
+}
+
+test "an approval reads back as it's printed" {
+  approval = approval_for("logo@2x.png", theirs)
+  expect Approval.read("{approval}") == approval
+  expect Approval.read("logo.png") is none
+}
