@@ -1,0 +1,136 @@
+// The hosting service's HTTP interface, which changes one file at a time.
+import backoff
+import codec
+import json { Json }
+import sha256
+import streams
+import system
+import web
+import ./failure { Failure }
+import ./media
+import ./permit { ETag, Permit }
+
+pub type Host { api: web.Client }
+
+const retry = web.Retry { max_attempts: 5, first_delay: 500ms, statuses: [429, 500, 502, 503, 504] }
+
+// The token goes only to this URL's host.
+pub fn at(url: Url) -> Host {
+  auth = web.bearer_from_env("HOST_TOKEN", url)
+  Host { api: web.Client { site: web.site(url), auth, timeout: 60s, retry } }
+}
+
+pub data ListedFile { path: Text, etag: ETag }
+
+data Listing { files: List<ListedFile> }
+Listing is Json
+
+// Returns every file on the host.
+pub fn Host.list(self) -> List<ListedFile> {
+  request = web.Request { max_body: system.no_limit }
+  listing = @api.request("/files", request).parse_json<Listing>() catch e {
+    fail Failure.stopped("can't list the host's files: {e.operator_message()}")
+  }
+
+  listing.files
+}
+
+// `contents` is empty unless it was asked for.
+pub data Download { etag: ETag, hash: Text, contents: List<u8> }
+
+// Returns the file as it is now, or none if it has been deleted since it was listed.
+pub fn Host.download(self, file: ListedFile, keeps_contents: Bool) -> Download? {
+  url = url_of(file.path)
+
+  // The client's retries end once the headers have come, and these cover a body that breaks off.
+  var delays = backoff.Backoff.new()
+  loop {
+    return @try_download(url, file.etag, keeps_contents) catch result {
+      if result.status() == 404 { return none }
+      if result is :truncated(_, _) and delays.wait() { continue }
+      fail Failure.stopped("can't download {file.path}: {result.describe()}")
+    }
+  }
+}
+
+fn Host.try_download(self, url: Url, listed: ETag, keeps_contents: Bool) -> Download {
+  var call = @api.open(url, web.Request { max_body: system.no_limit })
+  var hasher = sha256.Sha256.new(), contents = List<u8>(), piece = List<u8>()
+  while call.next(edit piece) {
+    hasher.add(piece)
+    if keeps_contents { contents.extend(piece) }
+  }
+
+  Download { etag: etag_of(call.response) else listed, hash: codec.hex(hasher.digest()), contents }
+}
+
+// How a write ended. A host needn't say what the new version's ETag is.
+pub type WriteResult = done(ETag?) | failed(Setback)
+
+pub data Setback {
+  reason: Text,
+  // The write may have been carried out, or may be yet.
+  is_in_doubt: Bool = false,
+  // Another look at the host, and another try, may get past it.
+  may_pass: Bool = true,
+  retry_after: Duration = 0s,
+}
+
+// Each write is sent once, so that the caller knows of every one that's in doubt.
+pub fn Host.put(self, permit: Permit, contents: [u8]) -> WriteResult {
+  claim before web.Client.upload(call: sent) { is_conditional(sent, permit.expected) }
+
+  media_type = media.media_type(permit.path) else "application/octet-stream"
+  headers = [condition(permit), ("content-type", media_type)]
+  request = web.Request { method: "PUT", headers, effect: :once }
+  result = @api.upload(
+    url_of(permit.path),
+    request,
+    contents.size,
+    source: (edit at) => streams.next_from(contents, edit at),
+  )
+  write_result(result)
+}
+
+pub fn Host.delete(self, permit: Permit) -> WriteResult {
+  claim before web.Client.send(call: sent) { is_conditional(sent, permit.expected) }
+
+  request = web.Request { method: "DELETE", headers: [condition(permit)], effect: :once }
+  write_result(@api.send(url_of(permit.path), request))
+}
+
+// Whether the host has to refuse this request unless the file is as expected.
+spec fn is_conditional(request: web.Request, expected: ETag?) -> Bool {
+  (name, value) = request.headers.first() else return false
+  match expected {
+    some(etag) => name == "if-match" and value == etag
+    none => name == "if-none-match" and value == "*"
+  }
+}
+
+fn condition(permit: Permit) -> (Str, Str) {
+  if permit.expected is some(etag) { ("if-match", etag) } else { ("if-none-match", "*") }
+}
+
+fn write_result(result: web.SendResult) -> WriteResult {
+  var setback = Setback { reason: result.describe(), is_in_doubt: not result.shows_not_done() }
+  match result {
+    :response(response) if response.status is 200 | 201 | 204 => return :done(etag_of(response))
+    :response(response) => {
+      // A 404 or a 412 means that the file has changed since the survey.
+      setback.may_pass = response.status is 404 | 408 | 412 | 429 | 500 | 502..=504
+      setback.retry_after = response.retry_after(Clock.now(), limit: 5m) else 0s
+    }
+    :not_sent(cause) => setback.may_pass = not cause.is_lasting()
+    :invalid(_) => setback.may_pass = false
+    :too_large(_, _) | :truncated(_, _) | :lost(_) | :timed_out | :canceled(_) => {}
+  }
+
+  :failed(setback)
+}
+
+fn etag_of(response: web.Response) -> ETag? { ETag.of(try response.header("etag")) }
+
+fn url_of(path: Str) -> Url {
+  web.object_path("/files/", path) else fail Failure.bad_input("{path} can't be put in a URL")
+}

@@ -1,0 +1,66 @@
+import ./document { hash_of }
+
+const first: ETag = `"1"`
+const second: ETag = `"2"`
+
+fn test_host() -> Host {
+  Host { api: web.Client { site: web.site("https://host.example/api"), retry } }
+}
+
+fn permit_for(etag: ETag?) -> Permit {
+  permit.grant("img/my cat.png", etag, etag, []) else panic("it's as it was published")
+}
+
+test "a listing is asked for again, and has to have strong ETags" {
+  listing = `{"files": [{"path": "a.html", "etag": "\"1\""}]}`
+  replies = [
+    web.reply(500),
+    web.reply(200, listing),
+    web.reply(200, listing.replace(`"\"`, `"W/\"`)),
+  ]
+  with Http = web.FakeHttp { replies } {
+    expect test_host().list() == [ListedFile { path: "a.html", etag: first }]
+    expect test_host().list() fails :stopped(_)
+  }
+}
+
+test "a download is hashed, and a file that has gone is none" {
+  file = ListedFile { path: "a.html", etag: first }
+  with Http = web.FakeHttp { replies: [web.reply(200, "<p>"), web.reply(404), web.reply(401)] } {
+    expect test_host().download(file, keeps_contents: true)
+      == Download { etag: first, hash: hash_of("<p>"), contents: concat(["<p>"]) }
+    expect test_host().download(file, keeps_contents: true) is none
+    expect test_host().download(file, keeps_contents: true) fails :stopped(_)
+  }
+}
+
+test "every write names the version that it may replace" {
+  var http = web.FakeHttp { replies: [web.reply(201), web.reply(204), web.reply(204)] }
+  with Http = edit http {
+    expect test_host().put(permit_for(none), "cat") is :done(_)
+    expect test_host().put(permit_for(first), "cat") is :done(_)
+    expect test_host().delete(permit_for(second)) is :done(_)
+  }
+
+  expect http.sent[0].header("if-none-match") == "*"
+  expect http.sent[0].header("content-type") == "image/png"
+  expect http.sent[1].header("if-match") == `"1"`
+  expect http.sent[2].header("if-match") == `"2"`
+}
+
+// Returns whether a write that gets this status is in doubt, and whether it's worth another try.
+fn setback_after(status: u16) -> (Bool, Bool) {
+  with Http = web.FakeHttp { replies: [web.reply(status)] } {
+    :failed(setback) = test_host().delete(permit_for(first)) else panic("it isn't a success")
+    (setback.is_in_doubt, setback.may_pass)
+  }
+}
+
+test setback_after {
+  202 => (true, false)
+  401 => (false, false)
+  412 => (false, true)
+  429 => (false, true)
+  500 => (true, true)
+  504 => (true, true)
+}
