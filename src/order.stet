@@ -1,0 +1,92 @@
+// Works out which files have to go up before which.
+import graph
+import ./address
+import ./document { Document }
+import ./live { Site }
+
+// Why one file goes before another. Where files wait for each other, the weakest ties give way.
+table Tie       | strength: Int {
+  newer_version | 1  // it's needed, and an older version is live
+  new_link      | 2  // it's linked to, and isn't live
+  required      | 3  // a rule would break without it
+}
+
+data Wait { on: Int, tie: Tie }
+
+// Files are numbered by their place in `paths`, which is their order where nothing else decides.
+pub type Order { paths: Set<Text>, waits: List<List<Wait>> }
+
+// `changes` has what is to be put at each path of `site`.
+pub fn Order.new(site: Site, changes: Map<Text, Document>) -> Order {
+  paths = Set.of(changes.keys().sorted_by(path => rank(site, path)))
+  var order = Order { paths, waits: List.filled(changes.size, List<Wait>()) }
+  for path, document in changes {
+    for need in document.needs {
+      order.add(path, need, if site.files.has(need) { :newer_version } else { :required })
+    }
+
+    for target in document.links.keys() + document.mentions.keys() {
+      if not site.files.has(target) { order.add(path, target, :new_link) }
+    }
+  }
+
+  order
+}
+
+// Assets go before pages, and new files before those that visitors can already reach. Index pages
+// are the ways into a new section, so they go after the rest of it, and the top one last.
+fn rank(site: Site, path: Str) -> (Bool, Bool, Int, Bool, Text) {
+  depth = path.count("/")
+  (address.is_page(path), site.files.has(path), -depth, path.ends_with("index.html"), path)
+}
+
+// Has `later` wait for `earlier`, if both are changing.
+fn Order.add(edit self, later: Str, earlier: Str, tie: Tie) {
+  from = @paths.position(later) else return
+  on = @paths.position(earlier) else return
+  @waits[from].push(Wait { on, tie })
+}
+
+// Returns every path, each after those that it waits for as far as cycles allow.
+pub fn Order.sequence(self) -> List<Text> {
+  everything = List.filled_by(@paths.size, number => Int(number))
+  @untangle(everything, Tie.newer_version.strength).map(number => copy @paths.key_at(number))
+}
+
+// Orders a group by its ties of at least this strength, and each cycle in it by the stronger ones.
+fn Order.untangle(self, group: [Int], strength: Int) -> List<Int> {
+  if group.size <= 1 or strength > Tie.required.strength { return copy group }
+
+  members = Set.of(group)
+  var edges = List<(Int, Int)>()
+  for member in group {
+    for wait in @waits[member] {
+      if wait.tie.strength >= strength and members.has(wait.on) { edges.push((member, wait.on)) }
+    }
+  }
+
+  cycles = graph.strongly_connected_components(group, edges)
+  cycles.flat_map(cycle => @untangle(cycle.sorted(), strength + 1))
+}
+
+// Returns the files that wait for any of `held`, however indirectly, each with one that it waits
+// for.
+pub fn Order.held_up_by(self, held: [Text]) -> Map<Text, Text> {
+  var waiters = List.filled(@paths.size, List<Int>())
+  for number, waits in @waits {
+    for wait in waits { waiters[wait.on].push(number) }
+  }
+
+  var reached = Set.of(held.filter_map(path => @paths.position(path)))
+  var held_up = Map<Text, Text>(), next = 0
+  while next < reached.size {
+    cause = copy reached.key_at(next)
+    for waiter in waiters[cause] {
+      if reached.add(waiter) { held_up[@paths.key_at(waiter)] = @paths.key_at(cause) }
+    }
+
+    next += 1
+  }
+
+  held_up
+}
