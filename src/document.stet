@@ -29,3 +29,19 @@ pub fn Document.redirects_to(self, file: Str) -> Bool {
 pub data Version { hash: Text, document: Document }
 
 pub fn hash_of(contents: [u8]) -> Text { codec.hex(sha256.sha256(contents)) }
+
+// A link to /team means team/index.html, unless the site has a file that's called team.
+pub fn Document.with_folders_resolved(self, exists: fn(Str) -> Bool) -> Document {
+  Document {
+    needs: @needs,
+    links: Set.of(@links.map(name => file_for(name, exists))),
+    mentions: Set.of(@mentions.map(name => file_for(name, exists))),
+    redirect: if @destination() is some(name) { :to(file_for(name, exists)) } else { @redirect },
+  }
+}
+
+fn file_for(name: Str, exists: fn(Str) -> Bool) -> Text {
+  if exists(name) { return name }
+  index = "{name}/index.html"
+  if exists(index) { index } else { name }
+}

@@ -11,10 +11,12 @@ pub type Ledger { host: Text, published: Map<Text, Published> = Map() }
 
 Ledger is Json { is_saved = true }
 
+pub fn Ledger.new(host: Str) -> Ledger { Ledger { host } }
+
 // Returns the ledger in `folder`, or a new one before the first run. `host` is the host's URL.
 pub fn load(folder: Path, host: Str) -> Ledger {
   saved = io.read("{folder}/ledger.json") catch e {
-    if e.reason is :missing { return Ledger { host } }
+    if e.reason is :missing { return Ledger(host) }
     fail Failure.stopped("can't read the ledger: {e}")
   }
 

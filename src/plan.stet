@@ -1,0 +1,72 @@
+// Decides what to change on the host, and in what order. Nothing here reads a file or makes a call.
+import ./document { Version }
+import ./live { Obstacle, Site }
+import ./order { Order }
+import ./permit { Permit }
+import ./situation { Conflict, Situation }
+
+pub data Upload { permit: Permit, version: Version }
+
+// Why a file that should go up can't.
+pub type Hold = blocked(Obstacle) | waits_for(Text)
+
+pub data Plan {
+  uploads: List<Upload> = [],
+  held: Map<Text, Hold> = Map(),
+  conflicts: List<Conflict> = [],
+  // The site once the plan has been carried out.
+  outcome: Site,
+}
+
+pub fn make(situation: Situation) -> Plan {
+  var plan = Plan { outcome: situation.live_site() }
+  uploads = plan.permitted_uploads(situation, situation.built)
+  plan.schedule(uploads)
+  plan
+}
+
+// Returns an upload for each wanted file that the host lacks, unless the client's work is in the
+// way.
+fn Plan.permitted_uploads(
+  edit self,
+  situation: Situation,
+  wanted: Map<Text, Version>,
+) -> Map<Text, Upload> {
+  var uploads = Map<Text, Upload>()
+  for path, version in wanted {
+    if situation.hosted.get(path)?.hash == version.hash { continue }
+    match situation.permit(path) {
+      some(permit) => uploads[path] = Upload { permit, version }
+      none => @conflicts.push(situation.conflict(path))
+    }
+  }
+
+  uploads
+}
+
+fn Plan.schedule(edit self, uploads: Map<Text, Upload>) {
+  changes = Map.of_pairs(uploads.map((path, upload) => (copy path, copy upload.version.document)))
+  order = Order(@outcome, changes)
+  sequence = order.sequence()
+
+  // A rehearsal finds the files that the rules refuse. Those that wait for them stay back too.
+  var rehearsal = copy @outcome
+  for path in sequence {
+    match rehearsal.obstacle_to_put(path, changes[path]) {
+      some(obstacle) => @held[path] = :blocked(obstacle)
+      none => rehearsal.put(path, changes[path])
+    }
+  }
+
+  for path, cause in order.held_up_by(@held.keys()) { @held[path] = :waits_for(cause) }
+
+  for path in sequence {
+    if @held.has(path) { continue }
+    if @outcome.obstacle_to_put(path, changes[path]) is not none {
+      panic("an upload that relies on a held one is held too")
+    }
+
+    @outcome.put(path, changes[path])
+    @uploads.push(uploads[path])
+  }
+}

@@ -1,0 +1,71 @@
+import ./samples { situation_of }
+
+fn Plan.uploaded(self) -> List<Text> { @uploads.map(upload => copy upload.permit.path) }
+
+test "only what differs is uploaded, in link order" {
+  plan = make(
+    situation_of(
+      built: [
+        ("index.html", "<a href=team><img src=logo.png>"),
+        ("logo.png", "logo"),
+        ("team/ann.png", "ann"),
+        ("team/index.html", "<img src=ann.png>"),
+      ],
+      published: [("index.html", "<img src=logo.png>"), ("logo.png", "logo")],
+    )
+  )
+  expect plan.uploaded() == ["team/ann.png", "team/index.html", "index.html"]
+}
+
+test "a page whose image is missing is held, with the menu that would mention it" {
+  plan = make(
+    situation_of(
+      built: [
+        ("index.html", "<a href=team>"),
+        ("other.html", "<a href=nowhere.html>"),
+        ("team/index.html", "<img src=ann.png>"),
+      ],
+      published: [("index.html", "home")],
+    )
+  )
+  expect plan.uploaded() == ["other.html"]
+  expect plan.held.into_list() == [
+    ("team/index.html", :blocked(:lacks("team/ann.png"))),
+    ("index.html", :waits_for("team/index.html")),
+  ]
+}
+
+test "a page may use an image that the client uploaded" {
+  situation = situation_of([("a.html", "<img src=b.png>")], by_client: [("b.png", "photo")])
+  expect make(situation).uploaded() == ["a.html"]
+}
+
+test "the client's edit stays until it's approved, and holds nothing else up" {
+  var situation = situation_of(
+    built: [("a.css", "second"), ("a.html", "<link rel=stylesheet href=a.css>")],
+    published: [("a.css", "first")],
+    by_client: [("a.css", "edited")],
+  )
+  plan = make(situation)
+  expect plan.uploaded() == ["a.html"]
+  expect plan.conflicts.map(conflict => conflict.change) == [:edited]
+
+  situation.approvals.push(plan.conflicts[0].approval)
+  expect make(situation).uploaded() == ["a.css", "a.html"]
+}
+
+test "a page is held if the client deleted its image" {
+  var situation = situation_of(
+    built: [("a.html", "<img src=b.png>"), ("b.png", "photo")],
+    published: [("b.png", "photo")],
+  )
+  situation.hosted.clear()
+  plan = make(situation)
+  expect plan.uploaded().is_empty()
+  expect plan.conflicts.map(conflict => "{conflict.approval}") == ["b.png@deleted"]
+}
+
+test "new stylesheets that import each other are held, since neither can go first" {
+  plan = make(situation_of([("a.css", "@import 'b.css';"), ("b.css", "@import 'a.css';")]))
+  expect plan.uploaded().is_empty() and plan.held.size == 2
+}

@@ -1,0 +1,34 @@
+// Builds situations from a few files' contents.
+import ./address { Home }
+import ./document { Version, hash_of }
+import ./ledger { Ledger, Published }
+import ./permit { ETag }
+import ./scan
+import ./situation { HostedFile, Situation }
+
+// The host has the `published` files, and then the client's on top of them.
+pub fn situation_of(
+  built: [(Str, Str)],
+  published: [(Str, Str)] = [],
+  by_client: [(Str, Str)] = [],
+) -> Situation {
+  var situation = Situation { built: Map(), hosted: Map(), ledger: Ledger.new("host") }
+  for (path, contents) in built { situation.built[path] = version_of(path, contents) }
+  for (path, contents) in published {
+    situation.hosted[path] = hosted(path, contents, `"published"`)
+    situation.ledger.record(path, Published { hash: hash_of(contents), etag: `"published"` })
+  }
+
+  for (path, contents) in by_client { situation.hosted[path] = hosted(path, contents, `"edited"`) }
+  situation.resolve_folders()
+  situation
+}
+
+fn version_of(path: Str, contents: Str) -> Version {
+  Version { hash: hash_of(contents), document: scan.scan(Home.unknown(), path, contents) }
+}
+
+fn hosted(path: Str, contents: Str, take etag: ETag) -> HostedFile {
+  version = version_of(path, contents)
+  HostedFile { etag, hash: version.hash, document: version.document }
+}

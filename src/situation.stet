@@ -1,0 +1,54 @@
+// All that a plan is made from.
+import ./document { Document, Version }
+import ./ledger { Ledger }
+import ./live { Site }
+import ./permit { Approval, ETag, Permit }
+
+// `hash` is none for a file that only concerns the client, such as a photo that they uploaded.
+pub data HostedFile { etag: ETag, hash: Text?, document: Document }
+
+pub data Situation {
+  built: Map<Text, Version>,
+  hosted: Map<Text, HostedFile>,
+  ledger: Ledger,
+  approvals: List<Approval> = [],
+}
+
+// Has each link to a folder name that folder's index page, which can't be known from one file.
+pub fn Situation.resolve_folders(edit self) {
+  names = Set.of(@built.keys() + @hosted.keys())
+  for _, edit version in @built {
+    version.document = version.document.with_folders_resolved(name => names.has(name))
+  }
+
+  for _, edit file in @hosted {
+    file.document = file.document.with_folders_resolved(name => names.has(name))
+  }
+}
+
+pub fn Situation.live_site(self) -> Site {
+  Site { files: Map.of_pairs(@hosted.map((path, file) => (copy path, copy file.document))) }
+}
+
+// Returns leave to change a file, or none if that would undo the client's work without approval.
+pub fn Situation.permit(self, path: Str) -> Permit? {
+  permit.grant(path, @hosted.get(path)?.etag, @ledger.etag(path), @approvals)
+}
+
+// What the client did to a file that's in the publisher's way, and the approval that overrides it.
+pub data Conflict { change: ClientChange, approval: Approval }
+
+pub type ClientChange = added | edited | deleted
+
+pub fn Situation.conflict(self, path: Str) -> Conflict {
+  on_host = @hosted.get(path)?.etag
+  change: ClientChange = if on_host is none {
+    :deleted
+  } else if @ledger.etag(path) is none {
+    :added
+  } else {
+    :edited
+  }
+
+  Conflict { change, approval: permit.approval_for(path, on_host) }
+}
