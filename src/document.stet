@@ -31,17 +31,14 @@ pub data Version { hash: Text, document: Document }
 pub fn hash_of(contents: [u8]) -> Text { codec.hex(sha256.sha256(contents)) }
 
 // A link to /team means team/index.html, unless the site has a file that's called team.
-pub fn Document.with_folders_resolved(self, exists: fn(Str) -> Bool) -> Document {
-  Document {
-    needs: @needs,
-    links: Set.of(@links.map(name => file_for(name, exists))),
-    mentions: Set.of(@mentions.map(name => file_for(name, exists))),
-    redirect: if @destination() is some(name) { :to(file_for(name, exists)) } else { @redirect },
-  }
+pub fn Document.resolve_folders(edit self, files: Set<Text>) {
+  @links = Set.of(@links.map(name => file_for(name, files)))
+  @mentions = Set.of(@mentions.map(name => file_for(name, files)))
+  if @destination() is some(name) { @redirect = :to(file_for(name, files)) }
 }
 
-fn file_for(name: Str, exists: fn(Str) -> Bool) -> Text {
-  if exists(name) { return name }
+fn file_for(name: Str, files: Set<Text>) -> Text {
+  if files.has(name) { return name }
   index = "{name}/index.html"
-  if exists(index) { index } else { name }
+  if files.has(index) { index } else { name }
 }

@@ -1,10 +1,97 @@
-// Publishes a static site file by file. The commands are still to come.
+// publisher publish BUILD --state DIR
+//
+// Publishes a static site file by file. HOST_URL says where the host's interface is, and HOST_TOKEN
+// is its token.
 import cli
+import client
+import io
+import settings
+import system
+import ./address { Home }
+import ./build
+import ./failure { Failure }
+import ./host
+import ./ledger
+import ./permit { Approval }
+import ./publish { Publisher }
+import ./report
+import ./survey { Surveyor }
 
-// Publishes a static site file by file.
-data Options is cli.Cli {}
+// Publishes a static site file by file, to the host at HOST_URL with the token in HOST_TOKEN.
+type Command =
+  | publish(Options)  // bring the host up to date with the build
+
+Command is cli.Cli
+
+data Options {
+  build: cli.File,
+  state: cli.File,                 // where this site's ledger is kept between runs
+  address: Text?,                  // where visitors find the site, such as https://example.com/
+  approvals: List<Approval> = [],  // override this change by the client
+}
+
+Options is cli.Cli {
+  build as "BUILD",
+  state as "--state DIR",
+  address as "--address URL",
+  approvals as "--approve PATH@VERSION"
+}
+
+// Returns whether the run left nothing for the user to put right.
+fn run(options: Options) -> Bool {
+  _lock = lock_state(options.state.path(), options.build.path())
+  var publisher = prepare(options)
+  problems = report.problems(publisher.publish())
+  for line in problems { report.print(line) }
+  problems.is_empty()
+}
+
+fn lock_state(folder: Path, build_folder: Path) -> io.Lock {
+  {
+    if io.is_within(folder, build_folder) {
+      fail Failure.bad_input("the state folder is inside the build, and would be published")
+    }
+
+    io.make_folders(folder)
+    io.lock("{folder}/", wait: 0s)
+  } catch io.Error(e) {
+    if e.reason is :busy {
+      fail Failure.stopped("another run is using the state folder")
+    }
+
+    fail Failure.stopped("can't use the state folder: {e}")
+  }
+}
+
+fn prepare(options: Options) -> Publisher {
+  home = if options.address is some(address) {
+    Home.parse(address) else fail Failure.bad_input("--address has to be an http or https URL")
+  } else {
+    Home.unknown()
+  }
+
+  url = settings.url("HOST_URL") catch e { fail Failure.bad_input("{e}") }
+  host_url = url else fail Failure.bad_input("HOST_URL isn't set")
+  host = host.at(host_url) catch e { fail Failure.bad_input(e.operator_message()) }
+  Publisher {
+    surveyor: Surveyor { host, home },
+    build: build.read(options.build.path(), home),
+    approvals: options.approvals,
+    ledger: ledger.load(options.state.path(), host_url.trim_suffix("/")),
+    state_folder: options.state.path(),
+  }
+}
 
 fn main() -> u8 {
-  _ = cli.read<Options>("publisher") catch e { return cli.report(e) }
-  0
+  :publish(options) = cli.read<Command>("publisher") catch e { return cli.report(e) }
+  with Http = client.new_pool(quiet: true) {
+    is_clean = run(options) catch failure {
+      return match failure {
+        :bad_input(message) => io.report(2, "publisher: {system.unquoted_line(message)}")
+        :stopped(message) => io.report(3, "publisher: {system.unquoted_line(message)}")
+      }
+    }
+
+    if is_clean { 0 } else { 1 }
+  }
 }

@@ -65,8 +65,9 @@ fn Order.untangle(self, group: [Int], strength: Int) -> List<Int> {
     }
   }
 
-  cycles = graph.strongly_connected_components(group, edges)
-  cycles.flat_map(cycle => @untangle(cycle.sorted(), strength + 1))
+  var cycles = graph.strongly_connected_components(group, edges)
+  for edit cycle in cycles { cycle.sort() }
+  cycles.flat_map(cycle => @untangle(cycle, strength + 1))
 }
 
 // Returns the files that wait for any of `held`, however indirectly, each with one that it waits

@@ -53,6 +53,8 @@ fn Plan.schedule(edit self, uploads: Map<Text, Upload>) {
   var rehearsal = copy @outcome
   for path in sequence {
     match rehearsal.obstacle_to_put(path, changes[path]) {
+      some(:lacks(other) | :no_real_page(other)) if @held.has(other) =>
+        @held[path] = :waits_for(other)
       some(obstacle) => @held[path] = :blocked(obstacle)
       none => rehearsal.put(path, changes[path])
     }

@@ -17,13 +17,8 @@ pub data Situation {
 // Has each link to a folder name that folder's index page, which can't be known from one file.
 pub fn Situation.resolve_folders(edit self) {
   names = Set.of(@built.keys() + @hosted.keys())
-  for _, edit version in @built {
-    version.document = version.document.with_folders_resolved(name => names.has(name))
-  }
-
-  for _, edit file in @hosted {
-    file.document = file.document.with_folders_resolved(name => names.has(name))
-  }
+  for _, edit version in @built { version.document.resolve_folders(names) }
+  for _, edit file in @hosted { file.document.resolve_folders(names) }
 }
 
 pub fn Situation.live_site(self) -> Site {

@@ -1,0 +1,115 @@
+// A host that checks the rules after every change. It reads files in its own simple way, and uses
+// none of the publisher's code.
+import json
+import url
+import server/scenarios { FakeResponse, PeerRequest, Peers }
+
+data StoredFile { contents: Text, etag: Text, is_clients: Bool }
+
+pub shared type FakeHost {
+  files: Map<Text, StoredFile> = Map(),
+  versions: Int = 0,
+  // The client's files that the test has approved losing.
+  approved: Set<Text> = Set(),
+  writes: List<Text> = [],
+}
+
+pub fn FakeHost.new() -> FakeHost { FakeHost {} }
+
+pub FakeHost is Peers {
+  fn respond(edit self, request: PeerRequest) -> FakeResponse {
+    if request.header("authorization") != "Bearer placeholder-token" {
+      return FakeResponse { status: 401 }
+    }
+
+    expect request.route[1] == "files"
+    path = request.route[2..].join("/")
+    if request.route[0] != "GET" { return @write(request, path) }
+    if path.is_empty() { return FakeResponse { body: @listing() } }
+    file = @files.get(path) else return FakeResponse { status: 404 }
+    FakeResponse { headers: [("etag", file.etag)], body: file.contents }
+  }
+}
+
+fn FakeHost.listing(self) -> Text {
+  files =
+    @files.map((path, file) => json.object().put("path", path).put("etag", file.etag).finish())
+  json.object().raw_list("files", files).finish()
+}
+
+fn FakeHost.write(edit self, request: PeerRequest, path: Str) -> FakeResponse {
+  etag = @files.get(path)?.etag
+  if request.header("if-match") is some(expected) and etag != expected
+      or request.header("if-none-match") == "*" and etag is not none {
+    return FakeResponse { status: 412 }
+  }
+
+  // Nothing of the client's is lost without approval.
+  expect @files.get(path)?.is_clients != true or @approved.swap_remove(path)
+
+  faults_before = @faults()
+  @writes.push("{request.route[0]} {path}")
+  var response = FakeResponse { status: 204 }
+  if request.route[0] == "PUT" {
+    @store(path, request.body, is_clients: false)
+    response.headers = [("etag", @files[path].etag)]
+  } else {
+    _ = @files.swap_remove(path)
+  }
+
+  // No page is left without an image or a style, and no redirect without a real page.
+  expect @faults().filter(fault => not faults_before.has(fault)) == []
+  response
+}
+
+fn FakeHost.store(edit self, path: Str, contents: Str, is_clients: Bool) {
+  @versions += 1
+  @files[path] = StoredFile { contents, etag: "\"{@versions}\"", is_clients }
+}
+
+fn FakeHost.faults(self) -> List<Text> {
+  var faults = List<Text>()
+  for path, file in @files {
+    for asset in targets(path, file.contents, ["src=\"", "stylesheet href=\"", "url(\""]) {
+      if not @files.has(asset) { faults.push("{path} lacks {asset}") }
+    }
+
+    if @redirect(path) is some(page) and (not @files.has(page) or @redirect(page) is not none) {
+      faults.push("{path} doesn't reach a page at {page}")
+    }
+  }
+
+  faults
+}
+
+// Returns the files whose addresses follow one of `markers`, up to a closing quote.
+fn targets(path: Str, contents: Str, markers: [Str]) -> List<Text> {
+  markers.flat_map(marker => {
+    contents.split_text(marker).list()[1..].map(rest => {
+      address = url.resolve("http://site/{path}", rest.cut('"').0) else panic("it's an address")
+      file = address.trim_prefix("http://site/")
+      if address.ends_with("/") { "{file}index.html" } else { file }
+    })
+  })
+}
+
+// ## For a test to look at and change
+
+pub fn FakeHost.contents(self, path: Str) -> Text? { @files.get(path)?.contents }
+
+pub fn FakeHost.paths(self) -> List<Text> { @files.keys().sorted() }
+
+pub fn FakeHost.redirect(self, path: Str) -> Text? {
+  targets(path, try @contents(path), ["0; url="]).first()
+}
+
+// Returns the writes that have been made since it was last asked.
+pub fn FakeHost.take_writes(edit self) -> List<Text> { replace(edit @writes, []) }
+
+pub fn FakeHost.client_saves(edit self, path: Str, contents: Str) {
+  @store(path, contents, is_clients: true)
+}
+
+pub fn FakeHost.client_deletes(edit self, path: Str) { _ = @files.swap_remove(path) }
+
+pub fn FakeHost.approve_losing(edit self, path: Str) { @approved.add(path) }

@@ -1,0 +1,116 @@
+// These tests run the real main against a fake host, which checks the rules at every write.
+import server/scenarios {
+  CommandResult, Peers, checkpoint, peer_address, run_command, set_peer, write_file,
+}
+import ./fake_host { FakeHost }
+
+with scenarios
+with Peers = FakeHost.new()
+
+// Each release is in a folder of its own.
+const releases: List<(Text, Text)> = [
+  ("one/index.html", `<link rel=stylesheet href="one.css"><a href="about.html">`),
+  ("one/about.html", `<link rel=stylesheet href="one.css"><a href="./">`),
+  ("one/one.css", `body { background: url("img/one.png") }`),
+  ("one/img/one.png", "one"),
+  ("two/index.html", `<link rel=stylesheet href="two.css"><a href="team/">`),
+  ("two/team/index.html", `<link rel=stylesheet href="../two.css"><a href="../">`),
+  ("two/two.css", `body { background: url("img/two.png") }`),
+  ("two/img/two.png", "two"),
+]
+
+fn with_host(story: fn()) {
+  variables: [Str] = ["HOST_URL={peer_address("host")}", "HOST_TOKEN=placeholder-token"]
+  scenarios.run(main, autostart: false, settings: variables, () => {
+    for (path, contents) in releases { write_file(path, contents) }
+    story()
+  })
+}
+
+fn publish(arguments: Str) -> CommandResult { run_command("publish {arguments} --state state") }
+
+fn publish_cleanly(arguments: Str) {
+  run = publish(arguments)
+  expect (run.exit_code, run.stderr) == (0, "")
+}
+
+// Returns the option that the report suggests for its first conflict.
+fn approval_in(run: CommandResult) -> Text {
+  rest = run.stdout.cut_text("--approve ").1 else panic("there's a conflict")
+  "--approve {rest.cut('\n').0}"
+}
+
+test "a site goes up in link order, and a second run only lists the host" {
+  with_host(() => {
+    expect publish("one") == CommandResult {
+      stdout: "upload img/one.png\nupload one.css\nupload about.html\nupload index.html\n",
+    }
+
+    expect Peers.contents("img/one.png") == "one"
+
+    since = checkpoint()
+    expect publish("one") == CommandResult {}
+    expect since.outgoing_calls("").size == 1
+  })
+}
+
+test "the client's edit is kept until that very version is approved" {
+  with_host(() => {
+    publish_cleanly("one")
+    Peers.client_saves("index.html", "Closed on Monday")
+    first = publish("one")
+    expect first.exit_code == 1
+    expect first.stdout.starts_with("conflict index.html: the client edited it; to override, ")
+
+    Peers.client_saves("index.html", "Closed on Tuesday")
+    second = publish("one {approval_in(first)}")
+    expect second.exit_code == 1 and Peers.contents("index.html") == "Closed on Tuesday"
+
+    Peers.approve_losing("index.html")
+    expect publish("one {approval_in(second)}") == CommandResult { stdout: "upload index.html\n" }
+  })
+}
+
+test "on a host that already has a site, only the files that differ are conflicts" {
+  with_host(() => {
+    Peers.client_saves("img/one.png", "one")
+    Peers.client_saves("about.html", "By another agency")
+    run = publish("one")
+    expect run.stdout.starts_with(
+      "upload one.css\nupload index.html\nconflict about.html: the client added it;"
+    )
+  })
+}
+
+test "a missing image holds back all that would show it" {
+  with_host(() => {
+    write_file("one/one.css", `body { background: url("missing.png") }`)
+    run = publish("one")
+    expect run.exit_code == 1 and Peers.paths() == ["img/one.png"]
+    expect run.stdout.contains("held one.css: needs missing.png, which isn't on the host\n")
+    expect run.stdout.contains("held about.html: waits for one.css\n")
+  })
+}
+
+test "a mistake in the command changes nothing" {
+  with_host(() => {
+    run = run_command(
+      each(
+        "publish missing --state state",
+        "publish one --state one/state",
+        "publish one --state state --address example.com",
+        "publish one --state state --approve index.html",
+        "HOST_URL=nonsense publish one --state state",
+      )
+    )
+    expect run.exit_code == 2 and Peers.paths().is_empty()
+  })
+}
+
+test "a host that refuses the token stops the run" {
+  with_host(() => {
+    set_peer("host", :status(401))
+    run = publish("one")
+    expect run.exit_code == 3 and run.stderr.contains("401")
+  })
+}

@@ -1,0 +1,58 @@
+// Finds out what's on the host, and what each file there refers to.
+import tasks
+import ./address { Home }
+import ./document { Document, Version }
+import ./host { Host, ListedFile }
+import ./ledger { Ledger, Published }
+import ./scan
+import ./situation { HostedFile }
+
+const downloads_at_once = 4
+
+pub data Surveyor { host: Host, home: Home }
+
+// Returns the host's files, and brings the ledger up to date with them.
+pub fn Surveyor.survey(
+  self,
+  built: Map<Text, Version>,
+  edit ledger: Ledger,
+) -> Map<Text, HostedFile> {
+  listed = @host.list().sorted_by(file => file.path[..])
+  found = tasks.map(listed, max_tasks: downloads_at_once, file => {
+    known(file, built, ledger) else @download(file)
+  })
+
+  var hosted = Map<Text, HostedFile>()
+  for index, listing in listed {
+    file = found[index] else continue
+    if file.hash is some(hash) {
+      ledger.observe(
+        listing.path,
+        Published { hash, etag: file.etag },
+        built.get(listing.path)?.hash,
+      )
+    }
+
+    hosted[listing.path] = file
+  }
+
+  hosted
+}
+
+// Returns what there is to know of a file, unless that takes a download.
+fn known(file: ListedFile, built: Map<Text, Version>, ledger: Ledger) -> HostedFile? {
+  hash = ledger.hash_at(file.path, file.etag)
+  if built.get(file.path) is some(version) and version.hash == hash {
+    return HostedFile { etag: file.etag, hash, document: version.document }
+  }
+
+  is_publishers_concern = built.has(file.path) or ledger.etag(file.path) is not none
+  if scan.can_refer(file.path) or (hash is none and is_publishers_concern) { return none }
+  HostedFile { etag: file.etag, hash, document: Document {} }
+}
+
+fn Surveyor.download(self, file: ListedFile) -> HostedFile? {
+  download = try @host.download(file, keeps_contents: scan.can_refer(file.path))
+  document = scan.scan(@home, file.path, download.contents)
+  HostedFile { etag: download.etag, hash: download.hash, document }
+}
