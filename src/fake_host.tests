@@ -12,6 +12,8 @@ pub shared type FakeHost {
   // The client's files that the test has approved losing.
   approved: Set<Text> = Set(),
   writes: List<Text> = [],
+  // A file that the client saves just before the next write arrives, with its contents.
+  ambush: (Text, Text)? = none,
 }
 
 pub fn FakeHost.new() -> FakeHost { FakeHost {} }
@@ -38,6 +40,8 @@ fn FakeHost.listing(self) -> Text {
 }
 
 fn FakeHost.write(edit self, request: PeerRequest, path: Str) -> FakeResponse {
+  if @ambush.take() is some((edited, contents)) { @client_saves(edited, contents) }
+
   etag = @files.get(path)?.etag
   if request.header("if-match") is some(expected) and etag != expected
       or request.header("if-none-match") == "*" and etag is not none {
@@ -108,6 +112,10 @@ pub fn FakeHost.take_writes(edit self) -> List<Text> { replace(edit @writes, [])
 
 pub fn FakeHost.client_saves(edit self, path: Str, contents: Str) {
   @store(path, contents, is_clients: true)
+}
+
+pub fn FakeHost.client_saves_during_run(edit self, path: Str, contents: Str) {
+  @ambush = (path, contents)
 }
 
 pub fn FakeHost.client_deletes(edit self, path: Str) { _ = @files.swap_remove(path) }

@@ -7,7 +7,16 @@ import ./permit { ETag }
 // The version of a file that the publisher left on the host.
 pub data Published { hash: Text, etag: ETag }
 
-pub type Ledger { host: Text, published: Map<Text, Published> = Map() }
+// A write that's about to be sent, so that the next run knows it for the publisher's own.
+pub type Intent = put(hash: Text) | delete
+
+pub type Ledger {
+  host: Text,
+  published: Map<Text, Published> = Map(),
+  intents: Map<Text, Intent> = Map(),
+  // Whether a write was sent, or may have been, that the host could still carry out.
+  pub has_write_in_doubt: Bool = false,
+}
 
 Ledger is Json { is_saved = true }
 
@@ -47,11 +56,22 @@ pub fn Ledger.hash_at(self, path: Str, etag: ETag) -> Text? {
 
 pub fn Ledger.record(edit self, path: Str, take version: Published) { @published[path] = version }
 
+pub fn Ledger.intend(edit self, path: Str, take intent: Intent) { @intents[path] = intent }
+
 // Takes in a version that was found on the host. `built_hash` is that of the build's file, if any.
 pub fn Ledger.observe(edit self, path: Str, take found: Published, built_hash: Text?) {
-  // A host gives new ETags to files that are restored from a backup or moved to another server.
-  is_unchanged = found.hash == @published.get(path)?.hash
+  is_publishers = match @intents.get(path) {
+    // If the old contents have a new ETag, the client may have put them back after the write.
+    some(intent) => intent is :put(hash) and hash == found.hash
+    // A host gives new ETags to files that are restored from a backup or moved to another server.
+    none => found.hash == @published.get(path)?.hash
+  }
 
   // Whoever put the build's own contents there, nothing of the client's is left to lose.
-  if is_unchanged or found.hash == built_hash { @record(path, found) }
+  if is_publishers or found.hash == built_hash { @record(path, found) }
+}
+
+// Call this once every file on the host has been observed.
+pub fn Ledger.finish_survey(edit self) {
+  if not @has_write_in_doubt { @intents.clear() }
 }

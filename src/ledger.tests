@@ -33,3 +33,19 @@ test "any other contents are the client's" {
   ledger.observe(each("a.html", "b.html"), version("edited", 2), built_hash: "second")
   expect ledger == with_one_page()
 }
+
+test "an intended write is the publisher's, until a survey that no write can follow" {
+  var ledger = with_one_page()
+  ledger.intend("a.html", :put("second"))
+  ledger.has_write_in_doubt = each(true, false)
+  ledger.finish_survey()
+  ledger.observe("a.html", version("second", 2), built_hash: "third")
+  expect (ledger.etag("a.html") == `"2"`) == ledger.has_write_in_doubt
+}
+
+test "old contents that came back after an intended write are the client's" {
+  var ledger = with_one_page()
+  ledger.intend("a.html", :put("second"))
+  ledger.observe("a.html", version("first", 3), built_hash: "second")
+  expect ledger.etag("a.html") == `"1"`
+}

@@ -25,9 +25,10 @@ Command is cli.Cli
 
 data Options {
   build: cli.File,
-  state: cli.File,                 // where this site's ledger is kept between runs
-  address: Text?,                  // where visitors find the site, such as https://example.com/
+  state: cli.File,  // where this site's ledger is kept between runs
+  address: Text?,  // where visitors find the site, such as https://example.com/
   approvals: List<Approval> = [],  // override this change by the client
+  settle: Duration = 1m,  // how long the host may take to act on a write that it didn't answer
 }
 
 Options is cli.Cli {
@@ -41,7 +42,7 @@ Options is cli.Cli {
 fn run(options: Options) -> Bool {
   _lock = lock_state(options.state.path(), options.build.path())
   var publisher = prepare(options)
-  problems = report.problems(publisher.publish())
+  problems = report.problems(publisher.publish(options.settle))
   for line in problems { report.print(line) }
   problems.is_empty()
 }

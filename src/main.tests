@@ -1,6 +1,8 @@
 // These tests run the real main against a fake host, which checks the rules at every write.
+import tasks
 import server/scenarios {
-  CommandResult, Peers, checkpoint, peer_address, run_command, set_peer, write_file,
+  Behavior, set_peer_behavior, CommandResult, Peers, checkpoint, peer_address, run_command,
+  set_peer, write_file,
 }
 import ./fake_host { FakeHost }
 
@@ -112,5 +114,66 @@ test "a host that refuses the token stops the run" {
     set_peer("host", :status(401))
     run = publish("one")
     expect run.exit_code == 3 and run.stderr.contains("401")
+  })
+}
+
+// ## Interruptions
+
+// Expects the host to have each file of this release.
+fn expect_live(release: Str) {
+  for (path, contents) in releases {
+    if path.strip_prefix("{release}/") is some(file) { expect Peers.contents(file) == contents }
+  }
+}
+
+test "whatever interrupts a run, the next one finishes it or goes back, with no conflict" {
+  set_time_limit(120s)
+  with_host(() => {
+    publish_cleanly("one")
+    _ = simulate(() => publish("two"))
+    next = each("one", "two")
+    publish_cleanly(next)
+    expect_live(next)
+  })
+}
+
+test "an edit in the middle of a run is kept" {
+  with_host(() => {
+    publish_cleanly("one")
+    Peers.client_saves_during_run("index.html", "Closed on Monday")
+    run = publish("two")
+    expect run.exit_code == 1 and run.stdout.contains("conflict index.html")
+    expect Peers.contents("index.html") == "Closed on Monday"
+  })
+}
+
+test "a run gets past a host that often fails" {
+  with_host(() => {
+    set_peer("host", :flaky(20))
+    publish_cleanly("one")
+    expect_live("one")
+  })
+}
+
+test "a run waits for a write that an earlier one left in doubt, and only then" {
+  with_host(() => {
+    status = each(403, 500)
+    set_peer_behavior("host", Behavior { path: "/files/one.css", response: :status(status) })
+    stopped = publish("one")
+    expect stopped.exit_code == 3 and stopped.stderr.contains("can't change one.css")
+    expect Peers.paths() == ["img/one.png"]
+
+    set_peer_behavior("host", Behavior { path: "/files/one.css" })
+    expect publish("one").stdout
+      .starts_with(if status == 500 { "wait 60s" } else { "upload one.css" })
+    expect_live("one")
+  })
+}
+
+test "of two runs at once, one gives way or goes second" {
+  with_host(() => {
+    runs = simulate(only: [], () => tasks.map(["one", "two"], release => publish(release)))
+    expect runs.any(run => run.exit_code == 0)
+    expect runs.all(run => run.exit_code == 0 or run.stderr.contains("another run is using"))
   })
 }

@@ -1,7 +1,9 @@
 // Carries out a plan, one file at a time.
+import backoff
+import tasks
 import ./build { Build }
 import ./failure { Failure }
-import ./host { WriteResult }
+import ./host { Setback, WriteResult }
 import ./ledger { Ledger, Published }
 import ./live { Site }
 import ./permit { Approval }
@@ -25,19 +27,64 @@ pub fn Publisher.look(edit self) -> Situation {
   situation
 }
 
-// Returns the plan, for what it says was left undone.
-pub fn Publisher.publish(edit self) -> Plan {
-  situation = @look()
-  plan = plan.make(situation)
-  var site = situation.live_site()
-  for upload in plan.uploads {
-    if @upload(edit site, upload) is :failed(setback) {
-      fail Failure.stopped("can't upload {upload.permit.path}: {setback.reason}")
+// Works in rounds, each of which starts from a new survey, until there's nothing left to do. So a
+// failed write, an edit in the middle of a run and an interrupted run are all dealt with alike.
+// Returns the last plan, for what it says was left undone.
+pub fn Publisher.publish(edit self, settle: Duration) -> Plan {
+  if @ledger.has_write_in_doubt { @outwait_earlier_run(settle) }
+
+  var delays = backoff.Backoff.new(max_attempts: 6, first_delay: 1s, max_delay: 30s)
+  loop {
+    situation = @look()
+    plan = plan.make(situation)
+    if plan.uploads.is_empty() {
+      @ledger.save(@state_folder)
+      return plan
+    }
+
+    stop = @run_round(situation.live_site(), plan) else continue
+    if stop.writes_done > 0 { delays.reset() }
+    if not (stop.setback.may_pass and delays.wait(stop.setback.retry_after)) {
+      fail Failure.stopped("can't change {stop.path}: {stop.setback.reason}")
     }
   }
+}
 
+// A late write from an earlier run could remove what this one relies on, or bring back a page whose
+// images this one has retired. The whole time is waited out, since clocks can't be trusted.
+fn Publisher.outwait_earlier_run(edit self, settle: Duration) {
+  report.print("wait {settle} for the host to finish an earlier run's writes")
+  if tasks.sleep(settle) is not :woke { fail Failure.stopped("the wait was interrupted") }
+  @ledger.has_write_in_doubt = false
+}
+
+// The write that ended a round early.
+data Stop { path: Text, setback: Setback, writes_done: Int }
+
+fn Publisher.run_round(edit self, take site: Site, plan: Plan) -> Stop? {
+  was_in_doubt = @ledger.has_write_in_doubt
+  for upload in plan.uploads {
+    @ledger.intend(upload.permit.path, :put(upload.version.hash))
+  }
+
+  @ledger.has_write_in_doubt = true  // This is what the next run finds if this one is killed.
   @ledger.save(@state_folder)
-  plan
+
+  stop = @send_writes(edit site, plan)
+  @ledger.has_write_in_doubt = was_in_doubt or stop?.setback.is_in_doubt == true
+  @ledger.save(@state_folder)
+  stop
+}
+
+// Later writes rely on earlier ones, so the first that isn't confirmed ends the round.
+fn Publisher.send_writes(edit self, edit site: Site, plan: Plan) -> Stop? {
+  for writes_done, upload in plan.uploads {
+    path = upload.permit.path
+    if @upload(edit site, upload) is :failed(setback) { return Stop { path, setback, writes_done } }
+    @approvals.retain(approval => approval.path != path)  // An approval is good for one write.
+  }
+
+  none
 }
 
 // `site` follows the writes that the host has confirmed.

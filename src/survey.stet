@@ -9,17 +9,18 @@ import ./situation { HostedFile }
 
 const downloads_at_once = 4
 
-pub data Surveyor { host: Host, home: Home }
+// `seen` is the last survey's result, which saves downloading a file twice in one run.
+pub data Surveyor { host: Host, home: Home, seen: Map<Text, HostedFile> = Map() }
 
 // Returns the host's files, and brings the ledger up to date with them.
 pub fn Surveyor.survey(
-  self,
+  edit self,
   built: Map<Text, Version>,
   edit ledger: Ledger,
 ) -> Map<Text, HostedFile> {
   listed = @host.list().sorted_by(file => file.path[..])
   found = tasks.map(listed, max_tasks: downloads_at_once, file => {
-    known(file, built, ledger) else @download(file)
+    @known(file, built, ledger) else @download(file)
   })
 
   var hosted = Map<Text, HostedFile>()
@@ -36,11 +37,20 @@ pub fn Surveyor.survey(
     hosted[listing.path] = file
   }
 
+  ledger.finish_survey()
+  @seen = hosted
   hosted
 }
 
 // Returns what there is to know of a file, unless that takes a download.
-fn known(file: ListedFile, built: Map<Text, Version>, ledger: Ledger) -> HostedFile? {
+fn Surveyor.known(
+  self,
+  file: ListedFile,
+  built: Map<Text, Version>,
+  ledger: Ledger,
+) -> HostedFile? {
+  if @seen.get(file.path) is some(earlier) and earlier.etag == file.etag { return earlier }
+
   hash = ledger.hash_at(file.path, file.etag)
   if built.get(file.path) is some(version) and version.hash == hash {
     return HostedFile { etag: file.etag, hash, document: version.document }
