@@ -26,7 +26,11 @@ pub fn Document.redirects_to(self, file: Str) -> Bool {
 }
 
 // One version of a file: the hash of its contents, and what those refer to.
-pub data Version { hash: Text, document: Document }
+pub data Version {
+  hash: Text,
+  document: Document,
+  generated: Text? = none,  // the contents, if they aren't in the build
+}
 
 pub fn hash_of(contents: [u8]) -> Text { codec.hex(sha256.sha256(contents)) }
 

@@ -12,6 +12,7 @@ import ./build
 import ./failure { Failure }
 import ./host
 import ./ledger
+import ./moves
 import ./permit { Approval }
 import ./publish { Publisher }
 import ./report
@@ -26,6 +27,7 @@ Command is cli.Cli
 data Options {
   build: cli.File,
   state: cli.File,  // where this site's ledger is kept between runs
+  moves: cli.File?,  // lines such as "old.html -> new.html" and "old.html -> gone"
   address: Text?,  // where visitors find the site, such as https://example.com/
   approvals: List<Approval> = [],  // override this change by the client
   settle: Duration = 1m,  // how long the host may take to act on a write that it didn't answer
@@ -34,6 +36,7 @@ data Options {
 Options is cli.Cli {
   build as "BUILD",
   state as "--state DIR",
+  moves as "--moves FILE",
   address as "--address URL",
   approvals as "--approve PATH@VERSION"
 }
@@ -74,13 +77,20 @@ fn prepare(options: Options) -> Publisher {
   url = settings.url("HOST_URL") catch e { fail Failure.bad_input("{e}") }
   host_url = url else fail Failure.bad_input("HOST_URL isn't set")
   host = host.at(host_url) catch e { fail Failure.bad_input(e.operator_message()) }
+  build = build.read(options.build.path(), home)
   Publisher {
     surveyor: Surveyor { host, home },
-    build: build.read(options.build.path(), home),
+    fates: moves.parse(read_moves(options.moves), home, build.files),
+    build,
     approvals: options.approvals,
     ledger: ledger.load(options.state.path(), host_url.trim_suffix("/")),
     state_folder: options.state.path(),
   }
+}
+
+fn read_moves(file: cli.File?) -> Text {
+  named = file else return ""
+  io.read_text(named.path()) catch e { fail Failure.bad_input("can't read the moves file: {e}") }
 }
 
 fn main() -> u8 {

@@ -19,6 +19,11 @@ const releases: List<(Text, Text)> = [
   ("two/team/index.html", `<link rel=stylesheet href="../two.css"><a href="../">`),
   ("two/two.css", `body { background: url("img/two.png") }`),
   ("two/img/two.png", "two"),
+  ("two.moves", "about.html -> team/"),
+  ("three/index.html", `<link rel=stylesheet href="two.css"><a href="people.html">`),
+  ("three/people.html", `<link rel=stylesheet href="two.css"><a href="./">`),
+  ("three/two.css", "body \{}"),
+  ("three.moves", "team/ -> people.html"),
 ]
 
 fn with_host(story: fn()) {
@@ -102,6 +107,8 @@ test "a mistake in the command changes nothing" {
         "publish one --state one/state",
         "publish one --state state --address example.com",
         "publish one --state state --approve index.html",
+        "publish one --state state --moves missing",
+        "publish one --state state --moves two.moves",
         "HOST_URL=nonsense publish one --state state",
       )
     )
@@ -114,6 +121,18 @@ test "a host that refuses the token stops the run" {
     set_peer("host", :status(401))
     run = publish("one")
     expect run.exit_code == 3 and run.stderr.contains("401")
+  })
+}
+
+test "an address lives on through later releases that don't mention it" {
+  with_host(() => {
+    publish_cleanly("one")
+    expect publish("two --moves two.moves").stdout
+      .contains("redirect about.html -> team/index.html\n")
+    publish_cleanly("three --moves three.moves")
+    publish_cleanly("three")
+    expect Peers.redirect("about.html") == "people.html"
+    expect Peers.redirect("team/index.html") == "people.html"
   })
 }
 
@@ -130,10 +149,21 @@ test "whatever interrupts a run, the next one finishes it or goes back, with no 
   set_time_limit(120s)
   with_host(() => {
     publish_cleanly("one")
-    _ = simulate(() => publish("two"))
+    _ = simulate(() => publish("two --moves two.moves"))
     next = each("one", "two")
     publish_cleanly(next)
     expect_live(next)
+  })
+}
+
+test "whatever interrupts a second move, no redirect ever takes two hops" {
+  set_time_limit(120s)
+  with_host(() => {
+    publish_cleanly("two --moves two.moves")
+    _ = simulate(() => publish("three --moves three.moves"))
+    publish_cleanly("three --moves three.moves")
+    expect Peers.redirect("about.html") == "people.html"
+    expect Peers.redirect("team/index.html") == "people.html"
   })
 }
 

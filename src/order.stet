@@ -28,6 +28,16 @@ pub fn Order.new(site: Site, changes: Map<Text, Document>) -> Order {
     for target in document.links.keys() + document.mentions.keys() {
       if not site.files.has(target) { order.add(path, target, :new_link) }
     }
+
+    if document.destination() is some(page) and not site.has_real_page(page) {
+      order.add(path, page, :required)
+    }
+  }
+
+  // A page only becomes a redirect once the redirects to it lead elsewhere, or there'd be two hops.
+  for path, document in site.files {
+    page = document.destination() else continue
+    if changes.get(page)?.redirect is not none { order.add(page, path, :required) }
   }
 
   order

@@ -3,6 +3,7 @@ import ./document { Version }
 import ./live { Obstacle, Site }
 import ./order { Order }
 import ./permit { Permit }
+import ./redirects
 import ./situation { Conflict, Situation }
 
 pub data Upload { permit: Permit, version: Version }
@@ -20,7 +21,9 @@ pub data Plan {
 
 pub fn make(situation: Situation) -> Plan {
   var plan = Plan { outcome: situation.live_site() }
-  uploads = plan.permitted_uploads(situation, situation.built)
+  redirects = redirects.merge(situation)
+  var uploads = plan.permitted_uploads(situation, situation.built)
+  for path, upload in plan.permitted_uploads(situation, redirects.wanted) { uploads[path] = upload }
   plan.schedule(uploads)
   plan
 }

@@ -1,4 +1,4 @@
-import ./samples { situation_of }
+import ./samples { redirect_to, situation_of }
 
 fn Plan.uploaded(self) -> List<Text> { @uploads.map(upload => copy upload.permit.path) }
 
@@ -68,4 +68,45 @@ test "a page is held if the client deleted its image" {
 test "new stylesheets that import each other are held, since neither can go first" {
   plan = make(situation_of([("a.css", "@import 'b.css';"), ("b.css", "@import 'a.css';")]))
   expect plan.uploaded().is_empty() and plan.held.size == 2
+}
+
+test "a moved page goes up, then the older redirects follow it, and then it leaves its own" {
+  plan = make(
+    situation_of(
+      built: [("c.html", "new")],
+      published: [("z.html", redirect_to("b.html")), ("b.html", "old")],
+      moves: "b.html -> c.html",
+    )
+  )
+  expect plan.uploaded() == ["c.html", "z.html", "b.html"]
+}
+
+test "a page can move back to an address that redirects to it" {
+  plan = make(
+    situation_of(
+      built: [("b.html", "new")],
+      published: [("b.html", redirect_to("a.html")), ("a.html", "old")],
+      moves: "a.html -> b.html",
+    )
+  )
+  expect plan.uploaded() == ["b.html", "a.html"]
+}
+
+test "a page stays where it is while the client's own redirect leads to it" {
+  plan = make(
+    situation_of(
+      built: [("c.html", "new")],
+      published: [("b.html", "old")],
+      by_client: [("a.html", redirect_to("b.html"))],
+      moves: "b.html -> c.html",
+    )
+  )
+  expect plan.uploaded() == ["c.html"]
+  expect plan.held.into_list() == [("b.html", :blocked(:redirected_from("a.html")))]
+  expect plan.conflicts.map(conflict => conflict.approval.path) == ["a.html"]
+}
+
+test "a move to a page that doesn't exist is held" {
+  plan = make(situation_of([], [("a.html", "old")], moves: "a.html -> typo.html"))
+  expect plan.held.into_list() == [("a.html", :blocked(:no_real_page("typo.html")))]
 }

@@ -6,6 +6,7 @@ import ./failure { Failure }
 import ./host { Setback, WriteResult }
 import ./ledger { Ledger, Published }
 import ./live { Site }
+import ./moves { Fate }
 import ./permit { Approval }
 import ./plan { Plan, Upload }
 import ./report
@@ -15,6 +16,7 @@ import ./survey { Surveyor }
 pub data Publisher {
   surveyor: Surveyor,
   build: Build,
+  fates: Map<Text, Fate>,
   approvals: List<Approval>,
   ledger: Ledger,
   state_folder: Path,
@@ -22,7 +24,14 @@ pub data Publisher {
 
 pub fn Publisher.look(edit self) -> Situation {
   hosted = @surveyor.survey(@build.files, edit @ledger)
-  var situation = Situation { built: @build.files, hosted, ledger: @ledger, approvals: @approvals }
+  var situation = Situation {
+    built: @build.files,
+    hosted,
+    ledger: @ledger,
+    fates: @fates,
+    approvals: @approvals,
+  }
+
   situation.resolve_folders()
   situation
 }
@@ -98,7 +107,13 @@ fn Publisher.upload(edit self, edit site: Site, upload: Upload) -> WriteResult {
     panic("a plan keeps to the rules")
   }
 
-  result = @surveyor.host.put(permit, @build.contents(permit.path))
+  contents = if version.generated is some(page) {
+    copy page.bytes
+  } else {
+    @build.contents(permit.path)
+  }
+
+  result = @surveyor.host.put(permit, contents)
   if result is :done(given_etag) {
     site.put(permit.path, version.document)
     if given_etag is some(etag) {

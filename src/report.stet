@@ -7,7 +7,10 @@ import ./situation { ClientChange }
 // The client chooses some of the names in a line, so it can't be trusted with a terminal.
 pub fn print(line: Str) { Console.print(printf.replace_control_chars(line)) }
 
-pub fn upload_line(upload: Upload) -> Text { "upload {upload.permit.path}" }
+pub fn upload_line(upload: Upload) -> Text {
+  page = upload.version.document.destination() else return "upload {upload.permit.path}"
+  "redirect {upload.permit.path} -> {page}"
+}
 
 // Returns a line for each thing that someone has to put right.
 pub fn problems(plan: Plan) -> List<Text> {

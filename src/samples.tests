@@ -2,6 +2,7 @@
 import ./address { Home }
 import ./document { Version, hash_of }
 import ./ledger { Ledger, Published }
+import ./moves { parse }
 import ./permit { ETag }
 import ./scan
 import ./situation { HostedFile, Situation }
@@ -11,6 +12,7 @@ pub fn situation_of(
   built: [(Str, Str)],
   published: [(Str, Str)] = [],
   by_client: [(Str, Str)] = [],
+  moves: Str = "",
 ) -> Situation {
   var situation = Situation { built: Map(), hosted: Map(), ledger: Ledger.new("host") }
   for (path, contents) in built { situation.built[path] = version_of(path, contents) }
@@ -20,9 +22,12 @@ pub fn situation_of(
   }
 
   for (path, contents) in by_client { situation.hosted[path] = hosted(path, contents, `"edited"`) }
+  situation.fates = parse(moves, Home.unknown(), situation.built)
   situation.resolve_folders()
   situation
 }
+
+pub fn redirect_to(href: Str) -> Text { "<meta http-equiv=refresh content=\"0; url={href}\">" }
 
 fn version_of(path: Str, contents: Str) -> Version {
   Version { hash: hash_of(contents), document: scan.scan(Home.unknown(), path, contents) }

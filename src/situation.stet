@@ -2,6 +2,7 @@
 import ./document { Document, Version }
 import ./ledger { Ledger }
 import ./live { Site }
+import ./moves { Fate }
 import ./permit { Approval, ETag, Permit }
 
 // `hash` is none for a file that only concerns the client, such as a photo that they uploaded.
@@ -11,18 +12,23 @@ pub data Situation {
   built: Map<Text, Version>,
   hosted: Map<Text, HostedFile>,
   ledger: Ledger,
+  fates: Map<Text, Fate> = Map(),
   approvals: List<Approval> = [],
 }
 
 // Has each link to a folder name that folder's index page, which can't be known from one file.
 pub fn Situation.resolve_folders(edit self) {
-  names = Set.of(@built.keys() + @hosted.keys())
+  names = Set.of(@built.keys() + @hosted.keys() + @fates.keys())
   for _, edit version in @built { version.document.resolve_folders(names) }
   for _, edit file in @hosted { file.document.resolve_folders(names) }
 }
 
 pub fn Situation.live_site(self) -> Site {
   Site { files: Map.of_pairs(@hosted.map((path, file) => (copy path, copy file.document))) }
+}
+
+pub fn Situation.is_as_published(self, path: Str) -> Bool {
+  @hosted.get(path) is some(file) and @ledger.etag(path) == file.etag
 }
 
 // Returns leave to change a file, or none if that would undo the client's work without approval.

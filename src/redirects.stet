@@ -1,0 +1,89 @@
+// Merges this release's moves with the redirects that are already on the host.
+//
+// A redirect is a small page at the old address, so the host itself is the record of earlier
+// releases' redirects.
+import ./address
+import ./document { Document, Version, hash_of }
+import ./moves { Fate }
+import ./situation { Situation }
+
+pub data Redirects {
+  // The redirects that are missing from the host, or that have to lead somewhere else.
+  wanted: Map<Text, Version> = Map(),
+  // The addresses that are gone, or that lead to one that is.
+  gone: Set<Text> = Set(),
+}
+
+pub fn merge(situation: Situation) -> Redirects {
+  fates = all_fates(situation)
+  var redirects = Redirects {}
+  for path, fate in fates {
+    match final_fate(situation, fates, path) else fate {
+      :moved_to(page) => if situation.hosted.get(path)?.document.destination() != page {
+        redirects.wanted[path] = redirect_page(path, page)
+      }
+      :gone => redirects.gone.add(path)
+    }
+  }
+
+  redirects
+}
+
+// Returns the next step from each old address. What the agency says overrides what the host has.
+fn all_fates(situation: Situation) -> Map<Text, Fate> {
+  var fates = copy situation.fates
+  built_pages = situation.built.keys()
+    .filter(path => address.is_page(path))
+    .group_by(path => copy situation.built[path].hash)
+  for path, file in situation.hosted {
+    if situation.built.has(path) or fates.has(path) { continue }
+    if file.document.destination() is some(page) {
+      fates[path] = :moved_to(page)
+    } else if address.is_page(path) and situation.is_as_published(path) {
+      // A page that has only been renamed needn't be listed.
+      if built_pages.get(file.hash else continue) is some([twin]) { fates[path] = :moved_to(twin) }
+    }
+  }
+
+  fates
+}
+
+// Follows the moves from `start` to their end. Returns none if they go round in a circle.
+fn final_fate(situation: Situation, fates: Map<Text, Fate>, start: Str) -> Fate? {
+  var at = Text(start), visited = Set<Text>()
+  while visited.add(at) {
+    // A site generator can write redirects of its own.
+    if situation.built.get(at)?.document.destination() is some(next) {
+      at = next
+      continue
+    }
+
+    match fates.get(at) {
+      some(:moved_to(next)) => at = next
+      some(:gone) => return :gone
+      none => return :moved_to(at)
+    }
+  }
+
+  none
+}
+
+fn redirect_page(path: Str, page: Str) -> Version {
+  claim result.document.redirects_to(page)
+
+  href = address.relative_href(path, page)  // It's percent-encoded, so it's safe in an attribute.
+  contents = """
+    <!doctype html>
+    <meta charset="utf-8">
+    <title>Moved</title>
+    <meta http-equiv="refresh" content="0; url={href}">
+    <link rel="canonical" href="{href}">
+    <p>This page has <a href="{href}">moved</a>.</p>
+
+    """
+  Version {
+    hash: hash_of(contents),
+    document: Document { redirect: :to(page) },
+    generated: contents,
+  }
+}

@@ -1,0 +1,51 @@
+import ./address { Home }
+import ./samples { redirect_to, situation_of }
+import ./scan
+
+fn Redirects.listed(self) -> List<Text> {
+  @wanted.map((path, version) => "{path} {version.document.destination() else "nowhere"}").sorted()
+}
+
+test "an earlier release's redirect is pointed at where its page has moved" {
+  situation = situation_of(
+    built: [("d.html", "new")],
+    published: [
+      ("a.html", redirect_to("b.html")),
+      ("b.html", "old"),
+      ("x.html", redirect_to("d.html")),
+    ],
+    moves: "b.html -> c.html\nc.html -> d.html",
+  )
+  expect merge(situation).listed() == ["a.html d.html", "b.html d.html", "c.html d.html"]
+}
+
+test "a move skips a redirect that the generator wrote" {
+  situation =
+    situation_of([("b.html", redirect_to("c.html")), ("c.html", "")], moves: "a.html -> b.html")
+  expect merge(situation).listed() == ["a.html c.html"]
+}
+
+test "a renamed page is found, unless it's the client's or could be either of two" {
+  situation = situation_of(
+    built: [("new.html", "one"), ("twin1.html", "two"), ("twin2.html", "two")],
+    published: [("old.html", "one"), ("unclear.html", "two")],
+    by_client: [("copy.html", "one")],
+  )
+  expect merge(situation).listed() == ["old.html new.html"]
+}
+
+test "the redirects to a page that's gone are gone too" {
+  situation = situation_of([], [("a.html", redirect_to("b.html"))], moves: "b.html -> gone")
+  expect merge(situation) == Redirects { gone: Set.of(["a.html", "b.html"]) }
+}
+
+test "a circle of redirects on the host is left alone" {
+  circle: [(Str, Str)] = [("a.html", redirect_to("b.html")), ("b.html", redirect_to("a.html"))]
+  expect merge(situation_of([], by_client: circle)) == Redirects {}
+}
+
+test "a redirect's page says what the plan takes it to say" {
+  page = each("index.html", "old/index.html", `new/"it's" <b> & 100%.html`)
+  contents = redirect_page("old/a.html", page).generated else panic("it's generated")
+  expect scan.scan(Home.unknown(), "old/a.html", contents).redirect == :to(page)
+}
