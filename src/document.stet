@@ -25,6 +25,13 @@ pub fn Document.redirects_to(self, file: Str) -> Bool {
   @redirect is some(:to(page)) and page == file
 }
 
+// Every file that it refers to in any way.
+pub fn Document.references(self) -> List<Text> {
+  var files = @needs.keys() + @links.keys() + @mentions.keys()
+  if @destination() is some(page) { files.push(page) }
+  files
+}
+
 // One version of a file: the hash of its contents, and what those refer to.
 pub data Version {
   hash: Text,

@@ -1,0 +1,57 @@
+import ./samples { redirect_to, situation_of }
+
+fn retirement_in(situation: Situation) -> Retirement {
+  var site = situation.live_site()
+  plan(situation, redirects.merge(situation), edit site)
+}
+
+fn Retirement.removed(self) -> List<Text> { @removals.map(permit => copy permit.path) }
+
+const styled: [(Str, Str)] = [("a.css", "b \{ c: url(z.png) }"), ("z.png", "photo")]
+
+test "a stylesheet goes before its images, and the client's own files stay" {
+  retirement = retirement_in(situation_of([], styled, by_client: [("menu.pdf", "soup")]))
+  expect retirement.removed() == ["a.css", "z.png"] and retirement.waiting.is_empty()
+}
+
+test "a file waits while anything that stays refers to it" {
+  page =
+    each("<link rel=stylesheet href=a.css>", "<a href=a.css>", "<script>load('a.css')</script>")
+  retirement = retirement_in(
+    if each(true, false) {
+      situation_of([], styled, by_client: [("page.html", page)])
+    } else {
+      situation_of([("page.html", page)], styled)
+    }
+  )
+  expect retirement.removed().is_empty()
+  expect retirement.waiting.into_list()
+    == [("a.css", :blocked(:needed_by("page.html"))), ("z.png", :blocked(:needed_by("a.css")))]
+}
+
+test "a file that the client edited stays, with what it needs, until that's approved" {
+  var situation = situation_of([], styled, by_client: [("a.css", "d \{ e: url(z.png) }")])
+  retirement = retirement_in(situation)
+  expect retirement.removed().is_empty() and retirement.waiting.keys() == ["z.png"]
+
+  situation.approvals.push(retirement.conflicts[0].approval)
+  expect retirement_in(situation).removed() == ["a.css", "z.png"]
+}
+
+test "a page stays until it's said to be gone, and then goes after its redirects" {
+  published: [(Str, Str)] = [
+    ("a.html", "<a href=b.html><img src=c.png>"),
+    ("b.html", "<a href=a.html>"),
+    ("c.png", "photo"),
+    ("old.html", redirect_to("a.html")),
+  ]
+  silent = retirement_in(situation_of([], published))
+  expect silent.removed().is_empty() and silent.waiting["a.html"] == :fate_unknown
+
+  linked = retirement_in(situation_of([], published, moves: "a.html -> gone"))
+  expect linked.removed() == ["old.html"]
+  expect linked.waiting["a.html"] == :blocked(:needed_by("b.html"))
+
+  both = retirement_in(situation_of([], published, moves: "a.html -> gone\nb.html -> gone"))
+  expect both.removed() == ["old.html", "b.html", "a.html", "c.png"]
+}
