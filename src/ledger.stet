@@ -56,6 +56,8 @@ pub fn Ledger.hash_at(self, path: Str, etag: ETag) -> Text? {
 
 pub fn Ledger.record(edit self, path: Str, take version: Published) { @published[path] = version }
 
+pub fn Ledger.forget(edit self, path: Str) { _ = @published.swap_remove(path) }
+
 pub fn Ledger.intend(edit self, path: Str, take intent: Intent) { @intents[path] = intent }
 
 // Takes in a version that was found on the host. `built_hash` is that of the build's file, if any.
@@ -72,6 +74,10 @@ pub fn Ledger.observe(edit self, path: Str, take found: Published, built_hash: T
 }
 
 // Call this once every file on the host has been observed.
-pub fn Ledger.finish_survey(edit self) {
+pub fn Ledger.finish_survey(edit self, is_on_host: fn(Str) -> Bool) {
+  for path, intent in @intents {
+    if intent is :delete and not is_on_host(path) { _ = @published.swap_remove(path) }
+  }
+
   if not @has_write_in_doubt { @intents.clear() }
 }

@@ -38,7 +38,7 @@ test "an intended write is the publisher's, until a survey that no write can fol
   var ledger = with_one_page()
   ledger.intend("a.html", :put("second"))
   ledger.has_write_in_doubt = each(true, false)
-  ledger.finish_survey()
+  ledger.finish_survey(_ => true)
   ledger.observe("a.html", version("second", 2), built_hash: "third")
   expect (ledger.etag("a.html") == `"2"`) == ledger.has_write_in_doubt
 }
@@ -48,4 +48,14 @@ test "old contents that came back after an intended write are the client's" {
   ledger.intend("a.html", :put("second"))
   ledger.observe("a.html", version("first", 3), built_hash: "second")
   expect ledger.etag("a.html") == `"1"`
+}
+
+test "a missing file is forgotten only if the publisher meant to delete it" {
+  var ledger = with_one_page()
+  ledger.finish_survey(_ => false)
+  expect ledger.etag("a.html") == `"1"`
+
+  ledger.intend("a.html", :delete)
+  ledger.finish_survey(_ => false)
+  expect ledger.etag("a.html") is none
 }

@@ -45,8 +45,9 @@ Options is cli.Cli {
 fn run(options: Options) -> Bool {
   _lock = lock_state(options.state.path(), options.build.path())
   var publisher = prepare(options)
-  problems = report.problems(publisher.publish(options.settle))
-  for line in problems { report.print(line) }
+  plan = publisher.publish(options.settle)
+  problems = report.problems(plan)
+  for line in report.waiting(plan) + problems { report.print(line) }
   problems.is_empty()
 }
 

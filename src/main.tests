@@ -1,8 +1,8 @@
 // These tests run the real main against a fake host, which checks the rules at every write.
 import tasks
 import server/scenarios {
-  Behavior, set_peer_behavior, CommandResult, Peers, checkpoint, peer_address, run_command,
-  set_peer, write_file,
+  Behavior, set_peer_behavior, start_command, wait, wait_for, CommandResult, Peers, checkpoint,
+  peer_address, run_command, set_peer, write_file,
 }
 import ./fake_host { FakeHost }
 
@@ -136,6 +136,37 @@ test "an address lives on through later releases that don't mention it" {
   })
 }
 
+test "a release retires what it has replaced, once nothing refers to it" {
+  with_host(() => {
+    publish_cleanly("one")
+    expect publish("two") == CommandResult {
+      stdout: """
+        upload img/two.png
+        upload two.css
+        upload team/index.html
+        upload index.html
+        waiting about.html: it has left the build, and no move says what became of it
+        waiting img/one.png: one.css refers to it
+        waiting one.css: about.html refers to it
+
+        """,
+    }
+
+    expect publish("two --moves two.moves") == CommandResult {
+      stdout: "redirect about.html -> team/index.html\nretire one.css\nretire img/one.png\n",
+    }
+  })
+}
+
+test "an image that the client starts to use during the uploads isn't retired" {
+  with_host(() => {
+    publish_cleanly("one")
+    Peers.client_saves_during_run("news.html", `<img src="img/one.png">`)
+    run = publish("two --moves two.moves")
+    expect run.stdout.ends_with("retire one.css\nwaiting img/one.png: news.html refers to it\n")
+  })
+}
+
 // ## Interruptions
 
 // Expects the host to have each file of this release.
@@ -196,6 +227,24 @@ test "a run waits for a write that an earlier one left in doubt, and only then" 
     set_peer_behavior("host", Behavior { path: "/files/one.css" })
     expect publish("one").stdout
       .starts_with(if status == 500 { "wait 60s" } else { "upload one.css" })
+    expect_live("one")
+  })
+}
+
+test "a removal that lands late doesn't take a file from the next release" {
+  with_host(() => {
+    publish_cleanly("one")
+    set_peer_behavior("host", Behavior { path: "/files/img/one.png", response: :late(25s) })
+    process = start_command("publish two --moves two.moves --state state")
+    wait_for(10s, () => process.stdout().contains("retire one.css"))
+    wait(100ms)
+    process.signal(:term)
+    _ = process.wait_for_exit(1s)
+    expect Peers.contents("img/one.png") == "one"
+
+    set_peer_behavior("host", Behavior { path: "/files/img/one.png" })
+    publish_cleanly("one")
+    wait(1m)
     expect_live("one")
   })
 }

@@ -4,6 +4,7 @@ import ./live { Obstacle, Site }
 import ./order { Order }
 import ./permit { Permit }
 import ./redirects
+import ./retire { Delay, Retirement }
 import ./situation { Conflict, Situation }
 
 pub data Upload { permit: Permit, version: Version }
@@ -13,7 +14,9 @@ pub type Hold = blocked(Obstacle) | waits_for(Text)
 
 pub data Plan {
   uploads: List<Upload> = [],
+  removals: List<Permit> = [],
   held: Map<Text, Hold> = Map(),
+  waiting: Map<Text, Delay> = Map(),
   conflicts: List<Conflict> = [],
   // The site once the plan has been carried out.
   outcome: Site,
@@ -25,7 +28,25 @@ pub fn make(situation: Situation) -> Plan {
   var uploads = plan.permitted_uploads(situation, situation.built)
   for path, upload in plan.permitted_uploads(situation, redirects.wanted) { uploads[path] = upload }
   plan.schedule(uploads)
-  plan
+
+  Retirement { removals, waiting, conflicts } = retire.plan(situation, redirects, edit plan.outcome)
+  Plan { ..plan, removals, waiting, conflicts: plan.conflicts + conflicts }
+}
+
+pub type Step = upload(Upload) | remove(Permit)
+
+pub fn Step.path(self) -> Str {
+  match self {
+    :upload(upload) => upload.permit.path
+    :remove(permit) => permit.path
+  }
+}
+
+// Returns the steps to take before the next survey. Removals get a survey of their own, since the
+// client may start to use a file while the uploads are going on.
+pub fn Plan.next_steps(self) -> List<Step> {
+  if @uploads.is_empty() { return @removals.map(permit => Step.remove(permit)) }
+  @uploads.map(upload => Step.upload(upload))
 }
 
 // Returns an upload for each wanted file that the host lacks, unless the client's work is in the

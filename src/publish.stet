@@ -7,8 +7,8 @@ import ./host { Setback, WriteResult }
 import ./ledger { Ledger, Published }
 import ./live { Site }
 import ./moves { Fate }
-import ./permit { Approval }
-import ./plan { Plan, Upload }
+import ./permit { Approval, Permit }
+import ./plan { Plan, Step, Upload }
 import ./report
 import ./situation { Situation }
 import ./survey { Surveyor }
@@ -46,12 +46,13 @@ pub fn Publisher.publish(edit self, settle: Duration) -> Plan {
   loop {
     situation = @look()
     plan = plan.make(situation)
-    if plan.uploads.is_empty() {
+    steps = plan.next_steps()
+    if steps.is_empty() {
       @ledger.save(@state_folder)
       return plan
     }
 
-    stop = @run_round(situation.live_site(), plan) else continue
+    stop = @run_round(situation.live_site(), steps) else continue
     if stop.writes_done > 0 { delays.reset() }
     if not (stop.setback.may_pass and delays.wait(stop.setback.retry_after)) {
       fail Failure.stopped("can't change {stop.path}: {stop.setback.reason}")
@@ -70,27 +71,35 @@ fn Publisher.outwait_earlier_run(edit self, settle: Duration) {
 // The write that ended a round early.
 data Stop { path: Text, setback: Setback, writes_done: Int }
 
-fn Publisher.run_round(edit self, take site: Site, plan: Plan) -> Stop? {
-  was_in_doubt = @ledger.has_write_in_doubt
-  for upload in plan.uploads {
-    @ledger.intend(upload.permit.path, :put(upload.version.hash))
+fn Publisher.run_round(edit self, take site: Site, steps: [Step]) -> Stop? {
+  for step in steps {
+    @ledger.intend(
+      step.path(),
+      if step is :upload(upload) { :put(upload.version.hash) } else { :delete },
+    )
   }
 
+  was_in_doubt = @ledger.has_write_in_doubt
   @ledger.has_write_in_doubt = true  // This is what the next run finds if this one is killed.
   @ledger.save(@state_folder)
 
-  stop = @send_writes(edit site, plan)
+  stop = @take_steps(edit site, steps)
   @ledger.has_write_in_doubt = was_in_doubt or stop?.setback.is_in_doubt == true
   @ledger.save(@state_folder)
   stop
 }
 
-// Later writes rely on earlier ones, so the first that isn't confirmed ends the round.
-fn Publisher.send_writes(edit self, edit site: Site, plan: Plan) -> Stop? {
-  for writes_done, upload in plan.uploads {
-    path = upload.permit.path
-    if @upload(edit site, upload) is :failed(setback) { return Stop { path, setback, writes_done } }
-    @approvals.retain(approval => approval.path != path)  // An approval is good for one write.
+// Later steps rely on earlier ones, so the first that isn't confirmed ends the round.
+fn Publisher.take_steps(edit self, edit site: Site, steps: [Step]) -> Stop? {
+  for writes_done, step in steps {
+    result = match step {
+      :upload(upload) => @upload(edit site, upload)
+      :remove(permit) => @remove(edit site, permit)
+    }
+
+    if result is :failed(setback) { return Stop { path: step.path(), setback, writes_done } }
+    @approvals.retain(approval => approval.path != step.path())  // Each is good for one write.
+    report.print(report.step_line(step))
   }
 
   none
@@ -119,8 +128,20 @@ fn Publisher.upload(edit self, edit site: Site, upload: Upload) -> WriteResult {
     if given_etag is some(etag) {
       @ledger.record(permit.path, Published { hash: version.hash, etag })
     }
+  }
 
-    report.print(report.upload_line(upload))
+  result
+}
+
+fn Publisher.remove(edit self, edit site: Site, permit: Permit) -> WriteResult {
+  claim before host.Host.delete(_, sent) { (old site).allows_removal(sent.path) }
+
+  if site.obstacle_to_removal(permit.path) is not none { panic("a plan keeps to the rules") }
+
+  result = @surveyor.host.delete(permit)
+  if result is :done(_) {
+    site.remove(permit.path)
+    @ledger.forget(permit.path)
   }
 
   result

@@ -1,15 +1,22 @@
 // The lines that tell the user what was done, and what's left for them.
 import printf
 import ./live { Obstacle }
-import ./plan { Hold, Plan, Upload }
+import ./plan { Hold, Plan, Step }
+import ./retire { Delay }
 import ./situation { ClientChange }
 
 // The client chooses some of the names in a line, so it can't be trusted with a terminal.
 pub fn print(line: Str) { Console.print(printf.replace_control_chars(line)) }
 
-pub fn upload_line(upload: Upload) -> Text {
-  page = upload.version.document.destination() else return "upload {upload.permit.path}"
-  "redirect {upload.permit.path} -> {page}"
+pub fn step_line(step: Step) -> Text {
+  :upload(upload) = step else return "retire {step.path()}"
+  page = upload.version.document.destination() else return "upload {step.path()}"
+  "redirect {step.path()} -> {page}"
+}
+
+// Returns a line for each file that's waiting to be retired.
+pub fn waiting(plan: Plan) -> List<Text> {
+  plan.waiting.map((path, delay) => "waiting {path}: {describe_delay(delay)}").sorted()
 }
 
 // Returns a line for each thing that someone has to put right.
@@ -33,6 +40,13 @@ fn describe_hold(hold: Hold) -> Text {
   match hold {
     :blocked(obstacle) => describe_obstacle(obstacle)
     :waits_for(other) => "waits for {other}"
+  }
+}
+
+fn describe_delay(delay: Delay) -> Text {
+  match delay {
+    :blocked(obstacle) => describe_obstacle(obstacle)
+    :fate_unknown => "it has left the build, and no move says what became of it"
   }
 }
 

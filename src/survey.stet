@@ -37,7 +37,7 @@ pub fn Surveyor.survey(
     hosted[listing.path] = file
   }
 
-  ledger.finish_survey()
+  ledger.finish_survey(path => hosted.has(path))
   @seen = hosted
   hosted
 }
