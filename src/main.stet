@@ -1,3 +1,4 @@
+// publisher plan BUILD --state DIR
 // publisher publish BUILD --state DIR
 //
 // Publishes a static site file by file. HOST_URL says where the host's interface is, and HOST_TOKEN
@@ -20,6 +21,7 @@ import ./survey { Surveyor }
 
 // Publishes a static site file by file, to the host at HOST_URL with the token in HOST_TOKEN.
 type Command =
+  | plan(Options)     // report what publishing would do, and change nothing
   | publish(Options)  // bring the host up to date with the build
 
 Command is cli.Cli
@@ -42,10 +44,11 @@ Options is cli.Cli {
 }
 
 // Returns whether the run left nothing for the user to put right.
-fn run(options: Options) -> Bool {
+fn run(command: Command) -> Bool {
+  :plan(options) | :publish(options) = command
   _lock = lock_state(options.state.path(), options.build.path())
   var publisher = prepare(options)
-  plan = publisher.publish(options.settle)
+  plan = if command is :plan(_) { publisher.preview() } else { publisher.publish(options.settle) }
   problems = report.problems(plan)
   for line in report.waiting(plan) + problems { report.print(line) }
   problems.is_empty()
@@ -95,9 +98,9 @@ fn read_moves(file: cli.File?) -> Text {
 }
 
 fn main() -> u8 {
-  :publish(options) = cli.read<Command>("publisher") catch e { return cli.report(e) }
+  command = cli.read<Command>("publisher") catch e { return cli.report(e) }
   with Http = client.new_pool(quiet: true) {
-    is_clean = run(options) catch failure {
+    is_clean = run(command) catch failure {
       return match failure {
         :bad_input(message) => io.report(2, "publisher: {system.unquoted_line(message)}")
         :stopped(message) => io.report(3, "publisher: {system.unquoted_line(message)}")

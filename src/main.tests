@@ -167,6 +167,29 @@ test "an image that the client starts to use during the uploads isn't retired" {
   })
 }
 
+test "a plan says what publishing then does, and changes nothing" {
+  with_host(() => {
+    publish_cleanly("one")
+    _ = Peers.take_writes()
+    planned = run_command("plan two --moves two.moves --state state")
+    expect planned.exit_code == 0 and Peers.take_writes().is_empty()
+    expect planned.stdout
+      == publish("two --moves two.moves").stdout.lines().map(line => "would {line}\n").join("")
+  })
+}
+
+test "broken links are reported, including those that are written with the site's address" {
+  with_host(() => {
+    publish_cleanly("one")
+    Peers.client_saves("news.html", `<a href="https://www.example.com/sale.html">`)
+    expect publish("one") == CommandResult {}
+    expect publish("one --address https://example.com") == CommandResult {
+      exit_code: 1,
+      stdout: "broken news.html: links to sale.html, which isn't on the host\n",
+    }
+  })
+}
+
 // ## Interruptions
 
 // Expects the host to have each file of this release.

@@ -1,4 +1,5 @@
 // Decides what to change on the host, and in what order. Nothing here reads a file or makes a call.
+import ./broken { BrokenLink }
 import ./document { Version }
 import ./live { Obstacle, Site }
 import ./order { Order }
@@ -18,6 +19,7 @@ pub data Plan {
   held: Map<Text, Hold> = Map(),
   waiting: Map<Text, Delay> = Map(),
   conflicts: List<Conflict> = [],
+  broken: List<BrokenLink> = [],
   // The site once the plan has been carried out.
   outcome: Site,
 }
@@ -30,7 +32,8 @@ pub fn make(situation: Situation) -> Plan {
   plan.schedule(uploads)
 
   Retirement { removals, waiting, conflicts } = retire.plan(situation, redirects, edit plan.outcome)
-  Plan { ..plan, removals, waiting, conflicts: plan.conflicts + conflicts }
+  broken = broken.find(plan.outcome, situation.built)
+  Plan { ..plan, removals, waiting, broken, conflicts: plan.conflicts + conflicts }
 }
 
 pub type Step = upload(Upload) | remove(Permit)
@@ -42,11 +45,16 @@ pub fn Step.path(self) -> Str {
   }
 }
 
+pub fn Plan.all_steps(self) -> List<Step> {
+  @uploads.map(upload => Step.upload(upload)) + @removals.map(permit => Step.remove(permit))
+}
+
 // Returns the steps to take before the next survey. Removals get a survey of their own, since the
 // client may start to use a file while the uploads are going on.
 pub fn Plan.next_steps(self) -> List<Step> {
-  if @uploads.is_empty() { return @removals.map(permit => Step.remove(permit)) }
-  @uploads.map(upload => Step.upload(upload))
+  var steps = @all_steps()
+  if not @uploads.is_empty() { steps.truncate(@uploads.size) }
+  steps
 }
 
 // Returns an upload for each wanted file that the host lacks, unless the client's work is in the

@@ -22,7 +22,7 @@ pub data Publisher {
   state_folder: Path,
 }
 
-pub fn Publisher.look(edit self) -> Situation {
+fn Publisher.look(edit self) -> Situation {
   hosted = @surveyor.survey(@build.files, edit @ledger)
   var situation = Situation {
     built: @build.files,
@@ -34,6 +34,19 @@ pub fn Publisher.look(edit self) -> Situation {
 
   situation.resolve_folders()
   situation
+}
+
+// Prints the steps that publishing would take, and returns their plan.
+pub fn Publisher.preview(edit self) -> Plan {
+  claim host.Host.put never called and host.Host.delete never called and Ledger.save never called
+
+  if @ledger.has_write_in_doubt {
+    report.print("would wait for the host to finish an earlier run's writes")
+  }
+
+  plan = plan.make(@look())
+  for step in plan.all_steps() { report.print("would {report.step_line(step)}") }
+  plan
 }
 
 // Works in rounds, each of which starts from a new survey, until there's nothing left to do. So a

@@ -1,5 +1,6 @@
 // The lines that tell the user what was done, and what's left for them.
 import printf
+import ./broken { BrokenLink }
 import ./live { Obstacle }
 import ./plan { Hold, Plan, Step }
 import ./retire { Delay }
@@ -27,7 +28,16 @@ pub fn problems(plan: Plan) -> List<Text> {
   })
 
   held = plan.held.map((path, hold) => "held {path}: {describe_hold(hold)}")
-  conflicts.sorted() + held.sorted()
+  broken = plan.broken.map(link => "broken {link.file}: {describe_broken(link)}")
+  conflicts.sorted() + held.sorted() + broken.sorted()
+}
+
+fn describe_broken(link: BrokenLink) -> Text {
+  match link.fault {
+    :missing_asset => describe_obstacle(:lacks(link.target))
+    :missing_page => "links to {link.target}, which isn't on the host"
+    :bad_redirect => describe_obstacle(:no_real_page(link.target))
+  }
 }
 
 table describe_change(change: ClientChange) -> Str {
