@@ -14,6 +14,9 @@ pub shared type FakeHost {
   writes: List<Text> = [],
   // A file that the client saves just before the next write arrives, with its contents.
   ambush: (Text, Text)? = none,
+  writes_allowed: Int? = none,
+  // The pages that the release adds, which no menu may mention early.
+  new_pages: List<Text> = [],
 }
 
 pub fn FakeHost.new() -> FakeHost { FakeHost {} }
@@ -42,6 +45,10 @@ fn FakeHost.listing(self) -> Text {
 fn FakeHost.write(edit self, request: PeerRequest, path: Str) -> FakeResponse {
   if @ambush.take() is some((edited, contents)) { @client_saves(edited, contents) }
 
+  if @writes_allowed is some(limit) and @writes.size >= limit {
+    return FakeResponse { status: 403 }
+  }
+
   etag = @files.get(path)?.etag
   if request.header("if-match") is some(expected) and etag != expected
       or request.header("if-none-match") == "*" and etag is not none {
@@ -55,6 +62,10 @@ fn FakeHost.write(edit self, request: PeerRequest, path: Str) -> FakeResponse {
   @writes.push("{request.route[0]} {path}")
   var response = FakeResponse { status: 204 }
   if request.route[0] == "PUT" {
+    // A page that visitors can already reach never links to a new one that isn't there yet.
+    linked = targets(path, request.body, ["<a href=\""])
+    expect etag is none or linked.all(page => @files.has(page) or not @new_pages.has(page))
+
     @store(path, request.body, is_clients: false)
     response.headers = [("etag", @files[path].etag)]
   } else {
@@ -109,6 +120,15 @@ pub fn FakeHost.redirect(self, path: Str) -> Text? {
 
 // Returns the writes that have been made since it was last asked.
 pub fn FakeHost.take_writes(edit self) -> List<Text> { replace(edit @writes, []) }
+
+pub fn FakeHost.refuse_writes_after(edit self, count: Int?) { @writes_allowed = count }
+
+pub fn FakeHost.expect_new_pages(edit self, take pages: List<Text>) { @new_pages = pages }
+
+// Returns the files that a file on the host links to.
+pub fn FakeHost.linked(self) -> List<Text> {
+  @files.map((path, file) => targets(path, file.contents, ["<a href=\""])).join([])
+}
 
 pub fn FakeHost.client_saves(edit self, path: Str, contents: Str) {
   @store(path, contents, is_clients: true)

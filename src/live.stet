@@ -27,6 +27,8 @@ pub fn Site.obstacle_to_put(self, path: Str, document: Document) -> Obstacle? {
     return :no_real_page(page)
   }
 
+  // The redirects to anything else are broken already, and a circle of them couldn't be mended.
+  if not @has_real_page(path) { return none }
   for other, theirs in @files {
     if other != path and theirs.redirects_to(path) { return :redirected_from(other) }
   }
@@ -47,10 +49,15 @@ pub fn Site.obstacle_to_removal(self, path: Str) -> Obstacle? {
   none
 }
 
+// Whether a visitor to `path` gets a file with no further hop.
+pub spec fn Site.serves(self, path: Str) -> Bool {
+  @files.has(path) and @files[path].redirect is none
+}
+
 pub spec fn Site.allows_put(self, path: Str, document: Document) -> Bool {
   (every need in document.needs { @files.has(need) })
-    and (if document.redirect is some(:to(page)) { page != path and @has_real_page(page) })
-    and (if document.redirect is not none {
+    and (if document.redirect is some(:to(page)) { page != path and @serves(page) })
+    and (if document.redirect is not none and @serves(path) {
       every other, theirs in @files { other == path or not theirs.redirects_to(path) }
     })
 }

@@ -1,10 +1,13 @@
 // These tests run the real main against a fake host, which checks the rules at every write.
+import random
 import tasks
 import server/scenarios {
   Behavior, set_peer_behavior, start_command, wait, wait_for, CommandResult, Peers, checkpoint,
   peer_address, run_command, set_peer, write_file,
 }
 import ./fake_host { FakeHost }
+import ./random_sites { Release, images, pages, pick, random_page, random_release, styles }
+import ./samples { redirect_to }
 
 with scenarios
 with Peers = FakeHost.new()
@@ -277,5 +280,110 @@ test "of two runs at once, one gives way or goes second" {
     runs = simulate(only: [], () => tasks.map(["one", "two"], release => publish(release)))
     expect runs.any(run => run.exit_code == 0)
     expect runs.all(run => run.exit_code == 0 or run.stderr.contains("another run is using"))
+  })
+}
+
+// ## Random histories
+
+// Writes a release to the disk, and returns the arguments that name it.
+fn stage(release: Release, folder: Str) -> Text {
+  for path, contents in release.files { write_file("{folder}/{path}", contents) }
+  write_file("{folder}.moves", release.moves_file())
+  "{folder} --moves {folder}.moves"
+}
+
+// Returns options that approve every conflict in a report.
+fn approve_all(run: CommandResult) -> Text {
+  approvals = run.stdout.lines().filter_map(line => line.cut_text("--approve ").1)
+  for approval in approvals { Peers.approve_losing(approval.cut('@').0) }
+  approvals.map(approval => " --approve {approval}").join("")
+}
+
+// Returns the path of the file that the client deleted, if that's what they did.
+fn client_meddles(edit rng: random.Rng) -> Text? {
+  page = pick(edit rng, pages)
+  match rng.below(8) {
+    0 => Peers.client_saves(page, random_page(edit rng, styles, images))
+    1 => Peers.client_saves(page, redirect_to("/{pick(edit rng, pages)}"))
+    2 => Peers.client_saves(pick(edit rng, images), "the client's picture")
+    3 => {
+      deleted = if rng.below(2) == 0 { page } else { pick(edit rng, images) }
+      Peers.client_deletes(deleted)
+      return deleted
+    }
+    else => {}
+  }
+
+  none
+}
+
+// Whether a release says that a page is gone, or that it leads to one that is.
+fn is_gone(page: Str, release: Release, redirects: Map<Text, Text>) -> Bool {
+  var at = Text(page)
+  for _ in pages {
+    if release.files.has(at) { return false }
+    at = release.moves.get(at) else redirects.get(at) else return false
+    if at == "gone" { return true }
+  }
+
+  false
+}
+
+// Publishes a release, perhaps only in part, and checks what the fake can't see in a single write.
+fn publish_checked(release: Release, arguments: Str) {
+  had = Peers.paths()
+  redirects = Map.of_pairs(had.filter_map(path => (copy path, try Peers.redirect(path))))
+  _ = Peers.take_writes()
+  run = publish(arguments)
+  expect run.exit_code is 0 | 1 or run.stderr.contains("403")
+
+  lost = had.filter(path => Peers.contents(path) is none)
+  expect lost.all(path => not pages.has(path) or is_gone(path, release, redirects))
+  if run.exit_code == 3 { return }
+
+  expect not Peers.linked().any(path => lost.has(path))
+  for path, contents in release.files {
+    is_reported = run.stdout.contains("held {path}:") or run.stdout.contains("conflict {path}:")
+    expect (Peers.contents(path) == contents) != is_reported
+  }
+
+  _ = Peers.take_writes()
+  expect publish(arguments).exit_code == run.exit_code and Peers.take_writes().is_empty()
+}
+
+test "the rules hold through any releases, stops and edits, and a sound release mends all" (
+  seed: u64,
+) {
+  set_time_limit(120s)
+  with_host(() => {
+    var rng = random.new(seed), deleted = List<Text>()
+    for number in 0..6 {
+      release = random_release(edit rng, is_sound: false)
+      var arguments = stage(release, "release{number}")
+      if client_meddles(edit rng) is some(path) { deleted.push(path) }
+      if rng.below(3) == 0 {
+        arguments += approve_all(run_command("plan {arguments} --state state"))
+      }
+
+      Peers.expect_new_pages(release.files.keys().filter(path => not deleted.has(path)))
+      Peers.refuse_writes_after(if rng.below(3) == 0 { rng.below(8) } else { none })
+      publish_checked(release, arguments)
+    }
+
+    release = random_release(edit rng, is_sound: true)
+    arguments = stage(release, "last")
+    Peers.expect_new_pages(release.files.keys())
+    Peers.refuse_writes_after(none)
+
+    // Overriding the client's page can free an image that they edited, which needs approval too.
+    first = publish(arguments + approve_all(run_command("plan {arguments} --state state")))
+    publish_cleanly(arguments + approve_all(first))
+    for path, contents in release.files { expect Peers.contents(path) == contents }
+    for from, to in release.moves { expect Peers.redirect(from) == to }
+    for path in Peers.paths() {
+      expect release.files.has(path)
+        or release.moves.has(path)
+        or Peers.contents(path) == "the client's picture"
+    }
   })
 }

@@ -29,15 +29,17 @@ pub fn Order.new(site: Site, changes: Map<Text, Document>) -> Order {
       if not site.files.has(target) { order.add(path, target, :new_link) }
     }
 
-    if document.destination() is some(page) and not site.has_real_page(page) {
-      order.add(path, page, :required)
+    if document.destination() is some(page) {
+      order.add(path, page, if site.has_real_page(page) { :newer_version } else { :required })
     }
   }
 
   // A page only becomes a redirect once the redirects to it lead elsewhere, or there'd be two hops.
   for path, document in site.files {
     page = document.destination() else continue
-    if changes.get(page)?.redirect is not none { order.add(page, path, :required) }
+    if site.has_real_page(page) and changes.get(page)?.redirect is not none {
+      order.add(page, path, :required)
+    }
   }
 
   order

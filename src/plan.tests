@@ -110,3 +110,14 @@ test "a move to a page that doesn't exist is held" {
   plan = make(situation_of([], [("a.html", "old")], moves: "a.html -> typo.html"))
   expect plan.held.into_list() == [("a.html", :blocked(:no_real_page("typo.html")))]
 }
+
+test "a circle of redirects can be mended" {
+  plan = make(
+    situation_of(
+      built: [("c.html", "new")],
+      published: [("a.html", redirect_to("b.html")), ("b.html", redirect_to("a.html"))],
+      moves: "b.html -> c.html",
+    )
+  )
+  expect plan.uploaded() == ["c.html", "a.html", "b.html"] and plan.broken.is_empty()
+}
