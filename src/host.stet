@@ -27,33 +27,42 @@ Listing is Json
 
 // Returns every file on the host.
 pub fn Host.list(self) -> List<ListedFile> {
-  request = web.Request { max_body: system.no_limit }
-  listing = @api.request("/files", request).parse_json<Listing>() catch e {
-    fail Failure.stopped("can't list the host's files: {e.operator_message()}")
+  body = @read("/files", keeps_contents: true) catch result {
+    fail Failure.stopped("can't list the host's files: {result.describe()}")
+  }
+
+  listing = json.decode<Listing>(body.contents) catch e {
+    fail Failure.stopped("can't understand the host's list of files: {e}")
   }
 
   listing.files
 }
 
 // `contents` is empty unless it was asked for.
-pub data Download { etag: ETag, hash: Text, contents: List<u8> }
+pub data Download { etag: ETag?, hash: Text, contents: List<u8> }
 
 // Returns the file as it is now, or none if it has been deleted since it was listed.
-pub fn Host.download(self, file: ListedFile, keeps_contents: Bool) -> Download? {
-  url = url_of(file.path)
+pub fn Host.download(self, path: Str, keeps_contents: Bool) -> Download? {
+  url = url_of(path)
+  @read(url, keeps_contents) catch result {
+    if result.status() == 404 { return none }
+    fail Failure.stopped("can't download {path}: {result.describe()}")
+  }
+}
 
-  // The client's retries end once the headers have come, and these cover a body that breaks off.
+// The client's retries end once the headers have come, and these cover a body that breaks off.
+fn Host.read(self, url: Url, keeps_contents: Bool) -> Download {
   var delays = backoff.Backoff.new()
   loop {
-    return @try_download(url, file.etag, keeps_contents) catch result {
-      if result.status() == 404 { return none }
+    return @read_once(url, keeps_contents) catch result {
       if result is :truncated(_, _) and delays.wait() { continue }
-      fail Failure.stopped("can't download {file.path}: {result.describe()}")
+      fail result
     }
   }
 }
 
-fn Host.try_download(self, url: Url, listed: ETag, keeps_contents: Bool) -> Download {
+// The body is taken in pieces, so that memory follows what arrives and not the size that's claimed.
+fn Host.read_once(self, url: Url, keeps_contents: Bool) -> Download {
   var call = @api.open(url, web.Request { max_body: system.no_limit })
   var hasher = sha256.Sha256.new(), contents = List<u8>(), piece = List<u8>()
   while call.next(edit piece) {
@@ -61,7 +70,7 @@ fn Host.try_download(self, url: Url, listed: ETag, keeps_contents: Bool) -> Down
     if keeps_contents { contents.extend(piece) }
   }
 
-  Download { etag: etag_of(call.response) else listed, hash: codec.hex(hasher.digest()), contents }
+  Download { etag: etag_of(call.response), hash: codec.hex(hasher.digest()), contents }
 }
 
 // How a write ended. A host needn't say what the new version's ETag is.

@@ -25,12 +25,11 @@ test "a listing is asked for again, and has to have strong ETags" {
 }
 
 test "a download is hashed, and a file that has gone is none" {
-  file = ListedFile { path: "a.html", etag: first }
   with Http = web.FakeHttp { replies: [web.reply(200, "<p>"), web.reply(404), web.reply(401)] } {
-    expect test_host().download(file, keeps_contents: true)
-      == Download { etag: first, hash: hash_of("<p>"), contents: concat(["<p>"]) }
-    expect test_host().download(file, keeps_contents: true) is none
-    expect test_host().download(file, keeps_contents: true) fails :stopped(_)
+    expect test_host().download("a.html", keeps_contents: true)
+      == Download { etag: none, hash: hash_of("<p>"), contents: concat(["<p>"]) }
+    expect test_host().download("a.html", keeps_contents: true) is none
+    expect test_host().download("a.html", keeps_contents: true) fails :stopped(_)
   }
 }
 

@@ -62,7 +62,7 @@ fn Surveyor.known(
 }
 
 fn Surveyor.download(self, file: ListedFile) -> HostedFile? {
-  download = try @host.download(file, keeps_contents: scan.can_refer(file.path))
+  download = try @host.download(file.path, keeps_contents: scan.can_refer(file.path))
   document = scan.scan(@home, file.path, download.contents)
-  HostedFile { etag: download.etag, hash: download.hash, document }
+  HostedFile { etag: download.etag else file.etag, hash: download.hash, document }
 }
