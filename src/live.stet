@@ -1,7 +1,55 @@
 // The site as visitors find it, and the rules for changing one of its files.
 import ./document { Document }
 
-pub data Site { files: Map<Text, Document> = Map() }
+pub type Site { pub readonly files: Map<Text, Document> = Map(), dependents: Dependents = Map() }
+  claim every path, document in @files { is_indexed(@dependents, path, document) }
+
+// The files that need each file or redirect to it, and perhaps some that no longer do. It saves
+// going through the whole site for every change.
+type Dependents = Map<Text, Set<Text>>
+
+spec fn lists(dependents: Dependents, target: Text, path: Text) -> Bool {
+  dependents.has(target) and dependents[target].has(path)
+}
+
+spec fn is_indexed(dependents: Dependents, path: Text, document: Document) -> Bool {
+  (every need in document.needs { lists(dependents, need, path) })
+    and (if document.redirect is some(:to(page)) { lists(dependents, page, path) })
+}
+
+fn add_to_index(edit dependents: Dependents, path: Str, document: Document) {
+  claim is_indexed(dependents, path, document)
+  claim every target: Text, other: Text {
+    if lists(old dependents, target, other) { lists(dependents, target, other) }
+  }
+
+  for need in document.needs {
+    invariant every done in document.needs { _rest.has(done) or lists(dependents, done, path) }
+    invariant every target: Text, other: Text {
+      if lists(old dependents, target, other) { lists(dependents, target, other) }
+    }
+
+    dependents.get_or_insert(need, Set()).add(path)
+  }
+
+  if document.redirect is some(:to(page)) { dependents.get_or_insert(page, Set()).add(path) }
+}
+
+// Returns a site with these files, whatever is wrong with them.
+pub fn Site.new(take files: Map<Text, Document> = Map()) -> Site {
+  claim identical(result.files, old files)
+
+  var dependents: Dependents = Map()
+  for path, document in files {
+    invariant every done, theirs in files {
+      _rest.has(done) or is_indexed(dependents, done, theirs)
+    }
+
+    add_to_index(edit dependents, path, document)
+  }
+
+  Site { files, dependents }
+}
 
 // Why a file can't be changed yet. Each case names the other file that's in the way.
 pub type Obstacle =
@@ -29,7 +77,8 @@ pub fn Site.obstacle_to_put(self, path: Str, document: Document) -> Obstacle? {
 
   // The redirects to anything else are broken already, and a circle of them couldn't be mended.
   if not @has_real_page(path) { return none }
-  for other, theirs in @files {
+  for other in try @dependents.get(path) {
+    theirs = @files.get(other) else continue
     if other != path and theirs.redirects_to(path) { return :redirected_from(other) }
   }
 
@@ -40,7 +89,8 @@ pub fn Site.obstacle_to_put(self, path: Str, document: Document) -> Obstacle? {
 pub fn Site.obstacle_to_removal(self, path: Str) -> Obstacle? {
   claim (result is none) == @allows_removal(path)
 
-  for other, theirs in @files {
+  for other in try @dependents.get(path) {
+    theirs = @files.get(other) else continue
     if other == path { continue }
     if theirs.needs.has(path) { return :needed_by(other) }
     if theirs.redirects_to(path) { return :redirected_from(other) }
@@ -92,6 +142,7 @@ pub fn Site.put(edit self, path: Str, take document: Document) {
     if @misdirects(address) { address != path and (old self).misdirects(address) }
   }
 
+  add_to_index(edit @dependents, path, document)
   @files[path] = document
 }
 

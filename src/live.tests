@@ -3,14 +3,12 @@ fn needing(asset: Str) -> Document { Document { needs: Set.of([Text(asset)]) } }
 fn redirect_to(page: Str) -> Document { Document { redirect: :to(page) } }
 
 fn sample() -> Site {
-  Site {
-    files: Map.of_pairs([
-      ("logo.png", Document {}),
-      ("new.html", needing("logo.png")),
-      ("old.html", redirect_to("new.html")),
-      ("other.html", Document { links: Set.of(["new.html"]) }),
-    ]),
-  }
+  Site(Map.of_pairs([
+    ("logo.png", Document {}),
+    ("new.html", needing("logo.png")),
+    ("old.html", redirect_to("new.html")),
+    ("other.html", Document { links: Set.of(["new.html"]) }),
+  ]))
 }
 
 test "a page waits for what it needs, but not for what it links to" {

@@ -5,7 +5,7 @@ fn file(path: Str, needs: Str = "", links: Str = "") -> (Text, Document) {
 }
 
 fn order_of(live: Str, take changes: List<(Text, Document)>) -> Order {
-  site = Site { files: Map.of(names(live).keys(), path => (path, Document {})) }
+  site = Site(Map.of(names(live).keys(), path => (path, Document {})))
   Order(site, Map.of_pairs(changes))
 }
 

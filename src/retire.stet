@@ -48,7 +48,7 @@ pub fn plan(situation: Situation, redirects: Redirects, edit site: Site) -> Reti
   }
 
   // Files come down in the reverse of the order in which they'd go up.
-  for path in reverse Order(Site {}, unwanted).sequence() {
+  for path in reverse Order(Site(), unwanted).sequence() {
     if site.obstacle_to_removal(path) is some(obstacle) {
       retirement.waiting[path] = :blocked(obstacle)
       continue

@@ -24,7 +24,7 @@ pub fn Situation.resolve_folders(edit self) {
 }
 
 pub fn Situation.live_site(self) -> Site {
-  Site { files: Map.of_pairs(@hosted.map((path, file) => (copy path, copy file.document))) }
+  Site(Map.of_pairs(@hosted.map((path, file) => (copy path, copy file.document))))
 }
 
 pub fn Situation.is_as_published(self, path: Str) -> Bool {
