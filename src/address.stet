@@ -5,10 +5,7 @@
 import url
 
 // Where visitors find the site. `folder` begins and ends with a slash.
-pub type Home { host: Text? = none, folder: Text = "/" }
-
-// The home of a site that's at the top of a host whose name isn't known.
-pub fn Home.unknown() -> Home { Home {} }
+pub type Home { host: Text, folder: Text }
 
 // Reads an address such as https://example.com/shop/.
 pub fn Home.parse(address: Str) -> Home? {
@@ -18,16 +15,15 @@ pub fn Home.parse(address: Str) -> Home? {
   Home { host: comparable_host(host), folder: "{decoded(parts.path).trim_suffix("/")}/" }
 }
 
-// An address with no query or fragment. `host` is none if it's only ever been relative. `path`
-// begins with a slash, and is still percent-encoded.
-pub type Location { host: Text?, path: Text }
+// An address with no query or fragment. `path` begins with a slash, and is still percent-encoded.
+pub type Location { host: Text, path: Text }
 
 // The file that an address names. `perhaps` is for an address on another host, which could be
 // another name for this site.
 pub type Target = file(Text) | perhaps(Text) | outside
 
 pub fn Home.location_of(self, file: Str) -> Location {
-  Location { host: none, path: encoded("{@folder}{file}") }
+  Location { host: @host, path: encoded("{@folder}{file}") }
 }
 
 // Returns an href that means, from any file, what `href` means from the top of the site.
@@ -41,7 +37,7 @@ pub fn Home.target(self, location: Location) -> Target {
   var file = below.split('/').filter(name => not name.is_empty()).join("/")
   if file.is_empty() { file = "index.html" } else if path.ends_with("/") { file += "/index.html" }
 
-  if location.host is none or location.host == @host { :file(file) } else { :perhaps(file) }
+  if location.host == @host { :file(file) } else { :perhaps(file) }
 }
 
 // Resolves an href as a browser does. Returns none for one that isn't on the web, such as a mailto:

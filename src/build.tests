@@ -1,4 +1,5 @@
 import system { FakeDisk }
+import ./samples { home }
 
 fn sample_disk() -> FakeDisk {
   var disk = FakeDisk.new()
@@ -10,18 +11,18 @@ fn sample_disk() -> FakeDisk {
 with Fs, Disk, FileInfo, FileControl = sample_disk()
 
 test "every file is scanned, apart from git's" {
-  build = read("site", Home.unknown())
+  build = read("site", home())
   expect build.files.keys() == [".htaccess", "img/a.png", "index.html"]
   expect build.files["index.html"].document.needs.keys() == ["img/a.png"]
 }
 
 test "a build that's missing, or has no pages, is refused" {
-  expect read("elsewhere", Home.unknown()) fails :bad_input(_)
-  expect read("site/img", Home.unknown()) fails :bad_input("the build has no pages")
+  expect read("elsewhere", home()) fails :bad_input(_)
+  expect read("site/img", home()) fails :bad_input("the build has no pages")
 }
 
 test "a file that has changed since it was scanned isn't handed out" {
-  build = read("site", Home.unknown())
+  build = read("site", home())
   expect build.contents("index.html") == `<img src="img/a.png">`.bytes
   io.save("site/index.html", `<img src="img/b.png">`)
   expect build.contents("index.html") fails :stopped(_)

@@ -1,5 +1,5 @@
-// publisher plan BUILD --state DIR
-// publisher publish BUILD --state DIR
+// publisher plan BUILD --address URL --state DIR
+// publisher publish BUILD --address URL --state DIR
 //
 // Publishes a static site file by file. HOST_URL says where the host's interface is, and HOST_TOKEN
 // is its token.
@@ -30,7 +30,7 @@ data Options {
   build: cli.File,
   state: cli.File,  // where this site's ledger is kept between runs
   moves: cli.File?,  // lines such as "old.html -> new.html" and "old.html -> gone"
-  address: Text?,  // where visitors find the site, such as https://example.com/
+  address: Text,  // where visitors find the site, such as https://example.com/
   approvals: List<Approval> = [],  // override this change by the client
   settle: Duration = 1m,  // how long the host may take to act on a write that it didn't answer
 }
@@ -72,12 +72,8 @@ fn lock_state(folder: Path, build_folder: Path) -> io.Lock {
 }
 
 fn prepare(options: Options) -> Publisher {
-  home = if options.address is some(address) {
-    Home.parse(address) else fail Failure.bad_input("--address has to be an http or https URL")
-  } else {
-    Home.unknown()
-  }
-
+  home = Home.parse(options.address)
+    else fail Failure.bad_input("--address has to be an http or https URL")
   url = settings.url("HOST_URL") catch e { fail Failure.bad_input("{e}") }
   host_url = url else fail Failure.bad_input("HOST_URL isn't set")
   host = host.at(host_url) catch e { fail Failure.bad_input(e.operator_message()) }

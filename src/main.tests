@@ -37,7 +37,11 @@ fn with_host(story: fn()) {
   })
 }
 
-fn publish(arguments: Str) -> CommandResult { run_command("publish {arguments} --state state") }
+const site_options = "--address https://example.com --state state"
+
+fn publish(arguments: Str) -> CommandResult { run_command("publish {arguments} {site_options}") }
+
+fn preview(arguments: Str) -> CommandResult { run_command("plan {arguments} {site_options}") }
 
 fn publish_cleanly(arguments: Str) {
   run = publish(arguments)
@@ -106,13 +110,14 @@ test "a mistake in the command changes nothing" {
   with_host(() => {
     run = run_command(
       each(
-        "publish missing --state state",
-        "publish one --state one/state",
-        "publish one --state state --address example.com",
-        "publish one --state state --approve index.html",
-        "publish one --state state --moves missing",
-        "publish one --state state --moves two.moves",
-        "HOST_URL=nonsense publish one --state state",
+        "publish missing {site_options}",
+        "publish one --address https://example.com --state one/state",
+        "publish one --address example.com --state state",
+        "publish one --state state",
+        "publish one {site_options} --approve index.html",
+        "publish one {site_options} --moves missing",
+        "publish one {site_options} --moves two.moves",
+        "HOST_URL=nonsense publish one {site_options}",
       )
     )
     expect run.exit_code == 2 and Peers.paths().is_empty()
@@ -174,7 +179,7 @@ test "a plan says what publishing then does, and changes nothing" {
   with_host(() => {
     publish_cleanly("one")
     _ = Peers.take_writes()
-    planned = run_command("plan two --moves two.moves --state state")
+    planned = preview("two --moves two.moves")
     expect planned.exit_code == 0 and Peers.take_writes().is_empty()
     expect planned.stdout
       == publish("two --moves two.moves").stdout.lines().map(line => "would {line}\n").join("")
@@ -185,8 +190,7 @@ test "broken links are reported, including those that are written with the site'
   with_host(() => {
     publish_cleanly("one")
     Peers.client_saves("news.html", `<a href="https://www.example.com/sale.html">`)
-    expect publish("one") == CommandResult {}
-    expect publish("one --address https://example.com") == CommandResult {
+    expect publish("one") == CommandResult {
       exit_code: 1,
       stdout: "broken news.html: links to sale.html, which isn't on the host\n",
     }
@@ -261,7 +265,7 @@ test "a removal that lands late doesn't take a file from the next release" {
   with_host(() => {
     publish_cleanly("one")
     set_peer_behavior("host", Behavior { path: "/files/img/one.png", response: :late(25s) })
-    process = start_command("publish two --moves two.moves --state state")
+    process = start_command("publish two --moves two.moves {site_options}")
     wait_for(10s, () => process.stdout().contains("retire one.css"))
     wait(100ms)
     process.signal(:term)
@@ -361,9 +365,7 @@ test "the rules hold through any releases, stops and edits, and a sound release 
       release = random_release(edit rng, is_sound: false)
       var arguments = stage(release, "release{number}")
       if client_meddles(edit rng) is some(path) { deleted.push(path) }
-      if rng.below(3) == 0 {
-        arguments += approve_all(run_command("plan {arguments} --state state"))
-      }
+      if rng.below(3) == 0 { arguments += approve_all(preview(arguments)) }
 
       Peers.expect_new_pages(release.files.keys().filter(path => not deleted.has(path)))
       Peers.refuse_writes_after(if rng.below(3) == 0 { rng.below(8) } else { none })
@@ -376,7 +378,7 @@ test "the rules hold through any releases, stops and edits, and a sound release 
     Peers.refuse_writes_after(none)
 
     // Overriding the client's page can free an image that they edited, which needs approval too.
-    first = publish(arguments + approve_all(run_command("plan {arguments} --state state")))
+    first = publish(arguments + approve_all(preview(arguments)))
     publish_cleanly(arguments + approve_all(first))
     for path, contents in release.files { expect Peers.contents(path) == contents }
     for from, to in release.moves { expect Peers.redirect(from) == to }

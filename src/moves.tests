@@ -1,7 +1,7 @@
-import ./samples { situation_of }
+import ./samples { home, situation_of }
 
 fn parsed(text: Str) -> List<(Text, Fate)> {
-  parse(text, Home.unknown(), situation_of([("index.html", "")]).built).into_list()
+  parse(text, home(), situation_of([("index.html", "")]).built).into_list()
 }
 
 test "addresses are written as links are" {

@@ -1,5 +1,4 @@
-import ./address { Home }
-import ./samples { redirect_to, situation_of }
+import ./samples { home, redirect_to, situation_of }
 import ./scan
 
 fn Redirects.listed(self) -> List<Text> {
@@ -47,5 +46,5 @@ test "a circle of redirects on the host is left alone" {
 test "a redirect's page says what the plan takes it to say" {
   page = each("index.html", "old/index.html", `new/"it's" <b> & 100%.html`)
   contents = redirect_page("old/a.html", page).generated else panic("it's generated")
-  expect scan.scan(Home.unknown(), "old/a.html", contents).redirect == :to(page)
+  expect scan.scan(home(), "old/a.html", contents).redirect == :to(page)
 }

@@ -7,6 +7,10 @@ import ./permit { ETag }
 import ./scan
 import ./situation { HostedFile, Situation }
 
+pub fn home() -> Home {
+  Home.parse("https://example.com") else panic("that's an address")
+}
+
 // The host has the `published` files, and then the client's on top of them.
 pub fn situation_of(
   built: [(Str, Str)],
@@ -22,7 +26,7 @@ pub fn situation_of(
   }
 
   for (path, contents) in by_client { situation.hosted[path] = hosted(path, contents, `"edited"`) }
-  situation.fates = parse(moves, Home.unknown(), situation.built)
+  situation.fates = parse(moves, home(), situation.built)
   situation.resolve_folders()
   situation
 }
@@ -30,7 +34,7 @@ pub fn situation_of(
 pub fn redirect_to(href: Str) -> Text { "<meta http-equiv=refresh content=\"0; url={href}\">" }
 
 fn version_of(path: Str, contents: Str) -> Version {
-  Version { hash: hash_of(contents), document: scan.scan(Home.unknown(), path, contents) }
+  Version { hash: hash_of(contents), document: scan.scan(home(), path, contents) }
 }
 
 fn hosted(path: Str, contents: Str, take etag: ETag) -> HostedFile {

@@ -1,6 +1,6 @@
-fn scanned(path: Str, contents: [u8]) -> Document {
-  scan(Home.parse("https://example.com") else panic("that's an address"), path, contents)
-}
+import ./samples { home }
+
+fn scanned(path: Str, contents: [u8]) -> Document { scan(home(), path, contents) }
 
 fn needs(page: Str) -> Text { scanned("a/page.html", page).needs.keys().join(" ") }
 

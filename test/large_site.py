@@ -27,7 +27,7 @@ def write_release(name):
 
 def publish(*arguments):
     started = time.monotonic()
-    command = [os.environ["PROGRAM"], "publish", *arguments, "--state", "state"]
+    command = [os.environ["PROGRAM"], "publish", *arguments, "--address", "https://example.com", "--state", "state"]
     lines = subprocess.run(command, check=True, stdout=subprocess.PIPE, text=True).stdout.splitlines()
     print(f"{len(lines)} changes in {time.monotonic() - started:.1f} s")
     return len(lines)

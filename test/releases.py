@@ -10,7 +10,8 @@ host = start_for_test("live")
 
 
 def command(*arguments):
-    return [os.environ["PROGRAM"], *arguments, "--state", "state", "--settle", "100ms"]
+    options = ["--address", "https://example.com", "--state", "state", "--settle", "100ms"]
+    return [os.environ["PROGRAM"], *arguments, *options]
 
 
 def run(exit_code, *arguments):
