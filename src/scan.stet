@@ -29,6 +29,8 @@ fn format_of(path: Str) -> Format {
     "html" | "htm" | "svg" => :markup
     "css" => :stylesheet
     "js" | "mjs" | "json" | "webmanifest" | "xml" => :script_or_data
+    // A client may add a page that's run on the host, whose addresses needn't be literal.
+    "php" | "shtml" | "xhtml" => :script_or_data
     else => :opaque
   }
 }

@@ -68,6 +68,7 @@ test mentions {
   "js/a.js", `import("./b.js"); c.src = '/my cat.png?v=2'`                 => "js/b.js|b.js|my cat.png|js/cat.png|cat.png"
   "a.js", `let total = price / count; window.open(next)`                   => ""
   "a.json", `{"icon": "\/b.png", "html": "<img src=\"/c.png\">"}`          => "b.png|c.png"
+  "form.php", `<link href="<?= $top ?>/a.css">`                            => "a.css"
   "sitemap.xml", `<url><loc>https://example.com/team/</loc></url>`         => "team/index.html"
   "a.html", `<div data-zoom="b.jpg"></div><script>load("c.json")</script>` => "b.jpg|c.json"
   "a.html", `<p>See b.png</p><link rel=stylesheet href=c.css>`             => ""
