@@ -19,6 +19,19 @@ import ./publish { Publisher }
 import ./report
 import ./survey { Surveyor }
 
+// The only writes to the host are the conditional ones, and only the steps that check the rules
+// make them.
+claim never uses network except [
+  host.Host.list,
+  host.Host.download,
+  host.Host.put,
+  host.Host.delete,
+  client.new_pool,
+]
+
+claim never uses host.Host.put except [Publisher.upload]
+claim never uses host.Host.delete except [Publisher.remove]
+
 // Publishes a static site file by file, to the host at HOST_URL with the token in HOST_TOKEN.
 type Command =
   | plan(Options)     // report what publishing would do, and change nothing
