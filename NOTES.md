@@ -22,3 +22,28 @@
 
 The client can break rules 1 and 2 by editing the host. The publisher reports that, and never adds
 to it.
+
+## Other rules
+- Pages are .html and .htm files. A link to `team/` means team/index.html, and so does one to `team`
+  unless there's a file of that name. Queries and fragments are ignored, and other sites aren't
+  checked.
+- Fonts, scripts, video and icons count as needed, as images and stylesheets do, in HTML, SVG and CSS.
+- A name in a script, in JSON, XML or PHP, or in an address on another host, keeps that file from
+  being retired, but is never reported as broken.
+- A held file holds up the files that need it, and the menus that mention it if it's new. A link to
+  a page that isn't in the build, or a file that's kept for the client, holds nothing up.
+- New pages that link to each other go up in some order, but all before any live page mentions one.
+  New stylesheets that import each other are held, since neither can go first.
+- A page that has left the build is taken to have moved if exactly one built page has its contents.
+- A page with an immediate `meta refresh` is a redirect, whoever wrote it.
+- When a page is gone, so are the redirects to it. It stays while anything that stays links to it.
+- A page can't be both in the build and on the left of a move.
+- A file that the client added is left alone, unless the build or a move needs its address, or it's
+  a redirect whose page has moved or gone. Then it's a conflict.
+- A file on the host that has the build's own contents counts as published. So if the state folder
+  is lost, files that differ are conflicts, and files that have left the build are never retired.
+- `plan` looks one round ahead. A move that's blocked only by a redirect that's about to be retired
+  shows as held, though `publish` goes on to make it.
+- Everything in the build is published but `.git`. A build with no pages is refused.
+- A state folder belongs to one `HOST_URL`, and one run at a time. A second run stops at once.
+- A failed write is tried up to six times. One that the host refuses outright stops the run.
