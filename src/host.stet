@@ -63,6 +63,8 @@ fn Host.read(self, url: Url, keeps_contents: Bool) -> Download {
 
 // The body is taken in pieces, so that memory follows what arrives and not the size that's claimed.
 fn Host.read_once(self, url: Url, keeps_contents: Bool) -> Download {
+  claim before web.Client.open(call: sent) { sent.method == "GET" }
+
   var call = @api.open(url, web.Request { max_body: system.no_limit })
   var hasher = sha256.Sha256.new(), contents = List<u8>(), piece = List<u8>()
   while call.next(edit piece) {

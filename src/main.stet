@@ -22,8 +22,7 @@ import ./survey { Surveyor }
 // The only writes to the host are the conditional ones, and only the steps that check the rules
 // make them.
 claim never uses network except [
-  host.Host.list,
-  host.Host.download,
+  host.Host.read_once,
   host.Host.put,
   host.Host.delete,
   client.new_pool,
