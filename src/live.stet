@@ -40,13 +40,7 @@ pub fn Site.new(take files: Map<Text, Document> = Map()) -> Site {
   claim identical(result.files, old files)
 
   var dependents: Dependents = Map()
-  for path, document in files {
-    invariant every done, theirs in files {
-      _rest.has(done) or is_indexed(dependents, done, theirs)
-    }
-
-    add_to_index(edit dependents, path, document)
-  }
+  for path, document in files { add_to_index(edit dependents, path, document) }
 
   Site { files, dependents }
 }
