@@ -25,6 +25,9 @@ pub fn can_refer(path: Str) -> Bool { format_of(path) is not :opaque }
 type Format = markup | stylesheet | script_or_data | opaque
 
 fn format_of(path: Str) -> Format {
+  // A page that wasn't read would go up without its images.
+  claim if address.is_page(path) { result is :markup }
+
   match address.extension(path) {
     "html" | "htm" | "svg" => :markup
     "css" => :stylesheet

@@ -22,6 +22,65 @@ test needs {
   `<noscript><img src=/b.png></noscript>`                                    => "b.png"
 }
 
+test "every kind of page is read for what it needs" {
+  path = each("a.html", "a.htm", "a.svg", "A.HTM", "a.b.html")
+  expect can_refer(path) and scanned(path, "<image href=b.png>").needs.keys() == ["b.png"]
+}
+
+test "every kind of script and data file is read for what it mentions" {
+  path = "a.{each("js", "mjs", "json", "webmanifest", "xml", "php", "shtml", "xhtml")}"
+  expect can_refer(path) and scanned(path, `"b.png"`) == Document { mentions: Set.of(["b.png"]) }
+}
+
+// These are listed from what browsers load, and not from the scanner's own tables. A name that's
+// only mentioned wouldn't do, since nothing waits for one that's missing.
+test "every attribute that loads a file makes it needed" {
+  opening = each(
+    "img src",
+    "img srcset",
+    "img data-src",
+    "img data-srcset",
+    "source src",
+    "source srcset",
+    "source data-src",
+    "source data-srcset",
+    "script src",
+    "input type=image src",
+    "embed src",
+    "object data",
+    "audio src",
+    "video src",
+    "video poster",
+    "track src",
+    "body background",
+    "table background",
+    "td background",
+    "th background",
+    "image href",
+    "image xlink:href",
+    "use href",
+    "use xlink:href",
+    "feImage href",
+    "feImage xlink:href",
+    "link rel=stylesheet href",
+    "link rel='shortcut icon' href",
+    "link rel=apple-touch-icon href",
+    "link rel=mask-icon href",
+    "link rel=manifest href",
+    "link rel=modulepreload href",
+    "link rel=preload href",
+    "link rel=preload imagesrcset",
+    "meta property=og:image content",
+    "meta name=twitter:image content",
+  )
+  expect needs("<{opening}='/b.png'>") == "b.png"
+}
+
+test "every attribute that leads to a page makes a link" {
+  opening = each("a href", "a xlink:href", "area href", "iframe src", "frame src", "link href")
+  expect scanned("a.html", "<{opening}=b.html>") == Document { links: Set.of(["b.html"]) }
+}
+
 test links {
   `<a href="/">Home</a> <a href="b.html#top">B</a>`                               => "index.html a/b.html"
   `<link rel=next href=/b.html><iframe src=/c.html></iframe>`                     => "b.html c.html"
@@ -34,6 +93,9 @@ test redirect {
   `<meta http-equiv=refresh content="0,b/?x=1">`                            => :to("a/b/index.html")
   `<meta http-equiv=refresh content="0; url=https://other.example/">`       => :off_site
   `<meta http-equiv=refresh content="5; url=/b.html">`                      => none
+  `<noscript></noscript><meta http-equiv=refresh content="0; url=/b.html">` => :to("b.html")
+  `<meta http-equiv=refresh content="0;/b.html"><meta http-equiv=refresh content="0;/c.html">` => :to("b.html")
+  `<meta http-equiv=refresh content="0; url=">`                             => none
   `<meta http-equiv=refresh content="0">`                                   => none
   `<noscript><meta http-equiv=refresh content="0; url=/b.html"></noscript>` => none
 }
@@ -71,5 +133,6 @@ test mentions {
   "form.php", `<link href="<?= $top ?>/a.css">`                            => "a.css"
   "sitemap.xml", `<url><loc>https://example.com/team/</loc></url>`         => "team/index.html"
   "a.html", `<div data-zoom="b.jpg"></div><script>load("c.json")</script>` => "b.jpg|c.json"
+  "a.html", `<form action="send.php">`                                     => "send.php"
   "a.html", `<p>See b.png</p><link rel=stylesheet href=c.css>`             => ""
 }
