@@ -48,6 +48,7 @@ table value_of(tag: Str, attribute: Str) -> Value {
   "iframe" or "frame"               | "src"                     => :address(:link)
   "form"                            | "action"                  => :address(:mention)
   "image" or "use" or "feimage"     | "href" or "xlink:href"    => :address(:need)
+  "script"                          | "href" or "xlink:href"    => :address(:need)
   "object"                          | "data"                    => :address(:need)
   "img" or "source"                 | "data-src"                => :address(:need)
   "img" or "source"                 | "data-srcset"             => :image_candidates
@@ -59,7 +60,8 @@ table value_of(tag: Str, attribute: Str) -> Value {
 }
 
 const loaded_relations: List<Text> = [
-  "stylesheet", "icon", "apple-touch-icon", "mask-icon", "manifest", "preload", "modulepreload",
+  "stylesheet", "icon", "apple-touch-icon", "apple-touch-icon-precomposed", "mask-icon", "manifest",
+  "preload", "modulepreload",
 ]
 
 type Scanner {
@@ -130,9 +132,20 @@ fn Scanner.read_markup(edit self, text: Str) {
         if name == "noscript" { @is_in_noscript = false }
         (open_tag, raw_text) = ("", "")
       }
-      :comment(_) => {}
+      :comment(comment) => @read_stylesheet_instruction(comment)
     }
   }
+
+  if open_tag == "style" { @read_css(raw_text) }  // A browser applies one that's never closed.
+}
+
+// An SVG file names its stylesheet as <?xml-stylesheet href="a.css"?>, which HTML calls a comment.
+fn Scanner.read_stylesheet_instruction(edit self, comment: Str) {
+  attributes = comment.strip_prefix("?xml-stylesheet") else return
+  if address.is_page(@path) { return }
+  link = "<link{attributes}>"
+  var tokens = html.tokenizer(link)
+  if tokens.next() is some(:start(tag)) { @add(:need, tag.get("href") else "") }
 }
 
 fn Scanner.read_tag(edit self, tag: html.Tag) {
@@ -181,17 +194,20 @@ fn Scanner.read_meta(edit self, tag: html.Tag) {
 
 data Refresh { is_immediate: Bool, href: Str }
 
+const refresh_separators = ascii_set(";, \t\r\n")
+
 // Reads a value such as `0; url='new.html'`. Returns none if it only reloads the page.
 fn parse_refresh(content: Str) -> Refresh? {
-  separator = try content.find_in(ascii_set(";,"))
-  var href = content[separator + 1..].trim()
+  refresh = content.trim()
+  separator = try refresh.find_in(refresh_separators)
+  var href = refresh[refresh.skip(separator, refresh_separators)..]
   if href.cut('=') is (name, some(value)) and name.trim().equals_no_case_ascii("url") {
     href = value.trim()
   }
 
   href = href.trim_chars(ascii_set("'\""))
   if href.is_empty() { return none }
-  Refresh { is_immediate: (try content[..separator].trim().to_float()) < 1.0, href }
+  Refresh { is_immediate: (try refresh[..separator].to_float()) < 1.0, href }
 }
 
 // Returns the addresses in a srcset, such as "a.png 1x, b.png 2x". An address may contain commas.

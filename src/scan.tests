@@ -9,17 +9,18 @@ fn links(page: Str) -> Text { scanned("a/page.html", page).links.keys().join(" "
 fn redirect(page: Str) -> document.Redirect? { scanned("a/page.html", page).redirect }
 
 test needs {
-  `<IMG SRC=b.png><script src="/c.js"></script>`                             => "a/b.png c.js"
-  `<link rel="Alternate Stylesheet" href="../b.css?v=1">`                    => "b.css"
-  `<img srcset="/b.png 1x,/c,d.png 2x , /e.png, /f.png">`                    => "b.png c,d.png e.png f.png"
-  `<video poster=/b.jpg><source src=/c.mp4></video><img data-src=/d.png>`    => "b.jpg c.mp4 d.png"
+  `<IMG SRC=b.png><script src="/c.js"></script>`                    => "a/b.png c.js"
+  `<link rel="Alternate Stylesheet" href="../b.css?v=1">`           => "b.css"
+  `<img srcset="/b.png 1x,/c,d.png 2x , /e.png, /f.png">`           => "b.png c,d.png e.png f.png"
+  `<video poster=/b.jpg><source src=/c.mp4></video><img data-src=/d.png>` => "b.jpg c.mp4 d.png"
   `<p style="background: url(&quot;/b.png&quot;)"><style>@import "/c.css";</style>` => "b.png c.css"
-  `<svg><use xlink:href="/icons.svg#cat"/><use href="#dog"/></svg>`          => "icons.svg"
-  `<meta property="og:image" content="https://www.example.com/b.png">`       => "b.png"
-  `<base href="/img/"><base href="/other/"><img src="b.png">`                => "img/b.png"
-  `<base href="https://cdn.example/"><img src="b.png">`                      => ""
+  `<svg><use xlink:href="/icons.svg#cat"/><use href="#dog"/></svg>` => "icons.svg"
+  `<meta property="og:image" content="https://www.example.com/b.png">` => "b.png"
+  `<base href="/img/"><base href="/other/"><img src="b.png">`       => "img/b.png"
+  `<base href="https://cdn.example/"><img src="b.png">`             => ""
   `<!-- <img src=b.png> --><textarea><img src=c.png></textarea><img src="">` => ""
-  `<noscript><img src=/b.png></noscript>`                                    => "b.png"
+  `<style>@import "/b.css";`                                        => "b.css"
+  `<noscript><img src=/b.png></noscript>`                           => "b.png"
 }
 
 test "every kind of page is read for what it needs" {
@@ -45,6 +46,8 @@ test "every attribute that loads a file makes it needed" {
     "source data-src",
     "source data-srcset",
     "script src",
+    "script href",
+    "script xlink:href",
     "input type=image src",
     "embed src",
     "object data",
@@ -65,6 +68,7 @@ test "every attribute that loads a file makes it needed" {
     "link rel=stylesheet href",
     "link rel='shortcut icon' href",
     "link rel=apple-touch-icon href",
+    "link rel=apple-touch-icon-precomposed href",
     "link rel=mask-icon href",
     "link rel=manifest href",
     "link rel=modulepreload href",
@@ -90,6 +94,8 @@ test links {
 
 test redirect {
   `<meta http-equiv="Refresh" content="0; URL='../b.html'">`                => :to("b.html")
+  `<meta http-equiv=refresh content="0 url=/b.html">`                       => :to("b.html")
+  `<meta http-equiv=refresh content=" 0 ; url = /b.html ">`                 => :to("b.html")
   `<meta http-equiv=refresh content="0,b/?x=1">`                            => :to("a/b/index.html")
   `<meta http-equiv=refresh content="0; url=https://other.example/">`       => :off_site
   `<meta http-equiv=refresh content="5; url=/b.html">`                      => none
@@ -102,6 +108,12 @@ test redirect {
 
 test "a stylesheet's addresses are relative to the stylesheet" {
   expect scanned("css/site.CSS", "a \{ b: url(../b.png) }").needs.keys() == ["b.png"]
+}
+
+test "an SVG file needs the stylesheet that its XML names, and a page doesn't" {
+  contents = `<?xml version="1.0"?><?xml-stylesheet type="text/css" href="b.css"?><svg></svg>`
+  expect scanned("a.svg", contents).needs.keys() == ["b.css"]
+  expect scanned("a.html", contents) == Document {}
 }
 
 test "an image on another host may be this site's, so it's only mentioned" {
