@@ -41,11 +41,12 @@ fn format_of(path: Str) -> Format {
 type Role = need | link | mention
 
 // What an attribute's value is.
-type Value = address(Role) | image_candidates | style | other
+type Value = address(Role) | image_candidates | style | already_read | other
 
 table value_of(tag: Str, attribute: Str) -> Value {
   "a" or "area"                     | "href" or "xlink:href"    => :address(:link)
   "iframe" or "frame"               | "src"                     => :address(:link)
+  "base" or "link"                  | "href"                    => :already_read
   "form"                            | "action"                  => :address(:mention)
   "image" or "use" or "feimage"     | "href" or "xlink:href"    => :address(:need)
   "script"                          | "href" or "xlink:href"    => :address(:need)
@@ -98,20 +99,36 @@ fn Scanner.read_css(edit self, contents: [u8]) {
 // Such a name may be meant from the file that has it, or from the top of the site.
 fn Scanner.read_mentions(edit self, text: Str) {
   for piece in text.split_in(name_delimiters) {
-    @read_mention(piece)  // A name may have spaces in it, or be one of several words.
+    // A name may have spaces in it, or be one of several words.
+    @read_mention(piece, is_usual_name)
     if piece.has(' ') {
-      for word in piece.words() { @read_mention(word) }
+      for word in piece.words() { @read_mention(word, is_usual_name) }
     }
   }
+
+  // Code is full of words such as window.open, so any other name has to be a whole string.
+  for piece in text.split_in(string_delimiters) { @read_mention(piece, is_unusual_name) }
 }
 
 const name_delimiters = ascii_set("\"'`<>(),\n")
+const string_delimiters = ascii_set("\"'`<>")
 
-fn Scanner.read_mention(edit self, text: Str) {
-  href = text.trim().replace("\\/", "/").trim_suffix("\\")  // JSON escapes slashes and quotes.
-  name = href.cut('#').0.cut('?').0
+fn is_usual_name(name: Str) -> Bool {
   is_folder = name.size > 1 and name.ends_with("/")
-  if not is_folder and media.media_type(name) is none { return }
+  is_folder or media.media_type(name) is not none
+}
+
+fn is_unusual_name(name: Str) -> Bool {
+  extension = address.extension(name)
+  extension.bytes.all(byte => byte.is_letter() or byte.is_digit())
+    and extension.bytes.any(byte => byte.is_letter())
+    and not is_usual_name(name)
+}
+
+fn Scanner.read_mention(edit self, text: Str, is_name: fn(Str) -> Bool) {
+  if not text.has('.') and not text.has('/') { return }
+  href = text.trim().replace("\\/", "/").trim_suffix("\\")  // JSON escapes slashes and quotes.
+  if not is_name(href.cut('#').0.cut('?').0) { return }
 
   @add(:mention, href)
   if not href.starts_with("/") and not href.has(':') { @add(:mention, @home.from_top(href)) }
@@ -169,7 +186,8 @@ fn Scanner.read_tag(edit self, tag: html.Tag) {
       :address(role) => @add(role, value)
       :image_candidates => for href in candidate_addresses(value) { @add(:need, href) }
       :style => @read_css(value)
-      :other => if attribute != "href" { @read_mentions(value) }
+      :already_read => {}
+      :other => @read_mentions(value)
     }
   }
 }

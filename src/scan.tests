@@ -146,5 +146,8 @@ test mentions {
   "sitemap.xml", `<url><loc>https://example.com/team/</loc></url>`         => "team/index.html"
   "a.html", `<div data-zoom="b.jpg"></div><script>load("c.json")</script>` => "b.jpg|c.json"
   "a.html", `<form action="send.php">`                                     => "send.php"
+  "a.js", `window.open("/price list.docx?v=2"); total = "1.5" + a.b;`      => "price list.docx"
+  "feed.xml", `<enclosure url="/a.ogg"/><link>/b.7z</link>`                => "a.ogg|b.7z"
+  "a.svg", `<pattern href="b.svg#dots"/>`                                  => "b.svg"
   "a.html", `<p>See b.png</p><link rel=stylesheet href=c.css>`             => ""
 }
