@@ -144,6 +144,16 @@ test "an address lives on through later releases that don't mention it" {
   })
 }
 
+test "the client's redirect to a folder's name never takes two hops" {
+  with_host(() => {
+    publish_cleanly("two")
+    Peers.client_saves("staff.html", redirect_to("/team"))
+    run = publish("three --moves three.moves")
+    expect run.stdout.contains("held team/index.html: staff.html redirects to it\n")
+    expect Peers.redirect("team/index.html") is none
+  })
+}
+
 test "a release retires what it has replaced, once nothing refers to it" {
   with_host(() => {
     publish_cleanly("one")

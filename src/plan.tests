@@ -121,3 +121,15 @@ test "a circle of redirects can be mended" {
   )
   expect plan.uploaded() == ["c.html", "a.html", "b.html"] and plan.broken.is_empty()
 }
+
+test "a redirect on the host to a folder's name follows that folder's page when it moves" {
+  plan = make(
+    situation_of(
+      built: [("people.html", "new")],
+      published: [("about.html", redirect_to("/team")), ("team/index.html", "old")],
+      moves: "team/ -> people.html",
+    )
+  )
+  expect plan.uploaded() == ["people.html", "about.html", "team/index.html"]
+  expect plan.broken.is_empty()
+}

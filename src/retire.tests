@@ -55,3 +55,16 @@ test "a page stays until it's said to be gone, and then goes after its redirects
   both = retirement_in(situation_of([], published, moves: "a.html -> gone\nb.html -> gone"))
   expect both.removed() == ["old.html", "b.html", "a.html", "c.png"]
 }
+
+test "a page that's gone waits while the client links to its folder's name" {
+  retirement = retirement_in(
+    situation_of(
+      built: [],
+      published: [("team/index.html", "old")],
+      by_client: [("news.html", each("<a href=/team>", "<form action=/team>"))],
+      moves: "team/ -> gone",
+    )
+  )
+  expect retirement.removed().is_empty()
+  expect retirement.waiting["team/index.html"] == :blocked(:needed_by("news.html"))
+}

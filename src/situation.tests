@@ -1,0 +1,24 @@
+import ./samples { redirect_to, situation_of }
+
+type Place = build | host | moves
+
+test "in the build and on the host, a folder's name means its index page, wherever that is" {
+  place = each(Place.all)
+  index: List<(Str, Str)> = [("team/index.html", "")]
+  redirect = redirect_to("/team")
+  referrers: List<(Str, Str)> = [("a.html", "<a href=/team>"), ("b.html", redirect)]
+  situation = situation_of(
+    built: if place is :build { referrers + index } else { copy referrers },
+    by_client: if place is :host { referrers + index } else { copy referrers },
+    moves: if place is :moves { "team/ -> a.html" } else { "" },
+  )
+  expect situation.built["a.html"].document.links.keys() == ["team/index.html"]
+  expect situation.hosted["a.html"].document.links.keys() == ["team/index.html"]
+  expect situation.built["b.html"].document.destination() == "team/index.html"
+  expect situation.hosted["b.html"].document.destination() == "team/index.html"
+}
+
+test "a file that has a folder's name is meant before that folder's index page" {
+  situation = situation_of([("team/index.html", "")], [("a.html", "<a href=/team>"), ("team", "")])
+  expect situation.hosted["a.html"].document.links.keys() == ["team"]
+}
