@@ -6,14 +6,20 @@ import server/scenarios { FakeResponse, PeerRequest, Peers }
 
 data StoredFile { contents: Text, etag: Text, is_clients: Bool }
 
+// A change that the client makes in the middle of a run. With no contents, it's a deletion.
+data Ambush { cue: Cue, path: Text, contents: Text? }
+
+pub type Cue = before_any_write | after_write_of(Text)
+
 pub shared type FakeHost {
   files: Map<Text, StoredFile> = Map(),
   versions: Int = 0,
   // The client's files that the test has approved losing.
   approved: Set<Text> = Set(),
   writes: List<Text> = [],
-  // A file that the client saves just before the next write arrives, with its contents.
-  ambush: (Text, Text)? = none,
+  ambush: Ambush? = none,
+  // Whether the next write is carried out, and then answered with an error.
+  botches_next_reply: Bool = false,
   writes_allowed: Int? = none,
   // The pages that the release adds, which no menu may mention early.
   new_pages: List<Text> = [],
@@ -43,7 +49,7 @@ fn FakeHost.listing(self) -> Text {
 }
 
 fn FakeHost.write(edit self, request: PeerRequest, path: Str) -> FakeResponse {
-  if @ambush.take() is some((edited, contents)) { @client_saves(edited, contents) }
+  @spring_ambush(:before_any_write)
 
   if @writes_allowed is some(limit) and @writes.size >= limit {
     return FakeResponse { status: 403 }
@@ -74,7 +80,15 @@ fn FakeHost.write(edit self, request: PeerRequest, path: Str) -> FakeResponse {
 
   // No page is left without an image or a style, and no redirect without a real page.
   expect @faults().filter(fault => not faults_before.has(fault)) == []
-  response
+
+  @spring_ambush(:after_write_of(path))
+  if replace(edit @botches_next_reply, false) { FakeResponse { status: 500 } } else { response }
+}
+
+fn FakeHost.spring_ambush(edit self, cue: Cue) {
+  if @ambush?.cue != cue { return }
+  Ambush { path, contents, .. } = @ambush.take() else return
+  if contents is some(saved) { @client_saves(path, saved) } else { @client_deletes(path) }
 }
 
 fn FakeHost.store(edit self, path: Str, contents: Str, is_clients: Bool) {
@@ -123,6 +137,8 @@ pub fn FakeHost.take_writes(edit self) -> List<Text> { replace(edit @writes, [])
 
 pub fn FakeHost.refuse_writes_after(edit self, count: Int?) { @writes_allowed = count }
 
+pub fn FakeHost.botch_next_reply(edit self) { @botches_next_reply = true }
+
 pub fn FakeHost.expect_new_pages(edit self, take pages: List<Text>) { @new_pages = pages }
 
 // Returns the files that a file on the host links to.
@@ -134,8 +150,17 @@ pub fn FakeHost.client_saves(edit self, path: Str, contents: Str) {
   @store(path, contents, is_clients: true)
 }
 
-pub fn FakeHost.client_saves_during_run(edit self, path: Str, contents: Str) {
-  @ambush = (path, contents)
+pub fn FakeHost.client_saves_during_run(
+  edit self,
+  path: Str,
+  contents: Str,
+  take cue: Cue = :before_any_write,
+) {
+  @ambush = Ambush { cue, path, contents }
+}
+
+pub fn FakeHost.client_deletes_during_run(edit self, path: Str, take cue: Cue) {
+  @ambush = Ambush { cue, path, contents: none }
 }
 
 pub fn FakeHost.client_deletes(edit self, path: Str) { _ = @files.swap_remove(path) }

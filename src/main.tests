@@ -85,6 +85,30 @@ test "the client's edit is kept until that very version is approved" {
   })
 }
 
+test "an approval is good for one write, so a second deletion in the same run is kept" {
+  with_host(() => {
+    publish_cleanly("one")
+    Peers.client_deletes("about.html")
+    Peers.client_deletes_during_run("about.html", :after_write_of("about.html"))
+    run = publish("one --approve about.html@deleted")
+    expect run.stdout.starts_with("upload about.html\nconflict about.html: the client deleted it;")
+    expect Peers.contents("about.html") is none
+  })
+}
+
+test "an approval is used up by a write that wasn't confirmed, once that's seen to have landed" {
+  with_host(() => {
+    publish_cleanly("one")
+    Peers.client_deletes("about.html")
+    write_file("one/index.html", `New <a href="about.html">`)
+    Peers.botch_next_reply()
+    Peers.client_deletes_during_run("about.html", :after_write_of("index.html"))
+    run = publish("one --approve about.html@deleted")
+    expect run.stdout.starts_with("upload index.html\nconflict about.html: the client deleted it;")
+    expect Peers.contents("about.html") is none
+  })
+}
+
 test "on a host that already has a site, only the files that differ are conflicts" {
   with_host(() => {
     Peers.client_saves("img/one.png", "one")

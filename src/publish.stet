@@ -24,6 +24,10 @@ pub data Publisher {
 
 fn Publisher.look(edit self) -> Situation {
   hosted = @surveyor.survey(@build.files, edit @ledger)
+
+  // An approval lapses once its file has changed, which may be by a write that wasn't confirmed.
+  @approvals.retain(given => given == permit.approval_for(given.path, hosted.get(given.path)?.etag))
+
   var situation = Situation {
     built: @build.files,
     hosted,
@@ -104,7 +108,16 @@ fn Publisher.run_round(edit self, take site: Site, steps: [Step]) -> Stop? {
 
 // Later steps rely on earlier ones, so the first that isn't confirmed ends the round.
 fn Publisher.take_steps(edit self, edit site: Site, steps: [Step]) -> Stop? {
+  // No approval is left for a file that has been written.
+  claim if succeeds {
+    every index, step in steps {
+      if index < (result?.writes_done else steps.size) { @has_no_approval_for(step.path()) }
+    }
+  }
+
   for writes_done, step in steps {
+    invariant every done in steps[..writes_done] { @has_no_approval_for(done.path()) }
+
     result = match step {
       :upload(upload) => @upload(edit site, upload)
       :remove(permit) => @remove(edit site, permit)
@@ -116,6 +129,10 @@ fn Publisher.take_steps(edit self, edit site: Site, steps: [Step]) -> Stop? {
   }
 
   none
+}
+
+spec fn Publisher.has_no_approval_for(self, path: Str) -> Bool {
+  every approval in @approvals { approval.path != path }
 }
 
 // `site` follows the writes that the host has confirmed.
