@@ -60,6 +60,8 @@ pub fn Ledger.forget(edit self, path: Str) { _ = @published.swap_remove(path) }
 
 pub fn Ledger.intend(edit self, path: Str, take intent: Intent) { @intents[path] = intent }
 
+pub fn Ledger.has_intent(self, path: Str) -> Bool { @intents.has(path) }
+
 // Takes in a version that was found on the host. `built_hash` is that of the build's file, if any.
 pub fn Ledger.observe(edit self, path: Str, take found: Published, built_hash: Text?) {
   is_publishers = match @intents.get(path) {

@@ -295,6 +295,15 @@ test "a run waits for a write that an earlier one left in doubt, and only then" 
   })
 }
 
+test "a write stays in doubt for the next run, though later rounds went well" {
+  with_host(() => {
+    Peers.botch_next_reply()
+    publish_cleanly("one")
+    expect publish("one").stdout.starts_with("wait 60s")
+    expect publish("one") == CommandResult {}
+  })
+}
+
 test "a removal that lands late doesn't take a file from the next release" {
   with_host(() => {
     publish_cleanly("one")

@@ -57,6 +57,11 @@ pub fn Publisher.preview(edit self) -> Plan {
 // failed write, an edit in the middle of a run and an interrupted run are all dealt with alike.
 // Returns the last plan, for what it says was left undone.
 pub fn Publisher.publish(edit self, settle: Duration) -> Plan {
+  // After a run that left a write in doubt, nothing is decided until that write has had its time.
+  claim before Publisher.look(_) {
+    if old @ledger.has_write_in_doubt { Publisher.outwait_earlier_run(_, settle) returned _ }
+  }
+
   if @ledger.has_write_in_doubt { @outwait_earlier_run(settle) }
 
   var delays = backoff.Backoff.new(max_attempts: 6, first_delay: 1s, max_delay: 30s)
@@ -89,7 +94,23 @@ fn Publisher.outwait_earlier_run(edit self, settle: Duration) {
 data Stop { path: Text, setback: Setback, writes_done: Int }
 
 fn Publisher.run_round(edit self, take site: Site, steps: [Step]) -> Stop? {
-  for step in steps {
+  // If the run dies among the writes, the next one knows to wait, and which files were changing.
+  claim before Publisher.take_steps(_, _, taken) {
+    last Ledger.save(saved, _) returned _
+      and saved.has_write_in_doubt
+      and every step in taken { saved.has_intent(step.path()) }
+  }
+
+  // A write that's in doubt stays on record, however well later rounds go.
+  claim if succeeds and (old @ledger.has_write_in_doubt or result?.setback.is_in_doubt == true) {
+    @ledger.has_write_in_doubt
+      and last Ledger.save(saved, _) returned _
+      and saved.has_write_in_doubt
+  }
+
+  for index, step in steps {
+    invariant every done in steps[..index] { @ledger.has_intent(done.path()) }
+
     @ledger.intend(
       step.path(),
       if step is :upload(upload) { :put(upload.version.hash) } else { :delete },
