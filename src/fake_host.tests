@@ -1,19 +1,24 @@
 // A host that checks the rules after every change. It reads files in its own simple way, and uses
 // none of the publisher's code.
+import codec
 import json
 import url
 import server/scenarios { FakeResponse, PeerRequest, Peers }
 
 data StoredFile { contents: Text, etag: Text, is_clients: Bool }
 
+// The ways in which real hosts differ.
+pub type Quirk = etags_follow_contents
+
 // A change that the client makes in the middle of a run. With no contents, it's a deletion.
 data Ambush { cue: Cue, path: Text, contents: Text? }
 
-pub type Cue = before_any_write | after_write_of(Text)
+pub type Cue = before_any_write | before_download_of(Text) | after_write_of(Text)
 
 pub shared type FakeHost {
   files: Map<Text, StoredFile> = Map(),
   versions: Int = 0,
+  quirks: List<Quirk> = [],
   // The client's files that the test has approved losing.
   approved: Set<Text> = Set(),
   writes: List<Text> = [],
@@ -37,6 +42,7 @@ pub FakeHost is Peers {
     path = request.route[2..].join("/")
     if request.route[0] != "GET" { return @write(request, path) }
     if path.is_empty() { return FakeResponse { body: @listing() } }
+    @spring_ambush(:before_download_of(path))
     file = @files.get(path) else return FakeResponse { status: 404 }
     FakeResponse { headers: [("etag", file.etag)], body: file.contents }
   }
@@ -93,7 +99,8 @@ fn FakeHost.spring_ambush(edit self, cue: Cue) {
 
 fn FakeHost.store(edit self, path: Str, contents: Str, is_clients: Bool) {
   @versions += 1
-  @files[path] = StoredFile { contents, etag: "\"{@versions}\"", is_clients }
+  version = if @quirks.has(:etags_follow_contents) { codec.hex(contents) } else { "{@versions}" }
+  @files[path] = StoredFile { contents, etag: "\"{version}\"", is_clients }
 }
 
 fn FakeHost.faults(self) -> List<Text> {
@@ -136,6 +143,8 @@ pub fn FakeHost.redirect(self, path: Str) -> Text? {
 pub fn FakeHost.take_writes(edit self) -> List<Text> { replace(edit @writes, []) }
 
 pub fn FakeHost.refuse_writes_after(edit self, count: Int?) { @writes_allowed = count }
+
+pub fn FakeHost.add_quirk(edit self, quirk: Quirk) { @quirks.push(quirk) }
 
 pub fn FakeHost.botch_next_reply(edit self) { @botches_next_reply = true }
 

@@ -272,6 +272,36 @@ test "an edit in the middle of a run is kept" {
   })
 }
 
+test "an edit between the listing and the download is reported as the version that it is" {
+  with_host(() => {
+    publish_cleanly("one")
+    Peers.client_saves("index.html", "Closed on Monday")
+    Peers.client_saves_during_run(
+      "index.html",
+      "Closed all week",
+      :before_download_of("index.html"),
+    )
+    run = publish("one")
+    Peers.approve_losing("index.html")
+    expect publish("one {approval_in(run)}") == CommandResult { stdout: "upload index.html\n" }
+  })
+}
+
+test "an edit that the client undoes during a survey, and then redoes, is still theirs" {
+  with_host(() => {
+    Peers.add_quirk(:etags_follow_contents)
+    publish_cleanly("one")
+    original = Peers.contents("index.html") else panic("it was published")
+    Peers.client_saves("index.html", "Closed on Monday")
+    Peers.client_saves_during_run("index.html", original, :before_download_of("index.html"))
+    publish_cleanly("one")
+
+    Peers.client_saves("index.html", "Closed on Monday")
+    expect publish("two").stdout.contains("conflict index.html: the client edited it")
+    expect Peers.contents("index.html") == "Closed on Monday"
+  })
+}
+
 test "a run gets past a host that often fails" {
   with_host(() => {
     set_peer("host", :flaky(20))

@@ -62,6 +62,13 @@ fn Surveyor.known(
 }
 
 fn Surveyor.download(self, file: ListedFile) -> HostedFile? {
+  // The file may have changed since the listing, so contents go with the ETag that came with them.
+  claim if succeeds and result is some(found) {
+    any Host.download(_, path, _) returned some(reply) {
+      path == file.path and found.hash == reply.hash and found.etag == (reply.etag else file.etag)
+    }
+  }
+
   download = try @host.download(file.path, keeps_contents: scan.can_refer(file.path))
   document = scan.scan(@home, file.path, download.contents)
   HostedFile { etag: download.etag else file.etag, hash: download.hash, document }
