@@ -41,6 +41,8 @@ to it.
 - A page can't be both in the build and on the left of a move.
 - A file that the client added is left alone, unless the build or a move needs its address, or it's
   a redirect whose page has moved or gone. Then it's a conflict.
+- A file that's back to its published contents under a new ETag, as after a restore from a backup,
+  counts as published. But if the publisher had set out to change it, that's the client's rollback.
 - An approval is good for one write, and lapses as soon as its file is seen to have changed.
 - A file on the host that has the build's own contents counts as published. So if the state folder
   is lost, files that differ are conflicts, and files that have left the build are never retired.

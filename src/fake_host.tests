@@ -8,7 +8,7 @@ import server/scenarios { FakeResponse, PeerRequest, Peers }
 data StoredFile { contents: Text, etag: Text, is_clients: Bool }
 
 // The ways in which real hosts differ.
-pub type Quirk = etags_follow_contents
+pub type Quirk = etags_follow_contents | no_etag_on_write
 
 // A change that the client makes in the middle of a run. With no contents, it's a deletion.
 data Ambush { cue: Cue, path: Text, contents: Text? }
@@ -79,7 +79,7 @@ fn FakeHost.write(edit self, request: PeerRequest, path: Str) -> FakeResponse {
     expect etag is none or linked.all(page => @files.has(page) or not @new_pages.has(page))
 
     @store(path, request.body, is_clients: false)
-    response.headers = [("etag", @files[path].etag)]
+    if not @quirks.has(:no_etag_on_write) { response.headers = [("etag", @files[path].etag)] }
   } else {
     _ = @files.swap_remove(path)
   }

@@ -75,11 +75,14 @@ pub fn Ledger.observe(edit self, path: Str, take found: Published, built_hash: T
   if is_publishers or found.hash == built_hash { @record(path, found) }
 }
 
-// Call this once every file on the host has been observed.
-pub fn Ledger.finish_survey(edit self, is_on_host: fn(Str) -> Bool) {
+// Call this once every file on the host has been observed. `on_host` has each one's ETag.
+pub fn Ledger.finish_survey(edit self, on_host: Map<Text, ETag>) {
   for path, intent in @intents {
-    if intent is :delete and not is_on_host(path) { _ = @published.swap_remove(path) }
+    if intent is :delete and not on_host.has(path) { _ = @published.swap_remove(path) }
   }
 
-  if not @has_write_in_doubt { @intents.clear() }
+  // An intent outlasts a change by the client, or a later survey would take the old contents, if
+  // they've put those back, for the publisher's.
+  if @has_write_in_doubt { return }
+  @intents.retain((path, _) => on_host.get(path) != @published.get(path)?.etag)
 }

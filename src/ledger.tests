@@ -4,6 +4,10 @@ with Fs, Disk, FileInfo, FileControl = FakeDisk.new()
 
 fn version(hash: Str, number: Int) -> Published { Published { hash, etag: ETag("\"{number}\"") } }
 
+fn host_with_page(number: Int) -> Map<Text, ETag> {
+  Map.of_pairs([("a.html", version("", number).etag)])
+}
+
 fn with_one_page() -> Ledger {
   var ledger = Ledger { host: "https://host.example" }
   ledger.record("a.html", version("first", 1))
@@ -38,7 +42,7 @@ test "an intended write is the publisher's, until a survey that no write can fol
   var ledger = with_one_page()
   ledger.intend("a.html", :put("second"))
   ledger.has_write_in_doubt = each(true, false)
-  ledger.finish_survey(_ => true)
+  ledger.finish_survey(host_with_page(1))
   ledger.observe("a.html", version("second", 2), built_hash: "third")
   expect (ledger.etag("a.html") == `"2"`) == ledger.has_write_in_doubt
 }
@@ -46,16 +50,19 @@ test "an intended write is the publisher's, until a survey that no write can fol
 test "old contents that came back after an intended write are the client's" {
   var ledger = with_one_page()
   ledger.intend("a.html", :put("second"))
-  ledger.observe("a.html", version("first", 3), built_hash: "second")
-  expect ledger.etag("a.html") == `"1"`
+  for _ in 0..2 {
+    ledger.observe("a.html", version("first", 3), built_hash: "second")
+    ledger.finish_survey(host_with_page(3))
+    expect ledger.etag("a.html") == `"1"`
+  }
 }
 
 test "a missing file is forgotten only if the publisher meant to delete it" {
   var ledger = with_one_page()
-  ledger.finish_survey(_ => false)
+  ledger.finish_survey(Map())
   expect ledger.etag("a.html") == `"1"`
 
   ledger.intend("a.html", :delete)
-  ledger.finish_survey(_ => false)
+  ledger.finish_survey(Map())
   expect ledger.etag("a.html") is none
 }

@@ -302,6 +302,20 @@ test "an edit that the client undoes during a survey, and then redoes, is still 
   })
 }
 
+test "a page that the client rolls back stays theirs, though its write's ETag was never learned" {
+  with_host(() => {
+    publish_cleanly("one")
+    original = Peers.contents("index.html") else panic("it was published")
+    if each(true, false) { Peers.add_quirk(:no_etag_on_write) } else { Peers.botch_next_reply() }
+    write_file("one/index.html", "A new front page")
+    Peers.client_saves_during_run("index.html", original, :after_write_of("index.html"))
+    for _ in 0..3 {
+      expect publish("one").stdout.contains("conflict index.html: the client edited it")
+      expect Peers.contents("index.html") == original
+    }
+  })
+}
+
 test "a run gets past a host that often fails" {
   with_host(() => {
     set_peer("host", :flaky(20))

@@ -37,7 +37,7 @@ pub fn Surveyor.survey(
     hosted[listing.path] = file
   }
 
-  ledger.finish_survey(path => hosted.has(path))
+  ledger.finish_survey(Map.of_pairs(hosted.map((path, file) => (copy path, copy file.etag))))
   @seen = hosted
   hosted
 }
