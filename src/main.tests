@@ -240,14 +240,25 @@ fn expect_live(release: Str) {
   }
 }
 
+// Returns the files on the host that aren't in this release, aren't redirects and aren't reported.
+fn forgotten_files(release: Str, run: CommandResult) -> List<Text> {
+  Peers.paths().filter(path => {
+    not releases.any(((built, _)) => built == "{release}/{path}")
+      and Peers.redirect(path) is none
+      and not run.stdout.contains("waiting {path}:")
+  })
+}
+
 test "whatever interrupts a run, the next one finishes it or goes back, with no conflict" {
   set_time_limit(120s)
   with_host(() => {
     publish_cleanly("one")
     _ = simulate(() => publish("two --moves two.moves"))
     next = each("one", "two")
-    publish_cleanly(next)
+    run = publish(next)
+    expect (run.exit_code, run.stderr) == (0, "")
     expect_live(next)
+    expect forgotten_files(next, run) == []
   })
 }
 
@@ -363,6 +374,20 @@ test "a removal that lands late doesn't take a file from the next release" {
     publish_cleanly("one")
     wait(1m)
     expect_live("one")
+  })
+}
+
+test "an image that a stopped run left is the publisher's, though the next release lacks it" {
+  with_host(() => {
+    publish_cleanly("one")
+    set_peer_behavior("host", Behavior { path: "/files/img/two.png", response: :late(25s) })
+    process = start_command("publish two {site_options}")
+    wait(500ms)
+    process.signal(:term)
+    _ = process.wait_for_exit(1s)
+
+    set_peer_behavior("host", Behavior { path: "/files/img/two.png" })
+    expect publish("one").stdout.ends_with("writes\nretire img/two.png\n")
   })
 }
 

@@ -56,7 +56,8 @@ fn Surveyor.known(
     return HostedFile { etag: file.etag, hash, document: version.document }
   }
 
-  is_publishers_concern = built.has(file.path) or ledger.etag(file.path) is not none
+  is_publishers_concern =
+    built.has(file.path) or ledger.etag(file.path) is not none or ledger.has_intent(file.path)
   if scan.can_refer(file.path) or (hash is none and is_publishers_concern) { return none }
   HostedFile { etag: file.etag, hash, document: Document {} }
 }
