@@ -12,7 +12,7 @@ pub type Intent = put(hash: Text) | delete
 
 pub type Ledger {
   host: Text,
-  published: Map<Text, Published> = Map(),
+  pub readonly published: Map<Text, Published> = Map(),
   intents: Map<Text, Intent> = Map(),
   // Whether a write was sent, or may have been, that the host could still carry out.
   pub has_write_in_doubt: Bool = false,
@@ -62,8 +62,30 @@ pub fn Ledger.intend(edit self, path: Str, take intent: Intent) { @intents[path]
 
 pub fn Ledger.has_intent(self, path: Str) -> Bool { @intents.has(path) }
 
+// Contents that the publisher didn't build or send are the client's, unless they're those that it
+// left there and hasn't set out to change.
+spec fn Ledger.is_clients_work(self, path: Str, hash: Text, built_hash: Text?) -> Bool {
+  hash != built_hash
+    and @intents.get(path) != :put(hash)
+    and (hash != @published.get(path)?.hash or @intents.has(path))
+}
+
 // Takes in a version that was found on the host. `built_hash` is that of the build's file, if any.
 pub fn Ledger.observe(edit self, path: Str, take found: Published, built_hash: Text?) {
+  // The client's contents are never taken for the publisher's, and any others always are.
+  claim @published.get(path)
+    == if (old self).is_clients_work(path, old found.hash, built_hash) {
+      (old @published).get(path)
+    } else {
+      old found
+    }
+
+  claim every other: Text {
+    other == path or @published.get(other) == (old @published).get(other)
+  }
+
+  claim identical(self, Ledger { ..old self, published: @published })
+
   is_publishers = match @intents.get(path) {
     // If the old contents have a new ETag, the client may have put them back after the write.
     some(intent) => intent is :put(hash) and hash == found.hash
@@ -77,6 +99,20 @@ pub fn Ledger.observe(edit self, path: Str, take found: Published, built_hash: T
 
 // Call this once every file on the host has been observed. `on_host` has each one's ETag.
 pub fn Ledger.finish_survey(edit self, on_host: Map<Text, ETag>) {
+  // No version comes to count as published, and a deletion by the client isn't forgotten.
+  claim every path: Text {
+    was_removed = (old @intents).get(path) == :delete and not on_host.has(path)
+    @published.get(path) == if was_removed { none } else { (old @published).get(path) }
+  }
+
+  // An intent lasts while its write may yet land, or while the host's file isn't the one on record.
+  claim every path: Text {
+    is_open = @has_write_in_doubt or on_host.get(path) != @published.get(path)?.etag
+    @intents.get(path) == if is_open { (old @intents).get(path) } else { none }
+  }
+
+  claim @has_write_in_doubt == old @has_write_in_doubt
+
   for path, intent in @intents {
     if intent is :delete and not on_host.has(path) { _ = @published.swap_remove(path) }
   }

@@ -31,6 +31,12 @@ claim never uses network except [
 claim never uses host.Host.put except [Publisher.upload]
 claim never uses host.Host.delete except [Publisher.remove]
 
+// The record of what was published only changes by a survey, or by a write that was confirmed.
+claim never uses ledger.Ledger.record except [ledger.Ledger.observe, Publisher.upload]
+claim never uses ledger.Ledger.forget except [Publisher.remove]
+claim never uses ledger.Ledger.intend except [Publisher.run_round]
+claim never uses ledger.Ledger.observe except [Surveyor.survey]
+
 // Publishes a static site file by file, to the host at HOST_URL with the token in HOST_TOKEN.
 type Command =
   | plan(Options)     // report what publishing would do, and change nothing

@@ -94,6 +94,15 @@ fn Publisher.outwait_earlier_run(edit self, settle: Duration) {
 data Stop { path: Text, setback: Setback, writes_done: Int }
 
 fn Publisher.run_round(edit self, take site: Site, steps: [Step]) -> Stop? {
+  // The ledger only expects contents that one of the steps sends to that path.
+  claim before Ledger.intend(_, path, intent) {
+    if intent is :put(hash) {
+      any step in steps {
+        step is :upload(upload) and upload.permit.path == path and upload.version.hash == hash
+      }
+    }
+  }
+
   // If the run dies among the writes, the next one knows to wait, and which files were changing.
   claim before Publisher.take_steps(_, _, taken) {
     last Ledger.save(saved, _) returned _
@@ -162,6 +171,12 @@ fn Publisher.upload(edit self, edit site: Site, upload: Upload) -> WriteResult {
     (old site).allows_put(permit.path, upload.version.document)
   }
 
+  claim before Ledger.record(_, path, recorded) {
+    last host.Host.put(_, sent, _) returned :done(some(etag))
+      and path == sent.path
+      and recorded == Published { hash: upload.version.hash, etag }
+  }
+
   Upload { permit, version } = upload
   if site.obstacle_to_put(permit.path, version.document) is not none {
     panic("a plan keeps to the rules")
@@ -186,6 +201,9 @@ fn Publisher.upload(edit self, edit site: Site, upload: Upload) -> WriteResult {
 
 fn Publisher.remove(edit self, edit site: Site, permit: Permit) -> WriteResult {
   claim before host.Host.delete(_, sent) { (old site).allows_removal(sent.path) }
+  claim before Ledger.forget(_, path) {
+    last host.Host.delete(_, sent) returned :done(_) and path == sent.path
+  }
 
   if site.obstacle_to_removal(permit.path) is not none { panic("a plan keeps to the rules") }
 

@@ -18,6 +18,8 @@ pub fn Surveyor.survey(
   built: Map<Text, Version>,
   edit ledger: Ledger,
 ) -> Map<Text, HostedFile> {
+  claim before Ledger.observe(_, path, _, built_hash) { built_hash == built.get(path)?.hash }
+
   listed = @host.list().sorted_by(file => file.path[..])
   found = tasks.map(listed, max_tasks: downloads_at_once, file => {
     @known(file, built, ledger) else @download(file)
@@ -49,6 +51,13 @@ fn Surveyor.known(
   built: Map<Text, Version>,
   ledger: Ledger,
 ) -> HostedFile? {
+  // A hash is only taken on trust for the very version that it was found or published with.
+  claim if result is some(found) { found.etag == file.etag }
+  claim if result?.hash is some(trusted) {
+    (@seen.get(file.path) is some(seen) and seen.etag == file.etag and seen.hash == trusted)
+      or ledger.published.get(file.path) == Published { hash: trusted, etag: file.etag }
+  }
+
   if @seen.get(file.path) is some(earlier) and earlier.etag == file.etag { return earlier }
 
   hash = ledger.hash_at(file.path, file.etag)
