@@ -17,6 +17,7 @@ import ./moves
 import ./permit { Approval }
 import ./publish { Publisher }
 import ./report
+import ./situation
 import ./survey { Surveyor }
 
 // The only writes to the host are the conditional ones, and only the steps that check the rules
@@ -30,6 +31,9 @@ claim never uses network except [
 
 claim never uses host.Host.put except [Publisher.upload]
 claim never uses host.Host.delete except [Publisher.remove]
+
+// Leave to change a file only comes from comparing a survey with the ledger and the approvals.
+claim never uses permit.grant except [situation.Situation.permit]
 
 // The record of what was published only changes by a survey, or by a write that was confirmed.
 claim never uses ledger.Ledger.record except [ledger.Ledger.observe, Publisher.upload]

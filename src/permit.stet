@@ -1,4 +1,6 @@
 // Decides whether a file on the host is the publisher's to change.
+import codec
+import sha256
 import ./document { hash_of }
 
 // The host's name for one version of a file. A weak one would never match, and * would match any.
@@ -23,9 +25,18 @@ pub Approval is FromText {
   }
 }
 
+// Whether an approval is for this file as it is on the host. It names a deletion by that word, and
+// any other version by the first 12 hex digits of its ETag's SHA-256.
+pub spec fn Approval.covers(self, path: Str, on_host: ETag?) -> Bool {
+  @path == path and match on_host {
+    some(etag) => @version.bytes == codec.hex(sha256.sha256(etag)).bytes[..12]
+    none => @version == "deleted"
+  }
+}
+
 // The approval that it takes to change a file that has this ETag, or that the client deleted.
 pub fn approval_for(path: Str, on_host: ETag?) -> Approval {
-  claim result.path == path
+  claim result.covers(path, on_host)
 
   etag = on_host else return Approval { path, version: "deleted" }
   Approval { path, version: hash_of(etag).first_bytes(12) }
@@ -37,11 +48,17 @@ pub type Permit { pub readonly path: Text, pub readonly expected: ETag? }
 
 // `published` is the version that the publisher last left at `path`, if any.
 pub fn grant(path: Str, on_host: ETag?, published: ETag?, approvals: [Approval]) -> Permit? {
-  claim (result is not none) == (on_host == published or approvals.has(approval_for(path, on_host)))
+  claim (result is not none)
+    == (on_host == published or any given in approvals { given.covers(path, on_host) })
   claim if result is some(permit) { permit.path == path and permit.expected == on_host }
 
   // With no approval that names the file, the only version that can be lost is the publisher's.
   claim if result?.expected is some(lost) and not approvals.any(given => given.path == path) {
+    published == lost
+  }
+
+  // Consent to put back a deleted file never costs the client a file that's there.
+  claim if result?.expected is some(lost) and approvals.all(given => given.version == "deleted") {
     published == lost
   }
 

@@ -22,6 +22,11 @@ test "an approval covers one version of one file" {
   expect grant("b.html", theirs, ours, approvals) is none
 }
 
+test "an approval's spelling stays the same, since people keep them between runs" {
+  expect "{approval_for("a.html", theirs)}" == "a.html@cc11310c456c"
+  expect "{approval_for("a.html", none)}" == "a.html@deleted"
+}
+
 test "an approval reads back as it's printed" {
   approval = approval_for("logo@2x.png", theirs)
   expect Approval.read("{approval}") == approval

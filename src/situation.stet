@@ -33,6 +33,12 @@ pub fn Situation.is_as_published(self, path: Str) -> Bool {
 
 // Returns leave to change a file, or none if that would undo the client's work without approval.
 pub fn Situation.permit(self, path: Str) -> Permit? {
+  spec on_host = @hosted.get(path)?.etag
+  claim (result is not none)
+    == (on_host == @ledger.published.get(path)?.etag
+      or any given in @approvals { given.covers(path, on_host) })
+  claim if result is some(leave) { leave.path == path and leave.expected == on_host }
+
   permit.grant(path, @hosted.get(path)?.etag, @ledger.etag(path), @approvals)
 }
 
