@@ -64,6 +64,7 @@ fn Host.read(self, url: Url, keeps_contents: Bool) -> Download {
 // The body is taken in pieces, so that memory follows what arrives and not the size that's claimed.
 fn Host.read_once(self, url: Url, keeps_contents: Bool) -> Download {
   claim before web.Client.open(call: sent) { sent.method == "GET" }
+  claim never uses network except [web.Client.open, web.Call.next, Http.close]
 
   var call = @api.open(url, web.Request { max_body: system.no_limit })
   var hasher = sha256.Sha256.new(), contents = List<u8>(), piece = List<u8>()
@@ -89,7 +90,12 @@ pub data Setback {
 
 // Each write is sent once, so that the caller knows of every one that's in doubt.
 pub fn Host.put(self, permit: Permit, contents: [u8]) -> WriteResult {
-  claim before web.Client.upload(call: sent) { is_conditional(sent, permit.expected) }
+  claim before web.Client.upload(path: url, call: sent) {
+    sent.method == "PUT" and is_url_of(url, permit.path) and is_conditional(sent, permit.expected)
+  }
+
+  claim web.Client.upload.calls.size <= 1
+  claim never uses network except [web.Client.upload, Http.close]
 
   media_type = media.media_type(permit.path) else "application/octet-stream"
   headers = [condition(permit), ("content-type", media_type)]
@@ -104,11 +110,20 @@ pub fn Host.put(self, permit: Permit, contents: [u8]) -> WriteResult {
 }
 
 pub fn Host.delete(self, permit: Permit) -> WriteResult {
-  claim before web.Client.send(call: sent) { is_conditional(sent, permit.expected) }
+  claim before web.Client.send(path: url, call: sent) {
+    sent.method == "DELETE"
+      and is_url_of(url, permit.path)
+      and is_conditional(sent, permit.expected)
+  }
+
+  claim web.Client.send.calls.size <= 1
+  claim never uses network except [web.Client.send]
 
   request = web.Request { method: "DELETE", headers: [condition(permit)], effect: :once }
   write_result(@api.send(url_of(permit.path), request))
 }
+
+spec fn is_url_of(url: Url, path: Str) -> Bool { web.object_path(files_folder(), path) == url }
 
 // Whether the host has to refuse this request unless the file is as expected.
 spec fn is_conditional(request: web.Request, expected: ETag?) -> Bool {
@@ -142,6 +157,8 @@ fn write_result(result: web.SendResult) -> WriteResult {
 
 fn etag_of(response: web.Response) -> ETag? { ETag.of(try response.header("etag")) }
 
+fn files_folder() -> Url { "/files/" }
+
 fn url_of(path: Str) -> Url {
-  web.object_path("/files/", path) else fail Failure.bad_input("{path} can't be put in a URL")
+  web.object_path(files_folder(), path) else fail Failure.bad_input("{path} can't be put in a URL")
 }

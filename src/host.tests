@@ -33,7 +33,7 @@ test "a download is hashed, and a file that has gone is none" {
   }
 }
 
-test "every write names the version that it may replace" {
+test "every write names its file, and the version that it may replace" {
   var http = web.FakeHttp { replies: [web.reply(201), web.reply(204), web.reply(204)] }
   with Http = edit http {
     expect test_host().put(permit_for(none), "cat") is :done(_)
@@ -41,6 +41,8 @@ test "every write names the version that it may replace" {
     expect test_host().delete(permit_for(second)) is :done(_)
   }
 
+  expect http.sent.map(sent => copy sent.method) == ["PUT", "PUT", "DELETE"]
+  expect http.sent.all(sent => sent.url == "https://host.example/api/files/img/my%20cat.png")
   expect http.sent[0].header("if-none-match") == "*"
   expect http.sent[0].header("content-type") == "image/png"
   expect http.sent[1].header("if-match") == `"1"`

@@ -2,6 +2,7 @@
 import backoff
 import tasks
 import ./build { Build }
+import ./document { hash_of }
 import ./failure { Failure }
 import ./host { Setback, WriteResult }
 import ./ledger { Ledger, Published }
@@ -169,6 +170,14 @@ spec fn Publisher.has_no_approval_for(self, path: Str) -> Bool {
 fn Publisher.upload(edit self, edit site: Site, upload: Upload) -> WriteResult {
   claim before host.Host.put(_, permit, _) {
     (old site).allows_put(permit.path, upload.version.document)
+  }
+
+  // What's sent is the file that the build has at that path, as it was scanned, or else a redirect.
+  claim before host.Host.put(_, permit, contents) {
+    permit == upload.permit and match upload.version.generated {
+      some(page) => contents == page.bytes
+      none => hash_of(contents) == (old @build).files.get(permit.path)?.hash
+    }
   }
 
   claim before Ledger.record(_, path, recorded) {
