@@ -51,3 +51,4 @@ to it.
 - Everything in the build is published but `.git`. A build with no pages is refused.
 - A state folder belongs to one `HOST_URL`, and one run at a time. A second run stops at once.
 - A failed write is tried up to six times. One that the host refuses outright stops the run.
+- A run stops if a file is still wrong after the host has confirmed three writes of it.

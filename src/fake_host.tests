@@ -8,7 +8,7 @@ import server/scenarios { FakeResponse, PeerRequest, Peers }
 data StoredFile { contents: Text, etag: Text, is_clients: Bool }
 
 // The ways in which real hosts differ.
-pub type Quirk = etags_follow_contents | no_etag_on_write
+pub type Quirk = etags_follow_contents | no_etag_on_write | discards(Text)
 
 // A change that the client makes in the middle of a run. With no contents, it's a deletion.
 data Ambush { cue: Cue, path: Text, contents: Text? }
@@ -80,6 +80,7 @@ fn FakeHost.write(edit self, request: PeerRequest, path: Str) -> FakeResponse {
 
     @store(path, request.body, is_clients: false)
     if not @quirks.has(:no_etag_on_write) { response.headers = [("etag", @files[path].etag)] }
+    if @quirks.has(:discards(path)) { _ = @files.swap_remove(path) }
   } else {
     _ = @files.swap_remove(path)
   }
@@ -144,7 +145,7 @@ pub fn FakeHost.take_writes(edit self) -> List<Text> { replace(edit @writes, [])
 
 pub fn FakeHost.refuse_writes_after(edit self, count: Int?) { @writes_allowed = count }
 
-pub fn FakeHost.add_quirk(edit self, quirk: Quirk) { @quirks.push(quirk) }
+pub fn FakeHost.add_quirk(edit self, take quirk: Quirk) { @quirks.push(quirk) }
 
 pub fn FakeHost.botch_next_reply(edit self) { @botches_next_reply = true }
 

@@ -52,6 +52,8 @@ pub fn Host.download(self, path: Str, keeps_contents: Bool) -> Download? {
 
 // The client's retries end once the headers have come, and these cover a body that breaks off.
 fn Host.read(self, url: Url, keeps_contents: Bool) -> Download {
+  claim Host.read_once.calls.size <= 4
+
   var delays = backoff.Backoff.new()
   loop {
     return @read_once(url, keeps_contents) catch result {

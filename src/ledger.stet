@@ -60,6 +60,9 @@ pub fn Ledger.forget(edit self, path: Str) { _ = @published.swap_remove(path) }
 
 pub fn Ledger.intend(edit self, path: Str, take intent: Intent) { @intents[path] = intent }
 
+// Every path that it has a record or an intent for.
+pub fn Ledger.paths(self) -> List<Text> { @published.keys() + @intents.keys() }
+
 pub fn Ledger.has_intent(self, path: Str) -> Bool { @intents.has(path) }
 
 // Contents that the publisher didn't build or send are the client's, unless they're those that it

@@ -335,6 +335,29 @@ test "a run gets past a host that often fails" {
   })
 }
 
+test "a run stops if the host confirms a file and doesn't keep it" {
+  with_host(() => {
+    write_file("one/.htaccess", "Options -Indexes")
+    Peers.add_quirk(:no_etag_on_write)
+    Peers.add_quirk(:discards(".htaccess"))
+    Peers.refuse_writes_after(20)
+    run = publish("one")
+    expect run.exit_code == 3
+      and run.stderr.contains("can't change .htaccess: the host has confirmed 3")
+    expect Peers.take_writes().count(write => write == "PUT .htaccess") == 3
+    expect_live("one")
+  })
+}
+
+test "a write is tried six times, however many files went before it" {
+  with_host(() => {
+    set_peer_behavior("host", Behavior { path: "/files/about.html", response: :status(503) })
+    since = checkpoint()
+    expect publish("one").exit_code == 3
+    expect since.outgoing_calls("PUT /files/about.html").size == 6
+  })
+}
+
 test "a run waits for a write that an earlier one left in doubt, and only then" {
   with_host(() => {
     status = each(403, 500)

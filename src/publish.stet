@@ -1,6 +1,7 @@
 // Carries out a plan, one file at a time.
 import backoff
 import tasks
+import ./allowance { Allowance, max_writes }
 import ./build { Build }
 import ./document { hash_of }
 import ./failure { Failure }
@@ -63,10 +64,17 @@ pub fn Publisher.publish(edit self, settle: Duration) -> Plan {
     if old @ledger.has_write_in_doubt { Publisher.outwait_earlier_run(_, settle) returned _ }
   }
 
+  // Whatever the host answers, the number of rounds has a limit that's fixed at the start.
+  spec most_writes = max_writes * (old self).changeable_paths().size
+  claim Publisher.look.calls.size <= max_attempts * (most_writes + 1)
+
+  var allowance = Allowance(@changeable_paths()), delays = new_delays()
   if @ledger.has_write_in_doubt { @outwait_earlier_run(settle) }
 
-  var delays = backoff.Backoff.new(max_attempts: 6, first_delay: 1s, max_delay: 30s)
   loop {
+    invariant Publisher.look.calls.size + delays.retries_left + max_attempts * allowance.total()
+      < max_attempts * (most_writes + 1)
+
     situation = @look()
     plan = plan.make(situation)
     steps = plan.next_steps()
@@ -75,12 +83,50 @@ pub fn Publisher.publish(edit self, settle: Duration) -> Plan {
       return plan
     }
 
-    stop = @run_round(situation.live_site(), steps) else continue
-    if stop.writes_done > 0 { delays.reset() }
-    if not (stop.setback.may_pass and delays.wait(stop.setback.retry_after)) {
-      fail Failure.stopped("can't change {stop.path}: {stop.setback.reason}")
+    check_allowance(allowance, steps)
+    stop = @run_round(situation.live_site(), steps)
+    done = steps[..stop?.writes_done else steps.size]
+    prove allowance.covers(steps[0].path())
+    prove if done.first() is some(step) { allowance.covers(step.path()) }
+    spend(edit allowance, done)
+    if not done.is_empty() { delays = new_delays() }
+
+    Stop { path, setback, .. } = stop else continue
+    if not (setback.may_pass and delays.wait(setback.retry_after)) {
+      fail Failure.stopped("can't change {path}: {setback.reason}")
     }
   }
+}
+
+const max_attempts = 6
+
+fn new_delays() -> backoff.Backoff {
+  backoff.Backoff.new(max_attempts, first_delay: 1s, max_delay: 30s)
+}
+
+// Any other file on the host is the client's, and no approval names it.
+fn Publisher.changeable_paths(self) -> List<Text> {
+  @build.files.keys() + @fates.keys() + @ledger.paths() + @approvals.map(given => copy given.path)
+}
+
+fn check_allowance(allowance: Allowance, steps: [Step]) {
+  claim succeeds == every step in steps { allowance.covers(step.path()) }
+
+  for step in steps {
+    if allowance.covers(step.path()) { continue }
+    fail Failure.stopped(
+      "can't change {step.path()}: the host has confirmed {max_writes} writes, and it's still wrong"
+    )
+  }
+}
+
+fn spend(edit allowance: Allowance, done: [Step]) {
+  claim allowance.total() <= (old allowance).total()
+  claim if done.first() is some(step) and (old allowance).covers(step.path()) {
+    allowance.total() < (old allowance).total()
+  }
+
+  for step in done { allowance.spend(step.path()) }
 }
 
 // A late write from an earlier run could remove what this one relies on, or bring back a page whose
