@@ -11,6 +11,8 @@ pub type Fate = moved_to(Text) | gone
 // Returns the fate of each old page. The file only has to list a release's own moves, but may go on
 // listing earlier ones.
 pub fn parse(text: Str, home: Home, built: Map<Text, Version>) -> Map<Text, Fate> {
+  claim terminates
+
   var fates = Map<Text, Fate>()
   for index, line in text.trim_prefix("\u{feff}").lines() {
     if line.is_blank() or line.trim().starts_with("#") { continue }
@@ -48,10 +50,11 @@ fn page_at(href: Str, home: Home) -> Text {
   file
 }
 
-// This ends, because `fates` has no cycle.
+// `fates` has no cycle, so a chain goes through each of them at most once.
 fn leads_to(fates: Map<Text, Fate>, start: Fate, page: Str) -> Bool {
   var fate = copy start
-  while fate is :moved_to(next) {
+  for _ in 0..=fates.size {
+    :moved_to(next) = fate else return false
     if next == page { return true }
     fate = fates.get(next) else return false
   }

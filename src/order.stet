@@ -15,11 +15,12 @@ data Wait { on: Int, tie: Tie }
 
 // Files are numbered by their place in `paths`, which is their order where nothing else decides.
 pub type Order { paths: Set<Text>, waits: List<List<Wait>> }
+  claim @waits.size == @paths.size
 
 // `changes` has what is to be put at each path of `site`.
 pub fn Order.new(site: Site, changes: Map<Text, Document>) -> Order {
   paths = Set.of(changes.keys().sorted_by(path => rank(site, path)))
-  var order = Order { paths, waits: List.filled(changes.size, List<Wait>()) }
+  var order = Order { paths, waits: List.filled(paths.size, List<Wait>()) }
   for path, document in changes {
     for need in document.needs {
       order.add(path, need, if site.files.has(need) { :newer_version } else { :required })
@@ -87,12 +88,20 @@ fn Order.untangle(self, group: [Int], strength: Int) -> List<Int> {
 pub fn Order.held_up_by(self, held: [Text]) -> Map<Text, Text> {
   var waiters = List.filled(@paths.size, List<Int>())
   for number, waits in @waits {
+    invariant every some_waiters in waiters {
+      every waiter in some_waiters { 0 <= waiter < @paths.size }
+    }
+
     for wait in waits { waiters[wait.on].push(number) }
   }
 
   var reached = Set.of(held.filter_map(path => @paths.position(path)))
   var held_up = Map<Text, Text>(), next = 0
   while next < reached.size {
+    invariant every number in reached { 0 <= number < @paths.size }
+    decreases @paths.size - next
+
+    proof pigeonhole_in_range(reached.keys(), number => number, 0, @paths.size)
     cause = copy reached.key_at(next)
     for waiter in waiters[cause] {
       if reached.add(waiter) { held_up[@paths.key_at(waiter)] = @paths.key_at(cause) }

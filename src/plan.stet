@@ -25,6 +25,8 @@ pub data Plan {
 }
 
 pub fn make(situation: Situation) -> Plan {
+  claim terminates
+
   var plan = Plan { outcome: situation.live_site() }
   redirects = redirects.merge(situation)
   var uploads = plan.permitted_uploads(situation, situation.built)

@@ -52,6 +52,8 @@ fn all_fates(situation: Situation) -> Map<Text, Fate> {
 fn final_fate(situation: Situation, fates: Map<Text, Fate>, start: Str) -> Fate? {
   var at = Text(start), visited = Set<Text>()
   while visited.add(at) {
+    decreases (situation.built.keys() + fates.keys()).count(path => not visited.has(path))
+
     // A site generator can write redirects of its own.
     if situation.built.get(at)?.document.destination() is some(next) {
       at = next

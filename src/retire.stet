@@ -81,6 +81,8 @@ fn Retirement.keep_for(
 ) {
   var referrers: List<(Text, List<Text>)> = [(path, document.references())]
   while referrers.pop() is some((referrer, references)) {
+    decreases unwanted.size + referrers.size
+
     for reference in references {
       kept = unwanted.swap_remove(reference) else continue
       @waiting[reference] = :blocked(:needed_by(referrer))

@@ -8,6 +8,8 @@ import ./media
 
 // Returns what the file at `path` refers to. References to itself are left out.
 pub fn scan(home: Home, path: Str, contents: [u8]) -> Document {
+  claim terminates
+
   var scanner = Scanner { home, path, base: home.location_of(path) }
   match format_of(path) {
     :markup => scanner.read_markup(mime.decode_web_page_lossy(contents, ""))
