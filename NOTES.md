@@ -34,7 +34,8 @@ to it.
 - A held file holds up the files that need it, and the menus that mention it if it's new. A link to
   a page that isn't in the build, or a file that's kept for the client, holds nothing up.
 - New pages that link to each other go up in some order, but all before any live page mentions one.
-  New stylesheets that import each other are held, since neither can go first.
+  New stylesheets that import each other are held, since neither can go first. Old ones are never
+  retired, for the same reason.
 - A page that has left the build is taken to have moved if exactly one built page has its contents.
 - A page with an immediate `meta refresh` is a redirect, whoever wrote it.
 - When a page is gone, so are the redirects to it. It stays while anything that stays links to it.

@@ -42,23 +42,42 @@ pub fn plan(situation: Situation, redirects: Redirects, edit site: Site) -> Reti
     if situation.permit(path) is not none { continue }
     retirement.conflicts.push(situation.conflict(path))
     _ = retirement.waiting.swap_remove(path)
-    if unwanted.swap_remove(path) is some(document) {
-      retirement.keep_for(path, document, edit unwanted)
-    }
+    retirement.keep(path, edit unwanted)
   }
 
-  // Files come down in the reverse of the order in which they'd go up.
-  for path in reverse Order(Site(), unwanted).sequence() {
-    if site.obstacle_to_removal(path) is some(obstacle) {
-      retirement.waiting[path] = :blocked(obstacle)
-      continue
-    }
-
+  for path in retirement.removal_order(site, edit unwanted) {
+    if site.obstacle_to_removal(path) is not none { panic("all that a kept file needs is kept") }
     site.remove(path)
     retirement.removals.push(situation.permit(path) else panic("the conflicts have been taken out"))
   }
 
   retirement
+}
+
+// Files come down in the reverse of the order in which they'd go up. A rehearsal finds those that
+// can't, such as two that need each other, and they're kept with all that they refer to.
+fn Retirement.removal_order(
+  edit self,
+  site: Site,
+  edit unwanted: Map<Text, Document>,
+) -> List<Text> {
+  if unwanted.is_empty() { return [] }
+  var rehearsal = copy site, removable = Set<Text>()
+  for path in reverse Order(Site(), unwanted).sequence() {
+    if rehearsal.obstacle_to_removal(path) is some(obstacle) {
+      @waiting[path] = :blocked(obstacle)
+      continue
+    }
+
+    rehearsal.remove(path)
+    removable.add(path)
+  }
+
+  for path in unwanted.keys() {
+    if not removable.has(path) { @keep(path, edit unwanted) }
+  }
+
+  removable.keys().filter(path => unwanted.has(path))
 }
 
 type Standing = stays | fate_unknown | unwanted
@@ -70,6 +89,11 @@ fn standing(situation: Situation, redirects: Redirects, path: Str, document: Doc
   is_clients_own = situation.ledger.etag(path) is none
   if is_clients_own or document.redirect is not none { return :stays }
   if address.is_page(path) { :fate_unknown } else { :unwanted }
+}
+
+// Takes a file out of `unwanted`, with all that it refers to.
+fn Retirement.keep(edit self, path: Str, edit unwanted: Map<Text, Document>) {
+  if unwanted.swap_remove(path) is some(document) { @keep_for(path, document, edit unwanted) }
 }
 
 // Takes all that the file at `path` refers to, however indirectly, out of `unwanted`.

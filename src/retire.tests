@@ -68,3 +68,20 @@ test "a page that's gone waits while the client links to its folder's name" {
   expect retirement.removed().is_empty()
   expect retirement.waiting["team/index.html"] == :blocked(:needed_by("news.html"))
 }
+
+test "files that can't come down, as each needs the other, keep what they link to or mention" {
+  retirement = retirement_in(
+    situation_of(
+      [],
+      [
+        ("a.svg", "<image href=b.svg><a href=c.pdf>"),
+        ("b.svg", "<image href=a.svg><script>load('d.png')</script>"),
+        ("c.pdf", "menu"),
+        ("d.png", "photo"),
+        ("e.png", "unused"),
+      ],
+    )
+  )
+  expect retirement.removed() == ["e.png"]
+  expect retirement.waiting.keys().sorted() == ["a.svg", "b.svg", "c.pdf", "d.png"]
+}
