@@ -25,8 +25,14 @@ pub fn Document.redirects_to(self, file: Str) -> Bool {
   @redirect is some(:to(page)) and page == file
 }
 
+pub spec fn Document.refers_to(self, file: Text) -> Bool {
+  @needs.has(file) or @links.has(file) or @mentions.has(file) or @redirect == :to(file)
+}
+
 // Every file that it refers to in any way.
 pub fn Document.references(self) -> List<Text> {
+  claim every file: Text { result.has(file) == @refers_to(file) }
+
   var files = @needs.keys() + @links.keys() + @mentions.keys()
   if @destination() is some(page) { files.push(page) }
   files

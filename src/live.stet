@@ -136,6 +136,11 @@ pub fn Site.put(edit self, path: Str, take document: Document) {
     if @misdirects(address) { address != path and (old self).misdirects(address) }
   }
 
+  claim @files.has(path) and identical(@files[path], old document)
+  claim every other: Text {
+    other == path or identical(@files.get(other), (old @files).get(other))
+  }
+
   add_to_index(edit @dependents, path, document)
   @files[path] = document
 }
@@ -148,6 +153,11 @@ pub fn Site.remove(edit self, path: Str) {
 
   claim every address: Text {
     if @misdirects(address) { (old self).misdirects(address) }
+  }
+
+  claim not @files.has(path)
+  claim every other: Text {
+    other == path or identical(@files.get(other), (old @files).get(other))
   }
 
   _ = @files.swap_remove(path)

@@ -26,6 +26,9 @@ pub data Plan {
 
 pub fn make(situation: Situation) -> Plan {
   claim terminates
+  claim every removal in result.removals {
+    retire.is_unused(removal.path, result.outcome, situation.built)
+  }
 
   var plan = Plan { outcome: situation.live_site() }
   redirects = redirects.merge(situation)

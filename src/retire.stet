@@ -1,6 +1,6 @@
 // Finds the files that have left the build, and decides which of them can go.
 import ./address
-import ./document { Document }
+import ./document { Document, Version }
 import ./live { Obstacle, Site }
 import ./order { Order }
 import ./permit { Permit }
@@ -20,47 +20,186 @@ pub data Retirement {
 
 // `site` is as the uploads leave it, and is left as the removals will.
 pub fn plan(situation: Situation, redirects: Redirects, edit site: Site) -> Retirement {
-  var retirement = Retirement {}, unwanted = Map<Text, Document>()
+  claim every removal in result.removals { is_unused(removal.path, site, situation.built) }
+  claim every removal in result.removals { may_go(situation, redirects, old site, removal.path) }
+
+  // Nothing else changes, so the first claim is about every file that stays.
+  claim every path: Text {
+    result.removals.any(removal => removal.path == path)
+      or identical(site.files.get(path), (old site).files.get(path))
+  }
+
+  var retirement = Retirement {}
+  paths = retirement.choose(situation, redirects, site)
+  removals = remove_all(situation, paths, edit site)
+  prove every removal in removals { paths.has(removal.path) }
+  prove every path, document in site.files {
+    not paths.has(path)
+      and (old site).files.has(path)
+      and identical((old site).files[path], document)
+  }
+
+  prove every path in paths { is_unused(path, site, situation.built) }
+  Retirement { ..retirement, removals }
+}
+
+// Returns the files to remove, in order, and notes why the others that have left the build stay.
+fn Retirement.choose(
+  edit self,
+  situation: Situation,
+  redirects: Redirects,
+  site: Site,
+) -> List<Text> {
+  claim every path in result { may_go(situation, redirects, site, path) }
+  claim every path in result {
+    every other, document in site.files { result.has(other) or not document.refers_to(path) }
+  }
+
+  claim every path in result {
+    every _, version in situation.built { not version.document.refers_to(path) }
+  }
+
+  var unwanted = @find_unwanted(situation, redirects, site)
+  spec candidates = unwanted
+  @keep_for_site(site, edit unwanted)
+  @keep_for_build(situation.built, edit unwanted)
+  prove is_pruned(candidates, unwanted)
+  @keep_conflicts(situation, edit unwanted)
+  prove is_pruned(candidates, unwanted)
+  paths = @removal_order(site, edit unwanted)
+  prove is_pruned(candidates, unwanted)
+  prove every path, document in site.files {
+    unwanted.has(path) or refers_to_none(document, unwanted)
+  }
+
+  prove every _, version in situation.built { refers_to_none(version.document, unwanted) }
+  prove every path in paths { unwanted.has(path) and candidates.has(path) }
+  paths
+}
+
+// Whether a file isn't in the build, and nothing there or on the site refers to it in any way.
+pub spec fn is_unused(path: Text, site: Site, built: Map<Text, Version>) -> Bool {
+  not built.has(path)
+    and (every _, document in site.files { not document.refers_to(path) })
+    and (every _, version in built { not version.document.refers_to(path) })
+}
+
+// A page or a redirect is an address, which lives on unless it's gone.
+spec fn may_go(situation: Situation, redirects: Redirects, site: Site, path: Text) -> Bool {
+  not situation.built.has(path)
+    and (redirects.gone.has(path) or (not address.is_page(path) and site.serves(path)))
+}
+
+// The files that are to come down, unless something turns out to keep them.
+type Unwanted = Map<Text, Document>
+
+spec fn refers_to_none(document: Document, unwanted: Unwanted) -> Bool {
+  every path, _ in unwanted { not document.refers_to(path) }
+}
+
+// Whether files have only been taken out, each with all that it refers to.
+spec fn is_pruned(before: Unwanted, after: Unwanted) -> Bool {
+  (every path, document in after { before.has(path) and identical(before[path], document) })
+    and (every path, document in before { after.has(path) or refers_to_none(document, after) })
+}
+
+fn Retirement.find_unwanted(
+  edit self,
+  situation: Situation,
+  redirects: Redirects,
+  site: Site,
+) -> Unwanted {
+  claim every path, document in result {
+    site.files.has(path)
+      and identical(site.files[path], document)
+      and may_go(situation, redirects, site, path)
+  }
+
+  var unwanted: Unwanted = Map()
   for path, document in site.files {
     match standing(situation, redirects, path, document) {
       :stays => {}
-      :fate_unknown => retirement.waiting[path] = :fate_unknown
+      :fate_unknown => @waiting[path] = :fate_unknown
       :unwanted => unwanted[path] = document
     }
   }
 
-  for path, document in site.files {
-    if not unwanted.has(path) { retirement.keep_for(path, document, edit unwanted) }
+  unwanted
+}
+
+fn Retirement.keep_for_site(edit self, site: Site, edit unwanted: Unwanted) {
+  claim is_pruned(old unwanted, unwanted)
+  claim every path, document in site.files {
+    (old unwanted).has(path) or refers_to_none(document, unwanted)
   }
 
-  // The build's own version of a file may be held for now, and will need its files later.
-  for path, version in situation.built {
-    retirement.keep_for(path, version.document, edit unwanted)
+  for path, document in site.files {
+    invariant is_pruned(old unwanted, unwanted)
+    invariant every done, theirs in site.files {
+      _rest.has(done) or (old unwanted).has(done) or refers_to_none(theirs, unwanted)
+    }
+
+    if not unwanted.has(path) { @keep_for(path, document, edit unwanted) }
   }
+}
+
+// The build's own version of a file may be held for now, and will need its files later.
+fn Retirement.keep_for_build(edit self, built: Map<Text, Version>, edit unwanted: Unwanted) {
+  claim is_pruned(old unwanted, unwanted)
+  claim every _, version in built { refers_to_none(version.document, unwanted) }
+
+  for path, version in built {
+    invariant is_pruned(old unwanted, unwanted)
+    invariant every done, theirs in built {
+      _rest.has(done) or refers_to_none(theirs.document, unwanted)
+    }
+
+    @keep_for(path, version.document, edit unwanted)
+  }
+}
+
+fn Retirement.keep_conflicts(edit self, situation: Situation, edit unwanted: Unwanted) {
+  claim is_pruned(old unwanted, unwanted)
 
   for path in unwanted.keys() {
+    invariant is_pruned(old unwanted, unwanted)
+
     if situation.permit(path) is not none { continue }
-    retirement.conflicts.push(situation.conflict(path))
-    _ = retirement.waiting.swap_remove(path)
-    retirement.keep(path, edit unwanted)
+    @conflicts.push(situation.conflict(path))
+    _ = @waiting.swap_remove(path)
+    @keep(path, edit unwanted)
+  }
+}
+
+fn remove_all(situation: Situation, paths: [Text], edit site: Site) -> List<Permit> {
+  claim result.size == paths.size and every index, path in paths { result[index].path == path }
+  claim every path in paths { not site.files.has(path) }
+  claim every path: Text {
+    paths.has(path) or identical(site.files.get(path), (old site).files.get(path))
   }
 
-  for path in retirement.removal_order(site, edit unwanted) {
+  var removals = List<Permit>()
+  for index, path in paths {
+    invariant removals.size == index and every at in 0..index { removals[at].path == paths[at] }
+    invariant every done in paths[..index] { not site.files.has(done) }
+    invariant every other: Text {
+      paths.has(other) or identical(site.files.get(other), (old site).files.get(other))
+    }
+
     if site.obstacle_to_removal(path) is not none { panic("all that a kept file needs is kept") }
     site.remove(path)
-    retirement.removals.push(situation.permit(path) else panic("the conflicts have been taken out"))
+    removals.push(situation.permit(path) else panic("the conflicts have been taken out"))
   }
 
-  retirement
+  removals
 }
 
 // Files come down in the reverse of the order in which they'd go up. A rehearsal finds those that
 // can't, such as two that need each other, and they're kept with all that they refer to.
-fn Retirement.removal_order(
-  edit self,
-  site: Site,
-  edit unwanted: Map<Text, Document>,
-) -> List<Text> {
+fn Retirement.removal_order(edit self, site: Site, edit unwanted: Unwanted) -> List<Text> {
+  claim is_pruned(old unwanted, unwanted)
+  claim every path: Text { result.has(path) == unwanted.has(path) }
+
   if unwanted.is_empty() { return [] }
   var rehearsal = copy site, removable = Set<Text>()
   for path in reverse Order(Site(), unwanted).sequence() {
@@ -73,11 +212,23 @@ fn Retirement.removal_order(
     removable.add(path)
   }
 
-  for path in unwanted.keys() {
+  paths = unwanted.keys()
+  for index, path in paths {
+    invariant is_pruned(old unwanted, unwanted)
+    invariant every done in paths[..index] { removable.has(done) or not unwanted.has(done) }
+
     if not removable.has(path) { @keep(path, edit unwanted) }
   }
 
-  removable.keys().filter(path => unwanted.has(path))
+  // A file that's still unwanted was among `paths`, so the rehearsal removed it.
+  prove every path, _ in unwanted { paths.has(path) and removable.has(path) }
+  still_unwanted(removable, unwanted)
+}
+
+fn still_unwanted(paths: Set<Text>, unwanted: Unwanted) -> List<Text> {
+  claim every path: Text { result.has(path) == (paths.has(path) and unwanted.has(path)) }
+
+  paths.keys().filter(path => unwanted.has(path))
 }
 
 type Standing = stays | fate_unknown | unwanted
@@ -92,25 +243,50 @@ fn standing(situation: Situation, redirects: Redirects, path: Str, document: Doc
 }
 
 // Takes a file out of `unwanted`, with all that it refers to.
-fn Retirement.keep(edit self, path: Str, edit unwanted: Map<Text, Document>) {
+fn Retirement.keep(edit self, path: Str, edit unwanted: Unwanted) {
+  claim is_pruned(old unwanted, unwanted) and not unwanted.has(path)
+
   if unwanted.swap_remove(path) is some(document) { @keep_for(path, document, edit unwanted) }
 }
 
 // Takes all that the file at `path` refers to, however indirectly, out of `unwanted`.
-fn Retirement.keep_for(
-  edit self,
-  path: Str,
-  document: Document,
-  edit unwanted: Map<Text, Document>,
-) {
+fn Retirement.keep_for(edit self, path: Str, document: Document, edit unwanted: Unwanted) {
+  claim is_pruned(old unwanted, unwanted) and refers_to_none(document, unwanted)
+
   var referrers: List<(Text, List<Text>)> = [(path, document.references())]
   while referrers.pop() is some((referrer, references)) {
+    invariant every other, theirs in unwanted {
+      (old unwanted).has(other) and identical((old unwanted)[other], theirs)
+    }
+
+    invariant every target, _ in unwanted {
+      if is_called_for(target, document, old unwanted, unwanted) {
+        referrers.any(entry => entry.1.has(target))
+      }
+    }
+
     decreases unwanted.size + referrers.size
 
-    for reference in references {
+    for index, reference in references {
+      invariant every other, theirs in unwanted {
+        (old unwanted).has(other) and identical((old unwanted)[other], theirs)
+      }
+
+      invariant every target, _ in unwanted {
+        if is_called_for(target, document, old unwanted, unwanted) {
+          referrers.any(entry => entry.1.has(target)) or references[index..].has(target)
+        }
+      }
+
       kept = unwanted.swap_remove(reference) else continue
       @waiting[reference] = :blocked(:needed_by(referrer))
       referrers.push((reference, kept.references()))
     }
   }
+}
+
+// Whether `document`, or a file that has been taken out so far, refers to `target`.
+spec fn is_called_for(target: Text, document: Document, before: Unwanted, now: Unwanted) -> Bool {
+  document.refers_to(target)
+    or any path, kept in before { not now.has(path) and kept.refers_to(target) }
 }
