@@ -66,7 +66,9 @@ fn Retirement.choose(
   prove is_pruned(candidates, unwanted)
   @keep_conflicts(situation, edit unwanted)
   prove is_pruned(candidates, unwanted)
-  paths = @removal_order(site, edit unwanted)
+  removable = @rehearse(site, unwanted)
+  @keep_all_but(removable, edit unwanted)
+  paths = still_unwanted(removable, unwanted)
   prove is_pruned(candidates, unwanted)
   prove every path, document in site.files {
     unwanted.has(path) or refers_to_none(document, unwanted)
@@ -194,13 +196,10 @@ fn remove_all(situation: Situation, paths: [Text], edit site: Site) -> List<Perm
   removals
 }
 
-// Files come down in the reverse of the order in which they'd go up. A rehearsal finds those that
-// can't, such as two that need each other, and they're kept with all that they refer to.
-fn Retirement.removal_order(edit self, site: Site, edit unwanted: Unwanted) -> List<Text> {
-  claim is_pruned(old unwanted, unwanted)
-  claim every path: Text { result.has(path) == unwanted.has(path) }
-
-  if unwanted.is_empty() { return [] }
+// Files come down in the reverse of the order in which they'd go up. Returns those that can, in
+// that order, which leaves out such files as two that need each other.
+fn Retirement.rehearse(edit self, site: Site, unwanted: Unwanted) -> Set<Text> {
+  if unwanted.is_empty() { return Set() }
   var rehearsal = copy site, removable = Set<Text>()
   for path in reverse Order(Site(), unwanted).sequence() {
     if rehearsal.obstacle_to_removal(path) is some(obstacle) {
@@ -212,6 +211,13 @@ fn Retirement.removal_order(edit self, site: Site, edit unwanted: Unwanted) -> L
     removable.add(path)
   }
 
+  removable
+}
+
+fn Retirement.keep_all_but(edit self, removable: Set<Text>, edit unwanted: Unwanted) {
+  claim is_pruned(old unwanted, unwanted)
+  claim every path, _ in unwanted { removable.has(path) }
+
   paths = unwanted.keys()
   for index, path in paths {
     invariant is_pruned(old unwanted, unwanted)
@@ -219,10 +225,6 @@ fn Retirement.removal_order(edit self, site: Site, edit unwanted: Unwanted) -> L
 
     if not removable.has(path) { @keep(path, edit unwanted) }
   }
-
-  // A file that's still unwanted was among `paths`, so the rehearsal removed it.
-  prove every path, _ in unwanted { paths.has(path) and removable.has(path) }
-  still_unwanted(removable, unwanted)
 }
 
 fn still_unwanted(paths: Set<Text>, unwanted: Unwanted) -> List<Text> {
