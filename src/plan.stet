@@ -1,4 +1,5 @@
 // Decides what to change on the host, and in what order. Nothing here reads a file or makes a call.
+import ./address
 import ./broken { BrokenLink }
 import ./document { Version }
 import ./live { Obstacle, Site }
@@ -28,6 +29,10 @@ pub fn make(situation: Situation) -> Plan {
   claim terminates
   claim every removal in result.removals {
     retire.is_unused(removal.path, result.outcome, situation.built)
+  }
+
+  claim every removal in result.removals {
+    if address.is_page(removal.path) { redirects.may_be_gone(situation, removal.path) }
   }
 
   var plan = Plan { outcome: situation.live_site() }

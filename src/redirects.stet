@@ -15,6 +15,8 @@ pub data Redirects {
 }
 
 pub fn merge(situation: Situation) -> Redirects {
+  claim every path in result.gone { may_be_gone(situation, path) }
+
   fates = all_fates(situation)
   var redirects = Redirects {}
   for path, fate in fates {
@@ -29,8 +31,25 @@ pub fn merge(situation: Situation) -> Redirects {
   redirects
 }
 
+// Nothing is gone unless the moves file says that something is. Even then, an address has to be in
+// that file, or be a redirect, or have its contents at another address in the build.
+pub spec fn may_be_gone(situation: Situation, path: Text) -> Bool {
+  (any _, fate in situation.fates { fate is :gone })
+    and (situation.fates.has(path) or leads_elsewhere(situation, path))
+}
+
+spec fn leads_elsewhere(situation: Situation, path: Text) -> Bool {
+  file = situation.hosted.get(path) else return false
+  file.document.redirect is not none
+    or any _, version in situation.built { version.hash == file.hash }
+}
+
 // Returns the next step from each old address. What the agency says overrides what the host has.
 fn all_fates(situation: Situation) -> Map<Text, Fate> {
+  claim every path, fate in result {
+    situation.fates.get(path) == fate or (fate is :moved_to(_) and leads_elsewhere(situation, path))
+  }
+
   var fates = copy situation.fates
   built_pages = situation.built.keys()
     .filter(path => address.is_page(path))
@@ -50,6 +69,10 @@ fn all_fates(situation: Situation) -> Map<Text, Fate> {
 
 // Follows the moves from `start` to their end. Returns none if they go round in a circle.
 fn final_fate(situation: Situation, fates: Map<Text, Fate>, start: Str) -> Fate? {
+  claim if result is some(:gone) {
+    any _, fate in fates { fate is :gone }
+  }
+
   var at = Text(start), visited = Set<Text>()
   while visited.add(at) {
     decreases (situation.built.keys() + fates.keys()).count(path => not visited.has(path))
