@@ -9,10 +9,39 @@ pub type Fault =
   | missing_page
   | bad_redirect  // the target is missing, or is a redirect too
 
+pub spec fn is_broken(link: BrokenLink, site: Site) -> Bool {
+  document = site.files.get(link.file) else return false
+  match link.fault {
+    :missing_asset | :missing_page =>
+      is_loaded_or_linked(link, document) and not site.files.has(link.target)
+    :bad_redirect => document.redirect == :to(link.target) and not site.serves(link.target)
+  }
+}
+
+spec fn is_loaded_or_linked(link: BrokenLink, document: Document) -> Bool {
+  match link.fault {
+    :missing_asset => document.needs.has(link.target)
+    :missing_page => document.links.has(link.target)
+    :bad_redirect => false
+  }
+}
+
 // Returns those on `site`, and those that the build's files would have even if all of it were live.
 pub fn find(site: Site, built: Map<Text, Version>) -> List<BrokenLink> {
+  claim every link: BrokenLink {
+    if is_broken(link, site) { result.has(link) }
+  }
+
+  claim every link in result {
+    is_broken(link, site) or (built.has(link.file) and not site.files.has(link.target))
+  }
+
   var found = Set<BrokenLink>()
   for file, document in site.files {
+    invariant every link: BrokenLink {
+      found.has(link) == (is_broken(link, site) and not _rest.has(link.file))
+    }
+
     found.extend(missing_from(file, document, target => site.files.has(target)))
     if document.destination() is some(target) and not site.has_real_page(target) {
       found.put(BrokenLink { file, target, fault: :bad_redirect })
@@ -20,6 +49,14 @@ pub fn find(site: Site, built: Map<Text, Version>) -> List<BrokenLink> {
   }
 
   for file, version in built {
+    invariant every link: BrokenLink {
+      if is_broken(link, site) { found.has(link) }
+    }
+
+    invariant every link in found {
+      is_broken(link, site) or (built.has(link.file) and not site.files.has(link.target))
+    }
+
     found.extend(
       missing_from(file, version.document, target => site.files.has(target) or built.has(target))
     )
@@ -29,14 +66,36 @@ pub fn find(site: Site, built: Map<Text, Version>) -> List<BrokenLink> {
 }
 
 fn missing_from(file: Str, document: Document, exists: fn(Str) -> Bool) -> List<BrokenLink> {
+  claim every link: BrokenLink {
+    result.has(link)
+      == (link.file == file and is_loaded_or_linked(link, document) and not exists(link.target))
+  }
+
   var found = List<BrokenLink>()
   for target in document.needs {
+    invariant every link: BrokenLink {
+      found.has(link)
+        == (link.file == file
+          and is_loaded_or_linked(link, document)
+          and not exists(link.target)
+          and link.fault is :missing_asset
+          and not _rest.has(link.target))
+    }
+
     if not exists(target) {
       found.push(BrokenLink { file, target, fault: :missing_asset })
     }
   }
 
   for target in document.links {
+    invariant every link: BrokenLink {
+      found.has(link)
+        == (link.file == file
+          and is_loaded_or_linked(link, document)
+          and not exists(link.target)
+          and (link.fault is :missing_asset or not _rest.has(link.target)))
+    }
+
     if not exists(target) {
       found.push(BrokenLink { file, target, fault: :missing_page })
     }

@@ -31,6 +31,10 @@ pub fn make(situation: Situation) -> Plan {
     retire.is_unused(removal.path, result.outcome, situation.built)
   }
 
+  claim every link: BrokenLink {
+    if broken.is_broken(link, result.outcome) { result.broken.has(link) }
+  }
+
   claim every removal in result.removals {
     if address.is_page(removal.path) { redirects.may_be_gone(situation, removal.path) }
   }

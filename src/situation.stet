@@ -24,6 +24,10 @@ pub fn Situation.resolve_folders(edit self) {
 }
 
 pub fn Situation.live_site(self) -> Site {
+  claim every path: Text {
+    identical(result.files.get(path), @hosted.get(path)?.document)
+  }
+
   Site(Map.of_pairs(@hosted.map((path, file) => (copy path, copy file.document))))
 }
 
