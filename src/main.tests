@@ -492,9 +492,15 @@ fn publish_checked(release: Release, arguments: Str) {
 
 test "the rules hold through any releases, stops and edits, and a sound release mends all" (
   seed: u64,
+  etags_follow_contents: Bool,
+  no_etag_on_write: Bool,
+  botches_replies: Bool,
 ) {
   set_time_limit(120s)
   with_host(() => {
+    if etags_follow_contents { Peers.add_quirk(:etags_follow_contents) }
+    if no_etag_on_write { Peers.add_quirk(:no_etag_on_write) }
+
     var rng = random.new(seed), deleted = List<Text>()
     for number in 0..6 {
       release = random_release(edit rng, is_sound: false)
@@ -504,6 +510,7 @@ test "the rules hold through any releases, stops and edits, and a sound release 
 
       Peers.expect_new_pages(release.files.keys().filter(path => not deleted.has(path)))
       Peers.refuse_writes_after(if rng.below(3) == 0 { rng.below(8) } else { none })
+      if botches_replies { Peers.botch_next_reply() }
       publish_checked(release, arguments)
     }
 

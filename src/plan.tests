@@ -133,3 +133,53 @@ test "a redirect on the host to a folder's name follows that folder's page when 
   expect plan.uploaded() == ["people.html", "about.html", "team/index.html"]
   expect plan.broken.is_empty()
 }
+
+// ## Every small site
+
+const small_site: [Str] = ["a.html", "index.html", "z/b.html"]
+
+fn has_bit(bits: Int, position: Int) -> Bool { ((bits >> position) & 1) == 1 }
+
+// The pages that page number `from` links to, where `links` has a bit for each other page.
+fn linked_from(from: Int, links: Int) -> List<Int> {
+  [0, 1].filter(other => has_bit(links, 2 * from + other)).map(other => (from + 1 + other) % 3)
+}
+
+test "from a page that was live, a visitor never reaches a link to a page that's still to come" {
+  for links in 0..64 {
+    for live in 0..8 {
+      for lacking_image in 0..=3 { expect_no_early_link(links, live, lacking_image) }
+    }
+  }
+}
+
+// `live` has a bit for each page that has an older version on the host, which has no links.
+fn expect_no_early_link(links: Int, live: Int, lacking_image: Int) {
+  numbers: List<Int> = [0, 1, 2]
+  contents = numbers.map(page => {
+    image = if page == lacking_image { "<img src=missing.png>" } else { "" }
+    image + linked_from(page, links).map(to => "<a href=/{small_site[to]}>").join("")
+  })
+
+  was_live = numbers.filter(page => has_bit(live, page))
+  plan = make(
+    situation_of(
+      built: numbers.map(page => (small_site[page], contents[page][..])),
+      published: was_live.map(page => (small_site[page], "old")),
+    )
+  )
+  expect plan.uploads.size + plan.held.size == 3 and plan.held.is_empty() == (lacking_image == 3)
+
+  var uploaded = List<Int>()
+  for path in plan.uploaded() {
+    uploaded.push(small_site.find(path) else panic("it's one of the pages"))
+    var reached = copy was_live
+    for _ in numbers {
+      reached += uploaded
+        .filter(page => reached.has(page))
+        .flat_map(page => linked_from(page, links))
+    }
+
+    expect reached.all(page => was_live.has(page) or uploaded.has(page))
+  }
+}
