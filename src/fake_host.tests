@@ -8,7 +8,11 @@ import server/scenarios { FakeResponse, PeerRequest, Peers }
 data StoredFile { contents: Text, etag: Text, is_clients: Bool }
 
 // The ways in which real hosts differ.
-pub type Quirk = etags_follow_contents | no_etag_on_write | discards(Text)
+pub type Quirk =
+  | etags_follow_contents
+  | no_etag_on_write
+  | discards(Text)
+  | refuses_each_write_twice
 
 // A change that the client makes in the middle of a run. With no contents, it's a deletion.
 data Ambush { cue: Cue, path: Text, contents: Text? }
@@ -22,6 +26,7 @@ pub shared type FakeHost {
   // The client's files that the test has approved losing.
   approved: Set<Text> = Set(),
   writes: List<Text> = [],
+  refusals: Int = 0,
   ambush: Ambush? = none,
   // Whether the next write is carried out, and then answered with an error.
   botches_next_reply: Bool = false,
@@ -59,6 +64,13 @@ fn FakeHost.write(edit self, request: PeerRequest, path: Str) -> FakeResponse {
 
   if @writes_allowed is some(limit) and @writes.size >= limit {
     return FakeResponse { status: 403 }
+  }
+
+  if @quirks.has(:refuses_each_write_twice) {
+    @refusals = (@refusals + 1) % 3
+    if @refusals > 0 {
+      return FakeResponse { status: 429, headers: [("retry-after", "100")] }
+    }
   }
 
   etag = @files.get(path)?.etag
@@ -154,6 +166,11 @@ pub fn FakeHost.expect_new_pages(edit self, take pages: List<Text>) { @new_pages
 // Returns the files that a file on the host links to.
 pub fn FakeHost.linked(self) -> List<Text> {
   @files.map((path, file) => targets(path, file.contents, ["<a href=\""])).join([])
+}
+
+// The contents stay as they are, as when the host is restored from a backup.
+pub fn FakeHost.renew_etags(edit self) {
+  for path, file in copy @files { @store(path, file.contents, file.is_clients) }
 }
 
 pub fn FakeHost.client_saves(edit self, path: Str, contents: Str) {

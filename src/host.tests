@@ -59,9 +59,34 @@ fn setback_after(status: u16) -> (Bool, Bool) {
 
 test setback_after {
   202 => (true, false)
+  206 => (true, false)
+  301 => (true, false)
   401 => (false, false)
+  404 => (false, true)
   412 => (false, true)
   429 => (false, true)
   500 => (true, true)
   504 => (true, true)
+}
+
+test "a write that gets no answer is in doubt, and is sent only once" {
+  var http = web.FakeHttp { replies: [:timed_out, :timed_out] }
+  with Http = edit http {
+    expect test_host().put(permit_for(first), "cat") is :failed(Setback { is_in_doubt: true, .. })
+    expect test_host().delete(permit_for(first)) is :failed(Setback { is_in_doubt: true, .. })
+  }
+
+  expect http.sent.size == 2
+}
+
+test "a file that can't be downloaded isn't taken to have gone" {
+  with Http = web.FakeHttp { replies: [web.reply(each(400, 403, 410))] } {
+    expect test_host().download("a.html", keeps_contents: true) fails :stopped(_)
+  }
+}
+
+test "a download that breaks off is started again" {
+  with Http = web.FakeHttp { replies: [:truncated(200, :stalled), web.reply(200, "<p>")] } {
+    expect test_host().download("a.html", keeps_contents: true)?.hash == hash_of("<p>")
+  }
 }

@@ -120,6 +120,52 @@ test "on a host that already has a site, only the files that differ are conflict
   })
 }
 
+test "a host that's restored from a backup has no conflicts, and its old files are retired" {
+  with_host(() => {
+    publish_cleanly("one")
+    Peers.renew_etags()
+    publish_cleanly("two --moves two.moves")
+    expect Peers.contents("img/one.png") is none
+  })
+}
+
+test "an image that the client puts back as soon as it's retired is theirs" {
+  with_host(() => {
+    Peers.add_quirk(:etags_follow_contents)
+    publish_cleanly("one")
+    Peers.client_saves_during_run("img/one.png", "one", :after_write_of("img/one.png"))
+    publish_cleanly("two --moves two.moves")
+    expect Peers.contents("img/one.png") == "one"
+  })
+}
+
+test "a redirect that the client added follows its page once that's approved" {
+  with_host(() => {
+    publish_cleanly("one")
+    Peers.client_saves("staff.html", redirect_to("about.html"))
+    run = publish("two --moves two.moves")
+    Peers.approve_losing("staff.html")
+    publish_cleanly("two --moves two.moves {approval_in(run)}")
+    expect Peers.redirect("staff.html") == "team/index.html"
+  })
+}
+
+test "a name that the client chose can't send commands to the terminal" {
+  with_host(() => {
+    Peers.client_saves("news.html", `<a href="%1B[2Jsale.html">`)
+    run = publish("one")
+    expect run.stdout.contains("[2Jsale.html") and not run.stdout.contains("\u{1b}")
+  })
+}
+
+test "one client's state folder can't be used for another's host" {
+  with_host(() => {
+    publish_cleanly("one")
+    run = run_command("HOST_URL={peer_address("other")} publish two {site_options}")
+    expect run.exit_code == 2 and run.stderr.contains("belongs to another host")
+  })
+}
+
 test "a missing image holds back all that would show it" {
   with_host(() => {
     write_file("one/one.css", `body { background: url("missing.png") }`)
@@ -349,12 +395,23 @@ test "a run stops if the host confirms a file and doesn't keep it" {
   })
 }
 
-test "a write is tried six times, however many files went before it" {
+test "a write is tried six times, unless the host refuses it outright" {
   with_host(() => {
-    set_peer_behavior("host", Behavior { path: "/files/about.html", response: :status(503) })
+    status = each(503, 403)
+    set_peer_behavior("host", Behavior { path: "/files/about.html", response: :status(status) })
     since = checkpoint()
     expect publish("one").exit_code == 3
-    expect since.outgoing_calls("PUT /files/about.html").size == 6
+    expect since.outgoing_calls("PUT /files/about.html").size == if status == 503 { 6 } else { 1 }
+  })
+}
+
+test "each file gets its own tries, as far apart as the host asks" {
+  with_host(() => {
+    Peers.add_quirk(:refuses_each_write_twice)
+    started = Clock.now()
+    expect publish("one").exit_code == 0
+    expect Clock.now() - started >= 800s
+    expect_live("one")
   })
 }
 
@@ -377,7 +434,11 @@ test "a write stays in doubt for the next run, though later rounds went well" {
   with_host(() => {
     Peers.botch_next_reply()
     publish_cleanly("one")
+    expect preview("one").stdout.starts_with("would wait")
+
+    started = Clock.now()
     expect publish("one").stdout.starts_with("wait 60s")
+    expect Clock.now() - started >= 60s
     expect publish("one") == CommandResult {}
   })
 }
