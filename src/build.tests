@@ -5,6 +5,7 @@ fn sample_disk() -> FakeDisk {
   var disk = FakeDisk.new()
   disk.files["site/index.html"] = concat([`<img src="img/a.png">`])
   for path in ["site/img/a.png", "site/.htaccess", "site/.git/config"] { disk.files[path] = [] }
+  disk.files["site/theme/.git/config"] = []
   disk
 }
 

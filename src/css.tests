@@ -6,6 +6,7 @@ test listed {
   `@import url(a.css);`                                => "a.css"
   `@font-face { src: url('a.woff2') format("woff2") }` => "a.woff2"
   `a { b: image-set("a.avif" type("image/avif"), url(b.png) 2x) }` => "a.avif|b.png"
+  `a { b: -webkit-image-set("a.png" 1x) }`             => "a.png"
   `/* url(a.png) */ a { content: "url(b.png)"; b: curl(c.png) }` => ""
   `a { content: "/*"; b: url(a.png) } /* url(b.png)`   => "a.png"
   `a { b: url(a\(1\).png), url("caf\e9 .png") }`       => "a(1).png|café.png"

@@ -109,6 +109,19 @@ test "a page stays where it is while the client's own redirect leads to it" {
 test "a move to a page that doesn't exist is held" {
   plan = make(situation_of([], [("a.html", "old")], moves: "a.html -> typo.html"))
   expect plan.held.into_list() == [("a.html", :blocked(:no_real_page("typo.html")))]
+  expect plan.waiting.is_empty()
+}
+
+test "a new page may link to an old address that's going to redirect to it" {
+  plan = make(situation_of([("b.html", "<a href=a.html>")], moves: "a.html -> b.html"))
+  expect plan.uploaded() == ["b.html", "a.html"]
+}
+
+test "a menu in a script waits for the new page that it mentions" {
+  plan = make(situation_of([("menu.js", "go('b.html')"), ("b.html", "new")], published: [
+    ("menu.js", ""),
+  ]))
+  expect plan.uploaded() == ["b.html", "menu.js"]
 }
 
 test "a circle of redirects can be mended" {

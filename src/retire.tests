@@ -38,6 +38,12 @@ test "a file that the client edited stays, with what it needs, until that's appr
   expect retirement_in(situation).removed() == ["a.css", "z.png"]
 }
 
+test "every kind of page keeps its address when it leaves the build" {
+  page = each("a.html", "a.htm", "A.HTML", "b.c/index.html")
+  retirement = retirement_in(situation_of([], [(page, "old")]))
+  expect retirement.removed().is_empty() and retirement.waiting[page] == :fate_unknown
+}
+
 test "a page stays until it's said to be gone, and then goes after its redirects" {
   published: [(Str, Str)] = [
     ("a.html", "<a href=b.html><img src=c.png>"),

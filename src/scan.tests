@@ -102,6 +102,7 @@ test redirect {
   `<noscript></noscript><meta http-equiv=refresh content="0; url=/b.html">` => :to("b.html")
   `<meta http-equiv=refresh content="0;/b.html"><meta http-equiv=refresh content="0;/c.html">` => :to("b.html")
   `<meta http-equiv=refresh content="0; url=">`                             => none
+  `<meta http-equiv=refresh content="1; url=/b.html">`                      => none
   `<meta http-equiv=refresh content="0">`                                   => none
   `<noscript><meta http-equiv=refresh content="0; url=/b.html"></noscript>` => none
 }
