@@ -119,6 +119,7 @@ pub fn Host.delete(self, permit: Permit) -> WriteResult {
   }
 
   claim web.Client.send.calls.size <= 1
+  claim before web.Client.send(call: sent) { sent.effect == :once }
   claim never uses network except [web.Client.send]
 
   request = web.Request { method: "DELETE", headers: [condition(permit)], effect: :once }

@@ -86,7 +86,9 @@ test "a file that can't be downloaded isn't taken to have gone" {
 }
 
 test "a download that breaks off is started again" {
+  // The client's own retries don't cover a real body that breaks off, but would cover the fake's.
+  host = Host { api: web.Client { ..test_host().api, retry: web.Retry { max_attempts: 1 } } }
   with Http = web.FakeHttp { replies: [:truncated(200, :stalled), web.reply(200, "<p>")] } {
-    expect test_host().download("a.html", keeps_contents: true)?.hash == hash_of("<p>")
+    expect host.download("a.html", keeps_contents: true)?.hash == hash_of("<p>")
   }
 }
