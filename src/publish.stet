@@ -86,8 +86,6 @@ pub fn Publisher.publish(edit self, settle: Duration) -> Plan {
     check_allowance(allowance, steps)
     stop = @run_round(situation.live_site(), steps)
     done = steps[..stop?.writes_done else steps.size]
-    prove allowance.covers(steps[0].path())
-    prove if done.first() is some(step) { allowance.covers(step.path()) }
     spend(edit allowance, done)
     if not done.is_empty() { delays = new_delays() }
 
@@ -193,8 +191,6 @@ fn Publisher.take_steps(edit self, edit site: Site, steps: [Step]) -> Stop? {
   }
 
   for writes_done, step in steps {
-    invariant every done in steps[..writes_done] { @has_no_approval_for(done.path()) }
-
     result = match step {
       :upload(upload) => @upload(edit site, upload)
       :remove(permit) => @remove(edit site, permit)

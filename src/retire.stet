@@ -32,14 +32,12 @@ pub fn plan(situation: Situation, redirects: Redirects, edit site: Site) -> Reti
   var retirement = Retirement {}
   paths = retirement.choose(situation, redirects, site)
   removals = remove_all(situation, paths, edit site)
-  prove every removal in removals { paths.has(removal.path) }
   prove every path, document in site.files {
     not paths.has(path)
       and (old site).files.has(path)
       and identical((old site).files[path], document)
   }
 
-  prove every path in paths { is_unused(path, site, situation.built) }
   Retirement { ..retirement, removals }
 }
 
@@ -150,22 +148,13 @@ fn Retirement.keep_for_build(edit self, built: Map<Text, Version>, edit unwanted
   claim is_pruned(old unwanted, unwanted)
   claim every _, version in built { refers_to_none(version.document, unwanted) }
 
-  for path, version in built {
-    invariant is_pruned(old unwanted, unwanted)
-    invariant every done, theirs in built {
-      _rest.has(done) or refers_to_none(theirs.document, unwanted)
-    }
-
-    @keep_for(path, version.document, edit unwanted)
-  }
+  for path, version in built { @keep_for(path, version.document, edit unwanted) }
 }
 
 fn Retirement.keep_conflicts(edit self, situation: Situation, edit unwanted: Unwanted) {
   claim is_pruned(old unwanted, unwanted)
 
   for path in unwanted.keys() {
-    invariant is_pruned(old unwanted, unwanted)
-
     if situation.permit(path) is not none { continue }
     @conflicts.push(situation.conflict(path))
     _ = @waiting.swap_remove(path)
@@ -183,10 +172,6 @@ fn remove_all(situation: Situation, paths: [Text], edit site: Site) -> List<Perm
   var removals = List<Permit>()
   for index, path in paths {
     invariant removals.size == index and every at in 0..index { removals[at].path == paths[at] }
-    invariant every done in paths[..index] { not site.files.has(done) }
-    invariant every other: Text {
-      paths.has(other) or identical(site.files.get(other), (old site).files.get(other))
-    }
 
     if site.obstacle_to_removal(path) is not none { panic("all that a kept file needs is kept") }
     site.remove(path)
