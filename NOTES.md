@@ -10,6 +10,9 @@
 - **May a page's address die when the page leaves the build?** Here it can't until the agency says
   that the page is gone. Until then the page stays live, and is reported as waiting.
 - **Is deleting a file a change by the client?** Here it is, so putting it back needs approval.
+- **What if the host confirms a file and doesn't keep it,** as some do with .htaccess? If it gave an
+  ETag, that looks like a deletion by the client, and is a conflict. If not, the run stops after three
+  writes, and retires nothing until the file is taken out of the build.
 
 ## Rules that must always hold
 1. A live page never refers to an image or a stylesheet that hasn't arrived.
@@ -19,6 +22,7 @@
 5. A menu never mentions a new page before that page is there.
 6. An old address stays alive until the agency says that it's gone.
 7. A run can be interrupted anywhere. The other rules still hold, and the next run finishes the job.
+8. A run never goes on writing for ever, whatever the host answers.
 
 The client can break rules 1 and 2 by editing the host. The publisher reports that, and never adds
 to it.

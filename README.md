@@ -68,29 +68,64 @@ src/host.stet is the only module that knows it.
 | Call | Response |
 |-|-|
 | `GET /files` | `{"files": [{"path": "img/a.png", "etag": "\"7\""}]}`, with every file and its strong ETag |
-| `GET /files/PATH` | The file |
+| `GET /files/PATH` | The file, and its ETag. Without one, the listing's is taken to apply |
 | `PUT /files/PATH`, with `If-Match` or `If-None-Match: *` | 200, 201 or 204 once the whole file is live, or 412 |
 | `DELETE /files/PATH`, with `If-Match` | 200 or 204, or 412 |
 
 ## What's proved, and what's tested
 
-Proved, of the site as it was last surveyed and of the references that the scanner found:
+The proofs are about the host as it was last surveyed, and the references that the scanner found.
+
+**Proved of pages and redirects**
 - A change that the rules allow never leaves a file without something that it needs, or a redirect
   without a real page one hop away, unless that was so already in a file that it doesn't touch.
+- A plan never retires a file that's in the build, or one that anything in the build or left on the
+  site needs, links to, mentions or redirects to.
+- A plan never retires a page unless the moves file says that some page is gone. Even then, the page
+  has to be in that file, or be a redirect, or have its contents elsewhere in the build. That its
+  moves really end at one that's gone is only tested.
+- A plan lists every missing asset, dead link and bad redirect on the site that it expects to leave.
+
+**Proved of the client's work**
 - Leave to change a file is given exactly when the host's version is the one on record as published,
-  or has been approved. Every write tells the host to refuse it if the file is any other version.
+  or an approval names that file and version. Versions are told apart by 12 hex digits of a hash.
+- Every write is sent to the address of the file that leave was given for, and tells the host to
+  refuse it if that file is any other version. No approval is left for a file once a write of it is
+  confirmed.
+- A version goes on record in just two ways. One is that the host confirms an upload and gives its
+  ETag. The other is that a survey finds contents that the publisher built, set out to send, or left
+  there and hasn't set out to change. A record is only dropped for a removal that was confirmed, or
+  that was intended and is found to have happened.
+- Downloaded contents are paired with the ETag that came with them, if one did. That a survey then
+  hands each pair to the right record, and that the record is saved and read back, is only tested.
 - `plan` never writes to the host.
 
-Checked on every call, and proved not to be skipped:
-- Each upload and removal is one that those rules allow.
-- A file that's read from the build for uploading has the hash that it had when it was scanned.
+**Proved of interruptions and ending**
+- Before a round of writes, the ledger is saved with those files, and marked as having a write in
+  doubt. The round leaves that mark if it was there before, or if a write ends in doubt. A run that
+  finds the mark waits before it surveys. Which answers count as doubt, and the length of the wait,
+  are only tested.
+- Whatever the host answers, `publish` takes a limited number of rounds, which is fixed when it
+  starts. Scanning a file, parsing the moves and making a plan always end. That a call to the host
+  ends isn't proved. It fails after a minute's silence, but a reply that never stops isn't cut off.
 
-Only tested: finding references, keeping the record of what was published, the order of pages and
-menus, merging redirects, keeping the files that are only linked to or mentioned, the report, and
-resuming. The tests run the program against a fake host that checks the rules after every write,
-through random histories of releases and client edits, and through kills, power cuts and lost or
-late calls. Scripts run the built program on a site of 2,000 pages.
+**Checked on every call, and proved not to be skipped**
+- Each upload and removal is one that the rules for pages and redirects allow.
+- A file that's uploaded from the build has the hash that it had when it was scanned.
 
-Two things are beyond it. It can't see a file name that a script puts together as it runs. And the
-host can only make a write depend on that one file, so if the client starts to use an old image
-during the final removals, or deletes one during the uploads, that's reported and not prevented.
+**Only tested:** finding references and resolving folders' names, the order of pages and menus,
+merging redirects, the wording of the report, and resuming. So is that a run does its job at all,
+since most of the proofs would hold of one that changed nothing. The tests run the program against a
+fake host that checks the rules after every write, through random histories of releases and client
+edits on hosts with different kinds of ETag, and through kills, power cuts and lost or late calls.
+The order of menus is tried on every way of linking three pages. Scripts run the built program on a
+site of 2,000 pages.
+
+**Beyond it**
+- It can't see a file name that a script puts together as it runs.
+- The host can only make a write depend on that one file. So if the client starts to use an old image
+  during the final removals, or deletes one during the uploads, that's reported and not prevented.
+- It believes a host that confirms a write. If the host then drops an image, the pages that show it
+  may already be up when the next survey notices.
+- If it never learns a write's ETag, and the client at once puts back just what was there before, with
+  the same ETag or as no file at all, that looks like a write that didn't land, and it's sent again.

@@ -72,6 +72,7 @@ pub fn Publisher.publish(edit self, settle: Duration) -> Plan {
   if @ledger.has_write_in_doubt { @outwait_earlier_run(settle) }
 
   loop {
+    // Each round uses up an attempt, or else a confirmed write, which earns a new set of attempts.
     invariant Publisher.look.calls.size + delays.retries_left + max_attempts * allowance.total()
       < max_attempts * (most_writes + 1)
 
