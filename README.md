@@ -123,9 +123,11 @@ site of 2,000 pages.
 
 **Beyond it**
 - It can't see a file name that a script puts together as it runs.
-- The host can only make a write depend on that one file. So if the client starts to use an old image
-  during the final removals, or deletes one during the uploads, that's reported and not prevented.
+- The host can only make a write depend on that one file. So if the client starts to use an old
+  image during the final removals, or deletes one during the uploads, that's reported and not
+  prevented.
 - It believes a host that confirms a write. If the host then drops an image, the pages that show it
   may already be up when the next survey notices.
-- If it never learns a write's ETag, and the client at once puts back just what was there before, with
-  the same ETag or as no file at all, that looks like a write that didn't land, and it's sent again.
+- If it never learns a write's ETag, and the client at once puts back just what was there before,
+  with the same ETag or as no file at all, that looks like a write that didn't land, and it's sent
+  again.

@@ -17,6 +17,9 @@ pub type Ledger {
   // Whether a write was sent, or may have been, that the host could still carry out.
   pub has_write_in_doubt: Bool = false,
 }
+  claim every method except [record, forget, observe, finish_survey] {
+    identical(@published, old @published)
+  }
 
 Ledger is Json { is_saved = true }
 
@@ -56,7 +59,13 @@ pub fn Ledger.hash_at(self, path: Str, etag: ETag) -> Text? {
 
 pub fn Ledger.record(edit self, path: Str, take version: Published) { @published[path] = version }
 
-pub fn Ledger.forget(edit self, path: Str) { _ = @published.swap_remove(path) }
+pub fn Ledger.forget(edit self, path: Str) {
+  claim every other: Text {
+    @published.get(other) == if other == path { none } else { (old @published).get(other) }
+  }
+
+  _ = @published.swap_remove(path)
+}
 
 pub fn Ledger.intend(edit self, path: Str, take intent: Intent) { @intents[path] = intent }
 

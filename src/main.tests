@@ -395,6 +395,15 @@ test "a run stops if the host confirms a file and doesn't keep it" {
   })
 }
 
+test "a file that the host gives an ETag and doesn't keep looks like one that the client deleted" {
+  with_host(() => {
+    write_file("one/.htaccess", "Options -Indexes")
+    Peers.add_quirk(:discards(".htaccess"))
+    run = publish("one")
+    expect run.exit_code == 1 and run.stdout.contains("conflict .htaccess: the client deleted it")
+  })
+}
+
 test "a write is tried six times, unless the host refuses it outright" {
   with_host(() => {
     status = each(503, 403)
