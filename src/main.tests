@@ -373,6 +373,35 @@ test "a page that the client rolls back stays theirs, though its write's ETag wa
   })
 }
 
+test "a page that the client rolls back after a killed run stays theirs" {
+  with_host(() => {
+    Peers.add_quirk(:etags_follow_contents)
+    publish_cleanly("one")
+    original = Peers.contents("about.html") else panic("it was published")
+    write_file("one/about.html", "New prices")
+    write_file("one/index.html", "A new front page")
+    set_peer_behavior("host", Behavior { path: "/files/index.html", response: :stall })
+    process = start_command("publish one {site_options}")
+    wait_for(10s, () => process.stdout().contains("upload about.html"))
+    process.signal(:kill)
+    _ = process.wait_for_exit(1s)
+
+    set_peer_behavior("host", Behavior { path: "/files/index.html" })
+    Peers.client_saves("about.html", original)
+    expect publish("one").stdout.contains("conflict about.html: the client edited it")
+    expect Peers.contents("about.html") == original
+  })
+}
+
+test "a new page that the client deletes stays deleted, though the host gave it no ETag" {
+  with_host(() => {
+    Peers.add_quirk(:no_etag_on_write)
+    Peers.client_deletes_during_run("about.html", :after_write_of("about.html"))
+    expect publish("one").stdout.contains("conflict about.html: the client deleted it")
+    expect Peers.contents("about.html") is none
+  })
+}
+
 test "a run gets past a host that often fails" {
   with_host(() => {
     set_peer("host", :flaky(20))
