@@ -319,6 +319,32 @@ test "whatever interrupts a second move, no redirect ever takes two hops" {
   })
 }
 
+// Has the client put each file that a run reported changing back as it was in release one. Returns
+// those files, each with what the client left there.
+fn undo_reported_changes(run: CommandResult) -> List<(Text, Text?)> {
+  run.stdout.lines().filter_map(line => {
+    ["upload" | "redirect" | "retire", path, ..] = line.words().list() else return none
+    earlier = releases.first_where(((built, _)) => built == "one/{path}")?.1
+    if earlier is some(text) { Peers.client_saves(path, text) } else { Peers.client_deletes(path) }
+    (Text(path), copy earlier)
+  })
+}
+
+// Where ETags follow contents, a file that's put back looks just as if it had never been written.
+test "whatever interrupts a run, the changes that it reported stay undone if the client undoes them" {
+  set_time_limit(120s)
+  with_host(() => {
+    Peers.add_quirk(:etags_follow_contents)
+    publish_cleanly("one")
+    if each(false, true) { Peers.add_quirk(:no_etag_on_write) }
+    run = simulate(() => publish("two --moves two.moves"))
+    wait(1m)  // A write that the host has yet to carry out can't be called back.
+    undone = undo_reported_changes(run)
+    expect publish("two --moves two.moves").exit_code is 0 | 1
+    for (path, contents) in undone { expect Peers.contents(path) == contents }
+  })
+}
+
 test "an edit in the middle of a run is kept" {
   with_host(() => {
     publish_cleanly("one")

@@ -223,6 +223,11 @@ fn Publisher.upload(edit self, edit site: Site, upload: Upload) -> WriteResult {
     }
   }
 
+  // The publisher knows of every write that the host has confirmed, whatever else the reply said.
+  claim if succeeds and result is :done(_) {
+    @ledger.published.get(upload.permit.path)?.hash == upload.version.hash
+  }
+
   claim before Ledger.record(_, path, recorded) {
     last host.Host.put(_, sent, _) returned :done(some(etag))
       and path == sent.path
