@@ -10,9 +10,8 @@
 - **May a page's address die when the page leaves the build?** Here it can't until the agency says
   that the page is gone. Until then the page stays live, and is reported as waiting.
 - **Is deleting a file a change by the client?** Here it is, so putting it back needs approval.
-- **What if the host confirms a file and doesn't keep it,** as some do with .htaccess? If it gave an
-  ETag, that looks like a deletion by the client, and is a conflict. If not, the run stops after
-  three writes, and retires nothing until the file is taken out of the build.
+- **What if the host confirms a file and doesn't keep it,** as some do with .htaccess? That
+  looks like a deletion by the client, and is a conflict. The rest of the run goes on.
 
 ## Rules that must always hold
 1. A live page never refers to an image or a stylesheet that hasn't arrived.

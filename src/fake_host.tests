@@ -12,6 +12,7 @@ pub type Quirk =
   | etags_follow_contents
   | no_etag_on_write
   | discards(Text)
+  | keeps_old_version(Text)
   | refuses_each_write_twice
 
 // A change that the client makes in the middle of a run. With no contents, it's a deletion.
@@ -90,7 +91,7 @@ fn FakeHost.write(edit self, request: PeerRequest, path: Str) -> FakeResponse {
     linked = targets(path, request.body, ["<a href=\""])
     expect etag is none or linked.all(page => @files.has(page) or not @new_pages.has(page))
 
-    @store(path, request.body, is_clients: false)
+    if not @quirks.has(:keeps_old_version(path)) { @store(path, request.body, is_clients: false) }
     if not @quirks.has(:no_etag_on_write) { response.headers = [("etag", @files[path].etag)] }
     if @quirks.has(:discards(path)) { _ = @files.swap_remove(path) }
   } else {

@@ -8,7 +8,8 @@ fn test_host() -> Host {
 }
 
 fn permit_for(etag: ETag?) -> Permit {
-  permit.grant("img/my cat.png", etag, etag, []) else panic("it's as it was published")
+  published = etag.map(known => permit.Published { hash: "", etag: known })
+  permit.grant("img/my cat.png", etag, published, []) else panic("it's as it was published")
 }
 
 test "a listing is asked for again, and has to have strong ETags" {

@@ -2,10 +2,7 @@
 import io
 import json { Json }
 import ./failure { Failure }
-import ./permit { ETag }
-
-// The version of a file that the publisher left on the host.
-pub data Published { hash: Text, etag: ETag }
+import ./permit { ETag, Published }
 
 // A write that's about to be sent, so that the next run knows it for the publisher's own.
 pub type Intent = put(hash: Text) | delete

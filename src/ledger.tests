@@ -5,7 +5,7 @@ with Fs, Disk, FileInfo, FileControl = FakeDisk.new()
 fn version(hash: Str, number: Int) -> Published { Published { hash, etag: ETag("\"{number}\"") } }
 
 fn host_with_page(number: Int) -> Map<Text, ETag> {
-  Map.of_pairs([("a.html", version("", number).etag)])
+  Map.of_pairs([("a.html", ETag("\"{number}\""))])
 }
 
 fn with_one_page() -> Ledger {
@@ -19,6 +19,14 @@ test "a ledger reads back, but only for its own host" {
   with_one_page().save(".")
   expect load(".", "https://host.example") == with_one_page()
   expect load(".", "https://other.example") fails :bad_input(_)
+}
+
+test "a ledger from when every record had an ETag still reads" {
+  io.save(
+    "ledger.json",
+    `{"host": "https://host.example", "published": {"a.html": {"hash": "first", "etag": "\"1\""}}}`,
+  )
+  expect load(".", "https://host.example") == with_one_page()
 }
 
 test "a damaged ledger isn't taken for an empty one" {

@@ -436,11 +436,13 @@ test "a run gets past a host that often fails" {
   })
 }
 
-test "a run stops if the host confirms a file and doesn't keep it" {
+test "a run stops if the host confirms a file and keeps the old one" {
   with_host(() => {
+    write_file("one/.htaccess", "Options +Indexes")
+    publish_cleanly("one")
     write_file("one/.htaccess", "Options -Indexes")
-    Peers.add_quirk(:no_etag_on_write)
-    Peers.add_quirk(:discards(".htaccess"))
+    Peers.add_quirk(:keeps_old_version(".htaccess"))
+    _ = Peers.take_writes()
     Peers.refuse_writes_after(20)
     run = publish("one")
     expect run.exit_code == 3
@@ -450,8 +452,9 @@ test "a run stops if the host confirms a file and doesn't keep it" {
   })
 }
 
-test "a file that the host gives an ETag and doesn't keep looks like one that the client deleted" {
+test "a file that the host confirms and doesn't keep looks like one that the client deleted" {
   with_host(() => {
+    if each(false, true) { Peers.add_quirk(:no_etag_on_write) }
     write_file("one/.htaccess", "Options -Indexes")
     Peers.add_quirk(:discards(".htaccess"))
     run = publish("one")

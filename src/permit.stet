@@ -8,6 +8,10 @@ pub type ETag = Text
   where it.size >= 2 and it.starts_with("\"") and it.ends_with("\""),
     "must be a strong ETag, in quotes"
 
+// The version of a file that the publisher left on the host. If the host confirmed it and gave no
+// ETag, it has none until a survey finds these contents.
+pub data Published { hash: Text, etag: ETag? }
+
 // The agency's consent to lose one version of one file, written as PATH@VERSION. If the client
 // changes the file again, it no longer applies.
 pub data Approval { path: Text, version: Text }
@@ -46,22 +50,31 @@ pub fn approval_for(path: Str, on_host: ETag?) -> Approval {
 // that's none. Only `grant` makes one.
 pub type Permit { pub readonly path: Text, pub readonly expected: ETag? }
 
+// Whether the host has the very version that the publisher left there, or nothing if it left none.
+pub spec fn is_untouched(on_host: ETag?, published: Published?) -> Bool {
+  match on_host {
+    some(etag) => published?.etag == etag
+    none => published is none
+  }
+}
+
 // `published` is the version that the publisher last left at `path`, if any.
-pub fn grant(path: Str, on_host: ETag?, published: ETag?, approvals: [Approval]) -> Permit? {
+pub fn grant(path: Str, on_host: ETag?, published: Published?, approvals: [Approval]) -> Permit? {
   claim (result is not none)
-    == (on_host == published or any given in approvals { given.covers(path, on_host) })
+    == (is_untouched(on_host, published) or any given in approvals { given.covers(path, on_host) })
   claim if result is some(permit) { permit.path == path and permit.expected == on_host }
 
   // With no approval that names the file, the only version that can be lost is the publisher's.
   claim if result?.expected is some(lost) and not approvals.any(given => given.path == path) {
-    published == lost
+    published?.etag == lost
   }
 
   // Consent to put back a deleted file never costs the client a file that's there.
   claim if result?.expected is some(lost) and approvals.all(given => given.version == "deleted") {
-    published == lost
+    published?.etag == lost
   }
 
-  if on_host != published and not approvals.has(approval_for(path, on_host)) { return none }
+  is_changed = if on_host is none { published is not none } else { on_host != published?.etag }
+  if is_changed and not approvals.has(approval_for(path, on_host)) { return none }
   Permit { path, expected: on_host }
 }

@@ -6,10 +6,10 @@ import ./build { Build }
 import ./document { hash_of }
 import ./failure { Failure }
 import ./host { Setback, WriteResult }
-import ./ledger { Ledger, Published }
+import ./ledger { Ledger }
 import ./live { Site }
 import ./moves { Fate }
-import ./permit { Approval, Permit }
+import ./permit { Approval, Permit, Published }
 import ./plan { Plan, Step, Upload }
 import ./report
 import ./situation { Situation }
@@ -229,7 +229,7 @@ fn Publisher.upload(edit self, edit site: Site, upload: Upload) -> WriteResult {
   }
 
   claim before Ledger.record(_, path, recorded) {
-    last host.Host.put(_, sent, _) returned :done(some(etag))
+    last host.Host.put(_, sent, _) returned :done(etag)
       and path == sent.path
       and recorded == Published { hash: upload.version.hash, etag }
   }
@@ -246,11 +246,9 @@ fn Publisher.upload(edit self, edit site: Site, upload: Upload) -> WriteResult {
   }
 
   result = @surveyor.host.put(permit, contents)
-  if result is :done(given_etag) {
+  if result is :done(etag) {
     site.put(permit.path, version.document)
-    if given_etag is some(etag) {
-      @ledger.record(permit.path, Published { hash: version.hash, etag })
-    }
+    @ledger.record(permit.path, Published { hash: version.hash, etag })
   }
 
   result

@@ -224,7 +224,7 @@ fn standing(situation: Situation, redirects: Redirects, path: Str, document: Doc
   if situation.built.has(path) or redirects.wanted.has(path) { return :stays }
   if redirects.gone.has(path) { return :unwanted }
 
-  is_clients_own = situation.ledger.etag(path) is none
+  is_clients_own = not situation.ledger.published.has(path)
   if is_clients_own or document.redirect is not none { return :stays }
   if address.is_page(path) { :fate_unknown } else { :unwanted }
 }

@@ -39,11 +39,11 @@ pub fn Situation.is_as_published(self, path: Str) -> Bool {
 pub fn Situation.permit(self, path: Str) -> Permit? {
   spec on_host = @hosted.get(path)?.etag
   claim (result is not none)
-    == (on_host == @ledger.published.get(path)?.etag
+    == (permit.is_untouched(on_host, @ledger.published.get(path))
       or any given in @approvals { given.covers(path, on_host) })
   claim if result is some(leave) { leave.path == path and leave.expected == on_host }
 
-  permit.grant(path, @hosted.get(path)?.etag, @ledger.etag(path), @approvals)
+  permit.grant(path, @hosted.get(path)?.etag, @ledger.published.get(path), @approvals)
 }
 
 // What the client did to a file that's in the publisher's way, and the approval that overrides it.
@@ -55,10 +55,10 @@ pub fn Situation.conflict(self, path: Str) -> Conflict {
   on_host = @hosted.get(path)?.etag
   change: ClientChange = if on_host is none {
     :deleted
-  } else if @ledger.etag(path) is none {
-    :added
-  } else {
+  } else if @ledger.published.has(path) {
     :edited
+  } else {
+    :added
   }
 
   Conflict { change, approval: permit.approval_for(path, on_host) }

@@ -3,7 +3,8 @@ import tasks
 import ./address { Home }
 import ./document { Document, Version }
 import ./host { Host, ListedFile }
-import ./ledger { Ledger, Published }
+import ./ledger { Ledger }
+import ./permit { Published }
 import ./scan
 import ./situation { HostedFile }
 
@@ -66,7 +67,7 @@ fn Surveyor.known(
   }
 
   is_publishers_concern =
-    built.has(file.path) or ledger.etag(file.path) is not none or ledger.has_intent(file.path)
+    built.has(file.path) or ledger.published.has(file.path) or ledger.has_intent(file.path)
   if scan.can_refer(file.path) or (hash is none and is_publishers_concern) { return none }
   HostedFile { etag: file.etag, hash, document: Document {} }
 }
