@@ -399,23 +399,23 @@ test "a page that the client rolls back stays theirs, though its write's ETag wa
   })
 }
 
-test "a page that the client rolls back after a killed run stays theirs" {
+test "an image that the client rolls back after a killed run stays theirs" {
   with_host(() => {
     Peers.add_quirk(:etags_follow_contents)
     publish_cleanly("one")
-    original = Peers.contents("about.html") else panic("it was published")
-    write_file("one/about.html", "New prices")
-    write_file("one/index.html", "A new front page")
-    set_peer_behavior("host", Behavior { path: "/files/index.html", response: :stall })
+    write_file("one/img/one.png", "A new picture")
+    write_file("one/news.html", "A new page")
+    set_peer_behavior("host", Behavior { path: "/files/news.html", response: :stall })
     process = start_command("publish one {site_options}")
-    wait_for(10s, () => process.stdout().contains("upload about.html"))
+    wait(5s)
+    expect process.stdout() == "upload img/one.png\n"
     process.signal(:kill)
     _ = process.wait_for_exit(1s)
 
-    set_peer_behavior("host", Behavior { path: "/files/index.html" })
-    Peers.client_saves("about.html", original)
-    expect publish("one").stdout.contains("conflict about.html: the client edited it")
-    expect Peers.contents("about.html") == original
+    set_peer_behavior("host", Behavior { path: "/files/news.html" })
+    Peers.client_saves("img/one.png", "one")
+    expect publish("one").stdout.contains("conflict img/one.png: the client edited it")
+    expect Peers.contents("img/one.png") == "one"
   })
 }
 
