@@ -13,12 +13,18 @@ pub type Ledger {
   intents: Map<Text, Intent> = Map(),
   // Whether a write was sent, or may have been, that the host could still carry out.
   pub has_write_in_doubt: Bool = false,
+  // The number of the last entry of the journal that's included here.
+  last_entry: Int = 0,
 }
-  claim every method except [record, forget, observe, finish_survey] {
+  claim every method except [record, forget, observe, finish_survey, replay] {
     identical(@published, old @published)
   }
 
 Ledger is Json { is_saved = true }
+
+// A line of the journal, which has the records that have changed since the ledger was saved whole.
+data Entry { number: Int, path: Text, version: Published? }
+Entry is Json { is_saved = true }
 
 pub fn Ledger.new(host: Str) -> Ledger { Ledger { host } }
 
@@ -29,7 +35,7 @@ pub fn load(folder: Path, host: Str) -> Ledger {
     fail Failure.stopped("can't read the ledger: {e}")
   }
 
-  ledger = json.decode_saved<Ledger>(saved) catch e {
+  var ledger = json.decode_saved<Ledger>(saved) catch e {
     fail Failure.bad_input("the ledger is damaged: {e}")
   }
 
@@ -38,11 +44,39 @@ pub fn load(folder: Path, host: Str) -> Ledger {
     fail Failure.bad_input("the state folder belongs to another host, {ledger.host}")
   }
 
+  journal = io.read("{folder}/journal.jsonl") catch e {
+    if e.reason is :missing { return ledger }
+    fail Failure.stopped("can't read the ledger: {e}")
+  }
+
+  ledger.replay(journal)
   ledger
 }
 
+// A crash can leave half a line, or entries that the ledger already includes.
+fn Ledger.replay(edit self, journal: [u8]) {
+  for line in journal.split('\n') {
+    entry = json.decode_saved<Entry>(line) catch _ { continue }
+    if entry.number != @last_entry + 1 { continue }
+    @last_entry = entry.number
+    if entry.version is some(version) { @record(entry.path, version) } else { @forget(entry.path) }
+  }
+}
+
 pub fn Ledger.save(self, folder: Path) {
-  io.save("{folder}/ledger.json", json.pretty(json.encode(self))) catch e {
+  {
+    io.save("{folder}/ledger.json", json.pretty(json.encode(self)))
+    io.remove("{folder}/journal.jsonl")
+  } catch e {
+    fail Failure.stopped("can't save the ledger: {e}")
+  }
+}
+
+// Saves one file's record, or its lack of one, without writing out all the others.
+pub fn Ledger.save_record(edit self, path: Str, folder: Path) {
+  @last_entry += 1
+  entry = Entry { number: @last_entry, path, version: @published.get(path) }
+  io.append_lines("{folder}/journal.jsonl", "{json.encode(entry)}\n") catch e {
     fail Failure.stopped("can't save the ledger: {e}")
   }
 }

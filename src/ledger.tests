@@ -29,6 +29,33 @@ test "a ledger from when every record had an ETag still reads" {
   expect load(".", "https://host.example") == with_one_page()
 }
 
+test "records that were saved one at a time read back, apart from one that a crash cut off" {
+  var ledger = with_one_page()
+  ledger.save(".")
+  ledger.record("b.html", Published {
+    hash: "new",
+    etag: if each(true, false) { ETag(`"2"`) } else { none },
+  })
+
+  ledger.save_record("b.html", ".")
+  ledger.forget("a.html")
+  ledger.save_record("a.html", ".")
+  io.save("journal.jsonl", io.read_text("journal.jsonl") + each("", `{"number":3,"path":"b.html"`))
+  expect load(".", "https://host.example") == ledger
+}
+
+test "a journal that a crash left behind doesn't undo what was saved after it" {
+  var ledger = with_one_page()
+  ledger.save_record("a.html", ".")
+  journal = io.read("journal.jsonl")
+  ledger.record("a.html", version("second", 2))
+  ledger.save(".")
+  expect not io.exists("journal.jsonl")
+
+  io.save("journal.jsonl", journal)
+  expect load(".", "https://host.example") == ledger
+}
+
 test "a damaged ledger isn't taken for an empty one" {
   io.save("ledger.json", each("", "\{}", `{"host": "https://host.example", "publ`))
   expect load(".", "https://host.example") fails :bad_input(_)

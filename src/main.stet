@@ -36,8 +36,9 @@ claim never uses host.Host.delete except [Publisher.remove]
 claim never uses permit.grant except [situation.Situation.permit]
 
 // The record of what was published only changes by a survey, or by a write that was confirmed.
-claim never uses ledger.Ledger.record except [ledger.Ledger.observe, Publisher.upload]
-claim never uses ledger.Ledger.forget except [Publisher.remove]
+// Loading it replays the changes that were saved one at a time.
+claim never uses ledger.Ledger.record except [ledger.Ledger.observe, Publisher.upload, ledger.load]
+claim never uses ledger.Ledger.forget except [Publisher.remove, ledger.load]
 claim never uses ledger.Ledger.intend except [Publisher.run_round]
 claim never uses ledger.Ledger.observe except [Surveyor.survey]
 

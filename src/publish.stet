@@ -223,9 +223,13 @@ fn Publisher.upload(edit self, edit site: Site, upload: Upload) -> WriteResult {
     }
   }
 
-  // The publisher knows of every write that the host has confirmed, whatever else the reply said.
+  // A confirmed write is on record, and on disk, whatever else the reply said. If it were
+  // forgotten, a client who put the old file back would seem never to have touched it.
   claim if succeeds and result is :done(_) {
     @ledger.published.get(upload.permit.path)?.hash == upload.version.hash
+      and last Ledger.save_record(saved, path, _) returned _
+      and path == upload.permit.path
+      and saved.published.get(path)?.hash == upload.version.hash
   }
 
   claim before Ledger.record(_, path, recorded) {
@@ -249,6 +253,7 @@ fn Publisher.upload(edit self, edit site: Site, upload: Upload) -> WriteResult {
   if result is :done(etag) {
     site.put(permit.path, version.document)
     @ledger.record(permit.path, Published { hash: version.hash, etag })
+    @ledger.save_record(permit.path, @state_folder)
   }
 
   result
@@ -260,12 +265,19 @@ fn Publisher.remove(edit self, edit site: Site, permit: Permit) -> WriteResult {
     last host.Host.delete(_, sent) returned :done(_) and path == sent.path
   }
 
+  claim if succeeds and result is :done(_) {
+    last Ledger.save_record(saved, path, _) returned _
+      and path == permit.path
+      and not saved.published.has(path)
+  }
+
   if site.obstacle_to_removal(permit.path) is not none { panic("a plan keeps to the rules") }
 
   result = @surveyor.host.delete(permit)
   if result is :done(_) {
     site.remove(permit.path)
     @ledger.forget(permit.path)
+    @ledger.save_record(permit.path, @state_folder)
   }
 
   result
