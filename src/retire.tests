@@ -91,3 +91,20 @@ test "files that can't come down, as each needs the other, keep what they link t
   expect retirement.removed() == ["e.png"]
   expect retirement.waiting.keys().sorted() == ["a.svg", "b.svg", "c.pdf", "d.png"]
 }
+
+// Whether a file that has left the build stays, when the client has this file on the host.
+fn is_kept(file: Str, referrer: Str, contents: Str) -> Bool {
+  retirement_in(situation_of([], [(file, "old")], by_client: [(referrer, contents)])).removals
+    .is_empty()
+}
+
+test is_kept {
+  "photo (1).jpg", "gallery.json", `["photo (1).jpg"]`          => true
+  "photo (1).jpg", "news.html", `<a data-zoom="photo (1).jpg">` => true
+  "Ann's.jpg", "gallery.js", `show("Ann's.jpg")`                => true
+  "café.jpg", "gallery.json", `["caf\u00e9.jpg"]`               => true
+  "r&d.jpg", "feed.xml", `<url>r&amp;d.jpg</url>`               => true
+  "a.jpg", "news.php", `<img src=a.jpg>`                        => true
+  "a.jpg", "news.html", `<img src="thumb.php?file=a.jpg">`      => true
+  "a.jpg", "gallery.json", `["banana.jpg"]`                     => false
+}
