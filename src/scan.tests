@@ -1,3 +1,4 @@
+import json
 import ./samples { home }
 
 fn scanned(path: Str, contents: [u8]) -> Document { scan(home(), path, contents) }
@@ -151,4 +152,58 @@ test mentions {
   "feed.xml", `<enclosure url="/a.ogg"/><link>/b.7z</link>`                => "a.ogg|b.7z"
   "a.svg", `<pattern href="b.svg#dots"/>`                                  => "b.svg"
   "a.html", `<p>See b.png</p><link rel=stylesheet href=c.css>`             => ""
+}
+
+// The ways in which other programs write a file's name.
+type Spelling =
+  | json_string
+  | ascii_json
+  | single_quoted
+  | template_string
+  | markup_in_script
+  | xml_text
+  | markup_in_feed
+  | data_attribute
+  | bare_attribute
+  | lazy_srcset
+  | query
+
+// Returns a file that names `name` in this way, and its path.
+fn Spelling.file_naming(self, name: Str) -> (Str, Text) {
+  href = name.percent_encode()
+  match self {
+    :json_string => ("a.json", "[\"it's\", {json.quote(name)}, 1]")
+    :ascii_json =>
+      ("a.json", "[\"{"/{name}".to_utf16().map(unit => "\\u{unit.hex(4)}").join("")}\"]")
+    :single_quoted => ("a.js", "show('big', '{name.replace("'", "\\'")}');")
+    :template_string => ("a.js", "show(`{name}`);")
+    :markup_in_script => ("a.json", json.quote("<p>\n<img src=\"{name}\">").replace("/", "\\/"))
+    :xml_text => ("a.xml", "<url>\n  {html_escaped(name)}\n</url>")
+    :markup_in_feed => ("a.xml", "<item>{html_escaped("<img src=\"{name}\">")}</item>")
+    :data_attribute => ("a.html", "<a data-zoom=\"{html_escaped(name)}\">")
+    :bare_attribute => ("a.php", "<img alt=x src={href} width=9>")
+    :lazy_srcset => ("a.html", "<img data-lazy=\"{name.replace(" ", "%20")} 1x, b.png 2x\">")
+    :query => ("a.html", "<img src=\"thumb.php?file={href}&amp;size=9\">")
+  }
+}
+
+fn html_escaped(text: Str) -> Text {
+  var escaped = ""
+  escaped.add_html_escaped(text)
+  escaped
+}
+
+const name_parts: [Str] = ["", " ", "(1)", ",", "'", "&", "=", ";", "+", "@", "[", "é", "🐈", "/d"]
+
+test "whatever a file is called, and however that's spelled, it's mentioned" {
+  spelling = each(Spelling.all)
+  for first in name_parts {
+    for second in name_parts {
+      for extension in if spelling is :lazy_srcset { ["jpg", "avif"] } else { ["jpg", "docx"] } {
+        name = "a{first}b{second}.{extension}"
+        (path, contents) = spelling.file_naming(name)
+        expect scanned(path, contents).mentions.keys().has(name)
+      }
+    }
+  }
 }
