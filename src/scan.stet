@@ -4,7 +4,7 @@ import extra/mime
 import ./address { Home, Location }
 import ./css
 import ./document { Document }
-import ./media
+import ./mentions
 
 // Returns what the file at `path` refers to. References to itself are left out.
 pub fn scan(home: Home, path: Str, contents: [u8]) -> Document {
@@ -100,40 +100,10 @@ fn Scanner.read_css(edit self, contents: [u8]) {
 // Only running a script would show what it loads, so this takes whatever looks like a file's name.
 // Such a name may be meant from the file that has it, or from the top of the site.
 fn Scanner.read_mentions(edit self, text: Str) {
-  for piece in text.split_in(name_delimiters) {
-    // A name may have spaces in it, or be one of several words.
-    @read_mention(piece, is_usual_name)
-    if piece.has(' ') {
-      for word in piece.words() { @read_mention(word, is_usual_name) }
-    }
+  for href in mentions.addresses(text) {
+    @add(:mention, href)
+    if not href.starts_with("/") and not href.has(':') { @add(:mention, @home.from_top(href)) }
   }
-
-  // Code is full of words such as window.open, so any other name has to be a whole string.
-  for piece in text.split_in(string_delimiters) { @read_mention(piece, is_unusual_name) }
-}
-
-const name_delimiters = ascii_set("\"'`<>(),\n")
-const string_delimiters = ascii_set("\"'`<>")
-
-fn is_usual_name(name: Str) -> Bool {
-  is_folder = name.size > 1 and name.ends_with("/")
-  is_folder or media.media_type(name) is not none
-}
-
-fn is_unusual_name(name: Str) -> Bool {
-  extension = address.extension(name)
-  extension.bytes.all(byte => byte.is_letter() or byte.is_digit())
-    and extension.bytes.any(byte => byte.is_letter())
-    and not is_usual_name(name)
-}
-
-fn Scanner.read_mention(edit self, text: Str, is_name: fn(Str) -> Bool) {
-  if not text.has('.') and not text.has('/') { return }
-  href = text.trim().replace("\\/", "/").trim_suffix("\\")  // JSON escapes slashes and quotes.
-  if not is_name(href.cut('#').0.cut('?').0) { return }
-
-  @add(:mention, href)
-  if not href.starts_with("/") and not href.has(':') { @add(:mention, @home.from_top(href)) }
 }
 
 fn Scanner.read_markup(edit self, text: Str) {
@@ -191,6 +161,9 @@ fn Scanner.read_tag(edit self, tag: html.Tag) {
       :already_read => {}
       :other => @read_mentions(value)
     }
+
+    // A script on the host may be told which file to send, as in thumb.php?file=a.jpg.
+    if value.cut('?').1 is some(query) { @read_mentions(query) }
   }
 }
 
