@@ -124,6 +124,11 @@ test "a menu in a script waits for the new page that it mentions" {
   expect plan.uploaded() == ["b.html", "menu.js"]
 }
 
+test "a menu in a script waits for a new page that it names without a slash at the end" {
+  built: [(Str, Str)] = [("menu.js", `go("/team")`), ("team/index.html", "new")]
+  expect make(situation_of(built, [("menu.js", "")])).uploaded() == ["team/index.html", "menu.js"]
+}
+
 test "a circle of redirects can be mended" {
   plan = make(
     situation_of(
