@@ -129,6 +129,25 @@ test "a menu in a script waits for a new page that it names without a slash at t
   expect make(situation_of(built, [("menu.js", "")])).uploaded() == ["team/index.html", "menu.js"]
 }
 
+test "any menu waits for a new page, by whichever of its addresses it names it" {
+  (menu, form) = each(
+    ("index.html", `<a href="@">`),
+    ("index.html", `<option value="@">`),
+    ("index.html", `<button onclick="location='@'">`),
+    ("menu.js", `go("@")`),
+    ("menu.json", `[{"url": "@"}]`),
+    ("sitemap.xml", "<loc>@</loc>"),
+  )
+  for start in ["/", "", "./", "https://example.com/"] {
+    for end in ["", "/", "/index.html", "#top", "?from=menu"] {
+      contents = form.replace("@", "{start}our/team{end}")
+      built: [(Str, Str)] = [(menu, contents), ("our/team/index.html", "<img src=missing.png>")]
+      expect make(situation_of(built, [(menu, "")])).held.get(menu)
+        == :waits_for("our/team/index.html")
+    }
+  }
+}
+
 test "a circle of redirects can be mended" {
   plan = make(
     situation_of(
