@@ -32,8 +32,8 @@ to it.
   checked.
 - Fonts, scripts, video and icons count as needed, as images and stylesheets do, in HTML, SVG and CSS.
 - A name in a script, in JSON, XML or PHP, or in an address on another host, keeps that file from
-  being retired, but is never reported as broken. It has to end in a slash or an extension, and if
-  that's an unusual one, such as .docx, the name has to be a whole string or element.
+  being retired, but is never reported as broken. It has to have a slash or an extension. Unless it
+  ends in a slash or a usual extension, it has to be a whole string or element, or follow an `=`.
 - A held file holds up the files that need it, and the menus that mention it if it's new. A link to
   a page that isn't in the build, or a file that's kept for the client, holds nothing up.
 - New pages that link to each other go up in some order, but all before any live page mentions one.

@@ -17,7 +17,8 @@ pub fn addresses(text: Str) -> Set<Text> {
 }
 
 fn add_all(edit found: Set<Text>, text: Str) {
-  for string in text.split_in(string_delimiters) {
+  // A closing tag such as </menu> isn't an address.
+  for string in text.replace("</", "<").split_in(string_delimiters) {
     if not string.has('.') and not string.has('/') { continue }
     for part in string.split('\'') { add_string(edit found, part) }
     if string.has('\'') { add_string(edit found, string) }
@@ -27,8 +28,8 @@ fn add_all(edit found: Set<Text>, text: Str) {
 const string_delimiters = ascii_set("\"`<>")
 const list_delimiters = ascii_set("(),\n")
 
-// Code is full of words such as window.open, so a name with an unusual extension has to be a whole
-// string, or come straight after an =.
+// Code is full of words such as window.open, so a name with an unusual extension, or with none,
+// has to be a whole string or come straight after an =.
 fn add_string(edit found: Set<Text>, string: Str) {
   add(edit found, string, is_name)
 
@@ -62,7 +63,8 @@ fn is_name(name: Str) -> Bool {
   extension = address.extension(name)
   has_extension = extension.bytes.all(byte => byte.is_letter() or byte.is_digit())
     and extension.bytes.any(byte => byte.is_letter())
-  has_extension or is_usual_name(name)
+  is_path = name.size > 1 and name.has('/') and not name.has(' ')
+  has_extension or is_path or is_usual_name(name)
 }
 
 // Undoes \/ and \u00e9, which JSON's writers use in ordinary names.

@@ -150,6 +150,7 @@ test mentions {
   "a.html", `<form action="send.php">`                                     => "send.php"
   "a.js", `window.open("/price list.docx?v=2"); total = "1.5" + a.b;`      => "price list.docx"
   "feed.xml", `<enclosure url="/a.ogg"/><link>/b.7z</link>`                => "a.ogg|b.7z"
+  "a.js", `go("/team", "sale", "<menu></menu>")`                           => "team"
   "a.svg", `<pattern href="b.svg#dots"/>`                                  => "b.svg"
   "a.html", `<p>See b.png</p><link rel=stylesheet href=c.css>`             => ""
 }
