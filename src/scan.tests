@@ -208,3 +208,8 @@ test "whatever a file is called, and however that's spelled, it's mentioned" {
     }
   }
 }
+
+test "a stylesheet that Notepad saved as Unicode still needs its images" {
+  contents = "\u{feff}a \{ b: url(b.png) }".to_utf16().flat_map(unit => copy unit.le_bytes()[..])
+  expect scanned("a.css", contents).needs.keys() == ["b.png"]
+}
