@@ -213,3 +213,37 @@ test "a stylesheet that Notepad saved as Unicode still needs its images" {
   contents = "\u{feff}a \{ b: url(b.png) }".to_utf16().flat_map(unit => copy unit.le_bytes()[..])
   expect scanned("a.css", contents).needs.keys() == ["b.png"]
 }
+
+type Encoding = utf8 | utf8_with_mark | utf16_le | utf16_be | latin1 | utf8_with_stray_byte
+
+fn Encoding.encode(self, text: Str) -> List<u8> {
+  marked = "\u{feff}{text}"
+  match self {
+    :utf8 => copy text.bytes
+    :utf8_with_mark => copy marked.bytes
+    :utf16_le => marked.to_utf16().flat_map(unit => copy unit.le_bytes()[..])
+    :utf16_be => marked.to_utf16().flat_map(unit => copy unit.be_bytes()[..])
+    :latin1 => text.to_utf16().map(unit => u8(unit))
+    :utf8_with_stray_byte => concat([text, " ", [0xa9]])
+  }
+}
+
+test "every kind of file refers to the same image in every encoding" {
+  (path, text) = each(
+    ("a.html", `<img src="café.png">`),
+    ("a.svg", `<svg><image href="café.png"/></svg>`),
+    ("a.css", `a { b: url(café.png) }`),
+    ("a.js", `show("café.png")`),
+    ("a.php", `<img src="café.png">`),
+    ("a.xml", `<url>café.png</url>`),
+  )
+  expect scanned(path, each(Encoding.all).encode(text)).references().has("café.png")
+}
+
+test "a stylesheet is read in the charset that it declares" {
+  russian = concat([`@charset "windows-1251"; a { b: url(`, [0xff], `.png) }`])
+  expect scanned("a.css", russian).needs.keys() == ["я.png"]
+
+  // If that line can be read, the file isn't in UTF-16, and browsers know it.
+  expect scanned("a.css", `@charset "UTF-16"; a { b: url(я.png) }`).needs.keys() == ["я.png"]
+}
