@@ -1,6 +1,15 @@
 // Finds the addresses in a stylesheet or a style attribute.
 import html/css_syntax
 
+// Returns a stylesheet's media type, with the charset that it declares, if any.
+pub fn content_type(css: [u8]) -> Text {
+  rule = css.strip_prefix(`@charset "`) else return "text/css"
+  charset = rule.cut('"').0.utf8_lossy().lower_ascii()
+
+  // The rule couldn't have been read if the file were really in UTF-16.
+  "text/css; charset={if charset.starts_with("utf-16") { "utf-8" } else { charset }}"
+}
+
 // Returns what the CSS loads by url(), @import and image-set(), in order.
 pub fn addresses(css: [u8]) -> List<Text> {
   var found = List<Text>(), open_functions = List<Text>(), last_word = "", at = 0

@@ -13,11 +13,14 @@ pub fn scan(home: Home, path: Str, contents: [u8]) -> Document {
   var scanner = Scanner { home, path, base: home.location_of(path) }
   match format_of(path) {
     :markup => scanner.read_markup(mime.decode_web_page_lossy(contents, ""))
-    :stylesheet => scanner.read_css(contents)
-    :script_or_data => scanner.read_mentions(contents.utf8_lossy())
-    :opaque => {}
+    :stylesheet =>
+      scanner.read_css(mime.decode_web_page_lossy(contents, css.content_type(contents)))
+    :script_or_data => scanner.read_mentions(mime.decode_web_page_lossy(contents, ""))
+    :opaque => return scanner.found
   }
 
+  // The host may tell browsers that a file is UTF-8, whatever it looks like.
+  if contents.utf8() is none { scanner.read_mentions(contents.utf8_lossy()) }
   scanner.found
 }
 
