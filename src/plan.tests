@@ -148,6 +148,11 @@ test "any menu waits for a new page, by whichever of its addresses it names it" 
   }
 }
 
+test "a page may embed another by its folder's name" {
+  plan = make(situation_of([("a.html", "<object data=/map></object>"), ("map/index.html", "")]))
+  expect plan.uploaded() == ["map/index.html", "a.html"]
+}
+
 test "a circle of redirects can be mended" {
   plan = make(
     situation_of(

@@ -106,5 +106,11 @@ test is_kept {
   "r&d.jpg", "feed.xml", `<url>r&amp;d.jpg</url>`               => true
   "a.jpg", "news.php", `<img src=a.jpg>`                        => true
   "a.jpg", "news.html", `<img src="thumb.php?file=a.jpg">`      => true
+  "a.jpg", "news.aspx", `<img src="a.jpg">`                     => true
+  "a.jpg", "news.rss", `<url>https://example.com/a.jpg</url>`   => true
+  "a.jpg", "news.html", `<img src="///example.com/a.jpg">`      => true
+  "a.css", "news.html", `<!--[if IE]><link rel=stylesheet href="a.css"><![endif]-->` => true
+  "a.txt", "news.html", `<!--#include virtual="a.txt" -->`      => true
+  "a.jpg", "news.html", `<!-- <img src="a.jpg"> -->`            => false
   "a.jpg", "gallery.json", `["banana.jpg"]`                     => false
 }

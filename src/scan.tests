@@ -21,6 +21,7 @@ test needs {
   `<base href="https://cdn.example/"><img src="b.png">`             => ""
   `<!-- <img src=b.png> --><textarea><img src=c.png></textarea><img src="">` => ""
   `<style>@import "/b.css";`                                        => "b.css"
+  `<iframe srcdoc="<img src=b.png>"></iframe>`                      => "a/b.png"
   `<noscript><img src=/b.png></noscript>`                           => "b.png"
 }
 
