@@ -31,8 +31,15 @@ test "every kind of page is read for what it needs" {
 }
 
 test "every kind of script and data file is read for what it mentions" {
-  path = "a.{each("js", "mjs", "json", "webmanifest", "xml", "php", "shtml", "xhtml")}"
-  expect can_refer(path) and scanned(path, `"b.png"`) == Document { mentions: Set.of(["b.png"]) }
+  extensions = each(
+    "js mjs cjs json webmanifest gltf",
+    "xml xsl xslt rss atom m3u8 vtt",
+    "php phtml inc asp aspx jsp cfm shtml shtm xhtml",
+  )
+  for extension in extensions.words() {
+    path = "a.{extension}"
+    expect can_refer(path) and scanned(path, `"b.png"`) == Document { mentions: Set.of(["b.png"]) }
+  }
 }
 
 // These are listed from what browsers load, and not from the scanner's own tables. A name that's
@@ -79,7 +86,11 @@ test "every attribute that loads a file makes it needed" {
     "meta property=og:image content",
     "meta name=twitter:image content",
   )
-  expect needs("<{opening}='/b.png'>") == "b.png"
+  for href in ["/b.png", "../b.png", "//example.com/b.png", "https:///example.com/b.png"] {
+    tag = "<{opening}='{href}'>"
+    expect needs(tag) == "b.png" and needs("<iframe srcdoc=\"{tag}\"></iframe>") == "b.png"
+    expect scanned("a/page.html", "<!--[if IE]>{tag}<![endif]-->").mentions.has("b.png")
+  }
 }
 
 test "every attribute that leads to a page makes a link" {
@@ -95,18 +106,19 @@ test links {
 }
 
 test redirect {
-  `<meta http-equiv="Refresh" content="0; URL='../b.html'">`                => :to("b.html")
-  `<meta http-equiv=refresh content="0 url=/b.html">`                       => :to("b.html")
-  `<meta http-equiv=refresh content=" 0 ; url = /b.html ">`                 => :to("b.html")
-  `<meta http-equiv=refresh content="0,b/?x=1">`                            => :to("a/b/index.html")
-  `<meta http-equiv=refresh content="0; url=https://other.example/">`       => :off_site
-  `<meta http-equiv=refresh content="5; url=/b.html">`                      => none
-  `<noscript></noscript><meta http-equiv=refresh content="0; url=/b.html">` => :to("b.html")
+  `<meta http-equiv="Refresh" content="0; URL='../b.html'">`                 => :to("b.html")
+  `<meta http-equiv=refresh content="0 url=/b.html">`                        => :to("b.html")
+  `<meta http-equiv=refresh content=" 0 ; url = /b.html ">`                  => :to("b.html")
+  `<meta http-equiv=refresh content="0,b/?x=1">`                             => :to("a/b/index.html")
+  `<meta http-equiv=refresh content="0; url=https://other.example/">`        => :off_site
+  `<meta http-equiv=refresh content="5; url=/b.html">`                       => none
+  `<noscript></noscript><meta http-equiv=refresh content="0; url=/b.html">`  => :to("b.html")
   `<meta http-equiv=refresh content="0;/b.html"><meta http-equiv=refresh content="0;/c.html">` => :to("b.html")
-  `<meta http-equiv=refresh content="0; url=">`                             => none
-  `<meta http-equiv=refresh content="1; url=/b.html">`                      => none
-  `<meta http-equiv=refresh content="0">`                                   => none
-  `<noscript><meta http-equiv=refresh content="0; url=/b.html"></noscript>` => none
+  `<iframe srcdoc="<meta http-equiv=refresh content='0;/b.html'>"></iframe>` => none
+  `<meta http-equiv=refresh content="0; url=">`                              => none
+  `<meta http-equiv=refresh content="1; url=/b.html">`                       => none
+  `<meta http-equiv=refresh content="0">`                                    => none
+  `<noscript><meta http-equiv=refresh content="0; url=/b.html"></noscript>`  => none
 }
 
 test "a stylesheet's addresses are relative to the stylesheet" {

@@ -22,3 +22,9 @@ test "a file that has a folder's name is meant before that folder's index page" 
   situation = situation_of([("team/index.html", "")], [("a.html", "<a href=/team>"), ("team", "")])
   expect situation.hosted["a.html"].document.links.keys() == ["team"]
 }
+
+test "every kind of reference to a folder's name means its index page" {
+  page = each("<a href=/team>", "<embed src=/team>", "<form action=/team>", redirect_to("/team"))
+  situation = situation_of([("a.html", page), ("team/index.html", "")])
+  expect Set.of(situation.built["a.html"].document.references()).keys() == ["team/index.html"]
+}
