@@ -31,7 +31,8 @@ to it.
   unless there's a file of that name. Queries and fragments are ignored, and other sites aren't
   checked.
 - Fonts, scripts, video and icons count as needed, as images and stylesheets do, in HTML, SVG and CSS.
-- A name in a script, in JSON, XML or PHP, or in an address on another host, keeps that file from
+- A name in a script, a feed, JSON, XML, a server page such as PHP or ASP, a conditional comment, or
+  an address on another host keeps that file from
   being retired, but is never reported as broken. It has to have a slash or an extension. Unless it
   ends in a slash or a usual extension, it has to be a whole string or element, or follow an `=`.
 - A held file holds up the files that need it, and the menus that mention it if it's new. A link to

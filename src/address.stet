@@ -50,7 +50,7 @@ pub fn Location.follow(self, href: Str) -> Location? {
   if scheme is some(name) and not is_web_scheme(name.lower_ascii()) { return none }
 
   if reference.strip_prefix("//") is some(rest) {
-    (authority, path) = rest.cut('/')
+    (authority, path) = rest[rest.skip(0, "/")..].cut('/')
     return Location {
       host: comparable_host(authority),
       path: url.remove_dot_segments("/{path else ""}"),

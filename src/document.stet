@@ -49,6 +49,7 @@ pub fn hash_of(contents: [u8]) -> Text { codec.hex(sha256.sha256(contents)) }
 
 // A link to /team means team/index.html, unless the site has a file that's called team.
 pub fn Document.resolve_folders(edit self, files: Set<Text>) {
+  @needs = Set.of(@needs.map(name => file_for(name, files)))
   @links = Set.of(@links.map(name => file_for(name, files)))
   @mentions = Set.of(@mentions.map(name => file_for(name, files)))
   if @destination() is some(name) { @redirect = :to(file_for(name, files)) }

@@ -12,7 +12,7 @@ pub fn scan(home: Home, path: Str, contents: [u8]) -> Document {
 
   var scanner = Scanner { home, path, base: home.location_of(path) }
   match format_of(path) {
-    :markup => scanner.read_markup(mime.decode_web_page_lossy(contents, ""))
+    :markup => scanner.read_page(mime.decode_web_page_lossy(contents, ""))
     :stylesheet =>
       scanner.read_css(mime.decode_web_page_lossy(contents, css.content_type(contents)))
     :script_or_data => scanner.read_mentions(mime.decode_web_page_lossy(contents, ""))
@@ -36,9 +36,11 @@ fn format_of(path: Str) -> Format {
   match address.extension(path) {
     "html" | "htm" | "svg" => :markup
     "css" => :stylesheet
-    "js" | "mjs" | "json" | "webmanifest" | "xml" => :script_or_data
+    "js" | "mjs" | "cjs" | "json" | "webmanifest" | "gltf" => :script_or_data
+    "xml" | "xsl" | "xslt" | "rss" | "atom" | "m3u8" | "vtt" => :script_or_data
     // A client may add a page that's run on the host, whose addresses needn't be literal.
-    "php" | "shtml" | "xhtml" => :script_or_data
+    "php" | "phtml" | "inc" | "asp" | "aspx" | "jsp" | "cfm" => :script_or_data
+    "shtml" | "shtm" | "xhtml" => :script_or_data
     else => :opaque
   }
 }
@@ -76,6 +78,7 @@ type Scanner {
   base: Location,
   has_base_tag: Bool = false,
   is_in_noscript: Bool = false,
+  inline_frames: List<Text> = [],
   found: Document = Document {},
 }
 
@@ -109,6 +112,17 @@ fn Scanner.read_mentions(edit self, text: Str) {
   }
 }
 
+// What an inline frame loads is needed too, but its <base> and its refresh are its own.
+fn Scanner.read_page(edit self, text: Str) {
+  @read_markup(text)
+  for markup in replace(edit @inline_frames, []) {
+    var frame = Scanner { home: copy @home, path: @path, base: copy @base }
+    frame.read_markup(markup)
+    @found.needs.add_all(frame.found.needs)
+    @found.links.add_all(frame.found.links)
+  }
+}
+
 fn Scanner.read_markup(edit self, text: Str) {
   var tokens = html.tokenizer(text), open_tag = "", raw_text = ""
   while tokens.next() is some(token) {
@@ -124,7 +138,11 @@ fn Scanner.read_markup(edit self, text: Str) {
         if name == "noscript" { @is_in_noscript = false }
         (open_tag, raw_text) = ("", "")
       }
-      :comment(comment) => @read_stylesheet_instruction(comment)
+      :comment(comment) => {
+        // Old browsers act on <!--[if IE]>, and some hosts on <!--#include.
+        if comment.starts_with("[if") or comment.starts_with("#") { @read_mentions(comment) }
+        @read_stylesheet_instruction(comment)
+      }
     }
   }
 
@@ -151,6 +169,7 @@ fn Scanner.read_tag(edit self, tag: html.Tag) {
       is_loaded = relations.words().any(relation => loaded_relations.has(relation))
       @add(if is_loaded { :need } else { :link }, tag.get("href") else "")
     }
+    "iframe" => if tag.get("srcdoc") is some(markup) { @inline_frames.push(markup) }
     "meta" => @read_meta(tag)
     "noscript" => @is_in_noscript = true
     else => {}
