@@ -114,3 +114,13 @@ test is_kept {
   "a.jpg", "news.html", `<!-- <img src="a.jpg"> -->`            => false
   "a.jpg", "gallery.json", `["banana.jpg"]`                     => false
 }
+
+test "an image stays if a script names it from the page that runs the script" {
+  retirement = retirement_in(
+    situation_of(built: [], published: [("shop/img/a.jpg", "old")], by_client: [
+      ("shop/index.html", "<script src=/a.js></script>"),
+      ("a.js", `show("img/a.jpg")`),
+    ])
+  )
+  expect retirement.removed().is_empty()
+}
