@@ -1,3 +1,4 @@
+import url
 import ./samples { redirect_to, situation_of }
 
 fn retirement_in(situation: Situation) -> Retirement {
@@ -123,4 +124,24 @@ test "an image stays if a script names it from the page that runs the script" {
     ])
   )
   expect retirement.removed().is_empty()
+}
+
+test "wherever a page and its script are, what a browser would load stays, and its namesake goes" {
+  page = each("index.html", "shop/index.html", "shop/hats/red.html")
+  script = each("a.js", "js/a.js", "shop/a.js")
+  loader = each("<script src=/{script}></script>", "<script>fetch('/{script}')</script>")
+  is_in_build = each(false, true)
+  for href in ["b.jpg", "./img/b.jpg", "../b.jpg", "../img/b.jpg", "../../b.jpg", "/img/b.jpg"] {
+    loaded = url.resolve("http://site/{page}", href) else panic("it's an address")
+    code = "show('{href}')"
+    users: [(Str, Str)] = [(page, loader), (script, code)]
+    images: [(Str, Str)] = [(loaded.trim_prefix("http://site/"), ""), ("blog/img/b.jpg", "")]
+    situation = if is_in_build {
+      situation_of(users, images)
+    } else {
+      situation_of([], images, users)
+    }
+
+    expect retirement_in(situation).removed() == ["blog/img/b.jpg"]
+  }
 }

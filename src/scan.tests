@@ -260,3 +260,8 @@ test "a stylesheet is read in the charset that it declares" {
   // If that line can be read, the file isn't in UTF-16, and browsers know it.
   expect scanned("a.css", `@charset "UTF-16"; a { b: url(я.png) }`).needs.keys() == ["я.png"]
 }
+
+test "a script's name that leads up from a page is kept, on a site that's in a folder too" {
+  shop = Home.parse("https://example.com/shop/") else panic("that's an address")
+  expect scan(shop, "a.js", `show("../../img/b.png")`).mentions.keys() == ["img/b.png"]
+}
