@@ -35,6 +35,8 @@ to it.
   an address on another host keeps that file from
   being retired, but is never reported as broken. It has to have a slash or an extension. Unless it
   ends in a slash or a usual extension, it has to be a whole string or element, or follow an `=`.
+- Such a name may be meant from its own file or from the top of the site. If it isn't a page's, it
+  may also be meant from any page that uses that file.
 - A held file holds up the files that need it, and the menus that mention it if it's new. A link to
   a page that isn't in the build, or a file that's kept for the client, holds nothing up.
 - New pages that link to each other go up in some order, but all before any live page mentions one.

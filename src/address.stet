@@ -26,8 +26,11 @@ pub fn Home.location_of(self, file: Str) -> Location {
   Location { host: @host, path: encoded("{@folder}{file}") }
 }
 
-// Returns an href that means, from any file, what `href` means from the top of the site.
-pub fn Home.from_top(self, href: Str) -> Text { encoded(@folder) + href }
+// Returns an href that means, from any file, what `href` means from the top of the site. It never
+// leads above the top.
+pub fn Home.from_top(self, href: Str) -> Text {
+  encoded(@folder) + url.remove_dot_segments("/{href}").trim_prefix("/")
+}
 
 pub fn Home.target(self, location: Location) -> Target {
   path = decoded(location.path)

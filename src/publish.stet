@@ -38,7 +38,7 @@ fn Publisher.look(edit self) -> Situation {
     approvals: @approvals,
   }
 
-  situation.resolve_folders()
+  situation.resolve_names()
   situation
 }
 

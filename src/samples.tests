@@ -27,7 +27,7 @@ pub fn situation_of(
 
   for (path, contents) in by_client { situation.hosted[path] = hosted(path, contents, `"edited"`) }
   situation.fates = parse(moves, home(), situation.built)
-  situation.resolve_folders()
+  situation.resolve_names()
   situation
 }
 

@@ -4,6 +4,7 @@ import ./ledger { Ledger }
 import ./live { Site }
 import ./moves { Fate }
 import ./permit { Approval, ETag, Permit }
+import ./script_names { ScriptNames }
 
 // `hash` is none for a file that only concerns the client, such as a photo that they uploaded.
 pub data HostedFile { etag: ETag, hash: Text?, document: Document }
@@ -16,11 +17,18 @@ pub data Situation {
   approvals: List<Approval> = [],
 }
 
-// Has each link to a folder name that folder's index page, which can't be known from one file.
-pub fn Situation.resolve_folders(edit self) {
+// Works out what can't be known from one file: that a link to a folder names its index page, and
+// what a script's names mean from the pages that run it.
+pub fn Situation.resolve_names(edit self) {
   names = Set.of(@built.keys() + @hosted.keys() + @fates.keys())
   for _, edit version in @built { version.document.resolve_folders(names) }
   for _, edit file in @hosted { file.document.resolve_folders(names) }
+
+  var script_names = ScriptNames(names)
+  for path, version in @built { script_names.note_uses(path, version.document) }
+  for path, file in @hosted { script_names.note_uses(path, file.document) }
+  for path, edit version in @built { script_names.resolve(path, edit version.document) }
+  for path, edit file in @hosted { script_names.resolve(path, edit file.document) }
 }
 
 pub fn Situation.live_site(self) -> Site {

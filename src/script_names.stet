@@ -1,0 +1,48 @@
+// A browser resolves a name in a script from the page that runs it, so "img/a.png" may mean
+// shop/img/a.png. That can't be known from the script alone.
+import ./address
+import ./document { Document }
+
+pub type ScriptNames {
+  // For each script or data file, the folders that have a page which uses it, at any depth.
+  used_in: Map<Text, Set<Text>> = Map(),
+  // For each name, the folders that have a file of that name.
+  found_in: Map<Text, List<Text>> = Map(),
+}
+
+// Pages are left out, or a script that says "./" would keep every page that runs it.
+pub fn ScriptNames.new(files: Set<Text>) -> ScriptNames {
+  var names = ScriptNames {}
+  for file in files {
+    if address.is_page(file) { continue }
+    for folder in folders_above(file) {
+      names.found_in.get_or_insert(file.trim_prefix(folder), []).push(folder)
+    }
+  }
+
+  names
+}
+
+pub fn ScriptNames.note_uses(edit self, path: Str, document: Document) {
+  if not address.is_page(path) { return }
+  folders = folders_above(path)
+  for used in document.needs.keys() + document.mentions.keys() {
+    if not address.is_page(used) { @used_in.get_or_insert(used, Set()).extend(folders) }
+  }
+}
+
+// Adds what the names in a script mean from each page that was noted as using it.
+pub fn ScriptNames.resolve(self, path: Str, edit script: Document) {
+  used_in = @used_in.get(path) else return
+  for name in script.mentions.keys() {
+    for folder in @found_in.get(name) else continue {
+      if used_in.has(folder) { script.mentions.put("{folder}{name}") }
+    }
+  }
+}
+
+// Returns "a/" and "a/b/" for a/b/c.html.
+fn folders_above(path: Str) -> List<Text> {
+  names = path.split('/').list()
+  List.filled_by(names.size - 1, last => "{names[..=last].join("/")}/")
+}
