@@ -93,3 +93,15 @@ test "a download that breaks off is started again" {
     expect host.download("a.html", keeps_contents: true)?.hash == hash_of("<p>")
   }
 }
+
+// A reply with no length ends when the connection does, so one that's cut off looks whole.
+fn reply_without_length(body: Str) -> web.SendResult {
+  :response(web.Response { status: 200, body: copy body.bytes, maybe_truncated: true })
+}
+
+test "a download with no length isn't believed until it comes out the same twice" {
+  replies = ["<p>", "<p><img>", "<p><img>"].map(body => reply_without_length(body))
+  with Http = web.FakeHttp { replies } {
+    expect test_host().download("a.html", keeps_contents: true)?.hash == hash_of("<p><img>")
+  }
+}

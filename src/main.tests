@@ -255,6 +255,17 @@ test "an image that the client starts to use during the uploads isn't retired" {
   })
 }
 
+test "a page that's listed and can't be found isn't taken to need nothing" {
+  with_host(() => {
+    publish_cleanly("one")
+    Peers.client_saves("news.html", `<img src="img/one.png">`)
+    set_peer_behavior("host", Behavior { path: "/files/news.html", response: :status(404) })
+    run = publish("two --moves two.moves")
+    expect Peers.contents("img/one.png") == "one"
+    expect run.exit_code == 3 and run.stderr.contains("can't download news.html")
+  })
+}
+
 test "a plan says what publishing then does, and changes nothing" {
   with_host(() => {
     publish_cleanly("one")
