@@ -105,3 +105,21 @@ test "a download with no length isn't believed until it comes out the same twice
     expect test_host().download("a.html", keeps_contents: true)?.hash == hash_of("<p><img>")
   }
 }
+
+test "wherever replies with no length are cut, a download is the whole file or a failure" {
+  page = "<p><img src=a.png>"
+  whole_ones = each(0..16)
+  replies = [0, 1, 2, 3].map(attempt => {
+    is_whole = ((whole_ones >> attempt) & 1) == 1
+    reply_without_length(if is_whole { page } else { page[..4 * attempt] })
+  })
+
+  with Http = web.FakeHttp { replies } {
+    download = test_host().download("a.html", keeps_contents: true) catch :stopped(_) {
+      expect (whole_ones & (whole_ones >> 1)) == 0
+      return
+    }
+
+    expect download?.hash == hash_of(page)
+  }
+}

@@ -255,14 +255,26 @@ test "an image that the client starts to use during the uploads isn't retired" {
   })
 }
 
-test "a page that's listed and can't be found isn't taken to need nothing" {
+test "a page that's listed and isn't sent is never taken to need nothing" {
   with_host(() => {
     publish_cleanly("one")
     Peers.client_saves("news.html", `<img src="img/one.png">`)
-    set_peer_behavior("host", Behavior { path: "/files/news.html", response: :status(404) })
-    run = publish("two --moves two.moves")
-    expect Peers.contents("img/one.png") == "one"
-    expect run.exit_code == 3 and run.stderr.contains("can't download news.html")
+    for status in [201, 202, 205, 206, 301, 304, 400, 401, 403, 404, 410, 429, 500, 503] {
+      set_peer_behavior("host", Behavior { path: "/files/news.html", response: :status(status) })
+      run = publish("two --moves two.moves")
+      expect Peers.contents("img/one.png") == "one"
+      expect run.exit_code == 3 and run.stderr.contains("can't download news.html")
+    }
+  })
+}
+
+test "a page that the client deletes between the listing and the download has simply gone" {
+  with_host(() => {
+    publish_cleanly("one")
+    Peers.client_saves("news.html", `<img src="img/one.png">`)
+    Peers.client_deletes_during_run("news.html", :before_download_of("news.html"))
+    publish_cleanly("two --moves two.moves")
+    expect Peers.contents("img/one.png") is none
   })
 }
 
