@@ -57,5 +57,7 @@ to it.
   shows as held, though `publish` goes on to make it.
 - Everything in the build is published but `.git`. A build with no pages is refused.
 - A state folder belongs to one `HOST_URL`, and one run at a time. A second run stops at once.
+- A run stops if the host lists a file that has to be read, and won't send it. A download that has
+  no length is repeated until it comes out the same twice, four times at most.
 - A failed write is tried up to six times. One that the host refuses outright stops the run.
 - A run stops if a file is still wrong after the host has confirmed three writes of it.

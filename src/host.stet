@@ -38,16 +38,31 @@ pub fn Host.list(self) -> List<ListedFile> {
   listing.files
 }
 
-// `contents` is empty unless it was asked for.
-pub data Download { etag: ETag?, hash: Text, contents: List<u8> }
+pub data Download {
+  etag: ETag?,
+  hash: Text,
+  contents: List<u8>,        // empty unless it was asked for
+  may_be_cut: Bool = false,  // it had no length, so a lost connection would look like its end
+}
 
-// Returns the file as it is now, or none if it has been deleted since it was listed.
+// Returns the file as it is now, or none if the host says that there's no such file. Part of a page
+// would seem to need less than it does, so one that may be cut has to come out the same twice.
 pub fn Host.download(self, path: Str, keeps_contents: Bool) -> Download? {
   url = url_of(path)
-  @read(url, keeps_contents) catch result {
-    if result.status() == 404 { return none }
-    fail Failure.stopped("can't download {path}: {result.describe()}")
+  var last_hash: Text? = none
+  for _ in 0..4 {
+    download = @read(url, keeps_contents) catch result {
+      if result.status() == 404 { return none }
+      fail Failure.stopped("can't download {path}: {result.describe()}")
+    }
+
+    if not download.may_be_cut or download.hash == last_hash { return download }
+    last_hash = download.hash
   }
+
+  fail Failure.stopped(
+    "can't download {path}: it has no length, and comes out differently each time"
+  )
 }
 
 // The client's retries end once the headers have come, and these cover a body that breaks off.
@@ -69,13 +84,20 @@ fn Host.read_once(self, url: Url, keeps_contents: Bool) -> Download {
   claim never uses network except [web.Client.open, web.Call.next, Http.close]
 
   var call = @api.open(url, web.Request { max_body: system.no_limit })
+  if call.response.status is not (200 | 203 | 204) { fail web.SendResult.response(call.response) }
+
   var hasher = sha256.Sha256.new(), contents = List<u8>(), piece = List<u8>()
   while call.next(edit piece) {
     hasher.add(piece)
     if keeps_contents { contents.extend(piece) }
   }
 
-  Download { etag: etag_of(call.response), hash: codec.hex(hasher.digest()), contents }
+  Download {
+    etag: etag_of(call.response),
+    hash: codec.hex(hasher.digest()),
+    contents,
+    may_be_cut: call.response.maybe_truncated,
+  }
 }
 
 // How a write ended. A host needn't say what the new version's ETag is.

@@ -2,6 +2,7 @@
 import tasks
 import ./address { Home }
 import ./document { Document, Version }
+import ./failure { Failure }
 import ./host { Host, ListedFile }
 import ./ledger { Ledger }
 import ./permit { Published }
@@ -26,9 +27,13 @@ pub fn Surveyor.survey(
     @known(file, built, ledger) else @download(file)
   })
 
-  var hosted = Map<Text, HostedFile>()
+  var hosted = Map<Text, HostedFile>(), not_found = Set<Text>()
   for index, listing in listed {
-    file = found[index] else continue
+    file = found[index] else {
+      not_found.add(listing.path)
+      continue
+    }
+
     if file.hash is some(hash) {
       ledger.observe(
         listing.path,
@@ -40,9 +45,21 @@ pub fn Surveyor.survey(
     hosted[listing.path] = file
   }
 
+  @confirm_gone(not_found)
   ledger.finish_survey(Map.of_pairs(hosted.map((path, file) => (copy path, copy file.etag))))
   @seen = hosted
   hosted
+}
+
+// A file that's listed and then isn't found has usually just been deleted. If it's still listed,
+// there's no telling what it needs.
+fn Surveyor.confirm_gone(self, paths: Set<Text>) {
+  if paths.is_empty() { return }
+  for file in @host.list() {
+    if paths.has(file.path) {
+      fail Failure.stopped("can't download {file.path}: the host lists it, and says it isn't there")
+    }
+  }
 }
 
 // Returns what there is to know of a file, unless that takes a download.
