@@ -153,6 +153,16 @@ test "a page may embed another by its folder's name" {
   expect plan.uploaded() == ["map/index.html", "a.html"]
 }
 
+test "a redirect to another site that leaves the build isn't taken to have moved to its twin" {
+  away = redirect_to("https://jobs.example/")
+  plan = make(situation_of([("jobs.html", away)], [("jobs.html", away), ("careers.html", away)]))
+  expect plan.held.is_empty()
+}
+
+test "a page whose refresh only scrolls it is published" {
+  expect make(situation_of([("a.html", redirect_to("#main"))])).uploaded() == ["a.html"]
+}
+
 test "a circle of redirects can be mended" {
   plan = make(
     situation_of(
