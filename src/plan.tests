@@ -163,6 +163,29 @@ test "a page whose refresh only scrolls it is published" {
   expect make(situation_of([("a.html", redirect_to("#main"))])).uploaded() == ["a.html"]
 }
 
+test "a sound build has nothing held, whatever kind of page it renames, copies or drops" {
+  page = each(
+    "<p>",
+    redirect_to("index.html"),
+    redirect_to("https://jobs.example/"),
+    redirect_to("#main"),
+    "<template>{redirect_to("missing.html")}</template>",
+    "<noscript>{redirect_to("missing.html")}</noscript>",
+  )
+  choices: List<List<Str>> = [[], ["a.html"], ["b.html"], ["a.html", "b.html"]]
+  for published in choices {
+    for built in choices {
+      plan = make(
+        situation_of(
+          built: built.map(path => (path, page[..])) + [("index.html", "home")],
+          published: published.map(path => (path, page[..])),
+        )
+      )
+      expect plan.held.is_empty() and built.all(path => plan.outcome.files.has(path))
+    }
+  }
+}
+
 test "a circle of redirects can be mended" {
   plan = make(
     situation_of(
