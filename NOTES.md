@@ -43,7 +43,9 @@ to it.
   New stylesheets that import each other are held, since neither can go first. Old ones are never
   retired, for the same reason.
 - A page that has left the build is taken to have moved if exactly one built page has its contents.
-- A page with an immediate `meta refresh` is a redirect, whoever wrote it.
+- A page with an immediate `meta refresh` is a redirect, whoever wrote it, unless that only scrolls
+  the page or is inside `<noscript>` or `<template>`. One to another site is never rewritten unless a
+  move names it.
 - When a page is gone, so are the redirects to it. It stays while anything that stays links to it.
 - A page can't be both in the build and on the left of a move.
 - A file that the client added is left alone, unless the build or a move needs its address, or it's

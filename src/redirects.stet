@@ -56,8 +56,8 @@ fn all_fates(situation: Situation) -> Map<Text, Fate> {
     .group_by(path => copy situation.built[path].hash)
   for path, file in situation.hosted {
     if situation.built.has(path) or fates.has(path) { continue }
-    if file.document.destination() is some(page) {
-      fates[path] = :moved_to(page)
+    if file.document.redirect is some(redirect) {
+      if redirect is :to(page) { fates[path] = :moved_to(page) }
     } else if address.is_page(path) and situation.is_as_published(path) {
       // A page that has only been renamed needn't be listed.
       if built_pages.get(file.hash else continue) is some([twin]) { fates[path] = :moved_to(twin) }

@@ -77,7 +77,7 @@ type Scanner {
   path: Str,
   base: Location,
   has_base_tag: Bool = false,
-  is_in_noscript: Bool = false,
+  inert_depth: Int = 0,  // how many <noscript> and <template> elements are open
   inline_frames: List<Text> = [],
   found: Document = Document {},
 }
@@ -135,7 +135,7 @@ fn Scanner.read_markup(edit self, text: Str) {
       :end(name) => {
         if name == "style" { @read_css(raw_text) }
         if name == "script" { @read_mentions(raw_text) }
-        if name == "noscript" { @is_in_noscript = false }
+        if name is "noscript" | "template" and @inert_depth > 0 { @inert_depth -= 1 }
         (open_tag, raw_text) = ("", "")
       }
       :comment(comment) => {
@@ -171,7 +171,7 @@ fn Scanner.read_tag(edit self, tag: html.Tag) {
     }
     "iframe" => if tag.get("srcdoc") is some(markup) { @inline_frames.push(markup) }
     "meta" => @read_meta(tag)
-    "noscript" => @is_in_noscript = true
+    "noscript" | "template" => @inert_depth += 1
     else => {}
   }
 
@@ -199,7 +199,8 @@ fn Scanner.read_meta(edit self, tag: html.Tag) {
   refresh = parse_refresh(content) else return
 
   // A page that's shown for a while, or to everyone with scripts, is a real page with a link.
-  if not refresh.is_immediate or @is_in_noscript { return @add(:link, refresh.href) }
+  if not refresh.is_immediate or @inert_depth > 0 { return @add(:link, refresh.href) }
+  if refresh.href.starts_with("#") and not @has_base_tag { return }  // It only scrolls the page.
 
   location = @base.follow(refresh.href) else return
   if @found.redirect is not none { return }
