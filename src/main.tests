@@ -1,5 +1,6 @@
 // These tests run the real main against a fake host, which checks the rules at every write.
 import random
+import shlex
 import tasks
 import server/scenarios {
   Behavior, set_peer_behavior, start_command, wait, wait_for, CommandResult, Peers, checkpoint,
@@ -155,6 +156,20 @@ test "a name that the client chose can't send commands to the terminal" {
     Peers.client_saves("news.html", `<a href="%1B[2Jsale.html">`)
     run = publish("one")
     expect run.stdout.contains("[2Jsale.html") and not run.stdout.contains("\u{1b}")
+  })
+}
+
+test "the report's approval can be pasted into a shell, whatever the client has called the file" {
+  with_host(() => {
+    name = each("our team.html", "Ann's.html", "$(date) #1.html", "--a.html")
+    publish_cleanly("one")
+    Peers.client_saves(name, redirect_to("about.html"))
+    approval = approval_in(publish("two --moves two.moves"))
+    words = shlex.split(approval) else []
+    expect words.map(word => Text(word.cut('@').0)) == ["--approve", name]
+
+    Peers.approve_losing(name)
+    publish_cleanly("two --moves two.moves {approval}")
   })
 }
 
