@@ -51,8 +51,8 @@ fn publish_cleanly(arguments: Str) {
 
 // Returns the option that the report suggests for its first conflict.
 fn approval_in(run: CommandResult) -> Text {
-  rest = run.stdout.cut_text("--approve ").1 else panic("there's a conflict")
-  "--approve {rest.cut('\n').0}"
+  rest = run.stdout.cut_text("to override, ").1 else panic("there's a conflict")
+  rest.cut('\n').0
 }
 
 test "a site goes up in link order, and a second run only lists the host" {
@@ -166,7 +166,7 @@ test "the report's approval can be pasted into a shell, whatever the client has 
     Peers.client_saves(name, redirect_to("about.html"))
     approval = approval_in(publish("two --moves two.moves"))
     words = shlex.split(approval) else []
-    expect words.map(word => Text(word.cut('@').0)) == ["--approve", name]
+    expect words.join("=").cut('@').0 == "--approve={name}"
 
     Peers.approve_losing(name)
     publish_cleanly("two --moves two.moves {approval}")

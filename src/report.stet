@@ -1,7 +1,9 @@
 // The lines that tell the user what was done, and what's left for them.
 import printf
+import shlex
 import ./broken { BrokenLink }
 import ./live { Obstacle }
+import ./permit { Approval }
 import ./plan { Hold, Plan, Step }
 import ./retire { Delay }
 import ./situation { ClientChange }
@@ -24,12 +26,19 @@ pub fn waiting(plan: Plan) -> List<Text> {
 pub fn problems(plan: Plan) -> List<Text> {
   conflicts = plan.conflicts.map(conflict => {
     approval = conflict.approval
-    "conflict {approval.path}: {describe_change(conflict.change)}; to override, --approve {approval}"
+    option = option_for(approval)
+    "conflict {approval.path}: {describe_change(conflict.change)}; to override, {option}"
   })
 
   held = plan.held.map((path, hold) => "held {path}: {describe_hold(hold)}")
   broken = plan.broken.map(link => "broken {link.file}: {describe_broken(link)}")
   conflicts.sorted() + held.sorted() + broken.sorted()
+}
+
+// It's meant to be pasted into a shell, and the client may have chosen the name.
+fn option_for(approval: Approval) -> Text {
+  separator = if approval.path.starts_with("-") { "=" } else { " " }
+  "--approve{separator}{shlex.quote("{approval}")}"
 }
 
 fn describe_broken(link: BrokenLink) -> Text {
