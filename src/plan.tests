@@ -1,3 +1,4 @@
+import random
 import ./samples { redirect_to, situation_of }
 
 fn Plan.uploaded(self) -> List<Text> { @uploads.map(upload => copy upload.permit.path) }
@@ -256,5 +257,65 @@ fn expect_no_early_link(links: Int, live: Int, lacking_image: Int) {
     }
 
     expect reached.all(page => was_live.has(page) or uploaded.has(page))
+  }
+}
+
+// ## Merging redirects, against a model
+
+const addresses: [Str] = ["a.html", "b.html", "c/index.html", "c/d.html", "index.html"]
+
+// Returns where each address leads: to itself if it's a page, or else to a page. Some are unused.
+fn random_addresses(edit rng: random.Rng) -> Map<Text, Text> {
+  real = addresses.filter(_ => rng.below(3) == 0)
+  var leads = Map.of(real, page => (Text(page), Text(page)))
+  for path in addresses {
+    if not leads.has(path) and rng.below(3) == 0 {
+      leads[path] = real.get(rng.below(2)) else continue
+    }
+  }
+
+  leads
+}
+
+fn files_for(leads: Map<Text, Text>, release: Str) -> List<(Text, Text)> {
+  leads.map(
+    (path, to) => (copy path, if to == path { "{release} {path}" } else { redirect_to("/{to}") })
+  )
+}
+
+// Follows addresses until one leads to itself.
+fn end_of(leads: Map<Text, Text>, start: Str) -> Text? {
+  var at = Text(start)
+  for _ in addresses { at = try leads.get(at) }
+  if leads.get(at) == at { at } else { none }
+}
+
+test "if every address still leads to a page, one plan has each reach it in one hop" (seed: u64) {
+  var rng = random.new(seed)
+  for _ in 0..50 {
+    live = random_addresses(edit rng)
+    built = random_addresses(edit rng)
+    var leads = copy live, moves = ""
+    for path, to in built { leads[path] = to }
+    for path in addresses {
+      to = addresses[rng.below(addresses.size)]
+      if built.has(path) or to == path or rng.below(2) == 0 { continue }
+      leads[path] = to
+      moves += "{path} -> {to}\n"
+    }
+
+    if leads.any((path, _) => end_of(leads, path) is none) { continue }
+    (new_files, old_files) = (files_for(built, "new"), files_for(live, "old"))
+    plan = make(
+      situation_of(
+        built: new_files.map(file => (file.0[..], file.1[..])),
+        published: old_files.map(file => (file.0[..], file.1[..])),
+        moves: moves,
+      )
+    )
+    expect plan.held.is_empty() and plan.broken.is_empty() and plan.removals.is_empty()
+    for path, _ in leads {
+      expect end_of(leads, path) == Text(plan.outcome.files[path].destination() else path)
+    }
   }
 }
