@@ -68,6 +68,8 @@ Options is cli.Cli {
 
 // Returns whether the run left nothing for the user to put right.
 fn run(command: Command) -> Bool {
+  claim if command is :plan(_) { host.Host.put never called and host.Host.delete never called }
+
   :plan(options) | :publish(options) = command
   _lock = lock_state(options.state.path(), options.build.path())
   var publisher = prepare(options)

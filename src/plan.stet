@@ -31,6 +31,13 @@ pub fn make(situation: Situation) -> Plan {
     retire.is_unused(removal.path, result.outcome, situation.built)
   }
 
+  // The outcome has every file that the plan leaves alone, so the other claims are about those too.
+  claim every path, file in situation.hosted {
+    is_uploaded(result.uploads, path)
+      or result.removals.any(removal => removal.path == path)
+      or identical(result.outcome.files.get(path), file.document)
+  }
+
   claim every link: BrokenLink {
     if broken.is_broken(link, result.outcome) { result.broken.has(link) }
   }
@@ -48,6 +55,10 @@ pub fn make(situation: Situation) -> Plan {
   Retirement { removals, waiting, conflicts } = retire.plan(situation, redirects, edit plan.outcome)
   broken = broken.find(plan.outcome, situation.built)
   Plan { ..plan, removals, waiting, broken, conflicts: plan.conflicts + conflicts }
+}
+
+spec fn is_uploaded(uploads: [Upload], path: Text) -> Bool {
+  any upload in uploads { upload.permit.path == path }
 }
 
 pub type Step = upload(Upload) | remove(Permit)
@@ -78,6 +89,9 @@ fn Plan.permitted_uploads(
   situation: Situation,
   wanted: Map<Text, Version>,
 ) -> Map<Text, Upload> {
+  claim every path, upload in result { upload.permit.path == path }
+  claim identical(@outcome, old @outcome)
+
   var uploads = Map<Text, Upload>()
   for path, version in wanted {
     if situation.hosted.get(path)?.hash == version.hash { continue }
@@ -91,6 +105,12 @@ fn Plan.permitted_uploads(
 }
 
 fn Plan.schedule(edit self, uploads: Map<Text, Upload>) {
+  proved require every path, upload in uploads { upload.permit.path == path }
+  claim every path: Text {
+    is_uploaded(@uploads, path)
+      or identical(@outcome.files.get(path), (old @outcome).files.get(path))
+  }
+
   changes = Map.of_pairs(uploads.map((path, upload) => (copy path, copy upload.version.document)))
   order = Order(@outcome, changes)
   sequence = order.sequence()

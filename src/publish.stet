@@ -64,6 +64,13 @@ pub fn Publisher.publish(edit self, settle: Duration) -> Plan {
     if old @ledger.has_write_in_doubt { Publisher.outwait_earlier_run(_, settle) returned _ }
   }
 
+  // A round's writes are checked against the site that the latest survey found.
+  claim before Publisher.run_round(_, site, _) {
+    last Publisher.look(_) returned surveyed and every path: Text {
+      identical(site.files.get(path), surveyed.hosted.get(path)?.document)
+    }
+  }
+
   // Whatever the host answers, the number of rounds has a limit that's fixed at the start.
   spec most_writes = max_writes * (old self).changeable_paths().size
   claim Publisher.look.calls.size <= max_attempts * (most_writes + 1)
@@ -213,6 +220,10 @@ spec fn Publisher.has_no_approval_for(self, path: Str) -> Bool {
 fn Publisher.upload(edit self, edit site: Site, upload: Upload) -> WriteResult {
   claim before host.Host.put(_, permit, _) {
     (old site).allows_put(permit.path, upload.version.document)
+  }
+
+  claim if succeeds and result is :done(_) {
+    identical(site.files.get(upload.permit.path), upload.version.document)
   }
 
   // What's sent is the file that the build has at that path, as it was scanned, or else a redirect.
