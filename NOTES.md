@@ -3,15 +3,34 @@
 ## Open questions about the spec
 - **Which hosting interface?** The spec names none. This program assumes a list of files, and GET,
   PUT and DELETE for one file, with ETags. A host has to honor `If-Match` and `If-None-Match`,
-  because nothing else can protect an edit that the client makes in the middle of a run.
+  because nothing else can protect an edit that the client makes in the middle of a run. Each site
+  is taken to have its own `HOST_URL`. If only the token differs, a mixed-up state folder isn't
+  noticed.
 - **What is a redirect on such a host?** Here it's a small page with an immediate `meta refresh` and
   a canonical link, since that needs nothing from the host. It isn't an HTTP 301, and only an HTML
-  page can have one.
+  page can have one. A move can't lead to another site. So a page that has redirects can't become a
+  redirect to another site until they're said to be gone.
+- **Which files are pages, and which one does a folder show?** Here pages are .html and .htm files,
+  and a folder shows its index.html. On a host that shows index.htm or index.php, links to the
+  folder are reported as broken, and neither wait for that page nor keep it. A .php or .xhtml file
+  isn't held for a missing image, and is retired with no redirect. A file with no extension isn't
+  read at all. The alternative is a setting for each host.
 - **May a page's address die when the page leaves the build?** Here it can't until the agency says
   that the page is gone. Until then the page stays live, and is reported as waiting.
 - **Is deleting a file a change by the client?** Here it is, so putting it back needs approval.
 - **What if the host confirms a file and doesn't keep it,** as some do with .htaccess? That
   looks like a deletion by the client, and is a conflict. The rest of the run goes on.
+- **What if a write gets no reply, and the file is later found just as it was before?** Here the
+  write is taken not to have landed, and is sent again. If it did land and the client undid it, by
+  deleting a new file or by a rollback that brings the old ETag back, their change is lost. The
+  alternative is to ask for approval after nearly every interruption.
+- **How long may a reply be?** Here there's no limit on its size or time, only on a minute's
+  silence. One that never ends holds the run until it's killed, and if it's a page or the listing,
+  fills the memory. Any limit would refuse some real file or slow line, so it's the owner's to
+  choose.
+- **Does rule 1 cover what a stylesheet needs?** Here it's applied to each file, stylesheets too. So
+  new files that need each other are held, with their pages, though they could go up before any page
+  uses them. But a new page may use a live stylesheet whose image the client has deleted.
 
 ## Rules that must always hold
 1. A live page never refers to an image or a stylesheet that hasn't arrived.
@@ -27,14 +46,14 @@ The client can break rules 1 and 2 by editing the host. The publisher reports th
 to it.
 
 ## Other rules
-- Pages are .html and .htm files. A link to `team/` means team/index.html, and so does one to `team`
-  unless there's a file of that name. Queries and fragments are ignored, and other sites aren't
-  checked.
-- Fonts, scripts, video and icons count as needed, as images and stylesheets do, in HTML, SVG and CSS.
-- A name in a script, a feed, JSON, XML, a server page such as PHP or ASP, a conditional comment, or
-  an address on another host keeps that file from
-  being retired, but is never reported as broken. It has to have a slash or an extension. Unless it
-  ends in a slash or a usual extension, it has to be a whole string or element, or follow an `=`.
+- A link to `team/` means team/index.html, and so does one to `team` unless there's a file of that
+  name. Queries and fragments don't change which file is meant, and other sites aren't checked.
+- Fonts, scripts, video and icons count as needed, as images and stylesheets do, in HTML, SVG and
+  CSS.
+- A name in a script, a feed, JSON, XML, a server page such as PHP or ASP, a conditional comment, a
+  query or an address on another host keeps that file from being retired, but is never reported as
+  broken. It has to have a slash or an extension. Unless it ends in a slash or a usual extension, it
+  has to be a whole string or element, or follow an `=`.
 - Such a name may be meant from its own file or from the top of the site. If it isn't a page's, it
   may also be meant from any page that uses that file.
 - A held file holds up the files that need it, and the menus that mention it if it's new. A link to
@@ -44,8 +63,8 @@ to it.
   retired, for the same reason.
 - A page that has left the build is taken to have moved if exactly one built page has its contents.
 - A page with an immediate `meta refresh` is a redirect, whoever wrote it, unless that only scrolls
-  the page or is inside `<noscript>` or `<template>`. One to another site is never rewritten unless a
-  move names it.
+  the page or is inside `<noscript>` or `<template>`. One to another site is never rewritten unless
+  a move names it.
 - When a page is gone, so are the redirects to it. It stays while anything that stays links to it.
 - A page can't be both in the build and on the left of a move.
 - A file that the client added is left alone, unless the build or a move needs its address, or it's
@@ -58,6 +77,9 @@ to it.
 - `plan` looks one round ahead. A move that's blocked only by a redirect that's about to be retired
   shows as held, though `publish` goes on to make it.
 - Everything in the build is published but `.git`. A build with no pages is refused.
+- A file can't be replaced by a folder of the same name in one release, since uploads go first.
+- A name that a server could read as `..`, such as `..;a.html`, stops a run that has to send or read
+  that file, with exit code 2.
 - A state folder belongs to one `HOST_URL`, and one run at a time. A second run stops at once.
 - A run stops if the host lists a file that has to be read, and won't send it. A download that has
   no length is repeated until it comes out the same twice, four times at most.

@@ -68,7 +68,7 @@ src/host.stet is the only module that knows it.
 | Call | Response |
 |-|-|
 | `GET /files` | `{"files": [{"path": "img/a.png", "etag": "\"7\""}]}`, with every file and its strong ETag |
-| `GET /files/PATH` | The file, and its ETag. Without one, the listing's is taken to apply |
+| `GET /files/PATH` | The file and its ETag, or 404 once it's no longer listed. Without an ETag, the listing's is taken to apply |
 | `PUT /files/PATH`, with `If-Match` or `If-None-Match: *` | 200, 201 or 204 once the whole file is live, or 412 |
 | `DELETE /files/PATH`, with `If-Match` | 200 or 204, or 412 |
 
@@ -85,6 +85,7 @@ The proofs are about the host as it was last surveyed, and the references that t
   has to be in that file, or be a redirect, or have its contents elsewhere in the build. That its
   moves really end at one that's gone is only tested.
 - A plan lists every missing asset, dead link and bad redirect on the site that it expects to leave.
+  That site has every file on the host that the plan doesn't change.
 
 **Proved of the client's work**
 - Leave to change a file is given exactly when the host's version is the one on record as published,
@@ -92,12 +93,13 @@ The proofs are about the host as it was last surveyed, and the references that t
 - Every write is sent to the address of the file that leave was given for, and tells the host to
   refuse it if that file is any other version. No approval is left for a file once a write of it is
   confirmed.
-- A version goes on record in just two ways. One is that the host confirms an upload and gives its
-  ETag. The other is that a survey finds contents that the publisher built, set out to send, or left
-  there and hasn't set out to change. A record is only dropped for a removal that was confirmed, or
-  that was intended and is found to have happened.
+- A version goes on record in just two ways. One is that the host confirms an upload. The other is
+  that a survey finds contents that the publisher built, set out to send, or left there and hasn't
+  set out to change. A record is only dropped for a removal that was confirmed, or that was intended
+  and is found to have happened.
+- Every confirmed write is recorded and saved before the run goes on, with or without an ETag.
 - Downloaded contents are paired with the ETag that came with them, if one did. That a survey then
-  hands each pair to the right record, and that the record is saved and read back, is only tested.
+  hands each pair to the right record, and that what's saved reads back, is only tested.
 - `plan` never writes to the host.
 
 **Proved of interruptions and ending**
@@ -110,24 +112,29 @@ The proofs are about the host as it was last surveyed, and the references that t
   ends isn't proved. It fails after a minute's silence, but a reply that never stops isn't cut off.
 
 **Checked on every call, and proved not to be skipped**
-- Each upload and removal is one that the rules for pages and redirects allow.
+- Each upload and removal is one that the rules for pages and redirects allow, starting from the
+  latest survey. That a file is checked by its own references is only tested.
 - A file that's uploaded from the build has the hash that it had when it was scanned.
 
-**Only tested:** finding references and resolving folders' names, the order of pages and menus,
-merging redirects, the wording of the report, and resuming. So is that a run does its job at all,
-since most of the proofs would hold of one that changed nothing. The tests run the program against a
-fake host that checks the rules after every write, through random histories of releases and client
-edits on hosts with different kinds of ETag, and through kills, power cuts and lost or late calls.
-The order of menus is tried on every way of linking three pages. Scripts run the built program on a
-site of 2,000 pages.
+**Only tested:** finding references and resolving their names, that a download is the whole file,
+the order of pages and menus, merging redirects, the wording of the report, and resuming. So is that
+a run does its job at all, since most of the proofs would hold of one that changed nothing. The
+tests run the program against a fake host that checks the rules after every write, through random
+histories of releases and client edits on hosts with different kinds of ETag, and through kills,
+power cuts and lost or late calls. The order of menus is tried on every way of linking three pages,
+and merged redirects are compared with a model. Scripts run the built program on a site of 2,000
+pages.
 
 **Beyond it**
-- It can't see a file name that a script puts together as it runs.
+- It can't see a file name that a script puts together as it runs. It also misses one that depends
+  on a server page's `<base>` or on the stylesheet that uses a CSS variable, and those that follow a
+  self-closed `<textarea/>` or the like in an SVG's `<foreignObject>`.
+- A download that has no length, and is cut off at the same byte twice running, looks whole.
 - The host can only make a write depend on that one file. So if the client starts to use an old
   image during the final removals, or deletes one during the uploads, that's reported and not
   prevented.
 - It believes a host that confirms a write. If the host then drops an image, the pages that show it
   may already be up when the next survey notices.
-- If it never learns a write's ETag, and the client at once puts back just what was there before,
-  with the same ETag or as no file at all, that looks like a write that didn't land, and it's sent
-  again.
+- If a write is never confirmed, and the client puts back just what was there before, with the same
+  ETag or as no file at all, that looks like a write that didn't land, and it's sent again. A host
+  that carries out such a write late can undo their change in the same way.
