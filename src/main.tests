@@ -315,6 +315,29 @@ test "broken links are reported, including those that are written with the site'
   })
 }
 
+// ## Other kinds of page
+
+test "an .xhtml page whose image is missing is held, with the menu that would mention it" {
+  with_host(() => {
+    write_file("first/index.htm", "Home")
+    publish_cleanly("first")
+    write_file("next/index.htm", `<a href="/zoo/a.xhtml">Zoo</a>`)
+    write_file("next/zoo/a.xhtml", `<img src="z.png"/>`)
+    _ = Peers.take_writes()
+    expect publish("next") == CommandResult {
+      exit_code: 1,
+      stdout: """
+        held index.htm: waits for zoo/a.xhtml
+        held zoo/a.xhtml: needs zoo/z.png, which isn't on the host
+        broken zoo/a.xhtml: needs zoo/z.png, which isn't on the host
+
+        """,
+    }
+
+    expect Peers.take_writes().is_empty()
+  })
+}
+
 // ## Interruptions
 
 // Expects the host to have each file of this release.
