@@ -26,7 +26,7 @@ test needs {
 }
 
 test "every kind of page is read for what it needs" {
-  path = each("a.html", "a.htm", "a.svg", "A.HTM", "a.b.html")
+  path = each("a.html", "a.htm", "a.xhtml", "a.svg", "A.HTM", "a.b.html")
   expect can_refer(path) and scanned(path, "<image href=b.png>").needs.keys() == ["b.png"]
 }
 
@@ -34,7 +34,7 @@ test "every kind of script and data file is read for what it mentions" {
   extensions = each(
     "js mjs cjs json webmanifest gltf",
     "xml xsl xslt rss atom m3u8 vtt",
-    "php phtml inc asp aspx jsp cfm shtml shtm xhtml",
+    "php phtml inc asp aspx jsp cfm shtml shtm",
   )
   for extension in extensions.words() {
     path = "a.{extension}"
@@ -89,6 +89,7 @@ test "every attribute that loads a file makes it needed" {
   for href in ["/b.png", "../b.png", "//example.com/b.png", "https:///example.com/b.png"] {
     tag = "<{opening}='{href}'>"
     expect needs(tag) == "b.png" and needs("<iframe srcdoc=\"{tag}\"></iframe>") == "b.png"
+    expect scanned("a/page.xhtml", "<{opening}='{href}'/>").needs.keys() == ["b.png"]
     expect scanned("a/page.html", "<!--[if IE]>{tag}<![endif]-->").mentions.has("b.png")
   }
 }
@@ -125,10 +126,34 @@ test "a stylesheet's addresses are relative to the stylesheet" {
   expect scanned("css/site.CSS", "a \{ b: url(../b.png) }").needs.keys() == ["b.png"]
 }
 
-test "an SVG file needs the stylesheet that its XML names, and a page doesn't" {
+test "SVG and XHTML need the stylesheet that their XML names, and HTML doesn't" {
   contents = `<?xml version="1.0"?><?xml-stylesheet type="text/css" href="b.css"?><svg></svg>`
-  expect scanned("a.svg", contents).needs.keys() == ["b.css"]
+  expect scanned(each("a.svg", "a.xhtml"), contents).needs.keys() == ["b.css"]
   expect scanned("a.html", contents) == Document {}
+}
+
+test "whatever comes first in an XML file, it refers to just what the same HTML would" {
+  (path, start) = each(("a.xhtml", "<body>"), ("a.svg", "<svg><foreignObject>"))
+  rest = `<img src="b.png"/><a href="c.html">C</a><meta http-equiv="refresh" content="0;d.html"/>`
+  elements = "br div iframe noembed noframes noscript script style svg template textarea title xmp"
+  for name in elements.words() {
+    for first in [
+      "<{name}/>",
+      "<{name}\n  title='1 > 0' />",
+      "<{name} title='/>'></{name}>",
+      "<{name}><![CDATA[ 1 > 0 <!-- <img src='x'> ]]></{name}>",
+      "<!-- <{name}/> -->",
+    ] {
+      expect scanned(path, "{start}{first}{rest}") == scanned("a.html", rest)
+    }
+  }
+}
+
+test "a style in an XML file is read as XML spells it" {
+  path = each("a.xhtml", "a.svg")
+  start = each("<body>", "<svg>")
+  style = each("url(r&amp;d.png)", "<![CDATA[ url(r&d.png) ]]>", "/*<![CDATA[*/url(r&d.png)/*]]>*/")
+  expect scanned(path, "{start}<style>{style}</style>").needs.keys() == ["r&d.png"]
 }
 
 test "an image on another host may be this site's, so it's only mentioned" {
@@ -244,6 +269,7 @@ fn Encoding.encode(self, text: Str) -> List<u8> {
 test "every kind of file refers to the same image in every encoding" {
   (path, text) = each(
     ("a.html", `<img src="café.png">`),
+    ("a.xhtml", `<img src="café.png"/>`),
     ("a.svg", `<svg><image href="café.png"/></svg>`),
     ("a.css", `a { b: url(café.png) }`),
     ("a.js", `show("café.png")`),
