@@ -13,7 +13,7 @@
 - **Which files are pages, and which one does a folder show?** Here pages are .html and .htm files,
   and a folder shows its index.html. On a host that shows index.htm or index.php, links to the
   folder are reported as broken, and neither wait for that page nor keep it. A .php or .xhtml file
-  isn't held for a missing image, and is retired with no redirect. A file with no extension isn't
+  is retired with no redirect. A file with no extension isn't
   read at all. The alternative is a setting for each host.
 - **May a page's address die when the page leaves the build?** Here it can't until the agency says
   that the page is gone. Until then the page stays live, and is reported as waiting.
@@ -48,8 +48,8 @@ to it.
 ## Other rules
 - A link to `team/` means team/index.html, and so does one to `team` unless there's a file of that
   name. Queries and fragments don't change which file is meant, and other sites aren't checked.
-- Fonts, scripts, video and icons count as needed, as images and stylesheets do, in HTML, SVG and
-  CSS.
+- Fonts, scripts, video and icons count as needed, as images and stylesheets do, in HTML, XHTML,
+  SVG and CSS.
 - A name in a script, a feed, JSON, XML, a server page such as PHP or ASP, a conditional comment, a
   query or an address on another host keeps that file from being retired, but is never reported as
   broken. It has to have a slash or an extension. Unless it ends in a slash or a usual extension, it

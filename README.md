@@ -127,8 +127,7 @@ pages.
 
 **Beyond it**
 - It can't see a file name that a script puts together as it runs. It also misses one that depends
-  on a server page's `<base>` or on the stylesheet that uses a CSS variable, and those that follow a
-  self-closed `<textarea/>` or the like in an SVG's `<foreignObject>`.
+  on a server page's `<base>` or on the stylesheet that uses a CSS variable.
 - A download that has no length, and is cut off at the same byte twice running, looks whole.
 - The host can only make a write depend on that one file. So if the client starts to use an old
   image during the final removals, or deletes one during the uploads, that's reported and not

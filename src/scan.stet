@@ -5,6 +5,7 @@ import ./address { Home, Location }
 import ./css
 import ./document { Document }
 import ./mentions
+import ./xml_markup
 
 // Returns what the file at `path` refers to. References to itself are left out.
 pub fn scan(home: Home, path: Str, contents: [u8]) -> Document {
@@ -13,6 +14,10 @@ pub fn scan(home: Home, path: Str, contents: [u8]) -> Document {
   var scanner = Scanner { home, path, base: home.location_of(path) }
   match format_of(path) {
     :markup => scanner.read_page(mime.decode_web_page_lossy(contents, ""))
+    :xml_markup => {
+      scanner.is_xml = true
+      scanner.read_page(xml_markup.as_html(mime.decode_web_page_lossy(contents, "")))
+    }
     :stylesheet =>
       scanner.read_css(mime.decode_web_page_lossy(contents, css.content_type(contents)))
     :script_or_data => scanner.read_mentions(mime.decode_web_page_lossy(contents, ""))
@@ -27,20 +32,21 @@ pub fn scan(home: Home, path: Str, contents: [u8]) -> Document {
 // Whether a file of this name can refer to others.
 pub fn can_refer(path: Str) -> Bool { format_of(path) is not :opaque }
 
-type Format = markup | stylesheet | script_or_data | opaque
+type Format = markup | xml_markup | stylesheet | script_or_data | opaque
 
 fn format_of(path: Str) -> Format {
   // A page that wasn't read would go up without its images.
   claim if address.is_page(path) { result is :markup }
 
   match address.extension(path) {
-    "html" | "htm" | "svg" => :markup
+    "html" | "htm" => :markup
+    "xhtml" | "svg" => :xml_markup
     "css" => :stylesheet
     "js" | "mjs" | "cjs" | "json" | "webmanifest" | "gltf" => :script_or_data
     "xml" | "xsl" | "xslt" | "rss" | "atom" | "m3u8" | "vtt" => :script_or_data
     // A client may add a page that's run on the host, whose addresses needn't be literal.
     "php" | "phtml" | "inc" | "asp" | "aspx" | "jsp" | "cfm" => :script_or_data
-    "shtml" | "shtm" | "xhtml" => :script_or_data
+    "shtml" | "shtm" => :script_or_data
     else => :opaque
   }
 }
@@ -76,6 +82,7 @@ type Scanner {
   home: Home,
   path: Str,
   base: Location,
+  is_xml: Bool = false,
   has_base_tag: Bool = false,
   inert_depth: Int = 0,  // how many <noscript> and <template> elements are open
   inline_frames: List<Text> = [],
@@ -124,15 +131,17 @@ fn Scanner.read_page(edit self, text: Str) {
 }
 
 fn Scanner.read_markup(edit self, text: Str) {
-  var tokens = html.tokenizer(text), open_tag = "", raw_text = ""
+  var tokens = html.tokenizer(text), open_tag = "", raw_text = "", is_escaped = false
   while tokens.next() is some(token) {
     match token {
       :start(tag) => {
         @read_tag(tag)
         open_tag = tag.name
+        is_escaped = @is_xml and not tag.foreign  // The tokenizer only unescapes SVG's own styles.
       }
       :text(piece) => if open_tag is "style" | "script" { raw_text.add(piece) }
       :end(name) => {
+        if is_escaped { raw_text = html.unescape(raw_text) }
         if name == "style" { @read_css(raw_text) }
         if name == "script" { @read_mentions(raw_text) }
         if name is "noscript" | "template" and @inert_depth > 0 { @inert_depth -= 1 }
@@ -149,10 +158,10 @@ fn Scanner.read_markup(edit self, text: Str) {
   if open_tag == "style" { @read_css(raw_text) }  // A browser applies one that's never closed.
 }
 
-// An SVG file names its stylesheet as <?xml-stylesheet href="a.css"?>, which HTML calls a comment.
+// An XML file names its stylesheet as <?xml-stylesheet href="a.css"?>, which HTML calls a comment.
 fn Scanner.read_stylesheet_instruction(edit self, comment: Str) {
   attributes = comment.strip_prefix("?xml-stylesheet") else return
-  if address.is_page(@path) { return }
+  if not @is_xml { return }
   link = "<link{attributes}>"
   var tokens = html.tokenizer(link)
   if tokens.next() is some(:start(tag)) { @add(:need, tag.get("href") else "") }
