@@ -338,6 +338,40 @@ test "an .xhtml page whose image is missing is held, with the menu that would me
   })
 }
 
+test "a .php page waits for its fate, and its redirect follows later moves" {
+  with_host(() => {
+    for release in ["first", "bare", "moved", "again"] {
+      write_file("{release}/index.html", "Home")
+    }
+
+    write_file("first/order.php", "Old")
+    publish_cleanly("first")
+    _ = Peers.take_writes()
+    expect publish("bare") == CommandResult {
+      stdout: "waiting order.php: it has left the build, and no move says what became of it\n",
+    }
+
+    expect Peers.take_writes().is_empty()
+
+    write_file("moved/order/index.html", "New")
+    write_file("moved.moves", "order.php -> /order/")
+    expect publish("moved --moves moved.moves") == CommandResult {
+      stdout: "upload order/index.html\nredirect order.php -> order/index.html\n",
+    }
+
+    write_file("again/shop/index.php", "Shop")
+    write_file("again.moves", "/order/ -> /shop/index.php")
+    expect publish("again --moves again.moves") == CommandResult {
+      stdout: """
+        upload shop/index.php
+        redirect order.php -> shop/index.php
+        redirect order/index.html -> shop/index.php
+
+        """,
+    }
+  })
+}
+
 // ## Interruptions
 
 // Expects the host to have each file of this release.
