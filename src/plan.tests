@@ -36,6 +36,13 @@ test "a page whose image is missing is held, with the menu that would mention it
   ]
 }
 
+test "a missing name in a server page holds nothing, and isn't reported" {
+  page = each("a.php", "a.shtml")
+  plan =
+    make(situation_of([("index.html", "<a href={page}>"), (page, "<img src=b.png><a href=c/>")]))
+  expect plan.uploaded() == [Text(page), "index.html"] and plan.broken.is_empty()
+}
+
 test "a page may use an image that the client uploaded" {
   situation = situation_of([("a.html", "<img src=b.png>")], by_client: [("b.png", "photo")])
   expect make(situation).uploaded() == ["a.html"]
@@ -262,7 +269,7 @@ fn expect_no_early_link(links: Int, live: Int, lacking_image: Int) {
 
 // ## Merging redirects, against a model
 
-const addresses: [Str] = ["a.html", "b.html", "c/index.html", "c/d.html", "index.html"]
+const addresses: [Str] = ["a.php", "b.xhtml", "c/index.html", "c/d.shtml", "index.html"]
 
 // Returns where each address leads: to itself if it's a page, or else to a page. Some are unused.
 fn random_addresses(edit rng: random.Rng) -> Map<Text, Text> {

@@ -1,7 +1,7 @@
 // Makes up releases from so few names that they often reuse and swap each other's addresses.
 import random
 
-pub const pages: [Str] = ["index.html", "a.html", "b.html", "c/index.html", "c/d.html"]
+pub const pages: [Str] = ["index.html", "a.xhtml", "b.html", "c/index.html", "c/d.html"]
 pub const styles: [Str] = ["e.css", "c/f.css"]
 pub const images: [Str] = ["g.png", "h.png", "c/i.png"]
 

@@ -45,6 +45,7 @@ test "a circle of redirects on the host is left alone" {
 
 test "a redirect's page says what the plan takes it to say" {
   page = each("index.html", "old/index.html", `new/"it's" <b> & 100%.html`)
-  contents = redirect_page("old/a.html", page).generated else panic("it's generated")
-  expect scan.scan(home(), "old/a.html", contents).redirect == :to(page)
+  path = each("old/a.html", "old/a.htm", "old/a.php", "old/a.shtml", "old/a.xhtml")
+  contents = redirect_page(path, page).generated else panic("it's generated")
+  expect scan.scan(home(), path, contents).redirect == :to(page)
 }

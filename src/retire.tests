@@ -40,7 +40,7 @@ test "a file that the client edited stays, with what it needs, until that's appr
 }
 
 test "every kind of page keeps its address when it leaves the build" {
-  page = each("a.html", "a.htm", "A.HTML", "b.c/index.html")
+  page = each("a.html", "a.htm", "A.HTML", "b.c/index.html", "a.php", "a.shtml", "a.xhtml")
   retirement = retirement_in(situation_of([], [(page, "old")]))
   expect retirement.removed().is_empty() and retirement.waiting[page] == :fate_unknown
 }
@@ -126,8 +126,30 @@ test "an image stays if a script names it from the page that runs the script" {
   expect retirement.removed().is_empty()
 }
 
+test "a server page may be a script, or be what a script calls" {
+  retirement = retirement_in(
+    situation_of(
+      built: [("shop/index.html", "<script src=/a.php></script>"), ("a.php", `post("send.php")`)],
+      published: [("shop/send.php", "old"), ("blog/send.php", "old")],
+      moves: "shop/send.php -> gone\nblog/send.php -> gone",
+    )
+  )
+  expect retirement.removed() == ["blog/send.php"]
+}
+
+test "a server page's names aren't meant from another that only links to it" {
+  retirement = retirement_in(
+    situation_of(
+      built: [("shop/a.php", "<a href=/b.php>"), ("b.php", "<a href=c.php>")],
+      published: [("shop/c.php", "old")],
+      moves: "shop/c.php -> gone",
+    )
+  )
+  expect retirement.removed() == ["shop/c.php"]
+}
+
 test "wherever a page and its script are, what a browser would load stays, and its namesake goes" {
-  page = each("index.html", "shop/index.html", "shop/hats/red.html")
+  page = each("index.html", "shop/index.html", "shop/hats/red.html", "shop/a.xhtml", "shop/a.php")
   script = each("a.js", "js/a.js", "shop/a.js")
   loader = each("<script src=/{script}></script>", "<script>fetch('/{script}')</script>")
   is_in_build = each(false, true)

@@ -122,6 +122,16 @@ test redirect {
   `<noscript><meta http-equiv=refresh content="0; url=/b.html"></noscript>`  => none
 }
 
+test "a server page is only a redirect if its code can't have a say in that" {
+  (path, code) =
+    each(("a.php", "<?php if ($a): ?>"), ("a.php", "<?= $a ?>"), ("a.shtml", "<!--#if -->"))
+  refresh = `<meta http-equiv=refresh content="0; url=b.html">`
+  expect scanned(path, refresh + each("", code)).redirect == :to("b.html")
+  for at in 0..refresh.size {
+    expect scanned(path, refresh[..at] + code + refresh[at..]).redirect is none
+  }
+}
+
 test "a stylesheet's addresses are relative to the stylesheet" {
   expect scanned("css/site.CSS", "a \{ b: url(../b.png) }").needs.keys() == ["b.png"]
 }

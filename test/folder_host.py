@@ -56,6 +56,7 @@ class Handler(http.server.BaseHTTPRequestHandler):
             partial = file.with_name(file.name + ".partial")
             partial.write_bytes(body)
             os.replace(partial, file)
+            self.server.content_types[file.name] = self.headers["Content-Type"]
         self.server.on_write()
         self.reply(200, etag=etag_of(file))
 
@@ -78,6 +79,7 @@ class FolderHost(http.server.ThreadingHTTPServer):
         self.folder.mkdir(exist_ok=True)
         self.lock = threading.Lock()
         self.on_write = lambda: None
+        self.content_types = {}
 
 
 def start_for_test(folder):

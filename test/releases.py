@@ -3,6 +3,7 @@
 import os
 import pathlib
 import subprocess
+from xml.etree import ElementTree
 
 from folder_host import start_for_test, write_files
 
@@ -59,4 +60,14 @@ assert conflict.startswith("conflict index.html: the client edited it"), conflic
 
 approved = run(0, "publish", "two", "--approve", conflict.split()[-1])
 assert approved == ["upload index.html", "retire café 100% #1.png"], approved
+assert run(0, "plan", "two") == []
+
+# A redirect at any kind of address is sent as a page, and at .xhtml a browser parses it as XML.
+types = {"a.php": "text/html", "b.shtml": "text/html", "c.xhtml": "application/xhtml+xml"}
+write_files(".", {"moves": "".join(f"{path} -> team/\n" for path in types)})
+assert len(run(0, "publish", "two", "--moves", "moves")) == len(types)
+assert {path: host.content_types[path] for path in types} == types
+assert "<?" not in pathlib.Path("live/a.php").read_text()
+refresh = ElementTree.parse("live/c.xhtml").find("head/meta[@http-equiv]", {"": "http://www.w3.org/1999/xhtml"})
+assert refresh.attrib == {"http-equiv": "refresh", "content": "0; url=team/"}
 assert run(0, "plan", "two") == []
