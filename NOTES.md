@@ -10,11 +10,8 @@
   a canonical link, since that needs nothing from the host. It isn't an HTTP 301, and only an HTML
   page can have one. A move can't lead to another site. So a page that has redirects can't become a
   redirect to another site until they're said to be gone.
-- **Which files are pages, and which one does a folder show?** Here pages are .html and .htm files,
-  and a folder shows its index.html. On a host that shows index.htm or index.php, links to the
-  folder are reported as broken, and neither wait for that page nor keep it. A .php or .xhtml file
-  is retired with no redirect. A file with no extension isn't
-  read at all. The alternative is a setting for each host.
+- **Which page does a folder show?** Here it's index.html. On a host that shows index.htm or
+  index.php, links to the folder are reported as broken, and neither wait for that page nor keep it.
 - **May a page's address die when the page leaves the build?** Here it can't until the agency says
   that the page is gone. Until then the page stays live, and is reported as waiting.
 - **Is deleting a file a change by the client?** Here it is, so putting it back needs approval.
@@ -54,8 +51,8 @@ to it.
   query or an address on another host keeps that file from being retired, but is never reported as
   broken. It has to have a slash or an extension. Unless it ends in a slash or a usual extension, it
   has to be a whole string or element, or follow an `=`.
-- Such a name may be meant from its own file or from the top of the site. If it isn't a page's, it
-  may also be meant from any page that uses that file.
+- Such a name may be meant from its own file or from the top of the site. Unless it's an .html or
+  .htm page's, it may also be meant from any page that uses that file.
 - A held file holds up the files that need it, and the menus that mention it if it's new. A link to
   a page that isn't in the build, or a file that's kept for the client, holds nothing up.
 - New pages that link to each other go up in some order, but all before any live page mentions one.

@@ -61,6 +61,18 @@ A run ends with a line for each thing that's left:
 The exit code is 0 if nothing is left but waiting files, 1 for any other such line, 2 for a mistake
 in the command or its files, and 3 if the run had to stop.
 
+## Pages
+
+Files that end in .html, .htm, .xhtml, .php or .shtml are pages. One that leaves the build waits
+until a move gives its fate, and any of them may be on either side of a move. A redirect is a small
+page with an immediate `meta refresh` and a canonical link, and not an HTTP 301.
+
+- Names in .php and .shtml pages needn't be literal. They keep files from being retired, but a
+  missing one holds nothing and isn't reported.
+- Such a page only counts as a redirect if its refresh comes before any code. One that the code
+  makes, as with `header("Location: …")`, isn't seen.
+- A file with no extension isn't read, so nothing waits or is kept for what it names.
+
 ## The host's interface
 
 src/host.stet is the only module that knows it.

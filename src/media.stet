@@ -9,31 +9,33 @@ pub fn media_type(file: Str) -> Str? {
 }
 
 table for_extension(extension: Str) -> Literal? {
-  "html" or "htm" => "text/html"
-  "css"           => "text/css"
-  "js" or "mjs"   => "text/javascript"
-  "json" or "map" => "application/json"
-  "webmanifest"   => "application/manifest+json"
-  "xml"           => "application/xml"
-  "txt"           => "text/plain"
-  "csv"           => "text/csv"
-  "vtt"           => "text/vtt"
-  "svg"           => "image/svg+xml"
-  "png"           => "image/png"
-  "jpg" or "jpeg" => "image/jpeg"
-  "gif"           => "image/gif"
-  "webp"          => "image/webp"
-  "avif"          => "image/avif"
-  "ico"           => "image/x-icon"
-  "woff"          => "font/woff"
-  "woff2"         => "font/woff2"
-  "ttf"           => "font/ttf"
-  "otf"           => "font/otf"
-  "mp3"           => "audio/mpeg"
-  "mp4"           => "video/mp4"
-  "webm"          => "video/webm"
-  "pdf"           => "application/pdf"
-  "wasm"          => "application/wasm"
-  "zip"           => "application/zip"
-  else            => none
+  "html" or "htm"  => "text/html"
+  "php" or "shtml" => "text/html"
+  "xhtml"          => "application/xhtml+xml"
+  "css"            => "text/css"
+  "js" or "mjs"    => "text/javascript"
+  "json" or "map"  => "application/json"
+  "webmanifest"    => "application/manifest+json"
+  "xml"            => "application/xml"
+  "txt"            => "text/plain"
+  "csv"            => "text/csv"
+  "vtt"            => "text/vtt"
+  "svg"            => "image/svg+xml"
+  "png"            => "image/png"
+  "jpg" or "jpeg"  => "image/jpeg"
+  "gif"            => "image/gif"
+  "webp"           => "image/webp"
+  "avif"           => "image/avif"
+  "ico"            => "image/x-icon"
+  "woff"           => "font/woff"
+  "woff2"          => "font/woff2"
+  "ttf"            => "font/ttf"
+  "otf"            => "font/otf"
+  "mp3"            => "audio/mpeg"
+  "mp4"            => "video/mp4"
+  "webm"           => "video/webm"
+  "pdf"            => "application/pdf"
+  "wasm"           => "application/wasm"
+  "zip"            => "application/zip"
+  else             => none
 }

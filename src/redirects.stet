@@ -97,7 +97,16 @@ fn redirect_page(path: Str, page: Str) -> Version {
   claim result.document.redirects_to(page)
 
   href = address.relative_href(path, page)  // It's percent-encoded, so it's safe in an attribute.
-  contents = """
+  contents = if address.page_kind(path) is some(:xhtml) { xhtml_to(href) } else { html_to(href) }
+  Version {
+    hash: hash_of(contents),
+    document: Document { redirect: :to(page) },
+    generated: contents,
+  }
+}
+
+fn html_to(href: Str) -> Text {
+  """
     <!doctype html>
     <meta charset="utf-8">
     <title>Moved</title>
@@ -106,9 +115,19 @@ fn redirect_page(path: Str, page: Str) -> Version {
     <p>This page has <a href="{href}">moved</a>.</p>
 
     """
-  Version {
-    hash: hash_of(contents),
-    document: Document { redirect: :to(page) },
-    generated: contents,
-  }
+}
+
+fn xhtml_to(href: Str) -> Text {
+  """
+    <!DOCTYPE html>
+    <html xmlns="http://www.w3.org/1999/xhtml">
+    <head>
+    <title>Moved</title>
+    <meta http-equiv="refresh" content="0; url={href}"/>
+    <link rel="canonical" href="{href}"/>
+    </head>
+    <body><p>This page has <a href="{href}">moved</a>.</p></body>
+    </html>
+
+    """
 }

@@ -20,7 +20,7 @@ pub fn scan(home: Home, path: Str, contents: [u8]) -> Document {
     }
     :stylesheet =>
       scanner.read_css(mime.decode_web_page_lossy(contents, css.content_type(contents)))
-    :script_or_data => scanner.read_mentions(mime.decode_web_page_lossy(contents, ""))
+    :script_or_data => scanner.read_script(mime.decode_web_page_lossy(contents, ""))
     :opaque => return scanner.found
   }
 
@@ -36,7 +36,13 @@ type Format = markup | xml_markup | stylesheet | script_or_data | opaque
 
 fn format_of(path: Str) -> Format {
   // A page that wasn't read would go up without its images.
-  claim if address.is_page(path) { result is :markup }
+  claim if address.is_page(path) {
+    if address.is_server_page(path) {
+      result is :script_or_data
+    } else {
+      result is :markup | :xml_markup
+    }
+  }
 
   match address.extension(path) {
     "html" | "htm" => :markup
@@ -44,7 +50,7 @@ fn format_of(path: Str) -> Format {
     "css" => :stylesheet
     "js" | "mjs" | "cjs" | "json" | "webmanifest" | "gltf" => :script_or_data
     "xml" | "xsl" | "xslt" | "rss" | "atom" | "m3u8" | "vtt" => :script_or_data
-    // A client may add a page that's run on the host, whose addresses needn't be literal.
+    // These are run on the host, so their addresses needn't be literal.
     "php" | "phtml" | "inc" | "asp" | "aspx" | "jsp" | "cfm" => :script_or_data
     "shtml" | "shtm" => :script_or_data
     else => :opaque
@@ -108,6 +114,15 @@ fn Scanner.add(edit self, role: Role, href: Str) {
 
 fn Scanner.read_css(edit self, contents: [u8]) {
   for href in css.addresses(contents) { @add(:need, href) }
+}
+
+// A server page's code may decide whether the rest is sent, so a refresh only counts before that.
+fn Scanner.read_script(edit self, text: Str) {
+  @read_mentions(text)
+  some(:server(start_of_code)) = address.page_kind(@path) else return
+  var literal = Scanner { home: copy @home, path: @path, base: copy @base }
+  literal.read_markup(text.cut_text(start_of_code).0)
+  @found.redirect = literal.found.redirect
 }
 
 // Only running a script would show what it loads, so this takes whatever looks like a file's name.

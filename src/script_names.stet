@@ -10,11 +10,12 @@ pub type ScriptNames {
   found_in: Map<Text, List<Text>> = Map(),
 }
 
-// Pages are left out, or a script that says "./" would keep every page that runs it.
+// HTML pages are left out, or a script that says "index.html" would keep every section that runs
+// it.
 pub fn ScriptNames.new(files: Set<Text>) -> ScriptNames {
   var names = ScriptNames {}
   for file in files {
-    if address.is_page(file) { continue }
+    if address.page_kind(file) is some(:html) { continue }
     for folder in folders_above(file) {
       names.found_in.get_or_insert(file.trim_prefix(folder), []).push(folder)
     }
@@ -27,8 +28,13 @@ pub fn ScriptNames.note_uses(edit self, path: Str, document: Document) {
   if not address.is_page(path) { return }
   folders = folders_above(path)
   for used in document.needs.keys() + document.mentions.keys() {
-    if not address.is_page(used) { @used_in.get_or_insert(used, Set()).extend(folders) }
+    if may_run(path, used) { @used_in.get_or_insert(used, Set()).extend(folders) }
   }
+}
+
+// A server page may send a script or data. But one that another mentions is nearly always a link.
+fn may_run(page: Str, used: Str) -> Bool {
+  not address.is_page(used) or (address.is_server_page(used) and not address.is_server_page(page))
 }
 
 // Adds what the names in a script mean from each page that was noted as using it.
