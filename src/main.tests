@@ -317,25 +317,28 @@ test "broken links are reported, including those that are written with the site'
 
 // ## Other kinds of page
 
+// Publishes a menu with this link to a new page in zoo/, whose image is missing.
+fn expect_menu_waits(href: Str, page: Str) {
+  write_file("first/index.htm", "Home")
+  publish_cleanly("first")
+  write_file("next/index.htm", "<a href=\"{href}\">Zoo</a>")
+  write_file("next/{page}", `<img src="z.png"/>`)
+  _ = Peers.take_writes()
+  expect publish("next") == CommandResult {
+    exit_code: 1,
+    stdout: """
+      held index.htm: waits for {page}
+      held {page}: needs zoo/z.png, which isn't on the host
+      broken {page}: needs zoo/z.png, which isn't on the host
+
+      """,
+  }
+
+  expect Peers.take_writes().is_empty()
+}
+
 test "an .xhtml page whose image is missing is held, with the menu that would mention it" {
-  with_host(() => {
-    write_file("first/index.htm", "Home")
-    publish_cleanly("first")
-    write_file("next/index.htm", `<a href="/zoo/a.xhtml">Zoo</a>`)
-    write_file("next/zoo/a.xhtml", `<img src="z.png"/>`)
-    _ = Peers.take_writes()
-    expect publish("next") == CommandResult {
-      exit_code: 1,
-      stdout: """
-        held index.htm: waits for zoo/a.xhtml
-        held zoo/a.xhtml: needs zoo/z.png, which isn't on the host
-        broken zoo/a.xhtml: needs zoo/z.png, which isn't on the host
-
-        """,
-    }
-
-    expect Peers.take_writes().is_empty()
-  })
+  with_host(() => expect_menu_waits("/zoo/a.xhtml", "zoo/a.xhtml"))
 }
 
 test "a .php page waits for its fate, and its redirect follows later moves" {
@@ -370,6 +373,30 @@ test "a .php page waits for its fate, and its redirect follows later moves" {
         """,
     }
   })
+}
+
+// ## Folders
+
+test "a link to a folder leads to its index.php, and keeps it" {
+  with_host(() => {
+    for release in ["first", "next"] {
+      write_file("{release}/index.html", `<a href="/contact/">Write</a>`)
+    }
+
+    write_file("first/contact/index.php", "<p>Form</p>")
+    expect publish("first")
+      == CommandResult { stdout: "upload contact/index.php\nupload index.html\n" }
+
+    write_file("next.moves", "contact/index.php -> gone")
+    _ = Peers.take_writes()
+    expect publish("next --moves next.moves")
+      == CommandResult { stdout: "waiting contact/index.php: index.html refers to it\n" }
+    expect Peers.take_writes().is_empty()
+  })
+}
+
+test "a menu that links to a folder waits for its index.htm" {
+  with_host(() => expect_menu_waits("/zoo/", "zoo/index.htm"))
 }
 
 // ## Interruptions
