@@ -1,4 +1,5 @@
 import random
+import ./random_sites { pick }
 import ./samples { redirect_to, situation_of }
 
 fn Plan.uploaded(self) -> List<Text> { @uploads.map(upload => copy upload.permit.path) }
@@ -146,19 +147,45 @@ test "any menu waits for a new page, by whichever of its addresses it names it" 
     ("menu.json", `[{"url": "@"}]`),
     ("sitemap.xml", "<loc>@</loc>"),
   )
+  index = each("index.html", "index.htm", "index.php")
+  page = "our/team/{index}"
   for start in ["/", "", "./", "https://example.com/"] {
-    for end in ["", "/", "/index.html", "#top", "?from=menu"] {
+    for end in ["", "/", "/{index}", "#top", "?from=menu"] {
       contents = form.replace("@", "{start}our/team{end}")
-      built: [(Str, Str)] = [(menu, contents), ("our/team/index.html", "<img src=missing.png>")]
-      expect make(situation_of(built, [(menu, "")])).held.get(menu)
-        == :waits_for("our/team/index.html")
+      built: [(Str, Str)] = [
+        (menu, contents),
+        (page, `<link rel=stylesheet href="/a.css">`),
+        ("a.css", "url(missing.png)"),
+      ]
+      expect make(situation_of(built, [(menu, "")])).held.get(menu) == :waits_for(page)
     }
   }
 }
 
 test "a page may embed another by its folder's name" {
-  plan = make(situation_of([("a.html", "<object data=/map></object>"), ("map/index.html", "")]))
-  expect plan.uploaded() == ["map/index.html", "a.html"]
+  page = each("map/index.html", "map/index.htm", "map/index.php")
+  plan = make(situation_of([("a.html", "<object data=/map></object>"), (page, "")]))
+  expect plan.uploaded() == [Text(page), "a.html"]
+}
+
+test "a page that embeds a folder, or redirects to it, is said to wait for the folder's page" {
+  page = each("<embed src=/map/>", redirect_to("/map/"))
+  plan = make(situation_of([("a.html", page), ("map/index.htm", "<img src=missing.png>")]))
+  expect plan.held["a.html"] == :waits_for("map/index.htm")
+}
+
+test "one plan swaps a folder's page for another kind, and the redirects to the folder live on" {
+  (old_page, new_page) = each(("f/index.html", "f/index.php"), ("f/index.php", "f/index.htm"))
+  plan = make(
+    situation_of(
+      built: [("index.html", "<a href=f/>"), (new_page, "new")],
+      published: [("index.html", "<a href=f/>"), (old_page, "old"), ("a.html", redirect_to("f/"))],
+      by_client: [("b.html", redirect_to("/f"))],
+      moves: "{old_page} -> gone",
+    )
+  )
+  expect plan.all_steps().map(step => Text(step.path())) == [Text(new_page), Text(old_page)]
+  expect plan.conflicts.is_empty() and plan.broken.is_empty() and plan.waiting.is_empty()
 }
 
 test "a redirect to another site that leaves the build isn't taken to have moved to its twin" {
@@ -323,6 +350,131 @@ test "if every address still leads to a page, one plan has each reach it in one 
     expect plan.held.is_empty() and plan.broken.is_empty() and plan.removals.is_empty()
     for path, _ in leads {
       expect end_of(leads, path) == Text(plan.outcome.files[path].destination() else path)
+    }
+  }
+}
+
+// ## Folders, against a model
+
+const index_files: [Str] = ["f/index.html", "f/index.htm", "f/index.php"]
+
+// Two releases of a site in which r.html refers to the folder f.
+data FolderStory {
+  live: Map<Text, Text> = Map(),
+  built: Map<Text, Text> = Map(),
+  moves: Map<Text, Text> = Map(),
+  reference: Text,
+}
+
+fn random_story(edit rng: random.Rng) -> FolderStory {
+  forms = ["<a href=@>", "<embed src=@>", "<script>go('@')</script>", copy redirect_to("@")[..]]
+  reference = pick(edit rng, forms).replace("@", pick(edit rng, ["/f/", "/f", "f/?a"]))
+  var story = FolderStory { reference }
+  story.live["o.html"] = "other"
+  story.built["o.html"] = "other"
+  if rng.below(4) > 0 {
+    story.live["r.html"] = pick(edit rng, [reference, reference, "old"])
+  }
+
+  if rng.below(3) > 0 { story.built["r.html"] = reference }
+
+  away = redirect_to("/o.html")
+  for path in index_files {
+    if rng.below(2) == 0 {
+      story.live[path] = pick(edit rng, ["old {path}", "old {path}", away])
+    }
+
+    match rng.below(7) {
+      0 | 1 | 2 => story.built[path] = pick(edit rng, [
+        "new {path}",
+        "new {path}",
+        "<img src=missing.png>",
+        away,
+        redirect_to("./"),
+      ])
+      3 | 4 => story.moves[path] = "gone"
+      5 => story.moves[path] = pick(edit rng, ["o.html", "missing.html"])
+      else => {}
+    }
+  }
+
+  story
+}
+
+fn shown_in(files: Map<Text, Text>) -> Text? {
+  index_files.first_where(path => files.has(path)).map(path => Text(path))
+}
+
+fn is_redirect(contents: Str) -> Bool { contents.contains("refresh") }
+
+// Whether r.html has a reference that leads to no page, or a redirect that takes a second hop.
+fn FolderStory.lets_visitors_down(self) -> Bool {
+  if @live.get("r.html") != @reference { return false }
+  page = shown_in(@live) else return true
+  is_redirect(@reference) and is_redirect(@live[page])
+}
+
+fn FolderStory.is_builds_own_live(self) -> Bool {
+  shown_in(@built) is some(page) and @live.get(page) == @built[page]
+}
+
+fn as_pairs(files: Map<Text, Text>) -> List<(Str, Str)> {
+  var pairs = List<(Str, Str)>()
+  for path, contents in files { pairs.push((path, contents)) }
+  pairs
+}
+
+fn FolderStory.plan(self) -> Plan {
+  moves = @moves.map((from, to) => "{from} -> {to}\n").join("")
+  make(situation_of(as_pairs(@built), as_pairs(@live), moves: moves))
+}
+
+fn FolderStory.take_step(edit self, step: Step) {
+  path = step.path()
+  was_sound = not @lets_visitors_down()
+  if step is :upload(upload) {
+    @live[path] = upload.version.generated else @built[path]
+  } else {
+    expect @moves.get(if path == "r.html" { shown_in(@live) else "" } else { path }) == "gone"
+      or not was_sound
+    if @live.get("r.html") == @reference and shown_in(@live) == path {
+      expect @is_builds_own_live()
+    }
+
+    _ = @live.swap_remove(path)
+  }
+
+  // A link may go up dead if there's no page for it to wait for.
+  is_hopeless_link = path == "r.html"
+    and shown_in(@built) is none
+    and (@reference.starts_with("<a") or @reference.starts_with("<script"))
+  expect not @lets_visitors_down() or not was_sound or is_hopeless_link
+}
+
+test "whichever index pages come and go, a reference to their folder is never let down" (
+  seed: u64,
+) {
+  var rng = random.new(seed)
+  for _ in 0..200 {
+    var story = random_story(edit rng)
+    for _ in 0..8 {
+      for step in story.plan().next_steps() { story.take_step(step) }
+    }
+
+    plan = story.plan()
+    expect plan.all_steps().is_empty()
+    if story.live.get("r.html") == story.reference and not story.reference.starts_with("<script") {
+      expect plan.broken.any(link => link.file == "r.html") == story.lets_visitors_down()
+    }
+
+    // Once the build's own page is live, the folder holds nothing up, and keeps nothing that's
+    // gone.
+    if story.is_builds_own_live() and not is_redirect(story.reference) {
+      expect story.built.get("r.html") is none
+        or story.live.get("r.html") == story.reference
+        or index_files.any(path => plan.held.has(path))
+      expect story.moves.all((path, fate) => fate != "gone" or not story.live.has(path))
+        or story.live.any((_, contents) => contents == redirect_to("./"))
     }
   }
 }

@@ -137,6 +137,18 @@ test "a server page may be a script, or be what a script calls" {
   expect retirement.removed() == ["blog/send.php"]
 }
 
+test "a script keeps a server page by its folder's name, from the page that runs the script" {
+  href = each("cart/index.php", "cart/", "./cart")
+  retirement = retirement_in(
+    situation_of(
+      built: [("shop/a.html", "<script src=/a.js></script>"), ("a.js", "post('{href}')")],
+      published: [("shop/cart/index.php", "old"), ("shop/index.php", "older")],
+      moves: "shop/cart/index.php -> gone\nshop/index.php -> gone",
+    )
+  )
+  expect retirement.removed() == ["shop/index.php"]
+}
+
 test "a server page's names aren't meant from another that only links to it" {
   retirement = retirement_in(
     situation_of(
