@@ -10,8 +10,6 @@
   a canonical link, since that needs nothing from the host. It isn't an HTTP 301, and only an HTML
   page can have one. A move can't lead to another site. So a page that has redirects can't become a
   redirect to another site until they're said to be gone.
-- **Which page does a folder show?** Here it's index.html. On a host that shows index.htm or
-  index.php, links to the folder are reported as broken, and neither wait for that page nor keep it.
 - **May a page's address die when the page leaves the build?** Here it can't until the agency says
   that the page is gone. Until then the page stays live, and is reported as waiting.
 - **Is deleting a file a change by the client?** Here it is, so putting it back needs approval.
@@ -38,13 +36,17 @@
 6. An old address stays alive until the agency says that it's gone.
 7. A run can be interrupted anywhere. The other rules still hold, and the next run finishes the job.
 8. A run never goes on writing for ever, whatever the host answers.
+9. A link to a folder has all the protection of a link to the page that the folder shows.
 
 The client can break rules 1 and 2 by editing the host. The publisher reports that, and never adds
 to it.
 
 ## Other rules
-- A link to `team/` means team/index.html, and so does one to `team` unless there's a file of that
-  name. Queries and fragments don't change which file is meant, and other sites aren't checked.
+- Queries and fragments don't change which file is meant, and other sites aren't checked.
+- A menu that links to a folder waits for the page that the folder will show, if that's new. It
+  doesn't wait for one that an older index page will hide.
+- The build's own index page counts as live when the host has the build's version of it.
+- A redirect to a folder outlives an index page that's gone, if the build has its own page there.
 - Fonts, scripts, video and icons count as needed, as images and stylesheets do, in HTML, XHTML,
   SVG and CSS.
 - A name in a script, a feed, JSON, XML, a server page such as PHP or ASP, a conditional comment, a

@@ -73,6 +73,16 @@ page with an immediate `meta refresh` and a canonical link, and not an HTTP 301.
   makes, as with `header("Location: …")`, isn't seen.
 - A file with no extension isn't read, so nothing waits or is kept for what it names.
 
+## Folders
+
+A folder shows the first of index.html, index.htm and index.php that it has. That goes for links,
+embedded files, scripts and redirects, with or without the last slash, unless a file has that very
+name. If a folder has none of them, the report names index.html.
+
+A link to a folder keeps the page that it shows, even one that's said to be gone, until the build's
+own index page is live there. So to replace contact/index.html by contact/index.php, write
+`contact/index.html -> gone`. Until then the old page hides the new one.
+
 ## The host's interface
 
 src/host.stet is the only module that knows it.

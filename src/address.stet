@@ -1,7 +1,7 @@
 // Turns the addresses that pages contain into the site's files, and back.
 //
 // A file is named by its path below the top of the site, decoded and with no leading slash, as in
-// "team/our people.html".
+// "team/our people.html". A folder's name is as folders.stet gives it.
 import url
 
 // Where visitors find the site. `folder` begins and ends with a slash.
@@ -18,8 +18,8 @@ pub fn Home.parse(address: Str) -> Home? {
 // An address with no query or fragment. `path` begins with a slash, and is still percent-encoded.
 pub type Location { host: Text, path: Text }
 
-// The file that an address names. `perhaps` is for an address on another host, which could be
-// another name for this site.
+// The file or folder that an address names. `perhaps` is for an address on another host, which
+// could be another name for this site.
 pub type Target = file(Text) | perhaps(Text) | outside
 
 pub fn Home.location_of(self, file: Str) -> Location {
@@ -36,9 +36,9 @@ pub fn Home.target(self, location: Location) -> Target {
   path = decoded(location.path)
   below = path.strip_prefix(@folder) else if "{path}/" == @folder { "" } else { return :outside }
 
-  // Servers ignore a doubled slash, and answer for a folder with its index.html.
+  // Servers ignore a doubled slash.
   var file = below.split('/').filter(name => not name.is_empty()).join("/")
-  if file.is_empty() { file = "index.html" } else if path.ends_with("/") { file += "/index.html" }
+  if path.ends_with("/") and not file.is_empty() { file += "/" }
 
   if location.host == @host { :file(file) } else { :perhaps(file) }
 }
@@ -73,6 +73,7 @@ pub fn relative_href(from: Str, to: Str) -> Text {
     shared_folders += 1
   }
 
+  // No other index page is sure to be the one that its folder shows.
   if down.last() == "index.html" { down[down.size - 1] = "" }
   href = "../".repeat(up.size - 1 - shared_folders) + encoded(down[shared_folders..].join("/"))
   if href.is_empty() { "./" } else { href }

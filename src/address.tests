@@ -1,3 +1,5 @@
+import ./folders
+
 // What an href in blog/post.html names, on a site at https://example.com/.
 fn named(href: Str) -> Target? { named_at("https://example.com", "blog/post.html", href) }
 
@@ -15,12 +17,12 @@ test named {
   "my%20cat.png"                     => :file("blog/my cat.png")
   "100%.png"                         => :file("blog/100%.png")
   "./a:b.png"                        => :file("blog/a:b.png")
-  "/"                                => :file("index.html")
-  "."                                => :file("blog/index.html")
-  "../team/"                         => :file("team/index.html")
+  "/"                                => :file("")
+  "."                                => :file("blog/")
+  "../team/"                         => :file("team/")
   "#top"                             => :file("blog/post.html")
   "HTTP://WWW.Example.com:443/a.png" => :file("a.png")
-  "//example.com"                    => :file("index.html")
+  "//example.com"                    => :file("")
   "https://cdn.example/a.png"        => :perhaps("a.png")
   "mailto:ann@example.com"           => none
   "data:image/png;base64,AAAA"       => none
@@ -29,7 +31,7 @@ test named {
 test "a site may be in a folder of its host" {
   site = "https://example.com/shop"
   expect named_at(site, "a.html", "/shop/b.png") == :file("b.png")
-  expect named_at(site, "a.html", "/shop") == :file("index.html")
+  expect named_at(site, "a.html", "/shop") == :file("")
   expect named_at(site, "a.html", "/shopping/b.png") == :outside
   expect named_at(site, "a.html", "../b.png") == :outside
 }
@@ -41,6 +43,7 @@ test "a home has to be a whole web address" {
 test relative_href {
   "a.html", "b.html"              => "b.html"
   "a.html", "index.html"          => "./"
+  "a/index.html", "a/index.php"   => "index.php"
   "old/a.html", "new/index.html"  => "../new/"
   "x/y/a.html", "x/our team.html" => "../our%20team.html"
 }
@@ -60,5 +63,7 @@ test "a relative href leads to its file" (from: Names, to: Names) {
   from_file = from.map(name => name.text).join("/")
   to_file = to.map(name => name.text).join("/")
   href = relative_href(from_file, to_file)
-  expect named_at("https://example.com/shop/", from_file, href) == :file(to_file)
+  some(:file(name)) =
+    named_at("https://example.com/shop/", from_file, href) else panic("it's on the site")
+  expect folders.meanings(name)[0] == to_file
 }

@@ -1,5 +1,6 @@
 // Finds the references that lead nowhere.
 import ./document { Document, Version }
+import ./folders
 import ./live { Site }
 
 pub data BrokenLink { file: Text, target: Text, fault: Fault }
@@ -13,8 +14,9 @@ pub spec fn is_broken(link: BrokenLink, site: Site) -> Bool {
   document = site.files.get(link.file) else return false
   match link.fault {
     :missing_asset | :missing_page =>
-      is_loaded_or_linked(link, document) and not site.files.has(link.target)
-    :bad_redirect => document.redirect == :to(link.target) and not site.serves(link.target)
+      is_loaded_or_linked(link, document) and not site.files.has(site.shown(link.target))
+    :bad_redirect =>
+      document.redirect == :to(link.target) and not site.serves(site.shown(link.target))
   }
 }
 
@@ -33,7 +35,7 @@ pub fn find(site: Site, built: Map<Text, Version>) -> List<BrokenLink> {
   }
 
   claim every link in result {
-    is_broken(link, site) or (built.has(link.file) and not site.files.has(link.target))
+    is_broken(link, site) or (built.has(link.file) and not site.files.has(site.shown(link.target)))
   }
 
   var found = Set<BrokenLink>()
@@ -42,8 +44,8 @@ pub fn find(site: Site, built: Map<Text, Version>) -> List<BrokenLink> {
       found.has(link) == (is_broken(link, site) and not _rest.has(link.file))
     }
 
-    found.extend(missing_from(file, document, target => site.files.has(target)))
-    if document.destination() is some(target) and not site.has_real_page(target) {
+    found.extend(missing_from(file, document, site, Map()))
+    if document.destination() is some(target) and not site.reaches_real_page(target) {
       found.put(BrokenLink { file, target, fault: :bad_redirect })
     }
   }
@@ -54,21 +56,38 @@ pub fn find(site: Site, built: Map<Text, Version>) -> List<BrokenLink> {
     }
 
     invariant every link in found {
-      is_broken(link, site) or (built.has(link.file) and not site.files.has(link.target))
+      is_broken(link, site)
+        or (built.has(link.file) and not site.files.has(site.shown(link.target)))
     }
 
-    found.extend(
-      missing_from(file, version.document, target => site.files.has(target) or built.has(target))
-    )
+    found.extend(missing_from(file, version.document, site, built))
   }
 
   found.into_list()
 }
 
-fn missing_from(file: Str, document: Document, exists: fn(Str) -> Bool) -> List<BrokenLink> {
+spec fn is_missing(name: Text, site: Site, built: Map<Text, Version>) -> Bool {
+  not site.files.has(site.shown(name))
+    and every file in folders.tried_for(name) { not built.has(file) }
+}
+
+fn exists(name: Str, site: Site, built: Map<Text, Version>) -> Bool {
+  claim result == not is_missing(name, site, built)
+
+  site.reaches_file(name) or folders.meanings(name).any(file => built.has(file))
+}
+
+fn missing_from(
+  file: Str,
+  document: Document,
+  site: Site,
+  built: Map<Text, Version>,
+) -> List<BrokenLink> {
   claim every link: BrokenLink {
     result.has(link)
-      == (link.file == file and is_loaded_or_linked(link, document) and not exists(link.target))
+      == (link.file == file
+        and is_loaded_or_linked(link, document)
+        and is_missing(link.target, site, built))
   }
 
   var found = List<BrokenLink>()
@@ -77,12 +96,12 @@ fn missing_from(file: Str, document: Document, exists: fn(Str) -> Bool) -> List<
       found.has(link)
         == (link.file == file
           and is_loaded_or_linked(link, document)
-          and not exists(link.target)
+          and is_missing(link.target, site, built)
           and link.fault is :missing_asset
           and not _rest.has(link.target))
     }
 
-    if not exists(target) {
+    if not exists(target, site, built) {
       found.push(BrokenLink { file, target, fault: :missing_asset })
     }
   }
@@ -92,11 +111,11 @@ fn missing_from(file: Str, document: Document, exists: fn(Str) -> Bool) -> List<
       found.has(link)
         == (link.file == file
           and is_loaded_or_linked(link, document)
-          and not exists(link.target)
+          and is_missing(link.target, site, built)
           and (link.fault is :missing_asset or not _rest.has(link.target)))
     }
 
-    if not exists(target) {
+    if not exists(target, site, built) {
       found.push(BrokenLink { file, target, fault: :missing_page })
     }
   }

@@ -10,7 +10,7 @@ test "broken links are found in the client's pages, in redirects and in files th
     ],
   )
   expect find(situation.live_site(), situation.built) == [
-    BrokenLink { file: "news.html", target: "nowhere/index.html", fault: :missing_page },
+    BrokenLink { file: "news.html", target: "nowhere/", fault: :missing_page },
     BrokenLink { file: "older.html", target: "old.html", fault: :bad_redirect },
     BrokenLink { file: "held.html", target: "a.png", fault: :missing_asset },
   ]

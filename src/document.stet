@@ -1,8 +1,9 @@
 // What publishing needs to know about a file's contents.
 import codec
 import sha256
+import ./folders
 
-// The other files that a file refers to.
+// The names of the other files, and the folders, that a file refers to.
 pub data Document {
   // What a browser loads in order to show it, such as images, styles, fonts and scripts.
   needs: Set<Text> = Set(),
@@ -16,7 +17,7 @@ pub data Document {
 
 pub type Redirect = to(Text) | off_site
 
-// The file on this site that it redirects to, if any.
+// The file or folder on this site that it redirects to, if any.
 pub fn Document.destination(self) -> Str? {
   if @redirect is some(:to(file)) { file } else { none }
 }
@@ -29,7 +30,7 @@ pub spec fn Document.refers_to(self, file: Text) -> Bool {
   @needs.has(file) or @links.has(file) or @mentions.has(file) or @redirect == :to(file)
 }
 
-// Every file that it refers to in any way.
+// Every name that it refers to in any way.
 pub fn Document.references(self) -> List<Text> {
   claim every file: Text { result.has(file) == @refers_to(file) }
 
@@ -47,16 +48,16 @@ pub data Version {
 
 pub fn hash_of(contents: [u8]) -> Text { codec.hex(sha256.sha256(contents)) }
 
-// A link to /team means team/index.html, unless the site has a file that's called team.
-pub fn Document.resolve_folders(edit self, files: Set<Text>) {
-  @needs = Set.of(@needs.map(name => file_for(name, files)))
-  @links = Set.of(@links.map(name => file_for(name, files)))
-  @mentions = Set.of(@mentions.map(name => file_for(name, files)))
-  if @destination() is some(name) { @redirect = :to(file_for(name, files)) }
+// A link to /team means the folder team/, unless the site has a file that's called team.
+pub fn Document.add_last_slashes(edit self, files: Set<Text>) {
+  @needs = Set.of(@needs.map(name => full_name(name, files)))
+  @links = Set.of(@links.map(name => full_name(name, files)))
+  @mentions = Set.of(@mentions.map(name => full_name(name, files)))
+  if @destination() is some(name) { @redirect = :to(full_name(name, files)) }
 }
 
-fn file_for(name: Str, files: Set<Text>) -> Text {
-  if files.has(name) { return name }
-  index = "{name}/index.html"
-  if files.has(index) { index } else { name }
+fn full_name(name: Str, files: Set<Text>) -> Text {
+  if files.has(name) or folders.is_folder(name) { return name }
+  folder = "{name}/"
+  if folders.find(folder, file => files.has(file)) is none { name } else { folder }
 }

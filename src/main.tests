@@ -315,6 +315,15 @@ test "broken links are reported, including those that are written with the site'
   })
 }
 
+test "a folder that has no page is reported once, as lacking its index.html" {
+  with_host(() => {
+    publish_cleanly("one")
+    Peers.client_saves("news.html", `<a href="sale/">` + each("", `<a href="sale/index.html">`))
+    expect publish("one").stdout
+      == "broken news.html: links to sale/index.html, which isn't on the host\n"
+  })
+}
+
 // ## Other kinds of page
 
 // Publishes a menu with this link to a new page in zoo/, whose image is missing.

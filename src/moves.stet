@@ -5,6 +5,7 @@
 import ./address { Home }
 import ./document { Version }
 import ./failure { Failure }
+import ./folders
 
 pub type Fate = moved_to(Text) | gone
 
@@ -42,7 +43,8 @@ fn add_line(edit fates: Map<Text, Fate>, line: Str, home: Home, built: Map<Text,
 fn page_at(href: Str, home: Home) -> Text {
   location = home.location_of("").follow(href).map(found => home.target(found))
   some(:file(name)) = location else fail Mistake { message: "{href} isn't on this site" }
-  file = if address.extension(name).is_empty() { "{name}/index.html" } else { name }
+  is_bare_folder = address.extension(name).is_empty() and not folders.is_folder(name)
+  file = folders.meanings(if is_bare_folder { "{name}/" } else { name })[0]
   if href.is_empty() or href.has('#') or href.has('?') or not address.is_page(file) {
     fail Mistake { message: "\"{href}\" isn't the address of a whole HTML page" }
   }

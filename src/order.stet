@@ -2,6 +2,7 @@
 import graph
 import ./address
 import ./document { Document }
+import ./folders
 import ./live { Site }
 
 // Why one file goes before another. Where files wait for each other, the weakest ties give way.
@@ -23,34 +24,50 @@ pub fn Order.new(site: Site, changes: Map<Text, Document>) -> Order {
   var order = Order { paths, waits: List.filled(paths.size, List<Wait>()) }
   for path, document in changes {
     for need in document.needs {
-      order.add(path, need, if site.files.has(need) { :newer_version } else { :required })
+      tie: Tie = if site.reaches_file(need) { :newer_version } else { :required }
+      for file in contenders(site, need) { order.add(path, file, tie) }
     }
 
-    for target in document.links.keys() + document.mentions.keys() {
+    for name in document.links.keys() + document.mentions.keys() {
+      target = folders.file_for(name, file => site.files.has(file) or changes.has(file))
       if not site.files.has(target) { order.add(path, target, :new_link) }
     }
 
-    if document.destination() is some(page) {
-      order.add(path, page, if site.has_real_page(page) { :newer_version } else { :required })
+    if document.destination() is some(name) {
+      tie: Tie = if site.reaches_real_page(name) { :newer_version } else { :required }
+      for page in contenders(site, name) { order.add(path, page, tie) }
     }
   }
 
   // A page only becomes a redirect once the redirects to it lead elsewhere, or there'd be two hops.
+  // Those to its folder do that if a new index page takes the folder over.
   for path, document in site.files {
-    page = document.destination() else continue
-    if site.has_real_page(page) and changes.get(page)?.redirect is not none {
+    name = document.destination() else continue
+    if not site.reaches_real_page(name) { continue }
+    pages = contenders(site, name)
+    for index, page in pages {
+      if changes.get(page)?.redirect is none { continue }
       order.add(page, path, :required)
+      for successor in pages[..index] { order.add(page, successor, :newer_version) }
     }
   }
 
   order
 }
 
+// Returns the files that a name may lead to during the uploads, ending with any that it does now.
+fn contenders(site: Site, name: Str) -> List<Text> {
+  var files = folders.meanings(name)
+  if files.find_where(file => site.files.has(file)) is some(shown) { files.truncate(shown + 1) }
+  files
+}
+
 // Assets go before pages, and new files before those that visitors can already reach. Index pages
 // are the ways into a new section, so they go after the rest of it, and the top one last.
 fn rank(site: Site, path: Str) -> (Bool, Bool, Int, Bool, Text) {
   depth = path.count("/")
-  (address.is_page(path), site.files.has(path), -depth, path.ends_with("index.html"), path)
+  is_index = folders.folder_for(path) is not none
+  (address.is_page(path), site.files.has(path), -depth, is_index, path)
 }
 
 // Has `later` wait for `earlier`, if both are changing.

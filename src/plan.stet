@@ -1,7 +1,8 @@
 // Decides what to change on the host, and in what order. Nothing here reads a file or makes a call.
 import ./address
 import ./broken { BrokenLink }
-import ./document { Version }
+import ./document { Document, Version }
+import ./folders
 import ./live { Obstacle, Site }
 import ./order { Order }
 import ./permit { Permit }
@@ -31,6 +32,15 @@ pub fn make(situation: Situation) -> Plan {
     retire.is_unused(removal.path, result.outcome, situation.built)
   }
 
+  // A folder that's in use only loses the page that it shows once the build's own is live there.
+  claim every removal in result.removals {
+    every name: Text {
+      if retire.is_missed_at(name, removal.path, result.outcome, situation.built) {
+        has_own_page(situation, result.uploads, name)
+      }
+    }
+  }
+
   // The outcome has every file that the plan leaves alone, so the other claims are about those too.
   claim every path, file in situation.hosted {
     is_uploaded(result.uploads, path)
@@ -52,13 +62,35 @@ pub fn make(situation: Situation) -> Plan {
   for path, upload in plan.permitted_uploads(situation, redirects.wanted) { uploads[path] = upload }
   plan.schedule(uploads)
 
-  Retirement { removals, waiting, conflicts } = retire.plan(situation, redirects, edit plan.outcome)
+  Retirement { removals, waiting, conflicts } =
+    retire.plan(situation, redirects, plan.renewed_folders(situation), edit plan.outcome)
   broken = broken.find(plan.outcome, situation.built)
   Plan { ..plan, removals, waiting, broken, conflicts: plan.conflicts + conflicts }
 }
 
 spec fn is_uploaded(uploads: [Upload], path: Text) -> Bool {
   any upload in uploads { upload.permit.path == path }
+}
+
+// Returns the folders where the build's own index page is live, once the uploads are done.
+fn Plan.renewed_folders(self, situation: Situation) -> Set<Text> {
+  claim every folder in result { has_own_page(situation, @uploads, folder) }
+
+  var renewed = Set<Text>()
+  uploaded = Set.of(@uploads.map(upload => copy upload.permit.path))
+  for path, version in situation.built {
+    folder = folders.folder_for(path) else continue
+    is_live = uploaded.has(path) or situation.hosted.get(path)?.hash == version.hash
+    if is_live and situation.built_page(folder) == path { renewed.put(folder) }
+  }
+
+  renewed
+}
+
+// Whether the build has an index page in a folder, and the host has that version or is sent it.
+spec fn has_own_page(situation: Situation, uploads: [Upload], folder: Text) -> Bool {
+  page = situation.built_page(folder) else return false
+  is_uploaded(uploads, page) or situation.hosted.get(page)?.hash == situation.built.get(page)?.hash
 }
 
 pub type Step = upload(Upload) | remove(Permit)
@@ -119,9 +151,7 @@ fn Plan.schedule(edit self, uploads: Map<Text, Upload>) {
   var rehearsal = copy @outcome
   for path in sequence {
     match rehearsal.obstacle_to_put(path, changes[path]) {
-      some(:lacks(other) | :no_real_page(other)) if @held.has(other) =>
-        @held[path] = :waits_for(other)
-      some(obstacle) => @held[path] = :blocked(obstacle)
+      some(obstacle) => @held[path] = @hold_for(obstacle, changes)
       none => rehearsal.put(path, changes[path])
     }
   }
@@ -137,4 +167,12 @@ fn Plan.schedule(edit self, uploads: Map<Text, Upload>) {
     @outcome.put(path, changes[path])
     @uploads.push(uploads[path])
   }
+}
+
+// Where the obstacle is a folder, this names the page that the changes would have it show.
+fn Plan.hold_for(self, obstacle: Obstacle, changes: Map<Text, Document>) -> Hold {
+  :lacks(name) | :no_real_page(name) = obstacle else return :blocked(obstacle)
+  other = folders.file_for(name, file => changes.has(file) or @outcome.files.has(file))
+  if @held.has(other) { return :waits_for(other) }
+  :blocked(if obstacle is :lacks(_) { :lacks(other) } else { :no_real_page(other) })
 }

@@ -349,7 +349,8 @@ test "if every address still leads to a page, one plan has each reach it in one 
     )
     expect plan.held.is_empty() and plan.broken.is_empty() and plan.removals.is_empty()
     for path, _ in leads {
-      expect end_of(leads, path) == Text(plan.outcome.files[path].destination() else path)
+      expect end_of(leads, path)
+        == plan.outcome.file_for(plan.outcome.files[path].destination() else path)
     }
   }
 }

@@ -4,6 +4,7 @@
 // releases' redirects.
 import ./address
 import ./document { Document, Version, hash_of }
+import ./folders
 import ./moves { Fate }
 import ./situation { Situation }
 
@@ -18,10 +19,11 @@ pub fn merge(situation: Situation) -> Redirects {
   claim every path in result.gone { may_be_gone(situation, path) }
 
   fates = all_fates(situation)
+  leaving = Set.of(fates.keys().filter(path => final_fate(situation, fates, Set(), path) == :gone))
   var redirects = Redirects {}
   for path, fate in fates {
-    match final_fate(situation, fates, path) else fate {
-      :moved_to(page) => if situation.hosted.get(path)?.document.destination() != page {
+    match final_fate(situation, fates, leaving, path) else fate {
+      :moved_to(page) => if not is_in_place(situation, fates, leaving, path, page) {
         redirects.wanted[path] = redirect_page(path, page)
       }
       :gone => redirects.gone.add(path)
@@ -29,6 +31,34 @@ pub fn merge(situation: Situation) -> Redirects {
   }
 
   redirects
+}
+
+// Whether the host's redirect at `path` can stay as it is, for one that has to lead to `page`.
+fn is_in_place(
+  situation: Situation,
+  fates: Map<Text, Fate>,
+  leaving: Set<Text>,
+  path: Str,
+  page: Str,
+) -> Bool {
+  name = situation.hosted.get(path)?.document.destination() else return false
+  if name == page { return true }
+
+  // A redirect to a folder can wait for the folder to show the page, unless a move asks for it.
+  shows_it = folders.find(name, file => situation.hosted.has(file)) == page
+  next_page(situation, fates, leaving, name) == page and (shows_it or not situation.fates.has(path))
+}
+
+// Returns the file that a name leads to once this release is out. A folder's page that's gone gives
+// way to the build's own. Otherwise it takes the redirects to the folder with it.
+fn next_page(situation: Situation, fates: Map<Text, Fate>, leaving: Set<Text>, name: Str) -> Text {
+  has_successor = situation.built_page(name) is not none
+  found = folders.find(name, file => {
+    if leaving.has(file) { return situation.hosted.has(file) and not has_successor }
+    situation.built.has(file) or situation.hosted.has(file) or fates.has(file)
+  })
+
+  found else folders.file_for(name, file => leaving.has(file))
 }
 
 // Nothing is gone unless the moves file says that something is. Even then, an address has to be in
@@ -67,8 +97,14 @@ fn all_fates(situation: Situation) -> Map<Text, Fate> {
   fates
 }
 
-// Follows the moves from `start` to their end. Returns none if they go round in a circle.
-fn final_fate(situation: Situation, fates: Map<Text, Fate>, start: Str) -> Fate? {
+// Follows the moves from `start` to their end. Returns none if they go round in a circle. `leaving`
+// has the pages that are known to be gone, which only matters for what their folders show.
+fn final_fate(
+  situation: Situation,
+  fates: Map<Text, Fate>,
+  leaving: Set<Text>,
+  start: Str,
+) -> Fate? {
   claim if result is some(:gone) {
     any _, fate in fates { fate is :gone }
   }
@@ -79,12 +115,12 @@ fn final_fate(situation: Situation, fates: Map<Text, Fate>, start: Str) -> Fate?
 
     // A site generator can write redirects of its own.
     if situation.built.get(at)?.document.destination() is some(next) {
-      at = next
+      at = next_page(situation, fates, leaving, next)
       continue
     }
 
     match fates.get(at) {
-      some(:moved_to(next)) => at = next
+      some(:moved_to(next)) => at = next_page(situation, fates, leaving, next)
       some(:gone) => return :gone
       none => return :moved_to(at)
     }

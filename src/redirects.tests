@@ -47,5 +47,6 @@ test "a redirect's page says what the plan takes it to say" {
   page = each("index.html", "old/index.html", `new/"it's" <b> & 100%.html`)
   path = each("old/a.html", "old/a.htm", "old/a.php", "old/a.shtml", "old/a.xhtml")
   contents = redirect_page(path, page).generated else panic("it's generated")
-  expect scan.scan(home(), path, contents).redirect == :to(page)
+  name = scan.scan(home(), path, contents).destination() else panic("it's a redirect")
+  expect folders.meanings(name)[0] == page
 }

@@ -1,7 +1,7 @@
 // The lines that tell the user what was done, and what's left for them.
 import printf
 import shlex
-import ./broken { BrokenLink }
+import ./broken { Fault }
 import ./live { Obstacle }
 import ./permit { Approval }
 import ./plan { Hold, Plan, Step }
@@ -31,8 +31,12 @@ pub fn problems(plan: Plan) -> List<Text> {
   })
 
   held = plan.held.map((path, hold) => "held {path}: {describe_hold(hold)}")
-  broken = plan.broken.map(link => "broken {link.file}: {describe_broken(link)}")
-  conflicts.sorted() + held.sorted() + broken.sorted()
+  broken = plan.broken.map(link => {
+    "broken {link.file}: {describe_fault(link.fault, plan.outcome.file_for(link.target))}"
+  })
+
+  // A page may name one file both by its folder and by its own name.
+  conflicts.sorted() + held.sorted() + Set.of(broken).keys().sorted()
 }
 
 // It's meant to be pasted into a shell, and the client may have chosen the name.
@@ -41,11 +45,11 @@ fn option_for(approval: Approval) -> Text {
   "--approve{separator}{shlex.quote("{approval}")}"
 }
 
-fn describe_broken(link: BrokenLink) -> Text {
-  match link.fault {
-    :missing_asset => describe_obstacle(:lacks(link.target))
-    :missing_page => "links to {link.target}, which isn't on the host"
-    :bad_redirect => describe_obstacle(:no_real_page(link.target))
+fn describe_fault(fault: Fault, target: Str) -> Text {
+  match fault {
+    :missing_asset => describe_obstacle(:lacks(target))
+    :missing_page => "links to {target}, which isn't on the host"
+    :bad_redirect => describe_obstacle(:no_real_page(target))
   }
 }
 

@@ -1,6 +1,7 @@
 // Finds the files that have left the build, and decides which of them can go.
 import ./address
 import ./document { Document, Version }
+import ./folders
 import ./live { Obstacle, Site }
 import ./order { Order }
 import ./permit { Permit }
@@ -18,24 +19,42 @@ pub data Retirement {
   conflicts: List<Conflict> = [],
 }
 
-// `site` is as the uploads leave it, and is left as the removals will.
-pub fn plan(situation: Situation, redirects: Redirects, edit site: Site) -> Retirement {
+// `site` is as the uploads leave it, and is left as the removals will. `renewed` has the folders
+// where the build's own index page is live.
+pub fn plan(
+  situation: Situation,
+  redirects: Redirects,
+  renewed: Set<Text>,
+  edit site: Site,
+) -> Retirement {
   claim every removal in result.removals { is_unused(removal.path, site, situation.built) }
   claim every removal in result.removals { may_go(situation, redirects, old site, removal.path) }
 
-  // Nothing else changes, so the first claim is about every file that stays.
+  claim every removal in result.removals {
+    every name: Text {
+      if is_missed_at(name, removal.path, site, situation.built) { renewed.has(name) }
+    }
+  }
+
+  // Nothing else changes, so the claims above are about every file that stays.
   claim every path: Text {
     result.removals.any(removal => removal.path == path)
       or identical(site.files.get(path), (old site).files.get(path))
   }
 
   var retirement = Retirement {}
-  paths = retirement.choose(situation, redirects, site)
+  paths = retirement.choose(situation, redirects, renewed, site)
   removals = remove_all(situation, paths, edit site)
   prove every path, document in site.files {
     not paths.has(path)
       and (old site).files.has(path)
       and identical((old site).files[path], document)
+  }
+
+  prove every path in paths {
+    every name: Text {
+      if site.shown_with(name, path) == path { paths.has((old site).shown(name)) }
+    }
   }
 
   Retirement { ..retirement, removals }
@@ -46,21 +65,28 @@ fn Retirement.choose(
   edit self,
   situation: Situation,
   redirects: Redirects,
+  renewed: Set<Text>,
   site: Site,
 ) -> List<Text> {
-  claim every path in result { may_go(situation, redirects, site, path) }
   claim every path in result {
-    every other, document in site.files { result.has(other) or not document.refers_to(path) }
+    site.files.has(path) and may_go(situation, redirects, site, path)
   }
 
   claim every path in result {
-    every _, version in situation.built { not version.document.refers_to(path) }
+    every other, document in site.files {
+      result.has(other) or spares(document, path, site, renewed)
+    }
   }
 
-  var unwanted = @find_unwanted(situation, redirects, site)
+  claim every path in result {
+    every _, version in situation.built { spares(version.document, path, site, renewed) }
+  }
+
+  var unwanted = @find_unwanted(situation, redirects, renewed, site)
   spec candidates = unwanted
-  @keep_for_site(site, edit unwanted)
-  @keep_for_build(situation.built, edit unwanted)
+  @keep_for_site(site, renewed, edit unwanted)
+  spec after_site = unwanted
+  @keep_for_build(situation.built, site, renewed, edit unwanted)
   prove is_pruned(candidates, unwanted)
   @keep_conflicts(situation, edit unwanted)
   prove is_pruned(candidates, unwanted)
@@ -68,11 +94,25 @@ fn Retirement.choose(
   @keep_all_but(removable, edit unwanted)
   paths = still_unwanted(removable, unwanted)
   prove is_pruned(candidates, unwanted)
+  prove every path, _ in unwanted { after_site.has(path) }
   prove every path, document in site.files {
-    unwanted.has(path) or refers_to_none(document, unwanted)
+    candidates.has(path) or spares_all(document, unwanted, site, renewed)
   }
 
-  prove every _, version in situation.built { refers_to_none(version.document, unwanted) }
+  prove every path, widened in candidates {
+    unwanted.has(path)
+      or (refers_to_none(widened, unwanted)
+        and spares_all(site.files[path], unwanted, site, renewed))
+  }
+
+  prove every path, document in site.files {
+    unwanted.has(path) or spares_all(document, unwanted, site, renewed)
+  }
+
+  prove every _, version in situation.built {
+    spares_all(version.document, unwanted, site, renewed)
+  }
+
   prove every path in paths { unwanted.has(path) and candidates.has(path) }
   paths
 }
@@ -84,10 +124,60 @@ pub spec fn is_unused(path: Text, site: Site, built: Map<Text, Version>) -> Bool
     and (every _, version in built { not version.document.refers_to(path) })
 }
 
+// Whether a name is in use, in the build or on the site, and would lead to `path` if that had
+// stayed.
+pub spec fn is_missed_at(name: Text, path: Text, site: Site, built: Map<Text, Version>) -> Bool {
+  site.shown_with(name, path) == path
+    and ((any _, document in site.files { document.refers_to(name) })
+      or any _, version in built { version.document.refers_to(name) })
+}
+
+// Whether a document doesn't name `path`, and only leads to it through renewed folders.
+spec fn spares(document: Document, path: Text, site: Site, renewed: Set<Text>) -> Bool {
+  opaque
+
+  not document.refers_to(path) and every name: Text {
+    if document.refers_to(name) and site.shown(name) == path { renewed.has(name) }
+  }
+}
+
+spec fn spares_all(document: Document, unwanted: Unwanted, site: Site, renewed: Set<Text>) -> Bool {
+  every path, _ in unwanted { spares(document, path, site, renewed) }
+}
+
+spec fn is_widened(document: Document, widened: Document, site: Site, renewed: Set<Text>) -> Bool {
+  every path: Text {
+    widened.refers_to(path) or spares(document, path, site, renewed)
+  }
+}
+
 // A page or a redirect is an address, which lives on unless it's gone.
 spec fn may_go(situation: Situation, redirects: Redirects, site: Site, path: Text) -> Bool {
   not situation.built.has(path)
     and (redirects.gone.has(path) or (not address.is_page(path) and site.serves(path)))
+}
+
+// Adds the page that each of a document's folders shows, unless the build's own can take over.
+fn with_pages(document: Document, site: Site, renewed: Set<Text>) -> Document {
+  claim is_widened(document, result, site, renewed)
+
+  var widened = copy document
+  names = document.references()
+  for index, name in names {
+    invariant every known: Text {
+      if document.refers_to(known) { widened.refers_to(known) }
+    }
+
+    invariant every done in names[..index] {
+      renewed.has(done) or widened.refers_to(site.shown(done))
+    }
+
+    if folders.is_folder(name) and not renewed.has(name) {
+      widened.mentions.put(site.file_for(name))
+    }
+  }
+
+  widened
 }
 
 // The files that are to come down, unless something turns out to keep them.
@@ -107,11 +197,12 @@ fn Retirement.find_unwanted(
   edit self,
   situation: Situation,
   redirects: Redirects,
+  renewed: Set<Text>,
   site: Site,
 ) -> Unwanted {
   claim every path, document in result {
     site.files.has(path)
-      and identical(site.files[path], document)
+      and is_widened(site.files[path], document, site, renewed)
       and may_go(situation, redirects, site, path)
   }
 
@@ -120,35 +211,45 @@ fn Retirement.find_unwanted(
     match standing(situation, redirects, path, document) {
       :stays => {}
       :fate_unknown => @waiting[path] = :fate_unknown
-      :unwanted => unwanted[path] = document
+      :unwanted => unwanted[path] = with_pages(document, site, renewed)
     }
   }
 
   unwanted
 }
 
-fn Retirement.keep_for_site(edit self, site: Site, edit unwanted: Unwanted) {
+fn Retirement.keep_for_site(edit self, site: Site, renewed: Set<Text>, edit unwanted: Unwanted) {
   claim is_pruned(old unwanted, unwanted)
   claim every path, document in site.files {
-    (old unwanted).has(path) or refers_to_none(document, unwanted)
+    (old unwanted).has(path) or spares_all(document, unwanted, site, renewed)
   }
 
   for path, document in site.files {
     invariant is_pruned(old unwanted, unwanted)
     invariant every done, theirs in site.files {
-      _rest.has(done) or (old unwanted).has(done) or refers_to_none(theirs, unwanted)
+      _rest.has(done) or (old unwanted).has(done) or spares_all(theirs, unwanted, site, renewed)
     }
 
-    if not unwanted.has(path) { @keep_for(path, document, edit unwanted) }
+    if not unwanted.has(path) {
+      @keep_for(path, with_pages(document, site, renewed), edit unwanted)
+    }
   }
 }
 
 // The build's own version of a file may be held for now, and will need its files later.
-fn Retirement.keep_for_build(edit self, built: Map<Text, Version>, edit unwanted: Unwanted) {
+fn Retirement.keep_for_build(
+  edit self,
+  built: Map<Text, Version>,
+  site: Site,
+  renewed: Set<Text>,
+  edit unwanted: Unwanted,
+) {
   claim is_pruned(old unwanted, unwanted)
-  claim every _, version in built { refers_to_none(version.document, unwanted) }
+  claim every _, version in built { spares_all(version.document, unwanted, site, renewed) }
 
-  for path, version in built { @keep_for(path, version.document, edit unwanted) }
+  for path, version in built {
+    @keep_for(path, with_pages(version.document, site, renewed), edit unwanted)
+  }
 }
 
 fn Retirement.keep_conflicts(edit self, situation: Situation, edit unwanted: Unwanted) {

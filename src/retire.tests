@@ -3,7 +3,7 @@ import ./samples { redirect_to, situation_of }
 
 fn retirement_in(situation: Situation) -> Retirement {
   var site = situation.live_site()
-  plan(situation, redirects.merge(situation), edit site)
+  plan(situation, redirects.merge(situation), Set(), edit site)
 }
 
 fn Retirement.removed(self) -> List<Text> { @removals.map(permit => copy permit.path) }

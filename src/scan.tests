@@ -100,7 +100,7 @@ test "every attribute that leads to a page makes a link" {
 }
 
 test links {
-  `<a href="/">Home</a> <a href="b.html#top">B</a>`                               => "index.html a/b.html"
+  `<a href="/c/">C</a> <a href="b.html#top">B</a>`                                => "c/ a/b.html"
   `<link rel=next href=/b.html><iframe src=/c.html></iframe>`                     => "b.html c.html"
   `<a href="page.html"></a><a href="tel:123"></a><a href="//other.example/"></a>` => ""
   `<meta http-equiv=refresh content="5; url=/b.pdf">`                             => "b.pdf"
@@ -110,7 +110,7 @@ test redirect {
   `<meta http-equiv="Refresh" content="0; URL='../b.html'">`                 => :to("b.html")
   `<meta http-equiv=refresh content="0 url=/b.html">`                        => :to("b.html")
   `<meta http-equiv=refresh content=" 0 ; url = /b.html ">`                  => :to("b.html")
-  `<meta http-equiv=refresh content="0,b/?x=1">`                             => :to("a/b/index.html")
+  `<meta http-equiv=refresh content="0,b/?x=1">`                             => :to("a/b/")
   `<meta http-equiv=refresh content="0; url=https://other.example/">`        => :off_site
   `<meta http-equiv=refresh content="5; url=/b.html">`                       => none
   `<noscript></noscript><meta http-equiv=refresh content="0; url=/b.html">`  => :to("b.html")
@@ -193,7 +193,7 @@ test mentions {
   "a.js", `let total = price / count; window.open(next)`                   => ""
   "a.json", `{"icon": "\/b.png", "html": "<img src=\"/c.png\">"}`          => "b.png|c.png"
   "form.php", `<link href="<?= $top ?>/a.css">`                            => "a.css"
-  "sitemap.xml", `<url><loc>https://example.com/team/</loc></url>`         => "team/index.html"
+  "sitemap.xml", `<url><loc>https://example.com/team/</loc></url>`         => "team/"
   "a.html", `<div data-zoom="b.jpg"></div><script>load("c.json")</script>` => "b.jpg|c.json"
   "a.html", `<form action="send.php">`                                     => "send.php"
   "a.js", `window.open("/price list.docx?v=2"); total = "1.5" + a.b;`      => "price list.docx"

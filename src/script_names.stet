@@ -2,11 +2,12 @@
 // shop/img/a.png. That can't be known from the script alone.
 import ./address
 import ./document { Document }
+import ./folders
 
 pub type ScriptNames {
   // For each script or data file, the folders that have a page which uses it, at any depth.
   used_in: Map<Text, Set<Text>> = Map(),
-  // For each name, the folders that have a file of that name.
+  // For each name, the folders that have a file of that name, or a folder that may show one.
   found_in: Map<Text, List<Text>> = Map(),
 }
 
@@ -16,19 +17,27 @@ pub fn ScriptNames.new(files: Set<Text>) -> ScriptNames {
   var names = ScriptNames {}
   for file in files {
     if address.page_kind(file) is some(:html) { continue }
-    for folder in folders_above(file) {
-      names.found_in.get_or_insert(file.trim_prefix(folder), []).push(folder)
-    }
+    names.add(file)
+    if folders.folder_for(file) is some(folder) { names.add(folder) }
   }
 
   names
 }
 
+fn ScriptNames.add(edit self, name: Str) {
+  for folder in folders_above(name) {
+    if folder != name {
+      @found_in.get_or_insert(name.trim_prefix(folder), []).push(folder)
+    }
+  }
+}
+
 pub fn ScriptNames.note_uses(edit self, path: Str, document: Document) {
   if not address.is_page(path) { return }
-  folders = folders_above(path)
-  for used in document.needs.keys() + document.mentions.keys() {
-    if may_run(path, used) { @used_in.get_or_insert(used, Set()).extend(folders) }
+  above = folders_above(path)
+  names = document.needs.keys() + document.mentions.keys()
+  for used in names.flat_map(name => folders.meanings(name)) {
+    if may_run(path, used) { @used_in.get_or_insert(used, Set()).extend(above) }
   }
 }
 
@@ -40,7 +49,7 @@ fn may_run(page: Str, used: Str) -> Bool {
 // Adds what the names in a script mean from each page that was noted as using it.
 pub fn ScriptNames.resolve(self, path: Str, edit script: Document) {
   used_in = @used_in.get(path) else return
-  for name in script.mentions.keys() {
+  for name in script.mentions.keys() + script.mentions.map(bare => "{bare}/") {
     for folder in @found_in.get(name) else continue {
       if used_in.has(folder) { script.mentions.put("{folder}{name}") }
     }

@@ -1,5 +1,6 @@
 // All that a plan is made from.
 import ./document { Document, Version }
+import ./folders
 import ./ledger { Ledger }
 import ./live { Site }
 import ./moves { Fate }
@@ -17,18 +18,23 @@ pub data Situation {
   approvals: List<Approval> = [],
 }
 
-// Works out what can't be known from one file: that a link to a folder names its index page, and
+// Works out what can't be known from one file: that a name with no last slash is a folder's, and
 // what a script's names mean from the pages that run it.
 pub fn Situation.resolve_names(edit self) {
   names = Set.of(@built.keys() + @hosted.keys() + @fates.keys())
-  for _, edit version in @built { version.document.resolve_folders(names) }
-  for _, edit file in @hosted { file.document.resolve_folders(names) }
+  for _, edit version in @built { version.document.add_last_slashes(names) }
+  for _, edit file in @hosted { file.document.add_last_slashes(names) }
 
   var script_names = ScriptNames(names)
   for path, version in @built { script_names.note_uses(path, version.document) }
   for path, file in @hosted { script_names.note_uses(path, file.document) }
   for path, edit version in @built { script_names.resolve(path, edit version.document) }
   for path, edit file in @hosted { script_names.resolve(path, edit file.document) }
+}
+
+// The file that a name leads to in the build, if any.
+pub fn Situation.built_page(self, name: Str) -> Text? {
+  folders.find(name, file => @built.has(file))
 }
 
 pub fn Situation.live_site(self) -> Site {
