@@ -372,7 +372,7 @@ test "a .php page waits for its fate, and its redirect follows later moves" {
     }
 
     write_file("again/shop/index.php", "Shop")
-    write_file("again.moves", "/order/ -> /shop/index.php")
+    write_file("again.moves", "/order/ -> /shop/")
     expect publish("again --moves again.moves") == CommandResult {
       stdout: """
         upload shop/index.php
@@ -396,7 +396,7 @@ test "a link to a folder leads to its index.php, and keeps it" {
     expect publish("first")
       == CommandResult { stdout: "upload contact/index.php\nupload index.html\n" }
 
-    write_file("next.moves", "contact/index.php -> gone")
+    write_file("next.moves", "/contact/ -> gone")
     _ = Peers.take_writes()
     expect publish("next --moves next.moves")
       == CommandResult { stdout: "waiting contact/index.php: index.html refers to it\n" }
