@@ -404,6 +404,22 @@ test "a link to a folder leads to its index.php, and keeps it" {
   })
 }
 
+test "a folder that's said to be gone loses just the page that it showed when the run began" {
+  with_host(() => {
+    for path in ["first/index.html", "first/f/index.htm", "first/f/index.php", "next/index.html"] {
+      write_file(path, if path.contains("/f/") { path } else { "Home" })
+    }
+
+    publish_cleanly("first")
+    write_file("next.moves", "/f/ -> gone")
+    expect publish("next --moves next.moves").stdout == """
+      retire f/index.htm
+      waiting f/index.php: it has left the build, and no move says what became of it
+
+      """
+  })
+}
+
 test "a menu that links to a folder waits for its index.htm" {
   with_host(() => expect_menu_waits("/zoo/", "zoo/index.htm"))
 }
