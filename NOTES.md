@@ -42,6 +42,8 @@ The client can break rules 1 and 2 by editing the host. The publisher reports th
 to it.
 
 ## Other rules
+- A link to `team` means the folder team/ unless there's a file of that name. In a move, a name with
+  a dot and no last slash, such as `/v1.2`, is only a folder while that has an index page.
 - Queries and fragments don't change which file is meant, and other sites aren't checked.
 - A menu that links to a folder waits for the page that the folder will show, if that's new. It
   doesn't wait for one that an older index page will hide.

@@ -76,8 +76,12 @@ page with an immediate `meta refresh` and a canonical link, and not an HTTP 301.
 ## Folders
 
 A folder shows the first of index.html, index.htm and index.php that it has. That goes for links,
-embedded files, scripts and redirects, with or without the last slash, unless a file has that very
-name. If a folder has none of them, the report names index.html.
+embedded files, scripts, redirects and moves, with or without the last slash. If a folder has none
+of them, the report names index.html.
+
+- On the left of a move, a folder means the page that it shows on the host when the run begins. It's
+  refused if the build has an index page there.
+- On the right, it means the build's index page, if there is one.
 
 A link to a folder keeps the page that it shows, even one that's said to be gone, until the build's
 own index page is live there. So to replace contact/index.html by contact/index.php, write

@@ -105,7 +105,7 @@ fn prepare(options: Options) -> Publisher {
   build = build.read(options.build.path(), home)
   Publisher {
     surveyor: Surveyor { host, home },
-    fates: moves.parse(read_moves(options.moves), home, build.files),
+    moves: moves.parse(read_moves(options.moves), home, build.files),
     build,
     approvals: options.approvals,
     ledger: ledger.load(options.state.path(), host_url.trim_suffix("/")),

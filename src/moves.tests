@@ -1,7 +1,7 @@
-import ./samples { home, situation_of }
+import ./samples { situation_of }
 
 fn parsed(text: Str) -> List<(Text, Fate)> {
-  parse(text, home(), situation_of([("index.html", "")]).built).into_list()
+  situation_of([("index.html", "")], moves: text).fates.into_list()
 }
 
 test "addresses are written as links are" {

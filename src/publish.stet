@@ -8,7 +8,7 @@ import ./failure { Failure }
 import ./host { Setback, WriteResult }
 import ./ledger { Ledger }
 import ./live { Site }
-import ./moves { Fate }
+import ./moves { Moves }
 import ./permit { Approval, Permit, Published }
 import ./plan { Plan, Step, Upload }
 import ./report
@@ -18,7 +18,7 @@ import ./survey { Surveyor }
 pub data Publisher {
   surveyor: Surveyor,
   build: Build,
-  fates: Map<Text, Fate>,
+  moves: Moves,
   approvals: List<Approval>,
   ledger: Ledger,
   state_folder: Path,
@@ -34,7 +34,7 @@ fn Publisher.look(edit self) -> Situation {
     built: @build.files,
     hosted,
     ledger: @ledger,
-    fates: @fates,
+    fates: @moves.resolve(path => hosted.has(path)),
     approvals: @approvals,
   }
 
@@ -112,7 +112,7 @@ fn new_delays() -> backoff.Backoff {
 
 // Any other file on the host is the client's, and no approval names it.
 fn Publisher.changeable_paths(self) -> List<Text> {
-  @build.files.keys() + @fates.keys() + @ledger.paths() + @approvals.map(given => copy given.path)
+  @build.files.keys() + @moves.paths() + @ledger.paths() + @approvals.map(given => copy given.path)
 }
 
 fn check_allowance(allowance: Allowance, steps: [Step]) {

@@ -26,7 +26,8 @@ pub fn situation_of(
   }
 
   for (path, contents) in by_client { situation.hosted[path] = hosted(path, contents, `"edited"`) }
-  situation.fates = parse(moves, home(), situation.built)
+  var lines = parse(moves, home(), situation.built)
+  situation.fates = lines.resolve(path => situation.hosted.has(path))
   situation.resolve_names()
   situation
 }
