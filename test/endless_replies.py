@@ -13,7 +13,6 @@ host = start_for_test("live")
 host.handle_error = lambda *_: None
 write_files("site", {"index.html": "Home"})
 write_files("live", {"news.html": ""})
-usual_reply = Handler.reply
 
 
 def slowly():
@@ -31,9 +30,10 @@ def publish(path, pieces, *options, length=None):
     """Runs the program while GET `path` answers with `pieces`, and counts the times that it's asked."""
     asked = []
 
-    def reply(self, *usual, **named):
-        if (self.command, self.path) != ("GET", path):
-            return usual_reply(self, *usual, **named)
+    # This doesn't take the host's lock, so other files can be downloaded meanwhile.
+    def get(self):
+        if self.path != path:
+            return self.handle_call()
         asked.append(path)
         self.send_response(200)
         self.send_header(*(("Content-Length", length) if length else ("Transfer-Encoding", "chunked")))
@@ -41,7 +41,7 @@ def publish(path, pieces, *options, length=None):
         for piece in itertools.chain(pieces, [b""]):
             self.wfile.write(piece if length else b"%x\r\n%b\r\n" % (len(piece), piece))
 
-    Handler.reply = reply
+    Handler.do_GET = get
     command = [os.environ["PROGRAM"], "publish", "site", "--address", "https://example.com", "--state", "state"]
     seconds = 10 if options else 100
     return subprocess.run([*command, *options], capture_output=True, text=True, timeout=seconds), len(asked)
