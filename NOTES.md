@@ -19,10 +19,6 @@
   write is taken not to have landed, and is sent again. If it did land and the client undid it, by
   deleting a new file or by a rollback that brings the old ETag back, their change is lost. The
   alternative is to ask for approval after nearly every interruption.
-- **How long may a reply be?** Here there's no limit on its size or time, only on a minute's
-  silence. One that never ends holds the run until it's killed, and if it's a page or the listing,
-  fills the memory. Any limit would refuse some real file or slow line, so it's the owner's to
-  choose.
 - **Does rule 1 cover what a stylesheet needs?** Here it's applied to each file, stylesheets too. So
   new files that need each other are held, with their pages, though they could go up before any page
   uses them. But a new page may use a live stylesheet whose image the client has deleted.
@@ -37,6 +33,7 @@
 7. A run can be interrupted anywhere. The other rules still hold, and the next run finishes the job.
 8. A run never goes on writing for ever, whatever the host answers.
 9. A link to a folder has all the protection of a link to the page that the folder shows.
+10. Nothing is written or retired on the strength of a reply that was cut short.
 
 The client can break rules 1 and 2 by editing the host. The publisher reports that, and never adds
 to it.
@@ -84,5 +81,9 @@ to it.
 - A state folder belongs to one `HOST_URL`, and one run at a time. A second run stops at once.
 - A run stops if the host lists a file that has to be read, and won't send it. A download that has
   no length is repeated until it comes out the same twice, four times at most.
+- `--timeout` runs from the first request for a file, so it includes retries and repeats. It also
+  includes any time that's spent meanwhile on scanning another file.
+- Sending a file has no time limit. If the reply isn't complete a minute plus `--timeout` after the
+  last byte, the write counts as unanswered.
 - A failed write is tried up to six times. One that the host refuses outright stops the run.
 - A run stops if a file is still wrong after the host has confirmed three writes of it.

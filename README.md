@@ -48,6 +48,7 @@ run, run it again. `HOST_URL` is the host's interface, and `HOST_TOKEN` is its b
 | `--moves FILE` | Lines such as `old.html -> /new/` and `sale.html -> gone`. Earlier releases' moves needn't be repeated. |
 | `--approve PATH@VERSION` | Overrides one change by the client, as the report spells it. May be repeated. |
 | `--settle TIME` | How long the host may take to act on a write that it didn't answer. A run waits this long if the last one left such a write. The default is `1m`. |
+| `--timeout TIME` | How long the listing, or one download, may take. The default is `10m`. |
 
 A run ends with a line for each thing that's left:
 
@@ -60,6 +61,10 @@ A run ends with a line for each thing that's left:
 
 The exit code is 0 if nothing is left but waiting files, 1 for any other such line, 2 for a mistake
 in the command or its files, and 3 if the run had to stop.
+
+A run stops, without another try, if the listing or a download passes `--timeout`. It also stops if
+the listing, or a file on the host that's read for its references, passes 256 MiB. Files that are
+only compared, such as videos, may have any size.
 
 ## Pages
 
@@ -135,7 +140,9 @@ The proofs are about the host as it was last surveyed, and the references that t
   are only tested.
 - Whatever the host answers, `publish` takes a limited number of rounds, which is fixed when it
   starts. Scanning a file, parsing the moves and making a plan always end. That a call to the host
-  ends isn't proved. It fails after a minute's silence, but a reply that never stops isn't cut off.
+  is cut off in time is only tested.
+- A reply that's to be kept in memory is asked for with a limit of 256 MiB. That passing it stops
+  the run is only tested.
 
 **Checked on every call, and proved not to be skipped**
 - Each upload and removal is one that the rules for pages and redirects allow, starting from the

@@ -5,19 +5,28 @@ import json { Json }
 import sha256
 import streams
 import system
+import tasks
 import web
 import ./failure { Failure }
 import ./media
 import ./permit { ETag, Permit }
 
-pub type Host { api: web.Client }
+// How long a listing or a download may take, with all of its tries.
+pub type TimeLimit = Duration where it > 0s, "has to be longer than 0s"
+
+pub type Host { api: web.Client, time_limit: TimeLimit }
+
+const max_silence = 60s
+
+// The most of a reply that's kept in memory.
+const max_kept_mib = 256
 
 const retry = web.Retry { max_attempts: 5, first_delay: 500ms, statuses: [429, 500, 502, 503, 504] }
 
 // The token goes only to this URL's host.
-pub fn at(url: Url) -> Host {
+pub fn at(url: Url, time_limit: TimeLimit) -> Host {
   auth = web.bearer_from_env("HOST_TOKEN", url)
-  Host { api: web.Client { site: web.site(url), auth, timeout: 60s, retry } }
+  Host { api: web.Client { site: web.site(url), auth, timeout: max_silence, retry }, time_limit }
 }
 
 pub data ListedFile { path: Text, etag: ETag }
@@ -27,9 +36,11 @@ Listing is Json
 
 // Returns every file on the host.
 pub fn Host.list(self) -> List<ListedFile> {
-  body = @read("/files", keeps_contents: true) catch result {
-    fail Failure.stopped("can't list the host's files: {result.describe()}")
-  }
+  body = @in_time("list the host's files", () => {
+    @read("/files", keeps_contents: true) catch result {
+      fail Failure.stopped("can't list the host's files: {describe_read(result)}")
+    }
+  })
 
   listing = json.decode<Listing>(body.contents) catch e {
     fail Failure.stopped("can't understand the host's list of files: {e}")
@@ -45,15 +56,20 @@ pub data Download {
   may_be_cut: Bool = false,  // it had no length, so a lost connection would look like its end
 }
 
-// Returns the file as it is now, or none if the host says that there's no such file. Part of a page
-// would seem to need less than it does, so one that may be cut has to come out the same twice.
+// Returns the file as it is now, or none if the host says that there's no such file.
 pub fn Host.download(self, path: Str, keeps_contents: Bool) -> Download? {
+  @in_time("download {path}", () => @download_whole(path, keeps_contents))
+}
+
+// Part of a page would seem to need less than it does, so one that may be cut has to come out the
+// same twice.
+fn Host.download_whole(self, path: Str, keeps_contents: Bool) -> Download? {
   url = url_of(path)
   var last_hash: Text? = none
   for _ in 0..4 {
     download = @read(url, keeps_contents) catch result {
       if result.status() == 404 { return none }
-      fail Failure.stopped("can't download {path}: {result.describe()}")
+      fail Failure.stopped("can't download {path}: {describe_read(result)}")
     }
 
     if not download.may_be_cut or download.hash == last_hash { return download }
@@ -63,6 +79,30 @@ pub fn Host.download(self, path: Str, keeps_contents: Bool) -> Download? {
   fail Failure.stopped(
     "can't download {path}: it has no length, and comes out differently each time"
   )
+}
+
+// Cancels `job` at the time limit. Whatever it made of that, such as a 404 that was still coming
+// in, the run stops. A deadline wouldn't do, since retries give up early when they see one ahead.
+fn Host.in_time<T: Owned>(self, action: Str, job: fn() -> T fails Failure) -> T {
+  started = Clock.monotonic()
+  outcome = tasks.cancel_when(job, () => _ = tasks.sleep(@time_limit)) catch failure {
+    @check_time(action, started)
+    fail failure
+  }
+
+  @check_time(action, started)
+  outcome
+}
+
+fn Host.check_time(self, action: Str, started: MonotonicTime) {
+  if Clock.monotonic() - started >= @time_limit {
+    fail Failure.stopped("can't {action}: the reply isn't complete after {@time_limit} (--timeout)")
+  }
+}
+
+fn describe_read(result: web.SendResult) -> Text {
+  if result is :too_large(200..=299, :body) { return "it's over the limit of {max_kept_mib} MiB" }
+  result.describe()
 }
 
 // The client's retries end once the headers have come, and these cover a body that breaks off.
@@ -81,9 +121,14 @@ fn Host.read(self, url: Url, keeps_contents: Bool) -> Download {
 // The body is taken in pieces, so that memory follows what arrives and not the size that's claimed.
 fn Host.read_once(self, url: Url, keeps_contents: Bool) -> Download {
   claim before web.Client.open(call: sent) { sent.method == "GET" }
+  claim before web.Client.open(call: sent) {
+    if keeps_contents { sent.max_body == 268_435_456 and not sent.truncate_body }
+  }
+
   claim never uses network except [web.Client.open, web.Call.next, Http.close]
 
-  var call = @api.open(url, web.Request { max_body: system.no_limit })
+  max_body = if keeps_contents { max_kept_mib << 20 } else { system.no_limit }
+  var call = @api.open(url, web.Request { max_body })
   if call.response.status is not (200 | 203 | 204) { fail web.SendResult.response(call.response) }
 
   var hasher = sha256.Sha256.new(), contents = List<u8>(), piece = List<u8>()
@@ -121,14 +166,21 @@ pub fn Host.put(self, permit: Permit, contents: [u8]) -> WriteResult {
   claim web.Client.upload.calls.size <= 1
   claim never uses network except [web.Client.upload, Http.close]
 
+  target = url_of(permit.path)
   media_type = media.media_type(permit.path) else "application/octet-stream"
   headers = [condition(permit), ("content-type", media_type)]
   request = web.Request { method: "PUT", headers, effect: :once }
-  result = @api.upload(
-    url_of(permit.path),
-    request,
-    contents.size,
-    source: (edit at) => streams.next_from(contents, edit at),
+
+  // Sending may take any time. The reply's time starts with the last piece, and if that runs out,
+  // the write is in doubt like any other that wasn't answered.
+  all_sent = tasks.Notify.new()
+  result = tasks.cancel_when(
+    () => @api.upload(target, request, contents.size, source: (edit at) => {
+      piece = streams.next_from(contents, edit at)
+      if at == contents.size { all_sent.wake_all() }
+      piece
+    }),
+    () => if all_sent.wait() is :woke { _ = tasks.sleep(max_silence + @time_limit) },
   )
   write_result(result)
 }

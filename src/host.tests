@@ -4,7 +4,7 @@ const first: ETag = `"1"`
 const second: ETag = `"2"`
 
 fn test_host() -> Host {
-  Host { api: web.Client { site: web.site("https://host.example/api"), retry } }
+  Host { api: web.Client { site: web.site("https://host.example/api"), retry }, time_limit: 10m }
 }
 
 fn permit_for(etag: ETag?) -> Permit {
@@ -88,7 +88,11 @@ test "a file that can't be downloaded isn't taken to have gone" {
 
 test "a download that breaks off is started again" {
   // The client's own retries don't cover a real body that breaks off, but would cover the fake's.
-  host = Host { api: web.Client { ..test_host().api, retry: web.Retry { max_attempts: 1 } } }
+  host = Host {
+    ..test_host(),
+    api: web.Client { ..test_host().api, retry: web.Retry { max_attempts: 1 } },
+  }
+
   with Http = web.FakeHttp { replies: [:truncated(200, :stalled), web.reply(200, "<p>")] } {
     expect host.download("a.html", keeps_contents: true)?.hash == hash_of("<p>")
   }

@@ -56,6 +56,7 @@ data Options {
   address: Text,  // where visitors find the site, such as https://example.com/
   approvals: List<Approval> = [],  // override this change by the client
   settle: Duration = 1m,  // how long the host may take to act on a write that it didn't answer
+  timeout: host.TimeLimit = 10m,  // how long the listing, or one download, may take
 }
 
 Options is cli.Cli {
@@ -101,7 +102,7 @@ fn prepare(options: Options) -> Publisher {
     else fail Failure.bad_input("--address has to be an http or https URL")
   url = settings.url("HOST_URL") catch e { fail Failure.bad_input("{e}") }
   host_url = url else fail Failure.bad_input("HOST_URL isn't set")
-  host = host.at(host_url) catch e { fail Failure.bad_input(e.operator_message()) }
+  host = host.at(host_url, options.timeout) catch e { fail Failure.bad_input(e.operator_message()) }
   build = build.read(options.build.path(), home)
   Publisher {
     surveyor: Surveyor { host, home },
