@@ -44,9 +44,11 @@ fn is_in_place(
   name = situation.hosted.get(path)?.document.destination() else return false
   if name == page { return true }
 
-  // A redirect to a folder can wait for the folder to show the page, unless a move asks for it.
+  // A redirect to a folder can wait for the folder to show the page, unless a move asks for that
+  // page, or the folder could come to show the redirect itself.
+  can_wait = not situation.fates.has(path) and folders.folder_for(path) != name
   shows_it = folders.find(name, file => situation.hosted.has(file)) == page
-  next_page(situation, fates, leaving, name) == page and (shows_it or not situation.fates.has(path))
+  next_page(situation, fates, leaving, name) == page and (shows_it or can_wait)
 }
 
 // Returns the file that a name leads to once this release is out. A folder's page that's gone gives

@@ -38,6 +38,15 @@ test "the redirects to a page that's gone are gone too" {
   expect merge(situation) == Redirects { gone: Set.of(["a.html", "b.html"]) }
 }
 
+test "a redirect to its own folder names the build's page, before the folder comes to show it" {
+  situation = situation_of(
+    built: [("f/index.php", "new")],
+    published: [("f/index.html", "old"), ("f/index.htm", redirect_to("./"))],
+    moves: "f/index.html -> gone",
+  )
+  expect merge(situation).listed() == ["f/index.htm f/index.php"]
+}
+
 test "a circle of redirects on the host is left alone" {
   circle: [(Str, Str)] = [("a.html", redirect_to("b.html")), ("b.html", redirect_to("a.html"))]
   expect merge(situation_of([], by_client: circle)) == Redirects {}
