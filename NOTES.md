@@ -60,6 +60,8 @@ to it.
   New stylesheets that import each other are held, since neither can go first. Old ones are never
   retired, for the same reason.
 - A page that has left the build is taken to have moved if exactly one built page has its contents.
+  But a .php or .shtml page waits for a move while anything loads it or mentions it, other than by
+  a link in HTML or a redirect.
 - A page with an immediate `meta refresh` is a redirect, whoever wrote it, unless that only scrolls
   the page or is inside `<noscript>` or `<template>`. One to another site is never rewritten unless
   a move names it.

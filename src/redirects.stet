@@ -86,17 +86,35 @@ fn all_fates(situation: Situation) -> Map<Text, Fate> {
   built_pages = situation.built.keys()
     .filter(path => address.is_page(path))
     .group_by(path => copy situation.built[path].hash)
+  run_by_others = server_pages_in_use(situation)
   for path, file in situation.hosted {
     if situation.built.has(path) or fates.has(path) { continue }
     if file.document.redirect is some(redirect) {
       if redirect is :to(page) { fates[path] = :moved_to(page) }
     } else if address.is_page(path) and situation.is_as_published(path) {
       // A page that has only been renamed needn't be listed.
+      if run_by_others.has(path) { continue }
       if built_pages.get(file.hash else continue) is some([twin]) { fates[path] = :moved_to(twin) }
     }
   }
 
   fates
+}
+
+// A redirect can't stand in for a server page that's used as an image, a stylesheet, an include or
+// a form's action. Only a link is sure to be none of those.
+fn server_pages_in_use(situation: Situation) -> Set<Text> {
+  var pages = Set<Text>()
+  for _, version in situation.built { pages.extend(server_pages_used_by(version.document)) }
+  for _, file in situation.hosted { pages.extend(server_pages_used_by(file.document)) }
+  pages
+}
+
+fn server_pages_used_by(document: Document) -> List<Text> {
+  if document.redirect is not none { return [] }
+  (document.needs.keys() + document.mentions.keys())
+    .flat_map(name => folders.meanings(name))
+    .filter(file => address.is_server_page(file))
 }
 
 // Follows the moves from `start` to their end. Returns none if they go round in a circle. `leaving`

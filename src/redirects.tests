@@ -33,6 +33,25 @@ test "a renamed page is found, unless it's the client's or could be either of tw
   expect merge(situation).listed() == ["old.html new.html"]
 }
 
+test "a renamed server page isn't made a redirect while something may load it or post to it" {
+  (user, contents, is_only_linked) = each(
+    ("a.html", "<link rel=stylesheet href=f/index.php>", false),
+    ("a.html", "<form action=f/>", false),
+    ("a.php", "<?php include 'f/index.php' ?>", false),
+    ("a.html", "<a href=f/>", true),
+    ("a.html", redirect_to("f/"), true),
+  )
+  renamed = ("new.php", "code")
+  original = ("f/index.php", "code")
+  situation = if each(false, true) {
+    situation_of([renamed, (user, contents)], [original])
+  } else {
+    situation_of([renamed], [original, (user, contents)])
+  }
+
+  expect merge(situation).wanted.has("f/index.php") == is_only_linked
+}
+
 test "the redirects to a page that's gone are gone too" {
   situation = situation_of([], [("a.html", redirect_to("b.html"))], moves: "b.html -> gone")
   expect merge(situation) == Redirects { gone: Set.of(["a.html", "b.html"]) }
