@@ -1,27 +1,12 @@
 # Notes
 
 ## Open questions about the spec
-- **Which hosting interface?** The spec names none. This program assumes a list of files, and GET,
-  PUT and DELETE for one file, with ETags. A host has to honor `If-Match` and `If-None-Match`,
-  because nothing else can protect an edit that the client makes in the middle of a run. Each site
-  is taken to have its own `HOST_URL`. If only the token differs, a mixed-up state folder isn't
-  noticed.
-- **What is a redirect on such a host?** Here it's a small page with an immediate `meta refresh` and
-  a canonical link, since that needs nothing from the host. It isn't an HTTP 301, and only an HTML
-  page can have one. A move can't lead to another site. So a page that has redirects can't become a
-  redirect to another site until they're said to be gone.
-- **May a page's address die when the page leaves the build?** Here it can't until the agency says
-  that the page is gone. Until then the page stays live, and is reported as waiting.
-- **Is deleting a file a change by the client?** Here it is, so putting it back needs approval.
-- **What if the host confirms a file and doesn't keep it,** as some do with .htaccess? That
-  looks like a deletion by the client, and is a conflict. The rest of the run goes on.
-- **What if a write gets no reply, and the file is later found just as it was before?** Here the
-  write is taken not to have landed, and is sent again. If it did land and the client undid it, by
-  deleting a new file or by a rollback that brings the old ETag back, their change is lost. The
-  alternative is to ask for approval after nearly every interruption.
-- **Does rule 1 cover what a stylesheet needs?** Here it's applied to each file, stylesheets too. So
-  new files that need each other are held, with their pages, though they could go up before any page
-  uses them. But a new page may use a live stylesheet whose image the client has deleted.
+- **Should a folder's move be good for more than one page?** On the left of a move, a folder means
+  the page that it shows when a run begins. So if it has two index pages and `/f/ -> gone` stays in
+  the file, one run retires the first, and the next run the second. Naming the page avoids that.
+- **Does the limit of 256 MiB cover the build's own files?** Here it only covers replies. A larger
+  page is published, and then stops every run once the build's copy changes or leaves, until it's
+  taken off the host by hand.
 
 ## Rules that must always hold
 1. A live page never refers to an image or a stylesheet that hasn't arrived.
@@ -39,6 +24,13 @@ The client can break rules 1 and 2 by editing the host. The publisher reports th
 to it.
 
 ## Other rules
+- Deleting a file is a change by the client, so putting it back needs approval.
+- A file that the host confirms and doesn't keep, as some do with .htaccess, looks like such a
+  deletion, and is a conflict. The rest of the run goes on.
+- Rule 1 applies to each file by itself. So new files that need each other are held, with their
+  pages, and a new page may use a live stylesheet whose image the client has deleted.
+- A move can't lead to another site. So a page that has redirects can't become a redirect to another
+  site until they're said to be gone.
 - A link to `team` means the folder team/ unless there's a file of that name. In a move, a name with
   a dot and no last slash, such as `/v1.2`, is only a folder while that has an index page.
 - Queries and fragments don't change which file is meant, and other sites aren't checked.
@@ -81,6 +73,7 @@ to it.
 - A name that a server could read as `..`, such as `..;a.html`, stops a run that has to send or read
   that file, with exit code 2.
 - A state folder belongs to one `HOST_URL`, and one run at a time. A second run stops at once.
+  Each site needs its own `HOST_URL`. If only the token differs, a mixed-up folder isn't noticed.
 - A run stops if the host lists a file that has to be read, and won't send it. A download that has
   no length is repeated until it comes out the same twice, four times at most.
 - `--timeout` runs from the first request for a file, so it includes retries and repeats. It also

@@ -94,7 +94,8 @@ own index page is live there. So to replace contact/index.html by contact/index.
 
 ## The host's interface
 
-src/host.stet is the only module that knows it.
+src/host.stet is the only module that knows it. A host has to honor `If-Match` and `If-None-Match`,
+because nothing else can protect an edit that the client makes in the middle of a run.
 
 | Call | Response |
 |-|-|
@@ -105,13 +106,17 @@ src/host.stet is the only module that knows it.
 
 ## What's proved, and what's tested
 
-The proofs are about the host as it was last surveyed, and the references that the scanner found.
+The proofs are about the host as it was last surveyed, and the references that the scanner found. A
+reference to a folder counts as one to the first index page that it has, before and after a change.
 
 **Proved of pages and redirects**
 - A change that the rules allow never leaves a file without something that it needs, or a redirect
   without a real page one hop away, unless that was so already in a file that it doesn't touch.
 - A plan never retires a file that's in the build, or one that anything in the build or left on the
-  site needs, links to, mentions or redirects to.
+  site needs, links to, mentions or redirects to by its own name.
+- If any of those names a folder, a plan only retires the page that it shows when the build has an
+  index page there, which the host already has or the plan uploads. That a page which is gone then
+  does come down is only tested.
 - A plan never retires a page unless the moves file says that some page is gone. Even then, the page
   has to be in that file, or be a redirect, or have its contents elsewhere in the build. That its
   moves really end at one that's gone is only tested.
@@ -141,22 +146,23 @@ The proofs are about the host as it was last surveyed, and the references that t
 - Whatever the host answers, `publish` takes a limited number of rounds, which is fixed when it
   starts. Scanning a file, parsing the moves and making a plan always end. That a call to the host
   is cut off in time is only tested.
-- A reply that's to be kept in memory is asked for with a limit of 256 MiB. That passing it stops
-  the run is only tested.
+- A reply that's to be kept in memory is asked for with a limit of 256 MiB. Which replies those are,
+  and that passing it stops the run, are only tested.
 
 **Checked on every call, and proved not to be skipped**
 - Each upload and removal is one that the rules for pages and redirects allow, starting from the
   latest survey. That a file is checked by its own references is only tested.
 - A file that's uploaded from the build has the hash that it had when it was scanned.
 
-**Only tested:** finding references and resolving their names, that a download is the whole file,
-the order of pages and menus, merging redirects, the wording of the report, and resuming. So is that
-a run does its job at all, since most of the proofs would hold of one that changed nothing. The
-tests run the program against a fake host that checks the rules after every write, through random
-histories of releases and client edits on hosts with different kinds of ETag, and through kills,
-power cuts and lost or late calls. The order of menus is tried on every way of linking three pages,
-and merged redirects are compared with a model. Scripts run the built program on a site of 2,000
-pages.
+**Only tested:** which files are pages, finding references and resolving their names, which page a
+folder means in a move, that a download is the whole file, the order of pages and menus, merging
+redirects, the wording of the report, and resuming. So is that a run does its job at all, since most
+of the proofs would hold of one that changed nothing. The tests run the program against a fake host
+that checks the rules after every write, through random histories of releases and client edits on
+hosts with different kinds of ETag, and through kills, power cuts and lost or late calls. The order
+of menus is tried on every way of linking three pages, and merged redirects and references to
+folders are compared with models. Scripts run the built program on a site of 2,000 pages, and
+against replies that never end or are just at the size limit.
 
 **Beyond it**
 - It can't see a file name that a script puts together as it runs. It also misses one that depends
