@@ -33,14 +33,7 @@ fn add_to_index(edit dependents: Dependents, path: Str, document: Document) {
     if lists(old dependents, other, name) { lists(dependents, other, name) }
   }
 
-  for need in document.needs {
-    invariant every done in document.needs { _rest.has(done) or lists(dependents, path, done) }
-    invariant every other: Text, name: Text {
-      if lists(old dependents, other, name) { lists(dependents, other, name) }
-    }
-
-    add_dependent(edit dependents, path, need)
-  }
+  for need in document.needs { add_dependent(edit dependents, path, need) }
 
   if document.redirect is some(:to(page)) { add_dependent(edit dependents, path, page) }
 }
