@@ -1,17 +1,20 @@
 # Notes
 
 ## Open questions about the spec
-- **Should a folder's move be good for more than one page?** On the left of a move, a folder means
-  the page that it shows when a run begins. So if it has two index pages and `/f/ -> gone` stays in
-  the file, one run retires the first, and the next run the second. Naming the page avoids that.
-- **Does the limit of 256 MiB cover the build's own files?** Here it only covers replies. A larger
-  page is published, and then stops every run once the build's copy changes or leaves, until it's
-  taken off the host by hand.
+- **What's the base after a write that was never confirmed, if the client then edits the file?**
+  They may have started from either version, and a wrong guess could undo their edit. So it's merged
+  only if both bases give the same result. Otherwise it's a conflict, as if it had no base.
+- **Does the build's version of a merged file still keep files from being retired?** Here it does,
+  as well as the result, since `--approve` would need them. Holds and broken links go by the result.
+- **Should `--copies` save a base for files that can't be merged?** Here only .html, .htm, .xhtml
+  and .css files have one, so that the state folder doesn't hold every image and video.
 
 ## Rules that must always hold
 1. A live page never refers to an image or a stylesheet that hasn't arrived.
 2. Every redirect reaches a real page in exactly one hop.
 3. A file that the client changed on the host is never overwritten or removed without approval.
+   `--merge` only approves a version that has their edits. No edit is lost by a merge, a later
+   release, an interrupted run or its being made during a run, unless `--approve` names that version.
 4. A file is retired only when nothing needs it.
 5. A menu never mentions a new page before that page is there.
 6. An old address stays alive until the agency says that it's gone.
@@ -19,6 +22,9 @@
 8. A run never goes on writing for ever, whatever the host answers.
 9. A link to a folder has all the protection of a link to the page that the folder shows.
 10. Nothing is written or retired on the strength of a reply that was cut short.
+11. A merged file obeys all of these rules by what the result refers to.
+12. A conflict's copy is the very version that its `--approve` names, and no copy is saved outside
+    the folder that was given.
 
 The client can break rules 1 and 2 by editing the host. The publisher reports that, and never adds
 to it.
@@ -36,7 +42,10 @@ to it.
 - Queries and fragments don't change which file is meant, and other sites aren't checked.
 - A menu that links to a folder waits for the page that the folder will show, if that's new. It
   doesn't wait for one that an older index page will hide.
-- The build's own index page counts as live when the host has the build's version of it.
+- The build's own index page counts as live when the host has the build's version of it, or with
+  `--merge`, the result of merging that.
+- A folder on the left of a move means the page that it shows when each run begins. So if it has two
+  index pages and `/f/ -> gone` stays in the file, one run retires the first, and the next the second.
 - A redirect to a folder outlives an index page that's gone, if the build has its own page there.
 - Fonts, scripts, video and icons count as needed, as images and stylesheets do, in HTML, XHTML,
   SVG and CSS.
@@ -68,7 +77,8 @@ to it.
   is lost, files that differ are conflicts, and files that have left the build are never retired.
 - `plan` looks one round ahead. A move that's blocked only by a redirect that's about to be retired
   shows as held, though `publish` goes on to make it.
-- Everything in the build is published but `.git`. A build with no pages is refused.
+- Everything in the build is published but `.git`. A build with no pages is refused. So is one with
+  a file over 256 MiB that's read for its references, by `plan` as well as `publish`.
 - A file can't be replaced by a folder of the same name in one release, since uploads go first.
 - A name that a server could read as `..`, such as `..;a.html`, stops a run that has to send or read
   that file, with exit code 2.
@@ -82,3 +92,9 @@ to it.
   last byte, the write counts as unanswered.
 - A failed write is tried up to six times. One that the host refuses outright stops the run.
 - A run stops if a file is still wrong after the host has confirmed three writes of it.
+- A file that the client edited has a base even once it has left the build, or they've deleted it.
+  A held merge leaves the base as it was. A redirect that the publisher made has none.
+- A merged file that the client changes to just its base counts as published. One that they roll
+  back to any earlier version is theirs.
+- A base that's missing or damaged is no base, unless the build has those contents.
+- An `--approve` that has lapsed doesn't stop a merge.
