@@ -1,8 +1,10 @@
 // The built site, in a folder on this machine.
 import io
+import system
 import ./address { Home }
 import ./document { Version, hash_of }
 import ./failure { Failure }
+import ./host { max_kept_mib }
 import ./scan
 
 pub type Build { folder: Path, pub readonly files: Map<Text, Version> }
@@ -13,13 +15,13 @@ pub fn read(folder: Path, home: Home) -> Build {
   {
     for entry in io.walk(folder, below => not is_git_data(below)) {
       if entry.stat.kind is :folder or is_git_data(entry.name) { continue }
-      contents = io.read(entry.path)
+      contents = read_file(entry.name, entry.path)
       files[entry.name] = Version {
         hash: hash_of(contents),
         document: scan.scan(home, entry.name, contents),
       }
     }
-  } catch e {
+  } catch io.Error(e) {
     fail Failure.bad_input("can't read the build: {e}")
   }
 
@@ -29,6 +31,14 @@ pub fn read(folder: Path, home: Home) -> Build {
   }
 
   Build { folder, files }
+}
+
+// A file that a survey couldn't read would stop every run, once its copy in the build had changed.
+fn read_file(name: Str, file: Path) -> List<u8> {
+  max_bytes = if scan.can_refer(name) { max_kept_mib << 20 } else { system.no_limit }
+  io.read(file, max_bytes) catch io.Error { reason: :too_large, .. } {
+    fail Failure.bad_input("can't read the build: {name} is over the limit of {max_kept_mib} MiB")
+  }
 }
 
 // Returns a file's contents as they were scanned. Any others might refer to files that the plan

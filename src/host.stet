@@ -19,7 +19,7 @@ pub type Host { api: web.Client, time_limit: TimeLimit }
 const max_silence = 60s
 
 // The most of a reply that's kept in memory.
-const max_kept_mib = 256
+pub const max_kept_mib = 256
 
 const retry = web.Retry { max_attempts: 5, first_delay: 500ms, statuses: [429, 500, 502, 503, 504] }
 
