@@ -18,7 +18,7 @@ pub fn places(before: [Item], after: [Item]) -> List<Int?> {
 
     // This takes the first move that loses no unchanged item. A pasted or deleted block comes
     // first, so that it isn't split up by the tags that it shares with what follows.
-    move = if move is :add and lengths.longest(before_left, after_left - 1) == to_keep {
+    move = if move is :add | :replace and lengths.longest(before_left, after_left - 1) == to_keep {
       :add
     } else if move is :remove and lengths.longest(before_left - 1, after_left) == to_keep {
       :remove

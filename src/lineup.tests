@@ -7,17 +7,18 @@ fn places_in(before: Str, after: Str) -> Text {
 }
 
 test places_in {
-  "", "ab"           => ""
-  "ab", ""           => "--"
-  "abc", "abc"       => "012"
-  "abc", "bca"       => "-01"
-  "ab", "ba"         => "-0"
-  "aa", "aaa"        => "01"
+  "", "ab"             => ""
+  "ab", ""             => "--"
+  "abc", "abc"         => "012"
+  "abc", "bca"         => "-01"
+  "ab", "ba"           => "-0"
+  "aa", "aaa"          => "01"
   // A pasted block stays whole, though it has a b of its own, and so does a deleted one.
-  "abc", "axbybc"    => "045"
-  "axbybc", "abc"    => "0---12"
+  "abc", "axbybc"      => "045"
+  "axbybc", "abc"      => "0---12"
   // Among equal items, a replacement stays where it was made.
-  "aaaaaa", "axaaya" => "0-23-5"
+  "aaaaaa", "axaaya"   => "0-23-5"
+  "ababab", "axayabax" => "0-456-"
 }
 
 // README.md's rule, with the whole table.
@@ -34,7 +35,10 @@ fn slow_places(before: [Item], after: [Item]) -> List<Int?> {
   while i < before.size and j < after.size {
     // A choice is how far it goes in each list, and how many items it keeps.
     var choices: List<(Int, Int, Int)> = []
-    if last.0 != last.1 { choices.push(last) }
+    if last.2 == 0 {
+      choices.push(if last.1 == 1 { (0, 1, 0) } else { last })
+    }
+
     if before[i] == after[j] { choices.push((1, 1, 1)) }
     choices.extend([(1, 1, 0), (1, 0, 0), (0, 1, 0)])
     last = choices.first_where(((down, right, kept)) => {
