@@ -103,6 +103,16 @@ pub fn Ledger.intend(edit self, path: Str, take intent: Intent) { @intents[path]
 // Every path that it has a record or an intent for.
 pub fn Ledger.paths(self) -> List<Text> { @published.keys() + @intents.keys() }
 
+// The hashes that are some file's base, or that a survey may find to be.
+pub fn Ledger.bases_in_use(self) -> Set<Text> {
+  var hashes = Set.of(@published.map((_, version) => copy version.hash))
+  for _, intent in @intents {
+    if intent is :put(hash) { hashes.put(hash) }
+  }
+
+  hashes
+}
+
 pub fn Ledger.has_intent(self, path: Str) -> Bool { @intents.has(path) }
 
 // Contents that the publisher didn't build or send are the client's, unless they're those that it

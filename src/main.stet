@@ -9,6 +9,7 @@ import io
 import settings
 import system
 import ./address { Home }
+import ./bases { Bases }
 import ./build
 import ./failure { Failure }
 import ./host
@@ -107,6 +108,7 @@ fn prepare(options: Options) -> Publisher {
   Publisher {
     surveyor: Surveyor { host, home },
     moves: moves.parse(read_moves(options.moves), home, build.files),
+    bases: Bases(options.state.path(), build),
     build,
     approvals: options.approvals,
     ledger: ledger.load(options.state.path(), host_url.trim_suffix("/")),

@@ -4,8 +4,9 @@ import shlex
 import tasks
 import server/scenarios {
   Behavior, set_peer_behavior, start_command, wait, wait_for, CommandResult, Peers, checkpoint,
-  peer_address, run_command, set_peer, write_file,
+  peer_address, run_command, read_file, set_peer, write_file,
 }
+import ./document { hash_of }
 import ./fake_host { FakeHost }
 import ./random_sites { Release, images, pages, pick, random_page, random_release, styles }
 import ./samples { redirect_to }
@@ -781,6 +782,28 @@ test "of two runs at once, one gives way or goes second" {
     runs = simulate(only: [], () => tasks.map(["one", "two"], release => publish(release)))
     expect runs.any(run => run.exit_code == 0)
     expect runs.all(run => run.exit_code == 0 or run.stderr.contains("another run is using"))
+  })
+}
+
+// ## Merging
+
+fn has_base(contents: Str) -> Bool { read_file("state/bases/{hash_of(contents)}") == contents }
+
+test "every publish remembers the bases, and drops those that are out of date" {
+  with_host(() => {
+    Peers.client_saves("a.css", "found")
+    write_file("site/a.css", "found")
+    for page in ["first", "second"] {
+      write_file("site/index.html", page)
+      publish_cleanly("site")
+    }
+
+    expect has_base("found") and has_base("second") and not has_base("first")
+
+    Peers.client_saves("index.html", "edited")
+    write_file("site/index.html", "third")
+    expect publish("site").exit_code == 1
+    expect has_base("second") and not has_base("third")
   })
 }
 

@@ -2,6 +2,7 @@
 import backoff
 import tasks
 import ./allowance { Allowance, max_writes }
+import ./bases { Bases }
 import ./build { Build }
 import ./document { hash_of }
 import ./failure { Failure }
@@ -21,6 +22,7 @@ pub data Publisher {
   moves: Moves,
   approvals: List<Approval>,
   ledger: Ledger,
+  bases: Bases,
   state_folder: Path,
 }
 
@@ -76,6 +78,7 @@ pub fn Publisher.publish(edit self, settle: Duration) -> Plan {
   claim Publisher.look.calls.size <= max_attempts * (most_writes + 1)
 
   var allowance = Allowance(@changeable_paths()), delays = new_delays()
+  @bases.save_build(@build, @ledger.bases_in_use())
   if @ledger.has_write_in_doubt { @outwait_earlier_run(settle) }
 
   loop {
@@ -88,6 +91,7 @@ pub fn Publisher.publish(edit self, settle: Duration) -> Plan {
     steps = plan.next_steps()
     if steps.is_empty() {
       @ledger.save(@state_folder)
+      @bases.keep_only(@ledger.bases_in_use())
       return plan
     }
 
