@@ -2,7 +2,7 @@
 import io
 import json { Json }
 import ./failure { Failure }
-import ./permit { ETag, Published }
+import ./permit { Attempt, ETag, Published }
 
 // A write that's about to be sent, so that the next run knows it for the publisher's own.
 pub type Intent = put(hash: Text) | delete
@@ -16,9 +16,17 @@ pub type Ledger {
   // The number of the last entry of the journal that's included here.
   last_entry: Int = 0,
 }
-  claim every method except [record, forget, observe, finish_survey, replay] {
-    identical(@published, old @published)
-  }
+  claim every method except [
+    record,
+    forget,
+    observe,
+    finish_survey,
+    replay,
+    rebase,
+    note_attempt,
+    withdraw_attempt,
+    settle_attempts,
+  ] { identical(@published, old @published) }
 
 Ledger is Json { is_saved = true }
 
@@ -105,7 +113,12 @@ pub fn Ledger.paths(self) -> List<Text> { @published.keys() + @intents.keys() }
 
 // The hashes that are some file's base, or that a survey may find to be.
 pub fn Ledger.bases_in_use(self) -> Set<Text> {
-  var hashes = Set.of(@published.map((_, version) => copy version.hash))
+  var hashes = Set<Text>()
+  for _, version in @published {
+    hashes.put(version.hash)
+    for attempt in version.attempts { hashes.put(attempt.base) }
+  }
+
   for _, intent in @intents {
     if intent is :put(hash) { hashes.put(hash) }
   }
@@ -114,6 +127,76 @@ pub fn Ledger.bases_in_use(self) -> Set<Text> {
 }
 
 pub fn Ledger.has_intent(self, path: Str) -> Bool { @intents.has(path) }
+
+// Returns the hashes of the versions that the client may have started from, to get the file that
+// has this ETag. There are none if they added it.
+pub fn Ledger.possible_bases(self, path: Str, on_host: ETag) -> Set<Text> {
+  version = @published.get(path) else return Set()
+  var hashes = Set.of([copy version.hash])
+  for attempt in version.attempts {
+    if attempt.replaces != on_host { hashes.put(attempt.base) }
+  }
+
+  hashes
+}
+
+// Notes that the host's file is this version of the build's with the client's edits. With no ETag
+// on record, it stays theirs.
+pub fn Ledger.rebase(edit self, path: Str, base: Str) {
+  claim @published.get(path) == Published { hash: base, etag: none }
+  claim @only_changes(old self, path) and @has_write_in_doubt == old @has_write_in_doubt
+
+  @published[path] = Published { hash: base, etag: none }
+  _ = @intents.swap_remove(path)
+}
+
+// Call this before a write to a file that has a record. The next record of that file replaces it.
+pub fn Ledger.note_attempt(edit self, path: Str, take attempt: Attempt) {
+  claim @trusts_no_more_than(old self) and @has_write_in_doubt == old @has_write_in_doubt
+
+  edit version = @published.get(path) else panic("the file has a record")
+
+  // Where ETags follow contents, a client who undid the merge and their own edit would bring it
+  // back.
+  if attempt.merged is not none { version.etag = none }
+  version.attempts.push(attempt)
+}
+
+// Takes back the last attempt, which the host has refused.
+pub fn Ledger.withdraw_attempt(edit self, path: Str) {
+  claim @trusts_no_more_than(old self) and @has_write_in_doubt == old @has_write_in_doubt
+
+  edit version = @published.get(path) else panic("the file has a record")
+  _ = version.attempts.pop()
+}
+
+// Works out what became of a file's attempts, from the version that a survey has found.
+pub fn Ledger.settle_attempts(edit self, path: Str, hash: Str, etag: ETag) {
+  claim @trusts_no_more_than(old self) and @has_write_in_doubt == old @has_write_in_doubt
+
+  edit version = @published.get(path) else return
+  last = copy version.attempts.last() else return
+  if last.merged == hash {
+    @rebase(path, last.base)
+  } else if not @has_write_in_doubt {
+    version.attempts.retain(attempt => attempt.replaces != etag)
+  }
+}
+
+spec fn Ledger.only_changes(self, earlier: Ledger, path: Text) -> Bool {
+  every other: Text {
+    other == path or @published.get(other) == earlier.published.get(other)
+  }
+}
+
+// Whether the same files have records, and no version on the host has come to count as published.
+spec fn Ledger.trusts_no_more_than(self, earlier: Ledger) -> Bool {
+  every path: Text {
+    @published.has(path) == earlier.published.has(path)
+      and (@published.get(path)?.etag is none
+        or @published.get(path)?.etag == earlier.published.get(path)?.etag)
+  }
+}
 
 // Contents that the publisher didn't build or send are the client's, unless they're those that it
 // left there and hasn't set out to change.

@@ -101,3 +101,51 @@ test "a missing file is forgotten only if the publisher meant to delete it" {
   ledger.finish_survey(Map())
   expect ledger.etag("a.html") is none
 }
+
+// The client's edit has the ETag "2", and a merge with the second release has been sent over it.
+fn with_unconfirmed_merge() -> Ledger {
+  var ledger = with_one_page()
+  ledger.intend("a.html", :put("second"))
+  ledger.note_attempt("a.html", Attempt { base: "second", replaces: ETag(`"2"`), merged: "merged" })
+  ledger
+}
+
+fn Ledger.find(edit self, hash: Str, number: Int) -> List<Text> {
+  etag = ETag("\"{number}\"")
+  @observe("a.html", version(hash, number), built_hash: "third")
+  @settle_attempts("a.html", hash, etag)
+  @finish_survey(host_with_page(number))
+  @possible_bases("a.html", etag).keys()
+}
+
+test "an unconfirmed merge that's found on the host moves the base, and stays the client's" {
+  var ledger = with_unconfirmed_merge()
+  expect ledger.find("merged", 3) == ["second"] and ledger.etag("a.html") is none
+  expect ledger.find("edited again", 4) == ["second"] and ledger.etag("a.html") is none
+  expect ledger.bases_in_use().keys() == ["second"]
+}
+
+test "a write is known not to have landed once it can't, and the file is as it was" {
+  var ledger = with_unconfirmed_merge()
+  ledger.has_write_in_doubt = each(true, false)
+  expect ledger.find("edited", 2) == ["first"]
+  expect ledger.find("edited again", 4).has("second") == ledger.has_write_in_doubt
+}
+
+test "an edit after an unconfirmed write may start from either base, unless the write was refused" {
+  var ledger = with_unconfirmed_merge()
+  ledger.save(".")
+  ledger = load(".", "https://host.example")
+  expect ledger.find("edited again", 4) == ["first", "second"]
+  ledger.withdraw_attempt("a.html")
+  expect ledger.find("edited again", 4) == ["first"]
+}
+
+test "an earlier base that comes back is the client's, even with its old ETag" {
+  var ledger = with_unconfirmed_merge()
+  if each(true, false) { ledger.rebase("a.html", "second") }
+  for _ in 0..2 {
+    _ = ledger.find("first", 1)
+    expect ledger.etag("a.html") is none
+  }
+}

@@ -9,8 +9,9 @@ import ./failure { Failure }
 import ./host { Setback, WriteResult }
 import ./ledger { Ledger }
 import ./live { Site }
+import ./merge
 import ./moves { Moves }
-import ./permit { Approval, Permit, Published }
+import ./permit { Approval, Attempt, Permit, Published }
 import ./plan { Plan, Step, Upload }
 import ./report
 import ./situation { Situation }
@@ -264,7 +265,18 @@ fn Publisher.upload(edit self, edit site: Site, upload: Upload) -> WriteResult {
     @build.contents(permit.path)
   }
 
+  // The next merge has to know of this write, even if the run dies before it's answered.
+  has_base = merge.is_mergeable(permit.path) and @ledger.published.has(permit.path)
+  if has_base {
+    @ledger.note_attempt(permit.path, Attempt { base: version.hash, replaces: permit.expected })
+    @ledger.save_record(permit.path, @state_folder)
+  }
+
   result = @surveyor.host.put(permit, contents)
+  if has_base and result is :failed(setback) and not setback.is_in_doubt {
+    @ledger.withdraw_attempt(permit.path)
+  }
+
   if result is :done(etag) {
     site.put(permit.path, version.document)
     @ledger.record(permit.path, Published { hash: version.hash, etag })

@@ -40,6 +40,8 @@ pub fn Surveyor.survey(
         Published { hash, etag: file.etag },
         built.get(listing.path)?.hash,
       )
+
+      ledger.settle_attempts(listing.path, hash, file.etag)
     }
 
     hosted[listing.path] = file
@@ -73,7 +75,9 @@ fn Surveyor.known(
   claim if result is some(found) { found.etag == file.etag }
   claim if result?.hash is some(trusted) {
     (@seen.get(file.path) is some(seen) and seen.etag == file.etag and seen.hash == trusted)
-      or ledger.published.get(file.path) == Published { hash: trusted, etag: file.etag }
+      or (ledger.published.get(file.path) is some(record)
+        and record.hash == trusted
+        and record.etag == file.etag)
   }
 
   if @seen.get(file.path) is some(earlier) and earlier.etag == file.etag { return earlier }
