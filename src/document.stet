@@ -43,7 +43,7 @@ pub fn Document.references(self) -> List<Text> {
 pub data Version {
   hash: Text,
   document: Document,
-  generated: Text? = none,  // the contents, if they aren't in the build
+  generated: List<u8>? = none,  // the contents, if they aren't in the build
 }
 
 pub fn hash_of(contents: [u8]) -> Text { codec.hex(sha256.sha256(contents)) }

@@ -26,6 +26,8 @@ pub shared type FakeHost {
   quirks: List<Quirk> = [],
   // The client's files that the test has approved losing.
   approved: Set<Text> = Set(),
+  // What has to survive in each file that the test lets the publisher merge.
+  marks: Map<Text, List<Text>> = Map(),
   writes: List<Text> = [],
   refusals: Int = 0,
   ambush: Ambush? = none,
@@ -81,7 +83,13 @@ fn FakeHost.write(edit self, request: PeerRequest, path: Str) -> FakeResponse {
   }
 
   // Nothing of the client's is lost without approval.
-  expect @files.get(path)?.is_clients != true or @approved.swap_remove(path)
+  is_merge = @files.get(path)?.is_clients == true and not @approved.swap_remove(path)
+  if is_merge {
+    expect request.route[0] == "PUT" and @marks.has(path)
+    expect @marks[path].filter(mark => not request.body.contains(mark)) == []
+  } else {
+    _ = @marks.swap_remove(path)
+  }
 
   faults_before = @faults()
   @writes.push("{request.route[0]} {path}")
@@ -91,7 +99,10 @@ fn FakeHost.write(edit self, request: PeerRequest, path: Str) -> FakeResponse {
     linked = targets(path, request.body, ["<a href=\""])
     expect etag is none or linked.all(page => @files.has(page) or not @new_pages.has(page))
 
-    if not @quirks.has(:keeps_old_version(path)) { @store(path, request.body, is_clients: false) }
+    if not @quirks.has(:keeps_old_version(path)) {
+      @store(path, request.body, is_clients: is_merge)
+    }
+
     if not @quirks.has(:no_etag_on_write) { response.headers = [("etag", @files[path].etag)] }
     if @quirks.has(:discards(path)) { _ = @files.swap_remove(path) }
   } else {
@@ -176,6 +187,11 @@ pub fn FakeHost.renew_etags(edit self) {
 
 pub fn FakeHost.client_saves(edit self, path: Str, contents: Str) {
   @store(path, contents, is_clients: true)
+}
+
+// From now on the file may be overwritten, but only by a version that has `mark` in it.
+pub fn FakeHost.allow_merge(edit self, path: Str, mark: Str) {
+  @marks.get_or_insert(path, []).push(mark)
 }
 
 pub fn FakeHost.client_saves_during_run(

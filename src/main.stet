@@ -14,6 +14,7 @@ import ./build
 import ./failure { Failure }
 import ./host
 import ./ledger
+import ./merger { Merger }
 import ./moves
 import ./permit { Approval }
 import ./publish { Publisher }
@@ -35,12 +36,14 @@ claim never uses host.Host.delete except [Publisher.remove]
 
 // Leave to change a file only comes from comparing a survey with the ledger and the approvals.
 claim never uses permit.grant except [situation.Situation.permit]
+claim never uses permit.for_merge except [situation.Situation.merge_permit]
 
 // The record of what was published only changes by a survey, or by a write that was confirmed.
 // Loading it replays the changes that were saved one at a time.
 claim never uses ledger.Ledger.record except [ledger.Ledger.observe, Publisher.upload, ledger.load]
 claim never uses ledger.Ledger.forget except [Publisher.remove, ledger.load]
 claim never uses ledger.Ledger.intend except [Publisher.run_round]
+claim never uses ledger.Ledger.rebase except [ledger.Ledger.settle_attempts, Publisher.rebase_kept]
 claim never uses ledger.Ledger.observe except [Surveyor.survey]
 
 // Publishes a static site file by file, to the host at HOST_URL with the token in HOST_TOKEN.
@@ -56,6 +59,7 @@ data Options {
   moves: cli.File?,  // lines such as "old.html -> new.html" and "old.html -> gone"
   address: Text,  // where visitors find the site, such as https://example.com/
   approvals: List<Approval> = [],  // override this change by the client
+  merge: Bool,  // carry the client's edits to pages and stylesheets into the build's versions
   settle: Duration = 1m,  // how long the host may take to act on a write that it didn't answer
   timeout: host.TimeLimit = 10m,  // how long the listing, or one download, may take
 }
@@ -77,7 +81,7 @@ fn run(command: Command) -> Bool {
   var publisher = prepare(options)
   plan = if command is :plan(_) { publisher.preview() } else { publisher.publish(options.settle) }
   problems = report.problems(plan)
-  for line in report.waiting(plan) + problems { report.print(line) }
+  for line in report.waiting(plan) + report.kept(plan) + problems { report.print(line) }
   problems.is_empty()
 }
 
@@ -106,7 +110,8 @@ fn prepare(options: Options) -> Publisher {
   host = host.at(host_url, options.timeout) catch e { fail Failure.bad_input(e.operator_message()) }
   build = build.read(options.build.path(), home)
   Publisher {
-    surveyor: Surveyor { host, home },
+    surveyor: Surveyor { host, home, is_merging: options.merge },
+    merger: if options.merge { Merger(home) } else { none },
     moves: moves.parse(read_moves(options.moves), home, build.files),
     bases: Bases(options.state.path(), build),
     build,

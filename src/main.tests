@@ -807,6 +807,124 @@ test "every publish remembers the bases, and drops those that are out of date" {
   })
 }
 
+const kept = "kept index.html: it has the client's edits\n"
+
+fn client_edits(path: Str, from: Str, to: Str) {
+  page = Peers.contents(path) else panic("it's on the host")
+  expect page.contains(from)
+  Peers.client_saves(path, page.replace(from, to))
+  Peers.allow_merge(path, to)
+}
+
+fn expect_no_writes(arguments: Str) -> CommandResult {
+  _ = Peers.take_writes()
+  run = publish(arguments)
+  expect Peers.take_writes() == []
+  run
+}
+
+fn shop(style: Str, title: Str, hours: Str) -> Text {
+  "<link rel=\"stylesheet\" href=\"{style}\"><h1>{title}</h1><p>Open {hours}</p>"
+}
+
+// The client changes the hours, and the release in next/ renames the stylesheet.
+fn open_shop() {
+  write_file("first/a.css", `p{}`)
+  write_file("first/index.html", shop("a.css", "Shop", "9-5"))
+  publish_cleanly("first")
+  client_edits("index.html", "9-5", "9-6")
+  write_file("next/b.css", `p{}`)
+  write_file("next/index.html", shop("b.css", "Shop", "9-5"))
+}
+
+fn merge_shop() {
+  open_shop()
+  expect expect_no_writes("first --merge") == CommandResult { stdout: kept }
+  expect preview("next --merge") == CommandResult {
+    stdout: "would upload b.css\nwould merge index.html\nwould retire a.css\n{kept}",
+  }
+
+  expect publish("next --merge")
+    == CommandResult { stdout: "upload b.css\nmerge index.html\nretire a.css\n{kept}" }
+  expect Peers.contents("index.html") == shop("b.css", "Shop", "9-6")
+}
+
+fn expect_conflict(run: CommandResult, path: Str, reason: Str) {
+  expect run.exit_code == 1
+    and run.stdout.contains("conflict {path}: {reason}; to override, --approve {path}@")
+  expect not run.stdout.contains("kept {path}")
+}
+
+test "the client's edit is carried into each release, until the build has it too" {
+  with_host(() => {
+    if each(false, true) { Peers.add_quirk(:etags_follow_contents) }
+    if each(false, true) { Peers.add_quirk(:no_etag_on_write) }
+    merge_shop()
+    expect_conflict(expect_no_writes("next"), "index.html", "the client edited it")
+    write_file("next/index.html", shop("b.css", "Store", "9-5"))
+    expect_conflict(expect_no_writes("next"), "index.html", "the client edited it")
+    expect publish("next --merge") == CommandResult { stdout: "merge index.html\n{kept}" }
+    expect Peers.contents("index.html") == shop("b.css", "Store", "9-6")
+
+    write_file("next/index.html", shop("b.css", "Store", "9-6"))
+    expect expect_no_writes("next --merge") == CommandResult {}
+    write_file("next/index.html", shop("b.css", "Market", "9-6"))
+    expect publish("next") == CommandResult { stdout: "upload index.html\n" }
+  })
+}
+
+test "a clash leaves the file alone, and an approval outranks --merge" {
+  with_host(() => {
+    merge_shop()
+    write_file("next/index.html", shop("b.css", "Shop", "8-5"))
+    run = expect_no_writes("next --merge")
+    expect_conflict(run, "index.html", "the client's edits clash with the build's")
+    expect run.stdout.lines().size == 1
+
+    page = each(shop("b.css", "Shop", "8-5"), shop("b.css", "Store", "9-5"))
+    write_file("next/index.html", page)
+    Peers.approve_losing("index.html")
+    expect publish("next --merge {approval_in(run)}")
+      == CommandResult { stdout: "upload index.html\n" }
+    expect Peers.contents("index.html") == page
+  })
+}
+
+test "a merge is held, and keeps files, by what its result refers to" {
+  with_host(() => {
+    write_file("first/a.png", "A")
+    write_file("first/index.html", `<h1>Shop</h1><img src="a.png"><hr><p>Hi</p>`)
+    publish_cleanly("first")
+    client_edits("index.html", "Hi", `<img src="a.png">`)
+    write_file("next/index.html", `<h1>Shop</h1><img src="z.png"><hr><p>Hi</p>`)
+    expect expect_no_writes("next --merge") == CommandResult {
+      exit_code: 1,
+      stdout: """
+        waiting a.png: index.html refers to it
+        held index.html: needs z.png, which isn't on the host
+        broken index.html: needs z.png, which isn't on the host
+
+        """,
+    }
+
+    write_file("next/z.png", "Z")
+    expect publish("next --merge") == CommandResult {
+      stdout: "upload z.png\nmerge index.html\nwaiting a.png: index.html refers to it\n{kept}",
+    }
+
+    expect Peers.contents("index.html")
+      == `<h1>Shop</h1><img src="z.png"><hr><p><img src="a.png"></p>`
+  })
+}
+
+test "--merge is an option of both commands" {
+  scenarios.run(main, autostart: false, () => {
+    write_file("site/index.html", "Home\n")
+    run = run_command("{each("publish", "plan")} site {site_options} --merge")
+    expect (run.exit_code, run.stdout) == (2, "") and run.stderr.contains("HOST_URL")
+  })
+}
+
 // ## Random histories
 
 // Writes a release to the disk, and returns the arguments that name it.

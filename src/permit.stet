@@ -56,7 +56,7 @@ pub fn approval_for(path: Str, on_host: ETag?) -> Approval {
 }
 
 // Leave to change one file, provided that it still has the ETag `expected`, or is still absent if
-// that's none. Only `grant` makes one.
+// that's none. Only `grant` and `for_merge` make one.
 pub type Permit { pub readonly path: Text, pub readonly expected: ETag? }
 
 // Whether the host has the very version that the publisher left there, or nothing if it left none.
@@ -87,3 +87,6 @@ pub fn grant(path: Str, on_host: ETag?, published: Published?, approvals: [Appro
   if is_changed and not approvals.has(approval_for(path, on_host)) { return none }
   Permit { path, expected: on_host }
 }
+
+// Leave to replace one version of a file with a merge that was made from it.
+pub fn for_merge(path: Str, on_host: ETag) -> Permit { Permit { path, expected: on_host } }

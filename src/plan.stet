@@ -10,7 +10,11 @@ import ./redirects
 import ./retire { Delay, Retirement }
 import ./situation { Conflict, Situation }
 
-pub data Upload { permit: Permit, version: Version }
+// If `version` is a merge, `merged_with` is the hash of the build's side.
+pub data Upload { permit: Permit, version: Version, merged_with: Text? = none }
+
+// The hash that goes on record, which later merges start from.
+pub fn Upload.base(self) -> Text { @merged_with else @version.hash }
 
 // Why a file that should go up can't.
 pub type Hold = blocked(Obstacle) | waits_for(Text)
@@ -20,6 +24,9 @@ pub data Plan {
   removals: List<Permit> = [],
   held: Map<Text, Hold> = Map(),
   waiting: Map<Text, Delay> = Map(),
+  // The files that differ from the build's by the client's edits, once the plan has been carried
+  // out.
+  kept: List<Text> = [],
   conflicts: List<Conflict> = [],
   broken: List<BrokenLink> = [],
   // The site once the plan has been carried out.
@@ -58,14 +65,19 @@ pub fn make(situation: Situation) -> Plan {
 
   var plan = Plan { outcome: situation.live_site() }
   redirects = redirects.merge(situation)
-  var uploads = plan.permitted_uploads(situation, situation.built)
+  release = situation.release()
+  var uploads = plan.permitted_uploads(situation, release)
   for path, upload in plan.permitted_uploads(situation, redirects.wanted) { uploads[path] = upload }
   plan.schedule(uploads)
 
   Retirement { removals, waiting, conflicts } =
     retire.plan(situation, redirects, plan.renewed_folders(situation), edit plan.outcome)
-  broken = broken.find(plan.outcome, situation.built)
-  Plan { ..plan, removals, waiting, broken, conflicts: plan.conflicts + conflicts }
+  broken = broken.find(plan.outcome, release)
+  kept = situation.merged.keys().filter(path => {
+    not plan.held.has(path) and situation.merged[path].hash != situation.built.get(path)?.hash
+  })
+
+  Plan { ..plan, removals, waiting, kept, broken, conflicts: plan.conflicts + conflicts }
 }
 
 spec fn is_uploaded(uploads: [Upload], path: Text) -> Bool {
@@ -78,19 +90,21 @@ fn Plan.renewed_folders(self, situation: Situation) -> Set<Text> {
 
   var renewed = Set<Text>()
   uploaded = Set.of(@uploads.map(upload => copy upload.permit.path))
-  for path, version in situation.built {
+  for path, _ in situation.built {
     folder = folders.folder_for(path) else continue
-    is_live = uploaded.has(path) or situation.hosted.get(path)?.hash == version.hash
+    is_live = uploaded.has(path) or situation.is_live(path)
     if is_live and situation.built_page(folder) == path { renewed.put(folder) }
   }
 
   renewed
 }
 
-// Whether the build has an index page in a folder, and the host has that version or is sent it.
+// Whether the build has an index page in a folder, and the host has that version or is sent it. If
+// the page is merged, that's the result.
 spec fn has_own_page(situation: Situation, uploads: [Upload], folder: Text) -> Bool {
   page = situation.built_page(folder) else return false
-  is_uploaded(uploads, page) or situation.hosted.get(page)?.hash == situation.built.get(page)?.hash
+  version = situation.merged.get(page) else situation.built.get(page)
+  is_uploaded(uploads, page) or situation.hosted.get(page)?.hash == version?.hash
 }
 
 pub type Step = upload(Upload) | remove(Permit)
@@ -127,9 +141,16 @@ fn Plan.permitted_uploads(
   var uploads = Map<Text, Upload>()
   for path, version in wanted {
     if situation.hosted.get(path)?.hash == version.hash { continue }
-    match situation.permit(path) {
-      some(permit) => uploads[path] = Upload { permit, version }
-      none => @conflicts.push(situation.conflict(path))
+    if situation.permit(path) is some(permit) {
+      uploads[path] = Upload { permit, version }
+    } else if situation.merge_permit(path) is some(permit) {
+      uploads[path] = Upload {
+        permit,
+        version: situation.merged[path],
+        merged_with: situation.built[path].hash,
+      }
+    } else {
+      @conflicts.push(situation.conflict(path))
     }
   }
 

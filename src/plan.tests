@@ -434,7 +434,7 @@ fn FolderStory.take_step(edit self, step: Step) {
   path = step.path()
   was_sound = not @lets_visitors_down()
   if step is :upload(upload) {
-    @live[path] = upload.version.generated else @built[path]
+    @live[path] = upload.version.generated?.utf8_lossy() else @built[path]
   } else {
     expect @moves.get(if path == "r.html" { shown_in(@live) else "" } else { path }) == "gone"
       or not was_sound

@@ -10,6 +10,7 @@ import ./host { Setback, WriteResult }
 import ./ledger { Ledger }
 import ./live { Site }
 import ./merge
+import ./merger { Merger }
 import ./moves { Moves }
 import ./permit { Approval, Attempt, Permit, Published }
 import ./plan { Plan, Step, Upload }
@@ -24,6 +25,7 @@ pub data Publisher {
   approvals: List<Approval>,
   ledger: Ledger,
   bases: Bases,
+  merger: Merger?,  // none without --merge
   state_folder: Path,
 }
 
@@ -41,6 +43,7 @@ fn Publisher.look(edit self) -> Situation {
     approvals: @approvals,
   }
 
+  if edit @merger is some(merger) { merger.merge_edits(edit situation, @bases, @build) }
   situation.resolve_names()
   situation
 }
@@ -88,6 +91,7 @@ pub fn Publisher.publish(edit self, settle: Duration) -> Plan {
       < max_attempts * (most_writes + 1)
 
     situation = @look()
+    @rebase_kept(situation)
     plan = plan.make(situation)
     steps = plan.next_steps()
     if steps.is_empty() {
@@ -106,6 +110,19 @@ pub fn Publisher.publish(edit self, settle: Duration) -> Plan {
     if not (setback.may_pass and delays.wait(setback.retry_after)) {
       fail Failure.stopped("can't change {path}: {setback.reason}")
     }
+  }
+}
+
+// Where a merge has nothing to write, the client's version already has all of the build's changes.
+fn Publisher.rebase_kept(edit self, situation: Situation) {
+  claim before Ledger.rebase(_, path, base) {
+    situation.merged.has(path)
+      and situation.merged.get(path)?.hash == situation.hosted.get(path)?.hash
+      and base == situation.built.get(path)?.hash
+  }
+
+  for path, _ in situation.merged {
+    if situation.is_live(path) { @ledger.rebase(path, situation.built[path].hash) }
   }
 }
 
@@ -152,11 +169,12 @@ fn Publisher.outwait_earlier_run(edit self, settle: Duration) {
 data Stop { path: Text, setback: Setback, writes_done: Int }
 
 fn Publisher.run_round(edit self, take site: Site, steps: [Step]) -> Stop? {
-  // The ledger only expects contents that one of the steps sends to that path.
+  // The ledger only expects contents that one of the steps sends to that path. For a merge, it
+  // expects the build's side, so that the result is never taken for the publisher's.
   claim before Ledger.intend(_, path, intent) {
     if intent is :put(hash) {
       any step in steps {
-        step is :upload(upload) and upload.permit.path == path and upload.version.hash == hash
+        step is :upload(upload) and upload.permit.path == path and upload.base() == hash
       }
     }
   }
@@ -178,10 +196,7 @@ fn Publisher.run_round(edit self, take site: Site, steps: [Step]) -> Stop? {
   for index, step in steps {
     invariant every done in steps[..index] { @ledger.has_intent(done.path()) }
 
-    @ledger.intend(
-      step.path(),
-      if step is :upload(upload) { :put(upload.version.hash) } else { :delete },
-    )
+    @ledger.intend(step.path(), if step is :upload(upload) { :put(upload.base()) } else { :delete })
   }
 
   was_in_doubt = @ledger.has_write_in_doubt
@@ -231,10 +246,11 @@ fn Publisher.upload(edit self, edit site: Site, upload: Upload) -> WriteResult {
     identical(site.files.get(upload.permit.path), upload.version.document)
   }
 
-  // What's sent is the file that the build has at that path, as it was scanned, or else a redirect.
+  // What's sent is the file that the build has at that path, as it was scanned, or else a redirect
+  // or a merge.
   claim before host.Host.put(_, permit, contents) {
     permit == upload.permit and match upload.version.generated {
-      some(page) => contents == page.bytes
+      some(page) => contents == page
       none => hash_of(contents) == (old @build).files.get(permit.path)?.hash
     }
   }
@@ -242,33 +258,36 @@ fn Publisher.upload(edit self, edit site: Site, upload: Upload) -> WriteResult {
   // A confirmed write is on record, and on disk, whatever else the reply said. If it were
   // forgotten, a client who put the old file back would seem never to have touched it.
   claim if succeeds and result is :done(_) {
-    @ledger.published.get(upload.permit.path)?.hash == upload.version.hash
+    @ledger.published.get(upload.permit.path)?.hash == upload.base()
       and last Ledger.save_record(saved, path, _) returned _
       and path == upload.permit.path
-      and saved.published.get(path)?.hash == upload.version.hash
+      and saved.published.get(path)?.hash == upload.base()
   }
 
+  // A merge that differs from the build's side gets no ETag on record, so it stays the client's.
   claim before Ledger.record(_, path, recorded) {
     last host.Host.put(_, sent, _) returned :done(etag)
       and path == sent.path
-      and recorded == Published { hash: upload.version.hash, etag }
+      and recorded.hash == upload.base()
+      and recorded.etag == if upload.version.hash == upload.base() { etag } else { none }
   }
 
-  Upload { permit, version } = upload
+  Upload { permit, version, merged_with } = upload
   if site.obstacle_to_put(permit.path, version.document) is not none {
     panic("a plan keeps to the rules")
   }
 
-  contents = if version.generated is some(page) {
-    copy page.bytes
-  } else {
-    @build.contents(permit.path)
-  }
+  contents = if version.generated is some(page) { copy page } else { @build.contents(permit.path) }
 
   // The next merge has to know of this write, even if the run dies before it's answered.
   has_base = merge.is_mergeable(permit.path) and @ledger.published.has(permit.path)
   if has_base {
-    @ledger.note_attempt(permit.path, Attempt { base: version.hash, replaces: permit.expected })
+    @ledger.note_attempt(permit.path, Attempt {
+      base: upload.base(),
+      replaces: permit.expected,
+      merged: if merged_with is none { none } else { version.hash },
+    })
+
     @ledger.save_record(permit.path, @state_folder)
   }
 
@@ -279,7 +298,8 @@ fn Publisher.upload(edit self, edit site: Site, upload: Upload) -> WriteResult {
 
   if result is :done(etag) {
     site.put(permit.path, version.document)
-    @ledger.record(permit.path, Published { hash: version.hash, etag })
+    own_etag = if version.hash == upload.base() { etag } else { none }
+    @ledger.record(permit.path, Published { hash: upload.base(), etag: own_etag })
     @ledger.save_record(permit.path, @state_folder)
   }
 

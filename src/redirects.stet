@@ -106,6 +106,7 @@ fn all_fates(situation: Situation) -> Map<Text, Fate> {
 fn server_pages_in_use(situation: Situation) -> Set<Text> {
   var pages = Set<Text>()
   for _, version in situation.built { pages.extend(server_pages_used_by(version.document)) }
+  for _, version in situation.merged { pages.extend(server_pages_used_by(version.document)) }
   for _, file in situation.hosted { pages.extend(server_pages_used_by(file.document)) }
   pages
 }
@@ -157,7 +158,7 @@ fn redirect_page(path: Str, page: Str) -> Version {
   Version {
     hash: hash_of(contents),
     document: Document { redirect: :to(page) },
-    generated: contents,
+    generated: contents.into_bytes(),
   }
 }
 

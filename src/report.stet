@@ -13,6 +13,7 @@ pub fn print(line: Str) { Console.print(printf.replace_control_chars(line)) }
 
 pub fn step_line(step: Step) -> Text {
   :upload(upload) = step else return "retire {step.path()}"
+  if upload.merged_with is not none { return "merge {step.path()}" }
   page = upload.version.document.destination() else return "upload {step.path()}"
   "redirect {step.path()} -> {page}"
 }
@@ -20,6 +21,10 @@ pub fn step_line(step: Step) -> Text {
 // Returns a line for each file that's waiting to be retired.
 pub fn waiting(plan: Plan) -> List<Text> {
   plan.waiting.map((path, delay) => "waiting {path}: {describe_delay(delay)}").sorted()
+}
+
+pub fn kept(plan: Plan) -> List<Text> {
+  plan.kept.map(path => "kept {path}: it has the client's edits").sorted()
 }
 
 // Returns a line for each thing that someone has to put right.
@@ -54,9 +59,10 @@ fn describe_fault(fault: Fault, target: Str) -> Text {
 }
 
 table describe_change(change: ClientChange) -> Str {
-  :added   => "the client added it"
-  :edited  => "the client edited it"
-  :deleted => "the client deleted it"
+  :added    => "the client added it"
+  :edited   => "the client edited it"
+  :deleted  => "the client deleted it"
+  :clashing => "the client's edits clash with the build's"
 }
 
 fn describe_hold(hold: Hold) -> Text {

@@ -88,6 +88,8 @@ fn Retirement.choose(
   spec after_site = unwanted
   @keep_for_build(situation.built, site, renewed, edit unwanted)
   prove is_pruned(candidates, unwanted)
+  @keep_for_build(situation.merged, site, renewed, edit unwanted)
+  prove is_pruned(candidates, unwanted)
   @keep_conflicts(situation, edit unwanted)
   prove is_pruned(candidates, unwanted)
   removable = @rehearse(site, unwanted)
@@ -236,7 +238,8 @@ fn Retirement.keep_for_site(edit self, site: Site, renewed: Set<Text>, edit unwa
   }
 }
 
-// The build's own version of a file may be held for now, and will need its files later.
+// The build's own version of a file, or its merge, may be held for now, and will need its files
+// later.
 fn Retirement.keep_for_build(
   edit self,
   built: Map<Text, Version>,

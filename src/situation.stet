@@ -8,7 +8,12 @@ import ./permit { Approval, ETag, Permit }
 import ./script_names { ScriptNames }
 
 // `hash` is none for a file that only concerns the client, such as a photo that they uploaded.
-pub data HostedFile { etag: ETag, hash: Text?, document: Document }
+pub data HostedFile {
+  etag: ETag,
+  hash: Text?,
+  document: Document,
+  contents: Frozen<List<u8>>? = none,  // only if a merge may need them
+}
 
 pub data Situation {
   built: Map<Text, Version>,
@@ -16,6 +21,10 @@ pub data Situation {
   ledger: Ledger,
   fates: Map<Text, Fate> = Map(),
   approvals: List<Approval> = [],
+  // With --merge, the result for each built file that the client has edited, unless it's a
+  // conflict.
+  merged: Map<Text, Version> = Map(),
+  clashes: Set<Text> = Set(),
 }
 
 // Works out what can't be known from one file: that a name with no last slash is a folder's, and
@@ -23,13 +32,28 @@ pub data Situation {
 pub fn Situation.resolve_names(edit self) {
   names = Set.of(@built.keys() + @hosted.keys() + @fates.keys())
   for _, edit version in @built { version.document.add_last_slashes(names) }
+  for _, edit version in @merged { version.document.add_last_slashes(names) }
   for _, edit file in @hosted { file.document.add_last_slashes(names) }
 
   var script_names = ScriptNames(names)
   for path, version in @built { script_names.note_uses(path, version.document) }
+  for path, version in @merged { script_names.note_uses(path, version.document) }
   for path, file in @hosted { script_names.note_uses(path, file.document) }
   for path, edit version in @built { script_names.resolve(path, edit version.document) }
+  for path, edit version in @merged { script_names.resolve(path, edit version.document) }
   for path, edit file in @hosted { script_names.resolve(path, edit file.document) }
+}
+
+// Returns the build as it should be on the host, which is with the client's edits where they merge.
+pub fn Situation.release(self) -> Map<Text, Version> {
+  var files = copy @built
+  for path, version in @merged { files[path] = version }
+  files
+}
+
+// Whether the host has a built file as it should be.
+pub fn Situation.is_live(self, path: Str) -> Bool {
+  @hosted.get(path)?.hash == (@merged.get(path) else @built.get(path))?.hash
 }
 
 // The file that a name leads to in the build, if any.
@@ -60,15 +84,27 @@ pub fn Situation.permit(self, path: Str) -> Permit? {
   permit.grant(path, @hosted.get(path)?.etag, @ledger.published.get(path), @approvals)
 }
 
+// Returns leave to replace the client's version of a file with its merge, if it has one.
+pub fn Situation.merge_permit(self, path: Str) -> Permit? {
+  claim if result is some(leave) {
+    @merged.has(path) and leave.path == path and leave.expected == @hosted.get(path)?.etag
+  }
+
+  if not @merged.has(path) { return none }
+  permit.for_merge(path, try @hosted.get(path)?.etag)
+}
+
 // What the client did to a file that's in the publisher's way, and the approval that overrides it.
 pub data Conflict { change: ClientChange, approval: Approval }
 
-pub type ClientChange = added | edited | deleted
+pub type ClientChange = added | edited | deleted | clashing
 
 pub fn Situation.conflict(self, path: Str) -> Conflict {
   on_host = @hosted.get(path)?.etag
   change: ClientChange = if on_host is none {
     :deleted
+  } else if @clashes.has(path) {
+    :clashing
   } else if @ledger.published.has(path) {
     :edited
   } else {

@@ -5,6 +5,7 @@ import ./document { Document, Version }
 import ./failure { Failure }
 import ./host { Host, ListedFile }
 import ./ledger { Ledger }
+import ./merge
 import ./permit { Published }
 import ./scan
 import ./situation { HostedFile }
@@ -12,7 +13,7 @@ import ./situation { HostedFile }
 const downloads_at_once = 4
 
 // `seen` is the last survey's result, which saves downloading a file twice in one run.
-pub data Surveyor { host: Host, home: Home, seen: Map<Text, HostedFile> = Map() }
+pub data Surveyor { host: Host, home: Home, is_merging: Bool, seen: Map<Text, HostedFile> = Map() }
 
 // Returns the host's files, and brings the ledger up to date with them.
 pub fn Surveyor.survey(
@@ -24,7 +25,7 @@ pub fn Surveyor.survey(
 
   listed = @host.list().sorted_by(file => file.path[..])
   found = tasks.map(listed, max_tasks: downloads_at_once, file => {
-    @known(file, built, ledger) else @download(file)
+    @known(file, built, ledger) else @download(file, built, ledger)
   })
 
   var hosted = Map<Text, HostedFile>(), not_found = Set<Text>()
@@ -93,7 +94,12 @@ fn Surveyor.known(
   HostedFile { etag: file.etag, hash, document: Document {} }
 }
 
-fn Surveyor.download(self, file: ListedFile) -> HostedFile? {
+fn Surveyor.download(
+  self,
+  file: ListedFile,
+  built: Map<Text, Version>,
+  ledger: Ledger,
+) -> HostedFile? {
   // The file may have changed since the listing, so contents go with the ETag that came with them.
   claim if succeeds and result is some(found) {
     any Host.download(_, path, _) returned some(reply) {
@@ -103,5 +109,12 @@ fn Surveyor.download(self, file: ListedFile) -> HostedFile? {
 
   download = try @host.download(file.path, keeps_contents: scan.can_refer(file.path))
   document = scan.scan(@home, file.path, download.contents)
-  HostedFile { etag: download.etag else file.etag, hash: download.hash, document }
+  etag = download.etag else file.etag
+  may_merge = @is_merging
+    and merge.is_mergeable(file.path)
+    and download.contents.size <= merge.max_bytes
+    and (built.get(file.path) is some(version) and version.hash != download.hash)
+    and (ledger.published.get(file.path) is some(record) and record.etag != etag)
+  contents = if may_merge { Frozen.of(take download.contents) } else { none }
+  HostedFile { etag, hash: download.hash, document, contents }
 }
