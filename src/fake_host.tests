@@ -171,6 +171,8 @@ pub fn FakeHost.refuse_writes_after(edit self, count: Int?) { @writes_allowed = 
 
 pub fn FakeHost.add_quirk(edit self, take quirk: Quirk) { @quirks.push(quirk) }
 
+pub fn FakeHost.has_quirk(self, quirk: Quirk) -> Bool { @quirks.has(quirk) }
+
 pub fn FakeHost.botch_next_reply(edit self) { @botches_next_reply = true }
 
 pub fn FakeHost.expect_new_pages(edit self, take pages: List<Text>) { @new_pages = pages }

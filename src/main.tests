@@ -4,7 +4,7 @@ import shlex
 import tasks
 import server/scenarios {
   Behavior, set_peer_behavior, start_command, wait, wait_for, CommandResult, Peers, checkpoint,
-  peer_address, run_command, read_file, set_peer, write_file,
+  peer_address, run_command, main_host, read_file, set_peer, write_file,
 }
 import ./document { hash_of }
 import ./fake_host { FakeHost }
@@ -925,6 +925,167 @@ test "--merge is an option of both commands" {
   })
 }
 
+test "--merge approves nothing else" {
+  with_host(() => {
+    merge_shop()
+    for path in ["next/a.php", "next/old.html", "last/a.php"] { write_file(path, "<a><b><c>") }
+    write_file("next/gone.html", "Gone")
+    write_file("next/gone.css", "gone")
+    publish_cleanly("next --merge")
+    for path in ["a.php", "added.html"] {
+      Peers.client_saves(path, "<A><b><c>")
+      write_file("last/{path}", "<a><b><C>")
+    }
+
+    Peers.client_saves("gone.css", "edited")
+    Peers.client_saves("old.html", "<A><b><c>")
+    Peers.client_deletes("gone.html")
+    write_file("last/gone.html", "Back")
+    write_file("last/b.css", `p{}`)
+    write_file("last/index.html", shop("b.css", "Shop", "9-5"))
+    write_file("last.moves", "old.html -> index.html")
+    run = expect_no_writes("last --merge --moves last.moves")
+    expect run.stdout.starts_with(kept)
+    expect_conflict(run, "added.html", "the client added it")
+    expect_conflict(run, "gone.html", "the client deleted it")
+    for path in ["a.php", "gone.css", "old.html"] {
+      expect_conflict(run, path, "the client edited it")
+    }
+  })
+}
+
+test "it's a plain conflict if any version or the result is a redirect, or it's past the limit" {
+  with_host(() => {
+    away = "<meta http-equiv=refresh content=0,index.html>"
+    (base, client, build) = each(
+      ("{away}<b><c>", "<b><c>", "<b><C>"),
+      ("<b><c>", "{away}<b><c>", "<b><C>"),
+      ("<b><c>", "{away}<b><c>", "<b><c>"),
+      ("<b><c>", "<b><C>", "{away}<b><c>"),
+      ("<noscript><a><template>{away}", "<a><template>{away}", "<noscript><a>{away}"),
+      ("<b><c>", ">".repeat(210_000) + "<b><c>", "<b><C>"),
+    )
+    write_file("site/index.html", "Home")
+    write_file("site/a.html", base)
+    publish_cleanly("site")
+    Peers.client_saves("a.html", client)
+    write_file("site/a.html", build)
+    expect_conflict(expect_no_writes("site --merge"), "a.html", "the client edited it")
+  })
+}
+
+test "in an older state folder, the build's file is the base if that's what was published" {
+  with_host(() => {
+    open_shop()
+    main_host().edit_disk(disk => disk.files.retain((path, _) => not path.contains("bases/")))
+    expect_conflict(preview("next --merge"), "index.html", "the client edited it")
+    expect preview("first --merge") == CommandResult { stdout: kept }
+    expect_conflict(publish("first"), "index.html", "the client edited it")
+    publish_cleanly("next --merge")
+    expect Peers.contents("index.html") == shop("b.css", "Shop", "9-6")
+  })
+}
+
+test "a change that both sides made becomes part of the base, though nothing is written" {
+  with_host(() => {
+    merge_shop()
+    client_edits("index.html", "Shop", "Store")
+    write_file("next/index.html", shop("b.css", "Store", "9-5"))
+    expect expect_no_writes("next --merge") == CommandResult { stdout: kept }
+
+    Peers.client_saves("index.html", shop("b.css", "Shop", "9-6"))
+    expect expect_no_writes("next --merge") == CommandResult { stdout: kept }
+  })
+}
+
+test "a merged page that the client rolls back to an earlier release stays theirs" {
+  with_host(() => {
+    if each(false, true) { Peers.add_quirk(:etags_follow_contents) }
+    open_shop()
+    write_file("first/index.html", shop("a.css", "Store", "9-5"))
+    is_confirmed = each(true, false)
+    if not is_confirmed { Peers.botch_next_reply() }
+    earlier = each(shop("a.css", "Shop", "9-5"), shop("a.css", "Shop", "9-6"))
+    Peers.client_saves_during_run("index.html", earlier, :after_write_of("index.html"))
+    _ = publish("first --merge")
+
+    // README.md gives this limit: with the same ETag, it looks like a write that didn't land.
+    if not is_confirmed and earlier.contains("9-6") and Peers.has_quirk(:etags_follow_contents) {
+      return
+    }
+
+    expect_conflict(publish("first"), "index.html", "the client edited it")
+    expect publish("first --merge").exit_code == if is_confirmed { 0 } else { 1 }
+    expect Peers.contents("index.html") == earlier
+  })
+}
+
+test "an edit just before a write, or just after it, is merged too" {
+  with_host(() => {
+    write_file("site/index.html", "<h1>Shop</h1><p>Open 9-5</p>")
+    publish_cleanly("site")
+    if each(false, true) { client_edits("index.html", "9-5", "9-6") }
+    write_file("site/index.html", "<h1>Store</h1><p>Open 9-5</p>")
+    if each(false, true) {
+      Peers.allow_merge("index.html", "Sundays")
+      Peers.client_saves_during_run("index.html", "<h1>Shop</h1><p>Open 9-6, Sundays</p>")
+    } else {
+      if each(false, true) { Peers.botch_next_reply() }
+      page = "<h1>Store</h1><p>Open 9-6, Sundays</p>"
+      Peers.client_saves_during_run("index.html", page, :after_write_of("index.html"))
+    }
+
+    run = publish("site --merge")
+    expect run.exit_code == 0 and run.stdout.ends_with(kept)
+    expect Peers.contents("index.html") == "<h1>Store</h1><p>Open 9-6, Sundays</p>"
+  })
+}
+
+test "a run that's killed before it sends a merge leaves no doubt about the base" {
+  with_host(() => {
+    open_shop()
+    set_peer_behavior("host", Behavior { path: "/files/b.css", response: :stall })
+    process = start_command("publish next --merge {site_options}")
+    wait(5s)
+    process.signal(:kill)
+    _ = process.wait_for_exit(1s)
+
+    set_peer_behavior("host", Behavior { path: "/files/b.css" })
+    client_edits("index.html", "9-6", "9-6, Sundays too")
+    publish_cleanly("next --merge")
+    expect Peers.contents("index.html") == shop("b.css", "Shop", "9-6, Sundays too")
+  })
+}
+
+test "whatever interrupts a merge, any later release has just its own changes and the client's" {
+  set_time_limit(120s)
+  with_host(() => {
+    open_shop()
+    _ = simulate(() => publish("next --merge"))
+    write_file("last/c.css", `p{}`)
+    write_file("last/index.html", shop("c.css", "Shop", "9-5"))
+    (release, style) = each(("first", "a.css"), ("next", "b.css"), ("last", "c.css"))
+    publish_cleanly("{release} --merge")
+    expect Peers.contents("index.html") == shop(style, "Shop", "9-6")
+  })
+}
+
+test "whatever interrupts a write, a later merge doesn't redo a change that the client undid" {
+  set_time_limit(120s)
+  with_host(() => {
+    write_file("site/index.html", "<h1>Shop</h1><p>Open 9-5</p>")
+    publish_cleanly("site")
+    if each(true, false) { client_edits("index.html", "9-5", "9-6") }
+    write_file("site/index.html", "<h1>Store</h1><p>Open 9-5</p>")
+    _ = simulate(() => publish("site --merge"))
+    wait(1m)
+    if Peers.contents("index.html")?.contains("Store") != true { return }
+
+    Peers.client_saves("index.html", "<h1>Shop</h1><p>Open 9-7</p>")
+    expect expect_no_writes("site --merge").exit_code is 0 | 1
+  })
+}
+
 // ## Random histories
 
 // Writes a release to the disk, and returns the arguments that name it.
@@ -1031,6 +1192,81 @@ test "the rules hold through any releases, stops and edits, and a sound release 
       expect release.files.has(path)
         or release.moves.has(path)
         or Peers.contents(path) == "the client's picture"
+    }
+  })
+}
+
+// A page has three fields, with a piece between them that never changes. Each shows an image.
+fn page_of(fields: [Text]) -> Text {
+  List.filled_by(3, at => "<hr id={at}><img id={at} src=\"{fields[at]}\">").join("")
+}
+
+// The ticket's rule, field by field. Returns none for a clash.
+fn merge_fields(base: [Text], client: [Text], build: [Text]) -> List<Text>? {
+  var merged = List<Text>()
+  for at, was in base {
+    if client[at] != was and build[at] != was and client[at] != build[at] { return none }
+    merged.push(if client[at] != was { client[at] } else { build[at] })
+  }
+
+  merged
+}
+
+test "through any releases, edits, stops and approvals, the live page is what the model says" (
+  seed: u64,
+  etags_follow_contents: Bool,
+  no_etag_on_write: Bool,
+) {
+  set_time_limit(120s)
+  with_host(() => {
+    if etags_follow_contents { Peers.add_quirk(:etags_follow_contents) }
+    if no_etag_on_write { Peers.add_quirk(:no_etag_on_write) }
+
+    var rng = random.new(seed), build: List<Text> = ["g.png", "g.png", "h.png"]
+    var base = copy build, live = copy build
+    for number in 0..8 {
+      if number > 0 {
+        if rng.below(3) > 0 { build[rng.below(3)] = pick(edit rng, images) }
+        if rng.below(2) == 0 {
+          live[rng.below(3)] =
+            pick(edit rng, images.filter(image => Peers.contents(image) is not none))
+        }
+
+        if Peers.contents("index.html") != page_of(live) {
+          Peers.client_saves("index.html", page_of(live))
+        }
+      }
+
+      folder = "release{number}"
+      write_file("{folder}/index.html", page_of(build))
+      for image in build { write_file("{folder}/{image}", "picture") }
+
+      is_merging = rng.below(4) > 0
+      var arguments = if is_merging { "{folder} --merge" } else { copy folder }
+      var outcome = merge_fields(base, live, build)
+      if not is_merging and live != base and live != build { outcome = none }
+      if outcome is none and rng.below(2) == 0 {
+        arguments += " {approval_in(preview(arguments))}"
+        outcome = build
+      }
+
+      // Here it's the model that says whether an edit was lost, and not the fake.
+      if outcome is not none { Peers.approve_losing("index.html") }
+      if number > 0 and rng.below(3) == 0 {
+        _ = Peers.take_writes()
+        Peers.refuse_writes_after(rng.below(2))
+        stopped = publish(arguments)
+        Peers.refuse_writes_after(none)
+        expect stopped.exit_code is 0 | 1 or stopped.stderr.contains("403")
+      }
+
+      if rng.below(3) == 0 { Peers.botch_next_reply() }
+      run = publish(arguments)
+      if outcome is some(fields) { (base, live) = (build, fields) }
+      expect Peers.contents("index.html") == page_of(live)
+      expect run.exit_code == if outcome is none { 1 } else { 0 }
+      expect run.stdout.contains(kept) == (outcome is not none and live != build)
+      expect Peers.paths() == Set.of(live + build + ["index.html"]).keys().sorted()
     }
   })
 }

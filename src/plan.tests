@@ -479,3 +479,60 @@ test "whichever index pages come and go, a reference to their folder is never le
     }
   }
 }
+
+// ## Merges
+
+test "a merge waits for the new pages that its result mentions, and for no others" {
+  is_mentioned = each(true, false)
+  (plain, menu) = ("<p>Home", "<a href=/new>")
+  plan = make(
+    situation_of(
+      built: [
+        ("index.html", if is_mentioned { plain } else { menu }),
+        ("new/index.html", "<img src=missing.png>"),
+      ],
+      published: [("index.html", "")],
+      by_client: [("index.html", "edited")],
+      merged: [("index.html", if is_mentioned { menu } else { plain })],
+    )
+  )
+  expect plan.held.has("index.html") == is_mentioned
+  expect plan.kept.has("index.html") != is_mentioned
+}
+
+test "a missing image that only the build's side shows neither holds a merge nor is reported" {
+  plan = make(
+    situation_of(
+      built: [("a.html", "<img src=missing.png>")],
+      published: [("a.html", "")],
+      by_client: [("a.html", "edited")],
+      merged: [("a.html", "merged")],
+    )
+  )
+  expect plan.uploaded() == ["a.html"] and plan.broken.is_empty()
+}
+
+test "a held merge keeps a file that only its result refers to" {
+  plan = make(
+    situation_of(
+      built: [("a.html", "built")],
+      published: [("a.html", ""), ("old.png", "photo")],
+      by_client: [("a.html", "edited")],
+      merged: [("a.html", "<img src=old.png><img src=missing.png>")],
+    )
+  )
+  expect plan.held.has("a.html") and plan.removals.is_empty()
+}
+
+test "an index page that has the client's edits takes its folder over from one that's gone" {
+  plan = make(
+    situation_of(
+      built: [("index.html", "<a href=f/>"), ("f/index.htm", "built")],
+      published: [("index.html", "<a href=f/>"), ("f/index.html", "old"), ("f/index.htm", "")],
+      by_client: [("f/index.htm", "edited")],
+      moves: "f/index.html -> gone",
+      merged: [("f/index.htm", "edited")],
+    )
+  )
+  expect plan.removals.map(removal => copy removal.path) == ["f/index.html"]
+}

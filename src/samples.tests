@@ -17,6 +17,7 @@ pub fn situation_of(
   published: [(Str, Str)] = [],
   by_client: [(Str, Str)] = [],
   moves: Str = "",
+  merged: [(Str, Str)] = [],
 ) -> Situation {
   var situation = Situation { built: Map(), hosted: Map(), ledger: Ledger.new("host") }
   for (path, contents) in built { situation.built[path] = version_of(path, contents) }
@@ -26,6 +27,7 @@ pub fn situation_of(
   }
 
   for (path, contents) in by_client { situation.hosted[path] = hosted(path, contents, `"edited"`) }
+  for (path, contents) in merged { situation.merged[path] = version_of(path, contents) }
   var lines = parse(moves, home(), situation.built)
   situation.fates = lines.resolve(path => situation.hosted.has(path))
   situation.resolve_names()
