@@ -11,6 +11,7 @@ data StoredFile { contents: Text, etag: Text, is_clients: Bool }
 pub type Quirk =
   | etags_follow_contents
   | no_etag_on_write
+  | no_etag_on_download
   | discards(Text)
   | keeps_old_version(Text)
   | refuses_each_write_twice
@@ -52,6 +53,7 @@ pub FakeHost is Peers {
     if path.is_empty() { return FakeResponse { body: @listing() } }
     @spring_ambush(:before_download_of(path))
     file = @files.get(path) else return FakeResponse { status: 404 }
+    if @quirks.has(:no_etag_on_download) { return FakeResponse { body: file.contents } }
     FakeResponse { headers: [("etag", file.etag)], body: file.contents }
   }
 }

@@ -7,6 +7,7 @@ import streams
 import system
 import tasks
 import web
+import ./copies { Draft }
 import ./failure { Failure }
 import ./media
 import ./permit { ETag, Permit }
@@ -37,7 +38,7 @@ Listing is Json
 // Returns every file on the host.
 pub fn Host.list(self) -> List<ListedFile> {
   body = @in_time("list the host's files", () => {
-    @read("/files", keeps_contents: true) catch result {
+    @read("/files", keeps_contents: true, draft: none) catch web.SendResult(result) {
       fail Failure.stopped("can't list the host's files: {describe_read(result)}")
     }
   })
@@ -56,18 +57,24 @@ pub data Download {
   may_be_cut: Bool = false,  // it had no length, so a lost connection would look like its end
 }
 
-// Returns the file as it is now, or none if the host says that there's no such file.
-pub fn Host.download(self, path: Str, keeps_contents: Bool) -> Download? {
-  @in_time("download {path}", () => @download_whole(path, keeps_contents))
+// Returns the file as it is now, or none if the host says that there's no such file. Its contents
+// are written to `draft` too.
+pub fn Host.download(
+  self,
+  path: Str,
+  keeps_contents: Bool,
+  draft: read Draft? = none,
+) -> Download? {
+  @in_time("download {path}", () => @download_whole(path, keeps_contents, draft))
 }
 
 // Part of a page would seem to need less than it does, so one that may be cut has to come out the
 // same twice.
-fn Host.download_whole(self, path: Str, keeps_contents: Bool) -> Download? {
+fn Host.download_whole(self, path: Str, keeps_contents: Bool, draft: read Draft?) -> Download? {
   url = url_of(path)
   var last_hash: Text? = none
   for _ in 0..4 {
-    download = @read(url, keeps_contents) catch result {
+    download = @read(url, keeps_contents, draft) catch web.SendResult(result) {
       if result.status() == 404 { return none }
       fail Failure.stopped("can't download {path}: {describe_read(result)}")
     }
@@ -106,12 +113,12 @@ fn describe_read(result: web.SendResult) -> Text {
 }
 
 // The client's retries end once the headers have come, and these cover a body that breaks off.
-fn Host.read(self, url: Url, keeps_contents: Bool) -> Download {
+fn Host.read(self, url: Url, keeps_contents: Bool, draft: read Draft?) -> Download {
   claim Host.read_once.calls.size <= 4
 
   var delays = backoff.Backoff.new()
   loop {
-    return @read_once(url, keeps_contents) catch result {
+    return @read_once(url, keeps_contents, draft) catch web.SendResult(result) {
       if result is :truncated(_, _) and delays.wait() { continue }
       fail result
     }
@@ -119,7 +126,7 @@ fn Host.read(self, url: Url, keeps_contents: Bool) -> Download {
 }
 
 // The body is taken in pieces, so that memory follows what arrives and not the size that's claimed.
-fn Host.read_once(self, url: Url, keeps_contents: Bool) -> Download {
+fn Host.read_once(self, url: Url, keeps_contents: Bool, draft: read Draft?) -> Download {
   claim before web.Client.open(call: sent) { sent.method == "GET" }
   claim before web.Client.open(call: sent) {
     if keeps_contents { sent.max_body == 268_435_456 and not sent.truncate_body }
@@ -131,10 +138,13 @@ fn Host.read_once(self, url: Url, keeps_contents: Bool) -> Download {
   var call = @api.open(url, web.Request { max_body })
   if call.response.status is not (200 | 203 | 204) { fail web.SendResult.response(call.response) }
 
-  var hasher = sha256.Sha256.new(), contents = List<u8>(), piece = List<u8>()
+  var hasher = sha256.Sha256.new(), contents = List<u8>(), piece = List<u8>(), size: Size = 0
+  if draft is some(file) { file.clear() }
   while call.next(edit piece) {
     hasher.add(piece)
     if keeps_contents { contents.extend(piece) }
+    if draft is some(file) { file.write_at(size, piece) }
+    size += piece.size
   }
 
   Download {

@@ -11,6 +11,7 @@ import system
 import ./address { Home }
 import ./bases { Bases }
 import ./build
+import ./copies { Copies }
 import ./failure { Failure }
 import ./host
 import ./ledger
@@ -60,6 +61,7 @@ data Options {
   address: Text,  // where visitors find the site, such as https://example.com/
   approvals: List<Approval> = [],  // override this change by the client
   merge: Bool,  // carry the client's edits to pages and stylesheets into the build's versions
+  copies: cli.File?,  // for plan: where to save each conflict's and kept file's versions
   settle: Duration = 1m,  // how long the host may take to act on a write that it didn't answer
   timeout: host.TimeLimit = 10m,  // how long the listing, or one download, may take
 }
@@ -68,6 +70,7 @@ Options is cli.Cli {
   build as "BUILD",
   state as "--state DIR",
   moves as "--moves FILE",
+  copies as "--copies DIR",
   address as "--address URL",
   approvals as "--approve PATH@VERSION"
 }
@@ -77,9 +80,29 @@ fn run(command: Command) -> Bool {
   claim if command is :plan(_) { host.Host.put never called and host.Host.delete never called }
 
   :plan(options) | :publish(options) = command
+  if command is :publish(_) and options.copies is not none {
+    fail Failure.bad_input("--copies is only for plan, and not for publish")
+  }
+
+  copies = if options.copies is some(folder) {
+    Copies(folder.path(), options.build.path())
+  } else {
+    none
+  }
+
   _lock = lock_state(options.state.path(), options.build.path())
-  var publisher = prepare(options)
-  plan = if command is :plan(_) { publisher.preview() } else { publisher.publish(options.settle) }
+  var publisher = prepare(options, copies)
+  plan = {
+    if command is :plan(_) { publisher.preview() } else { publisher.publish(options.settle) }
+  } catch failure {
+    // The first failure is the one to report.
+    if copies is some(unfinished) {
+      unfinished.drop_drafts() catch _ {}
+    }
+
+    fail failure
+  }
+
   problems = report.problems(plan)
   for line in report.waiting(plan) + report.kept(plan) + problems { report.print(line) }
   problems.is_empty()
@@ -102,7 +125,7 @@ fn lock_state(folder: Path, build_folder: Path) -> io.Lock {
   }
 }
 
-fn prepare(options: Options) -> Publisher {
+fn prepare(options: Options, take copies: Copies?) -> Publisher {
   home = Home.parse(options.address)
     else fail Failure.bad_input("--address has to be an http or https URL")
   url = settings.url("HOST_URL") catch e { fail Failure.bad_input("{e}") }
@@ -110,7 +133,7 @@ fn prepare(options: Options) -> Publisher {
   host = host.at(host_url, options.timeout) catch e { fail Failure.bad_input(e.operator_message()) }
   build = build.read(options.build.path(), home)
   Publisher {
-    surveyor: Surveyor { host, home, is_merging: options.merge },
+    surveyor: Surveyor { host, home, is_merging: options.merge, copies },
     merger: if options.merge { Merger(home) } else { none },
     moves: moves.parse(read_moves(options.moves), home, build.files),
     bases: Bases(options.state.path(), build),

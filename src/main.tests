@@ -1086,6 +1086,103 @@ test "whatever interrupts a write, a later merge doesn't redo a change that the 
   })
 }
 
+// ## Copies
+
+fn saved_copies() -> List<Text> {
+  var paths = List<Text>()
+  main_host().edit_disk(disk => paths = disk.files.keys())
+  paths.filter_map(path => copy try path.cut_text("seen/").1).sorted()
+}
+
+test "--copies is only for plan, and needs an empty folder outside the build" {
+  scenarios.run(main, autostart: false, () => {
+    write_file("site/index.html", "Home\n")
+    write_file("full/notes.txt", "Mine\n")
+    (command, options, complaint) = each(
+      ("publish", "--copies seen", "--copies"),
+      ("plan", "--merge --copies full", "empty"),
+      ("plan", "--copies full/notes.txt", "empty"),
+      ("plan", "--copies site/seen", "inside the build"),
+      ("plan", "--copies seen", "HOST_URL"),
+    )
+    run = run_command("{command} site {site_options} {options}")
+    expect (run.exit_code, run.stdout) == (2, "") and run.stderr.contains(complaint)
+    expect read_file("full/notes.txt") == "Mine\n"
+  })
+}
+
+test "a clash can be seen beside its base, and then approved" {
+  with_host(() => {
+    merge_shop()
+    write_file("next/index.html", shop("b.css", "Shop", "8-5"))
+    run = preview("next --merge --copies seen")
+    expect_conflict(run, "index.html", "the client's edits clash with the build's")
+    expect run.stdout.lines().size == 1
+    expect read_file("seen/client/index.html") == shop("b.css", "Shop", "9-6")
+    expect read_file("seen/base/index.html") == shop("b.css", "Shop", "9-5")
+
+    Peers.approve_losing("index.html")
+    expect publish("next --merge {approval_in(run)}")
+      == CommandResult { stdout: "upload index.html\n" }
+    expect Peers.contents("index.html") == shop("b.css", "Shop", "8-5")
+  })
+}
+
+test "each conflict and kept file has the copies that exist, and nothing else is saved" {
+  with_host(() => {
+    open_shop()
+    for path in ["b/deleted.css", "b/left.css", "b/photo.png"] { write_file("first/{path}", path) }
+    publish_cleanly("first --merge")
+    for path in ["b/deleted.css", "b/photo.png", "added.html"] { write_file("next/{path}", "new") }
+    Peers.client_deletes("b/deleted.css")
+    for path in ["b/left.css", "b/photo.png", "added.html", "news.html"] {
+      Peers.client_saves(path, "their {path}")
+    }
+
+    expect preview("next --merge --copies seen") == preview("next --merge")
+    expect saved_copies() == [
+      "base/b/deleted.css", "base/b/left.css", "base/index.html", "client/added.html",
+      "client/b/left.css", "client/b/photo.png", "client/index.html",
+    ]
+
+    expect read_file("seen/client/b/photo.png") == "their b/photo.png"
+    expect read_file("seen/base/b/left.css") == "b/left.css"
+    expect read_file("seen/client/index.html") == shop("a.css", "Shop", "9-6")
+    expect read_file("seen/base/index.html") == shop("a.css", "Shop", "9-5")
+  })
+}
+
+test "a copy is the version that its approval names, though the client edits it during the run" {
+  with_host(() => {
+    publish_cleanly("one")
+    path = each("index.html", "img/one.png")
+    Peers.client_saves(path, "Monday")
+    Peers.client_saves_during_run(path, "Tuesday", :before_download_of(path))
+    if each(false, true) {
+      Peers.add_quirk(:no_etag_on_download)
+      stopped = preview("one --copies seen")
+      expect stopped.exit_code == 3 and stopped.stderr.contains("can't save a copy of {path}")
+      expect saved_copies() == []
+    }
+
+    run = preview("one --copies seen")
+    expect read_file("seen/client/{path}") == "Tuesday"
+    Peers.approve_losing(path)
+    expect publish("one {approval_in(run)}") == CommandResult { stdout: "upload {path}\n" }
+  })
+}
+
+test "whatever fails, a plan that ends has saved whole copies" {
+  with_host(() => {
+    open_shop()
+    run = simulate(() => preview("next --copies seen"))
+    if run.stdout.contains("conflict") {
+      expect read_file("seen/client/index.html") == shop("a.css", "Shop", "9-6")
+      expect read_file("seen/base/index.html") == shop("a.css", "Shop", "9-5")
+    }
+  })
+}
+
 // ## Random histories
 
 // Writes a release to the disk, and returns the arguments that name it.

@@ -4,6 +4,7 @@ import tasks
 import ./allowance { Allowance, max_writes }
 import ./bases { Bases }
 import ./build { Build }
+import ./copies { Copies }
 import ./document { hash_of }
 import ./failure { Failure }
 import ./host { Setback, WriteResult }
@@ -56,9 +57,24 @@ pub fn Publisher.preview(edit self) -> Plan {
     report.print("would wait for the host to finish an earlier run's writes")
   }
 
-  plan = plan.make(@look())
+  situation = @look()
+  plan = plan.make(situation)
+  if @surveyor.copies is some(copies) { @save_copies(copies, situation, plan) }
   for step in plan.all_steps() { report.print("would {report.step_line(step)}") }
   plan
+}
+
+fn Publisher.save_copies(self, copies: Copies, situation: Situation, plan: Plan) {
+  paths = plan.conflicts.map(conflict => copy conflict.approval.path) + plan.kept
+  @surveyor.confirm_etags(paths)
+  for path in paths {
+    if situation.hosted.has(path) { copies.save_client(path) }
+    if not merge.is_mergeable(path) { continue }
+    record = @ledger.published.get(path) else continue
+    if @bases.read(record.hash, @build) is some(base) { copies.save_base(path, base) }
+  }
+
+  copies.drop_drafts()
 }
 
 // Works in rounds, each of which starts from a new survey, until there's nothing left to do. So a

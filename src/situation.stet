@@ -12,6 +12,7 @@ pub data HostedFile {
   etag: ETag,
   hash: Text?,
   document: Document,
+  is_etag_assumed: Bool = false,       // its download had none, so this is the listing's
   contents: Frozen<List<u8>>? = none,  // only if a merge may need them
 }
 

@@ -1,6 +1,7 @@
 // Finds out what's on the host, and what each file there refers to.
 import tasks
 import ./address { Home }
+import ./copies { Copies }
 import ./document { Document, Version }
 import ./failure { Failure }
 import ./host { Host, ListedFile }
@@ -13,7 +14,13 @@ import ./situation { HostedFile }
 const downloads_at_once = 4
 
 // `seen` is the last survey's result, which saves downloading a file twice in one run.
-pub data Surveyor { host: Host, home: Home, is_merging: Bool, seen: Map<Text, HostedFile> = Map() }
+pub data Surveyor {
+  host: Host,
+  home: Home,
+  is_merging: Bool,
+  copies: Copies?,
+  seen: Map<Text, HostedFile> = Map(),
+}
 
 // Returns the host's files, and brings the ledger up to date with them.
 pub fn Surveyor.survey(
@@ -65,6 +72,18 @@ fn Surveyor.confirm_gone(self, paths: Set<Text>) {
   }
 }
 
+// A download that came with no ETag may be newer than the listing. Stops if one of these was.
+pub fn Surveyor.confirm_etags(self, paths: [Text]) {
+  assumed = paths.filter(path => @seen.get(path)?.is_etag_assumed == true)
+  if assumed.is_empty() { return }
+  listed = Map.of(@host.list(), file => (copy file.path, copy file.etag))
+  for path in assumed {
+    if listed.get(path) != @seen[path].etag {
+      fail Failure.stopped("can't save a copy of {path}: it changed on the host during the run")
+    }
+  }
+}
+
 // Returns what there is to know of a file, unless that takes a download.
 fn Surveyor.known(
   self,
@@ -102,12 +121,13 @@ fn Surveyor.download(
 ) -> HostedFile? {
   // The file may have changed since the listing, so contents go with the ETag that came with them.
   claim if succeeds and result is some(found) {
-    any Host.download(_, path, _) returned some(reply) {
+    any Host.download(_, path, _, _) returned some(reply) {
       path == file.path and found.hash == reply.hash and found.etag == (reply.etag else file.etag)
     }
   }
 
-  download = try @host.download(file.path, keeps_contents: scan.can_refer(file.path))
+  draft = if @copies is some(copies) { copies.draft(file.path) } else { none }
+  download = try @host.download(file.path, keeps_contents: scan.can_refer(file.path), draft)
   document = scan.scan(@home, file.path, download.contents)
   etag = download.etag else file.etag
   may_merge = @is_merging
@@ -116,5 +136,11 @@ fn Surveyor.download(
     and (built.get(file.path) is some(version) and version.hash != download.hash)
     and (ledger.published.get(file.path) is some(record) and record.etag != etag)
   contents = if may_merge { Frozen.of(take download.contents) } else { none }
-  HostedFile { etag, hash: download.hash, document, contents }
+  HostedFile {
+    etag,
+    hash: download.hash,
+    document,
+    contents,
+    is_etag_assumed: download.etag is none,
+  }
 }
