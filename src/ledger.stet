@@ -131,6 +131,8 @@ pub fn Ledger.has_intent(self, path: Str) -> Bool { @intents.has(path) }
 // Returns the hashes of the versions that the client may have started from, to get the file that
 // has this ETag. There are none if they added it.
 pub fn Ledger.possible_bases(self, path: Str, on_host: ETag) -> Set<Text> {
+  claim result.is_empty() == not @published.has(path)
+
   version = @published.get(path) else return Set()
   var hashes = Set.of([copy version.hash])
   for attempt in version.attempts {

@@ -20,7 +20,20 @@ pub fn Merger.new(take home: Home) -> Merger { Merger { home } }
 
 // Adds to a situation the result, or the clash, for each file that `--merge` covers.
 pub fn Merger.merge_edits(edit self, edit situation: Situation, bases: Bases, build: Build) {
-  claim identical(situation.hosted, old situation.hosted)
+  claim identical(situation, Situation {
+    ..old situation,
+    merged: situation.merged,
+    clashes: situation.clashes,
+  })
+
+  // A file that the client added or deleted, or that has left the build, is never merged.
+  claim every path, _ in situation.merged {
+    (old situation.merged).has(path)
+      or (merge.is_mergeable(path)
+        and build.files.has(path)
+        and situation.hosted.has(path)
+        and situation.ledger.published.has(path))
+  }
 
   for path, built in build.files {
     file = situation.hosted.get(path) else continue
@@ -59,6 +72,16 @@ fn merge_file(
   bases: Bases,
   build: Build,
 ) -> Outcome {
+  // The result is the host's own version, or else the merge of that with this base and the build's.
+  claim if succeeds and result is :merged(version) and version.hash != file.hash {
+    last merge.merge(base, client, built) returned contents
+      and hash_of(base) == base_hash
+      and file.contents is some(edited)
+      and client == edited
+      and hash_of(built) == build.files.get(path)?.hash
+      and version.generated == contents
+  }
+
   if base_hash == build.files[path].hash and file.hash is some(hash) {
     return :merged(Version { hash, document: file.document })
   }

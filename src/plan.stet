@@ -39,6 +39,11 @@ pub fn make(situation: Situation) -> Plan {
     retire.is_unused(removal.path, result.outcome, situation.built)
   }
 
+  // That goes for a merge's result too, even if it's held.
+  claim every removal in result.removals { retire.is_unnamed_by(removal.path, situation.merged) }
+
+  claim every upload in result.uploads { respects_client(situation, upload) }
+
   // A folder that's in use only loses the page that it shows once the build's own is live there.
   claim every removal in result.removals {
     every name: Text {
@@ -68,7 +73,9 @@ pub fn make(situation: Situation) -> Plan {
   release = situation.release()
   var uploads = plan.permitted_uploads(situation, release)
   for path, upload in plan.permitted_uploads(situation, redirects.wanted) { uploads[path] = upload }
+  prove every _, upload in uploads { respects_client(situation, upload) }
   plan.schedule(uploads)
+  prove every upload in plan.uploads { respects_client(situation, upload) }
 
   Retirement { removals, waiting, conflicts } =
     retire.plan(situation, redirects, plan.renewed_folders(situation), edit plan.outcome)
@@ -78,6 +85,18 @@ pub fn make(situation: Situation) -> Plan {
   })
 
   Plan { ..plan, removals, waiting, kept, broken, conflicts: plan.conflicts + conflicts }
+}
+
+// Whether an upload replaces the version that was surveyed, and that's the publisher's own, or is
+// approved by name, or else is replaced by its merge and goes on record as one.
+spec fn respects_client(situation: Situation, upload: Upload) -> Bool {
+  path = upload.permit.path
+  on_host = situation.hosted.get(path)?.etag
+  upload.permit.expected == on_host
+    and (situation.permit(path) is not none
+      or (identical(situation.merged.get(path), upload.version)
+        and situation.built.has(path)
+        and upload.merged_with == situation.built.get(path)?.hash))
 }
 
 spec fn is_uploaded(uploads: [Upload], path: Text) -> Bool {
@@ -136,25 +155,36 @@ fn Plan.permitted_uploads(
   wanted: Map<Text, Version>,
 ) -> Map<Text, Upload> {
   claim every path, upload in result { upload.permit.path == path }
-  claim identical(@outcome, old @outcome)
+  claim every _, upload in result { respects_client(situation, upload) }
+  claim identical(@outcome, old @outcome) and identical(@uploads, old @uploads)
 
   var uploads = Map<Text, Upload>()
   for path, version in wanted {
+    invariant every known, upload in uploads {
+      upload.permit.path == known and respects_client(situation, upload)
+    }
+
     if situation.hosted.get(path)?.hash == version.hash { continue }
-    if situation.permit(path) is some(permit) {
-      uploads[path] = Upload { permit, version }
-    } else if situation.merge_permit(path) is some(permit) {
-      uploads[path] = Upload {
-        permit,
-        version: situation.merged[path],
-        merged_with: situation.built[path].hash,
-      }
-    } else {
-      @conflicts.push(situation.conflict(path))
+    match permitted_upload(situation, path, version) {
+      some(upload) => uploads[path] = upload
+      none => @conflicts.push(situation.conflict(path))
     }
   }
 
   uploads
+}
+
+fn permitted_upload(situation: Situation, path: Str, version: Version) -> Upload? {
+  claim if result is some(upload) {
+    upload.permit.path == path and respects_client(situation, upload)
+  }
+
+  if situation.permit(path) is some(permit) { return Upload { permit, version } }
+  Upload {
+    permit: try situation.merge_permit(path),
+    version: situation.merged[path],
+    merged_with: situation.built[path].hash,
+  }
 }
 
 fn Plan.schedule(edit self, uploads: Map<Text, Upload>) {
@@ -162,6 +192,10 @@ fn Plan.schedule(edit self, uploads: Map<Text, Upload>) {
   claim every path: Text {
     is_uploaded(@uploads, path)
       or identical(@outcome.files.get(path), (old @outcome).files.get(path))
+  }
+
+  claim if (old @uploads).is_empty() {
+    every upload in @uploads { identical(uploads.get(upload.permit.path), upload) }
   }
 
   changes = Map.of_pairs(uploads.map((path, upload) => (copy path, copy upload.version.document)))

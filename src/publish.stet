@@ -31,6 +31,8 @@ pub data Publisher {
 }
 
 fn Publisher.look(edit self) -> Situation {
+  claim if succeeds and old @merger is none { result.merged.is_empty() }
+
   hosted = @surveyor.survey(@build.files, edit @ledger)
 
   // An approval lapses once its file has changed, which may be by a write that wasn't confirmed.

@@ -28,6 +28,7 @@ pub fn plan(
   edit site: Site,
 ) -> Retirement {
   claim every removal in result.removals { is_unused(removal.path, site, situation.built) }
+  claim every removal in result.removals { is_unnamed_by(removal.path, situation.merged) }
   claim every removal in result.removals { may_go(situation, redirects, old site, removal.path) }
 
   claim every removal in result.removals {
@@ -82,13 +83,19 @@ fn Retirement.choose(
     every _, version in situation.built { spares(version.document, path, site, renewed) }
   }
 
+  claim every path in result {
+    every _, version in situation.merged { spares(version.document, path, site, renewed) }
+  }
+
   var unwanted = @find_unwanted(situation, redirects, renewed, site)
   spec candidates = unwanted
   @keep_for_site(site, renewed, edit unwanted)
   spec after_site = unwanted
   @keep_for_build(situation.built, site, renewed, edit unwanted)
   prove is_pruned(candidates, unwanted)
+  spec after_build = unwanted
   @keep_for_build(situation.merged, site, renewed, edit unwanted)
+  spec after_merges = unwanted
   prove is_pruned(candidates, unwanted)
   @keep_conflicts(situation, edit unwanted)
   prove is_pruned(candidates, unwanted)
@@ -96,7 +103,10 @@ fn Retirement.choose(
   @keep_all_but(removable, edit unwanted)
   paths = still_unwanted(removable, unwanted)
   prove is_pruned(candidates, unwanted)
-  prove every path, _ in unwanted { after_site.has(path) }
+  prove every path, _ in unwanted {
+    after_merges.has(path) and after_build.has(path) and after_site.has(path)
+  }
+
   prove every path, document in site.files {
     candidates.has(path) or spares_all(document, unwanted, site, renewed)
   }
@@ -115,6 +125,10 @@ fn Retirement.choose(
     spares_all(version.document, unwanted, site, renewed)
   }
 
+  prove every _, version in situation.merged {
+    spares_all(version.document, unwanted, site, renewed)
+  }
+
   prove every path in paths { unwanted.has(path) and candidates.has(path) }
   paths
 }
@@ -124,6 +138,10 @@ pub spec fn is_unused(path: Text, site: Site, built: Map<Text, Version>) -> Bool
   not built.has(path)
     and (every _, document in site.files { not document.refers_to(path) })
     and (every _, version in built { not version.document.refers_to(path) })
+}
+
+pub spec fn is_unnamed_by(path: Text, versions: Map<Text, Version>) -> Bool {
+  every _, version in versions { not version.document.refers_to(path) }
 }
 
 // Whether a name is in use, in the build or on the site, and would lead to `path` if that had
