@@ -29,7 +29,12 @@ spec fn is_loaded_or_linked(link: BrokenLink, document: Document) -> Bool {
 }
 
 // Returns those on `site`, and those that the build's files would have even if all of it were live.
-pub fn find(site: Site, built: Map<Text, Version>) -> List<BrokenLink> {
+// A file that's in `merged` is judged by that result.
+pub fn find(
+  site: Site,
+  built: Map<Text, Version>,
+  merged: Map<Text, Version> = Map(),
+) -> List<BrokenLink> {
   claim every link: BrokenLink {
     if is_broken(link, site) { result.has(link) }
   }
@@ -60,7 +65,7 @@ pub fn find(site: Site, built: Map<Text, Version>) -> List<BrokenLink> {
         or (built.has(link.file) and not site.files.has(site.shown(link.target)))
     }
 
-    found.extend(missing_from(file, version.document, site, built))
+    found.extend(missing_from(file, (merged.get(file) else version).document, site, built))
   }
 
   found.into_list()

@@ -70,8 +70,7 @@ pub fn make(situation: Situation) -> Plan {
 
   var plan = Plan { outcome: situation.live_site() }
   redirects = redirects.merge(situation)
-  release = situation.release()
-  var uploads = plan.permitted_uploads(situation, release)
+  var uploads = plan.permitted_uploads(situation, situation.built)
   for path, upload in plan.permitted_uploads(situation, redirects.wanted) { uploads[path] = upload }
   prove every _, upload in uploads { respects_client(situation, upload) }
   plan.schedule(uploads)
@@ -79,7 +78,7 @@ pub fn make(situation: Situation) -> Plan {
 
   Retirement { removals, waiting, conflicts } =
     retire.plan(situation, redirects, plan.renewed_folders(situation), edit plan.outcome)
-  broken = broken.find(plan.outcome, release)
+  broken = broken.find(plan.outcome, situation.built, situation.merged)
   kept = situation.merged.keys().filter(path => {
     not plan.held.has(path) and situation.merged[path].hash != situation.built.get(path)?.hash
   })
@@ -164,7 +163,10 @@ fn Plan.permitted_uploads(
       upload.permit.path == known and respects_client(situation, upload)
     }
 
-    if situation.hosted.get(path)?.hash == version.hash { continue }
+    if situation.hosted.get(path)?.hash == (situation.merged.get(path) else version).hash {
+      continue
+    }
+
     match permitted_upload(situation, path, version) {
       some(upload) => uploads[path] = upload
       none => @conflicts.push(situation.conflict(path))

@@ -45,14 +45,7 @@ pub fn Situation.resolve_names(edit self) {
   for path, edit file in @hosted { script_names.resolve(path, edit file.document) }
 }
 
-// Returns the build as it should be on the host, which is with the client's edits where they merge.
-pub fn Situation.release(self) -> Map<Text, Version> {
-  var files = copy @built
-  for path, version in @merged { files[path] = version }
-  files
-}
-
-// Whether the host has a built file as it should be.
+// Whether the host has the build's version of a file, or the result if that's merged.
 pub fn Situation.is_live(self, path: Str) -> Bool {
   @hosted.get(path)?.hash == (@merged.get(path) else @built.get(path))?.hash
 }
