@@ -14,7 +14,8 @@
 2. Every redirect reaches a real page in exactly one hop.
 3. A file that the client changed on the host is never overwritten or removed without approval.
    `--merge` only approves a version that has their edits. No edit is lost by a merge, a later
-   release, an interrupted run or its being made during a run, unless `--approve` names that version.
+   release, an interrupted run or its being made during a run, unless `--approve` names that
+   version.
 4. A file is retired only when nothing needs it.
 5. A menu never mentions a new page before that page is there.
 6. An old address stays alive until the agency says that it's gone.
@@ -45,7 +46,8 @@ to it.
 - The build's own index page counts as live when the host has the build's version of it, or with
   `--merge`, the result of merging that.
 - A folder on the left of a move means the page that it shows when each run begins. So if it has two
-  index pages and `/f/ -> gone` stays in the file, one run retires the first, and the next the second.
+  index pages and `/f/ -> gone` stays in the file, one run retires the first, and the next the
+  second.
 - A redirect to a folder outlives an index page that's gone, if the build has its own page there.
 - Fonts, scripts, video and icons count as needed, as images and stylesheets do, in HTML, XHTML,
   SVG and CSS.

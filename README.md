@@ -2,7 +2,8 @@
 
 Publishes a built static site to a host that changes one file at a time. Images and styles go up
 before the pages that use them, and new pages before the menus that mention them. Moved pages leave
-redirects, old files come down once nothing refers to them, and the client's own edits are kept.
+redirects, old files come down once nothing refers to them, and the client's own edits are kept,
+or merged into each release.
 
 ## Try it
 
@@ -47,6 +48,8 @@ run, run it again. `HOST_URL` is the host's interface, and `HOST_TOKEN` is its b
 | `--state DIR` | The record of what was published. Required. Keep one for each site, and keep it between runs. |
 | `--moves FILE` | Lines such as `old.html -> /new/` and `sale.html -> gone`. Earlier releases' moves needn't be repeated. |
 | `--approve PATH@VERSION` | Overrides one change by the client, as the report spells it. May be repeated. |
+| `--merge` | Merges the client's edits to HTML and CSS files with the build's changes. See [Merging](#merging). |
+| `--copies DIR` | For `plan`. Saves the versions behind each `conflict` and `kept` line. DIR has to be new or empty, and outside the build. |
 | `--settle TIME` | How long the host may take to act on a write that it didn't answer. A run waits this long if the last one left such a write. The default is `1m`. |
 | `--timeout TIME` | How long the listing, or one download, may take. The default is `10m`. |
 
@@ -55,16 +58,51 @@ A run ends with a line for each thing that's left:
 | Line | Meaning |
 |-|-|
 | `waiting` | The file has left the build, but something refers to it, or it's a page that no move mentions. |
-| `conflict` | The client changed the file. Copy their version into the build, or approve losing it. |
+| `kept` | With `--merge`, the file differs from the build's by the client's edits. |
+| `conflict` | The client changed the file. Merge it, copy their version into the build, or approve losing it. |
 | `held` | Publishing the file would break a rule, as when its image is missing. |
 | `broken` | A link, an asset or a redirect leads nowhere. |
 
-The exit code is 0 if nothing is left but waiting files, 1 for any other such line, 2 for a mistake
-in the command or its files, and 3 if the run had to stop.
+The exit code is 0 if nothing is left but waiting and kept files, 1 for any other such line, 2 for a
+mistake in the command or its files, and 3 if the run had to stop.
 
 A run stops, without another try, if the listing or a download passes `--timeout`. It also stops if
 the listing, or a file on the host that's read for its references, passes 256 MiB. Files that are
-only compared, such as videos, may have any size.
+only compared, such as videos, may have any size. A build is refused if a file that's read for its
+references passes 256 MiB.
+
+## Merging
+
+`--merge` covers an .html, .htm, .xhtml or .css file that's in the build, and that the client has
+edited. Its *base* is the build's version that `publish` last uploaded, merged, kept or found there.
+Every `publish` keeps the bases in the state folder's bases/. If an older state folder has none, the
+build's file serves while it's still what was published.
+
+The host's version and the build's are each compared with the base, in pieces that end after a line
+feed, `>` or `}`. The result has both sides' changes, and one that both made is taken once.
+Different changes clash unless a piece that neither side changed lies between them.
+
+- **Lining up.** As many pieces as possible count as unchanged. Where that leaves a choice, it works
+  from the top, and takes the first of these steps that loses none of them: go on adding after an
+  addition or a replacement, or removing after a removal; keep a piece; replace one; remove one; add
+  one. So among identical blocks, an edit can be taken for one to the block's twin.
+- **The limit.** Each of the three versions may have 210,000 pieces and 16 MiB. Any file of 200 KB
+  is within that, however much has changed, and a merge at the limit takes about 4 seconds. There's
+  no limit while the build's version is still the base, since there's nothing to work out.
+
+A result that differs from the host's version goes up as `merge PATH`, in the order that its own
+references call for, and may be held. It's still the client's work: later releases merge it again,
+and without `--merge` it's a conflict, until it's just the build's version. `--approve` outranks
+`--merge`, and uploads the build's version.
+
+It's a conflict if the changes clash, the client added or deleted the file, it has left the build,
+any version or the result is a redirect, there's no base, or it's past the limit. If the client
+edits a file after a write that was never confirmed, either version may be the base, and it's a
+conflict unless both give the same result.
+
+`plan --copies DIR` saves the host's version as DIR/client/PATH and the base as DIR/base/PATH, where
+those exist. Only the four kinds of file above have a base. While it runs, DIR/downloads holds all
+that it downloads. A copy that can't be saved stops the run.
 
 ## Pages
 
@@ -115,8 +153,9 @@ reference to a folder counts as one to the first index page that it has, before 
 - A plan never retires a file that's in the build, or one that anything in the build or left on the
   site needs, links to, mentions or redirects to by its own name.
 - If any of those names a folder, a plan only retires the page that it shows when the build has an
-  index page there, which the host already has or the plan uploads. That a page which is gone then
-  does come down is only tested.
+  index page there, which the host already has or the plan uploads, merged or not. That a page which
+  is gone then does come down is only tested.
+- Nor does it retire a file that a merge's result names, even if that merge is held.
 - A plan never retires a page unless the moves file says that some page is gone. Even then, the page
   has to be in that file, or be a redirect, or have its contents elsewhere in the build. That its
   moves really end at one that's gone is only tested.
@@ -124,19 +163,32 @@ reference to a folder counts as one to the first index page that it has, before 
   That site has every file on the host that the plan doesn't change.
 
 **Proved of the client's work**
-- Leave to change a file is given exactly when the host's version is the one on record as published,
-  or an approval names that file and version. Versions are told apart by 12 hex digits of a hash.
+- Apart from merges, leave to change a file is given exactly when the host's version is the one on
+  record as published, or an approval names that file and version. Versions are told apart by 12 hex
+  digits of a hash. Any other upload in a plan is that file's merge, in place of the surveyed
+  version.
 - Every write is sent to the address of the file that leave was given for, and tells the host to
   refuse it if that file is any other version. No approval is left for a file once a write of it is
   confirmed.
-- A version goes on record in just two ways. One is that the host confirms an upload. The other is
-  that a survey finds contents that the publisher built, set out to send, or left there and hasn't
-  set out to change. A record is only dropped for a removal that was confirmed, or that was intended
-  and is found to have happened.
+- A version comes to count as published in just two ways. One is that the host confirms an upload,
+  other than a merge that differs from the build's version. The other is that a survey finds
+  contents that the publisher built, set out to send unmerged, or has on record and hasn't set out
+  to change. A record is only dropped for a removal that was confirmed, or that was intended and is
+  found to have happened.
 - Every confirmed write is recorded and saved before the run goes on, with or without an ETag.
 - Downloaded contents are paired with the ETag that came with them, if one did. That a survey then
   hands each pair to the right record, and that what's saved reads back, is only tested.
 - `plan` never writes to the host.
+
+**Proved of merging**
+- Nothing is merged unless merging is on, and then only an HTML, XHTML or CSS file that's in the
+  build, on the host and on record.
+- A merge cuts the three versions into matching sections, leaving out no byte. In each section that
+  the client changed, the result has their version, and in each that the build changed, the build's.
+  That the cuts are where the rule above puts them is only tested.
+- A merge is made from a base and a build's file that have the expected hashes. Which base is
+  expected, through releases and interruptions, and that the third version is the one that was
+  surveyed, are only tested.
 
 **Proved of interruptions and ending**
 - Before a round of writes, the ledger is saved with those files, and marked as having a write in
@@ -156,13 +208,14 @@ reference to a folder counts as one to the first index page that it has, before 
 
 **Only tested:** which files are pages, finding references and resolving their names, which page a
 folder means in a move, that a download is the whole file, the order of pages and menus, merging
-redirects, the wording of the report, and resuming. So is that a run does its job at all, since most
-of the proofs would hold of one that changed nothing. The tests run the program against a fake host
-that checks the rules after every write, through random histories of releases and client edits on
-hosts with different kinds of ETag, and through kills, power cuts and lost or late calls. The order
-of menus is tried on every way of linking three pages, and merged redirects and references to
-folders are compared with models. Scripts run the built program on a site of 2,000 pages, and
-against replies that never end or are just at the size limit.
+redirects, copies, the wording of the report, and resuming. So is that a run does its job at all,
+since most of the proofs would hold of one that changed nothing. The tests run the program against a
+fake host that checks the rules after every write, through random histories of releases and client
+edits on hosts with different kinds of ETag, and through kills, power cuts and lost or late calls.
+The order of menus is tried on every way of linking three pages, and merged redirects and references
+to folders are compared with models. So are lining pieces up, merging them, and a page's history of
+edits and merges. Scripts run the built program on a site of 2,000 pages, against replies that never
+end or are just at the size limit, and on the largest files, merges and copies.
 
 **Beyond it**
 - It can't see a file name that a script puts together as it runs. It also misses one that depends
@@ -172,7 +225,9 @@ against replies that never end or are just at the size limit.
   image during the final removals, or deletes one during the uploads, that's reported and not
   prevented.
 - It believes a host that confirms a write. If the host then drops an image, the pages that show it
-  may already be up when the next survey notices.
+  may already be up when the next survey notices. If it drops a merge, that looks as if the client
+  had undone the build's changes.
+- A merge knows nothing of HTML or CSS, so changes that don't clash can still make a wrong page.
 - If a write is never confirmed, and the client puts back just what was there before, with the same
   ETag or as no file at all, that looks like a write that didn't land, and it's sent again. A host
   that carries out such a write late can undo their change in the same way.
