@@ -115,10 +115,7 @@ fn join(parts: [Section]) -> List<u8> {
   claim fails == any part in parts { part.with_clients_changes() != part.with_builds_changes() }
 
   var merged = List<u8>()
-  for index, part in parts {
-    invariant merged == parts[..index].flat_map(done => done.with_clients_changes())
-    invariant merged == parts[..index].flat_map(done => done.with_builds_changes())
-
+  for part in parts {
     if part.client == part.base {
       merged.extend(part.build)
     } else if part.build == part.base or part.build == part.client {

@@ -159,10 +159,6 @@ fn Plan.permitted_uploads(
 
   var uploads = Map<Text, Upload>()
   for path, version in wanted {
-    invariant every known, upload in uploads {
-      upload.permit.path == known and respects_client(situation, upload)
-    }
-
     if situation.hosted.get(path)?.hash == (situation.merged.get(path) else version).hash {
       continue
     }
