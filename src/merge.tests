@@ -1,4 +1,3 @@
-import arrays
 import random
 
 fn merged(base: Str, client: Str, build: Str) -> Text {
@@ -66,7 +65,8 @@ fn slow_merge(base: [Text], client: [Text], build: [Text]) -> Text {
   var result = "", start = 0
   for at in 0..=base.size {
     if at < base.size and (at % 2 == 0 or client[at] == "" or build[at] == "") { continue }
-    [was, theirs, ours] = arrays.map([base, client, build], slots => slots[start..at].join(""))
+    was = base[start..at].join("")
+    (theirs, ours) = (client[start..at].join(""), build[start..at].join(""))
     if theirs != was and ours != was and theirs != ours { return "clash" }
     result += (if theirs != was { theirs } else { ours }) + (base.get(at) else "")
     start = at + 1
