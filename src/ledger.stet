@@ -47,6 +47,10 @@ pub fn load(folder: Path, host: Str) -> Ledger {
     fail Failure.bad_input("the ledger is damaged: {e}")
   }
 
+  if Size.of(ledger.last_entry) is none {
+    fail Failure.bad_input("the ledger is damaged: last_entry is out of range")
+  }
+
   // An agency has many clients, and one's site mustn't be published over another's.
   if ledger.host != host {
     fail Failure.bad_input("the state folder belongs to another host, {ledger.host}")

@@ -61,6 +61,12 @@ test "a damaged ledger isn't taken for an empty one" {
   expect load(".", "https://host.example") fails :bad_input(_)
 }
 
+test "a ledger whose count of entries can't go on is damaged" {
+  io.save("ledger.json", `{"host": "https://host.example", "last_entry": 9223372036854775807}`)
+  io.save("journal.jsonl", `{"number": 1, "path": "a.html"}`)
+  expect load(".", "https://host.example") fails :bad_input(_)
+}
+
 test "contents that were published or built are the publisher's, under any ETag" {
   var ledger = with_one_page()
   ledger.observe("a.html", version(each("first", "second"), 2), built_hash: "second")
