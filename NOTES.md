@@ -1,13 +1,12 @@
 # Notes
 
 ## Open questions about the spec
-- **What's the base after a write that was never confirmed, if the client then edits the file?**
-  They may have started from either version, and a wrong guess could undo their edit. So it's merged
-  only if both bases give the same result. Otherwise it's a conflict, as if it had no base.
-- **Does the build's version of a merged file still keep files from being retired?** Here it does,
-  as well as the result, since `--approve` would need them. Holds and broken links go by the result.
-- **Should `--copies` save a base for files that can't be merged?** Here only .html, .htm, .xhtml
-  and .css files have one, so that the state folder doesn't hold every image and video.
+- **Should a menu go up if it mentions a new page that's skipped?** The ticket says that the rest of
+  the release goes ahead, but rule 5 comes first. So the menu is held, as is a page that needs a
+  skipped image which the host lacks (rule 1). A sitemap or a search index that lists a draft counts
+  as a menu. A link to a skipped file that isn't a page holds nothing, and is reported as broken.
+- **Does the build's version of a skipped file keep files from being retired?** Here it does, as
+  well as the host's version, since a later run without `--skip` would need them.
 
 ## Rules that must always hold
 1. A live page never refers to an image or a stylesheet that hasn't arrived.
@@ -26,6 +25,7 @@
 11. A merged file obeys all of these rules by what the result refers to.
 12. A conflict's copy is the very version that its `--approve` names, and no copy is saved outside
     the folder that was given.
+13. A run never writes or removes a skipped file on the host. The other rules hold all the same.
 
 The client can break rules 1 and 2 by editing the host. The publisher reports that, and never adds
 to it.
@@ -79,8 +79,9 @@ to it.
   is lost, files that differ are conflicts, and files that have left the build are never retired.
 - `plan` looks one round ahead. A move that's blocked only by a redirect that's about to be retired
   shows as held, though `publish` goes on to make it.
-- Everything in the build is published but `.git`. A build with no pages is refused. So is one with
-  a file over 256 MiB that's read for its references, by `plan` as well as `publish`.
+- Everything in the build is published but `.git` and what's skipped. A build with no pages is
+  refused. So is one with a file over 256 MiB that's read for its references, by `plan` as well as
+  `publish`. Skipped files count for both.
 - A file can't be replaced by a folder of the same name in one release, since uploads go first.
 - A name that a server could read as `..`, such as `..;a.html`, stops a run that has to send or read
   that file, with exit code 2.
@@ -100,3 +101,15 @@ to it.
   back to any earlier version is theirs.
 - A base that's missing or damaged is no base, unless the build has those contents.
 - An `--approve` that has lapsed doesn't stop a merge.
+- If the client edits a file after a write that was never confirmed, either version may be the base.
+  It's merged only if both give the same result, and is otherwise a conflict.
+- The build's version of a merged file keeps files from being retired, as well as the result. Holds
+  and broken links go by the result.
+- Only files that can be merged have a base.
+- The host's version of a skipped file is part of the live site. It keeps what it refers to, and its
+  broken links are reported. If it's a redirect, the page that it leads to can't become one.
+- A skipped file that the host lacks is missing, even if it's in the build. What needs it or would
+  redirect to it is held. So are the menus that mention it, if it's a page that was never published.
+- Moves are worked out as if nothing were skipped. So older redirects to a skipped page follow its
+  move, and a page that's renamed to a skipped address is held until that's on the host.
+- A skipped file is only downloaded if it's read for its references.
