@@ -2,6 +2,7 @@
 import ./document { Document, Version }
 import ./folders
 import ./live { Site }
+import ./skips { Skips }
 
 pub data BrokenLink { file: Text, target: Text, fault: Fault }
 
@@ -28,12 +29,13 @@ spec fn is_loaded_or_linked(link: BrokenLink, document: Document) -> Bool {
   }
 }
 
-// Returns those on `site`, and those that the build's files would have even if all of it were live.
-// A file that's in `merged` is judged by that result.
+// Returns those on `site`, and those that the build's files would have even if all of it were live,
+// apart from what's skipped. A file that's in `merged` is judged by that result.
 pub fn find(
   site: Site,
   built: Map<Text, Version>,
   merged: Map<Text, Version> = Map(),
+  skips: Skips = Skips(),
 ) -> List<BrokenLink> {
   claim every link: BrokenLink {
     if is_broken(link, site) { result.has(link) }
@@ -49,7 +51,7 @@ pub fn find(
       found.has(link) == (is_broken(link, site) and not _rest.has(link.file))
     }
 
-    found.extend(missing_from(file, document, site, Map()))
+    found.extend(missing_from(file, document, site, Map(), skips))
     if document.destination() is some(target) and not site.reaches_real_page(target) {
       found.put(BrokenLink { file, target, fault: :bad_redirect })
     }
@@ -65,21 +67,23 @@ pub fn find(
         or (built.has(link.file) and not site.files.has(site.shown(link.target)))
     }
 
-    found.extend(missing_from(file, (merged.get(file) else version).document, site, built))
+    if skips.covers(file) { continue }
+    found.extend(missing_from(file, (merged.get(file) else version).document, site, built, skips))
   }
 
   found.into_list()
 }
 
-spec fn is_missing(name: Text, site: Site, built: Map<Text, Version>) -> Bool {
+spec fn is_missing(name: Text, site: Site, built: Map<Text, Version>, skips: Skips) -> Bool {
   not site.files.has(site.shown(name))
-    and every file in folders.tried_for(name) { not built.has(file) }
+    and every file in folders.tried_for(name) { not built.has(file) or skips.covers(file) }
 }
 
-fn exists(name: Str, site: Site, built: Map<Text, Version>) -> Bool {
-  claim result == not is_missing(name, site, built)
+fn exists(name: Str, site: Site, built: Map<Text, Version>, skips: Skips) -> Bool {
+  claim result == not is_missing(name, site, built, skips)
 
-  site.reaches_file(name) or folders.meanings(name).any(file => built.has(file))
+  site.reaches_file(name)
+    or folders.meanings(name).any(file => built.has(file) and not skips.covers(file))
 }
 
 fn missing_from(
@@ -87,12 +91,13 @@ fn missing_from(
   document: Document,
   site: Site,
   built: Map<Text, Version>,
+  skips: Skips,
 ) -> List<BrokenLink> {
   claim every link: BrokenLink {
     result.has(link)
       == (link.file == file
         and is_loaded_or_linked(link, document)
-        and is_missing(link.target, site, built))
+        and is_missing(link.target, site, built, skips))
   }
 
   var found = List<BrokenLink>()
@@ -101,12 +106,12 @@ fn missing_from(
       found.has(link)
         == (link.file == file
           and is_loaded_or_linked(link, document)
-          and is_missing(link.target, site, built)
+          and is_missing(link.target, site, built, skips)
           and link.fault is :missing_asset
           and not _rest.has(link.target))
     }
 
-    if not exists(target, site, built) {
+    if not exists(target, site, built, skips) {
       found.push(BrokenLink { file, target, fault: :missing_asset })
     }
   }
@@ -116,11 +121,11 @@ fn missing_from(
       found.has(link)
         == (link.file == file
           and is_loaded_or_linked(link, document)
-          and is_missing(link.target, site, built)
+          and is_missing(link.target, site, built, skips)
           and (link.fault is :missing_asset or not _rest.has(link.target)))
     }
 
-    if not exists(target, site, built) {
+    if not exists(target, site, built, skips) {
       found.push(BrokenLink { file, target, fault: :missing_page })
     }
   }

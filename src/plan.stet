@@ -27,6 +27,7 @@ pub data Plan {
   // The files that differ from the build's by the client's edits, once the plan has been carried
   // out.
   kept: List<Text> = [],
+  skipped: List<Text> = [],  // only those that are in the build
   conflicts: List<Conflict> = [],
   broken: List<BrokenLink> = [],
   // The site once the plan has been carried out.
@@ -68,7 +69,8 @@ pub fn make(situation: Situation) -> Plan {
     if address.is_page(removal.path) { redirects.may_be_gone(situation, removal.path) }
   }
 
-  var plan = Plan { outcome: situation.live_site() }
+  skipped = situation.built.keys().filter(path => situation.skips.covers(path))
+  var plan = Plan { skipped, outcome: situation.live_site() }
   redirects = redirects.merge(situation)
   var uploads = plan.permitted_uploads(situation, situation.built)
   for path, upload in plan.permitted_uploads(situation, redirects.wanted) { uploads[path] = upload }
@@ -78,7 +80,7 @@ pub fn make(situation: Situation) -> Plan {
 
   Retirement { removals, waiting, conflicts } =
     retire.plan(situation, redirects, plan.renewed_folders(situation), edit plan.outcome)
-  broken = broken.find(plan.outcome, situation.built, situation.merged)
+  broken = broken.find(plan.outcome, situation.built, situation.merged, situation.skips)
   kept = situation.merged.keys().filter(path => {
     not plan.held.has(path) and situation.merged[path].hash != situation.built.get(path)?.hash
   })
@@ -146,8 +148,8 @@ pub fn Plan.next_steps(self) -> List<Step> {
   steps
 }
 
-// Returns an upload for each wanted file that the host lacks, unless the client's work is in the
-// way.
+// Returns an upload for each wanted file that the host lacks, unless it's skipped or the client's
+// work is in the way.
 fn Plan.permitted_uploads(
   edit self,
   situation: Situation,
@@ -159,6 +161,7 @@ fn Plan.permitted_uploads(
 
   var uploads = Map<Text, Upload>()
   for path, version in wanted {
+    if situation.skips.covers(path) { continue }
     if situation.hosted.get(path)?.hash == (situation.merged.get(path) else version).hash {
       continue
     }

@@ -536,3 +536,105 @@ test "an index page that has the client's edits takes its folder over from one t
   )
   expect plan.removals.map(removal => copy removal.path) == ["f/index.html"]
 }
+
+// ## Skipped files
+
+test "a skipped file is left alone and isn't a problem, wherever it is and whatever is approved" {
+  path = each("a.html", "a.png")
+  built: List<(Str, Str)> = each([], [(path, "<img src=missing.png>")])
+  var situation = situation_of(
+    built: built + [("index.html", "home")],
+    published: each([], [(path, "old")]),
+    by_client: each([], [(path, "edited")]),
+    moves: if built.is_empty() { each("", "a.html -> index.html", "a.html -> gone") } else { "" },
+    skip: ["a.*"],
+  )
+  if each(false, true) { situation.approvals.push(situation.conflict(path).approval) }
+  plan = make(situation)
+  expect plan.all_steps().map(step => Text(step.path())) == ["index.html"]
+  expect plan.skipped == built.map(file => Text(file.0))
+  expect plan.waiting.is_empty() and plan.conflicts.is_empty()
+  expect plan.held.is_empty() and plan.broken.is_empty()
+}
+
+test "a page that needs a skipped image is held, unless the host has some version of that" {
+  built: [(Str, Str)] = [("a.html", "<img src=b.png>"), ("b.png", "new")]
+  plan = make(situation_of(built, skip: ["b.png"]))
+  expect plan.uploads.is_empty()
+    and plan.held.into_list() == [("a.html", :blocked(:lacks("b.png")))]
+  expect plan.broken == [BrokenLink { file: "a.html", target: "b.png", fault: :missing_asset }]
+
+  hosted = make(situation_of(built, by_client: [("b.png", "theirs")], skip: ["b.png"]))
+  expect hosted.uploaded() == ["a.html"] and hosted.broken.is_empty()
+}
+
+test "a move to a skipped page is held, unless the host has a real page there" {
+  on_host: List<(Str, Str)> = each([], [("b.html", "theirs")], [("b.html", redirect_to("c.html"))])
+  plan = make(
+    situation_of(
+      built: [("b.html", "new")],
+      published: [("a.html", "old"), ("c.html", "other")],
+      by_client: on_host,
+      moves: "a.html -> b.html",
+      skip: ["b.html"],
+    )
+  )
+  is_real = on_host.any(file => file.1 == "theirs")
+  expect plan.uploaded().has("a.html") == is_real and plan.held.has("a.html") != is_real
+}
+
+test "a page stays where it is while a skipped redirect leads to it" {
+  is_gone = each(false, true)
+  plan = make(
+    situation_of(
+      built: [("c.html", "new")],
+      published: [("a.html", redirect_to("b.html")), ("b.html", "old")],
+      moves: if is_gone { "b.html -> gone" } else { "b.html -> c.html" },
+      skip: ["a.html"],
+    )
+  )
+  expect plan.uploaded() == ["c.html"] and plan.removals.is_empty()
+  expect plan.waiting.has("b.html") == is_gone and plan.held.has("b.html") != is_gone
+}
+
+test "older redirects follow a skipped page's move" {
+  plan = make(
+    situation_of(
+      built: [("c.html", "new")],
+      published: [("a.html", redirect_to("b.html")), ("b.html", "old")],
+      moves: "b.html -> c.html",
+      skip: ["b.html"],
+    )
+  )
+  expect plan.uploaded() == ["c.html", "a.html"] and plan.held.is_empty()
+}
+
+test "both versions of a skipped file keep what they refer to, and only the host's is broken" {
+  plan = make(
+    situation_of(
+      built: [("a.html", "<img src=b.png><a href=x.html>")],
+      published: [
+        ("a.html", "<img src=c.png><a href=y.html>"),
+        ("b.png", ""),
+        ("c.png", ""),
+        ("d.png", ""),
+      ],
+      skip: ["a.html"],
+    )
+  )
+  expect plan.removals.map(removal => copy removal.path) == ["d.png"]
+  expect plan.waiting.keys().sorted() == ["b.png", "c.png"]
+  expect plan.broken == [BrokenLink { file: "a.html", target: "y.html", fault: :missing_page }]
+}
+
+test "a skipped index page that isn't live doesn't take its folder over from one that's gone" {
+  plan = make(
+    situation_of(
+      built: [("index.html", "<a href=f/>"), ("f/index.php", "new")],
+      published: [("index.html", "<a href=f/>"), ("f/index.html", "old")],
+      moves: "f/index.html -> gone",
+      skip: ["*.php"],
+    )
+  )
+  expect plan.all_steps().is_empty() and plan.waiting.keys() == ["f/index.html"]
+}

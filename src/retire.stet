@@ -344,6 +344,7 @@ type Standing = stays | fate_unknown | unwanted
 
 fn standing(situation: Situation, redirects: Redirects, path: Str, document: Document) -> Standing {
   if situation.built.has(path) or redirects.wanted.has(path) { return :stays }
+  if situation.skips.covers(path) { return :stays }
   if redirects.gone.has(path) { return :unwanted }
 
   is_clients_own = not situation.ledger.published.has(path)

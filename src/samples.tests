@@ -6,6 +6,7 @@ import ./moves { parse }
 import ./permit { ETag, Published }
 import ./scan
 import ./situation { HostedFile, Situation }
+import ./skips { Pattern, Skips }
 
 pub fn home() -> Home {
   Home.parse("https://example.com") else panic("that's an address")
@@ -18,8 +19,15 @@ pub fn situation_of(
   by_client: [(Str, Str)] = [],
   moves: Str = "",
   merged: [(Str, Str)] = [],
+  skip: List<Pattern> = [],
 ) -> Situation {
-  var situation = Situation { built: Map(), hosted: Map(), ledger: Ledger.new("host") }
+  var situation = Situation {
+    built: Map(),
+    hosted: Map(),
+    ledger: Ledger.new("host"),
+    skips: Skips(skip),
+  }
+
   for (path, contents) in built { situation.built[path] = version_of(path, contents) }
   for (path, contents) in published {
     situation.hosted[path] = hosted(path, contents, `"published"`)

@@ -6,6 +6,7 @@ import ./live { Site }
 import ./moves { Fate }
 import ./permit { Approval, ETag, Permit }
 import ./script_names { ScriptNames }
+import ./skips { Skips }
 
 // `hash` is none for a file that only concerns the client, such as a photo that they uploaded.
 pub data HostedFile {
@@ -22,6 +23,8 @@ pub data Situation {
   ledger: Ledger,
   fates: Map<Text, Fate> = Map(),
   approvals: List<Approval> = [],
+  // Skipped files are still in `built` and `hosted`, since the rules go by what they refer to.
+  skips: Skips = Skips(),
   // With --merge, the result for each built file that the client has edited, unless it's a
   // conflict.
   merged: Map<Text, Version> = Map(),
