@@ -75,7 +75,7 @@ pub fn make(situation: Situation) -> Plan {
   var uploads = plan.permitted_uploads(situation, situation.built)
   for path, upload in plan.permitted_uploads(situation, redirects.wanted) { uploads[path] = upload }
   prove every _, upload in uploads { respects_client(situation, upload) }
-  plan.schedule(uploads)
+  plan.schedule(uploads, plan.skipped_new_pages(situation))
   prove every upload in plan.uploads { respects_client(situation, upload) }
 
   Retirement { removals, waiting, conflicts } =
@@ -188,7 +188,17 @@ fn permitted_upload(situation: Situation, path: Str, version: Version) -> Upload
   }
 }
 
-fn Plan.schedule(edit self, uploads: Map<Text, Upload>) {
+// A page that the client deleted isn't new, and holds nothing up.
+fn Plan.skipped_new_pages(self, situation: Situation) -> Set<Text> {
+  Set.of(@skipped.filter(path => {
+    address.is_page(path)
+      and not situation.hosted.has(path)
+      and not situation.ledger.published.has(path)
+  }))
+}
+
+// `withheld` has the new pages that aren't going up, which no menu may mention.
+fn Plan.schedule(edit self, uploads: Map<Text, Upload>, withheld: Set<Text>) {
   proved require every path, upload in uploads { upload.permit.path == path }
   claim every path: Text {
     is_uploaded(@uploads, path)
@@ -208,7 +218,10 @@ fn Plan.schedule(edit self, uploads: Map<Text, Upload>) {
   for path in sequence {
     match rehearsal.obstacle_to_put(path, changes[path]) {
       some(obstacle) => @held[path] = @hold_for(obstacle, changes)
-      none => rehearsal.put(path, changes[path])
+      none => match @awaited_page(changes[path], changes, withheld) {
+        some(page) => @held[path] = :waits_for(page)
+        none => rehearsal.put(path, changes[path])
+      }
     }
   }
 
@@ -223,6 +236,24 @@ fn Plan.schedule(edit self, uploads: Map<Text, Upload>) {
     @outcome.put(path, changes[path])
     @uploads.push(uploads[path])
   }
+}
+
+// Returns a withheld page that a document mentions. A folder that has another page needn't wait.
+fn Plan.awaited_page(
+  self,
+  document: Document,
+  changes: Map<Text, Document>,
+  withheld: Set<Text>,
+) -> Text? {
+  if withheld.is_empty() { return none }
+  for name in document.links.keys() + document.mentions.keys() {
+    page = folders.find(name, file => withheld.has(file)) else continue
+    if folders.find(name, file => changes.has(file) or @outcome.files.has(file)) is none {
+      return page
+    }
+  }
+
+  none
 }
 
 // Where the obstacle is a folder, this names the page that the changes would have it show.

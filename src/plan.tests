@@ -638,3 +638,45 @@ test "a skipped index page that isn't live doesn't take its folder over from one
   )
   expect plan.all_steps().is_empty() and plan.waiting.keys() == ["f/index.html"]
 }
+
+test "a menu waits for a skipped new page, and so does all that waits for the menu" {
+  (menu, form) = each(("menu.html", `<a href="@">`), ("menu.js", `go("@")`))
+  page = each("new/index.html", "new/index.php")
+  contents = form.replace("@", each("/new", "/new/", "/{page}"))
+  plan = make(
+    situation_of(
+      built: [(menu, contents), (page, "new"), ("a.html", "<embed src={menu}>"), ("b.html", "")],
+      published: each([], [(menu, "")]),
+      skip: ["new/*"],
+    )
+  )
+  expect plan.uploaded() == ["b.html"]
+  expect plan.held.into_list() == [(Text(menu), :waits_for(page)), ("a.html", :waits_for(menu))]
+}
+
+test "a menu doesn't wait for a skipped file that isn't a new page" {
+  (target, published, is_deleted) =
+    each(("a.pdf", false, false), ("a.html", true, false), ("a.html", true, true))
+  var situation = situation_of(
+    built: [("index.html", "<a href={target}>"), (target, "new")],
+    published: if published { [(target, "old")] } else { [] },
+    skip: ["a.*"],
+  )
+  if is_deleted { situation.hosted.clear() }
+  plan = make(situation)
+  expect plan.uploaded() == ["index.html"]
+  expect plan.broken.is_empty() == situation.hosted.has(target)
+}
+
+test "a menu doesn't wait for a skipped index page if the folder will show another" {
+  other: List<(Str, Str)> = [("f/index.php", "other")]
+  is_live = each(false, true)
+  plan = make(
+    situation_of(
+      built: other + [("index.html", "<a href=f/>"), ("f/index.html", "new")],
+      published: if is_live { copy other } else { [] },
+      skip: ["f/index.html"],
+    )
+  )
+  expect plan.uploaded().last() == "index.html" and plan.broken.is_empty()
+}
