@@ -21,6 +21,7 @@ import ./permit { Approval }
 import ./publish { Publisher }
 import ./report
 import ./situation
+import ./skips { Pattern, Skips }
 import ./survey { Surveyor }
 
 // The only writes to the host are the conditional ones, and only the steps that check the rules
@@ -60,6 +61,7 @@ data Options {
   moves: cli.File?,  // lines such as "old.html -> new.html" and "old.html -> gone"
   address: Text,  // where visitors find the site, such as https://example.com/
   approvals: List<Approval> = [],  // override this change by the client
+  skips: List<Pattern> = [],  // leave the files whose paths match alone; * stands for anything
   merge: Bool,  // carry the client's edits to pages and stylesheets into the build's versions
   copies: cli.File?,  // for plan: where to save each conflict's and kept file's versions
   settle: Duration = 1m,  // how long the host may take to act on a write that it didn't answer
@@ -72,6 +74,7 @@ Options is cli.Cli {
   moves as "--moves FILE",
   copies as "--copies DIR",
   address as "--address URL",
+  skips as "--skip PATTERN",
   approvals as "--approve PATH@VERSION"
 }
 
@@ -104,7 +107,10 @@ fn run(command: Command) -> Bool {
   }
 
   problems = report.problems(plan)
-  for line in report.waiting(plan) + report.kept(plan) + problems { report.print(line) }
+  for line in report.waiting(plan) + report.kept(plan) + report.skipped(plan) + problems {
+    report.print(line)
+  }
+
   problems.is_empty()
 }
 
@@ -139,6 +145,7 @@ fn prepare(options: Options, take copies: Copies?) -> Publisher {
     bases: Bases(options.state.path(), build),
     build,
     approvals: options.approvals,
+    skips: Skips(options.skips),
     ledger: ledger.load(options.state.path(), host_url.trim_suffix("/")),
     state_folder: options.state.path(),
   }

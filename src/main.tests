@@ -1183,6 +1183,118 @@ test "whatever fails, a plan that ends has saved whole copies" {
   })
 }
 
+// ## Skipping
+
+test "a pattern to skip can't be empty, or begin or end with a slash" {
+  scenarios.run(main, autostart: false, () => {
+    write_file("site/index.html", "Home\n")
+    (command, options, complaint) = each(
+      ("publish", "--skip '*.DS_Store' --skip 'drafts/*'", "HOST_URL"),
+      ("plan", "--skip ''", "--skip"),
+      ("publish", "--skip /menu.pdf", "--skip"),
+      ("plan", "--skip .env --skip drafts/", "--skip"),
+    )
+    run = run_command("{command} site {site_options} {options}")
+    expect (run.exit_code, run.stdout) == (2, "") and run.stderr.contains(complaint)
+  })
+}
+
+test "skipped files stay off the host, and their broken links aren't reported" {
+  with_host(() => {
+    write_file("site/index.html", "<h1>Shop</h1>")
+    for path in ["site/.env", "site/img/.DS_Store"] { write_file(path, "private") }
+    write_file("site/drafts/a/b.html", `<img src="nope.png">`)
+    expect publish("site --skip .env --skip '*.DS_Store' --skip 'drafts/*'") == CommandResult {
+      stdout: "upload index.html\nskipped .env\nskipped drafts/a/b.html\nskipped img/.DS_Store\n",
+    }
+
+    expect Peers.paths() == ["index.html"]
+  })
+}
+
+test "the client's file is no conflict while it's skipped, and --skip outranks --approve" {
+  with_host(() => {
+    write_file("site/index.html", "<h1>Shop</h1>")
+    write_file("site/menu.pdf", "A")
+    publish_cleanly("site")
+    Peers.client_saves("menu.pdf", "B")
+    write_file("site/index.html", "<h1>Store</h1>")
+    write_file("site/menu.pdf", "C")
+    expect publish("site --skip menu.pdf")
+      == CommandResult { stdout: "upload index.html\nskipped menu.pdf\n" }
+
+    run = expect_no_writes("site")
+    expect_conflict(run, "menu.pdf", "the client edited it")
+    expect publish("site {approval_in(run)} --skip menu.pdf")
+      == CommandResult { stdout: "skipped menu.pdf\n" }
+    expect Peers.contents("menu.pdf") == "B"
+  })
+}
+
+test "a skipped file is only made a redirect, or retired, by a later run" {
+  with_host(() => {
+    for release in ["first", "next"] { write_file("{release}/index.html", "Home") }
+    write_file("first/old.html", "Old")
+    write_file("first/old.png", "P")
+    publish_cleanly("first")
+    write_file("next.moves", "old.html -> index.html")
+    expect expect_no_writes("next --moves next.moves --skip 'old.*'") == CommandResult {}
+    expect publish("next --moves next.moves")
+      == CommandResult { stdout: "redirect old.html -> index.html\nretire old.png\n" }
+  })
+}
+
+test "a plan has one line for each file in the build that a pattern matches" {
+  with_host(() => {
+    write_file("site/index.html", "Home")
+    for path in ["a.map", "js/a.map", "B.MAP", "a.map.txt"] { write_file("site/{path}", "") }
+    (options, skipped) = each(
+      ("--skip a.map", "a.map"),
+      ("--skip '*.map' --skip 'js/*'", "a.map js/a.map"),
+      ("--skip 'a.ma?'", ""),
+      ("--skip '*'", "B.MAP a.map a.map.txt index.html js/a.map"),
+    )
+    lines = skipped.words().map(path => "skipped {path}")
+    run = preview("site {options}")
+    expect run.exit_code == 0 and run.stdout.lines().size == 5
+    others = run.stdout.lines().filter(line => not line.starts_with("would upload "))
+    expect others.map(line => Text(line)) == lines
+  })
+}
+
+test "a skipped file isn't merged, kept or copied, and a later run merges it as usual" {
+  with_host(() => {
+    open_shop()
+    skipped = "skipped index.html\n"
+    expect expect_no_writes("first --merge --skip index.html") == CommandResult { stdout: skipped }
+    expect publish("next --merge --skip index.html")
+      == CommandResult { stdout: "upload b.css\nwaiting a.css: index.html refers to it\n{skipped}" }
+
+    expect preview("next --merge --copies seen --skip index.html").exit_code == 0
+    expect saved_copies() == []
+    expect publish("next --merge")
+      == CommandResult { stdout: "merge index.html\nretire a.css\n{kept}" }
+    expect Peers.contents("index.html") == shop("b.css", "Shop", "9-6")
+  })
+}
+
+test "skipped files are listed after the kept ones, and before the problems" {
+  with_host(() => {
+    open_shop()
+    write_file("first/menu.html", `<a href="draft.html">`)
+    write_file("first/draft.html", "Soon")
+    expect expect_no_writes("first --merge --skip draft.html") == CommandResult {
+      exit_code: 1,
+      stdout: """
+        {kept}skipped draft.html
+        held menu.html: waits for draft.html
+        broken menu.html: links to draft.html, which isn't on the host
+
+        """,
+    }
+  })
+}
+
 // ## Random histories
 
 // Writes a release to the disk, and returns the arguments that name it.

@@ -38,6 +38,7 @@ pub fn Merger.merge_edits(edit self, edit situation: Situation, bases: Bases, bu
   for path, built in build.files {
     file = situation.hosted.get(path) else continue
     if file.hash == built.hash or not merge.is_mergeable(path) { continue }
+    if situation.skips.covers(path) { continue }
 
     // It isn't edited, or losing that is approved.
     if situation.permit(path) is not none { continue }

@@ -17,6 +17,7 @@ import ./permit { Approval, Attempt, Permit, Published }
 import ./plan { Plan, Step, Upload }
 import ./report
 import ./situation { Situation }
+import ./skips { Skips }
 import ./survey { Surveyor }
 
 pub data Publisher {
@@ -24,6 +25,7 @@ pub data Publisher {
   build: Build,
   moves: Moves,
   approvals: List<Approval>,
+  skips: Skips,
   ledger: Ledger,
   bases: Bases,
   merger: Merger?,  // none without --merge
@@ -44,6 +46,7 @@ fn Publisher.look(edit self) -> Situation {
     ledger: @ledger,
     fates: @moves.resolve(path => hosted.has(path)),
     approvals: @approvals,
+    skips: @skips,
   }
 
   if edit @merger is some(merger) { merger.merge_edits(edit situation, @bases, @build) }

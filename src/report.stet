@@ -27,6 +27,8 @@ pub fn kept(plan: Plan) -> List<Text> {
   plan.kept.map(path => "kept {path}: it has the client's edits").sorted()
 }
 
+pub fn skipped(plan: Plan) -> List<Text> { plan.skipped.map(path => "skipped {path}").sorted() }
+
 // Returns a line for each thing that someone has to put right.
 pub fn problems(plan: Plan) -> List<Text> {
   conflicts = plan.conflicts.map(conflict => {
