@@ -1295,6 +1295,33 @@ test "skipped files are listed after the kept ones, and before the problems" {
   })
 }
 
+test "a skipped file is only downloaded if it's read for its references" {
+  with_host(() => {
+    publish_cleanly("one")
+    write_file("two/.env", "ours")
+    Peers.client_saves(".env", "theirs")
+    Peers.client_saves("about.html", `<img src="img/one.png">`)
+    since = checkpoint()
+    run = publish("two --moves two.moves --skip .env --skip about.html")
+    expect run.exit_code == 0 and since.outgoing_calls("GET /files/.env").is_empty()
+    expect run.stdout.ends_with("waiting img/one.png: about.html refers to it\nskipped .env\n")
+  })
+}
+
+test "whatever interrupts a run, the next can skip its files, and the one after finishes it" {
+  set_time_limit(120s)
+  with_host(() => {
+    publish_cleanly("one")
+    _ = simulate(() => publish("two --moves two.moves"))
+    wait(1m)  // A write that the host has yet to carry out can't be called back.
+    expect expect_no_writes("two --moves two.moves --skip '*'").exit_code == 0
+    run = publish("one")
+    expect (run.exit_code, run.stderr) == (0, "")
+    expect_live("one")
+    expect forgotten_files("one", run) == []
+  })
+}
+
 // ## Random histories
 
 // Writes a release to the disk, and returns the arguments that name it.

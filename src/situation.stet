@@ -9,6 +9,7 @@ import ./script_names { ScriptNames }
 import ./skips { Skips }
 
 // `hash` is none for a file that only concerns the client, such as a photo that they uploaded.
+// It may be none for a skipped file too.
 pub data HostedFile {
   etag: ETag,
   hash: Text?,

@@ -10,6 +10,7 @@ import ./merge
 import ./permit { Published }
 import ./scan
 import ./situation { HostedFile }
+import ./skips { Skips }
 
 const downloads_at_once = 4
 
@@ -18,6 +19,7 @@ pub data Surveyor {
   host: Host,
   home: Home,
   is_merging: Bool,
+  skips: Skips,
   copies: Copies?,
   seen: Map<Text, HostedFile> = Map(),
 }
@@ -107,8 +109,9 @@ fn Surveyor.known(
     return HostedFile { etag: file.etag, hash, document: version.document }
   }
 
-  is_publishers_concern =
-    built.has(file.path) or ledger.published.has(file.path) or ledger.has_intent(file.path)
+  // Nothing depends on whose a skipped file is, but what it refers to still has to be known.
+  is_publishers_concern = not @skips.covers(file.path)
+    and (built.has(file.path) or ledger.published.has(file.path) or ledger.has_intent(file.path))
   if scan.can_refer(file.path) or (hash is none and is_publishers_concern) { return none }
   HostedFile { etag: file.etag, hash, document: Document {} }
 }
