@@ -1369,12 +1369,18 @@ fn is_gone(page: Str, release: Release, redirects: Map<Text, Text>) -> Bool {
 }
 
 // Publishes a release, perhaps only in part, and checks what the fake can't see in a single write.
-fn publish_checked(release: Release, arguments: Str) {
+fn publish_checked(release: Release, arguments: Str, skipped: [Str]) {
   had = Peers.paths()
   redirects = Map.of_pairs(had.filter_map(path => (copy path, try Peers.redirect(path))))
   _ = Peers.take_writes()
   run = publish(arguments)
   expect run.exit_code is 0 | 1 or run.stderr.contains("403")
+
+  writes = Peers.take_writes()
+  for path in skipped {
+    expect not writes.has("PUT {path}") and not writes.has("DELETE {path}")
+    expect not ["waiting", "conflict", "held"].any(word => run.stdout.contains("{word} {path}:"))
+  }
 
   lost = had.filter(path => Peers.contents(path) is none)
   expect lost.all(path => not pages.has(path) or is_gone(path, release, redirects))
@@ -1382,11 +1388,12 @@ fn publish_checked(release: Release, arguments: Str) {
 
   expect not Peers.linked().any(path => lost.has(path))
   for path, contents in release.files {
+    expect run.stdout.contains("skipped {path}\n") == skipped.has(path)
+    if skipped.has(path) { continue }
     is_reported = run.stdout.contains("held {path}:") or run.stdout.contains("conflict {path}:")
     expect (Peers.contents(path) == contents) != is_reported
   }
 
-  _ = Peers.take_writes()
   expect publish(arguments).exit_code == run.exit_code and Peers.take_writes().is_empty()
 }
 
@@ -1397,6 +1404,26 @@ test "the rules hold through any releases, stops and edits, and a sound release 
   botches_replies: Bool,
 ) {
   set_time_limit(120s)
+  check_history(seed, etags_follow_contents, no_etag_on_write, botches_replies, skips_files: false)
+}
+
+test "that holds if each release skips some files, which are never touched" (
+  seed: u64,
+  etags_follow_contents: Bool,
+  no_etag_on_write: Bool,
+  botches_replies: Bool,
+) {
+  set_time_limit(120s)
+  check_history(seed, etags_follow_contents, no_etag_on_write, botches_replies, skips_files: true)
+}
+
+fn check_history(
+  seed: u64,
+  etags_follow_contents: Bool,
+  no_etag_on_write: Bool,
+  botches_replies: Bool,
+  skips_files: Bool,
+) {
   with_host(() => {
     if etags_follow_contents { Peers.add_quirk(:etags_follow_contents) }
     if no_etag_on_write { Peers.add_quirk(:no_etag_on_write) }
@@ -1407,11 +1434,13 @@ test "the rules hold through any releases, stops and edits, and a sound release 
       var arguments = stage(release, "release{number}")
       if client_meddles(edit rng) is some(path) { deleted.push(path) }
       if rng.below(3) == 0 { arguments += approve_all(preview(arguments)) }
+      skipped = (pages + styles + images).filter(_ => skips_files and rng.below(5) == 0)
+      for path in skipped { arguments += " --skip {path}" }
 
       Peers.expect_new_pages(release.files.keys().filter(path => not deleted.has(path)))
       Peers.refuse_writes_after(if rng.below(3) == 0 { rng.below(8) } else { none })
       if botches_replies { Peers.botch_next_reply() }
-      publish_checked(release, arguments)
+      publish_checked(release, arguments, skipped)
     }
 
     release = random_release(edit rng, is_sound: true)
