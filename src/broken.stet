@@ -42,7 +42,10 @@ pub fn find(
   }
 
   claim every link in result {
-    is_broken(link, site) or (built.has(link.file) and not site.files.has(site.shown(link.target)))
+    is_broken(link, site)
+      or (built.has(link.file)
+        and not skips.covers(link.file)
+        and not site.files.has(site.shown(link.target)))
   }
 
   var found = Set<BrokenLink>()
@@ -64,7 +67,9 @@ pub fn find(
 
     invariant every link in found {
       is_broken(link, site)
-        or (built.has(link.file) and not site.files.has(site.shown(link.target)))
+        or (built.has(link.file)
+          and not skips.covers(link.file)
+          and not site.files.has(site.shown(link.target)))
     }
 
     if skips.covers(file) { continue }

@@ -81,6 +81,8 @@ Options is cli.Cli {
 // Returns whether the run left nothing for the user to put right.
 fn run(command: Command) -> Bool {
   claim if command is :plan(_) { host.Host.put never called and host.Host.delete never called }
+  claim before host.Host.put(_, permit, _) { not is_skipped(command, permit.path) }
+  claim before host.Host.delete(_, permit) { not is_skipped(command, permit.path) }
 
   :plan(options) | :publish(options) = command
   if command is :publish(_) and options.copies is not none {
@@ -114,6 +116,11 @@ fn run(command: Command) -> Bool {
   problems.is_empty()
 }
 
+spec fn is_skipped(command: Command, path: Str) -> Bool {
+  :plan(options) | :publish(options) = command
+  Skips(options.skips).covers(path)
+}
+
 fn lock_state(folder: Path, build_folder: Path) -> io.Lock {
   {
     if io.is_within(folder, build_folder) {
@@ -132,6 +139,8 @@ fn lock_state(folder: Path, build_folder: Path) -> io.Lock {
 }
 
 fn prepare(options: Options, take copies: Copies?) -> Publisher {
+  claim if succeeds { identical(result.skips, Skips(options.skips)) }
+
   home = Home.parse(options.address)
     else fail Failure.bad_input("--address has to be an http or https URL")
   url = settings.url("HOST_URL") catch e { fail Failure.bad_input("{e}") }

@@ -26,11 +26,13 @@ pub fn Merger.merge_edits(edit self, edit situation: Situation, bases: Bases, bu
     clashes: situation.clashes,
   })
 
-  // A file that the client added or deleted, or that has left the build, is never merged.
+  // A file that the client added or deleted, or that has left the build or is skipped, is never
+  // merged.
   claim every path, _ in situation.merged {
     (old situation.merged).has(path)
       or (merge.is_mergeable(path)
         and build.files.has(path)
+        and not situation.skips.covers(path)
         and situation.hosted.has(path)
         and situation.ledger.published.has(path))
   }

@@ -45,6 +45,12 @@ pub fn make(situation: Situation) -> Plan {
 
   claim every upload in result.uploads { respects_client(situation, upload) }
 
+  claim every upload in result.uploads { not situation.skips.covers(upload.permit.path) }
+  claim every removal in result.removals { not situation.skips.covers(removal.path) }
+  claim every path: Text {
+    result.skipped.has(path) == (situation.built.has(path) and situation.skips.covers(path))
+  }
+
   // A folder that's in use only loses the page that it shows once the build's own is live there.
   claim every removal in result.removals {
     every name: Text {
@@ -157,6 +163,7 @@ fn Plan.permitted_uploads(
 ) -> Map<Text, Upload> {
   claim every path, upload in result { upload.permit.path == path }
   claim every _, upload in result { respects_client(situation, upload) }
+  claim every path, _ in result { not situation.skips.covers(path) }
   claim identical(@outcome, old @outcome) and identical(@uploads, old @uploads)
 
   var uploads = Map<Text, Upload>()

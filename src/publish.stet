@@ -34,6 +34,7 @@ pub data Publisher {
 
 fn Publisher.look(edit self) -> Situation {
   claim if succeeds and old @merger is none { result.merged.is_empty() }
+  claim if succeeds { identical(result.skips, old @skips) }
 
   hosted = @surveyor.survey(@build.files, edit @ledger)
 
@@ -97,6 +98,10 @@ pub fn Publisher.publish(edit self, settle: Duration) -> Plan {
       identical(site.files.get(path), surveyed.hosted.get(path)?.document)
     }
   }
+
+  // A skipped file is never written or removed.
+  claim before host.Host.put(_, permit, _) { not (old @skips).covers(permit.path) }
+  claim before host.Host.delete(_, permit) { not (old @skips).covers(permit.path) }
 
   // Whatever the host answers, the number of rounds has a limit that's fixed at the start.
   spec most_writes = max_writes * (old self).changeable_paths().size
@@ -190,6 +195,9 @@ fn Publisher.outwait_earlier_run(edit self, settle: Duration) {
 data Stop { path: Text, setback: Setback, writes_done: Int }
 
 fn Publisher.run_round(edit self, take site: Site, steps: [Step]) -> Stop? {
+  claim before host.Host.put(_, permit, _) { has_step_for(steps, permit.path) }
+  claim before host.Host.delete(_, permit) { has_step_for(steps, permit.path) }
+
   // The ledger only expects contents that one of the steps sends to that path. For a merge, it
   // expects the build's side, so that the result is never taken for the publisher's.
   claim before Ledger.intend(_, path, intent) {
@@ -232,6 +240,9 @@ fn Publisher.run_round(edit self, take site: Site, steps: [Step]) -> Stop? {
 
 // Later steps rely on earlier ones, so the first that isn't confirmed ends the round.
 fn Publisher.take_steps(edit self, edit site: Site, steps: [Step]) -> Stop? {
+  claim before host.Host.put(_, permit, _) { has_step_for(steps, permit.path) }
+  claim before host.Host.delete(_, permit) { has_step_for(steps, permit.path) }
+
   // No approval is left for a file that has been written.
   claim if succeeds {
     every index, step in steps {
@@ -251,6 +262,10 @@ fn Publisher.take_steps(edit self, edit site: Site, steps: [Step]) -> Stop? {
   }
 
   none
+}
+
+spec fn has_step_for(steps: [Step], path: Str) -> Bool {
+  any step in steps { step.path() == path }
 }
 
 spec fn Publisher.has_no_approval_for(self, path: Str) -> Bool {
@@ -328,7 +343,7 @@ fn Publisher.upload(edit self, edit site: Site, upload: Upload) -> WriteResult {
 }
 
 fn Publisher.remove(edit self, edit site: Site, permit: Permit) -> WriteResult {
-  claim before host.Host.delete(_, sent) { (old site).allows_removal(sent.path) }
+  claim before host.Host.delete(_, sent) { sent == permit and (old site).allows_removal(sent.path) }
   claim before Ledger.forget(_, path) {
     last host.Host.delete(_, sent) returned :done(_) and path == sent.path
   }

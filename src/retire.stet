@@ -171,9 +171,10 @@ spec fn is_widened(document: Document, widened: Document, site: Site, renewed: S
   }
 }
 
-// A page or a redirect is an address, which lives on unless it's gone.
+// A page or a redirect is an address, which lives on unless it's gone. A skipped file stays.
 spec fn may_go(situation: Situation, redirects: Redirects, site: Site, path: Text) -> Bool {
   not situation.built.has(path)
+    and not situation.skips.covers(path)
     and (redirects.gone.has(path) or (not address.is_page(path) and site.serves(path)))
 }
 
