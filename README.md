@@ -48,6 +48,7 @@ run, run it again. `HOST_URL` is the host's interface, and `HOST_TOKEN` is its b
 | `--state DIR` | The record of what was published. Required. Keep one for each site, and keep it between runs. |
 | `--moves FILE` | Lines such as `old.html -> /new/` and `sale.html -> gone`. Earlier releases' moves needn't be repeated. |
 | `--approve PATH@VERSION` | Overrides one change by the client, as the report spells it. May be repeated. |
+| `--skip PATTERN` | Leaves the files that match alone, for this run. May be repeated. See [Skipping](#skipping). |
 | `--merge` | Merges the client's edits to HTML and CSS files with the build's changes. See [Merging](#merging). |
 | `--copies DIR` | For `plan`. Saves the versions behind each `conflict` and `kept` line. DIR has to be new or empty, and outside the build. |
 | `--settle TIME` | How long the host may take to act on a write that it didn't answer. A run waits this long if the last one left such a write. The default is `1m`. |
@@ -59,17 +60,35 @@ A run ends with a line for each thing that's left:
 |-|-|
 | `waiting` | The file has left the build, but something refers to it, or it's a page that no move mentions. |
 | `kept` | With `--merge`, the file differs from the build's by the client's edits. |
+| `skipped` | The file is in the build, and `--skip` matches it. |
 | `conflict` | The client changed the file. Merge it, copy their version into the build, or approve losing it. |
 | `held` | Publishing the file would break a rule, as when its image is missing. |
 | `broken` | A link, an asset or a redirect leads nowhere. |
 
-The exit code is 0 if nothing is left but waiting and kept files, 1 for any other such line, 2 for a
-mistake in the command or its files, and 3 if the run had to stop.
+The exit code is 0 if nothing is left but waiting, kept and skipped files, 1 for any other such
+line, 2 for a mistake in the command or its files, and 3 if the run had to stop.
 
 A run stops, without another try, if the listing or a download passes `--timeout`. It also stops if
 the listing, or a file on the host that's read for its references, passes 256 MiB. Files that are
 only compared, such as videos, may have any size. A build is refused if a file that's read for its
 references passes 256 MiB.
+
+## Skipping
+
+A pattern is matched against a file's whole path, from the top of the site. `*` stands for any run
+of characters, slashes included. Nothing else is special, and case matters. So `menu.pdf` is one
+file, `'drafts/*'` is a folder, and `'*.DS_Store'` covers every folder. A pattern can't be empty, or
+begin or end with a slash.
+
+A file that matches, in the build or on the host, isn't uploaded, merged, made a redirect or
+retired, even with `--approve`. So if it's already live, it stays live. It gets no `waiting`,
+`kept`, `conflict` or `held` line, and only the host's version of it can get a `broken` line.
+
+The rest of the release goes ahead, as far as the rules allow:
+- A file is held if it needs a skipped file that the host lacks, or would redirect to one.
+- A menu is held if it mentions a new page that's skipped. That includes a sitemap.
+- A page can't become a redirect while a skipped redirect leads to it.
+- A file isn't retired while either version of a skipped file refers to it.
 
 ## Merging
 
@@ -180,6 +199,12 @@ reference to a folder counts as one to the first index page that it has, before 
   hands each pair to the right record, and that what's saved reads back, is only tested.
 - `plan` never writes to the host.
 
+**Proved of skipping**
+- A run never writes or removes a skipped file, whatever is approved, and a plan has no step for
+  one. Which paths a pattern matches is only tested.
+- A plan lists as skipped exactly the skipped files that are in the build. That they get no other
+  line, and that menus wait for them, is only tested.
+
 **Proved of merging**
 - Nothing is merged unless merging is on, and then only an HTML, XHTML or CSS file that's in the
   build, on the host and on record.
@@ -210,12 +235,13 @@ reference to a folder counts as one to the first index page that it has, before 
 folder means in a move, that a download is the whole file, the order of pages and menus, merging
 redirects, copies, the wording of the report, and resuming. So is that a run does its job at all,
 since most of the proofs would hold of one that changed nothing. The tests run the program against a
-fake host that checks the rules after every write, through random histories of releases and client
-edits on hosts with different kinds of ETag, and through kills, power cuts and lost or late calls.
-The order of menus is tried on every way of linking three pages, and merged redirects and references
-to folders are compared with models. So are lining pieces up, merging them, and a page's history of
-edits and merges. Scripts run the built program on a site of 2,000 pages, against replies that never
-end or are just at the size limit, and on the largest files, merges and copies.
+fake host that checks the rules after every write, through random histories of releases, skips and
+client edits on hosts with different kinds of ETag, and through kills, power cuts and lost or late
+calls. The order of menus is tried on every way of linking three pages, and merged redirects and
+references to folders are compared with models. So are lining pieces up, merging them, and a page's
+history of edits and merges, and matching patterns. Scripts run the built program on a site of 2,000
+pages, against replies that never end or are just at the size limit, and on the largest files,
+merges and copies.
 
 **Beyond it**
 - It can't see a file name that a script puts together as it runs. It also misses one that depends
