@@ -101,15 +101,10 @@ to it.
   back to any earlier version is theirs.
 - A base that's missing or damaged is no base, unless the build has those contents.
 - An `--approve` that has lapsed doesn't stop a merge.
-- If the client edits a file after a write that was never confirmed, either version may be the base.
-  It's merged only if both give the same result, and is otherwise a conflict.
 - The build's version of a merged file keeps files from being retired, as well as the result. Holds
   and broken links go by the result.
-- Only files that can be merged have a base.
-- The host's version of a skipped file is part of the live site. It keeps what it refers to, and its
-  broken links are reported. If it's a redirect, the page that it leads to can't become one.
-- A skipped file that the host lacks is missing, even if it's in the build. What needs it or would
-  redirect to it is held. So are the menus that mention it, if it's a page that was never published.
+- A reference to a skipped file that the host lacks is broken, even if that file is in the build.
+  A skipped page that the client deleted isn't new, so it holds no menu.
 - Moves are worked out as if nothing were skipped. So older redirects to a skipped page follow its
   move, and a page that's renamed to a skipped address is held until that's on the host.
 - A skipped file is only downloaded if it's read for its references.
