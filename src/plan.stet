@@ -82,7 +82,6 @@ pub fn make(situation: Situation) -> Plan {
   for path, upload in plan.permitted_uploads(situation, redirects.wanted) { uploads[path] = upload }
   prove every _, upload in uploads { respects_client(situation, upload) }
   plan.schedule(uploads, plan.skipped_new_pages(situation))
-  prove every upload in plan.uploads { respects_client(situation, upload) }
 
   Retirement { removals, waiting, conflicts } =
     retire.plan(situation, redirects, plan.renewed_folders(situation), edit plan.outcome)
