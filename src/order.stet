@@ -8,8 +8,9 @@ import ./live { Site }
 // Why one file goes before another. Where files wait for each other, the weakest ties give way.
 table Tie       | strength: Int {
   newer_version | 1  // it's needed, and an older version is live
-  new_link      | 2  // it's linked to, and isn't live
-  required      | 3  // a rule would break without it
+  late_redirect | 2  // it's linked to, and is a new redirect that has to follow a live file's change
+  new_link      | 3  // it's linked to, and isn't live
+  required      | 4  // a rule would break without it
 }
 
 data Wait { on: Int, tie: Tie }
@@ -30,7 +31,9 @@ pub fn Order.new(site: Site, changes: Map<Text, Document>) -> Order {
 
     for name in document.links.keys() + document.mentions.keys() {
       target = folders.file_for(name, file => site.files.has(file) or changes.has(file))
-      if not site.files.has(target) { order.add(path, target, :new_link) }
+      if site.files.has(target) { continue }
+      is_late = changes.get(target)?.destination() is some(page) and is_redirect(site, page)
+      order.add(path, target, if is_late { :late_redirect } else { :new_link })
     }
 
     if document.destination() is some(name) {
@@ -53,6 +56,10 @@ pub fn Order.new(site: Site, changes: Map<Text, Document>) -> Order {
   }
 
   order
+}
+
+fn is_redirect(site: Site, name: Str) -> Bool {
+  site.reaches_file(name) and not site.reaches_real_page(name)
 }
 
 // Returns the files that a name may lead to during the uploads, ending with any that it does now.

@@ -126,6 +126,21 @@ test "a new page may link to an old address that's going to redirect to it" {
   expect plan.uploaded() == ["b.html", "a.html"]
 }
 
+test "a page that replaces a redirect waits for new pages, though they link to its old address" {
+  plan = make(
+    situation_of(
+      built: [
+        ("b.html", "<a href=index.html>"),
+        ("index.html", "<a href=z.html>"),
+        ("z.html", "<a href=c/d.html>"),
+      ],
+      published: [("b.html", redirect_to("missing.html"))],
+      moves: "c/d.html -> b.html",
+    )
+  )
+  expect plan.uploaded() == ["z.html", "index.html", "b.html", "c/d.html"]
+}
+
 test "a menu in a script waits for the new page that it mentions" {
   plan = make(situation_of([("menu.js", "go('b.html')"), ("b.html", "new")], published: [
     ("menu.js", ""),
