@@ -86,13 +86,18 @@ fn Order.add(edit self, later: Str, earlier: Str, tie: Tie) {
 
 // Returns every path, each after those that it waits for as far as cycles allow.
 pub fn Order.sequence(self) -> List<Text> {
-  everything = List.filled_by(@paths.size, number => Int(number))
-  @untangle(everything, Tie.newer_version.strength).map(number => copy @paths.key_at(number))
+  var groups: List<List<Int>> = [List.filled_by(@paths.size, number => Int(number))]
+  for tie in Tie.all {
+    groups = groups.flat_map(group => @untangle(group, tie.strength))
+  }
+
+  groups.flat_map(group => group.map(number => copy @paths.key_at(number)))
 }
 
-// Orders a group by its ties of at least this strength, and each cycle in it by the stronger ones.
-fn Order.untangle(self, group: [Int], strength: Int) -> List<Int> {
-  if group.size <= 1 or strength > Tie.required.strength { return copy group }
+// Orders a group by its ties of at least this strength. Each cycle stays a group, for the stronger
+// ties to order.
+fn Order.untangle(self, group: [Int], strength: Int) -> List<List<Int>> {
+  if group.size <= 1 { return [copy group] }
 
   members = Set.of(group)
   var edges = List<(Int, Int)>()
@@ -104,7 +109,7 @@ fn Order.untangle(self, group: [Int], strength: Int) -> List<Int> {
 
   var cycles = graph.strongly_connected_components(group, edges)
   for edit cycle in cycles { cycle.sort() }
-  cycles.flat_map(cycle => @untangle(cycle, strength + 1))
+  cycles
 }
 
 // Returns the files that wait for any of `held`, however indirectly, each with one that it waits
