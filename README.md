@@ -163,85 +163,94 @@ because nothing else can protect an edit that the client makes in the middle of 
 
 ## What's proved, and what's tested
 
-The proofs are about the host as it was last surveyed, and the references that the scanner found. A
-reference to a folder counts as one to the first index page that it has, before and after a change.
+A run *surveys* the host, makes a *plan*, and sends a *round* of writes, until nothing is left. Its
+*record*, in the state folder, says which versions it published. A file *needs* the images, styles,
+fonts and scripts that its HTML, SVG or CSS loads. What a script or a server page names is only
+*mentioned*. A reference to a folder counts as one to the index page that it shows.
+
+The proofs take the options, the moves, the latest survey and each file's references as given.
+Reading all of those is only tested. So are telling from the host's answer whether a write was
+confirmed or is in doubt, and that a run carries out and reports just what it planned.
 
 **Proved of pages and redirects**
-- A change that the rules allow never leaves a file without something that it needs, or a redirect
-  without a real page one hop away, unless that was so already in a file that it doesn't touch.
+- A change that passes the check below never leaves a file without something that it needs, or a
+  redirect without a real page one hop away, unless that was so already in another file.
 - A plan never retires a file that's in the build, or one that anything in the build or left on the
   site needs, links to, mentions or redirects to by its own name.
-- If any of those names a folder, a plan only retires the page that it shows when the build has an
-  index page there, which the host already has or the plan uploads, merged or not. That a page which
-  is gone then does come down is only tested.
-- Nor does it retire a file that a merge's result names, even if that merge is held.
-- A plan never retires a page unless the moves file says that some page is gone. Even then, the page
-  has to be in that file, or be a redirect, or have its contents elsewhere in the build. That its
-  moves really end at one that's gone is only tested.
+- If any of those names a folder, a plan only retires the page that it shows when the build's own
+  index page there is live or is being uploaded, merged or not. That a page which is gone then does
+  come down is only tested.
+- Nor does it retire a file that a merge's result refers to by its own name, even if that merge is
+  held.
+- A plan only retires a page if the moves file says that some page is gone. Even then, the page has
+  to be in that file, or be a redirect, or have its contents elsewhere in the build. That this very
+  page is gone, or leads to one that is, is only tested.
 - A plan lists every missing asset, dead link and bad redirect on the site that it expects to leave.
-  That site has every file on the host that the plan doesn't change.
+  That site has every file on the host that the plan doesn't change. That it has the plan's uploads
+  too is only tested.
 
 **Proved of the client's work**
-- Apart from merges, leave to change a file is given exactly when the host's version is the one on
-  record as published, or an approval names that file and version. Versions are told apart by 12 hex
-  digits of a hash. Any other upload in a plan is that file's merge, in place of the surveyed
-  version.
-- Every write is sent to the address of the file that leave was given for, and tells the host to
-  refuse it if that file is any other version. No approval is left for a file once a write of it is
-  confirmed.
-- A version comes to count as published in just two ways. One is that the host confirms an upload,
-  other than a merge that differs from the build's version. The other is that a survey finds
-  contents that the publisher built, set out to send unmerged, or has on record and hasn't set out
-  to change. A record is only dropped for a removal that was confirmed, or that was intended and is
-  found to have happened.
-- Every confirmed write is recorded and saved before the run goes on, with or without an ETag.
-- Downloaded contents are paired with the ETag that came with them, if one did. That a survey then
-  hands each pair to the right record, and that what's saved reads back, is only tested.
+- Apart from merges, a file may be changed exactly when the host has what the record says, or an
+  approval names that file and version. An approval names a version by 12 hex digits of a hash. Any
+  other upload in a plan is that file's merge, in place of the surveyed version.
+- Every write goes to that file's address, and tells the host to refuse it if the file is any other
+  version. Once a write is confirmed, no approval is left for that file.
+- A version only comes to count as published in two ways. The host confirms its upload, and it isn't
+  a merge that differs from the build's version. Or a survey finds contents that the publisher
+  built, set out to send unmerged, or has on record and hasn't set out to change.
+- A file only leaves the record when the publisher's removal of it is confirmed, or it set out to
+  remove the file and finds it gone.
+- Every confirmed write is recorded and saved before the run goes on, with or without an ETag. That
+  what's saved reads back is only tested.
+- Downloaded contents are paired with the ETag that came with them, if one did. That each pair then
+  reaches the right file's record is only tested.
 - `plan` never writes to the host.
 
 **Proved of skipping**
 - A run never writes or removes a skipped file, whatever is approved, and a plan has no step for
   one. Which paths a pattern matches is only tested.
-- A plan lists as skipped exactly the skipped files that are in the build. That they get no other
-  line, and that menus wait for them, is only tested.
+- A plan lists as skipped exactly the skipped files that are in the build. Which other lines they
+  get, and which files wait for them, are only tested.
 
 **Proved of merging**
 - Nothing is merged unless merging is on, and then only an HTML, XHTML or CSS file that's in the
   build, on the host and on record.
-- A merge cuts the three versions into matching sections, leaving out no byte. In each section that
-  the client changed, the result has their version, and in each that the build changed, the build's.
-  That the cuts are where the rule above puts them is only tested.
-- A merge is made from a base and a build's file that have the expected hashes. Which base is
-  expected, through releases and interruptions, and that the third version is the one that was
-  surveyed, are only tested.
+- A merge cuts the three versions into sections, leaving out no byte. In each section that the
+  client changed, the result has their version, and in each that the build changed, the build's.
+  That the sections line up as [Merging](#merging) says is only tested.
+- A result that differs from the host's version is made from a base and a build's file that have
+  the expected hashes. That it's the right base, that the client's side is the surveyed version, and
+  that the result goes to the right file, are only tested. So is that a `kept` file which needed no
+  upload already has the build's changes.
 
 **Proved of interruptions and ending**
-- Before a round of writes, the ledger is saved with those files, and marked as having a write in
-  doubt. The round leaves that mark if it was there before, or if a write ends in doubt. A run that
-  finds the mark waits before it surveys. Which answers count as doubt, and the length of the wait,
-  are only tested.
+- Before a round, the record is saved with that round's files, and a mark that a write is in doubt.
+  The mark stays if it was there before, or if a write ends in doubt. A `publish` that finds the
+  mark waits before it surveys. The length of the wait is only tested.
 - Whatever the host answers, `publish` takes a limited number of rounds, which is fixed when it
   starts. Scanning a file, parsing the moves and making a plan always end. That a call to the host
   is cut off in time is only tested.
 - A reply that's to be kept in memory is asked for with a limit of 256 MiB. Which replies those are,
   and that passing it stops the run, are only tested.
 
-**Checked on every call, and proved not to be skipped**
-- Each upload and removal is one that the rules for pages and redirects allow, starting from the
-  latest survey. That a file is checked by its own references is only tested.
+**Checked before every write, and proved never to be left out**
+- The write takes nothing away that a file needs, sends no file before what it needs, and breaks no
+  redirect, going by the latest survey and the writes since. This check doesn't cover links or
+  mentions. That a file is checked by its own references is only tested.
 - A file that's uploaded from the build has the hash that it had when it was scanned.
 
-**Only tested:** which files are pages, finding references and resolving their names, which page a
-folder means in a move, that a download is the whole file, the order of pages and menus, merging
-redirects, copies, the wording of the report, and resuming. So is that a run does its job at all,
-since most of the proofs would hold of one that changed nothing. The tests run the program against a
-fake host that checks the rules after every write, through random histories of releases, skips and
-client edits on hosts with different kinds of ETag, and through kills, power cuts and lost or late
-calls. The order of menus is tried on every way of linking three pages, and merged redirects and
-references to folders are compared with models. So are lining pieces up, merging them, and a page's
-history of edits and merges, and matching patterns. Scripts run the built program on a site of 2,000
-pages, against replies that never end or are just at the size limit, and on the largest files,
-merges and copies.
+**Also only tested:** which files are pages, which page a folder means in a move, which pages were
+renamed, that a download is the whole file, that new pages go up before menus, merging redirects,
+copies, the exit code, and resuming. So is that a run does its job at all, since most of the proofs
+would hold of one that changed nothing.
+
+The tests run the program against a fake host that checks the rules after every write, through
+random histories of releases, skips and client edits on hosts with different kinds of ETag, and
+through kills, power cuts and lost or late calls. The order of menus is tried on every way of
+linking three pages, and merged redirects and references to folders are compared with models. So are
+lining pieces up, merging them, and a page's history of edits and merges, and matching patterns.
+Scripts run the built program on a site of 2,000 pages, against replies that never end or are just
+at the size limit, and on the largest files, merges and copies.
 
 **Beyond it**
 - It can't see a file name that a script puts together as it runs. It also misses one that depends
@@ -254,6 +263,8 @@ merges and copies.
   may already be up when the next survey notices. If it drops a merge, that looks as if the client
   had undone the build's changes.
 - A merge knows nothing of HTML or CSS, so changes that don't clash can still make a wrong page.
+  If one side edits the start of a row and the other removes that row, the edit can land in the next
+  row, when the two rows begin alike.
 - If a write is never confirmed, and the client puts back just what was there before, with the same
   ETag or as no file at all, that looks like a write that didn't land, and it's sent again. A host
   that carries out such a write late can undo their change in the same way.
