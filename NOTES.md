@@ -1,12 +1,7 @@
 # Notes
 
 ## Open questions about the spec
-- **Should a menu go up if it mentions a new page that's skipped?** The ticket says that the rest of
-  the release goes ahead, but rule 5 comes first. So the menu is held, as is a page that needs a
-  skipped image which the host lacks (rule 1). A sitemap or a search index that lists a draft counts
-  as a menu. A link to a skipped file that isn't a page holds nothing, and is reported as broken.
-- **Does the build's version of a skipped file keep files from being retired?** Here it does, as
-  well as the host's version, since a later run without `--skip` would need them.
+None.
 
 ## Rules that must always hold
 1. A live page never refers to an image or a stylesheet that hasn't arrived.
@@ -103,6 +98,10 @@ to it.
 - An `--approve` that has lapsed doesn't stop a merge.
 - The build's version of a merged file keeps files from being retired, as well as the result. Holds
   and broken links go by the result.
+- A menu that mentions a skipped new page is held. A sitemap or a search index that lists a draft
+  counts as a menu. A link to a skipped file that isn't a page holds nothing.
+- The build's version of a skipped file keeps files from being retired, as well as the host's, since
+  a later run without `--skip` would need them.
 - A reference to a skipped file that the host lacks is broken, even if that file is in the build.
   A skipped page that the client deleted isn't new, so it holds no menu.
 - Moves are worked out as if nothing were skipped. So older redirects to a skipped page follow its
