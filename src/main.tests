@@ -210,6 +210,20 @@ test "a mistake in the command changes nothing" {
   })
 }
 
+test "--address is required, and has to be on the web" {
+  scenarios.run(main, autostart: false, () => {
+    write_file("site/index.html", "Home\n")
+    (command, options, complaint) = each(
+      ("publish", "", "--address"),
+      ("plan", "--address example.com", "http or https"),
+      ("publish", "--address ftp://example.com/", "http or https"),
+      ("plan", "--address http://www.example.com/shop/ --skip 'blog/*'", "HOST_URL"),
+    )
+    run = run_command("{command} site {options} --state state")
+    expect (run.exit_code, run.stdout) == (2, "") and run.stderr.contains(complaint)
+  })
+}
+
 test "a host that refuses the token stops the run" {
   with_host(() => {
     set_peer("host", :status(401))
