@@ -148,7 +148,8 @@ fn FakeHost.faults(self) -> List<Text> {
 // Returns the files whose addresses follow one of `markers`, up to a closing quote.
 fn targets(path: Str, contents: Str, markers: [Str]) -> List<Text> {
   markers.flat_map(marker => {
-    contents.split_text(marker).list()[1..].map(rest => {
+    contents.split_text(marker).list()[1..].filter_map(rest => {
+      if rest.starts_with("data:") { return none }
       address = url.resolve("http://site/{path}", rest.cut('"').0) else panic("it's an address")
       file = address.trim_prefix("http://site/")
       if address.ends_with("/") { "{file}index.html" } else { file }

@@ -50,6 +50,12 @@ fn publish_cleanly(arguments: Str) {
   expect (run.exit_code, run.stderr) == (0, "")
 }
 
+// Writes a build, which has a plain index.html unless it's given one.
+fn write_build(folder: Str, files: [(Str, Str)] = []) {
+  write_file("{folder}/index.html", "Home")
+  for (path, contents) in files { write_file("{folder}/{path}", contents) }
+}
+
 // Returns the option that the report suggests for its first conflict.
 fn approval_in(run: CommandResult) -> Text {
   rest = run.stdout.cut_text("to override, ").1 else panic("there's a conflict")
@@ -336,6 +342,31 @@ test "a folder that has no page is reported once, as lacking its index.html" {
     Peers.client_saves("news.html", `<a href="sale/">` + each("", `<a href="sale/index.html">`))
     expect publish("one").stdout
       == "broken news.html: links to sale/index.html, which isn't on the host\n"
+  })
+}
+
+const windows_css = "a \{ background: url(\"data:image/svg+xml,\\\r\n<svg/>\"), url(b.png) }\r\n"
+
+test "the client's stylesheet keeps its image, though a string goes on over a CR LF" {
+  with_host(() => {
+    write_build("first", [("b.png", "B")])
+    publish_cleanly("first")
+    Peers.client_saves("c.css", windows_css)
+    write_build("next")
+    expect expect_no_writes("next")
+      == CommandResult { stdout: "waiting b.png: c.css refers to it\n" }
+  })
+}
+
+test "the build's stylesheet goes up after its image, though a string goes on over a CR LF" {
+  with_host(() => {
+    write_build("site", [
+      ("index.html", `<link rel="stylesheet" href="c.css">`),
+      ("c.css", windows_css),
+      ("b.png", "B"),
+    ])
+    expect publish("site")
+      == CommandResult { stdout: "upload b.png\nupload c.css\nupload index.html\n" }
   })
 }
 
