@@ -289,6 +289,39 @@ test "every kind of file refers to the same image in every encoding" {
   expect scanned(path, each(Encoding.all).encode(text)).references().has("café.png")
 }
 
+// Every place in a stylesheet where a line can end, and what may come before or after that.
+table CssPiece  | text: Str {
+  line_end      | "\n"
+  continuation  | "\\\n"
+  hex_escape    | "\\61\n"
+  backslash     | "\\"
+  quote         | "\""
+  open_url      | "url("
+  open_string   | " url(\""
+  close_url     | ")"
+  import_rule   | "@import "
+  open_comment  | "/*"
+  close_comment | "*/"
+  file_name     | "a b.png"
+  image         | " url(c.png)"
+}
+
+test "any stylesheet has the same references whatever its line ends" (
+  pieces: List<CssPiece>,
+  encoding: Encoding,
+) {
+  text = pieces.map(piece => piece.text).join("")
+  expected = scanned("a.css", encoding.encode(text))
+  for line_end in ["\r\n", "\r"] {
+    expect scanned("a.css", encoding.encode(text.replace("\n", line_end))) == expected
+  }
+}
+
+test "a name on a line of its own is mentioned whatever the line ends" {
+  playlist = ["#EXTM3U", "part 1.mp4", "part 2.mp4"].join(each("\n", "\r\n", "\r"))
+  expect scanned("a.m3u8", playlist).mentions.has("part 1.mp4")
+}
+
 test "a stylesheet is read in the charset that it declares" {
   russian = concat([`@charset "windows-1251"; a { b: url(`, [0xff], `.png) }`])
   expect scanned("a.css", russian).needs.keys() == ["я.png"]
