@@ -46,6 +46,7 @@ to it.
 - A redirect to a folder outlives an index page that's gone, if the build has its own page there.
 - Fonts, scripts, video and icons count as needed, as images and stylesheets do, in HTML, XHTML,
   SVG and CSS.
+- A stylesheet has the same references whatever its line ends.
 - A name in a script, a feed, JSON, XML, a server page such as PHP or ASP, a conditional comment, a
   query or an address on another host keeps that file from being retired, but is never reported as
   broken. It has to have a slash or an extension. Unless it ends in a slash or a usual extension, it

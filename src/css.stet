@@ -11,7 +11,9 @@ pub fn content_type(css: [u8]) -> Text {
 }
 
 // Returns what the CSS loads by url(), @import and image-set(), in order.
-pub fn addresses(css: [u8]) -> List<Text> {
+pub fn addresses(source: [u8]) -> List<Text> {
+  // A browser starts by turning every kind of line end into LF.
+  css = source.replace("\r\n", "\n").replace("\r", "\n").replace("\u{c}", "\n")
   var found = List<Text>(), open_functions = List<Text>(), last_word = "", at = 0
   while at < css.size {
     byte = css[at]

@@ -12,6 +12,7 @@ test listed {
   `a { b: url(a\(1\).png), url("caf\e9 .png") }`       => "a(1).png|café.png"
   `.w-\'a { b: url(a.png) }`                           => "a.png"
   "a \{ content: 'open\n; b: url(a.png) }"             => "a.png"
+  "a \{ b: url('caf\\e9\r\n.\\\u{c}png') }"            => "café.png"
 }
 
 test "CSS that's cut off or damaged is still read to its end" (position: u16, new_byte: u8?) {

@@ -26,7 +26,7 @@ fn add_all(edit found: Set<Text>, text: Str) {
 }
 
 const string_delimiters = ascii_set("\"`<>")
-const list_delimiters = ascii_set("(),\n")
+const list_delimiters = ascii_set("(),\r\n")
 
 // Code is full of words such as window.open, so a name with an unusual extension, or with none,
 // has to be a whole string or come straight after an =.

@@ -24,8 +24,10 @@ pub fn scan(home: Home, path: Str, contents: [u8]) -> Document {
     :opaque => return scanner.found
   }
 
-  // The host may tell browsers that a file is UTF-8, whatever it looks like.
-  if contents.utf8() is none { scanner.read_mentions(contents.utf8_lossy()) }
+  // The host may tell browsers that a file is UTF-8, whatever it looks like. Only a byte-order mark
+  // outranks that.
+  is_utf16 = contents.be16(0) is some(0xfeff | 0xfffe)
+  if not is_utf16 and contents.utf8() is none { scanner.read_mentions(contents.utf8_lossy()) }
   scanner.found
 }
 
