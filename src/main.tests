@@ -260,6 +260,43 @@ test "the client's redirect to a folder's name never takes two hops" {
   })
 }
 
+// about.html redirects to team.html, which still links to it. Then the first is gone, and the
+// second moves.
+fn move_past_gone_redirect(front_page: Str) -> CommandResult {
+  team = ("team.html", `<a href="about.html">About</a>`)
+  write_build("first", [("index.html", front_page), ("about.html", "About"), team])
+  publish_cleanly("first")
+  write_build("next", [("index.html", front_page), team])
+  write_file("next.moves", "about.html -> team.html")
+  publish_cleanly("next --moves next.moves")
+  write_build("last", [("index.html", front_page), ("people.html", "People")])
+  write_file("last.moves", "about.html -> gone\nteam.html -> people.html")
+  expect preview("last --moves last.moves").exit_code == 0
+  publish("last --moves last.moves")
+}
+
+const both_redirects = """
+  upload people.html
+  redirect about.html -> people.html
+  redirect team.html -> people.html
+  """
+
+test "one run moves a page, and retires a redirect to it that only the old page linked to" {
+  with_host(() => {
+    expect move_past_gone_redirect("Home")
+      == CommandResult { stdout: "{both_redirects}\nretire about.html\n" }
+  })
+}
+
+test "a redirect that's gone but has to wait follows its page's move meanwhile" {
+  with_host(() => {
+    waiting = "waiting about.html: index.html refers to it\n"
+    expect move_past_gone_redirect(`<a href="about.html">About</a>`)
+      == CommandResult { stdout: "{both_redirects}\n{waiting}" }
+    expect expect_no_writes("last --moves last.moves") == CommandResult { stdout: waiting }
+  })
+}
+
 test "a release retires what it has replaced, once nothing refers to it" {
   with_host(() => {
     publish_cleanly("one")
