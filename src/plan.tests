@@ -370,6 +370,70 @@ test "if every address still leads to a page, one plan has each reach it in one 
   }
 }
 
+// The same files, but with links between the pages.
+fn linked_files(edit rng: random.Rng, leads: Map<Text, Text>, release: Str) -> Map<Text, Text> {
+  var files = Map.of_pairs(files_for(leads, release))
+  for _, edit contents in files {
+    if is_redirect(contents) { continue }
+    for _ in 0..rng.below(4) { contents += "<a href=/{pick(edit rng, addresses)}>" }
+  }
+
+  files
+}
+
+// Plans and writes until nothing is left, as a run does. Returns the last plan.
+fn run_to_end(built: Map<Text, Text>, edit live: Map<Text, Text>, moves: Str) -> Plan {
+  for _ in 0..8 {
+    plan = make(situation_of(as_pairs(built), as_pairs(live), moves: moves))
+    if plan.all_steps().is_empty() { return plan }
+    for step in plan.next_steps() {
+      if step is :upload(upload) {
+        live[step.path()] = upload.version.generated?.utf8_lossy() else built[step.path()]
+      } else {
+        _ = live.swap_remove(step.path())
+      }
+
+      site = situation_of([], as_pairs(live)).live_site()
+      expect broken.find(site, Map()).all(link => link.fault is not :bad_redirect)
+    }
+  }
+
+  panic("the run goes on for ever")
+}
+
+test "if every address leads to a page or is gone, one run does it all, whatever links there are" (
+  seed: u64,
+) {
+  var rng = random.new(seed)
+  for _ in 0..50 {
+    (before, after) = (random_addresses(edit rng), random_addresses(edit rng))
+    var leads = copy before, moves = ""
+    leads["gone"] = "gone"
+    for path, to in after { leads[path] = to }
+    for path in addresses {
+      to = if rng.below(2) == 0 { "gone" } else { pick(edit rng, addresses) }
+      if after.has(path) or to == path or rng.below(4) == 0 { continue }
+      leads[path] = to
+      moves += "{path} -> {to}\n"
+    }
+
+    if leads.any((path, _) => end_of(leads, path) is none) { continue }
+    if after.any((path, _) => end_of(leads, path) == "gone") { continue }
+    var live = linked_files(edit rng, before, "old")
+    plan = run_to_end(linked_files(edit rng, after, "new"), edit live, moves)
+    expect plan.held.into_list() == []
+    for path in addresses {
+      if not leads.has(path) { continue }
+      if end_of(leads, path) != "gone" {
+        expect end_of(leads, path)
+          == plan.outcome.file_for(plan.outcome.files[path].destination() else path)
+      } else if live.has(path) {
+        expect plan.waiting.has(path) and live.any((_, contents) => contents.contains("/{path}"))
+      }
+    }
+  }
+}
+
 // ## Folders, against a model
 
 const index_files: [Str] = ["f/index.html", "f/index.htm", "f/index.php"]
