@@ -32,7 +32,7 @@ to it.
 - Rule 1 applies to each file by itself. So new files that need each other are held, with their
   pages, and a new page may use a live stylesheet whose image the client has deleted.
 - A move can't lead to another site. So a page that has redirects can't become a redirect to another
-  site until they're said to be gone.
+  site until they're said to be gone, and nothing links to them, not even that page.
 - A link to `team` means the folder team/ unless there's a file of that name. In a move, a name with
   a dot and no last slash, such as `/v1.2`, is only a folder while that has an index page.
 - Queries and fragments don't change which file is meant, and other sites aren't checked.
@@ -65,6 +65,9 @@ to it.
   the page or is inside `<noscript>` or `<template>`. One to another site is never rewritten unless
   a move names it.
 - When a page is gone, so are the redirects to it. It stays while anything that stays links to it.
+- A redirect that's gone but has to wait follows its page's move meanwhile. So if only the old page
+  links to it, one run rewrites it and then retires it. If it's the client's, that's a conflict.
+- A move to a redirect that has gone with its page is then held, like any move to nowhere.
 - A page can't be both in the build and on the left of a move.
 - A file that the client added is left alone, unless the build or a move needs its address, or it's
   a redirect whose page has moved or gone. Then it's a conflict.

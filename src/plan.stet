@@ -6,7 +6,7 @@ import ./folders
 import ./live { Obstacle, Site }
 import ./order { Order }
 import ./permit { Permit }
-import ./redirects
+import ./redirects { Redirects }
 import ./retire { Delay, Retirement }
 import ./situation { Conflict, Situation }
 
@@ -75,11 +75,25 @@ pub fn make(situation: Situation) -> Plan {
     if address.is_page(removal.path) { redirects.may_be_gone(situation, removal.path) }
   }
 
+  redirects = redirects.merge(situation)
+  plan = draft(situation, redirects, redirects.wanted)
+
+  // A redirect that's gone but has to wait follows its page meanwhile, or the page couldn't move.
+  stopgaps = redirects.stopgaps.filter((path, _) => plan.waiting.has(path))
+  if stopgaps.is_empty() { return plan }
+  var wanted = copy redirects.wanted
+  for path, version in stopgaps { wanted[path] = version }
+  var revised = draft(situation, redirects, wanted)
+  revised.held.retain((path, _) => not stopgaps.has(path))  // One that can't follow just waits.
+  revised
+}
+
+// Returns the plan that writes the `wanted` redirects.
+fn draft(situation: Situation, redirects: Redirects, wanted: Map<Text, Version>) -> Plan {
   skipped = situation.built.keys().filter(path => situation.skips.covers(path))
   var plan = Plan { skipped, outcome: situation.live_site() }
-  redirects = redirects.merge(situation)
   var uploads = plan.permitted_uploads(situation, situation.built)
-  for path, upload in plan.permitted_uploads(situation, redirects.wanted) { uploads[path] = upload }
+  for path, upload in plan.permitted_uploads(situation, wanted) { uploads[path] = upload }
   prove every _, upload in uploads { respects_client(situation, upload) }
   plan.schedule(uploads, plan.skipped_new_pages(situation))
 
@@ -90,7 +104,9 @@ pub fn make(situation: Situation) -> Plan {
     not plan.held.has(path) and situation.merged[path].hash != situation.built.get(path)?.hash
   })
 
-  Plan { ..plan, removals, waiting, kept, broken, conflicts: plan.conflicts + conflicts }
+  // The client's redirect may be in the way both of its stopgap and of its removal.
+  all_conflicts = Set.of(plan.conflicts + conflicts).into_list()
+  Plan { ..plan, removals, waiting, kept, broken, conflicts: all_conflicts }
 }
 
 // Whether an upload replaces the version that was surveyed, and that's the publisher's own, or is

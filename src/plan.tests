@@ -115,6 +115,45 @@ test "a page stays where it is while the client's own redirect leads to it" {
   expect plan.conflicts.map(conflict => conflict.approval.path) == ["a.html"]
 }
 
+const gone_and_moved = "a.html -> gone\nb.html -> c.html"
+
+test "a redirect that's gone and needn't wait isn't rewritten first" {
+  plan = make(
+    situation_of(
+      built: [("c.html", "new")],
+      published: [("a.html", redirect_to("b.html")), ("b.html", "old")],
+      moves: gone_and_moved,
+    )
+  )
+  expect plan.all_steps().map(step => Text(step.path())) == ["c.html", "a.html"]
+  expect plan.uploaded() == ["c.html"]
+}
+
+test "a redirect that's gone only waits if its page's new address is held" {
+  plan = make(
+    situation_of(
+      built: [("c.html", "<img src=missing.png>")],
+      published: [("a.html", redirect_to("b.html")), ("b.html", "<a href=a.html>")],
+      moves: gone_and_moved,
+    )
+  )
+  expect plan.held.keys() == ["c.html", "b.html"] and plan.waiting.keys() == ["a.html"]
+}
+
+test "the client's redirect that's gone only follows its page once that's approved" {
+  var situation = situation_of(
+    built: [("c.html", "new")],
+    published: [("b.html", "<a href=a.html>")],
+    by_client: [("a.html", redirect_to("b.html"))],
+    moves: gone_and_moved,
+  )
+  plan = make(situation)
+  expect plan.uploaded() == ["c.html"] and plan.conflicts.size == 1
+
+  situation.approvals.push(plan.conflicts[0].approval)
+  expect make(situation).uploaded() == ["c.html", "a.html", "b.html"]
+}
+
 test "a move to a page that doesn't exist is held" {
   plan = make(situation_of([], [("a.html", "old")], moves: "a.html -> typo.html"))
   expect plan.held.into_list() == [("a.html", :blocked(:no_real_page("typo.html")))]
@@ -421,17 +460,33 @@ test "if every address leads to a page or is gone, one run does it all, whatever
     if after.any((path, _) => end_of(leads, path) == "gone") { continue }
     var live = linked_files(edit rng, before, "old")
     plan = run_to_end(linked_files(edit rng, after, "new"), edit live, moves)
-    expect plan.held.into_list() == []
+    for _, hold in plan.held {
+      // The one exception is a move to a redirect that has gone with its page.
+      expect hold is :blocked(:no_real_page(to))
+        and end_of(leads, to) == "gone"
+        and not live.has(to)
+    }
+
     for path in addresses {
       if not leads.has(path) { continue }
       if end_of(leads, path) != "gone" {
         expect end_of(leads, path)
           == plan.outcome.file_for(plan.outcome.files[path].destination() else path)
-      } else if live.has(path) {
+      } else if live.has(path) and plan.held.is_empty() {
         expect plan.waiting.has(path) and live.any((_, contents) => contents.contains("/{path}"))
       }
     }
   }
+}
+
+test "a move to a redirect that has gone with its page is held, like any move to nowhere" {
+  var live = Map<Text, Text>()
+  live["a.html"] = "old"
+  live["b.html"] = redirect_to("c.html")
+  live["c.html"] = "older"
+  plan = run_to_end(Map(), edit live, "a.html -> b.html\nc.html -> gone")
+  expect live.is_empty()
+    and plan.held.into_list() == [("a.html", :blocked(:no_real_page("b.html")))]
 }
 
 // ## Folders, against a model

@@ -13,6 +13,8 @@ pub data Redirects {
   wanted: Map<Text, Version> = Map(),
   // The addresses that are gone, or that lead to one that is.
   gone: Set<Text> = Set(),
+  // For each redirect that's gone, and whose page is moving, what it becomes if it has to wait.
+  stopgaps: Map<Text, Version> = Map(),
 }
 
 pub fn merge(situation: Situation) -> Redirects {
@@ -23,14 +25,39 @@ pub fn merge(situation: Situation) -> Redirects {
   var redirects = Redirects {}
   for path, fate in fates {
     match final_fate(situation, fates, leaving, path) else fate {
-      :moved_to(page) => if not is_in_place(situation, fates, leaving, path, page) {
+      :moved_to(page) => if not is_in_place(
+        situation,
+        fates,
+        leaving,
+        path,
+        page,
+        is_asked_for: situation.fates.has(path),
+      ) {
         redirects.wanted[path] = redirect_page(path, page)
       }
       :gone => redirects.gone.add(path)
     }
   }
 
+  for path in redirects.gone {
+    redirects.stopgaps[path] = stopgap(situation, fates, leaving, path) else continue
+  }
+
   redirects
+}
+
+// Returns a redirect to wherever the page that `path` now leads to is moving, if it is.
+fn stopgap(
+  situation: Situation,
+  fates: Map<Text, Fate>,
+  leaving: Set<Text>,
+  path: Str,
+) -> Version? {
+  name = try situation.hosted.get(path)?.document.destination()
+  start = next_page(situation, fates, leaving, name)
+  some(:moved_to(page)) = final_fate(situation, fates, leaving, start) else return none
+  if is_in_place(situation, fates, leaving, path, page, is_asked_for: false) { return none }
+  redirect_page(path, page)
 }
 
 // Whether the host's redirect at `path` can stay as it is, for one that has to lead to `page`.
@@ -40,13 +67,14 @@ fn is_in_place(
   leaving: Set<Text>,
   path: Str,
   page: Str,
+  is_asked_for: Bool,
 ) -> Bool {
   name = situation.hosted.get(path)?.document.destination() else return false
   if name == page { return true }
 
   // A redirect to a folder can wait for the folder to show the page, unless a move asks for that
   // page, or the folder could come to show the redirect itself.
-  can_wait = not situation.fates.has(path) and folders.folder_for(path) != name
+  can_wait = not is_asked_for and folders.folder_for(path) != name
   shows_it = folders.find(name, file => situation.hosted.has(file)) == page
   next_page(situation, fates, leaving, name) == page and (shows_it or can_wait)
 }
