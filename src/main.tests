@@ -1294,6 +1294,28 @@ test "skipped files stay off the host, and their broken links aren't reported" {
   })
 }
 
+test "a link to another site doesn't wait for a skipped page that has the same path" {
+  with_host(() => {
+    write_build("site", [
+      ("index.html", `<a href="https://wordpress.org/blog/">Blog</a>`),
+      ("blog/index.html", "Draft"),
+    ])
+    expect publish("site --skip 'blog/*'")
+      == CommandResult { stdout: "upload index.html\nskipped blog/index.html\n" }
+  })
+}
+
+test "nor does a script that has another site's address in a comment" {
+  with_host(() => {
+    write_build("site", [
+      ("a.js", "/* See https://wordpress.org/blog/ */"),
+      ("blog/index.html", "Draft"),
+    ])
+    expect publish("site --skip 'blog/*'")
+      == CommandResult { stdout: "upload a.js\nupload index.html\nskipped blog/index.html\n" }
+  })
+}
+
 test "the client's file is no conflict while it's skipped, and --skip outranks --approve" {
   with_host(() => {
     write_file("site/index.html", "<h1>Shop</h1>")
