@@ -1,6 +1,7 @@
 import random
 import ./random_sites { pick }
 import ./samples { redirect_to, situation_of }
+import ./skips
 
 fn Plan.uploaded(self) -> List<Text> { @uploads.map(upload => copy upload.permit.path) }
 
@@ -813,4 +814,65 @@ test "a menu doesn't wait for a skipped index page if the folder will show anoth
     )
   )
   expect plan.uploaded().last() == "index.html" and plan.broken.is_empty()
+}
+
+// ## Other sites
+
+// The places where an address can be written.
+const address_forms: [(Str, Str)] = [
+  ("a.html", `<a href="@">`),
+  ("a.html", `<embed src="@">`),
+  ("a.html", `<img srcset="@ 2x">`),
+  ("a.html", `<link rel=preconnect href="@">`),
+  ("a.html", `<form action="@">`),
+  ("a.html", `<option value="@">`),
+  ("a.html", `<button onclick="location='@'">`),
+  ("a.html", `<script>go("@")</script>`),
+  ("a.html", `<!--[if IE]><a href="@"><![endif]-->`),
+  ("a.html", `<iframe srcdoc="<a href='@'>"></iframe>`),
+  ("a.html", `<meta http-equiv=refresh content="0; url=@">`),
+  ("a.svg", `<image href="@"/>`),
+  ("a.css", `a { b: url("@") }`),
+  ("a.js", `/* See @ */`),
+  ("a.js", `go('https://other.example/?a=b','@')`),
+  ("a.js", `css = "url(//other.example/a.png),url(@)"`),
+  ("a.json", `["@"]`),
+  ("a.xml", `<loc>@</loc>`),
+  ("a.rss", `<item>&lt;a href=&quot;@&quot;&gt;</item>`),
+  ("a.php", `<embed src="@">`),
+  ("a.php", `<?php go("@") ?>`),
+]
+
+test "wherever an address is written, it holds its file just if it's on this site" {
+  skip: List<skips.Pattern> = each([], ["blog/*"])
+  (href, is_ours) = each(
+    ("/blog/", true),
+    ("https://example.com/blog/", true),
+    ("//WWW.example.com/blog/index.html?a=b", true),
+    ("/blog/?from=https://other.example/", true),
+    ("https://other.example/blog/", false),
+    ("HTTP://other.example/blog", false),
+    ("//example.com.other.example/blog/index.html", false),
+    ("https://other.example/?next=/blog/&a", false),
+    ("https://other.example?blog/", false),
+    ("https://other.example/it's?share=https://example.com/blog/", false),
+    ("https://other.example/(en)/blog/", false),
+    ("https://other.example/a,blog/", false),
+  )
+  for (path, form) in address_forms {
+    contents = form.replace("@", href)
+    built: [(Str, Str)] = [(path, contents), ("blog/index.html", "<img src=missing.png>")]
+    plan = make(situation_of(built, skip: skip))
+    expect (contents, plan.held.has(path)) == (contents, is_ours)
+  }
+}
+
+test "wherever another site's address is written, an image at that path goes up first, and stays" {
+  href = each("https://cdn.example/z.png", "https://cdn.example/thumb?file=z.png&w=9")
+  for (path, form) in address_forms {
+    if path == "a.css" and href.has('?') { continue }  // A stylesheet's queries aren't read.
+    contents = form.replace("@", href)
+    expect make(situation_of([(path, contents), ("z.png", "")])).uploaded() == ["z.png", Text(path)]
+    expect make(situation_of([(path, contents)], [("z.png", "")])).waiting.has("z.png")
+  }
 }
