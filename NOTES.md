@@ -53,6 +53,9 @@ to it.
   has to be a whole string or element, or follow an `=`.
 - Such a name may be meant from its own file or from the top of the site. Unless it's an .html or
   .htm page's, it may also be meant from any page that uses that file.
+- An address on another site never holds a file, and nor does any piece of one, such as a value in
+  its query. It may be our CDN's, so a new file that it names still goes up first. The address is
+  taken to run to a space, a quote or a closing bracket that it didn't open.
 - A held file holds up the files that need it, and the menus that mention it if it's new. A link to
   a page that isn't in the build, or a file that's kept for the client, holds nothing up.
 - New pages that link to each other go up in some order, but all before any live page mentions one.

@@ -15,6 +15,8 @@ pub fn Home.parse(address: Str) -> Home? {
   Home { host: comparable_host(host), folder: "{decoded(parts.path).trim_suffix("/")}/" }
 }
 
+pub fn Home.is_at(self, authority: Str) -> Bool { comparable_host(authority) == @host }
+
 // An address with no query or fragment. `path` begins with a slash, and is still percent-encoded.
 pub type Location { host: Text, path: Text }
 

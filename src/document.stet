@@ -11,8 +11,19 @@ pub data Document {
   links: Set<Text> = Set(),
   // Names that may or may not be references, such as a string in a script. They keep a file from
   // being retired, but are never reported as broken.
-  mentions: Set<Text> = Set(),
+  mentions: Map<Text, Mention> = Map(),
   redirect: Redirect? = none,
+}
+
+// What's known of a mention, from all the places where its name is written.
+pub data Mention {
+  // An address on another site may be our CDN's, but it never holds a file.
+  is_on_site: Bool = true,
+}
+
+pub fn add_mention(edit mentions: Map<Text, Mention>, name: Str, mention: Mention) {
+  edit known = mentions.get_or_insert(name, mention)
+  known = Mention { is_on_site: known.is_on_site or mention.is_on_site }
 }
 
 pub type Redirect = to(Text) | off_site
@@ -24,6 +35,11 @@ pub fn Document.destination(self) -> Str? {
 
 pub fn Document.redirects_to(self, file: Str) -> Bool {
   @redirect is some(:to(page)) and page == file
+}
+
+// Whether a link or a mention has this name, other than in an address on another site.
+pub fn Document.names_on_site(self, name: Str) -> Bool {
+  @links.has(name) or @mentions.get(name)?.is_on_site == true
 }
 
 pub spec fn Document.refers_to(self, file: Text) -> Bool {
@@ -52,7 +68,10 @@ pub fn hash_of(contents: [u8]) -> Text { codec.hex(sha256.sha256(contents)) }
 pub fn Document.add_last_slashes(edit self, files: Set<Text>) {
   @needs = Set.of(@needs.map(name => full_name(name, files)))
   @links = Set.of(@links.map(name => full_name(name, files)))
-  @mentions = Set.of(@mentions.map(name => full_name(name, files)))
+  for name, mention in replace(edit @mentions, Map()) {
+    add_mention(edit @mentions, full_name(name, files), mention)
+  }
+
   if @destination() is some(name) { @redirect = :to(full_name(name, files)) }
 }
 

@@ -1,28 +1,37 @@
 // Finds what look like files' names in a script, or in other text that only its own program can
 // parse. A wrong guess seldom names a file and a miss can retire one, so it tries several readings.
 import html
-import ./address
+import ./address { Home }
+import ./document { Mention, add_mention }
 import ./media
 
 // Returns the addresses that `text` may contain.
-pub fn addresses(text: Str) -> Set<Text> {
-  var found = Set<Text>()
+pub fn addresses(home: Home, text: Str) -> Map<Text, Mention> {
+  var found = Map<Text, Mention>()
   plain = without_escapes(text)
-  add_all(edit found, plain)
+  add_all(edit found, home, plain)
 
   // A \' may be a name's apostrophe or the quote around a name, and a feed escapes its markup.
   unescaped = html.unescape(plain.replace("\\'", "%27"))
-  if unescaped != plain { add_all(edit found, unescaped) }
+  if unescaped != plain { add_all(edit found, home, unescaped) }
   found
 }
 
-fn add_all(edit found: Set<Text>, text: Str) {
+fn add_all(edit found: Map<Text, Mention>, home: Home, text: Str) {
   // A closing tag such as </menu> isn't an address.
   for string in text.replace("</", "<").split_in(string_delimiters) {
     if not string.has('.') and not string.has('/') { continue }
-    for part in string.split('\'') { add_string(edit found, part) }
-    if string.has('\'') { add_string(edit found, string) }
+
+    // A piece of another site's address, such as a value in its query, is on that site too.
+    ours = without_other_sites(home, string)
+    add_parts(edit found, string, Mention { is_on_site: ours is none })
+    if ours is some(rest) { add_parts(edit found, rest, Mention {}) }
   }
+}
+
+fn add_parts(edit found: Map<Text, Mention>, string: Str, mention: Mention) {
+  for part in string.split('\'') { add_string(edit found, part, mention) }
+  if string.has('\'') { add_string(edit found, string, mention) }
 }
 
 const string_delimiters = ascii_set("\"`<>")
@@ -30,28 +39,30 @@ const list_delimiters = ascii_set("(),\r\n")
 
 // Code is full of words such as window.open, so a name with an unusual extension, or with none,
 // has to be a whole string or come straight after an =.
-fn add_string(edit found: Set<Text>, string: Str) {
-  add(edit found, string, is_name)
+fn add_string(edit found: Map<Text, Mention>, string: Str, mention: Mention) {
+  add(edit found, string, mention, is_name)
 
   // A name may have spaces or brackets in it, or be one of several that they separate.
   for word in string.words() {
-    add(edit found, word.trim_chars(","), is_usual_name)
+    add(edit found, word.trim_chars(","), mention, is_usual_name)
     settings = word.cut('=').1 else continue
-    for value in settings.split('=') { add(edit found, value.cut('&').0, is_name) }
+    for value in settings.split('=') { add(edit found, value.cut('&').0, mention, is_name) }
   }
 
   if string.find_in(list_delimiters) is none { return }
   for item in string.split_in(list_delimiters) {
-    add(edit found, item, is_usual_name)
-    for word in item.words() { add(edit found, word, is_usual_name) }
+    add(edit found, item, mention, is_usual_name)
+    for word in item.words() { add(edit found, word, mention, is_usual_name) }
   }
 }
 
-fn add(edit found: Set<Text>, text: Str, is_wanted: fn(Str) -> Bool) {
+fn add(edit found: Map<Text, Mention>, text: Str, mention: Mention, is_wanted: fn(Str) -> Bool) {
   if not text.has('.') and not text.has('/') { return }
   href = text.trim().trim_suffix("\\")  // The quote after it may be escaped.
   is_code_between_strings = href.get(0) is some(')' | ',' | ';')
-  if not is_code_between_strings and is_wanted(href.cut('#').0.cut('?').0) { found.put(href) }
+  if not is_code_between_strings and is_wanted(href.cut('#').0.cut('?').0) {
+    add_mention(edit found, href, mention)
+  }
 }
 
 fn is_usual_name(name: Str) -> Bool {
@@ -65,6 +76,43 @@ fn is_name(name: Str) -> Bool {
     and extension.bytes.any(byte => byte.is_letter())
   is_path = name.size > 1 and name.has('/') and not name.has(' ')
   has_extension or is_path or is_usual_name(name)
+}
+
+// Returns `text` with _ in place of each address on another site, or none if it has no such
+// address.
+pub fn without_other_sites(home: Home, text: Str) -> Text? {
+  var ours = "", rest = text, has_any = false
+  while rest.cut_text("//") is (before, some(after)) {
+    href = after.trim_start_chars("/")
+    host = href.cut_in(host_ends).0
+    is_address =
+      before.ends_with(":") or (host.has('.') and before.bytes.last()?.is_letter() != true)
+    if is_address and not home.is_at(host) {
+      ours.add("{before}_")
+      has_any = true
+      rest = href[address_size(href)..]
+    } else {
+      ours.add(rest[..rest.size - href.size])
+      rest = href
+    }
+  }
+
+  if has_any { ours + rest } else { none }
+}
+
+const host_ends = ascii_set("/?#\\&,;)'\"< \t\r\n")
+
+// An address runs to a space, a quote or a closing bracket that it didn't open.
+fn address_size(text: Str) -> Int {
+  var depth = 0
+  for at, byte in text.bytes {
+    if byte == '(' { depth += 1 }
+    if byte == ')' { depth -= 1 }
+    is_quote = byte == '\'' and text.get(at + 1)?.is_letter() != true
+    if depth < 0 or is_quote or byte.is_space() or string_delimiters.has(byte) { return at }
+  }
+
+  text.size
 }
 
 // Undoes \/ and \u00e9, which JSON's writers use in ordinary names.

@@ -13,7 +13,8 @@ table Tie       | strength: Int {
   required      | 4  // a rule would break without it
 }
 
-data Wait { on: Int, tie: Tie }
+// Unless it `can_hold`, a wait only decides the order.
+data Wait { on: Int, tie: Tie, can_hold: Bool }
 
 // Files are numbered by their place in `paths`, which is their order where nothing else decides.
 pub type Order { paths: Set<Text>, waits: List<List<Wait>> }
@@ -33,7 +34,8 @@ pub fn Order.new(site: Site, changes: Map<Text, Document>) -> Order {
       target = folders.file_for(name, file => site.files.has(file) or changes.has(file))
       if site.files.has(target) { continue }
       is_late = changes.get(target)?.destination() is some(page) and is_redirect(site, page)
-      order.add(path, target, if is_late { :late_redirect } else { :new_link })
+      tie: Tie = if is_late { :late_redirect } else { :new_link }
+      order.add(path, target, tie, can_hold: document.names_on_site(name))
     }
 
     if document.destination() is some(name) {
@@ -78,10 +80,10 @@ fn rank(site: Site, path: Str) -> (Bool, Bool, Int, Bool, Text) {
 }
 
 // Has `later` wait for `earlier`, if both are changing.
-fn Order.add(edit self, later: Str, earlier: Str, tie: Tie) {
+fn Order.add(edit self, later: Str, earlier: Str, tie: Tie, can_hold: Bool = true) {
   from = @paths.position(later) else return
   on = @paths.position(earlier) else return
-  @waits[from].push(Wait { on, tie })
+  @waits[from].push(Wait { on, tie, can_hold })
 }
 
 // Returns every path, each after those that it waits for as far as cycles allow.
@@ -121,7 +123,9 @@ pub fn Order.held_up_by(self, held: [Text]) -> Map<Text, Text> {
       every waiter in some_waiters { 0 <= waiter < @paths.size }
     }
 
-    for wait in waits { waiters[wait.on].push(number) }
+    for wait in waits {
+      if wait.can_hold { waiters[wait.on].push(number) }
+    }
   }
 
   var reached = Set.of(held.filter_map(path => @paths.position(path)))

@@ -269,6 +269,7 @@ fn Plan.awaited_page(
 ) -> Text? {
   if withheld.is_empty() { return none }
   for name in document.links.keys() + document.mentions.keys() {
+    if not document.names_on_site(name) { continue }
     page = folders.find(name, file => withheld.has(file)) else continue
     if folders.find(name, file => changes.has(file) or @outcome.files.has(file)) is none {
       return page

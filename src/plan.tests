@@ -834,6 +834,7 @@ const address_forms: [(Str, Str)] = [
   ("a.svg", `<image href="@"/>`),
   ("a.css", `a { b: url("@") }`),
   ("a.js", `/* See @ */`),
+  ("a.js", `//See=@`),
   ("a.js", `go('https://other.example/?a=b','@')`),
   ("a.js", `css = "url(//other.example/a.png),url(@)"`),
   ("a.json", `["@"]`),

@@ -1,6 +1,6 @@
 // Finds the files that have left the build, and decides which of them can go.
 import ./address
-import ./document { Document, Version }
+import ./document { Document, Mention, Version }
 import ./folders
 import ./live { Obstacle, Site }
 import ./order { Order }
@@ -194,7 +194,7 @@ fn with_pages(document: Document, site: Site, renewed: Set<Text>) -> Document {
     }
 
     if folders.is_folder(name) and not renewed.has(name) {
-      widened.mentions.put(site.file_for(name))
+      widened.mentions[site.file_for(name)] = Mention {}
     }
   }
 

@@ -3,7 +3,7 @@ import html
 import extra/mime
 import ./address { Home, Location }
 import ./css
-import ./document { Document }
+import ./document { Document, Mention, add_mention }
 import ./mentions
 import ./xml_markup
 
@@ -97,12 +97,12 @@ type Scanner {
   found: Document = Document {},
 }
 
-fn Scanner.add(edit self, role: Role, href: Str) {
+fn Scanner.add(edit self, role: Role, href: Str, mention: Mention = Mention {}) {
   if href.is_blank() or href.trim().starts_with("#") { return }
   location = @base.follow(href) else return
-  (file, sure_role) = match @home.target(location) {
-    :file(name) => (name, role)
-    :perhaps(name) => (name, Role.mention)
+  (file, sure_role, is_on_site) = match @home.target(location) {
+    :file(name) => (name, role, mention.is_on_site)
+    :perhaps(name) => (name, Role.mention, false)
     :outside => return
   }
 
@@ -110,7 +110,7 @@ fn Scanner.add(edit self, role: Role, href: Str) {
   match sure_role {
     :need => @found.needs.put(file)
     :link => @found.links.put(file)
-    :mention => @found.mentions.put(file)
+    :mention => add_mention(edit @found.mentions, file, Mention { is_on_site })
   }
 }
 
@@ -129,11 +129,22 @@ fn Scanner.read_script(edit self, text: Str) {
 
 // Only running a script would show what it loads, so this takes whatever looks like a file's name.
 // Such a name may be meant from the file that has it, or from the top of the site.
-fn Scanner.read_mentions(edit self, text: Str) {
-  for href in mentions.addresses(text) {
-    @add(:mention, href)
-    if not href.starts_with("/") and not href.has(':') { @add(:mention, @home.from_top(href)) }
+fn Scanner.read_mentions(edit self, text: Str, is_on_site: Bool = true) {
+  for href, found in mentions.addresses(@home, text) {
+    mention = Mention { is_on_site: is_on_site and found.is_on_site }
+    @add(:mention, href, mention)
+    if not href.starts_with("/") and not href.has(':') {
+      @add(:mention, @home.from_top(href), mention)
+    }
   }
+}
+
+// A script on the host may be told which file to send, as in thumb.php?file=a.jpg.
+fn Scanner.read_query(edit self, value: Str) {
+  query = value.cut('?').1 else return
+  ours = mentions.without_other_sites(@home, value)
+  @read_mentions(query, is_on_site: ours is none)
+  if ours is some(rest) { @read_mentions(rest.cut('?').1 else "") }
 }
 
 // What an inline frame loads is needed too, but its <base> and its refresh are its own.
@@ -210,8 +221,7 @@ fn Scanner.read_tag(edit self, tag: html.Tag) {
       :other => @read_mentions(value)
     }
 
-    // A script on the host may be told which file to send, as in thumb.php?file=a.jpg.
-    if value.cut('?').1 is some(query) { @read_mentions(query) }
+    @read_query(value)
   }
 }
 

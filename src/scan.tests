@@ -38,7 +38,8 @@ test "every kind of script and data file is read for what it mentions" {
   )
   for extension in extensions.words() {
     path = "a.{extension}"
-    expect can_refer(path) and scanned(path, `"b.png"`) == Document { mentions: Set.of(["b.png"]) }
+    expect can_refer(path)
+      and scanned(path, `"b.png"`) == Document { mentions: Map.of_pairs([("b.png", Mention {})]) }
   }
 }
 
@@ -168,7 +169,7 @@ test "a style in an XML file is read as XML spells it" {
 
 test "an image on another host may be this site's, so it's only mentioned" {
   expect scanned("a.html", `<img src="https://cdn.example/b.png">`)
-    == Document { mentions: Set.of(["b.png"]) }
+    == Document { mentions: Map.of_pairs([("b.png", Mention { is_on_site: false })]) }
 }
 
 test "a page is read in its own charset" {

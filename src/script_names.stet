@@ -1,7 +1,7 @@
 // A browser resolves a name in a script from the page that runs it, so "img/a.png" may mean
 // shop/img/a.png. That can't be known from the script alone.
 import ./address
-import ./document { Document }
+import ./document { Document, add_mention }
 import ./folders
 
 pub type ScriptNames {
@@ -49,9 +49,11 @@ fn may_run(page: Str, used: Str) -> Bool {
 // Adds what the names in a script mean from each page that was noted as using it.
 pub fn ScriptNames.resolve(self, path: Str, edit script: Document) {
   used_in = @used_in.get(path) else return
-  for name in script.mentions.keys() + script.mentions.map(bare => "{bare}/") {
+  names =
+    ["", "/"].flat_map(end => script.mentions.map((name, mention) => ("{name}{end}", mention)))
+  for (name, mention) in names {
     for folder in @found_in.get(name) else continue {
-      if used_in.has(folder) { script.mentions.put("{folder}{name}") }
+      if used_in.has(folder) { add_mention(edit script.mentions, "{folder}{name}", mention) }
     }
   }
 }
