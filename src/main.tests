@@ -1316,6 +1316,28 @@ test "nor does a script that has another site's address in a comment" {
   })
 }
 
+test "a server page waits for its skipped stylesheet, and keeps its old one" {
+  with_host(() => {
+    write_build("first", [("1.css", `a{}`), ("c.php", `<link rel="stylesheet" href="1.css">`)])
+    publish_cleanly("first")
+    write_build("next", [("2.css", `b{}`), ("c.php", `<link rel="stylesheet" href="2.css">`)])
+    expect expect_no_writes("next --skip 2.css") == CommandResult {
+      exit_code: 1,
+      stdout: "waiting 1.css: c.php refers to it\nskipped 2.css\nheld c.php: waits for 2.css\n",
+    }
+
+    expect publish("next") == CommandResult { stdout: "upload 2.css\nupload c.php\nretire 1.css\n" }
+  })
+}
+
+test "a server page that only links to a skipped file goes up" {
+  with_host(() => {
+    write_build("site", [("m.pdf", "M"), ("c.php", `<a href="m.pdf">m</a>`)])
+    expect publish("site --skip m.pdf")
+      == CommandResult { stdout: "upload c.php\nupload index.html\nskipped m.pdf\n" }
+  })
+}
+
 test "the client's file is no conflict while it's skipped, and --skip outranks --approve" {
   with_host(() => {
     write_file("site/index.html", "<h1>Shop</h1>")
