@@ -703,6 +703,59 @@ test "a page that needs a skipped image is held, unless the host has some versio
   expect hosted.uploaded() == ["a.html"] and hosted.broken.is_empty()
 }
 
+// Markup that may name a file, with @ for the name, and % for some of the server's code.
+table Markup   | text: Str {
+  stylesheet   | `<link rel="stylesheet" href="@">`
+  versioned    | `<script src="@?v=%"></script>`
+  amid_code    | `<img %src=@ alt="%">`
+  candidates   | `<img srcset="% 1x, @ 2x">`
+  style        | `<style>%a { b: url(@) }</style>`
+  inline_frame | `<iframe srcdoc="<img src=@>"></iframe>`
+  base         | `<base href="/f/g/">`
+  code         | "%"
+  put_together | `<img src="%@"><img src="@%">`
+  link         | `<a href="@">`
+  comment      | `<!-- <img src="@"> -->`
+  script       | `<script>load("@")</script>`
+  elsewhere    | `<img src="//cdn.example/@">`
+}
+
+type FileName = Text where it is "b.png" | "/b.png" | "../b.png" | "g/b.png"
+
+test "a server page waits for a skipped file just when the same HTML would" (
+  pieces: List<(Markup, FileName)>,
+) {
+  (path, code) = each(
+    ("f/a.php", `<?php if ($a->b) f("b.png", '<img src="b.png">') ?>`),
+    ("f/a.shtml", `<!--#include virtual="b.png" -->`),
+  )
+  markup = pieces.map(((piece, name)) => piece.text.replace("@", name)).join("")
+  (page, plain) = (markup.replace("%", code), markup.replace("%", "data: "))
+  images: List<(Str, Str)> = [
+    ("b.png", ""),
+    ("f/b.png", ""),
+    ("f/g/b.png", ""),
+    ("f/g/g/b.png", ""),
+  ]
+  for (image, _) in images {
+    situation = situation_of(images + [(path, page), ("f/a.html", plain)], skip: [image])
+    plan = make(situation)
+    is_needed = situation.built["f/a.html"].document.needs.has(image)
+    expect plan.held.get(path) == if is_needed { :waits_for(image) } else { none }
+    expect plan.broken.all(link => link.file != path)
+
+    on_host = situation_of(images + [(path, page)], by_client: [(image, "theirs")], skip: [image])
+    expect make(on_host).held.is_empty()
+  }
+}
+
+test "a server page waits for a skipped image that the client has deleted" {
+  var situation =
+    situation_of([("a.php", "<img src=b.png>"), ("b.png", "")], [("b.png", "")], skip: ["b.png"])
+  situation.hosted.clear()
+  expect make(situation).held.get("a.php") == :waits_for("b.png")
+}
+
 test "a move to a skipped page is held, unless the host has a real page there" {
   on_host: List<(Str, Str)> = each([], [("b.html", "theirs")], [("b.html", redirect_to("c.html"))])
   plan = make(
