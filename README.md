@@ -87,6 +87,8 @@ retired, even with `--approve`. So if it's already live, it stays live. It gets 
 The rest of the release goes ahead, as far as the rules allow:
 - A file is held if it needs a skipped file that the host lacks, or would redirect to one.
 - A menu is held if it mentions a new page that's skipped. That includes a sitemap.
+- A .php or .shtml page is held if its tags load, by a literal name, a skipped file that's in the
+  build and that the host lacks. It gets no `broken` line. A tag that its code prints doesn't count.
 - A page can't become a redirect while a skipped redirect leads to it.
 - A file isn't retired while either version of a skipped file refers to it.
 
@@ -130,7 +132,8 @@ until a move gives its fate, and any of them may be on either side of a move. A 
 page with an immediate `meta refresh` and a canonical link, and not an HTTP 301.
 
 - Names in .php and .shtml pages needn't be literal. They keep files from being retired, but a
-  missing one holds nothing and isn't reported.
+  missing one isn't reported, and holds nothing unless it's in the build and is held or
+  [skipped](#skipping).
 - Such a page only counts as a redirect if its refresh comes before any code. One that the code
   makes, as with `header("Location: …")`, isn't seen.
 - A file with no extension isn't read, so nothing waits or is kept for what it names.

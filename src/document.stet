@@ -19,11 +19,16 @@ pub data Document {
 pub data Mention {
   // An address on another site may be our CDN's, but it never holds a file.
   is_on_site: Bool = true,
+  // A server page's tag loads it by a literal name.
+  is_loaded: Bool = false,
 }
 
 pub fn add_mention(edit mentions: Map<Text, Mention>, name: Str, mention: Mention) {
   edit known = mentions.get_or_insert(name, mention)
-  known = Mention { is_on_site: known.is_on_site or mention.is_on_site }
+  known = Mention {
+    is_on_site: known.is_on_site or mention.is_on_site,
+    is_loaded: known.is_loaded or mention.is_loaded,
+  }
 }
 
 pub type Redirect = to(Text) | off_site

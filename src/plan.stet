@@ -95,7 +95,7 @@ fn draft(situation: Situation, redirects: Redirects, wanted: Map<Text, Version>)
   var uploads = plan.permitted_uploads(situation, situation.built)
   for path, upload in plan.permitted_uploads(situation, wanted) { uploads[path] = upload }
   prove every _, upload in uploads { respects_client(situation, upload) }
-  plan.schedule(uploads, plan.skipped_new_pages(situation))
+  plan.schedule(uploads, plan.withheld(situation))
 
   Retirement { removals, waiting, conflicts } =
     retire.plan(situation, redirects, plan.renewed_folders(situation), edit plan.outcome)
@@ -210,17 +210,21 @@ fn permitted_upload(situation: Situation, path: Str, version: Version) -> Upload
   }
 }
 
-// A page that the client deleted isn't new, and holds nothing up.
-fn Plan.skipped_new_pages(self, situation: Situation) -> Set<Text> {
-  Set.of(@skipped.filter(path => {
-    address.is_page(path)
-      and not situation.hosted.has(path)
-      and not situation.ledger.published.has(path)
-  }))
+// The skipped files that are in the build, and that the host lacks.
+data Withheld {
+  files: Set<Text>,      // which no server page may load
+  new_pages: Set<Text>,  // which no menu may mention
 }
 
-// `withheld` has the new pages that aren't going up, which no menu may mention.
-fn Plan.schedule(edit self, uploads: Map<Text, Upload>, withheld: Set<Text>) {
+// A page that the client deleted isn't new.
+fn Plan.withheld(self, situation: Situation) -> Withheld {
+  files = Set.of(@skipped.filter(path => not situation.hosted.has(path)))
+  new_pages =
+    files.filter(path => address.is_page(path) and not situation.ledger.published.has(path))
+  Withheld { files, new_pages }
+}
+
+fn Plan.schedule(edit self, uploads: Map<Text, Upload>, withheld: Withheld) {
   proved require every path, upload in uploads { upload.permit.path == path }
   claim every path: Text {
     is_uploaded(@uploads, path)
@@ -240,8 +244,8 @@ fn Plan.schedule(edit self, uploads: Map<Text, Upload>, withheld: Set<Text>) {
   for path in sequence {
     match rehearsal.obstacle_to_put(path, changes[path]) {
       some(obstacle) => @held[path] = @hold_for(obstacle, changes)
-      none => match @awaited_page(changes[path], changes, withheld) {
-        some(page) => @held[path] = :waits_for(page)
+      none => match @awaited_file(changes[path], changes, withheld) {
+        some(file) => @held[path] = :waits_for(file)
         none => rehearsal.put(path, changes[path])
       }
     }
@@ -260,19 +264,27 @@ fn Plan.schedule(edit self, uploads: Map<Text, Upload>, withheld: Set<Text>) {
   }
 }
 
-// Returns a withheld page that a document mentions. A folder that has another page needn't wait.
-fn Plan.awaited_page(
+// Returns a withheld file that a document has to wait for.
+fn Plan.awaited_file(
   self,
   document: Document,
   changes: Map<Text, Document>,
-  withheld: Set<Text>,
+  withheld: Withheld,
 ) -> Text? {
-  if withheld.is_empty() { return none }
-  for name in document.links.keys() + document.mentions.keys() {
-    if not document.names_on_site(name) { continue }
-    page = folders.find(name, file => withheld.has(file)) else continue
+  if withheld.files.is_empty() { return none }
+  named =
+    (document.links.keys() + document.mentions.keys()).filter(name => document.names_on_site(name))
+  loaded = document.mentions.filter((_, mention) => mention.is_loaded).keys()
+  @first_meant(named, withheld.new_pages, changes)
+    else @first_meant(loaded, withheld.files, changes)
+}
+
+// Returns the first of `files` that a name leads to. A folder that has another page needn't wait.
+fn Plan.first_meant(self, names: [Text], files: Set<Text>, changes: Map<Text, Document>) -> Text? {
+  for name in names {
+    meant = folders.find(name, file => files.has(file)) else continue
     if folders.find(name, file => changes.has(file) or @outcome.files.has(file)) is none {
-      return page
+      return meant
     }
   }
 

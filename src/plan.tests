@@ -749,6 +749,15 @@ test "a server page waits for a skipped file just when the same HTML would" (
   }
 }
 
+test "a server page doesn't wait for its image's namesake, beside a page that posts to it" {
+  built: [(Str, Str)] = [
+    ("a.php", "<img src=b.png>"),
+    ("f/a.html", "<form action=/a.php>"),
+    ("f/b.png", ""),
+  ]
+  expect make(situation_of(built, skip: ["f/b.png"])).held.is_empty()
+}
+
 test "a server page waits for a skipped image that the client has deleted" {
   var situation =
     situation_of([("a.php", "<img src=b.png>"), ("b.png", "")], [("b.png", "")], skip: ["b.png"])

@@ -5,6 +5,7 @@ import ./address { Home, Location }
 import ./css
 import ./document { Document, Mention, add_mention }
 import ./mentions
+import ./server_code
 import ./xml_markup
 
 // Returns what the file at `path` refers to. References to itself are left out.
@@ -53,8 +54,7 @@ fn format_of(path: Str) -> Format {
     "js" | "mjs" | "cjs" | "json" | "webmanifest" | "gltf" => :script_or_data
     "xml" | "xsl" | "xslt" | "rss" | "atom" | "m3u8" | "vtt" => :script_or_data
     // These are run on the host, so their addresses needn't be literal.
-    "php" | "phtml" | "inc" | "asp" | "aspx" | "jsp" | "cfm" => :script_or_data
-    "shtml" | "shtm" => :script_or_data
+    _ if server_code.delimiters(path) is not none => :script_or_data
     else => :opaque
   }
 }
@@ -110,7 +110,7 @@ fn Scanner.add(edit self, role: Role, href: Str, mention: Mention = Mention {}) 
   match sure_role {
     :need => @found.needs.put(file)
     :link => @found.links.put(file)
-    :mention => add_mention(edit @found.mentions, file, Mention { is_on_site })
+    :mention => add_mention(edit @found.mentions, file, Mention { ..mention, is_on_site })
   }
 }
 
@@ -118,12 +118,21 @@ fn Scanner.read_css(edit self, contents: [u8]) {
   for href in css.addresses(contents) { @add(:need, href) }
 }
 
-// A server page's code may decide whether the rest is sent, so a refresh only counts before that.
 fn Scanner.read_script(edit self, text: Str) {
   @read_mentions(text)
-  some(:server(start_of_code)) = address.page_kind(@path) else return
+  delimiters = server_code.delimiters(@path) else return
+  if not address.is_server_page(@path) { return }
+
+  var tags = Scanner { home: copy @home, path: @path, base: copy @base }
+  tags.read_page(delimiters.split(text).markup)
+  for file in tags.found.needs {
+    if file.contains(server_code.unknown_output) { continue }
+    add_mention(edit @found.mentions, file, Mention { is_loaded: true })
+  }
+
+  // The code may decide whether the rest is sent, so a refresh only counts before that.
   var literal = Scanner { home: copy @home, path: @path, base: copy @base }
-  literal.read_markup(text.cut_text(start_of_code).0)
+  literal.read_markup(text.cut_text(delimiters.start).0)
   @found.redirect = literal.found.redirect
 }
 

@@ -1,7 +1,7 @@
 // A browser resolves a name in a script from the page that runs it, so "img/a.png" may mean
 // shop/img/a.png. That can't be known from the script alone.
 import ./address
-import ./document { Document, add_mention }
+import ./document { Document, Mention, add_mention }
 import ./folders
 
 pub type ScriptNames {
@@ -53,7 +53,11 @@ pub fn ScriptNames.resolve(self, path: Str, edit script: Document) {
     ["", "/"].flat_map(end => script.mentions.map((name, mention) => ("{name}{end}", mention)))
   for (name, mention) in names {
     for folder in @found_in.get(name) else continue {
-      if used_in.has(folder) { add_mention(edit script.mentions, "{folder}{name}", mention) }
+      if used_in.has(folder) {
+        add_mention(edit script.mentions, "{folder}{name}", Mention {
+          is_on_site: mention.is_on_site,
+        })
+      }
     }
   }
 }
