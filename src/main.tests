@@ -467,6 +467,40 @@ test "a .php page waits for its fate, and its redirect follows later moves" {
   })
 }
 
+// Renames nav.html, with no move, once the client has added this file.
+fn rename_menu(user: Str, contents: Str) -> CommandResult {
+  write_build("first", [("nav.html", "<nav>Menu</nav>")])
+  publish_cleanly("first")
+  Peers.client_saves(user, contents)
+  write_build("next", [("parts/nav.html", "<nav>Menu</nav>")])
+  publish("next")
+}
+
+test "a renamed file that the client's code includes waits for a move" {
+  with_host(() => {
+    (user, contents) =
+      each(("offers.php", `<?php include "nav.html"; ?>Offers`), ("o.js", `fetch("nav.html")`))
+    expect rename_menu(user, contents) == CommandResult {
+      stdout: """
+        upload parts/nav.html
+        waiting nav.html: it has left the build, and no move says what became of it
+
+        """,
+    }
+
+    write_file("next.moves", "nav.html -> parts/nav.html")
+    expect publish("next --moves next.moves")
+      == CommandResult { stdout: "redirect nav.html -> parts/nav.html\n" }
+  })
+}
+
+test "a renamed page that the client only links to needs no move" {
+  with_host(() => {
+    expect rename_menu("o.html", `<a href="nav.html">Menu</a>`)
+      == CommandResult { stdout: "upload parts/nav.html\nredirect nav.html -> parts/nav.html\n" }
+  })
+}
+
 // ## Folders
 
 test "a link to a folder leads to its index.php, and keeps it" {
