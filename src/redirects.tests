@@ -52,6 +52,56 @@ test "a renamed server page isn't made a redirect while something may load it or
   expect merge(situation).wanted.has("f/index.php") == is_only_linked
 }
 
+// Whether a page is taken to have been renamed, while this file is in the build or on the host.
+fn is_renamed(page: Str, user: Str, contents: Str) -> Bool {
+  renamed = ("new.html", "Menu")
+  situation = if each(false, true) {
+    situation_of([renamed, (user, contents)], [(page, "Menu")])
+  } else {
+    situation_of([renamed], [(page, "Menu")], by_client: [(user, contents)])
+  }
+
+  merge(situation).wanted.has(page)
+}
+
+test "no page is taken to have been renamed while any kind of code names it" {
+  (extensions, form) = each(
+    ("js mjs cjs", `fetch("@")`),
+    ("php phtml inc", `<?php include "@"; ?>`),
+    ("shtml shtm asp aspx html", `<!--#include virtual="@" -->`),
+    ("jsp", `<%@ include file="@" %>`),
+    ("cfm", `<cfinclude template="@">`),
+    ("php shtml", `<a href="@">`),
+    ("html xhtml svg", `<script>fetch("@")</script>`),
+    ("html", `<script type="module">fetch("@")</script>`),
+    ("html", `<body onload="$('nav').load('@')">`),
+  )
+  extension = each(extensions.words().list())
+  (page, href) = each(
+    ("f/nav.html", "nav.html"),
+    ("nav.htm", "../nav.htm"),
+    ("nav.xhtml", "https://cdn.example/nav.xhtml"),
+    ("nav.shtml", "/nav.shtml?v=2"),
+    ("nav/index.html", "/nav"),
+  )
+  expect not is_renamed(page, "f/a.{extension}", form.replace("@", href))
+}
+
+test "a link doesn't stop an HTML page's rename" {
+  (user, contents) = each(
+    ("a.html", `<a href="/nav/">`),
+    ("a.html", `<option value="/nav/">`),
+    ("a.html", `<script type="application/ld+json">["/nav/"]</script>`),
+    ("a.html", `<script type="text/template"><a href="/nav/"></script>`),
+    ("sitemap.xml", `<loc>https://example.com/nav/</loc>`),
+    ("a.rss", `<link>https://example.com/nav/</link>`),
+    ("a.json", `["/nav/"]`),
+    ("a.js", `/* See https://other.example/nav/ */`),
+    ("a.php", redirect_to("/nav/")),
+  )
+  expect is_renamed("nav/index.html", user, contents)
+}
+
 test "the redirects to a page that's gone are gone too" {
   situation = situation_of([], [("a.html", redirect_to("b.html"))], moves: "b.html -> gone")
   expect merge(situation) == Redirects { gone: Set.of(["a.html", "b.html"]) }
