@@ -64,6 +64,9 @@ to it.
 - A page that has left the build is taken to have moved if exactly one built page has its contents.
   But a .php or .shtml page waits for a move while anything loads it or mentions it, other than by
   a link in HTML or a redirect.
+- Any page waits for a move while a server page or a script names it, on the host or in the build.
+  In HTML, that covers a `<script>`, a handler such as `onload`, and `<!--#include`. It doesn't
+  cover JSON or a template in a `<script>`, a redirect, or a folder's address on another site.
 - A page with an immediate `meta refresh` is a redirect, whoever wrote it, unless that only scrolls
   the page or is inside `<noscript>` or `<template>`. One to another site is never rewritten unless
   a move names it.

@@ -114,7 +114,7 @@ fn all_fates(situation: Situation) -> Map<Text, Fate> {
   built_pages = situation.built.keys()
     .filter(path => address.is_page(path))
     .group_by(path => copy situation.built[path].hash)
-  run_by_others = server_pages_in_use(situation)
+  run_by_others = pages_in_use(situation)
   for path, file in situation.hosted {
     if situation.built.has(path) or fates.has(path) { continue }
     if file.document.redirect is some(redirect) {
@@ -130,20 +130,28 @@ fn all_fates(situation: Situation) -> Map<Text, Fate> {
 }
 
 // A redirect can't stand in for a server page that's used as an image, a stylesheet, an include or
-// a form's action. Only a link is sure to be none of those.
-fn server_pages_in_use(situation: Situation) -> Set<Text> {
+// a form's action. Only a link is sure to be none of those. Nor can it stand in for any page that
+// code names, since that may include it in another.
+fn pages_in_use(situation: Situation) -> Set<Text> {
   var pages = Set<Text>()
-  for _, version in situation.built { pages.extend(server_pages_used_by(version.document)) }
-  for _, version in situation.merged { pages.extend(server_pages_used_by(version.document)) }
-  for _, file in situation.hosted { pages.extend(server_pages_used_by(file.document)) }
+  for _, version in situation.built { pages.extend(pages_used_by(version.document)) }
+  for _, version in situation.merged { pages.extend(pages_used_by(version.document)) }
+  for _, file in situation.hosted { pages.extend(pages_used_by(file.document)) }
   pages
 }
 
-fn server_pages_used_by(document: Document) -> List<Text> {
+fn pages_used_by(document: Document) -> List<Text> {
   if document.redirect is not none { return [] }
-  (document.needs.keys() + document.mentions.keys())
+  var pages = (document.needs.keys() + document.mentions.keys())
     .flat_map(name => folders.meanings(name))
     .filter(file => address.is_server_page(file))
+  for name, mention in document.mentions {
+    // Other sites have folders such as / and /blog/ too, and a CDN is asked for a file by its name.
+    if not mention.is_on_site and folders.is_folder(name) { continue }
+    if mention.is_in_code { pages.extend(folders.meanings(name)) }
+  }
+
+  pages
 }
 
 // Follows the moves from `start` to their end. Returns none if they go round in a circle. `leaving`

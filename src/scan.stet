@@ -21,40 +21,41 @@ pub fn scan(home: Home, path: Str, contents: [u8]) -> Document {
     }
     :stylesheet =>
       scanner.read_css(mime.decode_web_page_lossy(contents, css.content_type(contents)))
-    :script_or_data => scanner.read_script(mime.decode_web_page_lossy(contents, ""))
+    :code => scanner.read_code(mime.decode_web_page_lossy(contents, ""))
+    :data => scanner.read_mentions(mime.decode_web_page_lossy(contents, ""))
     :opaque => return scanner.found
   }
 
   // The host may tell browsers that a file is UTF-8, whatever it looks like. Only a byte-order mark
   // outranks that.
   is_utf16 = contents.be16(0) is some(0xfeff | 0xfffe)
-  if not is_utf16 and contents.utf8() is none { scanner.read_mentions(contents.utf8_lossy()) }
+  if not is_utf16 and contents.utf8() is none {
+    scanner.read_mentions(contents.utf8_lossy(), Mention { is_in_code: format_of(path) is :code })
+  }
+
   scanner.found
 }
 
 // Whether a file of this name can refer to others.
 pub fn can_refer(path: Str) -> Bool { format_of(path) is not :opaque }
 
-type Format = markup | xml_markup | stylesheet | script_or_data | opaque
+type Format = markup | xml_markup | stylesheet | code | data | opaque
 
 fn format_of(path: Str) -> Format {
   // A page that wasn't read would go up without its images.
   claim if address.is_page(path) {
-    if address.is_server_page(path) {
-      result is :script_or_data
-    } else {
-      result is :markup | :xml_markup
-    }
+    if address.is_server_page(path) { result is :code } else { result is :markup | :xml_markup }
   }
 
   match address.extension(path) {
     "html" | "htm" => :markup
     "xhtml" | "svg" => :xml_markup
     "css" => :stylesheet
-    "js" | "mjs" | "cjs" | "json" | "webmanifest" | "gltf" => :script_or_data
-    "xml" | "xsl" | "xslt" | "rss" | "atom" | "m3u8" | "vtt" => :script_or_data
+    "js" | "mjs" | "cjs" => :code
+    "json" | "webmanifest" | "gltf" => :data
+    "xml" | "xsl" | "xslt" | "rss" | "atom" | "m3u8" | "vtt" => :data
     // These are run on the host, so their addresses needn't be literal.
-    _ if server_code.delimiters(path) is not none => :script_or_data
+    _ if server_code.delimiters(path) is not none => :code
     else => :opaque
   }
 }
@@ -118,8 +119,10 @@ fn Scanner.read_css(edit self, contents: [u8]) {
   for href in css.addresses(contents) { @add(:need, href) }
 }
 
-fn Scanner.read_script(edit self, text: Str) {
-  @read_mentions(text)
+const in_code = Mention { is_in_code: true }
+
+fn Scanner.read_code(edit self, text: Str) {
+  @read_mentions(text, in_code)
   delimiters = server_code.delimiters(@path) else return
   if not address.is_server_page(@path) { return }
 
@@ -137,10 +140,11 @@ fn Scanner.read_script(edit self, text: Str) {
 }
 
 // Only running a script would show what it loads, so this takes whatever looks like a file's name.
-// Such a name may be meant from the file that has it, or from the top of the site.
-fn Scanner.read_mentions(edit self, text: Str, is_on_site: Bool = true) {
+// Such a name may be meant from the file that has it, or from the top of the site. `place` is
+// what's known of every name in `text`.
+fn Scanner.read_mentions(edit self, text: Str, place: Mention = Mention {}) {
   for href, found in mentions.addresses(@home, text) {
-    mention = Mention { is_on_site: is_on_site and found.is_on_site }
+    mention = Mention { ..place, is_on_site: place.is_on_site and found.is_on_site }
     @add(:mention, href, mention)
     if not href.starts_with("/") and not href.has(':') {
       @add(:mention, @home.from_top(href), mention)
@@ -152,7 +156,7 @@ fn Scanner.read_mentions(edit self, text: Str, is_on_site: Bool = true) {
 fn Scanner.read_query(edit self, value: Str) {
   query = value.cut('?').1 else return
   ours = mentions.without_other_sites(@home, value)
-  @read_mentions(query, is_on_site: ours is none)
+  @read_mentions(query, Mention { is_on_site: ours is none })
   if ours is some(rest) { @read_mentions(rest.cut('?').1 else "") }
 }
 
@@ -169,30 +173,42 @@ fn Scanner.read_page(edit self, text: Str) {
 
 fn Scanner.read_markup(edit self, text: Str) {
   var tokens = html.tokenizer(text), open_tag = "", raw_text = "", is_escaped = false
+  var is_in_code = false
   while tokens.next() is some(token) {
     match token {
       :start(tag) => {
         @read_tag(tag)
         open_tag = tag.name
+        is_in_code = holds_code(tag)
         is_escaped = @is_xml and not tag.foreign  // The tokenizer only unescapes SVG's own styles.
       }
       :text(piece) => if open_tag is "style" | "script" { raw_text.add(piece) }
       :end(name) => {
         if is_escaped { raw_text = html.unescape(raw_text) }
         if name == "style" { @read_css(raw_text) }
-        if name == "script" { @read_mentions(raw_text) }
+        if name == "script" { @read_mentions(raw_text, Mention { is_in_code }) }
         if name is "noscript" | "template" and @inert_depth > 0 { @inert_depth -= 1 }
         (open_tag, raw_text) = ("", "")
       }
       :comment(comment) => {
         // Old browsers act on <!--[if IE]>, and some hosts on <!--#include.
-        if comment.starts_with("[if") or comment.starts_with("#") { @read_mentions(comment) }
+        if comment.starts_with("[if") { @read_mentions(comment) }
+        if comment.starts_with("#") { @read_mentions(comment, in_code) }
         @read_stylesheet_instruction(comment)
       }
     }
   }
 
   if open_tag == "style" { @read_css(raw_text) }  // A browser applies one that's never closed.
+}
+
+// A <script> whose type has one of these in it isn't run.
+const data_types: [Str] = ["json", "importmap", "speculationrules", "template", "html"]
+
+fn holds_code(tag: html.Tag) -> Bool {
+  if tag.name != "script" { return false }
+  script_type = (tag.get("type") else "").lower_ascii()
+  not data_types.any(word => script_type.contains(word))
 }
 
 // An XML file names its stylesheet as <?xml-stylesheet href="a.css"?>, which HTML calls a comment.
@@ -227,7 +243,7 @@ fn Scanner.read_tag(edit self, tag: html.Tag) {
       :image_candidates => for href in candidate_addresses(value) { @add(:need, href) }
       :style => @read_css(value)
       :already_read => {}
-      :other => @read_mentions(value)
+      :other => @read_mentions(value, Mention { is_in_code: attribute.starts_with("on") })
     }
 
     @read_query(value)

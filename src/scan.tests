@@ -38,8 +38,8 @@ test "every kind of script and data file is read for what it mentions" {
   )
   for extension in extensions.words() {
     path = "a.{extension}"
-    expect can_refer(path)
-      and scanned(path, `"b.png"`) == Document { mentions: Map.of_pairs([("b.png", Mention {})]) }
+    found = scanned(path, `"b.png"`)
+    expect can_refer(path) and found.references() == ["b.png"] and found.mentions.has("b.png")
   }
 }
 
