@@ -319,6 +319,61 @@ test "a release retires what it has replaced, once nothing refers to it" {
   })
 }
 
+test "an image waits for the page that runs its script by way of another, and not for a link" {
+  with_host(() => {
+    write_build("first", [
+      ("js/main.js", `import "./gallery.js"`),
+      ("js/gallery.js", `i.src = "img/a.png"`),
+      ("shop/img/a.png", "A"),
+      ("blog/img/a.png", "A"),
+    ])
+    publish_cleanly("first")
+    Peers.client_saves("shop/sale.html", `<script type="module" src="/js/main.js"></script>`)
+    Peers.client_saves("blog/post.html", `<a href="/shop/sale.html">Sale</a>`)
+    write_build("next")
+    expect publish("next") == CommandResult {
+      stdout: """
+        retire blog/img/a.png
+        waiting js/gallery.js: js/main.js refers to it
+        waiting js/main.js: shop/sale.html refers to it
+        waiting shop/img/a.png: js/gallery.js refers to it
+
+        """,
+    }
+
+    Peers.client_saves("shop/sale.html", "Over")
+    expect publish("next") == CommandResult {
+      stdout: "retire js/main.js\nretire js/gallery.js\nretire shop/img/a.png\n",
+    }
+  })
+}
+
+test "an image waits for a page that shows it by an include, by fetched data or from its <base>" {
+  with_host(() => {
+    write_build("first", [("shop/img/a.png", "A")])
+    publish_cleanly("first")
+    files: List<(Str, Str)> = each(
+      [
+        ("inc/top.php", `<img src="img/a.png">`),
+        ("shop/index.php", `<?php include "../inc/top.php"; ?>`),
+      ],
+      [
+        ("data/items.json", `["img/a.png"]`),
+        ("js/a.js", `fetch("/data/items.json")`),
+        ("shop/s.html", `<script src="/js/a.js"></script>`),
+      ],
+      [
+        ("js/a.js", `i.src = "img/a.png"`),
+        ("a.html", `<base href="/shop/"><script src="/js/a.js"></script>`),
+      ],
+    )
+    for (path, contents) in files { Peers.client_saves(path, contents) }
+    write_build("next")
+    expect expect_no_writes("next")
+      == CommandResult { stdout: "waiting shop/img/a.png: {files[0].0} refers to it\n" }
+  })
+}
+
 test "an image that the client starts to use during the uploads isn't retired" {
   with_host(() => {
     publish_cleanly("one")
