@@ -1,4 +1,6 @@
+import random
 import url
+import ./random_sites { pick }
 import ./samples { redirect_to, situation_of }
 
 fn retirement_in(situation: Situation) -> Retirement {
@@ -177,5 +179,67 @@ test "wherever a page and its script are, what a browser would load stays, and i
     }
 
     expect retirement_in(situation).removed() == ["blog/img/b.jpg"]
+  }
+}
+
+// ## Chains of files, against a browser
+
+const html_loaders: [Str] = [`<script src="@"></script>`, `<script>fetch("@")</script>`]
+
+// Returns a way for the file `from` to use `to`, with @ for the address.
+fn random_use(edit rng: random.Rng, from: Str, to: Str) -> Text {
+  loader = pick(edit rng, if address.is_page(to) { html_loaders[1..] } else { html_loaders })
+  match address.extension(from) {
+    "js" => `fetch("@")`
+    "json" => `["@"]`
+    "xml" => "<url>@</url>"
+    "php" | "inc" =>
+      pick(edit rng, [loader, `<?php include "@"; ?>`, `<a href="@"><?php require('@') ?>`])
+    "shtml" | "asp" => pick(edit rng, [loader, `<!--#include virtual="@" -->`])
+    else => loader
+  }
+}
+
+// Returns an address for a file with this name, and the path that a browser at `base` asks for.
+fn random_address(edit rng: random.Rng, base: Str, name: Str) -> (Text, Text) {
+  href = pick(edit rng, ["", "./", "lib/", "../", "../lib/", "/", "/lib/", "/shop/"]) + name
+  loaded = url.resolve("http://site/{base}", href) else panic("it's an address")
+  (href, loaded.trim_prefix("http://site/"))
+}
+
+test "however long the chain from a page to an image, it stays, and a link keeps no namesake" (
+  seed: u64,
+) {
+  var rng = random.new(seed)
+  for _ in 0..20 {
+    page = pick(edit rng, ["a.", "shop/a.", "shop/hats/a."])
+      + pick(edit rng, ["html", "xhtml", "php", "shtml", "asp"])
+    is_html = address.extension(page) is "html" | "xhtml"
+    base = if is_html { pick(edit rng, [page, "", "app/", "app/v2/start.html"]) } else { copy page }
+    var files: List<(Text, Text)> = [
+      ("blog/a.html", "<a href=/{page}>"),
+      ("blog/a.php", "<a class=\"<?= $a ?>\" href=\"../{page}?a&amp;b\">"),
+    ]
+    var user = copy page, contents = if base == page { "" } else { "<base href=\"/{base}\"/>" }
+    for step in reverse 0..=rng.below(6) + 1 {
+      kind = if step == 0 {
+        "png"
+      } else {
+        pick(edit rng, ["js", "json", "xml", "php", "inc", "shtml"])
+      }
+
+      (href, used) = random_address(edit rng, base, "{step}.{kind}")
+      files.push((user, contents + random_use(edit rng, user, used).replace("@", href)))
+      (user, contents) = (used, "")
+    }
+
+    var built = List<(Str, Str)>(), by_client = List<(Str, Str)>()
+    for (path, text) in files {
+      if rng.below(2) == 0 { built.push((path, text)) } else { by_client.push((path, text)) }
+    }
+
+    images: [(Str, Str)] = [(user, ""), ("blog/0.png", ""), ("blog/lib/0.png", "")]
+    retired = retirement_in(situation_of(built, images, by_client)).removed().sorted()
+    expect (retired, files) == (["blog/0.png", "blog/lib/0.png"], files)
   }
 }
