@@ -19,6 +19,8 @@ pub data Document {
 pub data Mention {
   // An address on another site may be our CDN's, but it never holds a file.
   is_on_site: Bool = true,
+  // It's written somewhere other than in a link.
+  may_be_used: Bool = true,
   // A script or a server page has it, which may be a script inside HTML.
   is_in_code: Bool = false,
   // A server page's tag loads it by a literal name.
@@ -29,6 +31,7 @@ pub fn add_mention(edit mentions: Map<Text, Mention>, name: Str, mention: Mentio
   edit known = mentions.get_or_insert(name, mention)
   known = Mention {
     is_on_site: known.is_on_site or mention.is_on_site,
+    may_be_used: known.may_be_used or mention.may_be_used,
     is_in_code: known.is_in_code or mention.is_in_code,
     is_loaded: known.is_loaded or mention.is_loaded,
   }

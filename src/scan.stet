@@ -30,7 +30,10 @@ pub fn scan(home: Home, path: Str, contents: [u8]) -> Document {
   // outranks that.
   is_utf16 = contents.be16(0) is some(0xfeff | 0xfffe)
   if not is_utf16 and contents.utf8() is none {
-    scanner.read_mentions(contents.utf8_lossy(), Mention { is_in_code: format_of(path) is :code })
+    for href, found in mentions.addresses(home, contents.utf8_lossy()) {
+      may_be_used = not href.is_ascii()  // The first reading has told the others from links.
+      scanner.add_name(href, Mention { ..found, may_be_used, is_in_code: format_of(path) is :code })
+    }
   }
 
   scanner.found
@@ -96,10 +99,17 @@ type Scanner {
   inert_depth: Int = 0,  // how many <noscript> and <template> elements are open
   inline_frames: List<Text> = [],
   found: Document = Document {},
+  // Only for a server page: whether each address is only ever a link's.
+  is_link: Map<Text, Bool>? = none,
 }
 
 fn Scanner.add(edit self, role: Role, href: Str, mention: Mention = Mention {}) {
   if href.is_blank() or href.trim().starts_with("#") { return }
+  if edit @is_link is some(is_link) {
+    edit so_far = is_link.get_or_insert(literal_path(href), true)
+    so_far = so_far and role is :link
+  }
+
   location = @base.follow(href) else return
   (file, sure_role, is_on_site) = match @home.target(location) {
     :file(name) => (name, role, mention.is_on_site)
@@ -111,8 +121,17 @@ fn Scanner.add(edit self, role: Role, href: Str, mention: Mention = Mention {}) 
   match sure_role {
     :need => @found.needs.put(file)
     :link => @found.links.put(file)
-    :mention => add_mention(edit @found.mentions, file, Mention { ..mention, is_on_site })
+    :mention => {
+      may_be_used = mention.may_be_used and role is not :link
+      add_mention(edit @found.mentions, file, Mention { ..mention, is_on_site, may_be_used })
+    }
   }
+}
+
+// Returns what an address has after any of the server's code, and before any query.
+fn literal_path(href: Str) -> Str {
+  path = href.cut('#').0.cut('?').0
+  (path.cut_last_text(server_code.unknown_output).1 else path).trim()
 }
 
 fn Scanner.read_css(edit self, contents: [u8]) {
@@ -122,12 +141,19 @@ fn Scanner.read_css(edit self, contents: [u8]) {
 const in_code = Mention { is_in_code: true }
 
 fn Scanner.read_code(edit self, text: Str) {
-  @read_mentions(text, in_code)
-  delimiters = server_code.delimiters(@path) else return
-  if not address.is_server_page(@path) { return }
+  delimiters = server_code.delimiters(@path) else return @read_mentions(text, in_code)
+  parts = delimiters.split(text)
+  var tags = Scanner { home: copy @home, path: @path, base: copy @base, is_link: Map() }
+  tags.read_page(parts.markup)
+  tags.read_mentions(parts.code)
 
-  var tags = Scanner { home: copy @home, path: @path, base: copy @base }
-  tags.read_page(delimiters.split(text).markup)
+  // An include can be written in any way, so every name but a link's may be one.
+  for href, found in mentions.addresses(@home, text) {
+    may_be_used = tags.is_link?.get(literal_path(href)) != true
+    @add_name(href, Mention { ..found, may_be_used, is_in_code: true })
+  }
+
+  if not address.is_server_page(@path) { return }
   for file in tags.found.needs {
     if file.contains(server_code.unknown_output) { continue }
     add_mention(edit @found.mentions, file, Mention { is_loaded: true })
@@ -140,15 +166,18 @@ fn Scanner.read_code(edit self, text: Str) {
 }
 
 // Only running a script would show what it loads, so this takes whatever looks like a file's name.
-// Such a name may be meant from the file that has it, or from the top of the site. `place` is
-// what's known of every name in `text`.
+// `place` is what's known of every name in `text`.
 fn Scanner.read_mentions(edit self, text: Str, place: Mention = Mention {}) {
   for href, found in mentions.addresses(@home, text) {
-    mention = Mention { ..place, is_on_site: place.is_on_site and found.is_on_site }
-    @add(:mention, href, mention)
-    if not href.starts_with("/") and not href.has(':') {
-      @add(:mention, @home.from_top(href), mention)
-    }
+    @add_name(href, Mention { ..place, is_on_site: place.is_on_site and found.is_on_site })
+  }
+}
+
+// A name may be meant from the file that has it, or from the top of the site.
+fn Scanner.add_name(edit self, href: Str, mention: Mention) {
+  @add(:mention, href, mention)
+  if not href.starts_with("/") and not href.has(':') {
+    @add(:mention, @home.from_top(href), mention)
   }
 }
 

@@ -204,6 +204,24 @@ test mentions {
   "a.html", `<p>See b.png</p><link rel=stylesheet href=c.css>`             => ""
 }
 
+fn may_use(path: Str, contents: Str) -> Bool {
+  scanned(path, each(Encoding.all).encode(contents)).mentions["b.php"].may_be_used
+}
+
+test may_use {
+  "a.php", `<a href="b.php?c&amp;d">`                        => false
+  "f/b.php", `<a href=b.php>`                                => false
+  "a.inc", `<a <?= $a->b ?> href='<?= $top ?>/b.php'>`       => false
+  "a.shtml", `<link rel=next href="b.php">`                  => false
+  "a.asp", `<iframe src="b.php"></iframe>`                   => false
+  "a.html", `<a href="https://cdn.example/b.php">`           => false
+  "a.html", `<script src="https://cdn.example/b.php">`       => true
+  "a.php", `<a href="b.php"><?php $href = "b.php"`           => true
+  "a.php", `<script src="b.php"></script><a href="b.php">`   => true
+  "a.php", `<?php echo "?>"; include "b.php" ?>`             => true
+  "a.shtml", `<a href="b.php"><!--#include file="b.php" -->` => true
+}
+
 // The ways in which other programs write a file's name.
 type Spelling =
   | json_string

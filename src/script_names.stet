@@ -35,7 +35,8 @@ fn ScriptNames.add(edit self, name: Str) {
 pub fn ScriptNames.note_uses(edit self, path: Str, document: Document) {
   if not address.is_page(path) { return }
   above = folders_above(path)
-  names = document.needs.keys() + document.mentions.keys()
+  names =
+    document.needs.keys() + document.mentions.filter((_, mention) => mention.may_be_used).keys()
   for used in names.flat_map(name => folders.meanings(name)) {
     if may_run(path, used) { @used_in.get_or_insert(used, Set()).extend(above) }
   }
