@@ -51,8 +51,9 @@ to it.
   query or an address on another host keeps that file from being retired, but is never reported as
   broken. It has to have a slash or an extension. Unless it ends in a slash or a usual extension, it
   has to be a whole string or element, or follow an `=`.
-- Such a name may be meant from its own file or from the top of the site. Unless it's an .html or
-  .htm page's, it may also be meant from any page that uses that file.
+- Such a name may be meant from its own file or from the top of the site. If it's for a .php,
+  .shtml or .xhtml page, it may also be meant from a page that runs that file directly. README.md
+  has the rule for files that aren't pages.
 - An address on another site never holds a file, and nor does any piece of one, such as a value in
   its query. It may be our CDN's, so a new file that it names still goes up first. The address is
   taken to run to a space, a quote or a closing bracket that it didn't open.

@@ -138,6 +138,18 @@ page with an immediate `meta refresh` and a canonical link, and not an HTTP 301.
   makes, as with `header("Location: …")`, isn't seen.
 - A file with no extension isn't read, so nothing waits or is kept for what it names.
 
+## What a page uses
+
+A page uses whatever its scripts, data and included server pages use, however long the chain. A name
+in any of those, for a file that isn't a page, may be meant from that page, or from an HTML page's
+`<base>`. So `img/a.png` in a script that shop/sale.html imports by way of another keeps
+shop/img/a.png. The folders above are tried too.
+
+A link isn't a use. Since an include can be written in any way, **a script, a data file or a server
+page counts as used wherever it's named, except in a link in a page's own markup.** The limit is that
+a link which code prints or follows, or which data lists, counts as a use too. So a file may wait
+although no page shows it.
+
 ## Folders
 
 A folder shows the first of index.html, index.htm and index.php that it has. That goes for links,

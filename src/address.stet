@@ -5,7 +5,7 @@
 import url
 
 // Where visitors find the site. `folder` begins and ends with a slash.
-pub type Home { host: Text, folder: Text }
+pub type Home { host: Text, pub readonly folder: Text }
 
 // Reads an address such as https://example.com/shop/.
 pub fn Home.parse(address: Str) -> Home? {
@@ -18,7 +18,10 @@ pub fn Home.parse(address: Str) -> Home? {
 pub fn Home.is_at(self, authority: Str) -> Bool { comparable_host(authority) == @host }
 
 // An address with no query or fragment. `path` begins with a slash, and is still percent-encoded.
-pub type Location { host: Text, path: Text }
+pub type Location { pub readonly host: Text, path: Text }
+
+// The decoded path of the folder that it's in.
+pub fn Location.folder(self) -> Text { "{decoded(@path.cut_last('/').0)}/" }
 
 // The file or folder that an address names. `perhaps` is for an address on another host, which
 // could be another name for this site.

@@ -13,7 +13,11 @@ pub data Document {
   // being retired, but are never reported as broken.
   mentions: Map<Text, Mention> = Map(),
   redirect: Redirect? = none,
+  base: Base? = none,  // only if it's HTML with a <base>
 }
+
+// Where a page's relative addresses start from. `folder` is a whole path, as in "/shop/".
+pub data Base { folder: Text, is_on_site: Bool = true }
 
 // What's known of a mention, from all the places where its name is written.
 pub data Mention {
@@ -21,6 +25,9 @@ pub data Mention {
   is_on_site: Bool = true,
   // It's written somewhere other than in a link.
   may_be_used: Bool = true,
+  // It's a relative address, as it's read from the top of the site, so a page may mean another
+  // file.
+  is_relative: Bool = false,
   // A script or a server page has it, which may be a script inside HTML.
   is_in_code: Bool = false,
   // A server page's tag loads it by a literal name.
@@ -32,6 +39,7 @@ pub fn add_mention(edit mentions: Map<Text, Mention>, name: Str, mention: Mentio
   known = Mention {
     is_on_site: known.is_on_site or mention.is_on_site,
     may_be_used: known.may_be_used or mention.may_be_used,
+    is_relative: known.is_relative or mention.is_relative,
     is_in_code: known.is_in_code or mention.is_in_code,
     is_loaded: known.is_loaded or mention.is_loaded,
   }

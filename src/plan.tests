@@ -939,3 +939,11 @@ test "wherever another site's address is written, an image at that path goes up 
     expect make(situation_of([(path, contents)], [("z.png", "")])).waiting.has("z.png")
   }
 }
+
+test "a script waits for a file that it names from a page's <base>, unless that's on another site" {
+  host = each("example.com", "cdn.example")
+  page = "<base href=//{host}/f/><script src=/a.js></script>"
+  plan =
+    make(situation_of([("a.html", page), ("a.js", `"b.css"`), ("f/b.css", "url(missing.png)")]))
+  expect plan.held.has("a.js") == (host == "example.com")
+}

@@ -51,7 +51,7 @@ fn Publisher.look(edit self) -> Situation {
   }
 
   if edit @merger is some(merger) { merger.merge_edits(edit situation, @bases, @build) }
-  situation.resolve_names()
+  situation.resolve_names(@surveyor.home)
   situation
 }
 

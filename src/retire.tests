@@ -182,6 +182,43 @@ test "wherever a page and its script are, what a browser would load stays, and i
   }
 }
 
+// Returns which of two images are retired, if the client has these files.
+fn retired_images(files: [(Str, Str)], site: Str = "https://example.com") -> List<Text> {
+  images: [(Str, Str)] = [("shop/a.png", ""), ("blog/a.png", "")]
+  retirement_in(situation_of([], images, files, address: site)).removed().sorted()
+}
+
+test "scripts that import each other keep an image, unless they give its whole path" {
+  href = each("a.png", "/a.png")
+  retired = retired_images([
+    ("shop/a.html", "<script src=/a.js></script>"),
+    ("a.js", `import "./b.js"`),
+    ("b.js", "import './a.js'; show('{href}')"),
+  ])
+  expect retired.has("blog/a.png") and retired.has("shop/a.png") == (href == "/a.png")
+}
+
+test "a chain goes through a server page that's called by its folder's name" {
+  expect retired_images([
+    ("shop/a.html", "<script src=/a.js></script>"),
+    ("a.js", each(`fetch("api/")`, `fetch("./api")`, `fetch("/shop/api")`)),
+    ("shop/api/index.php", `["a.png"]`),
+  ]) == ["blog/a.png"]
+}
+
+test "a <base> may be above a site that's in a folder, or on its CDN" {
+  (base, href) = each(
+    ("/our/shop/", "a.png"),
+    ("sh%6fp/index.html", "a.png"),
+    ("/", "our/shop/a.png"),
+    ("/blog/", "../our/shop/a.png"),
+    ("https://cdn.example/our/shop/", "a.png"),
+  )
+  (page, script) = ("<base href={base}><script src=/our/a.js></script>", "show('{href}')")
+  expect retired_images([("a.html", page), ("a.js", script)], "https://example.com/our/")
+    == ["blog/a.png"]
+}
+
 // ## Chains of files, against a browser
 
 const html_loaders: [Str] = [`<script src="@"></script>`, `<script>fetch("@")</script>`]

@@ -20,7 +20,9 @@ pub fn situation_of(
   moves: Str = "",
   merged: [(Str, Str)] = [],
   skip: List<Pattern> = [],
+  address: Str = "https://example.com",
 ) -> Situation {
+  site = Home.parse(address) else panic("that's an address")
   var situation = Situation {
     built: Map(),
     hosted: Map(),
@@ -28,27 +30,30 @@ pub fn situation_of(
     skips: Skips(skip),
   }
 
-  for (path, contents) in built { situation.built[path] = version_of(path, contents) }
+  for (path, contents) in built { situation.built[path] = version_of(site, path, contents) }
   for (path, contents) in published {
-    situation.hosted[path] = hosted(path, contents, `"published"`)
+    situation.hosted[path] = hosted(site, path, contents, `"published"`)
     situation.ledger.record(path, Published { hash: hash_of(contents), etag: `"published"` })
   }
 
-  for (path, contents) in by_client { situation.hosted[path] = hosted(path, contents, `"edited"`) }
-  for (path, contents) in merged { situation.merged[path] = version_of(path, contents) }
-  var lines = parse(moves, home(), situation.built)
+  for (path, contents) in by_client {
+    situation.hosted[path] = hosted(site, path, contents, `"edited"`)
+  }
+
+  for (path, contents) in merged { situation.merged[path] = version_of(site, path, contents) }
+  var lines = parse(moves, site, situation.built)
   situation.fates = lines.resolve(path => situation.hosted.has(path))
-  situation.resolve_names()
+  situation.resolve_names(site)
   situation
 }
 
 pub fn redirect_to(href: Str) -> Text { "<meta http-equiv=refresh content=\"0; url={href}\">" }
 
-fn version_of(path: Str, contents: Str) -> Version {
-  Version { hash: hash_of(contents), document: scan.scan(home(), path, contents) }
+fn version_of(site: Home, path: Str, contents: Str) -> Version {
+  Version { hash: hash_of(contents), document: scan.scan(site, path, contents) }
 }
 
-fn hosted(path: Str, contents: Str, take etag: ETag) -> HostedFile {
-  version = version_of(path, contents)
+fn hosted(site: Home, path: Str, contents: Str, take etag: ETag) -> HostedFile {
+  version = version_of(site, path, contents)
   HostedFile { etag, hash: version.hash, document: version.document }
 }

@@ -3,7 +3,7 @@ import html
 import extra/mime
 import ./address { Home, Location }
 import ./css
-import ./document { Document, Mention, add_mention }
+import ./document { Base, Document, Mention, add_mention }
 import ./mentions
 import ./server_code
 import ./xml_markup
@@ -177,7 +177,7 @@ fn Scanner.read_mentions(edit self, text: Str, place: Mention = Mention {}) {
 fn Scanner.add_name(edit self, href: Str, mention: Mention) {
   @add(:mention, href, mention)
   if not href.starts_with("/") and not href.has(':') {
-    @add(:mention, @home.from_top(href), mention)
+    @add(:mention, @home.from_top(href), Mention { ..mention, is_relative: true })
   }
 }
 
@@ -254,6 +254,7 @@ fn Scanner.read_tag(edit self, tag: html.Tag) {
     "base" => if not @has_base_tag and tag.get("href") is some(href) {
       @has_base_tag = true
       if @base.follow(href) is some(base) { @base = base }
+      @found.base = Base { folder: @base.folder(), is_on_site: @home.is_at(@base.host) }
     }
     "link" => {
       relations = (tag.get("rel") else "").lower_ascii()

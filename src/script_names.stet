@@ -1,69 +1,170 @@
 // A browser resolves a name in a script from the page that runs it, so "img/a.png" may mean
-// shop/img/a.png. That can't be known from the script alone.
+// shop/img/a.png. That can't be known from the script alone. The same goes for all that a page uses
+// by way of its scripts, data and includes.
+//
+// Folders are named here by their paths on the host, since a <base> may be outside the site.
 import ./address
-import ./document { Document, Mention, add_mention }
+import ./document { Base, Document, Mention, add_mention }
 import ./folders
+import ./scan
+import ./server_code
 
+// Note every file's uses, then follow the chains, and then resolve each file's names.
 pub type ScriptNames {
-  // For each script or data file, the folders that have a page which uses it, at any depth.
-  used_in: Map<Text, Set<Text>> = Map(),
-  // For each name, the folders that have a file of that name, or a folder that may show one.
-  found_in: Map<Text, List<Text>> = Map(),
+  top: Text,
+  // Files and groups are numbered by their places here.
+  files: Map<Text, File>,
+  // The pages are grouped by the folders that they may mean a name from. This has the files that
+  // each group's pages use directly.
+  groups: Map<List<Base>, Set<Int>> = Map(),
+  // For each name, which of those folders have a file of that name, or a folder that may show one.
+  found_in: Map<Text, Set<Text>> = Map(),
 }
 
-// HTML pages are left out, or a script that says "index.html" would keep every section that runs
-// it.
-pub fn ScriptNames.new(files: Set<Text>) -> ScriptNames {
-  var names = ScriptNames {}
-  for file in files {
-    if address.page_kind(file) is some(:html) { continue }
-    names.add(file)
-    if folders.folder_for(file) is some(folder) { names.add(folder) }
-  }
-
-  names
+// What's known of a file, from all of its versions.
+data File {
+  uses: Set<Int> = Set(),
+  relative_uses: Set<Text> = Set(),  // what these lead to depends on the page
+  used_by: List<Int> = [],  // the groups that use it, however indirectly
+  run_in: Set<Text> = Set(),  // the folders that have a page which runs it directly, at any depth
 }
 
-fn ScriptNames.add(edit self, name: Str) {
-  for folder in folders_above(name) {
-    if folder != name {
-      @found_in.get_or_insert(name.trim_prefix(folder), []).push(folder)
-    }
-  }
+// `top` is the site's own folder.
+pub fn ScriptNames.new(top: Str, files: Set<Text>) -> ScriptNames {
+  ScriptNames { top, files: Map.of_pairs(files.map(path => (copy path, File {}))) }
 }
 
 pub fn ScriptNames.note_uses(edit self, path: Str, document: Document) {
-  if not address.is_page(path) { return }
-  above = folders_above(path)
-  names =
-    document.needs.keys() + document.mentions.filter((_, mention) => mention.may_be_used).keys()
-  for used in names.flat_map(name => folders.meanings(name)) {
-    if may_run(path, used) { @used_in.get_or_insert(used, Set()).extend(above) }
+  mentioned = document.mentions.filter((_, mention) => mention.may_be_used)
+  uses = (document.needs.keys() + mentioned.keys()).flat_map(name => @usable_files(name))
+  @files[path].uses.extend(uses)
+  for name, mention in mentioned {
+    if mention.is_relative { @files[path].relative_uses.extend([copy name, "{name}/"]) }
   }
+
+  if uses.is_empty() or not is_visited(path) { return }
+  above = folders_above(path).map(folder => @top + folder)
+  for used in uses {
+    if may_run(path, @files.key_at(used)) { @files.value_at(used).run_in.extend(above) }
+  }
+
+  // A name may begin with ../, so it's tried from the folders further up too.
+  var bases = above.map(folder => Base { folder })
+  if document.base is some(base) {
+    bases += folders_above(base.folder).map(folder => Base { ..base, folder })
+  }
+
+  @groups.get_or_insert(bases, Set()).extend(uses)
 }
 
-// A server page may send a script or data. But one that another mentions is nearly always a link.
+// Pages in ASP and the like aren't redirected, but they use files as any page does.
+fn is_visited(path: Str) -> Bool {
+  address.is_page(path)
+    or (server_code.delimiters(path) is not none and address.extension(path) != "inc")
+}
+
 fn may_run(page: Str, used: Str) -> Bool {
-  not address.is_page(used) or (address.is_server_page(used) and not address.is_server_page(page))
+  address.is_page(page) and not (address.is_server_page(page) and address.is_server_page(used))
 }
 
-// Adds what the names in a script mean from each page that was noted as using it.
-pub fn ScriptNames.resolve(self, path: Str, edit script: Document) {
-  used_in = @used_in.get(path) else return
-  names =
-    ["", "/"].flat_map(end => script.mentions.map((name, mention) => ("{name}{end}", mention)))
-  for (name, mention) in names {
-    for folder in @found_in.get(name) else continue {
-      if used_in.has(folder) {
-        add_mention(edit script.mentions, "{folder}{name}", Mention {
-          is_on_site: mention.is_on_site,
-        })
+// Whether a page that names this file may come to use the names in it. If it's HTML, that's a link.
+fn is_usable(path: Str) -> Bool {
+  scan.can_refer(path) and address.page_kind(path) is none | some(:server)
+}
+
+fn ScriptNames.usable_files(self, name: Str) -> List<Int> {
+  folders.meanings(name)
+    .filter_map(path => @files.position(path))
+    .filter(file => is_usable(@files.key_at(file)))
+}
+
+// Works out which files each group of pages uses, however long the chain.
+pub fn ScriptNames.follow_chains(edit self) {
+  @index_names()
+  for number in 0..@files.size {
+    // Few names lead to another file in a chain, and each is tried for every group.
+    useful = @files.value_at(number).relative_uses.filter(name => @may_be_usable(name))
+    @files.value_at(number).relative_uses = useful
+  }
+
+  for group in 0..@groups.size {
+    var reached = @groups.value_at(group).keys()
+    while reached.pop() is some(number) {
+      if @files.value_at(number).used_by.last() == group { continue }
+      @files.value_at(number).used_by.push(group)
+      file = @files.value_at(number)
+      for used in file.uses { reached.push(used) }
+      for name in file.relative_uses {
+        for base in @groups.key_at(group) {
+          if @found_in[name].has(base.folder) {
+            reached += @usable_files(@within(base.folder, name))
+          }
+        }
       }
     }
   }
 }
 
-// Returns "a/" and "a/b/" for a/b/c.html.
+fn ScriptNames.index_names(edit self) {
+  wanted = Set.of(@groups.keys().flat_map(bases => bases.map(base => copy base.folder)))
+  paths = @files.keys()
+  for name in paths + paths.filter_map(path => Text(try folders.folder_for(path))) {
+    whole = @top + name
+    for folder in folders_above(whole) {
+      if folder != whole and wanted.has(folder) {
+        @found_in.get_or_insert(whole.trim_prefix(folder), Set()).add(folder)
+      }
+    }
+  }
+}
+
+fn ScriptNames.may_be_usable(self, name: Str) -> Bool {
+  found_in = @found_in.get(name) else return false
+  if not folders.is_folder(name) { return is_usable(name) }
+  found_in.any(folder => not @usable_files(@within(folder, name)).is_empty())
+}
+
+// Returns the site's name for what's found in a folder.
+fn ScriptNames.within(self, folder: Str, name: Str) -> Text { "{folder}{name}".trim_prefix(@top) }
+
+// Adds what the names in a file mean from each page that uses it.
+pub fn ScriptNames.resolve(self, path: Str, edit script: Document) {
+  file = @files[path]
+  if file.used_by.is_empty() { return }
+  names = ["", "/"]
+    .flat_map(end => script.mentions.map((name, mention) => ("{name}{end}", mention)))
+    .filter(((name, _)) => @found_in.has(name))
+  if names.is_empty() { return }
+
+  bases = file.used_by.flat_map(group => copy @groups.key_at(group))
+  used_in = Set.of(bases.map(base => copy base.folder))
+  on_site = Set.of(bases.filter(base => base.is_on_site).map(base => copy base.folder))
+  for (name, mention) in names {
+    is_asset = not address.is_page(name) and not folders.is_folder(name)
+    for folder in in_both(@found_in[name], used_in) {
+      meant = @within(folder, name)
+
+      // What a page runs directly gets the benefit of more doubt. But HTML pages are left out, or a
+      // script that says "index.html" would keep every section that runs it.
+      if (mention.is_relative and is_asset) or (file.run_in.has(folder) and not @is_html(meant)) {
+        is_on_site = mention.is_on_site and on_site.has(folder)
+        add_mention(edit script.mentions, meant, Mention { is_on_site })
+      }
+    }
+  }
+}
+
+fn ScriptNames.is_html(self, name: Str) -> Bool {
+  folders.meanings(name).all(path => not @files.has(path) or address.page_kind(path) is some(:html))
+}
+
+// Keeps the first set's order, but only goes through the smaller. Either may have every folder.
+fn in_both(first: Set<Text>, second: Set<Text>) -> List<Text> {
+  if first.size <= second.size { return first.filter(key => second.has(key)).into_list() }
+  second.filter_map(key => first.position(key)).sorted().map(at => copy first.key_at(at))
+}
+
+// Returns "a/" and "a/b/" for a/b/c.html, and "/" and "/a/" for /a/.
 fn folders_above(path: Str) -> List<Text> {
   names = path.split('/').list()
   List.filled_by(names.size - 1, last => "{names[..=last].join("/")}/")

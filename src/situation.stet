@@ -1,4 +1,5 @@
 // All that a plan is made from.
+import ./address { Home }
 import ./document { Document, Version }
 import ./folders
 import ./ledger { Ledger }
@@ -33,17 +34,18 @@ pub data Situation {
 }
 
 // Works out what can't be known from one file: that a name with no last slash is a folder's, and
-// what a script's names mean from the pages that run it.
-pub fn Situation.resolve_names(edit self) {
+// what a script's names mean from the pages that use it.
+pub fn Situation.resolve_names(edit self, home: Home) {
   names = Set.of(@built.keys() + @hosted.keys() + @fates.keys())
   for _, edit version in @built { version.document.add_last_slashes(names) }
   for _, edit version in @merged { version.document.add_last_slashes(names) }
   for _, edit file in @hosted { file.document.add_last_slashes(names) }
 
-  var script_names = ScriptNames(names)
+  var script_names = ScriptNames(home.folder, names)
   for path, version in @built { script_names.note_uses(path, version.document) }
   for path, version in @merged { script_names.note_uses(path, version.document) }
   for path, file in @hosted { script_names.note_uses(path, file.document) }
+  script_names.follow_chains()
   for path, edit version in @built { script_names.resolve(path, edit version.document) }
   for path, edit version in @merged { script_names.resolve(path, edit version.document) }
   for path, edit file in @hosted { script_names.resolve(path, edit file.document) }
