@@ -68,6 +68,7 @@ to it.
 - Any page waits for a move while a server page or a script names it, on the host or in the build.
   In HTML, that covers a `<script>`, a handler such as `onload`, and `<!--#include`. It doesn't
   cover JSON or a template in a `<script>`, a redirect, or a folder's address on another site.
+  The name may be meant from any page that uses the code.
 - A page with an immediate `meta refresh` is a redirect, whoever wrote it, unless that only scrolls
   the page or is inside `<noscript>` or `<template>`. One to another site is never rewritten unless
   a move names it.

@@ -127,8 +127,9 @@ fn ScriptNames.may_be_usable(self, name: Str) -> Bool {
 // Returns the site's name for what's found in a folder.
 fn ScriptNames.within(self, folder: Str, name: Str) -> Text { "{folder}{name}".trim_prefix(@top) }
 
-// Adds what the names in a file mean from each page that uses it.
-pub fn ScriptNames.resolve(self, path: Str, edit script: Document) {
+// Adds what the names in a file mean from each page that uses it. Any pages that its code may
+// mean from there go in `named_by_code`.
+pub fn ScriptNames.resolve(self, path: Str, edit script: Document, edit named_by_code: Set<Text>) {
   file = @files[path]
   if file.used_by.is_empty() { return }
   names = ["", "/"]
@@ -143,6 +144,9 @@ pub fn ScriptNames.resolve(self, path: Str, edit script: Document) {
     is_asset = not address.is_page(name) and not folders.is_folder(name)
     for folder in in_both(@found_in[name], used_in) {
       meant = @within(folder, name)
+      if mention.is_relative and mention.is_in_code and not is_asset and script.redirect is none {
+        named_by_code.extend(folders.meanings(meant))
+      }
 
       // What a page runs directly gets the benefit of more doubt. But HTML pages are left out, or a
       // script that says "index.html" would keep every section that runs it.
