@@ -150,6 +150,9 @@ page counts as used wherever it's named, except in a link in a page's own markup
 a link which code prints or follows, or which data lists, counts as a use too. So a file may wait
 although no page shows it.
 
+An HTML file's name is a link, unless code has it after `include`, `require`, `readfile`, `fetch`,
+`load`, `get` or `GET`, in the same call or statement. Then it's used like an included server page.
+
 ## Folders
 
 A folder shows the first of index.html, index.htm and index.php that it has. That goes for links,

@@ -30,8 +30,16 @@ pub data Mention {
   is_relative: Bool = false,
   // A script or a server page has it, which may be a script inside HTML.
   is_in_code: Bool = false,
+  // It follows a word such as `include` or `fetch`, so it's no link.
+  is_included: Bool = false,
   // A server page's tag loads it by a literal name.
   is_loaded: Bool = false,
+}
+
+// Whether code that has this name may mean a page here. Other sites have folders such as / and
+// /blog/ too, and a CDN is asked for a file by its name.
+pub fn Mention.is_named_by_code(self, name: Str) -> Bool {
+  @is_in_code and (@is_on_site or not folders.is_folder(name))
 }
 
 pub fn add_mention(edit mentions: Map<Text, Mention>, name: Str, mention: Mention) {
@@ -41,6 +49,7 @@ pub fn add_mention(edit mentions: Map<Text, Mention>, name: Str, mention: Mentio
     may_be_used: known.may_be_used or mention.may_be_used,
     is_relative: known.is_relative or mention.is_relative,
     is_in_code: known.is_in_code or mention.is_in_code,
+    is_included: known.is_included or mention.is_included,
     is_loaded: known.is_loaded or mention.is_loaded,
   }
 }

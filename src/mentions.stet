@@ -14,6 +14,32 @@ pub fn addresses(home: Home, text: Str) -> Map<Text, Mention> {
   // A \' may be a name's apostrophe or the quote around a name, and a feed escapes its markup.
   unescaped = html.unescape(plain.replace("\\'", "%27"))
   if unescaped != plain { add_all(edit found, home, unescaped) }
+
+  var included = Map<Text, Mention>()
+  for statement in includes(plain) { add_all(edit included, home, statement) }
+  for href, _ in included {
+    if edit found.get(href) is some(mention) { mention.is_included = true }
+  }
+
+  found
+}
+
+// `get` also covers file_get_contents, and `GET` an XMLHttpRequest.
+const including_words: [Str] = ["include", "require", "readfile", "fetch", "load", "get", "GET"]
+const statement_ends = ascii_set(";<>)\{")
+
+// Returns the rest of each statement or call that has one of those words.
+fn includes(text: Str) -> List<Str> {
+  var found = List<Str>()
+  for word in including_words {
+    pieces = text.split_text(word)
+    for at in 1..pieces.size {
+      is_whole_word =
+        pieces[at - 1].bytes.last()?.is_letter() != true and pieces[at].get(0)?.is_letter() != true
+      if is_whole_word { found.push(pieces[at].cut_in(statement_ends).0) }
+    }
+  }
+
   found
 }
 

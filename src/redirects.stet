@@ -146,9 +146,7 @@ fn pages_used_by(document: Document) -> List<Text> {
     .flat_map(name => folders.meanings(name))
     .filter(file => address.is_server_page(file))
   for name, mention in document.mentions {
-    // Other sites have folders such as / and /blog/ too, and a CDN is asked for a file by its name.
-    if not mention.is_on_site and folders.is_folder(name) { continue }
-    if mention.is_in_code { pages.extend(folders.meanings(name)) }
+    if mention.is_named_by_code(name) { pages.extend(folders.meanings(name)) }
   }
 
   pages

@@ -206,6 +206,31 @@ test "a chain goes through a server page that's called by its folder's name" {
   ]) == ["blog/a.png"]
 }
 
+// Whether shop/a.png stays, if a page in shop/ uses a file with this text, which names
+// /parts/nav.html.
+fn is_nav_included(path: Str, contents: Str) -> Bool {
+  retired = retired_images([
+    ("shop/a.html", "<script src=/{path}></script>"),
+    (path, contents),
+    ("parts/nav.html", each("<img src=a.png>", "<script src=../z.js></script>")),
+    ("z.js", `show("a.png")`),
+  ])
+  retired == ["blog/a.png"]
+}
+
+test is_nav_included {
+  "a.php", `<?php include_once "parts/nav.html"; ?>`                     => true
+  "a.php", `<?= file_get_contents($_SERVER['ROOT'] . '/parts/nav.html')` => true
+  "a.shtml", `<!--#include virtual="/parts/nav.html" -->`                => true
+  "a.js", `fetch("/parts/nav.html")`                                     => true
+  "a.js", `$('nav').load('../parts/nav.html')`                           => true
+  "a.js", `request.open("GET", "/parts/nav.html")`                       => true
+  "a.js", `fetch("/b.json"); location = "/parts/nav.html"`               => false
+  "a.js", `target = "/parts/nav.html"`                                   => false
+  "a.php", `We include <a download href="/parts/nav.html">`              => false
+  "a.json", `["How to get here", "/parts/nav.html"]`                     => false
+}
+
 test "a <base> may be above a site that's in a folder, or on its CDN" {
   (base, href) = each(
     ("/our/shop/", "a.png"),

@@ -169,7 +169,11 @@ fn Scanner.read_code(edit self, text: Str) {
 // `place` is what's known of every name in `text`.
 fn Scanner.read_mentions(edit self, text: Str, place: Mention = Mention {}) {
   for href, found in mentions.addresses(@home, text) {
-    @add_name(href, Mention { ..place, is_on_site: place.is_on_site and found.is_on_site })
+    @add_name(href, Mention {
+      ..found,
+      is_on_site: place.is_on_site and found.is_on_site,
+      is_in_code: place.is_in_code,
+    })
   }
 }
 

@@ -24,10 +24,12 @@ pub type ScriptNames {
 // What's known of a file, from all of its versions.
 data File {
   uses: Set<Int> = Set(),
-  relative_uses: Set<Text> = Set(),  // what these lead to depends on the page
+  relative_uses: Set<Use> = Set(),  // what these lead to depends on the page
   used_by: List<Int> = [],  // the groups that use it, however indirectly
   run_in: Set<Text> = Set(),  // the folders that have a page which runs it directly, at any depth
 }
+
+data Use { name: Text, is_included: Bool }
 
 // `top` is the site's own folder.
 pub fn ScriptNames.new(top: Str, files: Set<Text>) -> ScriptNames {
@@ -35,13 +37,15 @@ pub fn ScriptNames.new(top: Str, files: Set<Text>) -> ScriptNames {
 }
 
 pub fn ScriptNames.note_uses(edit self, path: Str, document: Document) {
-  mentioned = document.mentions.filter((_, mention) => mention.may_be_used)
-  uses = (document.needs.keys() + mentioned.keys()).flat_map(name => @usable_files(name))
-  @files[path].uses.extend(uses)
-  for name, mention in mentioned {
-    if mention.is_relative { @files[path].relative_uses.extend([copy name, "{name}/"]) }
+  var uses = document.needs.keys().flat_map(name => @usable_files(name, is_included: false))
+  for (name, mention) in names_in(path, document) {
+    if not mention.may_be_used { continue }
+    is_included = mention.is_included and mention.is_named_by_code(name)
+    if document.mentions.has(name) { uses += @usable_files(name, is_included) }
+    if mention.is_relative { @files[path].relative_uses.add(Use { name, is_included }) }
   }
 
+  @files[path].uses.extend(uses)
   if uses.is_empty() or not is_visited(path) { return }
   above = folders_above(path).map(folder => @top + folder)
   for used in uses {
@@ -63,19 +67,39 @@ fn is_visited(path: Str) -> Bool {
     or (server_code.delimiters(path) is not none and address.extension(path) != "inc")
 }
 
+// Returns a file's mentions, each also as a folder's name. For HTML, which may be included in
+// another page, it adds each relative address by which it may have loaded a file.
+fn names_in(path: Str, document: Document) -> List<(Text, Mention)> {
+  var names =
+    ["", "/"].flat_map(end => document.mentions.map((name, mention) => ("{name}{end}", mention)))
+  if not address.is_page(path) { return names }
+  for folder in folders_above("/{path}") {
+    for need in document.needs {
+      name = need.strip_prefix(folder[1..]) else continue
+      names.push((name, Mention { is_relative: true }))
+    }
+  }
+
+  names
+}
+
+// A server page may send a script or data to an HTML page.
 fn may_run(page: Str, used: Str) -> Bool {
-  address.is_page(page) and not (address.is_server_page(page) and address.is_server_page(used))
+  address.is_page(page)
+    and (not address.is_page(used)
+      or (address.is_server_page(used) and not address.is_server_page(page)))
 }
 
-// Whether a page that names this file may come to use the names in it. If it's HTML, that's a link.
-fn is_usable(path: Str) -> Bool {
-  scan.can_refer(path) and address.page_kind(path) is none | some(:server)
+// Whether a page that names this file may come to use the names in it. An HTML page's name is
+// nearly always a link.
+fn is_usable(path: Str, is_included: Bool) -> Bool {
+  scan.can_refer(path) and (is_included or address.page_kind(path) is none | some(:server))
 }
 
-fn ScriptNames.usable_files(self, name: Str) -> List<Int> {
+fn ScriptNames.usable_files(self, name: Str, is_included: Bool) -> List<Int> {
   folders.meanings(name)
     .filter_map(path => @files.position(path))
-    .filter(file => is_usable(@files.key_at(file)))
+    .filter(file => is_usable(@files.key_at(file), is_included))
 }
 
 // Works out which files each group of pages uses, however long the chain.
@@ -83,7 +107,7 @@ pub fn ScriptNames.follow_chains(edit self) {
   @index_names()
   for number in 0..@files.size {
     // Few names lead to another file in a chain, and each is tried for every group.
-    useful = @files.value_at(number).relative_uses.filter(name => @may_be_usable(name))
+    useful = @files.value_at(number).relative_uses.filter(use => @may_be_usable(use))
     @files.value_at(number).relative_uses = useful
   }
 
@@ -94,10 +118,10 @@ pub fn ScriptNames.follow_chains(edit self) {
       @files.value_at(number).used_by.push(group)
       file = @files.value_at(number)
       for used in file.uses { reached.push(used) }
-      for name in file.relative_uses {
+      for Use { name, is_included } in file.relative_uses {
         for base in @groups.key_at(group) {
           if @found_in[name].has(base.folder) {
-            reached += @usable_files(@within(base.folder, name))
+            reached += @usable_files(@within(base.folder, name), is_included)
           }
         }
       }
@@ -118,10 +142,11 @@ fn ScriptNames.index_names(edit self) {
   }
 }
 
-fn ScriptNames.may_be_usable(self, name: Str) -> Bool {
+fn ScriptNames.may_be_usable(self, use: Use) -> Bool {
+  Use { name, is_included } = use
   found_in = @found_in.get(name) else return false
-  if not folders.is_folder(name) { return is_usable(name) }
-  found_in.any(folder => not @usable_files(@within(folder, name)).is_empty())
+  if not folders.is_folder(name) { return is_usable(name, is_included) }
+  found_in.any(folder => not @usable_files(@within(folder, name), is_included).is_empty())
 }
 
 // Returns the site's name for what's found in a folder.
@@ -132,9 +157,7 @@ fn ScriptNames.within(self, folder: Str, name: Str) -> Text { "{folder}{name}".t
 pub fn ScriptNames.resolve(self, path: Str, edit script: Document, edit named_by_code: Set<Text>) {
   file = @files[path]
   if file.used_by.is_empty() { return }
-  names = ["", "/"]
-    .flat_map(end => script.mentions.map((name, mention) => ("{name}{end}", mention)))
-    .filter(((name, _)) => @found_in.has(name))
+  names = names_in(path, script).filter(((name, _)) => @found_in.has(name))
   if names.is_empty() { return }
 
   bases = file.used_by.flat_map(group => copy @groups.key_at(group))
