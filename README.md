@@ -89,6 +89,7 @@ The rest of the release goes ahead, as far as the rules allow:
 - A menu is held if it mentions a new page that's skipped. That includes a sitemap.
 - A .php or .shtml page is held if its tags load, by a literal name, a skipped file that's in the
   build and that the host lacks. It gets no `broken` line. A tag that its code prints doesn't count.
+  The name may be meant from the page itself, or from one that [plainly includes](#what-a-page-uses) it.
 - A page can't become a redirect while a skipped redirect leads to it.
 - A file isn't retired while either version of a skipped file refers to it.
 

@@ -231,6 +231,14 @@ test is_nav_included {
   "a.json", `["How to get here", "/parts/nav.html"]`                     => false
 }
 
+test "included HTML keeps an image at the top of the site" {
+  files: [(Str, Str)] = [
+    ("a.php", `<?php include "parts/nav.html"`),
+    ("parts/nav.html", "<img src=a.png>"),
+  ]
+  expect retirement_in(situation_of([], [("a.png", "")], files)).removed().is_empty()
+}
+
 test "a <base> may be above a site that's in a folder, or on its CDN" {
   (base, href) = each(
     ("/our/shop/", "a.png"),

@@ -23,6 +23,7 @@ pub type ScriptNames {
 
 // What's known of a file, from all of its versions.
 data File {
+  included_by: Set<Text> = Set(),  // the files that plainly include it, and are live or may go live
   uses: Set<Int> = Set(),
   relative_uses: Set<Use> = Set(),  // what these lead to depends on the page
   used_by: List<Int> = [],  // the groups that use it, however indirectly
@@ -36,13 +37,15 @@ pub fn ScriptNames.new(top: Str, files: Set<Text>) -> ScriptNames {
   ScriptNames { top, files: Map.of_pairs(files.map(path => (copy path, File {}))) }
 }
 
-pub fn ScriptNames.note_uses(edit self, path: Str, document: Document) {
+// `is_withheld` is for the build's version of a skipped file.
+pub fn ScriptNames.note_uses(edit self, path: Str, document: Document, is_withheld: Bool = false) {
   var uses = document.needs.keys().flat_map(name => @usable_files(name, is_included: false))
   for (name, mention) in names_in(path, document) {
     if not mention.may_be_used { continue }
     is_included = mention.is_included and mention.is_named_by_code(name)
     if document.mentions.has(name) { uses += @usable_files(name, is_included) }
     if mention.is_relative { @files[path].relative_uses.add(Use { name, is_included }) }
+    if is_included and not is_withheld and @files.has(name) { @files[name].included_by.add(path) }
   }
 
   @files[path].uses.extend(uses)
@@ -53,7 +56,7 @@ pub fn ScriptNames.note_uses(edit self, path: Str, document: Document) {
   }
 
   // A name may begin with ../, so it's tried from the folders further up too.
-  var bases = above.map(folder => Base { folder })
+  var bases = (above + [@top]).map(folder => Base { folder })
   if document.base is some(base) {
     bases += folders_above(base.folder).map(folder => Base { ..base, folder })
   }
@@ -163,7 +166,10 @@ pub fn ScriptNames.resolve(self, path: Str, edit script: Document, edit named_by
   bases = file.used_by.flat_map(group => copy @groups.key_at(group))
   used_in = Set.of(bases.map(base => copy base.folder))
   on_site = Set.of(bases.filter(base => base.is_on_site).map(base => copy base.folder))
+  included_in = @including_folders(path)
   for (name, mention) in names {
+    is_in_tag =
+      mention.is_relative and script.mentions.get(folder_of(path) + name)?.is_loaded == true
     is_asset = not address.is_page(name) and not folders.is_folder(name)
     for folder in in_both(@found_in[name], used_in) {
       meant = @within(folder, name)
@@ -175,10 +181,24 @@ pub fn ScriptNames.resolve(self, path: Str, edit script: Document, edit named_by
       // script that says "index.html" would keep every section that runs it.
       if (mention.is_relative and is_asset) or (file.run_in.has(folder) and not @is_html(meant)) {
         is_on_site = mention.is_on_site and on_site.has(folder)
-        add_mention(edit script.mentions, meant, Mention { is_on_site })
+        is_loaded = is_in_tag and included_in.has(folder)
+        add_mention(edit script.mentions, meant, Mention { is_on_site, is_loaded })
       }
     }
   }
+}
+
+// Returns the folders that a server page's tags load from when it's included. That can hold the
+// page, so it takes more than a guess.
+fn ScriptNames.including_folders(self, path: Str) -> Set<Text> {
+  var includers = copy @files[path].included_by, next = 0
+  while next < includers.size {
+    includer = copy includers.key_at(next)
+    includers.add_all(@files[includer].included_by)
+    next += 1
+  }
+
+  Set.of(includers.map(includer => @top + folder_of(includer)))
 }
 
 fn ScriptNames.is_html(self, name: Str) -> Bool {
@@ -190,6 +210,8 @@ fn in_both(first: Set<Text>, second: Set<Text>) -> List<Text> {
   if first.size <= second.size { return first.filter(key => second.has(key)).into_list() }
   second.filter_map(key => first.position(key)).sorted().map(at => copy first.key_at(at))
 }
+
+fn folder_of(path: Str) -> Text { folders_above(path).last() else "" }
 
 // Returns "a/" and "a/b/" for a/b/c.html, and "/" and "/a/" for /a/.
 fn folders_above(path: Str) -> List<Text> {

@@ -44,7 +44,10 @@ pub fn Situation.resolve_names(edit self, home: Home) {
   for _, edit file in @hosted { file.document.add_last_slashes(names) }
 
   var script_names = ScriptNames(home.folder, names)
-  for path, version in @built { script_names.note_uses(path, version.document) }
+  for path, version in @built {
+    script_names.note_uses(path, version.document, is_withheld: @skips.covers(path))
+  }
+
   for path, version in @merged { script_names.note_uses(path, version.document) }
   for path, file in @hosted { script_names.note_uses(path, file.document) }
   script_names.follow_chains()
