@@ -231,7 +231,7 @@ fn Retirement.find_unwanted(
   for path, document in site.files {
     match standing(situation, redirects, path, document) {
       :stays => {}
-      :fate_unknown => @waiting[path] = :fate_unknown
+      :waits(delay) => @waiting[path] = delay
       :unwanted => unwanted[path] = with_pages(document, site, renewed)
     }
   }
@@ -341,7 +341,7 @@ fn still_unwanted(paths: Set<Text>, unwanted: Unwanted) -> List<Text> {
   paths.keys().filter(path => unwanted.has(path))
 }
 
-type Standing = stays | fate_unknown | unwanted
+type Standing = stays | waits(Delay) | unwanted
 
 fn standing(situation: Situation, redirects: Redirects, path: Str, document: Document) -> Standing {
   if situation.built.has(path) or redirects.wanted.has(path) { return :stays }
@@ -350,7 +350,12 @@ fn standing(situation: Situation, redirects: Redirects, path: Str, document: Doc
 
   is_clients_own = not situation.ledger.published.has(path)
   if is_clients_own or document.redirect is not none { return :stays }
-  if address.is_page(path) { :fate_unknown } else { :unwanted }
+  if address.is_page(path) { return :waits(:fate_unknown) }
+  if situation.guesses.get(path) is some(user) {
+    :waits(:blocked(:needed_by(user)))
+  } else {
+    :unwanted
+  }
 }
 
 // Takes a file out of `unwanted`, with all that it refers to.

@@ -17,8 +17,13 @@ pub type ScriptNames {
   // The pages are grouped by the folders that they may mean a name from. This has the files that
   // each group's pages use directly.
   groups: Map<List<Base>, Set<Int>> = Map(),
+  groups_at: Map<Base, List<Int>> = Map(),  // the groups that have each folder
   // For each name, which of those folders have a file of that name, or a folder that may show one.
-  found_in: Map<Text, Set<Text>> = Map(),
+  found_in: Map<Text, Set<Base>> = Map(),
+  // The same, less what's in `guesses`.
+  unguessed: Map<Text, Set<Base>> = Map(),
+  // As in Situation.
+  pub readonly guesses: Map<Text, Text> = Map(),
 }
 
 // What's known of a file, from all of its versions.
@@ -26,8 +31,8 @@ data File {
   included_by: Set<Text> = Set(),  // the files that plainly include it, and are live or may go live
   uses: Set<Int> = Set(),
   relative_uses: Set<Use> = Set(),  // what these lead to depends on the page
-  used_by: List<Int> = [],  // the groups that use it, however indirectly
-  run_in: Set<Text> = Set(),  // the folders that have a page which runs it directly, at any depth
+  used_by: List<Int> = [],  // the groups that use it, however indirectly, in order
+  run_in: Set<Base> = Set(),  // the folders that have a page which runs it directly, at any depth
 }
 
 data Use { name: Text, is_included: Bool }
@@ -50,13 +55,13 @@ pub fn ScriptNames.note_uses(edit self, path: Str, document: Document, is_withhe
 
   @files[path].uses.extend(uses)
   if uses.is_empty() or not is_visited(path) { return }
-  above = folders_above(path).map(folder => @top + folder)
+  above = folders_above(path).map(folder => Base { folder: @top + folder })
   for used in uses {
     if may_run(path, @files.key_at(used)) { @files.value_at(used).run_in.extend(above) }
   }
 
   // A name may begin with ../, so it's tried from the folders further up too.
-  var bases = (above + [@top]).map(folder => Base { folder })
+  var bases = above + [Base { folder: @top }]
   if document.base is some(base) {
     bases += folders_above(base.folder).map(folder => Base { ..base, folder })
   }
@@ -115,16 +120,17 @@ pub fn ScriptNames.follow_chains(edit self) {
   }
 
   for group in 0..@groups.size {
-    var reached = @groups.value_at(group).keys()
+    var reached = @groups.value_at(group).keys(), tried = Set<Use>()
     while reached.pop() is some(number) {
       if @files.value_at(number).used_by.last() == group { continue }
       @files.value_at(number).used_by.push(group)
       file = @files.value_at(number)
       for used in file.uses { reached.push(used) }
-      for Use { name, is_included } in file.relative_uses {
+      for use in file.relative_uses {
+        if not tried.add(use) { continue }
         for base in @groups.key_at(group) {
-          if @found_in[name].has(base.folder) {
-            reached += @usable_files(@within(base.folder, name), is_included)
+          if @found_in[use.name].has(base) {
+            reached += @usable_files(@within(base, use.name), use.is_included)
           }
         }
       }
@@ -133,72 +139,122 @@ pub fn ScriptNames.follow_chains(edit self) {
 }
 
 fn ScriptNames.index_names(edit self) {
-  wanted = Set.of(@groups.keys().flat_map(bases => bases.map(base => copy base.folder)))
+  for group, bases in @groups.keys() {
+    for base in bases { @groups_at.get_or_insert(base, []).push(group) }
+  }
+
   paths = @files.keys()
   for name in paths + paths.filter_map(path => Text(try folders.folder_for(path))) {
     whole = @top + name
-    for folder in folders_above(whole) {
-      if folder != whole and wanted.has(folder) {
-        @found_in.get_or_insert(whole.trim_prefix(folder), Set()).add(folder)
+    for folder in folders_above(whole.trim_suffix("/")) {
+      for base in [Base { folder }, Base { folder, is_on_site: false }] {
+        if @groups_at.has(base) {
+          @found_in.get_or_insert(whole.trim_prefix(folder), Set()).add(base)
+        }
       }
     }
   }
+
+  @unguessed = @found_in
 }
 
 fn ScriptNames.may_be_usable(self, use: Use) -> Bool {
   Use { name, is_included } = use
   found_in = @found_in.get(name) else return false
   if not folders.is_folder(name) { return is_usable(name, is_included) }
-  found_in.any(folder => not @usable_files(@within(folder, name), is_included).is_empty())
+  found_in.any(base => not @usable_files(@within(base, name), is_included).is_empty())
 }
 
 // Returns the site's name for what's found in a folder.
-fn ScriptNames.within(self, folder: Str, name: Str) -> Text { "{folder}{name}".trim_prefix(@top) }
+fn ScriptNames.within(self, base: Base, name: Str) -> Text {
+  "{base.folder}{name}".trim_prefix(@top)
+}
 
-// Adds what the names in a file mean from each page that uses it. Any pages that its code may
-// mean from there go in `named_by_code`.
-pub fn ScriptNames.resolve(self, path: Str, edit script: Document, edit named_by_code: Set<Text>) {
+// Adds what the names in a file mean from each page that uses it.
+pub fn ScriptNames.resolve(edit self, path: Str, edit document: Document) {
+  if @files[path].used_by.is_empty() { return }
+  names = names_in(path, document).filter(((name, _)) => @found_in.has(name))
+  @add_mentions(path, names, edit document)
+  @add_guesses(path, names, document)
+}
+
+fn ScriptNames.add_mentions(self, path: Str, names: [(Text, Mention)], edit document: Document) {
   file = @files[path]
-  if file.used_by.is_empty() { return }
-  names = names_in(path, script).filter(((name, _)) => @found_in.has(name))
-  if names.is_empty() { return }
-
-  bases = file.used_by.flat_map(group => copy @groups.key_at(group))
-  used_in = Set.of(bases.map(base => copy base.folder))
-  on_site = Set.of(bases.filter(base => base.is_on_site).map(base => copy base.folder))
-  included_in = @including_folders(path)
+  included_in = @including_folders(file)
   for (name, mention) in names {
-    is_in_tag =
-      mention.is_relative and script.mentions.get(folder_of(path) + name)?.is_loaded == true
-    is_asset = not address.is_page(name) and not folders.is_folder(name)
-    for folder in in_both(@found_in[name], used_in) {
-      meant = @within(folder, name)
-      if mention.is_relative and mention.is_in_code and not is_asset and script.redirect is none {
-        named_by_code.extend(folders.meanings(meant))
-      }
+    // What a page runs directly gets the benefit of more doubt. But HTML pages are left out, or a
+    // script that says "index.html" would keep every section that runs it.
+    for base in in_both(@found_in[name], file.run_in) {
+      meant = @within(base, name)
+      if @is_html(meant) { continue }
+      add_mention(edit document.mentions, meant, Mention { is_on_site: mention.is_on_site })
+    }
 
-      // What a page runs directly gets the benefit of more doubt. But HTML pages are left out, or a
-      // script that says "index.html" would keep every section that runs it.
-      if (mention.is_relative and is_asset) or (file.run_in.has(folder) and not @is_html(meant)) {
-        is_on_site = mention.is_on_site and on_site.has(folder)
-        is_loaded = is_in_tag and included_in.has(folder)
-        add_mention(edit script.mentions, meant, Mention { is_on_site, is_loaded })
-      }
+    if not mention.is_relative or leads_to_page(name) { continue }
+    is_loaded = document.mentions.get(folder_of(path) + name)?.is_loaded == true
+    bases = if address.is_page(path) {
+      in_both(@found_in[name], included_in)
+    } else {
+      @used_from(file, @found_in[name])
+    }
+
+    for base in bases {
+      is_on_site = mention.is_on_site and base.is_on_site
+      add_mention(edit document.mentions, @within(base, name), Mention { is_on_site, is_loaded })
     }
   }
 }
 
-// Returns the folders that a server page's tags load from when it's included. That can hold the
-// page, so it takes more than a guess.
-fn ScriptNames.including_folders(self, path: Str) -> Set<Text> {
-  var includers = copy @files[path].included_by, next = 0
+// A search index makes every page that it lists look used by every other. So a guess is noted once
+// for the file that's meant, and not as a mention in each page that may mean it.
+fn ScriptNames.add_guesses(edit self, path: Str, names: [(Text, Mention)], document: Document) {
+  for (name, mention) in names {
+    is_page = leads_to_page(name)
+    matters = if is_page {
+      mention.is_in_code and document.redirect is none
+    } else {
+      address.is_page(path)
+    }
+
+    if not mention.is_relative or not matters { continue }
+    for base in @used_from(@files[path], @unguessed[name]) {
+      meant = @within(base, name)
+      if not is_page and (document.needs.has(meant) or document.mentions.has(meant)) { continue }
+      for file in folders.meanings(meant) { @guesses[file] = path }
+      @unguessed[name].swap_remove(base)
+    }
+  }
+}
+
+fn leads_to_page(name: Str) -> Bool { address.is_page(name) or folders.is_folder(name) }
+
+// Returns those of `bases` that belong to a page which uses the file.
+fn ScriptNames.used_from(self, file: File, bases: Set<Base>) -> List<Base> {
+  if file.used_by.size < bases.size {
+    return in_both(bases, Set.of(file.used_by.flat_map(group => copy @groups.key_at(group))))
+  }
+
+  bases.keys().filter(base => overlap(@groups_at[base], file.used_by))
+}
+
+// Whether two sorted lists have a number in common.
+fn overlap(one: [Int], other: [Int]) -> Bool {
+  (short, long) = if one.size < other.size { (one, other) } else { (other, one) }
+  short.any(number => long.get(long.partition_point(each => each < number)) == number)
+}
+
+// Returns the folders of the pages that plainly include a file, however indirectly.
+fn ScriptNames.including_folders(self, file: File) -> Set<Base> {
+  var includers = copy file.included_by, next = 0
   while next < includers.size {
     includer = copy includers.key_at(next)
     includers.add_all(@files[includer].included_by)
     next += 1
   }
 
-  Set.of(includers.map(includer => @top + folder_of(includer)))
+  Set.of(includers
+    .filter(path => is_visited(path))
+    .map(page => Base { folder: @top + folder_of(page) }))
 }
 
 fn ScriptNames.is_html(self, name: Str) -> Bool {
@@ -206,7 +262,7 @@ fn ScriptNames.is_html(self, name: Str) -> Bool {
 }
 
 // Keeps the first set's order, but only goes through the smaller. Either may have every folder.
-fn in_both(first: Set<Text>, second: Set<Text>) -> List<Text> {
+fn in_both(first: Set<Base>, second: Set<Base>) -> List<Base> {
   if first.size <= second.size { return first.filter(key => second.has(key)).into_list() }
   second.filter_map(key => first.position(key)).sorted().map(at => copy first.key_at(at))
 }

@@ -31,8 +31,9 @@ pub data Situation {
   // conflict.
   merged: Map<Text, Version> = Map(),
   clashes: Set<Text> = Set(),
-  // The pages that a script or a server page may mean from a page that uses it.
-  named_by_code: Set<Text> = Set(),
+  // Further files that a name may mean from some page, each with a file that has the name. Such a
+  // page isn't taken to have been renamed, and any other such file isn't retired.
+  guesses: Map<Text, Text> = Map(),
 }
 
 // Works out what can't be known from one file: that a name with no last slash is a folder's, and
@@ -51,17 +52,10 @@ pub fn Situation.resolve_names(edit self, home: Home) {
   for path, version in @merged { script_names.note_uses(path, version.document) }
   for path, file in @hosted { script_names.note_uses(path, file.document) }
   script_names.follow_chains()
-  for path, edit version in @built {
-    script_names.resolve(path, edit version.document, edit @named_by_code)
-  }
-
-  for path, edit version in @merged {
-    script_names.resolve(path, edit version.document, edit @named_by_code)
-  }
-
-  for path, edit file in @hosted {
-    script_names.resolve(path, edit file.document, edit @named_by_code)
-  }
+  for path, edit version in @built { script_names.resolve(path, edit version.document) }
+  for path, edit version in @merged { script_names.resolve(path, edit version.document) }
+  for path, edit file in @hosted { script_names.resolve(path, edit file.document) }
+  @guesses = script_names.guesses
 }
 
 // Whether the host has the build's version of a file, or the result if that's merged.
