@@ -5,12 +5,13 @@ None.
 
 ## Rules that must always hold
 1. A live page never refers to an image or a stylesheet that hasn't arrived.
-2. Every redirect reaches a real page in exactly one hop.
+2. Every redirect reaches a real page in exactly one hop, after every write.
 3. A file that the client changed on the host is never overwritten or removed without approval.
    `--merge` only approves a version that has their edits. No edit is lost by a merge, a later
    release, an interrupted run or its being made during a run, unless `--approve` names that
    version.
-4. A file is retired only when nothing needs it.
+4. A file is retired only when nothing needs it. A file that a live page shows is never retired
+   because its name is several files away.
 5. A menu never mentions a new page before that page is there.
 6. An old address stays alive until the agency says that it's gone.
 7. A run can be interrupted anywhere. The other rules still hold, and the next run finishes the job.
@@ -85,7 +86,8 @@ to it.
 - A file on the host that has the build's own contents counts as published. So if the state folder
   is lost, files that differ are conflicts, and files that have left the build are never retired.
 - `plan` looks one round ahead. A move that's blocked only by a redirect that's about to be retired
-  shows as held, though `publish` goes on to make it.
+  shows as held, though `publish` goes on to make it. A file may likewise show as waiting for a use
+  that's about to end.
 - Everything in the build is published but `.git` and what's skipped. A build with no pages is
   refused. So is one with a file over 256 MiB that's read for its references, by `plan` as well as
   `publish`. Skipped files count for both.

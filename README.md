@@ -89,7 +89,8 @@ The rest of the release goes ahead, as far as the rules allow:
 - A menu is held if it mentions a new page that's skipped. That includes a sitemap.
 - A .php or .shtml page is held if its tags load, by a literal name, a skipped file that's in the
   build and that the host lacks. It gets no `broken` line. A tag that its code prints doesn't count.
-  The name may be meant from the page itself, or from one that [plainly includes](#what-a-page-uses) it.
+  The name may be meant from the page itself, or from one that [plainly includes](#what-a-page-uses)
+  it.
 - A page can't become a redirect while a skipped redirect leads to it.
 - A file isn't retired while either version of a skipped file refers to it.
 
@@ -147,9 +148,9 @@ in any of those, for a file that isn't a page, may be meant from that page, or f
 shop/img/a.png. The folders above are tried too.
 
 A link isn't a use. Since an include can be written in any way, **a script, a data file or a server
-page counts as used wherever it's named, except in a link in a page's own markup.** The limit is that
-a link which code prints or follows, or which data lists, counts as a use too. So a file may wait
-although no page shows it.
+page counts as used wherever it's named, except in a link in a page's own markup.** The limit is
+that a link which code prints or follows, or which data lists, counts as a use too. So a file may
+wait although no page shows it.
 
 An HTML file's name is a link, unless code has it after `include`, `require`, `readfile`, `fetch`,
 `load`, `get` or `GET`, in the same call or statement. Then it's used like an included server page.
@@ -259,21 +260,25 @@ confirmed or is in doubt, and that a run carries out and reports just what it pl
 - A file that's uploaded from the build has the hash that it had when it was scanned.
 
 **Also only tested:** which files are pages, which page a folder means in a move, which pages were
-renamed, that a download is the whole file, that new pages go up before menus, merging redirects,
-copies, the exit code, and resuming. So is that a run does its job at all, since most of the proofs
-would hold of one that changed nothing.
+renamed, which files a page uses by way of others and that those stay, that another site's address
+holds nothing, that a download is the whole file, that new pages go up before menus, merging
+redirects, that one which is gone follows its page while it waits, copies, the exit code, and
+resuming. So is that a run does its job at all, since most of the proofs would hold of one that
+changed nothing.
 
 The tests run the program against a fake host that checks the rules after every write, through
 random histories of releases, skips and client edits on hosts with different kinds of ETag, and
 through kills, power cuts and lost or late calls. The order of menus is tried on every way of
 linking three pages, and merged redirects and references to folders are compared with models. So are
 lining pieces up, merging them, and a page's history of edits and merges, and matching patterns.
-Scripts run the built program on a site of 2,000 pages, against replies that never end or are just
-at the size limit, and on the largest files, merges and copies.
+Chains of scripts, data and includes are compared with what a browser would load. Scripts run the
+built program on sites of 2,000 pages, against replies that never end or are just at the size limit,
+and on the largest files, merges and copies.
 
 **Beyond it**
-- It can't see a file name that a script puts together as it runs. It also misses one that depends
-  on a server page's `<base>` or on the stylesheet that uses a CSS variable.
+- It can't see a file name that a script puts together as it runs. That includes PHP's
+  `__DIR__ . "/top.php"`, which is taken to be at the top of the site. It may also miss one that
+  depends on a server page's `<base>`, or on the stylesheet that uses a CSS variable.
 - A download that has no length, and is cut off at the same byte twice running, looks whole.
 - The host can only make a write depend on that one file. So if the client starts to use an old
   image during the final removals, or deletes one during the uploads, that's reported and not
