@@ -16,6 +16,8 @@ pub fn addresses(source: [u8]) -> List<Text> {
   css = source.replace("\r\n", "\n").replace("\r", "\n").replace("\u{c}", "\n")
   var found = List<Text>(), open_functions = List<Text>(), last_word = "", at = 0
   while at < css.size {
+    decreases css.size - at
+
     byte = css[at]
     if css[at..].starts_with("/*") {
       at = if css[at + 2..].find_bytes("*/") is some(end) { at + end + 4 } else { css.size }
@@ -57,6 +59,8 @@ fn starts_with_quote(css: [u8]) -> Bool { css.trim_start().first() is some('"' |
 // Returns the text before `closer`, with its escapes undone, and moves past it. As in a browser, a
 // line break ends a string that was left open.
 fn read_until(css: [u8], edit at: Int, closer: u8) -> Text {
+  claim at >= old at
+
   var text = List<u8>()
   while css.get(at) is some(byte) {
     at += 1

@@ -90,11 +90,14 @@ pub fn make(situation: Situation) -> Plan {
 
 // Returns the plan that writes the `wanted` redirects.
 fn draft(situation: Situation, redirects: Redirects, wanted: Map<Text, Version>) -> Plan {
+  claim every upload in result.uploads { not situation.skips.covers(upload.permit.path) }
+
   skipped = situation.built.keys().filter(path => situation.skips.covers(path))
   var plan = Plan { skipped, outcome: situation.live_site() }
   var uploads = plan.permitted_uploads(situation, situation.built)
   for path, upload in plan.permitted_uploads(situation, wanted) { uploads[path] = upload }
   prove every _, upload in uploads { respects_client(situation, upload) }
+  prove every path, _ in uploads { not situation.skips.covers(path) }
   plan.schedule(uploads, plan.withheld(situation))
 
   Retirement { removals, waiting, conflicts } =
