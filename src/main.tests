@@ -56,6 +56,20 @@ fn write_build(folder: Str, files: [(Str, Str)] = []) {
   for (path, contents) in files { write_file("{folder}/{path}", contents) }
 }
 
+// Has the host store a run's version of a file, and kills the run before the host answers.
+fn kill_during_write_of(path: Str, arguments: Str) {
+  earlier = Peers.contents(path)
+  since = checkpoint()
+  set_peer_behavior("host", Behavior { path: "/files/{path}", response: :slow(5s) })
+  process = start_command("publish {arguments} {site_options}")
+  wait_for(30s, () => not since.outgoing_calls("PUT /files/{path}").is_empty())
+  process.signal(:kill)
+  _ = process.wait_for_exit(1s)
+  wait(5s)
+  expect Peers.contents(path) != earlier and not process.stdout().contains(" {path}")
+  set_peer_behavior("host", Behavior { path: "/files/{path}" })
+}
+
 // Returns the option that the report suggests for its first conflict.
 fn approval_in(run: CommandResult) -> Text {
   rest = run.stdout.cut_text("to override, ").1 else panic("there's a conflict")
@@ -230,6 +244,20 @@ test "--address is required, and has to be on the web" {
   })
 }
 
+test "a bad --state, --approve or --settle is refused before HOST_URL is looked at" {
+  scenarios.run(main, autostart: false, () => {
+    write_file("site/index.html", "Home\n")
+    (command, options, complaint) = each(
+      ("publish", "--state site/state", "inside the build"),
+      ("plan", "--state state --approve index.html", "PATH@VERSION"),
+      ("publish", "--state state --settle soon", "--settle"),
+      ("plan", "", "--state"),
+    )
+    run = run_command("{command} site --address https://example.com {options}")
+    expect (run.exit_code, run.stdout) == (2, "") and run.stderr.contains(complaint)
+  })
+}
+
 test "a host that refuses the token stops the run" {
   with_host(() => {
     set_peer("host", :status(401))
@@ -262,7 +290,7 @@ test "the client's redirect to a folder's name never takes two hops" {
 
 // about.html redirects to team.html, which still links to it. Then the first is gone, and the
 // second moves.
-fn move_past_gone_redirect(front_page: Str) -> CommandResult {
+fn stage_gone_redirect(front_page: Str = "Home") {
   team = ("team.html", `<a href="about.html">About</a>`)
   write_build("first", [("index.html", front_page), ("about.html", "About"), team])
   publish_cleanly("first")
@@ -271,6 +299,10 @@ fn move_past_gone_redirect(front_page: Str) -> CommandResult {
   publish_cleanly("next --moves next.moves")
   write_build("last", [("index.html", front_page), ("people.html", "People")])
   write_file("last.moves", "about.html -> gone\nteam.html -> people.html")
+}
+
+fn move_past_gone_redirect(front_page: Str) -> CommandResult {
+  stage_gone_redirect(front_page)
   expect preview("last --moves last.moves").exit_code == 0
   publish("last --moves last.moves")
 }
@@ -294,6 +326,35 @@ test "a redirect that's gone but has to wait follows its page's move meanwhile" 
     expect move_past_gone_redirect(`<a href="about.html">About</a>`)
       == CommandResult { stdout: "{both_redirects}\n{waiting}" }
     expect expect_no_writes("last --moves last.moves") == CommandResult { stdout: waiting }
+  })
+}
+
+test "a run that's killed as a gone redirect follows its page is finished by the next" {
+  with_host(() => {
+    stage_gone_redirect()
+    arguments = "last --moves last.moves --settle 1ms"
+    kill_during_write_of("about.html", arguments)
+    expect publish(arguments) == CommandResult {
+      stdout: """
+        wait 1ms for the host to finish an earlier run's writes
+        redirect team.html -> people.html
+        retire about.html
+
+        """,
+    }
+  })
+}
+
+test "a gone redirect that's skipped doesn't follow its page, so the page can't move" {
+  with_host(() => {
+    stage_gone_redirect()
+    expect publish("last --moves last.moves --skip about.html") == CommandResult {
+      exit_code: 1,
+      stdout: "upload people.html\nheld team.html: about.html redirects to it\n",
+    }
+
+    expect Peers.redirect("about.html") == "team.html"
+    expect Peers.contents("team.html") == `<a href="about.html">About</a>`
   })
 }
 
@@ -1088,6 +1149,39 @@ test "a merge is held, and keeps files, by what its result refers to" {
   })
 }
 
+test "a merge waits for what its result names from the client's page that includes it" {
+  with_host(() => {
+    write_build("first", [("parts/nav.html", "<p>A</p><hr><p>B</p>")])
+    publish_cleanly("first")
+    client_edits("parts/nav.html", "A", "C")
+    Peers.client_saves("shop/index.php", `<?php include "../parts/nav.html"; ?>`)
+    write_build("next", [
+      ("parts/nav.html", `<p>A</p><hr><p><script>s("x.css")</script></p>`),
+      ("shop/x.css", `a{b:url(no.png)}`),
+    ])
+    expect expect_no_writes("next --merge") == CommandResult {
+      exit_code: 1,
+      stdout: """
+        held parts/nav.html: waits for shop/x.css
+        held shop/x.css: needs shop/no.png, which isn't on the host
+        broken shop/x.css: needs shop/no.png, which isn't on the host
+
+        """,
+    }
+
+    write_file("next/shop/no.png", "picture")
+    expect publish("next --merge") == CommandResult {
+      stdout: """
+        upload shop/no.png
+        upload shop/x.css
+        merge parts/nav.html
+        kept parts/nav.html: it has the client's edits
+
+        """,
+    }
+  })
+}
+
 test "--merge is an option of both commands" {
   scenarios.run(main, autostart: false, () => {
     write_file("site/index.html", "Home\n")
@@ -1225,6 +1319,25 @@ test "a run that's killed before it sends a merge leaves no doubt about the base
     client_edits("index.html", "9-6", "9-6, Sundays too")
     publish_cleanly("next --merge")
     expect Peers.contents("index.html") == shop("b.css", "Shop", "9-6, Sundays too")
+  })
+}
+
+test "a merge that the host refuses adds no doubt to what a killed run left about the base" {
+  with_host(() => {
+    write_build("first", [("index.html", "<h1>Shop</h1><hr><p>9-5</p><hr><i>2026</i>")])
+    publish_cleanly("first")
+    write_build("next", [("index.html", "<h1>Store</h1><hr><p>9-5</p><hr><i>2026</i>")])
+    kill_during_write_of("index.html", "next")
+    client_edits("index.html", "9-5", "9-6")
+    write_build("last", [("index.html", "<h1>Store</h1><hr><p>9-5</p><hr><i>2027</i>")])
+    Peers.refuse_writes_after(0)
+    refused = publish("last --merge --settle 1ms")
+    expect refused.exit_code == 3 and refused.stderr.contains("403")
+
+    Peers.refuse_writes_after(none)
+    expect publish("last --merge --settle 1ms")
+      == CommandResult { stdout: "merge index.html\n{kept}" }
+    expect Peers.contents("index.html") == "<h1>Store</h1><hr><p>9-6</p><hr><i>2027</i>"
   })
 }
 
