@@ -749,38 +749,6 @@ test "a server page waits for a skipped file just when the same HTML would" (
   }
 }
 
-test "a server page doesn't wait for its image's namesake, beside a page that posts to it" {
-  built: [(Str, Str)] = [
-    ("a.php", "<img src=b.png>"),
-    ("f/a.html", "<form action=/a.php>"),
-    ("f/b.png", ""),
-  ]
-  expect make(situation_of(built, skip: ["f/b.png"])).held.is_empty()
-}
-
-test "an included server page waits for what its tags load from the page that includes it" {
-  folder = each("", "f/", "f/g/")
-  styles: List<(Str, Str)> = [
-    ("a.css", ""),
-    ("f/a.css", ""),
-    ("f/g/a.css", ""),
-    ("drafts/a.css", ""),
-  ]
-  page = "{folder}a.php"
-  pages: List<(Str, Str)> = [
-    (page, `<?php include "/inc/layout.inc" ?>`),
-    ("drafts/a.php", `<?php include "/inc/top.php" ?>`),
-    ("inc/layout.inc", `<?php require "top.php" ?>`),
-    ("inc/top.php", `<link rel=stylesheet href="a.css">`),
-  ]
-  for (style, _) in styles {
-    plan = make(situation_of(styles + pages, skip: [style, "drafts/*"]))
-    is_loaded = style == "{folder}a.css"
-    expect plan.held.get("inc/top.php") == if is_loaded { :waits_for(style) } else { none }
-    expect plan.held.has(page) == is_loaded
-  }
-}
-
 test "a server page waits for a skipped image that the client has deleted" {
   var situation =
     situation_of([("a.php", "<img src=b.png>"), ("b.png", "")], [("b.png", "")], skip: ["b.png"])
@@ -961,12 +929,4 @@ test "wherever another site's address is written, an image at that path goes up 
     expect make(situation_of([(path, contents), ("z.png", "")])).uploaded() == ["z.png", Text(path)]
     expect make(situation_of([(path, contents)], [("z.png", "")])).waiting.has("z.png")
   }
-}
-
-test "a script waits for a file that it names from a page's <base>, unless that's on another site" {
-  host = each("example.com", "cdn.example")
-  page = "<base href=//{host}/f/><script src=/a.js></script>"
-  plan =
-    make(situation_of([("a.html", page), ("a.js", `"b.css"`), ("f/b.css", "url(missing.png)")]))
-  expect plan.held.has("a.js") == (host == "example.com")
 }

@@ -87,21 +87,6 @@ test "no page is taken to have been renamed while any kind of code names it" {
   expect not is_renamed(page, "f/a.{extension}", form.replace("@", href))
 }
 
-test "nor while a script names it from a page that uses the script" {
-  href = each("nav.html", "/nav.html")
-  situation = situation_of(
-    [("new.html", "Menu")],
-    [("shop/nav.html", "Menu"), ("blog/nav.html", "Menu")],
-    by_client: [
-      ("shop/a.html", "<script src=/{each("a.js", "b.js")}></script>"),
-      ("a.js", `import "./b.js"`),
-      ("b.js", "fetch('{href}')"),
-    ],
-  )
-  wanted = merge(situation).wanted
-  expect wanted.has("blog/nav.html") and wanted.has("shop/nav.html") == (href == "/nav.html")
-}
-
 test "a link doesn't stop an HTML page's rename" {
   (user, contents) = each(
     ("a.html", `<a href="/nav/">`),

@@ -6,7 +6,7 @@ import ./ledger { Ledger }
 import ./live { Site }
 import ./moves { Fate }
 import ./permit { Approval, ETag, Permit }
-import ./script_names { ScriptNames }
+import ./page_uses as uses { PageUses }
 import ./skips { Skips }
 
 // `hash` is none for a file that only concerns the client, such as a photo that they uploaded.
@@ -44,18 +44,18 @@ pub fn Situation.resolve_names(edit self, home: Home) {
   for _, edit version in @merged { version.document.add_last_slashes(names) }
   for _, edit file in @hosted { file.document.add_last_slashes(names) }
 
-  var script_names = ScriptNames(home.folder, names)
+  var page_uses = PageUses(home.folder, names)
   for path, version in @built {
-    script_names.note_uses(path, version.document, is_withheld: @skips.covers(path))
+    page_uses.note_uses(path, version.document, is_withheld: @skips.covers(path))
   }
 
-  for path, version in @merged { script_names.note_uses(path, version.document) }
-  for path, file in @hosted { script_names.note_uses(path, file.document) }
-  script_names.follow_chains()
-  for path, edit version in @built { script_names.resolve(path, edit version.document) }
-  for path, edit version in @merged { script_names.resolve(path, edit version.document) }
-  for path, edit file in @hosted { script_names.resolve(path, edit file.document) }
-  @guesses = script_names.guesses
+  for path, version in @merged { page_uses.note_uses(path, version.document) }
+  for path, file in @hosted { page_uses.note_uses(path, file.document) }
+  page_uses.follow_chains()
+  for path, edit version in @built { page_uses.resolve(path, edit version.document) }
+  for path, edit version in @merged { page_uses.resolve(path, edit version.document) }
+  for path, edit file in @hosted { page_uses.resolve(path, edit file.document) }
+  @guesses = page_uses.guesses
 }
 
 // Whether the host has the build's version of a file, or the result if that's merged.

@@ -10,7 +10,7 @@ import ./scan
 import ./server_code
 
 // Note every file's uses, then follow the chains, and then resolve each file's names.
-pub type ScriptNames {
+pub type PageUses {
   top: Text,
   // Files and groups are numbered by their places here.
   files: Map<Text, File>,
@@ -38,12 +38,12 @@ data File {
 data Use { name: Text, is_included: Bool }
 
 // `top` is the site's own folder.
-pub fn ScriptNames.new(top: Str, files: Set<Text>) -> ScriptNames {
-  ScriptNames { top, files: Map.of_pairs(files.map(path => (copy path, File {}))) }
+pub fn PageUses.new(top: Str, files: Set<Text>) -> PageUses {
+  PageUses { top, files: Map.of_pairs(files.map(path => (copy path, File {}))) }
 }
 
 // `is_withheld` is for the build's version of a skipped file.
-pub fn ScriptNames.note_uses(edit self, path: Str, document: Document, is_withheld: Bool = false) {
+pub fn PageUses.note_uses(edit self, path: Str, document: Document, is_withheld: Bool = false) {
   var uses = document.needs.keys().flat_map(name => @usable_files(name, is_included: false))
   for (name, mention) in names_in(path, document) {
     if not mention.may_be_used { continue }
@@ -104,14 +104,14 @@ fn is_usable(path: Str, is_included: Bool) -> Bool {
   scan.can_refer(path) and (is_included or address.page_kind(path) is none | some(:server))
 }
 
-fn ScriptNames.usable_files(self, name: Str, is_included: Bool) -> List<Int> {
+fn PageUses.usable_files(self, name: Str, is_included: Bool) -> List<Int> {
   folders.meanings(name)
     .filter_map(path => @files.position(path))
     .filter(file => is_usable(@files.key_at(file), is_included))
 }
 
 // Works out which files each group of pages uses, however long the chain.
-pub fn ScriptNames.follow_chains(edit self) {
+pub fn PageUses.follow_chains(edit self) {
   @index_names()
   for number in 0..@files.size {
     // Few names lead to another file in a chain, and each is tried for every group.
@@ -138,7 +138,7 @@ pub fn ScriptNames.follow_chains(edit self) {
   }
 }
 
-fn ScriptNames.index_names(edit self) {
+fn PageUses.index_names(edit self) {
   for group, bases in @groups.keys() {
     for base in bases { @groups_at.get_or_insert(base, []).push(group) }
   }
@@ -158,7 +158,7 @@ fn ScriptNames.index_names(edit self) {
   @unguessed = @found_in
 }
 
-fn ScriptNames.may_be_usable(self, use: Use) -> Bool {
+fn PageUses.may_be_usable(self, use: Use) -> Bool {
   Use { name, is_included } = use
   found_in = @found_in.get(name) else return false
   if not folders.is_folder(name) { return is_usable(name, is_included) }
@@ -166,19 +166,17 @@ fn ScriptNames.may_be_usable(self, use: Use) -> Bool {
 }
 
 // Returns the site's name for what's found in a folder.
-fn ScriptNames.within(self, base: Base, name: Str) -> Text {
-  "{base.folder}{name}".trim_prefix(@top)
-}
+fn PageUses.within(self, base: Base, name: Str) -> Text { "{base.folder}{name}".trim_prefix(@top) }
 
 // Adds what the names in a file mean from each page that uses it.
-pub fn ScriptNames.resolve(edit self, path: Str, edit document: Document) {
+pub fn PageUses.resolve(edit self, path: Str, edit document: Document) {
   if @files[path].used_by.is_empty() { return }
   names = names_in(path, document).filter(((name, _)) => @found_in.has(name))
   @add_mentions(path, names, edit document)
   @add_guesses(path, names, document)
 }
 
-fn ScriptNames.add_mentions(self, path: Str, names: [(Text, Mention)], edit document: Document) {
+fn PageUses.add_mentions(self, path: Str, names: [(Text, Mention)], edit document: Document) {
   file = @files[path]
   included_in = @including_folders(file)
   for (name, mention) in names {
@@ -207,7 +205,7 @@ fn ScriptNames.add_mentions(self, path: Str, names: [(Text, Mention)], edit docu
 
 // A search index makes every page that it lists look used by every other. So a guess is noted once
 // for the file that's meant, and not as a mention in each page that may mean it.
-fn ScriptNames.add_guesses(edit self, path: Str, names: [(Text, Mention)], document: Document) {
+fn PageUses.add_guesses(edit self, path: Str, names: [(Text, Mention)], document: Document) {
   for (name, mention) in names {
     is_page = leads_to_page(name)
     matters = if is_page {
@@ -229,7 +227,7 @@ fn ScriptNames.add_guesses(edit self, path: Str, names: [(Text, Mention)], docum
 fn leads_to_page(name: Str) -> Bool { address.is_page(name) or folders.is_folder(name) }
 
 // Returns those of `bases` that belong to a page which uses the file.
-fn ScriptNames.used_from(self, file: File, bases: Set<Base>) -> List<Base> {
+fn PageUses.used_from(self, file: File, bases: Set<Base>) -> List<Base> {
   if file.used_by.size < bases.size {
     return in_both(bases, Set.of(file.used_by.flat_map(group => copy @groups.key_at(group))))
   }
@@ -244,7 +242,7 @@ fn overlap(one: [Int], other: [Int]) -> Bool {
 }
 
 // Returns the folders of the pages that plainly include a file, however indirectly.
-fn ScriptNames.including_folders(self, file: File) -> Set<Base> {
+fn PageUses.including_folders(self, file: File) -> Set<Base> {
   var includers = copy file.included_by, next = 0
   while next < includers.size {
     includer = copy includers.key_at(next)
@@ -257,7 +255,7 @@ fn ScriptNames.including_folders(self, file: File) -> Set<Base> {
     .map(page => Base { folder: @top + folder_of(page) }))
 }
 
-fn ScriptNames.is_html(self, name: Str) -> Bool {
+fn PageUses.is_html(self, name: Str) -> Bool {
   folders.meanings(name).all(path => not @files.has(path) or address.page_kind(path) is some(:html))
 }
 
