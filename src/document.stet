@@ -13,11 +13,12 @@ pub data Document {
   // being retired, but are never reported as broken.
   mentions: Map<Text, Mention> = Map(),
   redirect: Redirect? = none,
-  base: Base? = none,  // only if it's HTML with a <base>
+  base_tag: StartFolder? = none,  // only for HTML
 }
 
-// Where a page's relative addresses start from. `folder` is a whole path, as in "/shop/".
-pub data Base { folder: Text, is_on_site: Bool = true }
+// Where a page's relative addresses start from. `folder` is a whole path on the host, as in
+// "/shop/", since a <base> may be outside the site.
+pub data StartFolder { folder: Text, is_on_site: Bool = true }
 
 // What's known of a mention, from all the places where its name is written.
 pub data Mention {

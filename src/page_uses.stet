@@ -4,7 +4,7 @@
 //
 // Folders are named here by their paths on the host, since a <base> may be outside the site.
 import ./address
-import ./document { Base, Document, Mention, add_mention }
+import ./document { StartFolder, Document, Mention, add_mention }
 import ./folders
 import ./scan
 import ./server_code
@@ -16,12 +16,12 @@ pub type PageUses {
   files: Map<Text, File>,
   // The pages are grouped by the folders that they may mean a name from. This has the files that
   // each group's pages use directly.
-  groups: Map<List<Base>, Set<Int>> = Map(),
-  groups_at: Map<Base, List<Int>> = Map(),  // the groups that have each folder
+  groups: Map<List<StartFolder>, Set<Int>> = Map(),
+  groups_at: Map<StartFolder, List<Int>> = Map(),  // the groups that have each folder
   // For each name, which of those folders have a file of that name, or a folder that may show one.
-  found_in: Map<Text, Set<Base>> = Map(),
+  found_in: Map<Text, Set<StartFolder>> = Map(),
   // The same, less what's in `guesses`.
-  unguessed: Map<Text, Set<Base>> = Map(),
+  unguessed: Map<Text, Set<StartFolder>> = Map(),
   // As in Situation.
   pub readonly guesses: Map<Text, Text> = Map(),
 }
@@ -31,8 +31,9 @@ data File {
   included_by: Set<Text> = Set(),  // the files that plainly include it, and are live or may go live
   uses: Set<Int> = Set(),
   relative_uses: Set<Use> = Set(),  // what these lead to depends on the page
-  used_by: List<Int> = [],  // the groups that use it, however indirectly, in order
-  run_in: Set<Base> = Set(),  // the folders that have a page which runs it directly, at any depth
+  used_by: List<Int> = [],          // the groups that use it, however indirectly, in order
+  // the folders that have a page which runs it directly, at any depth
+  run_in: Set<StartFolder> = Set(),
 }
 
 data Use { name: Text, is_included: Bool }
@@ -55,15 +56,15 @@ pub fn PageUses.note_uses(edit self, path: Str, document: Document, is_withheld:
 
   @files[path].uses.extend(uses)
   if uses.is_empty() or not is_visited(path) { return }
-  above = folders_above(path).map(folder => Base { folder: @top + folder })
+  above = folders_above(path).map(folder => StartFolder { folder: @top + folder })
   for used in uses {
     if may_run(path, @files.key_at(used)) { @files.value_at(used).run_in.extend(above) }
   }
 
   // A name may begin with ../, so it's tried from the folders further up too.
-  var bases = above + [Base { folder: @top }]
-  if document.base is some(base) {
-    bases += folders_above(base.folder).map(folder => Base { ..base, folder })
+  var bases = above + [StartFolder { folder: @top }]
+  if document.base_tag is some(base) {
+    bases += folders_above(base.folder).map(folder => StartFolder { ..base, folder })
   }
 
   @groups.get_or_insert(bases, Set()).extend(uses)
@@ -147,7 +148,7 @@ fn PageUses.index_names(edit self) {
   for name in paths + paths.filter_map(path => Text(try folders.folder_for(path))) {
     whole = @top + name
     for folder in folders_above(whole.trim_suffix("/")) {
-      for base in [Base { folder }, Base { folder, is_on_site: false }] {
+      for base in [StartFolder { folder }, StartFolder { folder, is_on_site: false }] {
         if @groups_at.has(base) {
           @found_in.get_or_insert(whole.trim_prefix(folder), Set()).add(base)
         }
@@ -166,7 +167,9 @@ fn PageUses.may_be_usable(self, use: Use) -> Bool {
 }
 
 // Returns the site's name for what's found in a folder.
-fn PageUses.within(self, base: Base, name: Str) -> Text { "{base.folder}{name}".trim_prefix(@top) }
+fn PageUses.within(self, base: StartFolder, name: Str) -> Text {
+  "{base.folder}{name}".trim_prefix(@top)
+}
 
 // Adds what the names in a file mean from each page that uses it.
 pub fn PageUses.resolve(edit self, path: Str, edit document: Document) {
@@ -227,7 +230,7 @@ fn PageUses.add_guesses(edit self, path: Str, names: [(Text, Mention)], document
 fn leads_to_page(name: Str) -> Bool { address.is_page(name) or folders.is_folder(name) }
 
 // Returns those of `bases` that belong to a page which uses the file.
-fn PageUses.used_from(self, file: File, bases: Set<Base>) -> List<Base> {
+fn PageUses.used_from(self, file: File, bases: Set<StartFolder>) -> List<StartFolder> {
   if file.used_by.size < bases.size {
     return in_both(bases, Set.of(file.used_by.flat_map(group => copy @groups.key_at(group))))
   }
@@ -242,7 +245,7 @@ fn overlap(one: [Int], other: [Int]) -> Bool {
 }
 
 // Returns the folders of the pages that plainly include a file, however indirectly.
-fn PageUses.including_folders(self, file: File) -> Set<Base> {
+fn PageUses.including_folders(self, file: File) -> Set<StartFolder> {
   var includers = copy file.included_by, next = 0
   while next < includers.size {
     includer = copy includers.key_at(next)
@@ -252,7 +255,7 @@ fn PageUses.including_folders(self, file: File) -> Set<Base> {
 
   Set.of(includers
     .filter(path => is_visited(path))
-    .map(page => Base { folder: @top + folder_of(page) }))
+    .map(page => StartFolder { folder: @top + folder_of(page) }))
 }
 
 fn PageUses.is_html(self, name: Str) -> Bool {
@@ -260,7 +263,7 @@ fn PageUses.is_html(self, name: Str) -> Bool {
 }
 
 // Keeps the first set's order, but only goes through the smaller. Either may have every folder.
-fn in_both(first: Set<Base>, second: Set<Base>) -> List<Base> {
+fn in_both(first: Set<StartFolder>, second: Set<StartFolder>) -> List<StartFolder> {
   if first.size <= second.size { return first.filter(key => second.has(key)).into_list() }
   second.filter_map(key => first.position(key)).sorted().map(at => copy first.key_at(at))
 }

@@ -3,7 +3,7 @@ import html
 import extra/mime
 import ./address { Home, Location }
 import ./css
-import ./document { Base, Document, Mention, add_mention }
+import ./document { StartFolder, Document, Mention, add_mention }
 import ./mentions
 import ./server_code
 import ./xml_markup
@@ -258,7 +258,7 @@ fn Scanner.read_tag(edit self, tag: html.Tag) {
     "base" => if not @has_base_tag and tag.get("href") is some(href) {
       @has_base_tag = true
       if @base.follow(href) is some(base) { @base = base }
-      @found.base = Base { folder: @base.folder(), is_on_site: @home.is_at(@base.host) }
+      @found.base_tag = StartFolder { folder: @base.folder(), is_on_site: @home.is_at(@base.host) }
     }
     "link" => {
       relations = (tag.get("rel") else "").lower_ascii()
