@@ -9,6 +9,15 @@ const index_pages: [Str] = ["index.html", "index.htm", "index.php"]
 
 pub fn is_folder(name: Str) -> Bool { name.is_empty() or name.ends_with("/") }
 
+// Returns "a/b/" for a/b/c.html.
+pub fn containing(file: Str) -> Str { file.trim_suffix(file.cut_last('/').1 else file) }
+
+// Returns "a/" and "a/b/" for a/b/c.html, and "/" and "/a/" for /a/.
+pub fn above(path: Str) -> List<Text> {
+  names = path.split('/').list()
+  List.filled_by(names.size - 1, last => "{names[..=last].join("/")}/")
+}
+
 // Returns the folder that could show this file, if it's an index page.
 pub fn folder_for(file: Str) -> Str? {
   name = file.cut_last('/').1 else file

@@ -1,5 +1,6 @@
 // All that a plan is made from.
 import ./address { Home }
+import ./chains { Source }
 import ./document { Document, Version }
 import ./folders
 import ./ledger { Ledger }
@@ -40,22 +41,29 @@ pub data Situation {
 // what a script's names mean from the pages that use it.
 pub fn Situation.resolve_names(edit self, home: Home) {
   names = Set.of(@built.keys() + @hosted.keys() + @fates.keys())
-  for _, edit version in @built { version.document.add_last_slashes(names) }
-  for _, edit version in @merged { version.document.add_last_slashes(names) }
-  for _, edit file in @hosted { file.document.add_last_slashes(names) }
+  @edit_documents((_, edit document) => document.add_last_slashes(names))
 
-  var page_uses = PageUses(home.folder, names)
+  var page_uses = PageUses(home.folder, names, @sources())
+  @edit_documents((path, edit document) => page_uses.resolve(path, edit document))
+  @guesses = page_uses.guesses
+}
+
+// Every version of every file: the build's, a merge's result and the host's.
+pub fn Situation.sources(self) -> List<Source> {
+  var sources = List<Source>()
   for path, version in @built {
-    page_uses.note_uses(path, version.document, is_withheld: @skips.covers(path))
+    sources.push(Source { path, document: version.document, is_withheld: @skips.covers(path) })
   }
 
-  for path, version in @merged { page_uses.note_uses(path, version.document) }
-  for path, file in @hosted { page_uses.note_uses(path, file.document) }
-  page_uses.follow_chains()
-  for path, edit version in @built { page_uses.resolve(path, edit version.document) }
-  for path, edit version in @merged { page_uses.resolve(path, edit version.document) }
-  for path, edit file in @hosted { page_uses.resolve(path, edit file.document) }
-  @guesses = page_uses.guesses
+  for path, version in @merged { sources.push(Source { path, document: version.document }) }
+  for path, file in @hosted { sources.push(Source { path, document: file.document }) }
+  sources
+}
+
+fn Situation.edit_documents(edit self, change: fn(Str, edit Document)) {
+  for path, edit version in @built { change(path, edit version.document) }
+  for path, edit version in @merged { change(path, edit version.document) }
+  for path, edit file in @hosted { change(path, edit file.document) }
 }
 
 // Whether the host has the build's version of a file, or the result if that's merged.
