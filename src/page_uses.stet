@@ -2,19 +2,31 @@
 //
 // A browser resolves a name in a script from the page that runs it, so "img/a.png" may mean
 // shop/img/a.png. That can't be known from the script alone. The same goes for data and includes.
+//
+// An asset is any file that isn't a page.
 import ./address
 import ./chains { Chains, Source }
 import ./document { Document, Mention, StartFolder, add_mention }
 import ./folders
 import ./use_table { UseTable }
 
+// What a name may mean from another page is usually added to its file's mentions. These two kinds
+// are too doubtful to hold a file or order the uploads, as a mention does. They're noted once for
+// the file that's meant, since a search index makes every page that it lists look used by every
+// other.
+pub data FarUses {
+  // The pages that code may name. They aren't taken to have been renamed.
+  pages_in_code: Set<Text> = Set(),
+  // The assets that a page may load, each with such a page. They aren't retired.
+  assets_in_pages: Map<Text, Text> = Map(),
+}
+
 pub type PageUses {
   paths: read Set<Text>,
   chains: Chains,
-  // The index's folders for each name, less what's in `guesses`.
-  unguessed: Map<Text, Set<StartFolder>>,
-  // As in Situation.
-  pub readonly guesses: Map<Text, Text> = Map(),
+  pub readonly far: FarUses = FarUses {},
+  // For each name, the folders where what it leads to isn't in `far` yet.
+  unnoted: Map<Text, Set<StartFolder>>,
 }
 
 // `top` is the site's own folder, and `paths` has every file that a name could mean.
@@ -22,7 +34,7 @@ pub fn PageUses.new(top: Str, paths: Set<Text>, sources: [Source]) -> PageUses {
   from paths
 
   chains = chains.follow(top, paths, sources)
-  PageUses { paths, unguessed: chains.index.found_in, chains }
+  PageUses { paths, unnoted: chains.index.found_in, chains }
 }
 
 // Adds what the names in a file mean from each page that uses it.
@@ -32,13 +44,20 @@ pub fn PageUses.resolve(edit self, path: Str, edit document: Document) {
   names = chains.names_in(path, document).filter(((name, _)) => @chains.index.found_in.has(name))
   for (name, mention) in names {
     @mention_as_run(file, name, mention, edit document)
-    if mention.is_relative and not leads_to_page(name) {
-      @mention_asset(file, name, mention, edit document)
-    }
+    if mention.is_relative and is_asset(name) { @mention_asset(file, name, mention, edit document) }
   }
 
-  @add_guesses(file, names, document)
+  for (name, mention) in names {
+    if not mention.is_relative { continue }
+    if is_asset(name) {
+      if address.is_page(path) { @note_far_asset(file, name, document) }
+    } else if mention.is_in_code and document.redirect is none {
+      @note_far_page(file, name)
+    }
+  }
 }
+
+fn is_asset(name: Str) -> Bool { not address.is_page(name) and not folders.is_folder(name) }
 
 // What a page runs directly gets the benefit of more doubt, so any of its names is tried.
 fn PageUses.mention_as_run(self, file: Int, name: Str, mention: Mention, edit document: Document) {
@@ -52,8 +71,8 @@ fn PageUses.mention_as_run(self, file: Int, name: Str, mention: Mention, edit do
   }
 }
 
-// An asset is a file that isn't a page. A page's assets are only tried from the pages that plainly
-// include it, since any other use of it may be just a link.
+// A page's assets are only tried from the pages that plainly include it, since any other use of it
+// may be just a link.
 fn PageUses.mention_asset(self, file: Int, name: Str, mention: Mention, edit document: Document) {
   path = @paths.key_at(file)
   is_loaded = document.mentions.get(folders.containing(path) + name)?.is_loaded == true
@@ -70,29 +89,21 @@ fn PageUses.mention_asset(self, file: Int, name: Str, mention: Mention, edit doc
   }
 }
 
-// A search index makes every page that it lists look used by every other. So a guess is noted once
-// for the file that's meant, and not as a mention in each page that may mean it.
-fn PageUses.add_guesses(edit self, file: Int, names: [(Text, Mention)], document: Document) {
-  path = @paths.key_at(file)
-  for (name, mention) in names {
-    is_page = leads_to_page(name)
-    matters = if is_page {
-      mention.is_in_code and document.redirect is none
-    } else {
-      address.is_page(path)
-    }
-
-    if not mention.is_relative or not matters { continue }
-    for start in @chains.used_from.among(file, @unguessed[name]) {
-      meant = @chains.index.meaning(name, start)
-      if not is_page and (document.needs.has(meant) or document.mentions.has(meant)) { continue }
-      for guess in folders.meanings(meant) { @guesses[guess] = path }
-      @unguessed[name].swap_remove(start)
-    }
+fn PageUses.note_far_asset(edit self, file: Int, name: Str, document: Document) {
+  for start in @chains.used_from.among(file, @unnoted[name]) {
+    meant = @chains.index.meaning(name, start)
+    if document.needs.has(meant) or document.mentions.has(meant) { continue }
+    @far.assets_in_pages[meant] = @paths.key_at(file)
+    @unnoted[name].swap_remove(start)
   }
 }
 
-fn leads_to_page(name: Str) -> Bool { address.is_page(name) or folders.is_folder(name) }
+fn PageUses.note_far_page(edit self, file: Int, name: Str) {
+  for start in @chains.used_from.among(file, @unnoted[name]) {
+    @far.pages_in_code.extend(folders.meanings(@chains.index.meaning(name, start)))
+    @unnoted[name].swap_remove(start)
+  }
+}
 
 fn PageUses.is_html(self, name: Str) -> Bool {
   folders.meanings(name).all(path => not @paths.has(path) or address.page_kind(path) is some(:html))

@@ -133,7 +133,7 @@ fn all_fates(situation: Situation) -> Map<Text, Fate> {
 // a form's action. Only a link is sure to be none of those. Nor can it stand in for any page that
 // code names, since that may include it in another.
 fn pages_in_use(situation: Situation) -> Set<Text> {
-  var pages = Set.of(situation.guesses.keys())
+  var pages = copy situation.far_uses.pages_in_code
   for _, version in situation.built { pages.extend(pages_used_by(version.document)) }
   for _, version in situation.merged { pages.extend(pages_used_by(version.document)) }
   for _, file in situation.hosted { pages.extend(pages_used_by(file.document)) }

@@ -351,7 +351,7 @@ fn standing(situation: Situation, redirects: Redirects, path: Str, document: Doc
   is_clients_own = not situation.ledger.published.has(path)
   if is_clients_own or document.redirect is not none { return :stays }
   if address.is_page(path) { return :waits(:fate_unknown) }
-  if situation.guesses.get(path) is some(user) {
+  if situation.far_uses.assets_in_pages.get(path) is some(user) {
     :waits(:blocked(:needed_by(user)))
   } else {
     :unwanted

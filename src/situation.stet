@@ -7,7 +7,7 @@ import ./ledger { Ledger }
 import ./live { Site }
 import ./moves { Fate }
 import ./permit { Approval, ETag, Permit }
-import ./page_uses as uses { PageUses }
+import ./page_uses as uses { FarUses, PageUses }
 import ./skips { Skips }
 
 // `hash` is none for a file that only concerns the client, such as a photo that they uploaded.
@@ -32,20 +32,18 @@ pub data Situation {
   // conflict.
   merged: Map<Text, Version> = Map(),
   clashes: Set<Text> = Set(),
-  // Further files that a name may mean from some page, each with a file that has the name. Such a
-  // page isn't taken to have been renamed, and any other such file isn't retired.
-  guesses: Map<Text, Text> = Map(),
+  far_uses: FarUses = FarUses {},
 }
 
 // Works out what can't be known from one file: that a name with no last slash is a folder's, and
-// what a script's names mean from the pages that use it.
+// what a file's names mean from the pages that use it.
 pub fn Situation.resolve_names(edit self, home: Home) {
   names = Set.of(@built.keys() + @hosted.keys() + @fates.keys())
   @edit_documents((_, edit document) => document.add_last_slashes(names))
 
   var page_uses = PageUses(home.folder, names, @sources())
   @edit_documents((path, edit document) => page_uses.resolve(path, edit document))
-  @guesses = page_uses.guesses
+  @far_uses = page_uses.far
 }
 
 // Every version of every file: the build's, a merge's result and the host's.
