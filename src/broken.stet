@@ -2,6 +2,7 @@
 import ./document { Document, Version }
 import ./folders
 import ./live { Site }
+import ./situation { Situation }
 import ./skips { Skips }
 
 pub data BrokenLink { file: Text, target: Text, fault: Fault }
@@ -30,24 +31,20 @@ spec fn is_loaded_or_linked(link: BrokenLink, document: Document) -> Bool {
 }
 
 // Returns those on `site`, and those that the build's files would have even if all of it were live,
-// apart from what's skipped. A file that's in `merged` is judged by that result.
-pub fn find(
-  site: Site,
-  built: Map<Text, Version>,
-  merged: Map<Text, Version> = Map(),
-  skips: Skips = Skips(),
-) -> List<BrokenLink> {
+// apart from what's skipped. A merged file is judged by the result.
+pub fn find(site: Site, situation: Situation) -> List<BrokenLink> {
   claim every link: BrokenLink {
     if is_broken(link, site) { result.has(link) }
   }
 
   claim every link in result {
     is_broken(link, site)
-      or (built.has(link.file)
-        and not skips.covers(link.file)
+      or (situation.built.has(link.file)
+        and not situation.skips.covers(link.file)
         and not site.files.has(site.shown(link.target)))
   }
 
+  Situation { built, skips, .. } = situation
   var found = Set<BrokenLink>()
   for file, document in site.files {
     invariant every link: BrokenLink {
@@ -60,20 +57,20 @@ pub fn find(
     }
   }
 
-  for file, version in built {
+  for file, _ in built {
     invariant every link: BrokenLink {
       if is_broken(link, site) { found.has(link) }
     }
 
     invariant every link in found {
       is_broken(link, site)
-        or (built.has(link.file)
-          and not skips.covers(link.file)
+        or (situation.built.has(link.file)
+          and not situation.skips.covers(link.file)
           and not site.files.has(site.shown(link.target)))
     }
 
     if skips.covers(file) { continue }
-    found.extend(missing_from(file, (merged.get(file) else version).document, site, built, skips))
+    found.extend(missing_from(file, situation.released(file).document, site, built, skips))
   }
 
   found.into_list()

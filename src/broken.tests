@@ -9,7 +9,7 @@ test "broken links are found in the client's pages, in redirects and in files th
       ("older.html", redirect_to("old.html")),
     ],
   )
-  expect find(situation.live_site(), situation.built) == [
+  expect find(situation.live_site(), situation) == [
     BrokenLink { file: "news.html", target: "nowhere/", fault: :missing_page },
     BrokenLink { file: "older.html", target: "old.html", fault: :bad_redirect },
     BrokenLink { file: "held.html", target: "a.png", fault: :missing_asset },

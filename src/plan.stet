@@ -94,15 +94,24 @@ fn draft(situation: Situation, redirects: Redirects, wanted: Map<Text, Version>)
 
   skipped = situation.built.keys().filter(path => situation.skips.covers(path))
   var plan = Plan { skipped, outcome: situation.live_site() }
-  var uploads = plan.permitted_uploads(situation, situation.built)
-  for path, upload in plan.permitted_uploads(situation, wanted) { uploads[path] = upload }
+  var uploads = Map<Text, Upload>()
+  for path, version in situation.built {
+    if not situation.is_live(path) { plan.propose(situation, path, version, edit uploads) }
+  }
+
+  for path, version in wanted {
+    if not situation.is_hosted(path, version) {
+      plan.propose(situation, path, version, edit uploads)
+    }
+  }
+
   prove every _, upload in uploads { respects_client(situation, upload) }
   prove every path, _ in uploads { not situation.skips.covers(path) }
   plan.schedule(uploads, plan.withheld(situation))
 
   Retirement { removals, waiting, conflicts } =
     retire.plan(situation, redirects, plan.renewed_folders(situation), edit plan.outcome)
-  broken = broken.find(plan.outcome, situation.built, situation.merged, situation.skips)
+  broken = broken.find(plan.outcome, situation)
   kept = situation.merged.keys().filter(path => {
     not plan.held.has(path) and situation.merged[path].hash != situation.built.get(path)?.hash
   })
@@ -172,32 +181,19 @@ pub fn Plan.next_steps(self) -> List<Step> {
   steps
 }
 
-// Returns an upload for each wanted file that the host lacks, unless it's skipped or the client's
-// work is in the way.
-fn Plan.permitted_uploads(
+// Adds an upload for a file, unless it's skipped or the client's work is in the way.
+fn Plan.propose(
   edit self,
   situation: Situation,
-  wanted: Map<Text, Version>,
-) -> Map<Text, Upload> {
-  claim every path, upload in result { upload.permit.path == path }
-  claim every _, upload in result { respects_client(situation, upload) }
-  claim every path, _ in result { not situation.skips.covers(path) }
-  claim identical(@outcome, old @outcome) and identical(@uploads, old @uploads)
-
-  var uploads = Map<Text, Upload>()
-  for path, version in wanted {
-    if situation.skips.covers(path) { continue }
-    if situation.hosted.get(path)?.hash == (situation.merged.get(path) else version).hash {
-      continue
-    }
-
-    match permitted_upload(situation, path, version) {
-      some(upload) => uploads[path] = upload
-      none => @conflicts.push(situation.conflict(path))
-    }
+  path: Str,
+  version: Version,
+  edit uploads: Map<Text, Upload>,
+) {
+  if situation.skips.covers(path) { return }
+  match permitted_upload(situation, path, version) {
+    some(upload) => uploads[path] = upload
+    none => @conflicts.push(situation.conflict(path))
   }
-
-  uploads
 }
 
 fn permitted_upload(situation: Situation, path: Str, version: Version) -> Upload? {

@@ -433,8 +433,8 @@ fn run_to_end(built: Map<Text, Text>, edit live: Map<Text, Text>, moves: Str) ->
         _ = live.swap_remove(step.path())
       }
 
-      site = situation_of([], as_pairs(live)).live_site()
-      expect broken.find(site, Map()).all(link => link.fault is not :bad_redirect)
+      now = situation_of([], as_pairs(live))
+      expect broken.find(now.live_site(), now).all(link => link.fault is not :bad_redirect)
     }
   }
 

@@ -64,9 +64,14 @@ fn Situation.edit_documents(edit self, change: fn(Str, edit Document)) {
   for path, edit file in @hosted { change(path, edit file.document) }
 }
 
-// Whether the host has the build's version of a file, or the result if that's merged.
-pub fn Situation.is_live(self, path: Str) -> Bool {
-  @hosted.get(path)?.hash == (@merged.get(path) else @built.get(path))?.hash
+// The version that this release has for a file of the build: its merge, or else the build's own.
+pub fn Situation.released(self, path: Str) -> read Version { @merged.get(path) else @built[path] }
+
+// Whether the host has the released version of a file of the build.
+pub fn Situation.is_live(self, path: Str) -> Bool { @is_hosted(path, @released(path)) }
+
+pub fn Situation.is_hosted(self, path: Str, version: Version) -> Bool {
+  @hosted.get(path)?.hash == version.hash
 }
 
 // The file that a name leads to in the build, if any.
