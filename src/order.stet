@@ -13,8 +13,7 @@ table Tie       | strength: Int {
   required      | 4  // a rule would break without it
 }
 
-// Unless it `can_hold`, a wait only decides the order.
-data Wait { on: Int, tie: Tie, can_hold: Bool }
+data Wait { on: Int, tie: Tie }
 
 // Files are numbered by their place in `paths`, which is their order where nothing else decides.
 pub type Order { paths: Set<Text>, waits: List<List<Wait>> }
@@ -35,7 +34,7 @@ pub fn Order.new(site: Site, changes: Map<Text, Document>) -> Order {
       if site.files.has(target) { continue }
       is_late = changes.get(target)?.destination() is some(page) and is_redirect(site, page)
       tie: Tie = if is_late { :late_redirect } else { :new_link }
-      order.add(path, target, tie, can_hold: document.names_on_site(name))
+      order.add(path, target, tie)
     }
 
     if document.destination() is some(name) {
@@ -80,10 +79,10 @@ fn rank(site: Site, path: Str) -> (Bool, Bool, Int, Bool, Text) {
 }
 
 // Has `later` wait for `earlier`, if both are changing.
-fn Order.add(edit self, later: Str, earlier: Str, tie: Tie, can_hold: Bool = true) {
+fn Order.add(edit self, later: Str, earlier: Str, tie: Tie) {
   from = @paths.position(later) else return
   on = @paths.position(earlier) else return
-  @waits[from].push(Wait { on, tie, can_hold })
+  @waits[from].push(Wait { on, tie })
 }
 
 // Returns every path, each after those that it waits for as far as cycles allow.
@@ -114,34 +113,41 @@ fn Order.untangle(self, group: [Int], strength: Int) -> List<List<Int>> {
   cycles
 }
 
-// Returns the files that wait for any of `held`, however indirectly, each with one that it waits
-// for.
-pub fn Order.held_up_by(self, held: [Text]) -> Map<Text, Text> {
-  var waiters = List.filled(@paths.size, List<Int>())
+// Returns the files that wait for any of `files`, however indirectly, each with one that it waits
+// for. `link_counts` says whether to follow the first file's link to the second.
+pub fn Order.waiting_for(
+  self,
+  files: [Text],
+  link_counts: fn(Str, Str) -> Bool,
+) -> Map<Text, Text> {
+  var waiters = List.filled(@paths.size, List<(Int, Tie)>())
   for number, waits in @waits {
     invariant every some_waiters in waiters {
-      every waiter in some_waiters { 0 <= waiter < @paths.size }
+      every waiter in some_waiters { 0 <= waiter.0 < @paths.size }
     }
 
-    for wait in waits {
-      if wait.can_hold { waiters[wait.on].push(number) }
-    }
+    for wait in waits { waiters[wait.on].push((number, wait.tie)) }
   }
 
-  var reached = Set.of(held.filter_map(path => @paths.position(path)))
-  var held_up = Map<Text, Text>(), next = 0
+  var reached = Set.of(files.filter_map(path => @paths.position(path)))
+  var waiting = Map<Text, Text>(), next = 0
   while next < reached.size {
     invariant every number in reached { 0 <= number < @paths.size }
     decreases @paths.size - next
 
     proof pigeonhole_in_range(reached.keys(), number => number, 0, @paths.size)
     cause = copy reached.key_at(next)
-    for waiter in waiters[cause] {
-      if reached.add(waiter) { held_up[@paths.key_at(waiter)] = @paths.key_at(cause) }
+    for (waiter, tie) in waiters[cause] {
+      if reached.has(waiter) { continue }
+      later = @paths.key_at(waiter)
+      earlier = @paths.key_at(cause)
+      if tie is :new_link | :late_redirect and not link_counts(later, earlier) { continue }
+      reached.put(waiter)
+      waiting[later] = earlier
     }
 
     next += 1
   }
 
-  held_up
+  waiting
 }

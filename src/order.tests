@@ -49,6 +49,6 @@ test "a file that's held back holds up all that waits for it" {
     file("menu.html", links: "new.html"),
     file("other.html", links: "menu.html"),
   ])
-  expect order.held_up_by(["a.css"]).into_list()
+  expect order.waiting_for(["a.css"], (_, _) => true).into_list()
     == [("new.html", "a.css"), ("menu.html", "new.html")]
 }

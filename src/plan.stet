@@ -1,9 +1,10 @@
 // Decides what to change on the host, and in what order. Nothing here reads a file or makes a call.
 import ./address
 import ./broken { BrokenLink }
-import ./document { Document, Version }
+import ./document { Version }
 import ./folders
-import ./live { Obstacle, Site }
+import ./holds { Hold }
+import ./live { Site }
 import ./order { Order }
 import ./permit { Permit }
 import ./redirects { Redirects }
@@ -15,9 +16,6 @@ pub data Upload { permit: Permit, version: Version, merged_with: Text? = none }
 
 // The hash that goes on record, which later merges start from.
 pub fn Upload.base(self) -> Text { @merged_with else @version.hash }
-
-// Why a file that should go up can't.
-pub type Hold = blocked(Obstacle) | waits_for(Text)
 
 pub data Plan {
   uploads: List<Upload> = [],
@@ -92,8 +90,7 @@ pub fn make(situation: Situation) -> Plan {
 fn draft(situation: Situation, redirects: Redirects, wanted: Map<Text, Version>) -> Plan {
   claim every upload in result.uploads { not situation.skips.covers(upload.permit.path) }
 
-  skipped = situation.built.keys().filter(path => situation.skips.covers(path))
-  var plan = Plan { skipped, outcome: situation.live_site() }
+  var plan = Plan { skipped: situation.skipped(), outcome: situation.live_site() }
   var uploads = Map<Text, Upload>()
   for path, version in situation.built {
     if not situation.is_live(path) { plan.propose(situation, path, version, edit uploads) }
@@ -107,7 +104,7 @@ fn draft(situation: Situation, redirects: Redirects, wanted: Map<Text, Version>)
 
   prove every _, upload in uploads { respects_client(situation, upload) }
   prove every path, _ in uploads { not situation.skips.covers(path) }
-  plan.schedule(uploads, plan.withheld(situation))
+  plan.schedule(uploads, situation)
 
   Retirement { removals, waiting, conflicts } =
     retire.plan(situation, redirects, plan.renewed_folders(situation), edit plan.outcome)
@@ -209,21 +206,7 @@ fn permitted_upload(situation: Situation, path: Str, version: Version) -> Upload
   }
 }
 
-// The skipped files that are in the build, and that the host lacks.
-data Withheld {
-  files: Set<Text>,      // which no server page may load
-  new_pages: Set<Text>,  // which no menu may mention
-}
-
-// A page that the client deleted isn't new.
-fn Plan.withheld(self, situation: Situation) -> Withheld {
-  files = Set.of(@skipped.filter(path => not situation.hosted.has(path)))
-  new_pages =
-    files.filter(path => address.is_page(path) and not situation.ledger.published.has(path))
-  Withheld { files, new_pages }
-}
-
-fn Plan.schedule(edit self, uploads: Map<Text, Upload>, withheld: Withheld) {
+fn Plan.schedule(edit self, uploads: Map<Text, Upload>, situation: Situation) {
   proved require every path, upload in uploads { upload.permit.path == path }
   claim every path: Text {
     is_uploaded(@uploads, path)
@@ -237,21 +220,7 @@ fn Plan.schedule(edit self, uploads: Map<Text, Upload>, withheld: Withheld) {
   changes = Map.of_pairs(uploads.map((path, upload) => (copy path, copy upload.version.document)))
   order = Order(@outcome, changes)
   sequence = order.sequence()
-
-  // A rehearsal finds the files that the rules refuse. Those that wait for them stay back too.
-  var rehearsal = copy @outcome
-  for path in sequence {
-    match rehearsal.obstacle_to_put(path, changes[path]) {
-      some(obstacle) => @held[path] = @hold_for(obstacle, changes)
-      none => match @awaited_file(changes[path], changes, withheld) {
-        some(file) => @held[path] = :waits_for(file)
-        none => rehearsal.put(path, changes[path])
-      }
-    }
-  }
-
-  for path, cause in order.held_up_by(@held.keys()) { @held[path] = :waits_for(cause) }
-
+  @held = holds.find(situation, @outcome, changes, order, sequence)
   for path in sequence {
     if @held.has(path) { continue }
     if @outcome.obstacle_to_put(path, changes[path]) is not none {
@@ -261,39 +230,4 @@ fn Plan.schedule(edit self, uploads: Map<Text, Upload>, withheld: Withheld) {
     @outcome.put(path, changes[path])
     @uploads.push(uploads[path])
   }
-}
-
-// Returns a withheld file that a document has to wait for.
-fn Plan.awaited_file(
-  self,
-  document: Document,
-  changes: Map<Text, Document>,
-  withheld: Withheld,
-) -> Text? {
-  if withheld.files.is_empty() { return none }
-  named =
-    (document.links.keys() + document.mentions.keys()).filter(name => document.names_on_site(name))
-  loaded = document.mentions.filter((_, mention) => mention.is_loaded).keys()
-  @first_meant(named, withheld.new_pages, changes)
-    else @first_meant(loaded, withheld.files, changes)
-}
-
-// Returns the first of `files` that a name leads to. A folder that has another page needn't wait.
-fn Plan.first_meant(self, names: [Text], files: Set<Text>, changes: Map<Text, Document>) -> Text? {
-  for name in names {
-    meant = folders.find(name, file => files.has(file)) else continue
-    if folders.find(name, file => changes.has(file) or @outcome.files.has(file)) is none {
-      return meant
-    }
-  }
-
-  none
-}
-
-// Where the obstacle is a folder, this names the page that the changes would have it show.
-fn Plan.hold_for(self, obstacle: Obstacle, changes: Map<Text, Document>) -> Hold {
-  :lacks(name) | :no_real_page(name) = obstacle else return :blocked(obstacle)
-  other = folders.file_for(name, file => changes.has(file) or @outcome.files.has(file))
-  if @held.has(other) { return :waits_for(other) }
-  :blocked(if obstacle is :lacks(_) { :lacks(other) } else { :no_real_page(other) })
 }

@@ -2,9 +2,10 @@
 import printf
 import shlex
 import ./broken { Fault }
+import ./holds { Hold }
 import ./live { Obstacle }
 import ./permit { Approval }
-import ./plan { Hold, Plan, Step }
+import ./plan { Plan, Step }
 import ./retire { Delay }
 import ./situation { ClientChange }
 

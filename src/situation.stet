@@ -74,6 +74,9 @@ pub fn Situation.is_hosted(self, path: Str, version: Version) -> Bool {
   @hosted.get(path)?.hash == version.hash
 }
 
+// The skipped files that are in the build.
+pub fn Situation.skipped(self) -> List<Text> { @built.keys().filter(path => @skips.covers(path)) }
+
 // The file that a name leads to in the build, if any.
 pub fn Situation.built_page(self, name: Str) -> Text? {
   folders.find(name, file => @built.has(file))
