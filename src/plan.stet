@@ -5,29 +5,23 @@ import ./document { Version }
 import ./folders
 import ./holds { Hold }
 import ./live { Site }
-import ./order { Order }
 import ./permit { Permit }
 import ./redirects { Redirects }
 import ./retire { Delay, Retirement }
+import ./schedule { Schedule, Upload, is_uploaded, respects_client }
 import ./situation { Conflict, Situation }
 
-// If `version` is a merge, `merged_with` is the hash of the build's side.
-pub data Upload { permit: Permit, version: Version, merged_with: Text? = none }
-
-// The hash that goes on record, which later merges start from.
-pub fn Upload.base(self) -> Text { @merged_with else @version.hash }
-
 pub data Plan {
-  uploads: List<Upload> = [],
-  removals: List<Permit> = [],
-  held: Map<Text, Hold> = Map(),
-  waiting: Map<Text, Delay> = Map(),
+  uploads: List<Upload>,
+  removals: List<Permit>,
+  held: Map<Text, Hold>,
+  waiting: Map<Text, Delay>,
   // The files that differ from the build's by the client's edits, once the plan has been carried
   // out.
-  kept: List<Text> = [],
-  skipped: List<Text> = [],  // only those that are in the build
-  conflicts: List<Conflict> = [],
-  broken: List<BrokenLink> = [],
+  kept: List<Text>,
+  skipped: List<Text>,  // only those that are in the build
+  conflicts: List<Conflict>,
+  broken: List<BrokenLink>,
   // The site once the plan has been carried out.
   outcome: Site,
 }
@@ -74,72 +68,52 @@ pub fn make(situation: Situation) -> Plan {
   }
 
   redirects = redirects.merge(situation)
-  plan = draft(situation, redirects, redirects.wanted)
-
-  // A redirect that's gone but has to wait follows its page meanwhile, or the page couldn't move.
-  stopgaps = redirects.stopgaps.filter((path, _) => plan.waiting.has(path))
-  if stopgaps.is_empty() { return plan }
-  var wanted = copy redirects.wanted
-  for path, version in stopgaps { wanted[path] = version }
-  var revised = draft(situation, redirects, wanted)
-  revised.held.retain((path, _) => not stopgaps.has(path))  // One that can't follow just waits.
-  revised
+  Draft { schedule, retirement, outcome } = final_draft(situation, redirects)
+  Plan {
+    kept: kept_files(situation, schedule.held),
+    skipped: situation.skipped(),
+    conflicts: schedule.conflicts.union(retirement.conflicts).into_list(),
+    broken: broken.find(outcome, situation),
+    uploads: schedule.uploads,
+    held: schedule.held,
+    removals: retirement.removals,
+    waiting: retirement.waiting,
+    outcome,
+  }
 }
 
-// Returns the plan that writes the `wanted` redirects.
-fn draft(situation: Situation, redirects: Redirects, wanted: Map<Text, Version>) -> Plan {
-  claim every upload in result.uploads { not situation.skips.covers(upload.permit.path) }
+// The uploads, the removals that they make possible, and the site that's left.
+data Draft { schedule: Schedule, retirement: Retirement, outcome: Site }
 
-  var plan = Plan { skipped: situation.skipped(), outcome: situation.live_site() }
-  var uploads = Map<Text, Upload>()
-  for path, version in situation.built {
-    if not situation.is_live(path) { plan.propose(situation, path, version, edit uploads) }
-  }
+// A redirect that's gone but has to wait follows its page meanwhile, or the page couldn't move.
+// What has to wait depends on the uploads, so it takes a draft without stopgaps to tell which are
+// needed.
+fn final_draft(situation: Situation, redirects: Redirects) -> Draft {
+  first = draft(situation, redirects, stopgaps: Map())
+  stopgaps = redirects.stopgaps.filter((path, _) => first.retirement.waiting.has(path))
+  if stopgaps.is_empty() { first } else { draft(situation, redirects, stopgaps) }
+}
 
-  for path, version in wanted {
-    if not situation.is_hosted(path, version) {
-      plan.propose(situation, path, version, edit uploads)
-    }
-  }
+fn draft(situation: Situation, redirects: Redirects, stopgaps: Map<Text, Version>) -> Draft {
+  var site = situation.live_site()
+  schedule = schedule.plan(situation, redirects.wanted, stopgaps, edit site)
+  renewed = renewed_folders(situation, schedule.uploads)
+  retirement = retire.plan(situation, redirects, renewed, edit site)
+  Draft { schedule, retirement, outcome: site }
+}
 
-  prove every _, upload in uploads { respects_client(situation, upload) }
-  prove every path, _ in uploads { not situation.skips.covers(path) }
-  plan.schedule(uploads, situation)
-
-  Retirement { removals, waiting, conflicts } =
-    retire.plan(situation, redirects, plan.renewed_folders(situation), edit plan.outcome)
-  broken = broken.find(plan.outcome, situation)
-  kept = situation.merged.keys().filter(path => {
-    not plan.held.has(path) and situation.merged[path].hash != situation.built.get(path)?.hash
+fn kept_files(situation: Situation, held: Map<Text, Hold>) -> List<Text> {
+  situation.merged.keys().filter(path => {
+    not held.has(path) and situation.merged[path].hash != situation.built[path].hash
   })
-
-  // The client's redirect may be in the way both of its stopgap and of its removal.
-  all_conflicts = Set.of(plan.conflicts + conflicts).into_list()
-  Plan { ..plan, removals, waiting, kept, broken, conflicts: all_conflicts }
-}
-
-// Whether an upload replaces the version that was surveyed, and that's the publisher's own, or is
-// approved by name, or else is replaced by its merge and goes on record as one.
-spec fn respects_client(situation: Situation, upload: Upload) -> Bool {
-  path = upload.permit.path
-  on_host = situation.hosted.get(path)?.etag
-  upload.permit.expected == on_host
-    and (situation.permit(path) is not none
-      or (identical(situation.merged.get(path), upload.version)
-        and situation.built.has(path)
-        and upload.merged_with == situation.built.get(path)?.hash))
-}
-
-spec fn is_uploaded(uploads: [Upload], path: Text) -> Bool {
-  any upload in uploads { upload.permit.path == path }
 }
 
 // Returns the folders where the build's own index page is live, once the uploads are done.
-fn Plan.renewed_folders(self, situation: Situation) -> Set<Text> {
-  claim every folder in result { has_own_page(situation, @uploads, folder) }
+fn renewed_folders(situation: Situation, uploads: [Upload]) -> Set<Text> {
+  claim every folder in result { has_own_page(situation, uploads, folder) }
 
   var renewed = Set<Text>()
-  uploaded = Set.of(@uploads.map(upload => copy upload.permit.path))
+  uploaded = Set.of(uploads.map(upload => copy upload.permit.path))
   for path, _ in situation.built {
     folder = folders.folder_for(path) else continue
     is_live = uploaded.has(path) or situation.is_live(path)
@@ -176,58 +150,4 @@ pub fn Plan.next_steps(self) -> List<Step> {
   var steps = @all_steps()
   if not @uploads.is_empty() { steps.truncate(@uploads.size) }
   steps
-}
-
-// Adds an upload for a file, unless it's skipped or the client's work is in the way.
-fn Plan.propose(
-  edit self,
-  situation: Situation,
-  path: Str,
-  version: Version,
-  edit uploads: Map<Text, Upload>,
-) {
-  if situation.skips.covers(path) { return }
-  match permitted_upload(situation, path, version) {
-    some(upload) => uploads[path] = upload
-    none => @conflicts.push(situation.conflict(path))
-  }
-}
-
-fn permitted_upload(situation: Situation, path: Str, version: Version) -> Upload? {
-  claim if result is some(upload) {
-    upload.permit.path == path and respects_client(situation, upload)
-  }
-
-  if situation.permit(path) is some(permit) { return Upload { permit, version } }
-  Upload {
-    permit: try situation.merge_permit(path),
-    version: situation.merged[path],
-    merged_with: situation.built[path].hash,
-  }
-}
-
-fn Plan.schedule(edit self, uploads: Map<Text, Upload>, situation: Situation) {
-  proved require every path, upload in uploads { upload.permit.path == path }
-  claim every path: Text {
-    is_uploaded(@uploads, path)
-      or identical(@outcome.files.get(path), (old @outcome).files.get(path))
-  }
-
-  claim if (old @uploads).is_empty() {
-    every upload in @uploads { identical(uploads.get(upload.permit.path), upload) }
-  }
-
-  changes = Map.of_pairs(uploads.map((path, upload) => (copy path, copy upload.version.document)))
-  order = Order(@outcome, changes)
-  sequence = order.sequence()
-  @held = holds.find(situation, @outcome, changes, order, sequence)
-  for path in sequence {
-    if @held.has(path) { continue }
-    if @outcome.obstacle_to_put(path, changes[path]) is not none {
-      panic("an upload that relies on a held one is held too")
-    }
-
-    @outcome.put(path, changes[path])
-    @uploads.push(uploads[path])
-  }
 }

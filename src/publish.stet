@@ -14,8 +14,9 @@ import ./merge
 import ./merger { Merger }
 import ./moves { Moves }
 import ./permit { Approval, Attempt, Permit, Published }
-import ./plan { Plan, Step, Upload }
+import ./plan { Plan, Step }
 import ./report
+import ./schedule { Upload }
 import ./situation { Situation }
 import ./skips { Skips }
 import ./survey { Surveyor }

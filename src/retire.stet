@@ -16,7 +16,7 @@ pub type Delay =
 pub data Retirement {
   removals: List<Permit> = [],
   waiting: Map<Text, Delay> = Map(),
-  conflicts: List<Conflict> = [],
+  conflicts: Set<Conflict> = Set(),
 }
 
 // `site` is as the uploads leave it, and is left as the removals will. `renewed` has the folders
@@ -279,7 +279,7 @@ fn Retirement.keep_conflicts(edit self, situation: Situation, edit unwanted: Unw
 
   for path in unwanted.keys() {
     if situation.permit(path) is not none { continue }
-    @conflicts.push(situation.conflict(path))
+    @conflicts.put(situation.conflict(path))
     _ = @waiting.swap_remove(path)
     @keep(path, edit unwanted)
   }

@@ -34,7 +34,7 @@ test "a file that the client edited stays, with what it needs, until that's appr
   retirement = retirement_in(situation)
   expect retirement.removed().is_empty() and retirement.waiting.keys() == ["z.png"]
 
-  situation.approvals.push(retirement.conflicts[0].approval)
+  situation.approvals.push(retirement.conflicts.key_at(0).approval)
   expect retirement_in(situation).removed() == ["a.css", "z.png"]
 }
 
