@@ -50,9 +50,38 @@ fn publish_cleanly(arguments: Str) {
   expect (run.exit_code, run.stderr) == (0, "")
 }
 
-// Writes a build, which has a plain index.html unless it's given one.
+fn expect_no_writes(arguments: Str, command: Str = "publish") -> CommandResult {
+  _ = Peers.take_writes()
+  run = run_command("{command} {arguments} {site_options}")
+  expect Peers.take_writes() == []
+  run
+}
+
+fn expect_conflict(run: CommandResult, path: Str, reason: Str) {
+  expect run.exit_code == 1
+    and run.stdout.contains("conflict {path}: {reason}; to override, --approve {path}@")
+  expect not run.stdout.contains("kept {path}")
+}
+
+// Runs a command on the build in site/, with no HOST_URL. So that's the complaint about a command
+// that has nothing else wrong with it. There's also a folder called full/, which has to stay as it
+// is.
+fn expect_refused(command: Str, options: Str, complaint: Str) {
+  scenarios.run(main, autostart: false, () => {
+    write_build("site")
+    write_file("full/notes.txt", "Mine\n")
+    run = run_command("{command} site {options}")
+    expect (run.exit_code, run.stdout) == (2, "") and run.stderr.contains(complaint)
+    expect read_file("full/notes.txt") == "Mine\n"
+  })
+}
+
+// Writes a build, which has a plain index.html unless it's given a front page.
 fn write_build(folder: Str, files: [(Str, Str)] = []) {
-  write_file("{folder}/index.html", "Home")
+  if not files.any(file => file.0.starts_with("index.")) {
+    write_file("{folder}/index.html", "Home")
+  }
+
   for (path, contents) in files { write_file("{folder}/{path}", contents) }
 }
 
@@ -231,31 +260,23 @@ test "a mistake in the command changes nothing" {
 }
 
 test "--address is required, and has to be on the web" {
-  scenarios.run(main, autostart: false, () => {
-    write_file("site/index.html", "Home\n")
-    (command, options, complaint) = each(
-      ("publish", "", "--address"),
-      ("plan", "--address example.com", "http or https"),
-      ("publish", "--address ftp://example.com/", "http or https"),
-      ("plan", "--address http://www.example.com/shop/ --skip 'blog/*'", "HOST_URL"),
-    )
-    run = run_command("{command} site {options} --state state")
-    expect (run.exit_code, run.stdout) == (2, "") and run.stderr.contains(complaint)
-  })
+  (command, options, complaint) = each(
+    ("publish", "", "--address"),
+    ("plan", "--address example.com", "http or https"),
+    ("publish", "--address ftp://example.com/", "http or https"),
+    ("plan", "--address http://www.example.com/shop/ --skip 'blog/*'", "HOST_URL"),
+  )
+  expect_refused(command, "{options} --state state", complaint)
 }
 
 test "a bad --state, --approve or --settle is refused before HOST_URL is looked at" {
-  scenarios.run(main, autostart: false, () => {
-    write_file("site/index.html", "Home\n")
-    (command, options, complaint) = each(
-      ("publish", "--state site/state", "inside the build"),
-      ("plan", "--state state --approve index.html", "PATH@VERSION"),
-      ("publish", "--state state --settle soon", "--settle"),
-      ("plan", "", "--state"),
-    )
-    run = run_command("{command} site --address https://example.com {options}")
-    expect (run.exit_code, run.stdout) == (2, "") and run.stderr.contains(complaint)
-  })
+  (command, options, complaint) = each(
+    ("publish", "--state site/state", "inside the build"),
+    ("plan", "--state state --approve index.html", "PATH@VERSION"),
+    ("publish", "--state state --settle soon", "--settle"),
+    ("plan", "", "--state"),
+  )
+  expect_refused(command, "--address https://example.com {options}", complaint)
 }
 
 test "a host that refuses the token stops the run" {
@@ -470,9 +491,8 @@ test "a page that the client deletes between the listing and the download has si
 test "a plan says what publishing then does, and changes nothing" {
   with_host(() => {
     publish_cleanly("one")
-    _ = Peers.take_writes()
-    planned = preview("two --moves two.moves")
-    expect planned.exit_code == 0 and Peers.take_writes().is_empty()
+    planned = expect_no_writes("two --moves two.moves", command: "plan")
+    expect planned.exit_code == 0
     expect planned.stdout
       == publish("two --moves two.moves").stdout.lines().map(line => "would {line}\n").join("")
   })
@@ -527,12 +547,10 @@ test "the build's stylesheet goes up after its image, though a string goes on ov
 
 // Publishes a menu with this link to a new page in zoo/, whose image is missing.
 fn expect_menu_waits(href: Str, page: Str) {
-  write_file("first/index.htm", "Home")
+  write_build("first", [("index.htm", "Home")])
   publish_cleanly("first")
-  write_file("next/index.htm", "<a href=\"{href}\">Zoo</a>")
-  write_file("next/{page}", `<img src="z.png"/>`)
-  _ = Peers.take_writes()
-  expect publish("next") == CommandResult {
+  write_build("next", [("index.htm", "<a href=\"{href}\">Zoo</a>"), (page, `<img src="z.png"/>`)])
+  expect expect_no_writes("next") == CommandResult {
     exit_code: 1,
     stdout: """
       held index.htm: waits for {page}
@@ -541,8 +559,6 @@ fn expect_menu_waits(href: Str, page: Str) {
 
       """,
   }
-
-  expect Peers.take_writes().is_empty()
 }
 
 test "an .xhtml page whose image is missing is held, with the menu that would mention it" {
@@ -551,26 +567,20 @@ test "an .xhtml page whose image is missing is held, with the menu that would me
 
 test "a .php page waits for its fate, and its redirect follows later moves" {
   with_host(() => {
-    for release in ["first", "bare", "moved", "again"] {
-      write_file("{release}/index.html", "Home")
-    }
-
-    write_file("first/order.php", "Old")
+    write_build("first", [("order.php", "Old")])
     publish_cleanly("first")
-    _ = Peers.take_writes()
-    expect publish("bare") == CommandResult {
+    write_build("bare")
+    expect expect_no_writes("bare") == CommandResult {
       stdout: "waiting order.php: it has left the build, and no move says what became of it\n",
     }
 
-    expect Peers.take_writes().is_empty()
-
-    write_file("moved/order/index.html", "New")
+    write_build("moved", [("order/index.html", "New")])
     write_file("moved.moves", "order.php -> /order/")
     expect publish("moved --moves moved.moves") == CommandResult {
       stdout: "upload order/index.html\nredirect order.php -> order/index.html\n",
     }
 
-    write_file("again/shop/index.php", "Shop")
+    write_build("again", [("shop/index.php", "Shop")])
     write_file("again.moves", "/order/ -> /shop/")
     expect publish("again --moves again.moves") == CommandResult {
       stdout: """
@@ -621,29 +631,23 @@ test "a renamed page that the client only links to needs no move" {
 
 test "a link to a folder leads to its index.php, and keeps it" {
   with_host(() => {
-    for release in ["first", "next"] {
-      write_file("{release}/index.html", `<a href="/contact/">Write</a>`)
-    }
-
-    write_file("first/contact/index.php", "<p>Form</p>")
+    menu = ("index.html", `<a href="/contact/">Write</a>`)
+    write_build("first", [menu, ("contact/index.php", "<p>Form</p>")])
     expect publish("first")
       == CommandResult { stdout: "upload contact/index.php\nupload index.html\n" }
 
+    write_build("next", [menu])
     write_file("next.moves", "/contact/ -> gone")
-    _ = Peers.take_writes()
-    expect publish("next --moves next.moves")
+    expect expect_no_writes("next --moves next.moves")
       == CommandResult { stdout: "waiting contact/index.php: index.html refers to it\n" }
-    expect Peers.take_writes().is_empty()
   })
 }
 
 test "a folder that's said to be gone loses just the page that it showed when the run began" {
   with_host(() => {
-    for path in ["first/index.html", "first/f/index.htm", "first/f/index.php", "next/index.html"] {
-      write_file(path, if path.contains("/f/") { path } else { "Home" })
-    }
-
+    write_build("first", [("f/index.htm", "Shown"), ("f/index.php", "Hidden")])
     publish_cleanly("first")
+    write_build("next")
     write_file("next.moves", "/f/ -> gone")
     expect publish("next --moves next.moves").stdout == """
       retire f/index.htm
@@ -660,17 +664,13 @@ test "a menu that links to a folder waits for its index.htm" {
 // ## Replies that take too long
 
 test "--timeout has to be a length of time, and not zero" {
-  scenarios.run(main, autostart: false, () => {
-    write_file("site/index.html", "Home\n")
-    (command, options, complaint) = each(
-      ("publish", "--timeout 0s", "--timeout"),
-      ("plan", "--timeout soon", "--timeout has to be a length of time"),
-      ("plan", "--timeout 30s", "HOST_URL"),
-      ("publish", "--timeout 1h30m --settle 0s", "HOST_URL"),
-    )
-    run = run_command("{command} site {site_options} {options}")
-    expect (run.exit_code, run.stdout) == (2, "") and run.stderr.contains(complaint)
-  })
+  (command, options, complaint) = each(
+    ("publish", "--timeout 0s", "--timeout"),
+    ("plan", "--timeout soon", "--timeout has to be a length of time"),
+    ("plan", "--timeout 30s", "HOST_URL"),
+    ("publish", "--timeout 1h30m --settle 0s", "HOST_URL"),
+  )
+  expect_refused(command, "{site_options} {options}", complaint)
 }
 
 test "however a listing or a download is drawn out, the run stops on time and changes nothing" {
@@ -1024,9 +1024,8 @@ fn has_base(contents: Str) -> Bool { read_file("state/bases/{hash_of(contents)}"
 test "every publish remembers the bases, and drops those that are out of date" {
   with_host(() => {
     Peers.client_saves("a.css", "found")
-    write_file("site/a.css", "found")
     for page in ["first", "second"] {
-      write_file("site/index.html", page)
+      write_build("site", [("index.html", page), ("a.css", "found")])
       publish_cleanly("site")
     }
 
@@ -1048,25 +1047,20 @@ fn client_edits(path: Str, from: Str, to: Str) {
   Peers.allow_merge(path, to)
 }
 
-fn expect_no_writes(arguments: Str) -> CommandResult {
-  _ = Peers.take_writes()
-  run = publish(arguments)
-  expect Peers.take_writes() == []
-  run
-}
-
 fn shop(style: Str, title: Str, hours: Str) -> Text {
   "<link rel=\"stylesheet\" href=\"{style}\"><h1>{title}</h1><p>Open {hours}</p>"
 }
 
+fn write_shop(folder: Str, style: Str) {
+  write_build(folder, [("index.html", shop(style, "Shop", "9-5")), (style, `p{}`)])
+}
+
 // The client changes the hours, and the release in next/ renames the stylesheet.
 fn open_shop() {
-  write_file("first/a.css", `p{}`)
-  write_file("first/index.html", shop("a.css", "Shop", "9-5"))
+  write_shop("first", "a.css")
   publish_cleanly("first")
   client_edits("index.html", "9-5", "9-6")
-  write_file("next/b.css", `p{}`)
-  write_file("next/index.html", shop("b.css", "Shop", "9-5"))
+  write_shop("next", "b.css")
 }
 
 fn merge_shop() {
@@ -1079,12 +1073,6 @@ fn merge_shop() {
   expect publish("next --merge")
     == CommandResult { stdout: "upload b.css\nmerge index.html\nretire a.css\n{kept}" }
   expect Peers.contents("index.html") == shop("b.css", "Shop", "9-6")
-}
-
-fn expect_conflict(run: CommandResult, path: Str, reason: Str) {
-  expect run.exit_code == 1
-    and run.stdout.contains("conflict {path}: {reason}; to override, --approve {path}@")
-  expect not run.stdout.contains("kept {path}")
 }
 
 test "the client's edit is carried into each release, until the build has it too" {
@@ -1124,11 +1112,13 @@ test "a clash leaves the file alone, and an approval outranks --merge" {
 
 test "a merge is held, and keeps files, by what its result refers to" {
   with_host(() => {
-    write_file("first/a.png", "A")
-    write_file("first/index.html", `<h1>Shop</h1><img src="a.png"><hr><p>Hi</p>`)
+    write_build("first", [
+      ("index.html", `<h1>Shop</h1><img src="a.png"><hr><p>Hi</p>`),
+      ("a.png", "A"),
+    ])
     publish_cleanly("first")
     client_edits("index.html", "Hi", `<img src="a.png">`)
-    write_file("next/index.html", `<h1>Shop</h1><img src="z.png"><hr><p>Hi</p>`)
+    write_build("next", [("index.html", `<h1>Shop</h1><img src="z.png"><hr><p>Hi</p>`)])
     expect expect_no_writes("next --merge") == CommandResult {
       exit_code: 1,
       stdout: """
@@ -1183,11 +1173,7 @@ test "a merge waits for what its result names from the client's page that includ
 }
 
 test "--merge is an option of both commands" {
-  scenarios.run(main, autostart: false, () => {
-    write_file("site/index.html", "Home\n")
-    run = run_command("{each("publish", "plan")} site {site_options} --merge")
-    expect (run.exit_code, run.stdout) == (2, "") and run.stderr.contains("HOST_URL")
-  })
+  expect_refused(each("publish", "plan"), "{site_options} --merge", "HOST_URL")
 }
 
 test "--merge approves nothing else" {
@@ -1206,8 +1192,7 @@ test "--merge approves nothing else" {
     Peers.client_saves("old.html", "<A><b><c>")
     Peers.client_deletes("gone.html")
     write_file("last/gone.html", "Back")
-    write_file("last/b.css", `p{}`)
-    write_file("last/index.html", shop("b.css", "Shop", "9-5"))
+    write_shop("last", "b.css")
     write_file("last.moves", "old.html -> index.html")
     run = expect_no_writes("last --merge --moves last.moves")
     expect run.stdout.starts_with(kept)
@@ -1230,8 +1215,7 @@ test "it's a plain conflict if any version or the result is a redirect, or it's 
       ("<noscript><a><template>{away}", "<a><template>{away}", "<noscript><a>{away}"),
       ("<b><c>", ">".repeat(210_000) + "<b><c>", "<b><C>"),
     )
-    write_file("site/index.html", "Home")
-    write_file("site/a.html", base)
+    write_build("site", [("a.html", base)])
     publish_cleanly("site")
     Peers.client_saves("a.html", client)
     write_file("site/a.html", build)
@@ -1287,7 +1271,7 @@ test "a merged page that the client rolls back to an earlier release stays their
 
 test "an edit just before a write, or just after it, is merged too" {
   with_host(() => {
-    write_file("site/index.html", "<h1>Shop</h1><p>Open 9-5</p>")
+    write_build("site", [("index.html", "<h1>Shop</h1><p>Open 9-5</p>")])
     publish_cleanly("site")
     if each(false, true) { client_edits("index.html", "9-5", "9-6") }
     write_file("site/index.html", "<h1>Store</h1><p>Open 9-5</p>")
@@ -1346,8 +1330,7 @@ test "whatever interrupts a merge, any later release has just its own changes an
   with_host(() => {
     open_shop()
     _ = simulate(() => publish("next --merge"))
-    write_file("last/c.css", `p{}`)
-    write_file("last/index.html", shop("c.css", "Shop", "9-5"))
+    write_shop("last", "c.css")
     (release, style) = each(("first", "a.css"), ("next", "b.css"), ("last", "c.css"))
     publish_cleanly("{release} --merge")
     expect Peers.contents("index.html") == shop(style, "Shop", "9-6")
@@ -1357,7 +1340,7 @@ test "whatever interrupts a merge, any later release has just its own changes an
 test "whatever interrupts a write, a later merge doesn't redo a change that the client undid" {
   set_time_limit(120s)
   with_host(() => {
-    write_file("site/index.html", "<h1>Shop</h1><p>Open 9-5</p>")
+    write_build("site", [("index.html", "<h1>Shop</h1><p>Open 9-5</p>")])
     publish_cleanly("site")
     if each(true, false) { client_edits("index.html", "9-5", "9-6") }
     write_file("site/index.html", "<h1>Store</h1><p>Open 9-5</p>")
@@ -1379,20 +1362,14 @@ fn saved_copies() -> List<Text> {
 }
 
 test "--copies is only for plan, and needs an empty folder outside the build" {
-  scenarios.run(main, autostart: false, () => {
-    write_file("site/index.html", "Home\n")
-    write_file("full/notes.txt", "Mine\n")
-    (command, options, complaint) = each(
-      ("publish", "--copies seen", "--copies"),
-      ("plan", "--merge --copies full", "empty"),
-      ("plan", "--copies full/notes.txt", "empty"),
-      ("plan", "--copies site/seen", "inside the build"),
-      ("plan", "--copies seen", "HOST_URL"),
-    )
-    run = run_command("{command} site {site_options} {options}")
-    expect (run.exit_code, run.stdout) == (2, "") and run.stderr.contains(complaint)
-    expect read_file("full/notes.txt") == "Mine\n"
-  })
+  (command, options, complaint) = each(
+    ("publish", "--copies seen", "--copies"),
+    ("plan", "--merge --copies full", "empty"),
+    ("plan", "--copies full/notes.txt", "empty"),
+    ("plan", "--copies site/seen", "inside the build"),
+    ("plan", "--copies seen", "HOST_URL"),
+  )
+  expect_refused(command, "{site_options} {options}", complaint)
 }
 
 test "a clash can be seen beside its base, and then approved" {
@@ -1470,24 +1447,22 @@ test "whatever fails, a plan that ends has saved whole copies" {
 // ## Skipping
 
 test "a pattern to skip can't be empty, or begin or end with a slash" {
-  scenarios.run(main, autostart: false, () => {
-    write_file("site/index.html", "Home\n")
-    (command, options, complaint) = each(
-      ("publish", "--skip '*.DS_Store' --skip 'drafts/*'", "HOST_URL"),
-      ("plan", "--skip ''", "--skip"),
-      ("publish", "--skip /menu.pdf", "--skip"),
-      ("plan", "--skip .env --skip drafts/", "--skip"),
-    )
-    run = run_command("{command} site {site_options} {options}")
-    expect (run.exit_code, run.stdout) == (2, "") and run.stderr.contains(complaint)
-  })
+  (command, options, complaint) = each(
+    ("publish", "--skip '*.DS_Store' --skip 'drafts/*'", "HOST_URL"),
+    ("plan", "--skip ''", "--skip"),
+    ("publish", "--skip /menu.pdf", "--skip"),
+    ("plan", "--skip .env --skip drafts/", "--skip"),
+  )
+  expect_refused(command, "{site_options} {options}", complaint)
 }
 
 test "skipped files stay off the host, and their broken links aren't reported" {
   with_host(() => {
-    write_file("site/index.html", "<h1>Shop</h1>")
-    for path in ["site/.env", "site/img/.DS_Store"] { write_file(path, "private") }
-    write_file("site/drafts/a/b.html", `<img src="nope.png">`)
+    write_build("site", [
+      (".env", "private"),
+      ("img/.DS_Store", "private"),
+      ("drafts/a/b.html", `<img src="nope.png">`),
+    ])
     expect publish("site --skip .env --skip '*.DS_Store' --skip 'drafts/*'") == CommandResult {
       stdout: "upload index.html\nskipped .env\nskipped drafts/a/b.html\nskipped img/.DS_Store\n",
     }
@@ -1507,7 +1482,7 @@ test "a link to another site doesn't wait for a skipped page that has the same p
   })
 }
 
-test "nor does a script that has another site's address in a comment" {
+test "a script doesn't wait for a skipped page because of another site's address in a comment" {
   with_host(() => {
     write_build("site", [
       ("a.js", "/* See https://wordpress.org/blog/ */"),
@@ -1542,12 +1517,10 @@ test "a server page that only links to a skipped file goes up" {
 
 test "the client's file is no conflict while it's skipped, and --skip outranks --approve" {
   with_host(() => {
-    write_file("site/index.html", "<h1>Shop</h1>")
-    write_file("site/menu.pdf", "A")
+    write_build("site", [("index.html", "<h1>Shop</h1>"), ("menu.pdf", "A")])
     publish_cleanly("site")
     Peers.client_saves("menu.pdf", "B")
-    write_file("site/index.html", "<h1>Store</h1>")
-    write_file("site/menu.pdf", "C")
+    write_build("site", [("index.html", "<h1>Store</h1>"), ("menu.pdf", "C")])
     expect publish("site --skip menu.pdf")
       == CommandResult { stdout: "upload index.html\nskipped menu.pdf\n" }
 
@@ -1561,10 +1534,9 @@ test "the client's file is no conflict while it's skipped, and --skip outranks -
 
 test "a skipped file is only made a redirect, or retired, by a later run" {
   with_host(() => {
-    for release in ["first", "next"] { write_file("{release}/index.html", "Home") }
-    write_file("first/old.html", "Old")
-    write_file("first/old.png", "P")
+    write_build("first", [("old.html", "Old"), ("old.png", "P")])
     publish_cleanly("first")
+    write_build("next")
     write_file("next.moves", "old.html -> index.html")
     expect expect_no_writes("next --moves next.moves --skip 'old.*'") == CommandResult {}
     expect publish("next --moves next.moves")
@@ -1574,8 +1546,7 @@ test "a skipped file is only made a redirect, or retired, by a later run" {
 
 test "a plan has one line for each file in the build that a pattern matches" {
   with_host(() => {
-    write_file("site/index.html", "Home")
-    for path in ["a.map", "js/a.map", "B.MAP", "a.map.txt"] { write_file("site/{path}", "") }
+    write_build("site", [("a.map", ""), ("js/a.map", ""), ("B.MAP", ""), ("a.map.txt", "")])
     (options, skipped) = each(
       ("--skip a.map", "a.map"),
       ("--skip '*.map' --skip 'js/*'", "a.map js/a.map"),
@@ -1722,7 +1693,7 @@ fn publish_checked(release: Release, arguments: Str, skipped: [Str]) {
     expect (Peers.contents(path) == contents) != is_reported
   }
 
-  expect publish(arguments).exit_code == run.exit_code and Peers.take_writes().is_empty()
+  expect expect_no_writes(arguments).exit_code == run.exit_code
 }
 
 test "the rules hold through any releases, stops and edits, and a sound release mends all" (
@@ -1735,7 +1706,7 @@ test "the rules hold through any releases, stops and edits, and a sound release 
   check_history(seed, etags_follow_contents, no_etag_on_write, botches_replies, skips_files: false)
 }
 
-test "that holds if each release skips some files, which are never touched" (
+test "the rules hold through any history in which releases skip files, and those are never touched" (
   seed: u64,
   etags_follow_contents: Bool,
   no_etag_on_write: Bool,
@@ -1794,7 +1765,7 @@ fn page_of(fields: [Text]) -> Text {
   List.filled_by(3, at => "<hr id={at}><img id={at} src=\"{fields[at]}\">").join("")
 }
 
-// The ticket's rule, field by field. Returns none for a clash.
+// A model of merging, field by field. Returns none for a clash.
 fn merge_fields(base: [Text], client: [Text], build: [Text]) -> List<Text>? {
   var merged = List<Text>()
   for at, was in base {
@@ -1831,8 +1802,8 @@ test "through any releases, edits, stops and approvals, the live page is what th
       }
 
       folder = "release{number}"
-      write_file("{folder}/index.html", page_of(build))
-      for image in build { write_file("{folder}/{image}", "picture") }
+      page = page_of(build)
+      write_build(folder, build.map(image => (image[..], "picture")) + [("index.html", page)])
 
       is_merging = rng.below(4) > 0
       var arguments = if is_merging { "{folder} --merge" } else { copy folder }

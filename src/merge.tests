@@ -60,7 +60,7 @@ fn random_edit(edit rng: random.Rng, base: [Text]) -> List<Text> {
   slots
 }
 
-// The ticket's rule, for versions whose changes are known.
+// A model of README.md's rule for merging, for versions whose changes are known.
 fn slow_merge(base: [Text], client: [Text], build: [Text]) -> Text {
   var result = "", start = 0
   for at in 0..=base.size {

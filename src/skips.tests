@@ -26,7 +26,7 @@ test "a pattern can't be empty, or begin or end with a slash" {
   expect Pattern.of(each("", "/", "/menu.pdf", "drafts/")) is none
 }
 
-// The ticket's rule, a character at a time.
+// A model of README.md's rule for patterns, a character at a time.
 fn model_matches(pattern: [Char], path: [Char]) -> Bool {
   first = pattern.first() else return path.is_empty()
   if first != '*' {
