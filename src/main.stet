@@ -166,7 +166,7 @@ fn read_moves(file: cli.File?) -> Text {
   io.read_text(named.path()) catch e { fail Failure.bad_input("can't read the moves file: {e}") }
 }
 
-fn main() -> u8 {
+pub fn main() -> u8 {
   command = cli.read<Command>("publisher") catch e { return cli.report(e) }
   with Http = client.new_pool(quiet: true) {
     is_clean = run(command) catch failure {
