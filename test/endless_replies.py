@@ -3,10 +3,10 @@
 import itertools
 import os
 import pathlib
-import subprocess
 import time
 
 from folder_host import Handler, start_for_test, write_files
+from program import run
 
 LIMIT = 256 << 20
 host = start_for_test("live")
@@ -42,9 +42,7 @@ def publish(path, pieces, *options, length=None):
             self.wfile.write(piece if length else b"%x\r\n%b\r\n" % (len(piece), piece))
 
     Handler.do_GET = get
-    command = [os.environ["PROGRAM"], "publish", "site", "--address", "https://example.com", "--state", "state"]
-    seconds = 10 if options else 100
-    return subprocess.run([*command, *options], capture_output=True, text=True, timeout=seconds), len(asked)
+    return run("publish", "site", *options, timeout=10 if options else 100), len(asked)
 
 
 def expect_stop(outcome, *words):

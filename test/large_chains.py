@@ -2,11 +2,9 @@
 # Publishes a large site in which every page may use every other, by way of a long chain of scripts
 # and a search index. Every folder has an image of the same name, and the next release replaces it.
 import json
-import os
-import subprocess
-import time
 
 from folder_host import start_for_test, write_files
+from program import publish_cleanly
 
 pages = 2000
 start_for_test("live")
@@ -20,12 +18,7 @@ def publish(image):
         files[f"js/{page}.js"] = f'import "./{page + 1}.js"'
     files[f"js/{pages}.js"] = json.dumps([f"/{page}/" for page in range(pages)])
     write_files(image, files)
-
-    started = time.monotonic()
-    command = [os.environ["PROGRAM"], "publish", image, "--address", "https://example.com", "--state", "state"]
-    lines = subprocess.run(command, check=True, stdout=subprocess.PIPE, text=True).stdout.splitlines()
-    print(f"{len(lines)} lines in {time.monotonic() - started:.1f} s")
-    return [line.split()[0] for line in lines]
+    return [line.split()[0] for line in publish_cleanly(image)]
 
 
 assert publish("a.jpg") == ["upload"] * (3 * pages + 3)

@@ -4,18 +4,13 @@ import os
 import pathlib
 import random
 import shutil
-import subprocess
 import time
 
 from folder_host import start_for_test, write_files
+from program import run
 
 LIMIT = 256 << 20
 start_for_test("live")
-
-
-def run(*arguments):
-    command = [os.environ["PROGRAM"], *arguments, "--address", "https://example.com", "--state", "state"]
-    return subprocess.run(command, capture_output=True, text=True, timeout=100)
 
 
 def write_zeros(path, size):

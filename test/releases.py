@@ -1,22 +1,17 @@
 #!/usr/bin/env python3
 # Publishes two releases with the built program, over a real socket, and kills it in the second.
-import os
 import pathlib
 import subprocess
 from xml.etree import ElementTree
 
 from folder_host import start_for_test, write_files
+from program import command, run
 
 host = start_for_test("live")
 
 
-def command(*arguments):
-    options = ["--address", "https://example.com", "--state", "state", "--settle", "100ms"]
-    return [os.environ["PROGRAM"], *arguments, *options]
-
-
-def run(exit_code, *arguments):
-    result = subprocess.run(command(*arguments), capture_output=True, text=True, timeout=60)
+def report(exit_code, *arguments):
+    result = run(*arguments, "--settle", "100ms", timeout=60)
     assert (result.returncode, result.stderr) == (exit_code, ""), result
     return result.stdout.splitlines()
 
@@ -28,7 +23,7 @@ first = {
     "café 100% #1.png": bytes(range(256)),
 }
 write_files("one", first)
-assert len(run(0, "publish", "one")) == len(first)
+assert len(report(0, "publish", "one")) == len(first)
 for path in first:
     assert pathlib.Path("live", path).read_bytes() == pathlib.Path("one", path).read_bytes()
 
@@ -48,7 +43,7 @@ with host.lock:
 assert process.wait(timeout=60) == -9
 host.on_write = lambda: None
 
-*resumed, conflict = run(1, "publish", "two", "--moves", "moves")
+*resumed, conflict = report(1, "publish", "two", "--moves", "moves")
 assert resumed == [
     "wait 100ms for the host to finish an earlier run's writes",
     "upload team/index.html",
@@ -58,16 +53,16 @@ assert resumed == [
 ], resumed
 assert conflict.startswith("conflict index.html: the client edited it"), conflict
 
-approved = run(0, "publish", "two", "--approve", conflict.split()[-1])
+approved = report(0, "publish", "two", "--approve", conflict.split()[-1])
 assert approved == ["upload index.html", "retire café 100% #1.png"], approved
-assert run(0, "plan", "two") == []
+assert report(0, "plan", "two") == []
 
 # A redirect at any kind of address is sent as a page, and at .xhtml a browser parses it as XML.
 types = {"a.php": "text/html", "b.shtml": "text/html", "c.xhtml": "application/xhtml+xml"}
 write_files(".", {"moves": "".join(f"{path} -> team/\n" for path in types)})
-assert len(run(0, "publish", "two", "--moves", "moves")) == len(types)
+assert len(report(0, "publish", "two", "--moves", "moves")) == len(types)
 assert {path: host.content_types[path] for path in types} == types
 assert "<?" not in pathlib.Path("live/a.php").read_text()
 refresh = ElementTree.parse("live/c.xhtml").find("head/meta[@http-equiv]", {"": "http://www.w3.org/1999/xhtml"})
 assert refresh.attrib == {"http-equiv": "refresh", "content": "0; url=team/"}
-assert run(0, "plan", "two") == []
+assert report(0, "plan", "two") == []
