@@ -90,22 +90,6 @@ pub fn extension(file: Str) -> Text {
   (name.cut_last('.').1 else "").lower_ascii()
 }
 
-// The host runs a server page's code before it sends the page.
-pub type PageKind = html | xhtml | server
-
-pub fn page_kind(file: Str) -> PageKind? {
-  match extension(file) {
-    "html" | "htm" => :html
-    "xhtml" => :xhtml
-    "php" | "shtml" => :server
-    else => none
-  }
-}
-
-pub fn is_page(file: Str) -> Bool { page_kind(file) is not none }
-
-pub fn is_server_page(file: Str) -> Bool { page_kind(file) is some(:server) }
-
 fn is_web_scheme(scheme: Str) -> Bool { scheme is "http" | "https" }
 
 fn split_scheme(href: Str) -> (Str?, Str) {

@@ -5,6 +5,7 @@ import ./address { Home }
 import ./document { Version, hash_of }
 import ./failure { Failure }
 import ./host { max_kept_mib }
+import ./kinds
 import ./scan
 
 pub type Build { folder: Path, pub readonly files: Map<Text, Version> }
@@ -26,7 +27,7 @@ pub fn read(folder: Path, home: Home) -> Build {
   }
 
   // Publishing what's left of a failed build would retire the site's files.
-  if not files.any((path, _) => address.is_page(path)) {
+  if not files.any((path, _) => kinds.is_page(path)) {
     fail Failure.bad_input("the build has no pages")
   }
 

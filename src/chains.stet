@@ -1,11 +1,10 @@
 // Follows each page through its scripts, data and includes, to find the folders that each file is
 // used from.
-import ./address
 import ./document { Document, Mention, StartFolder }
 import ./folders
+import ./kinds
 import ./name_index { NameIndex }
 import ./scan
-import ./server_code
 import ./use_table { UseTable }
 
 // What one version of a file refers to. `is_withheld` is for the build's version of a skipped file.
@@ -82,7 +81,7 @@ fn Graph.add(edit self, source: Source) {
 
   @files[number].used.extend(used)
   @files[number].included.extend(included)
-  if used.is_empty() or not is_visited(path) { return }
+  if used.is_empty() or not kinds.is_visited(path) { return }
 
   run = used.filter(file => may_run(path, @paths.key_at(file)))
   place = Place { folder: folders.containing(path), base_tag: document.base_tag }
@@ -149,18 +148,12 @@ fn Graph.may_be_usable(self, use: Use, index: NameIndex) -> Bool {
   starts.any(start => not @usable_files(index.meaning(name, start), is_included).is_empty())
 }
 
-// Pages in ASP and the like aren't redirected, but they use files as any page does.
-fn is_visited(path: Str) -> Bool {
-  address.is_page(path)
-    or (server_code.delimiters(path) is not none and address.extension(path) != "inc")
-}
-
 // Returns a file's mentions, each also as a folder's name. For HTML, which may be included in
 // another page, it adds each relative address by which it may have loaded a file.
 pub fn names_in(path: Str, document: Document) -> List<(Text, Mention)> {
   var names =
     ["", "/"].flat_map(end => document.mentions.map((name, mention) => ("{name}{end}", mention)))
-  if not address.is_page(path) { return names }
+  if not kinds.is_page(path) { return names }
   for folder in folders.above("/{path}") {
     for need in document.needs {
       name = need.strip_prefix(folder[1..]) else continue
@@ -173,13 +166,12 @@ pub fn names_in(path: Str, document: Document) -> List<(Text, Mention)> {
 
 // A server page may send a script or data to an HTML page.
 fn may_run(page: Str, used: Str) -> Bool {
-  address.is_page(page)
-    and (not address.is_page(used)
-      or (address.is_server_page(used) and not address.is_server_page(page)))
+  kinds.is_page(page)
+    and (not kinds.is_page(used) or (kinds.is_server_page(used) and not kinds.is_server_page(page)))
 }
 
 // Whether a page that names this file may come to use the names in it. An HTML page's name is
 // nearly always a link.
 fn is_usable(path: Str, is_included: Bool) -> Bool {
-  scan.can_refer(path) and (is_included or address.page_kind(path) is none | some(:server))
+  scan.can_refer(path) and (is_included or kinds.of(path) is not (:html | :xhtml))
 }

@@ -29,7 +29,7 @@ pub data Mention {
   // It's a relative address, as it's read from the top of the site, so a page may mean another
   // file.
   is_relative: Bool = false,
-  // A script or a server page has it, which may be a script inside HTML.
+  // A script or server code has it, which may be a script inside HTML.
   is_in_code: Bool = false,
   // It follows a word such as `include` or `fetch`, so it's no link.
   is_included: Bool = false,

@@ -1,8 +1,8 @@
 // Decides which of a release's files can't go up, and why. A file is held if the site's rules
 // refuse it, if it waits for a skipped file, or if it waits for another that's held.
-import ./address
 import ./document { Document }
 import ./folders
+import ./kinds
 import ./live { Obstacle, Site }
 import ./order { Order }
 import ./situation { Situation }
@@ -46,7 +46,7 @@ fn Release.new(situation: Situation, site: Site, changes: Map<Text, Document>) -
 
   // A page that the client deleted isn't new.
   withheld_new_pages =
-    withheld.filter(path => address.is_page(path) and not situation.ledger.published.has(path))
+    withheld.filter(path => kinds.is_page(path) and not situation.ledger.published.has(path))
   Release { site, changes, withheld, withheld_new_pages }
 }
 

@@ -6,6 +6,7 @@ import ./address { Home }
 import ./document { Version }
 import ./failure { Failure }
 import ./folders
+import ./kinds
 import ./media
 
 pub type Fate = moved_to(Text) | gone
@@ -103,7 +104,7 @@ fn name_at(href: Str, home: Home, built: Map<Text, Version>, edit unsure: List<T
   location = home.location_of("").follow(href).map(found => home.target(found))
   some(:file(name)) = location else fail Mistake { message: "{href} isn't on this site" }
   if href.is_empty() or href.has('#') or href.has('?') { fail not_a_page(href) }
-  if address.is_page(name) or folders.is_folder(name) { return name }
+  if kinds.is_page(name) or folders.is_folder(name) { return name }
   folder = "{name}/"
   if address.extension(name).is_empty()
       or folders.find(folder, file => built.has(file)) is not none {

@@ -1,8 +1,8 @@
 // Works out which files have to go up before which.
 import graph
-import ./address
 import ./document { Document }
 import ./folders
+import ./kinds
 import ./live { Site }
 
 // Why one file goes before another. Where files wait for each other, the weakest ties give way.
@@ -75,7 +75,7 @@ fn contenders(site: Site, name: Str) -> List<Text> {
 fn rank(site: Site, path: Str) -> (Bool, Bool, Int, Bool, Text) {
   depth = path.count("/")
   is_index = folders.folder_for(path) is not none
-  (address.is_page(path), site.files.has(path), -depth, is_index, path)
+  (kinds.is_page(path), site.files.has(path), -depth, is_index, path)
 }
 
 // Has `later` wait for `earlier`, if both are changing.

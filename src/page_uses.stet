@@ -4,10 +4,10 @@
 // shop/img/a.png. That can't be known from the script alone. The same goes for data and includes.
 //
 // An asset is any file that isn't a page.
-import ./address
 import ./chains { Chains, Source }
 import ./document { Document, Mention, StartFolder, add_mention }
 import ./folders
+import ./kinds
 import ./use_table { UseTable }
 
 // What a name may mean from another page is usually added to its file's mentions. These two kinds
@@ -50,25 +50,29 @@ pub fn PageUses.resolve(edit self, path: Str, edit document: Document) {
   for (name, mention) in names {
     if not mention.is_relative { continue }
     if is_asset(name) {
-      if address.is_page(path) { @note_far_asset(file, name, document) }
+      if kinds.is_page(path) { @note_far_asset(file, name, document) }
     } else if mention.is_in_code and document.redirect is none {
       @note_far_page(file, name)
     }
   }
 }
 
-fn is_asset(name: Str) -> Bool { not address.is_page(name) and not folders.is_folder(name) }
+fn is_asset(name: Str) -> Bool { not kinds.is_page(name) and not folders.is_folder(name) }
 
 // What a page runs directly gets the benefit of more doubt, so any of its names is tried.
 fn PageUses.mention_as_run(self, file: Int, name: Str, mention: Mention, edit document: Document) {
   for start in @chains.run_from.among(file, @chains.index.found_in[name]) {
     meant = @chains.index.meaning(name, start)
-
-    // HTML pages are left out, or a script that says "index.html" would keep every section that
-    // runs it.
-    if @is_html(meant) { continue }
+    if @leads_only_to_html(meant) { continue }
     add_mention(edit document.mentions, meant, Mention { is_on_site: mention.is_on_site })
   }
+}
+
+// These names are left out, or a script that says "index.html" would keep every section that runs
+// it. That's no reason to leave out XHTML, which is never an index page. An index.php stays in too,
+// since it may be what the script calls.
+fn PageUses.leads_only_to_html(self, name: Str) -> Bool {
+  folders.meanings(name).all(path => not @paths.has(path) or kinds.of(path) is :html)
 }
 
 // A page's assets are only tried from the pages that plainly include it, since any other use of it
@@ -76,11 +80,7 @@ fn PageUses.mention_as_run(self, file: Int, name: Str, mention: Mention, edit do
 fn PageUses.mention_asset(self, file: Int, name: Str, mention: Mention, edit document: Document) {
   path = @paths.key_at(file)
   is_loaded = document.mentions.get(folders.containing(path) + name)?.is_loaded == true
-  users: read UseTable = if address.is_page(path) {
-    @chains.included_from
-  } else {
-    @chains.used_from
-  }
+  users: read UseTable = if kinds.is_page(path) { @chains.included_from } else { @chains.used_from }
 
   for start in users.among(file, @chains.index.found_in[name]) {
     meant = @chains.index.meaning(name, start)
@@ -103,8 +103,4 @@ fn PageUses.note_far_page(edit self, file: Int, name: Str) {
     @far.pages_in_code.extend(folders.meanings(@chains.index.meaning(name, start)))
     @unnoted[name].swap_remove(start)
   }
-}
-
-fn PageUses.is_html(self, name: Str) -> Bool {
-  folders.meanings(name).all(path => not @paths.has(path) or address.page_kind(path) is some(:html))
 }

@@ -211,7 +211,7 @@ const html_loaders: [Str] = [`<script src="@"></script>`, `<script>fetch("@")</s
 
 // Returns a way for the file `from` to use `to`, with @ for the address.
 fn random_use(edit rng: random.Rng, from: Str, to: Str) -> Text {
-  loader = pick(edit rng, if address.is_page(to) { html_loaders[1..] } else { html_loaders })
+  loader = pick(edit rng, if kinds.is_page(to) { html_loaders[1..] } else { html_loaders })
   match address.extension(from) {
     "js" => `fetch("@")`
     "json" => `["@"]`

@@ -1,9 +1,9 @@
 // Decides what to change on the host, and in what order. Nothing here reads a file or makes a call.
-import ./address
 import ./broken { BrokenLink }
 import ./document { Version }
 import ./folders
 import ./holds { Hold }
+import ./kinds
 import ./live { Site }
 import ./permit { Permit }
 import ./redirects { Redirects }
@@ -64,7 +64,7 @@ pub fn make(situation: Situation) -> Plan {
   }
 
   claim every removal in result.removals {
-    if address.is_page(removal.path) { redirects.may_be_gone(situation, removal.path) }
+    if kinds.is_page(removal.path) { redirects.may_be_gone(situation, removal.path) }
   }
 
   redirects = redirects.merge(situation)

@@ -5,6 +5,7 @@
 import ./address
 import ./document { Document, Version, hash_of }
 import ./folders
+import ./kinds
 import ./moves { Fate }
 import ./situation { Situation }
 
@@ -112,14 +113,14 @@ fn all_fates(situation: Situation) -> Map<Text, Fate> {
 
   var fates = copy situation.fates
   built_pages = situation.built.keys()
-    .filter(path => address.is_page(path))
+    .filter(path => kinds.is_page(path))
     .group_by(path => copy situation.built[path].hash)
   run_by_others = pages_in_use(situation)
   for path, file in situation.hosted {
     if situation.built.has(path) or fates.has(path) { continue }
     if file.document.redirect is some(redirect) {
       if redirect is :to(page) { fates[path] = :moved_to(page) }
-    } else if address.is_page(path) and situation.is_as_published(path) {
+    } else if kinds.is_page(path) and situation.is_as_published(path) {
       // A page that has only been renamed needn't be listed.
       if run_by_others.has(path) { continue }
       if built_pages.get(file.hash else continue) is some([twin]) { fates[path] = :moved_to(twin) }
@@ -144,7 +145,7 @@ fn pages_used_by(document: Document) -> List<Text> {
   if document.redirect is not none { return [] }
   var pages = (document.needs.keys() + document.mentions.keys())
     .flat_map(name => folders.meanings(name))
-    .filter(file => address.is_server_page(file))
+    .filter(file => kinds.is_server_page(file))
   for name, mention in document.mentions {
     if mention.is_named_by_code(name) { pages.extend(folders.meanings(name)) }
   }
@@ -188,7 +189,7 @@ fn redirect_page(path: Str, page: Str) -> Version {
   claim result.document.redirects_to(page)
 
   href = address.relative_href(path, page)  // It's percent-encoded, so it's safe in an attribute.
-  contents = if address.page_kind(path) is some(:xhtml) { xhtml_to(href) } else { html_to(href) }
+  contents = if kinds.of(path) is :xhtml { xhtml_to(href) } else { html_to(href) }
   Version {
     hash: hash_of(contents),
     document: Document { redirect: :to(page) },

@@ -1,7 +1,7 @@
 // Finds the files that have left the build, and decides which of them can go.
-import ./address
 import ./document { Document, Mention, Version }
 import ./folders
+import ./kinds
 import ./live { Obstacle, Site }
 import ./order { Order }
 import ./permit { Permit }
@@ -175,7 +175,7 @@ spec fn is_widened(document: Document, widened: Document, site: Site, renewed: S
 spec fn may_go(situation: Situation, redirects: Redirects, site: Site, path: Text) -> Bool {
   not situation.built.has(path)
     and not situation.skips.covers(path)
-    and (redirects.gone.has(path) or (not address.is_page(path) and site.serves(path)))
+    and (redirects.gone.has(path) or (not kinds.is_page(path) and site.serves(path)))
 }
 
 // Adds the page that each of a document's folders shows, unless the build's own can take over.
@@ -350,7 +350,7 @@ fn standing(situation: Situation, redirects: Redirects, path: Str, document: Doc
 
   is_clients_own = not situation.ledger.published.has(path)
   if is_clients_own or document.redirect is not none { return :stays }
-  if address.is_page(path) { return :waits(:fate_unknown) }
+  if kinds.is_page(path) { return :waits(:fate_unknown) }
   if situation.far_uses.assets_in_pages.get(path) is some(user) {
     :waits(:blocked(:needed_by(user)))
   } else {

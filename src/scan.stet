@@ -4,6 +4,7 @@ import extra/mime
 import ./address { Home, Location }
 import ./css
 import ./document { StartFolder, Document, Mention, add_mention }
+import ./kinds
 import ./mentions
 import ./server_code
 import ./xml_markup
@@ -46,20 +47,17 @@ type Format = markup | xml_markup | stylesheet | code | data | opaque
 
 fn format_of(path: Str) -> Format {
   // A page that wasn't read would go up without its images.
-  claim if address.is_page(path) {
-    if address.is_server_page(path) { result is :code } else { result is :markup | :xml_markup }
+  claim if kinds.is_page(path) {
+    if kinds.is_server_page(path) { result is :code } else { result is :markup | :xml_markup }
   }
 
-  match address.extension(path) {
-    "html" | "htm" => :markup
-    "xhtml" | "svg" => :xml_markup
-    "css" => :stylesheet
-    "js" | "mjs" | "cjs" => :code
-    "json" | "webmanifest" | "gltf" => :data
-    "xml" | "xsl" | "xslt" | "rss" | "atom" | "m3u8" | "vtt" => :data
-    // These are run on the host, so their addresses needn't be literal.
-    _ if server_code.delimiters(path) is not none => :code
-    else => :opaque
+  match kinds.of(path) {
+    :html => :markup
+    :xhtml | :svg => :xml_markup
+    :stylesheet => :stylesheet
+    :script | :server_code(_, _) => :code
+    :data => :data
+    :opaque => :opaque
   }
 }
 
@@ -141,8 +139,8 @@ fn Scanner.read_css(edit self, contents: [u8]) {
 const in_code = Mention { is_in_code: true }
 
 fn Scanner.read_code(edit self, text: Str) {
-  delimiters = server_code.delimiters(@path) else return @read_mentions(text, in_code)
-  parts = delimiters.split(text)
+  :server_code(language, _) = kinds.of(@path) else return @read_mentions(text, in_code)
+  parts = language.split(text)
   var tags = Scanner { home: copy @home, path: @path, base: copy @base, is_link: Map() }
   tags.read_page(parts.markup)
   tags.read_mentions(parts.code)
@@ -153,7 +151,7 @@ fn Scanner.read_code(edit self, text: Str) {
     @add_name(href, Mention { ..found, may_be_used, is_in_code: true })
   }
 
-  if not address.is_server_page(@path) { return }
+  if not kinds.is_server_page(@path) { return }
   for file in tags.found.needs {
     if file.contains(server_code.unknown_output) { continue }
     add_mention(edit @found.mentions, file, Mention { is_loaded: true })
@@ -161,7 +159,7 @@ fn Scanner.read_code(edit self, text: Str) {
 
   // The code may decide whether the rest is sent, so a refresh only counts before that.
   var literal = Scanner { home: copy @home, path: @path, base: copy @base }
-  literal.read_markup(text.cut_text(delimiters.start).0)
+  literal.read_markup(text.cut_text(language.start).0)
   @found.redirect = literal.found.redirect
 }
 

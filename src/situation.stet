@@ -6,8 +6,8 @@ import ./folders
 import ./ledger { Ledger }
 import ./live { Site }
 import ./moves { Fate }
-import ./permit { Approval, ETag, Permit }
 import ./page_uses as uses { FarUses, PageUses }
+import ./permit { Approval, ETag, Permit }
 import ./skips { Skips }
 
 // `hash` is none for a file that only concerns the client, such as a photo that they uploaded.
