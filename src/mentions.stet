@@ -5,8 +5,45 @@ import ./address { Home }
 import ./document { Mention, add_mention }
 import ./media
 
+// How a text is to be read.
+pub type Reading =
+  | data
+  | code
+  | query  // it's an address, and only its query counts
+
 // Returns the addresses that `text` may contain.
-pub fn addresses(home: Home, text: Str) -> Map<Text, Mention> {
+pub fn addresses(home: Home, text: Str, reading: Reading) -> Map<Text, Mention> {
+  match reading {
+    :data => in_data(home, text)
+    :code => in_code(home, text)
+    :query => in_query(home, text)
+  }
+}
+
+// A relative name may also be meant from the top of the site. Returns that address.
+pub fn from_top(home: Home, href: Str) -> Text? {
+  if href.starts_with("/") or href.has(':') { none } else { home.from_top(href) }
+}
+
+fn in_code(home: Home, code: Str) -> Map<Text, Mention> {
+  var found = in_data(home, code)
+  for _, edit mention in found { mention.is_in_code = true }
+  found
+}
+
+// A script on the host may be told which file to send, as in thumb.php?file=a.jpg.
+fn in_query(home: Home, href: Str) -> Map<Text, Mention> {
+  var found = in_data(home, href.cut('?').1 else return Map())
+  ours = without_other_sites(home, href) else return found
+  for _, edit mention in found { mention.is_on_site = false }
+  for name, mention in in_data(home, ours.cut('?').1 else "") {
+    add_mention(edit found, name, mention)
+  }
+
+  found
+}
+
+fn in_data(home: Home, text: Str) -> Map<Text, Mention> {
   var found = Map<Text, Mention>()
   plain = without_escapes(text)
   add_all(edit found, home, plain)
@@ -106,7 +143,7 @@ fn is_name(name: Str) -> Bool {
 
 // Returns `text` with _ in place of each address on another site, or none if it has no such
 // address.
-pub fn without_other_sites(home: Home, text: Str) -> Text? {
+fn without_other_sites(home: Home, text: Str) -> Text? {
   var ours = "", rest = text, has_any = false
   while rest.cut_text("//") is (before, some(after)) {
     href = after.trim_start_chars("/")

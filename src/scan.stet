@@ -5,7 +5,7 @@ import ./address { Home, Location }
 import ./css
 import ./document { StartFolder, Document, Mention, add_mention }
 import ./kinds
-import ./mentions
+import ./mentions { Reading }
 import ./server_code
 import ./xml_markup
 
@@ -23,7 +23,7 @@ pub fn scan(home: Home, path: Str, contents: [u8]) -> Document {
     :stylesheet =>
       scanner.read_css(mime.decode_web_page_lossy(contents, css.content_type(contents)))
     :code => scanner.read_code(mime.decode_web_page_lossy(contents, ""))
-    :data => scanner.read_mentions(mime.decode_web_page_lossy(contents, ""))
+    :data => scanner.read_mentions(mime.decode_web_page_lossy(contents, ""), :data)
     :opaque => return scanner.found
   }
 
@@ -31,9 +31,10 @@ pub fn scan(home: Home, path: Str, contents: [u8]) -> Document {
   // outranks that.
   is_utf16 = contents.be16(0) is some(0xfeff | 0xfffe)
   if not is_utf16 and contents.utf8() is none {
-    for href, found in mentions.addresses(home, contents.utf8_lossy()) {
+    reading: Reading = if format_of(path) is :code { :code } else { :data }
+    for href, found in mentions.addresses(home, contents.utf8_lossy(), reading) {
       may_be_used = not href.is_ascii()  // The first reading has told the others from links.
-      scanner.add_name(href, Mention { ..found, may_be_used, is_in_code: format_of(path) is :code })
+      scanner.add_name(href, Mention { ..found, may_be_used })
     }
   }
 
@@ -136,19 +137,17 @@ fn Scanner.read_css(edit self, contents: [u8]) {
   for href in css.addresses(contents) { @add(:need, href) }
 }
 
-const in_code = Mention { is_in_code: true }
-
 fn Scanner.read_code(edit self, text: Str) {
-  :server_code(language, _) = kinds.of(@path) else return @read_mentions(text, in_code)
+  :server_code(language, _) = kinds.of(@path) else return @read_mentions(text, :code)
   parts = language.split(text)
   var tags = Scanner { home: copy @home, path: @path, base: copy @base, is_link: Map() }
   tags.read_page(parts.markup)
-  tags.read_mentions(parts.code)
+  tags.read_mentions(parts.code, :code)
 
   // An include can be written in any way, so every name but a link's may be one.
-  for href, found in mentions.addresses(@home, text) {
+  for href, found in mentions.addresses(@home, text, :code) {
     may_be_used = tags.is_link?.get(literal_path(href)) != true
-    @add_name(href, Mention { ..found, may_be_used, is_in_code: true })
+    @add_name(href, Mention { ..found, may_be_used })
   }
 
   if not kinds.is_server_page(@path) { return }
@@ -164,31 +163,15 @@ fn Scanner.read_code(edit self, text: Str) {
 }
 
 // Only running a script would show what it loads, so this takes whatever looks like a file's name.
-// `place` is what's known of every name in `text`.
-fn Scanner.read_mentions(edit self, text: Str, place: Mention = Mention {}) {
-  for href, found in mentions.addresses(@home, text) {
-    @add_name(href, Mention {
-      ..found,
-      is_on_site: place.is_on_site and found.is_on_site,
-      is_in_code: place.is_in_code,
-    })
-  }
+fn Scanner.read_mentions(edit self, text: Str, reading: Reading) {
+  for href, mention in mentions.addresses(@home, text, reading) { @add_name(href, mention) }
 }
 
 // A name may be meant from the file that has it, or from the top of the site.
 fn Scanner.add_name(edit self, href: Str, mention: Mention) {
   @add(:mention, href, mention)
-  if not href.starts_with("/") and not href.has(':') {
-    @add(:mention, @home.from_top(href), Mention { ..mention, is_relative: true })
-  }
-}
-
-// A script on the host may be told which file to send, as in thumb.php?file=a.jpg.
-fn Scanner.read_query(edit self, value: Str) {
-  query = value.cut('?').1 else return
-  ours = mentions.without_other_sites(@home, value)
-  @read_mentions(query, Mention { is_on_site: ours is none })
-  if ours is some(rest) { @read_mentions(rest.cut('?').1 else "") }
+  from_top = mentions.from_top(@home, href) else return
+  @add(:mention, from_top, Mention { ..mention, is_relative: true })
 }
 
 // What an inline frame loads is needed too, but its <base> and its refresh are its own.
@@ -204,27 +187,27 @@ fn Scanner.read_page(edit self, text: Str) {
 
 fn Scanner.read_markup(edit self, text: Str) {
   var tokens = html.tokenizer(text), open_tag = "", raw_text = "", is_escaped = false
-  var is_in_code = false
+  var script_reading = Reading.data
   while tokens.next() is some(token) {
     match token {
       :start(tag) => {
         @read_tag(tag)
         open_tag = tag.name
-        is_in_code = holds_code(tag)
+        script_reading = if holds_code(tag) { :code } else { :data }
         is_escaped = @is_xml and not tag.foreign  // The tokenizer only unescapes SVG's own styles.
       }
       :text(piece) => if open_tag is "style" | "script" { raw_text.add(piece) }
       :end(name) => {
         if is_escaped { raw_text = html.unescape(raw_text) }
         if name == "style" { @read_css(raw_text) }
-        if name == "script" { @read_mentions(raw_text, Mention { is_in_code }) }
+        if name == "script" { @read_mentions(raw_text, script_reading) }
         if name is "noscript" | "template" and @inert_depth > 0 { @inert_depth -= 1 }
         (open_tag, raw_text) = ("", "")
       }
       :comment(comment) => {
         // Old browsers act on <!--[if IE]>, and some hosts on <!--#include.
-        if comment.starts_with("[if") { @read_mentions(comment) }
-        if comment.starts_with("#") { @read_mentions(comment, in_code) }
+        if comment.starts_with("[if") { @read_mentions(comment, :data) }
+        if comment.starts_with("#") { @read_mentions(comment, :code) }
         @read_stylesheet_instruction(comment)
       }
     }
@@ -275,10 +258,10 @@ fn Scanner.read_tag(edit self, tag: html.Tag) {
       :image_candidates => for href in candidate_addresses(value) { @add(:need, href) }
       :style => @read_css(value)
       :already_read => {}
-      :other => @read_mentions(value, Mention { is_in_code: attribute.starts_with("on") })
+      :other => @read_mentions(value, if attribute.starts_with("on") { :code } else { :data })
     }
 
-    @read_query(value)
+    if value.has('?') { @read_mentions(value, :query) }
   }
 }
 
