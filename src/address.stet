@@ -70,6 +70,8 @@ pub fn Location.follow(self, href: Str) -> Location? {
   Location { host: @host, path: url.remove_dot_segments("{folder}{reference}") }
 }
 
+pub fn is_on_web(href: Str) -> Bool { Location { host: "", path: "/" }.follow(href) is not none }
+
 // Returns the href by which the file `from` reaches the file `to`, wherever the site is hosted.
 pub fn relative_href(from: Str, to: Str) -> Text {
   var up = from.split('/').list(), down = to.split('/').list(), shared_folders = 0
