@@ -7,6 +7,7 @@ import ./document { Document, Version, hash_of }
 import ./folders
 import ./kinds
 import ./moves { Fate }
+import ./renames
 import ./situation { Situation }
 
 pub data Redirects {
@@ -112,45 +113,17 @@ fn all_fates(situation: Situation) -> Map<Text, Fate> {
   }
 
   var fates = copy situation.fates
-  built_pages = situation.built.keys()
-    .filter(path => kinds.is_page(path))
-    .group_by(path => copy situation.built[path].hash)
-  run_by_others = pages_in_use(situation)
+  renamed = renames.find(situation)
   for path, file in situation.hosted {
     if situation.built.has(path) or fates.has(path) { continue }
     if file.document.redirect is some(redirect) {
       if redirect is :to(page) { fates[path] = :moved_to(page) }
-    } else if kinds.is_page(path) and situation.is_as_published(path) {
-      // A page that has only been renamed needn't be listed.
-      if run_by_others.has(path) { continue }
-      if built_pages.get(file.hash else continue) is some([twin]) { fates[path] = :moved_to(twin) }
+    } else if renamed.get(path) is some(page) {
+      fates[path] = :moved_to(page)
     }
   }
 
   fates
-}
-
-// A redirect can't stand in for a server page that's used as an image, a stylesheet, an include or
-// a form's action. Only a link is sure to be none of those. Nor can it stand in for any page that
-// code names, since that may include it in another.
-fn pages_in_use(situation: Situation) -> Set<Text> {
-  var pages = copy situation.far_uses.pages_in_code
-  for _, version in situation.built { pages.extend(pages_used_by(version.document)) }
-  for _, version in situation.merged { pages.extend(pages_used_by(version.document)) }
-  for _, file in situation.hosted { pages.extend(pages_used_by(file.document)) }
-  pages
-}
-
-fn pages_used_by(document: Document) -> List<Text> {
-  if document.redirect is not none { return [] }
-  var pages = (document.needs.keys() + document.mentions.keys())
-    .flat_map(name => folders.meanings(name))
-    .filter(file => kinds.is_server_page(file))
-  for name, mention in document.mentions {
-    if mention.is_named_by_code(name) { pages.extend(folders.meanings(name)) }
-  }
-
-  pages
 }
 
 // Follows the moves from `start` to their end. Returns none if they go round in a circle. `leaving`
