@@ -12,7 +12,7 @@ import ./address
 
 fn retired_in(situation: Situation) -> List<Text> {
   var site = situation.live_site()
-  retirement = retire.plan(situation, redirects.merge(situation), Set(), edit site)
+  retirement = retire.plan(situation, redirects.plan(situation), Set(), edit site)
   retirement.removals.map(permit => copy permit.path)
 }
 
@@ -161,7 +161,7 @@ test "no page is taken to have been renamed while a script may mean it from a pa
       ("b.js", "fetch('{href}')"),
     ],
   )
-  wanted = redirects.merge(situation).wanted
+  wanted = redirects.plan(situation).wanted
   expect wanted.has("blog/nav.html") and wanted.has("shop/nav.html") == (href == "/nav.html")
 }
 

@@ -67,7 +67,7 @@ pub fn make(situation: Situation) -> Plan {
     if kinds.is_page(removal.path) { redirects.may_be_gone(situation, removal.path) }
   }
 
-  redirects = redirects.merge(situation)
+  redirects = redirects.plan(situation)
   Draft { schedule, retirement, outcome } = final_draft(situation, redirects)
   Plan {
     kept: kept_files(situation, schedule.held),

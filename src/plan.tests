@@ -349,7 +349,7 @@ fn expect_no_early_link(links: Int, live: Int, lacking_image: Int) {
   }
 }
 
-// ## Merging redirects, against a model
+// ## Moves and older redirects, against a model
 
 const addresses: [Str] = ["a.php", "b.xhtml", "c/index.html", "c/d.shtml", "index.html"]
 

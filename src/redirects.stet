@@ -1,4 +1,4 @@
-// Merges this release's moves with the redirects that are already on the host.
+// Combines this release's moves with the redirects that are already on the host.
 //
 // A redirect is a small page at the old address, so the host itself is the record of earlier
 // releases' redirects.
@@ -19,22 +19,15 @@ pub data Redirects {
   stopgaps: Map<Text, Version> = Map(),
 }
 
-pub fn merge(situation: Situation) -> Redirects {
+pub fn plan(situation: Situation) -> Redirects {
   claim every path in result.gone { may_be_gone(situation, path) }
 
-  fates = all_fates(situation)
-  leaving = Set.of(fates.keys().filter(path => final_fate(situation, fates, Set(), path) == :gone))
+  routes = Routes(situation)
   var redirects = Redirects {}
-  for path, fate in fates {
-    match final_fate(situation, fates, leaving, path) else fate {
-      :moved_to(page) => if not is_in_place(
-        situation,
-        fates,
-        leaving,
-        path,
-        page,
-        is_asked_for: situation.fates.has(path),
-      ) {
+  for path, fate in routes.fates {
+    is_asked_for = situation.fates.has(path)
+    match routes.final_fate(path) else fate {
+      :moved_to(page) => if not routes.is_in_place(path, page, is_asked_for) {
         redirects.wanted[path] = redirect_page(path, page)
       }
       :gone => redirects.gone.add(path)
@@ -42,55 +35,82 @@ pub fn merge(situation: Situation) -> Redirects {
   }
 
   for path in redirects.gone {
-    redirects.stopgaps[path] = stopgap(situation, fates, leaving, path) else continue
+    redirects.stopgaps[path] = routes.stopgap(path) else continue
   }
 
   redirects
 }
 
+// Where each old address leads once this release is out.
+type Routes {
+  situation: read Situation,
+  fates: Map<Text, Fate>,  // the next step from each
+  // The pages that are gone, which only matters for what their folders show.
+  leaving: Set<Text> = Set(),
+}
+
+fn Routes.new(situation: Situation) -> Routes {
+  routes = Routes { situation, fates: all_fates(situation) }
+  leaving = Set.of(routes.fates.keys().filter(path => routes.final_fate(path) == :gone))
+  Routes { ..routes, leaving }
+}
+
+// Follows the moves from `start` to their end. Returns none if they go round in a circle.
+fn Routes.final_fate(self, start: Str) -> Fate? {
+  claim if result is some(:gone) {
+    any _, fate in @fates { fate is :gone }
+  }
+
+  var at = Text(start), visited = Set<Text>()
+  while visited.add(at) {
+    decreases (@situation.built.keys() + @fates.keys()).count(path => not visited.has(path))
+
+    // A site generator can write redirects of its own.
+    if @situation.built.get(at)?.document.destination() is some(next) {
+      at = @next_page(next)
+      continue
+    }
+
+    match @fates.get(at) {
+      some(:moved_to(next)) => at = @next_page(next)
+      some(:gone) => return :gone
+      none => return :moved_to(at)
+    }
+  }
+
+  none
+}
+
 // Returns a redirect to wherever the page that `path` now leads to is moving, if it is.
-fn stopgap(
-  situation: Situation,
-  fates: Map<Text, Fate>,
-  leaving: Set<Text>,
-  path: Str,
-) -> Version? {
-  name = try situation.hosted.get(path)?.document.destination()
-  start = next_page(situation, fates, leaving, name)
-  some(:moved_to(page)) = final_fate(situation, fates, leaving, start) else return none
-  if is_in_place(situation, fates, leaving, path, page, is_asked_for: false) { return none }
+fn Routes.stopgap(self, path: Str) -> Version? {
+  name = try @situation.hosted.get(path)?.document.destination()
+  some(:moved_to(page)) = @final_fate(@next_page(name)) else return none
+  if @is_in_place(path, page, is_asked_for: false) { return none }
   redirect_page(path, page)
 }
 
 // Whether the host's redirect at `path` can stay as it is, for one that has to lead to `page`.
-fn is_in_place(
-  situation: Situation,
-  fates: Map<Text, Fate>,
-  leaving: Set<Text>,
-  path: Str,
-  page: Str,
-  is_asked_for: Bool,
-) -> Bool {
-  name = situation.hosted.get(path)?.document.destination() else return false
+fn Routes.is_in_place(self, path: Str, page: Str, is_asked_for: Bool) -> Bool {
+  name = @situation.hosted.get(path)?.document.destination() else return false
   if name == page { return true }
 
   // A redirect to a folder can wait for the folder to show the page, unless a move asks for that
   // page, or the folder could come to show the redirect itself.
   can_wait = not is_asked_for and folders.folder_for(path) != name
-  shows_it = folders.find(name, file => situation.hosted.has(file)) == page
-  next_page(situation, fates, leaving, name) == page and (shows_it or can_wait)
+  shows_it = folders.find(name, file => @situation.hosted.has(file)) == page
+  @next_page(name) == page and (shows_it or can_wait)
 }
 
 // Returns the file that a name leads to once this release is out. A folder's page that's gone gives
 // way to the build's own. Otherwise it takes the redirects to the folder with it.
-fn next_page(situation: Situation, fates: Map<Text, Fate>, leaving: Set<Text>, name: Str) -> Text {
-  has_successor = situation.built_page(name) is not none
+fn Routes.next_page(self, name: Str) -> Text {
+  has_successor = @situation.built_page(name) is not none
   found = folders.find(name, file => {
-    if leaving.has(file) { return situation.hosted.has(file) and not has_successor }
-    situation.built.has(file) or situation.hosted.has(file) or fates.has(file)
+    if @leaving.has(file) { return @situation.hosted.has(file) and not has_successor }
+    @situation.built.has(file) or @situation.hosted.has(file) or @fates.has(file)
   })
 
-  found else folders.file_for(name, file => leaving.has(file))
+  found else folders.file_for(name, file => @leaving.has(file))
 }
 
 // Nothing is gone unless the moves file says that something is. Even then, an address has to be in
@@ -124,38 +144,6 @@ fn all_fates(situation: Situation) -> Map<Text, Fate> {
   }
 
   fates
-}
-
-// Follows the moves from `start` to their end. Returns none if they go round in a circle. `leaving`
-// has the pages that are known to be gone, which only matters for what their folders show.
-fn final_fate(
-  situation: Situation,
-  fates: Map<Text, Fate>,
-  leaving: Set<Text>,
-  start: Str,
-) -> Fate? {
-  claim if result is some(:gone) {
-    any _, fate in fates { fate is :gone }
-  }
-
-  var at = Text(start), visited = Set<Text>()
-  while visited.add(at) {
-    decreases (situation.built.keys() + fates.keys()).count(path => not visited.has(path))
-
-    // A site generator can write redirects of its own.
-    if situation.built.get(at)?.document.destination() is some(next) {
-      at = next_page(situation, fates, leaving, next)
-      continue
-    }
-
-    match fates.get(at) {
-      some(:moved_to(next)) => at = next_page(situation, fates, leaving, next)
-      some(:gone) => return :gone
-      none => return :moved_to(at)
-    }
-  }
-
-  none
 }
 
 fn redirect_page(path: Str, page: Str) -> Version {

@@ -15,13 +15,13 @@ test "an earlier release's redirect is pointed at where its page has moved" {
     ],
     moves: "b.html -> c.html\nc.html -> d.html",
   )
-  expect merge(situation).listed() == ["a.html d.html", "b.html d.html", "c.html d.html"]
+  expect plan(situation).listed() == ["a.html d.html", "b.html d.html", "c.html d.html"]
 }
 
 test "a move skips a redirect that the generator wrote" {
   situation =
     situation_of([("b.html", redirect_to("c.html")), ("c.html", "")], moves: "a.html -> b.html")
-  expect merge(situation).listed() == ["a.html c.html"]
+  expect plan(situation).listed() == ["a.html c.html"]
 }
 
 test "a renamed page is found, unless it's the client's or could be either of two" {
@@ -30,7 +30,7 @@ test "a renamed page is found, unless it's the client's or could be either of tw
     published: [("old.html", "one"), ("unclear.html", "two")],
     by_client: [("copy.html", "one")],
   )
-  expect merge(situation).listed() == ["old.html new.html"]
+  expect plan(situation).listed() == ["old.html new.html"]
 }
 
 test "a renamed server page isn't made a redirect while something may load it or post to it" {
@@ -49,7 +49,7 @@ test "a renamed server page isn't made a redirect while something may load it or
     situation_of([renamed], [original, (user, contents)])
   }
 
-  expect merge(situation).wanted.has("f/index.php") == is_only_linked
+  expect plan(situation).wanted.has("f/index.php") == is_only_linked
 }
 
 // Whether a page is taken to have been renamed, while this file is in the build or on the host.
@@ -61,7 +61,7 @@ fn is_renamed(page: Str, user: Str, contents: Str) -> Bool {
     situation_of([renamed], [(page, "Menu")], by_client: [(user, contents)])
   }
 
-  merge(situation).wanted.has(page)
+  plan(situation).wanted.has(page)
 }
 
 test "no page is taken to have been renamed while any kind of code names it" {
@@ -104,7 +104,7 @@ test "a link doesn't stop an HTML page's rename" {
 
 test "the redirects to a page that's gone are gone too" {
   situation = situation_of([], [("a.html", redirect_to("b.html"))], moves: "b.html -> gone")
-  expect merge(situation) == Redirects { gone: Set.of(["a.html", "b.html"]) }
+  expect plan(situation) == Redirects { gone: Set.of(["a.html", "b.html"]) }
 }
 
 test "a redirect to its own folder names the build's page, before the folder comes to show it" {
@@ -113,12 +113,12 @@ test "a redirect to its own folder names the build's page, before the folder com
     published: [("f/index.html", "old"), ("f/index.htm", redirect_to("./"))],
     moves: "f/index.html -> gone",
   )
-  expect merge(situation).listed() == ["f/index.htm f/index.php"]
+  expect plan(situation).listed() == ["f/index.htm f/index.php"]
 }
 
 test "a circle of redirects on the host is left alone" {
   circle: [(Str, Str)] = [("a.html", redirect_to("b.html")), ("b.html", redirect_to("a.html"))]
-  expect merge(situation_of([], by_client: circle)) == Redirects {}
+  expect plan(situation_of([], by_client: circle)) == Redirects {}
 }
 
 test "a redirect's page says what the plan takes it to say" {

@@ -2,7 +2,7 @@ import ./samples { redirect_to, situation_of }
 
 fn retirement_in(situation: Situation) -> Retirement {
   var site = situation.live_site()
-  plan(situation, redirects.merge(situation), Set(), edit site)
+  plan(situation, redirects.plan(situation), Set(), edit site)
 }
 
 fn Retirement.removed(self) -> List<Text> { @removals.map(permit => copy permit.path) }
