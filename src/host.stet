@@ -8,9 +8,10 @@ import system
 import tasks
 import web
 import ./copies { Draft }
+import ./etag { ETag }
 import ./failure { Failure }
 import ./media
-import ./permit { ETag, Permit }
+import ./permit { Permit }
 
 // How long a listing or a download may take, with all of its tries.
 pub type TimeLimit = Duration where it > 0s, "has to be longer than 0s"

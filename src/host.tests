@@ -1,4 +1,5 @@
 import ./document { hash_of }
+import ./ledger { Published }
 
 const first: ETag = `"1"`
 const second: ETag = `"2"`
@@ -8,7 +9,7 @@ fn test_host() -> Host {
 }
 
 fn permit_for(etag: ETag?) -> Permit {
-  published = etag.map(known => permit.Published { hash: "", etag: known })
+  published = etag.map(known => Published { hash: "", etag: known })
   permit.grant("img/my cat.png", etag, published, []) else panic("it's as it was published")
 }
 

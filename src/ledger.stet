@@ -1,8 +1,21 @@
 // What the publisher remembers between runs, which is how it tells its own files from the client's.
 import io
 import json { Json }
+import ./etag { ETag }
 import ./failure { Failure }
-import ./permit { Attempt, ETag, Published }
+
+// The version of a file that the publisher left on the host. If the host confirmed it and gave no
+// ETag, it has none until a survey finds these contents. Nor has a version of the build that only
+// reached the host in a merge. Either way, `hash` is the file's base.
+pub data Published { hash: Text, etag: ETag?, attempts: List<Attempt> = [] }
+
+// A later write that may have landed, though it wasn't confirmed. If the client then edits the
+// file, there's no telling whether they started from this write or from the version before it.
+pub data Attempt {
+  base: Text,
+  replaces: ETag?,
+  merged: Text? = none,  // the hash of what was sent, if it was a merge
+}
 
 // A write that's about to be sent, so that the next run knows it for the publisher's own.
 pub type Intent = put(hash: Text) | delete

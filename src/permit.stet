@@ -2,24 +2,8 @@
 import codec
 import sha256
 import ./document { hash_of }
-
-// The host's name for one version of a file. A weak one would never match, and * would match any.
-pub type ETag = Text
-  where it.size >= 2 and it.starts_with("\"") and it.ends_with("\""),
-    "must be a strong ETag, in quotes"
-
-// The version of a file that the publisher left on the host. If the host confirmed it and gave no
-// ETag, it has none until a survey finds these contents. Nor has a version of the build that only
-// reached the host in a merge. Either way, `hash` is the file's base.
-pub data Published { hash: Text, etag: ETag?, attempts: List<Attempt> = [] }
-
-// A later write that may have landed, though it wasn't confirmed. If the client then edits the
-// file, there's no telling whether they started from this write or from the version before it.
-pub data Attempt {
-  base: Text,
-  replaces: ETag?,
-  merged: Text? = none,  // the hash of what was sent, if it was a merge
-}
+import ./etag { ETag }
+import ./ledger { Published }
 
 // The agency's consent to lose one version of one file, written as PATH@VERSION. If the client
 // changes the file again, it no longer applies.

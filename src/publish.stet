@@ -8,12 +8,12 @@ import ./copies { Copies }
 import ./document { hash_of }
 import ./failure { Failure }
 import ./host { Setback, WriteResult }
-import ./ledger { Ledger }
+import ./ledger { Attempt, Ledger, Published }
 import ./live { Site }
 import ./merge
 import ./merger { Merger }
 import ./moves { Moves }
-import ./permit { Approval, Attempt, Permit, Published }
+import ./permit { Approval, Permit }
 import ./plan { Plan, Step }
 import ./report
 import ./schedule { Upload }

@@ -1,9 +1,9 @@
 // Builds situations from a few files' contents.
 import ./address { Home }
 import ./document { Version, hash_of }
-import ./ledger { Ledger }
+import ./etag { ETag }
+import ./ledger { Ledger, Published }
 import ./moves { parse }
-import ./permit { ETag, Published }
 import ./scan
 import ./situation { HostedFile, Situation }
 import ./skips { Pattern, Skips }

@@ -2,12 +2,13 @@
 import ./address { Home }
 import ./chains { Source }
 import ./document { Document, Version }
+import ./etag { ETag }
 import ./folders
 import ./ledger { Ledger }
 import ./live { Site }
 import ./moves { Fate }
-import ./page_uses as uses { FarUses, PageUses }
-import ./permit { Approval, ETag, Permit }
+import ./page_uses { FarUses, PageUses }
+import ./permit { Approval, Permit }
 import ./skips { Skips }
 
 // `hash` is none for a file that only concerns the client, such as a photo that they uploaded.

@@ -5,9 +5,8 @@ import ./copies { Copies }
 import ./document { Document, Version }
 import ./failure { Failure }
 import ./host { Host, ListedFile }
-import ./ledger { Ledger }
+import ./ledger { Ledger, Published }
 import ./merge
-import ./permit { Published }
 import ./scan
 import ./situation { HostedFile }
 import ./skips { Skips }
