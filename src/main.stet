@@ -147,15 +147,14 @@ fn prepare(options: Options, take copies: Copies?) -> Publisher {
   host_url = url else fail Failure.bad_input("HOST_URL isn't set")
   host = host.at(host_url, options.timeout) catch e { fail Failure.bad_input(e.operator_message()) }
   build = build.read(options.build.path(), home)
-  skips = Skips(options.skips)
   Publisher {
-    surveyor: Surveyor { host, home, is_merging: options.merge, skips, copies },
+    surveyor: Surveyor { host, home, copies },
     merger: if options.merge { Merger(home) } else { none },
     moves: moves.parse(read_moves(options.moves), home, build.files),
     bases: Bases(options.state.path(), build),
     build,
     approvals: options.approvals,
-    skips,
+    skips: Skips(options.skips),
     ledger: ledger.load(options.state.path(), host_url.trim_suffix("/")),
     state_folder: options.state.path(),
   }

@@ -37,7 +37,7 @@ fn Publisher.look(edit self) -> Situation {
   claim if succeeds and old @merger is none { result.merged.is_empty() }
   claim if succeeds { identical(result.skips, old @skips) }
 
-  hosted = @surveyor.survey(@build.files, edit @ledger)
+  hosted = @surveyor.survey(@build.files, @skips, keeps_edits: @merger is not none, edit @ledger)
 
   // An approval lapses once its file has changed, which may be by a write that wasn't confirmed.
   @approvals.retain(given => given == permit.approval_for(given.path, hosted.get(given.path)?.etag))

@@ -14,26 +14,22 @@ import ./skips { Skips }
 const downloads_at_once = 4
 
 // `seen` is the last survey's result, which saves downloading a file twice in one run.
-pub data Surveyor {
-  host: Host,
-  home: Home,
-  is_merging: Bool,
-  skips: Skips,
-  copies: Copies?,
-  seen: Map<Text, HostedFile> = Map(),
-}
+pub data Surveyor { host: Host, home: Home, copies: Copies?, seen: Map<Text, HostedFile> = Map() }
 
-// Returns the host's files, and brings the ledger up to date with them.
+// Returns the host's files, and brings the ledger up to date with them. With `keeps_edits`, a file
+// comes with its contents if a merge may need them.
 pub fn Surveyor.survey(
   edit self,
   built: Map<Text, Version>,
+  skips: Skips,
+  keeps_edits: Bool,
   edit ledger: Ledger,
 ) -> Map<Text, HostedFile> {
   claim before Ledger.observe(_, path, _, built_hash) { built_hash == built.get(path)?.hash }
 
   listed = @host.list().sorted_by(file => file.path[..])
   found = tasks.map(listed, max_tasks: downloads_at_once, file => {
-    @known(file, built, ledger) else @download(file, built, ledger)
+    @known(file, built, ledger, skips) else @download(file, built, ledger, keeps_edits)
   })
 
   var hosted = Map<Text, HostedFile>(), not_found = Set<Text>()
@@ -91,6 +87,7 @@ fn Surveyor.known(
   file: ListedFile,
   built: Map<Text, Version>,
   ledger: Ledger,
+  skips: Skips,
 ) -> HostedFile? {
   // A hash is only taken on trust for the very version that it was found or published with.
   claim if result is some(found) { found.etag == file.etag }
@@ -109,7 +106,7 @@ fn Surveyor.known(
   }
 
   // Nothing depends on whose a skipped file is, but what it refers to still has to be known.
-  is_publishers_concern = not @skips.covers(file.path)
+  is_publishers_concern = not skips.covers(file.path)
     and (built.has(file.path) or ledger.published.has(file.path) or ledger.has_intent(file.path))
   if scan.can_refer(file.path) or (hash is none and is_publishers_concern) { return none }
   HostedFile { etag: file.etag, hash, document: Document {} }
@@ -120,6 +117,7 @@ fn Surveyor.download(
   file: ListedFile,
   built: Map<Text, Version>,
   ledger: Ledger,
+  keeps_edits: Bool,
 ) -> HostedFile? {
   // The file may have changed since the listing, so contents go with the ETag that came with them.
   claim if succeeds and result is some(found) {
@@ -132,7 +130,7 @@ fn Surveyor.download(
   download = try @host.download(file.path, keeps_contents: scan.can_refer(file.path), draft)
   document = scan.scan(@home, file.path, download.contents)
   etag = download.etag else file.etag
-  may_merge = @is_merging
+  may_merge = keeps_edits
     and merge.is_mergeable(file.path)
     and download.contents.size <= merge.max_bytes
     and (built.get(file.path) is some(version) and version.hash != download.hash)
