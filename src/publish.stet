@@ -8,7 +8,7 @@ import ./copies { Copies }
 import ./document { hash_of }
 import ./failure { Failure }
 import ./host { Setback, WriteResult }
-import ./ledger { Attempt, Ledger, Published }
+import ./ledger { Ledger }
 import ./live { Site }
 import ./merge
 import ./merger { Merger }
@@ -309,37 +309,37 @@ fn Publisher.upload(edit self, edit site: Site, upload: Upload) -> WriteResult {
       and recorded.etag == if upload.version.hash == upload.base() { etag } else { none }
   }
 
-  Upload { permit, version, merged_with } = upload
+  Upload { permit, version, .. } = upload
   if site.obstacle_to_put(permit.path, version.document) is not none {
     panic("a plan keeps to the rules")
   }
 
-  contents = if version.generated is some(page) { copy page } else { @build.contents(permit.path) }
-
-  // The next merge has to know of this write, even if the run dies before it's answered.
-  has_base = merge.is_mergeable(permit.path) and @ledger.published.has(permit.path)
-  if has_base {
-    @ledger.note_attempt(permit.path, Attempt {
-      base: upload.base(),
-      replaces: permit.expected,
-      merged: if merged_with is none { none } else { version.hash },
-    })
-
-    @ledger.save_record(permit.path, @state_folder)
-  }
-
-  result = @surveyor.host.put(permit, contents)
-  if has_base and result is :failed(setback) and not setback.is_in_doubt {
-    @ledger.withdraw_attempt(permit.path)
-  }
-
+  result = @send(upload, @contents_of(upload))
   if result is :done(etag) {
     site.put(permit.path, version.document)
-    own_etag = if version.hash == upload.base() { etag } else { none }
-    @ledger.record(permit.path, Published { hash: upload.base(), etag: own_etag })
+    @ledger.record(permit.path, upload.as_published(etag))
     @ledger.save_record(permit.path, @state_folder)
   }
 
+  result
+}
+
+fn Publisher.contents_of(self, upload: Upload) -> List<u8> {
+  upload.version.generated else @build.contents(upload.permit.path)
+}
+
+// If the file has a base, the next merge has to know of this write, even if the run dies before
+// it's answered. So it's on record as an attempt, unless the host is known not to have carried it
+// out.
+fn Publisher.send(edit self, upload: Upload, contents: [u8]) -> WriteResult {
+  path = upload.permit.path
+  has_base = merge.is_mergeable(path) and @ledger.published.has(path)
+  if not has_base { return @surveyor.host.put(upload.permit, contents) }
+
+  @ledger.note_attempt(path, upload.as_attempt())
+  @ledger.save_record(path, @state_folder)
+  result = @surveyor.host.put(upload.permit, contents)
+  if result is :failed(setback) and not setback.is_in_doubt { @ledger.withdraw_attempt(path) }
   result
 }
 

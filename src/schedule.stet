@@ -1,6 +1,8 @@
 // Finds the files that the host lacks, and decides which of them go up, and in what order.
 import ./document { Version }
+import ./etag { ETag }
 import ./holds { Hold }
+import ./ledger { Attempt, Published }
 import ./live { Site }
 import ./order { Order }
 import ./permit { Permit }
@@ -11,6 +13,18 @@ pub data Upload { permit: Permit, version: Version, merged_with: Text? = none }
 
 // The hash that goes on record, which later merges start from.
 pub fn Upload.base(self) -> Text { @merged_with else @version.hash }
+
+// What goes on record before the host answers.
+pub fn Upload.as_attempt(self) -> Attempt {
+  merged = if @merged_with is none { none } else { @version.hash }
+  Attempt { base: @base(), replaces: @permit.expected, merged }
+}
+
+// What goes on record once the host has confirmed it. A merge that differs from the build's side
+// gets no ETag, so that it stays the client's.
+pub fn Upload.as_published(self, etag: ETag?) -> Published {
+  Published { hash: @base(), etag: if @version.hash == @base() { etag } else { none } }
+}
 
 pub data Schedule { uploads: List<Upload>, held: Map<Text, Hold>, conflicts: Set<Conflict> }
 
