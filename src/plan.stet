@@ -99,6 +99,12 @@ fn draft(situation: Situation, redirects: Redirects, stopgaps: Map<Text, Version
   schedule = schedule.plan(situation, redirects.wanted, stopgaps, edit site)
   renewed = renewed_folders(situation, schedule.uploads)
   retirement = retire.plan(situation, redirects, renewed, edit site)
+
+  // Without this step, proving make's claim about folders takes a long search.
+  prove every name: Text {
+    if renewed.has(name) { has_own_page(situation, schedule.uploads, name) }
+  }
+
   Draft { schedule, retirement, outcome: site }
 }
 
