@@ -1,16 +1,21 @@
 # Client Site Publisher
 
-Publishes a built static site to a host that changes one file at a time. Images and styles go up
+This command is for a web agency whose clients' hosts can only change one file at a time. It
+publishes a built static site in an order that keeps the live site working. Images and styles go up
 before the pages that use them, and new pages before the menus that mention them. Moved pages leave
-redirects, old files come down once nothing refers to them, and the client's own edits are kept,
-or merged into each release.
+redirects, and old files come down once nothing refers to them. The client's own edits are kept, or
+merged into each release. Read its [limits](#limits) before you rely on it.
 
 ## Try it
 
-`stet build` writes the program to tmp/main. This publishes to a stand-in host, in tmp/live:
+Run this from the top of the project. It builds the program, and publishes a small site to a
+stand-in host, which needs Python 3. Then it asks what a second release would do.
 
 ```sh
+stet build
+rm -rf tmp/site tmp/live tmp/state
 python3 test/folder_host.py tmp/live 8765 &
+sleep 1
 export HOST_URL=http://127.0.0.1:8765 HOST_TOKEN=demo
 options="--address https://example.com --state tmp/state"
 
@@ -27,6 +32,9 @@ echo 'about.html -> team.html' > tmp/moves
 tmp/main plan tmp/site --moves tmp/moves $options
 kill $!
 ```
+
+The host keeps the live site in tmp/live. The two runs print these lines:
+
 ```
 upload site.css
 upload about.html
@@ -46,7 +54,7 @@ run, run it again. `HOST_URL` is the host's interface, and `HOST_TOKEN` is its b
 |-|-|
 | `--address URL` | Where visitors find the site. Required. |
 | `--state DIR` | The record of what was published. Required. Keep one for each site, and keep it between runs. |
-| `--moves FILE` | Lines such as `old.html -> /new/` and `sale.html -> gone`. Earlier releases' moves needn't be repeated. |
+| `--moves FILE` | Lines such as `old.html -> /new/` and `sale.html -> gone`. A move needn't be repeated once it's been made. But repeat one that's held, and a `gone` that has to wait, since neither is remembered. |
 | `--approve PATH@VERSION` | Overrides one change by the client, as the report spells it. May be repeated. |
 | `--skip PATTERN` | Leaves the files that match alone, for this run. May be repeated. See [Skipping](#skipping). |
 | `--merge` | Merges the client's edits to HTML and CSS files with the build's changes. See [Merging](#merging). |
@@ -102,8 +110,9 @@ Every `publish` keeps the bases in the state folder's bases/. If an older state 
 build's file serves while it's still what was published.
 
 The host's version and the build's are each compared with the base, in pieces that end after a line
-feed, `>` or `}`. The result has both sides' changes, and one that both made is taken once.
-Different changes clash unless a piece that neither side changed lies between them.
+feed, `>` or `}`. The result has both sides' changes, and different changes clash unless a piece
+that neither side changed lies between them. A change that both made is usually taken once, but it
+can be doubled if one side also dropped a line nearby.
 
 - **Lining up.** As many pieces as possible count as unchanged. Where that leaves a choice, it works
   from the top, and takes the first of these steps that loses none of them: go on adding after an
@@ -130,27 +139,29 @@ that it downloads. A copy that can't be saved stops the run.
 ## Pages
 
 Files that end in .html, .htm, .xhtml, .php or .shtml are pages. One that leaves the build waits
-until a move gives its fate, and any of them may be on either side of a move. A redirect is a small
-page with an immediate `meta refresh` and a canonical link, and not an HTTP 301.
+until a move gives its fate, unless it has only been renamed. Any of them may be on either side of a
+move. A redirect is a small page with an immediate `meta refresh` and a canonical link, and not an
+HTTP 301.
 
 - Names in .php and .shtml pages needn't be literal. They keep files from being retired, but a
   missing one isn't reported, and holds nothing unless it's in the build and is held or
   [skipped](#skipping).
 - Such a page only counts as a redirect if its refresh comes before any code. One that the code
   makes, as with `header("Location: …")`, isn't seen.
-- A file with no extension isn't read, so nothing waits or is kept for what it names.
+- *Server code* means those two kinds of page, and also .phtml, .inc, .shtm, .asp, .aspx, .jsp and
+  .cfm files. These are read for names too, but aren't pages.
 
 ## What a page uses
 
-A page uses whatever its scripts, data and included server pages use, however long the chain. A name
+A page uses whatever its scripts, data and included server code use, however long the chain. A name
 in any of those, for a file that isn't a page, may be meant from that page, or from an HTML page's
 `<base>`. So `img/a.png` in a script that shop/sale.html imports by way of another keeps
 shop/img/a.png. The folders above are tried too.
 
-A link isn't a use. Since an include can be written in any way, **a script, a data file or a server
-page counts as used wherever it's named, except in a link in a page's own markup.** The limit is
-that a link which code prints or follows, or which data lists, counts as a use too. So a file may
-wait although no page shows it.
+A link isn't a use. Since an include can be written in any way, **a script, a data file or a file of
+server code counts as used wherever it's named, except in a link in a page's own markup.** A link
+that code prints or follows, or that data lists, counts as a use too. So a file may wait although no
+page shows it.
 
 An HTML file's name is a link, unless code has it after `include`, `require`, `readfile`, `fetch`,
 `load`, `get` or `GET`, in the same call or statement. Then it's used like an included server page.
@@ -181,101 +192,63 @@ because nothing else can protect an edit that the client makes in the middle of 
 | `PUT /files/PATH`, with `If-Match` or `If-None-Match: *` | 200, 201 or 204 once the whole file is live, or 412 |
 | `DELETE /files/PATH`, with `If-Match` | 200 or 204, or 412 |
 
-## What's proved, and what's tested
+## What's proved
 
 A run *surveys* the host, makes a *plan*, and sends a *round* of writes, until nothing is left. Its
 *record*, in the state folder, says which versions it published. A file *needs* the images, styles,
-fonts and scripts that its HTML, SVG or CSS loads. What a script or a server page names is only
-*mentioned*. A reference to a folder counts as one to the index page that it shows.
+fonts and scripts that its HTML, SVG or CSS loads. The proofs take the options, the moves, the
+latest survey and each file's references as given. `stet prove` checks them.
 
-The proofs take the options, the moves, the latest survey and each file's references as given.
-Reading all of those is only tested. So are telling from the host's answer whether a write was
-confirmed or is in doubt, and that a run carries out and reports just what it planned.
+- **Every write is checked first,** against the survey and the writes since. One that passes leaves
+  no file without something that it needs, and no redirect without a real page one hop away, unless
+  another file was like that already. A file from the build is also checked to be as it was scanned.
+- **A plan never retires a file** that's in the build, or one that the build, a merge's result or a
+  file that stays refers to by its own name. If the build or a file that stays names a folder, the
+  plan only retires the page that it shows when the build's own index page there is live or going
+  up. It retires no page at all unless the moves say that some page is gone.
+- **A plan lists every missing asset, dead link and bad redirect** on the site that it expects to
+  leave.
+- **A file is only changed if the host has what the record says,** or an approval names that file
+  and version, by 12 hex digits of a hash, or the change is its merge. Every write tells the host to
+  refuse it if the file is any other version. A confirmed write uses up its approval.
+- **A version only comes to count as published** if the publisher built it, set out to send it
+  unmerged, or already had its contents on record. A file only leaves the record if the publisher
+  set out to remove it.
+- **A merge has both sides' changes.** It cuts the three versions into sections, leaving out no
+  byte, and takes each side's version of the sections that it changed. Nothing is merged without
+  `--merge`, and then only an HTML, XHTML or CSS file that's in the build, on the host and on
+  record.
+- **A skipped file is never written or removed,** and `plan` never writes to the host.
+- **The record is saved before each round and after each confirmed write.** If a run may have left
+  a write unanswered, the record says so, and the next `publish` waits before it surveys.
+- **`publish` takes a limited number of rounds,** whatever the host answers. Scanning a file,
+  parsing the moves and making a plan always end.
 
-**Proved of pages and redirects**
-- A change that passes the check below never leaves a file without something that it needs, or a
-  redirect without a real page one hop away, unless that was so already in another file.
-- A plan never retires a file that's in the build, or one that anything in the build or left on the
-  site needs, links to, mentions or redirects to by its own name.
-- If any of those names a folder, a plan only retires the page that it shows when the build's own
-  index page there is live or is being uploaded, merged or not. That a page which is gone then does
-  come down is only tested.
-- Nor does it retire a file that a merge's result refers to by its own name, even if that merge is
-  held.
-- A plan only retires a page if the moves file says that some page is gone. Even then, the page has
-  to be in that file, or be a redirect, or have its contents elsewhere in the build. That this very
-  page is gone, or leads to one that is, is only tested.
-- A plan lists every missing asset, dead link and bad redirect on the site that it expects to leave.
-  That site has every file on the host that the plan doesn't change. That it has the plan's uploads
-  too is only tested.
+## What's only tested
 
-**Proved of the client's work**
-- Apart from merges, a file may be changed exactly when the host has what the record says, or an
-  approval names that file and version. An approval names a version by 12 hex digits of a hash. Any
-  other upload in a plan is that file's merge, in place of the surveyed version.
-- Every write goes to that file's address, and tells the host to refuse it if the file is any other
-  version. Once a write is confirmed, no approval is left for that file.
-- A version only comes to count as published in two ways. The host confirms its upload, and it isn't
-  a merge that differs from the build's version. Or a survey finds contents that the publisher
-  built, set out to send unmerged, or has on record and hasn't set out to change.
-- A file only leaves the record when the publisher's removal of it is confirmed, or it set out to
-  remove the file and finds it gone.
-- Every confirmed write is recorded and saved before the run goes on, with or without an ETag. That
-  what's saved reads back is only tested.
-- Downloaded contents are paired with the ETag that came with them, if one did. That each pair then
-  reaches the right file's record is only tested.
-- `plan` never writes to the host.
+Everything else is only tested. That includes a run doing its job at all, since most of the proofs
+would hold of one that changed nothing. These are the main jobs that have no proof:
 
-**Proved of skipping**
-- A run never writes or removes a skipped file, whatever is approved, and a plan has no step for
-  one. Which paths a pattern matches is only tested.
-- A plan lists as skipped exactly the skipped files that are in the build. Which other lines they
-  get, and which files wait for them, are only tested.
+- The program has to read its options, patterns and moves, the host's answers and its saved record
+  correctly. It has to notice a download that's cut short or a write that's in doubt, and keep to
+  the limits on time and size.
+- It has to tell which files are pages and what each refers to, also by way of other files, and to
+  keep each version and its references with the right file.
+- It has to send new pages before menus, hold the right files, and work out which pages were
+  renamed or are gone, and where older redirects now lead.
+- A merge has to start from the right base and the surveyed version, and line them up as
+  [Merging](#merging) says. A `kept` file that needed no upload has to have the build's changes.
+- A plan has to expect the right site, and a run has to carry out and report just what it planned,
+  save the right copies, wait long enough, resume, and give the right exit code.
 
-**Proved of merging**
-- Nothing is merged unless merging is on, and then only an HTML, XHTML or CSS file that's in the
-  build, on the host and on record.
-- A merge cuts the three versions into sections, leaving out no byte. In each section that the
-  client changed, the result has their version, and in each that the build changed, the build's.
-  That the sections line up as [Merging](#merging) says is only tested.
-- A result that differs from the host's version is made from a base and a build's file that have
-  the expected hashes. That it's the right base, that the client's side is the surveyed version, and
-  that the result goes to the right file, are only tested. So is that a `kept` file which needed no
-  upload already has the build's changes.
+`stet test --scripts` runs the tests. Those in src/stories run the program against a fake host that
+checks the rules after every write, through random histories, kills, power cuts and lost or late
+calls. Others compare redirects, folders, merges, patterns and chains of files with simple models.
+The scripts in test/ try the built program on sites of 2,000 pages, on replies that never end, and
+on the largest files.
 
-**Proved of interruptions and ending**
-- Before a round, the record is saved with that round's files, and a mark that a write is in doubt.
-  The mark stays if it was there before, or if a write ends in doubt. A `publish` that finds the
-  mark waits before it surveys. The length of the wait is only tested.
-- Whatever the host answers, `publish` takes a limited number of rounds, which is fixed when it
-  starts. Scanning a file, parsing the moves and making a plan always end. That a call to the host
-  is cut off in time is only tested.
-- A reply that's to be kept in memory is asked for with a limit of 256 MiB. Which replies those are,
-  and that passing it stops the run, are only tested.
+## Limits
 
-**Checked before every write, and proved never to be left out**
-- The write takes nothing away that a file needs, sends no file before what it needs, and breaks no
-  redirect, going by the latest survey and the writes since. This check doesn't cover links or
-  mentions. That a file is checked by its own references is only tested.
-- A file that's uploaded from the build has the hash that it had when it was scanned.
-
-**Also only tested:** which files are pages, which page a folder means in a move, which pages were
-renamed, which files a page uses by way of others and that those stay, that another site's address
-holds nothing, that a download is the whole file, that new pages go up before menus, merging
-redirects, that one which is gone follows its page while it waits, copies, the exit code, and
-resuming. So is that a run does its job at all, since most of the proofs would hold of one that
-changed nothing.
-
-The tests run the program against a fake host that checks the rules after every write, through
-random histories of releases, skips and client edits on hosts with different kinds of ETag, and
-through kills, power cuts and lost or late calls. The order of menus is tried on every way of
-linking three pages, and merged redirects and references to folders are compared with models. So are
-lining pieces up, merging them, and a page's history of edits and merges, and matching patterns.
-Chains of scripts, data and includes are compared with what a browser would load. Scripts run the
-built program on sites of 2,000 pages, against replies that never end or are just at the size limit,
-and on the largest files, merges and copies.
-
-**Beyond it**
 - It can't see a file name that a script puts together as it runs. That includes PHP's
   `__DIR__ . "/top.php"`, which is taken to be at the top of the site. It may also miss one that
   depends on a server page's `<base>`, or on the stylesheet that uses a CSS variable.
