@@ -249,19 +249,61 @@ on the largest files.
 
 ## Limits
 
-- It can't see a file name that a script puts together as it runs. That includes PHP's
-  `__DIR__ . "/top.php"`, which is taken to be at the top of the site. It may also miss one that
-  depends on a server page's `<base>`, or on the stylesheet that uses a CSS variable.
+Most of these can leave a wrong site although the run exits 0.
+
+### Known bugs
+- A page that's renamed to an address where the host keeps another page, a skipped one or the
+  client's, is redirected to that other page. If it's skipped, the run exits 0.
+- With `a.html -> /shop/` and `shop/index.html -> gone`, a.html is retired although the client's
+  shop/index.php keeps /shop/ alive. The run exits 0, and running it again makes the redirect.
+- A rare mix of redirects, a folder with several index pages and a held page makes `plan` and
+  `publish` panic, with exit code 101. Nothing goes up.
+- A redirect to the top of the site is right, but is reported with nothing after its arrow.
+
+### Merges can be wrong
+- A line that both sides added can be doubled, if one of them also dropped a line nearby. If one
+  side edits the start of a row that the other removes, the edit can land in a row that begins
+  alike.
+- A merge knows nothing of HTML, CSS or encodings, so changes that don't clash can still spoil a
+  page.
+- If the client saves a page that they opened before a release, or the host confirms a merge and
+  drops it, the loss of the build's changes is kept as the client's edit.
+
+### References can be missed
+- A file that's in use is retired if its name is put together as a script runs. That includes PHP's
+  `__DIR__ . "/top.php"`, which is taken to be at the top of the site. The same goes for a name that
+  depends on a `<base>` in server code, or on the stylesheet that uses a CSS variable.
+- Files with no extension aren't read, and nor are such kinds as .md, .csv, .yml, .geojson, .svgz
+  and .htaccess. So nothing waits or is kept for what they name.
+- It misses a playlist's .ts segments, a `+` for a space in a query, a name like `café.png` in a
+  UTF-8 script that writes out another charset, and all of a page that the host gzips unasked.
+- A .php or .shtml page goes up although a file that it loads is nowhere to be found. So does an SVG
+  that names the file in `mask="url(…)"`, or with a prefix, as in `<svg:image>` or `ns1:href`.
+
+### Addresses can be lost or hidden
+- A move to a page that calls `header("Location: …")` takes two hops. A move to a redirect loses
+  that redirect's query or port.
+- One index page can hide another with no warning. An old redirect or the host's placeholder hides
+  the build's index.php, and a new index.html hides the client's.
+- Nothing says that an address is dead if the client deletes its redirect. An unlinked file that
+  isn't a page, such as contact.aspx or brochure.pdf, is retired with no move asked for.
+
+### Files can stay or go unexpectedly
+- A skipped file that's live stays live, even a .env, and gets no line once it has left the build.
+- The client's file can come to count as published if a run skips the build's identical copy. A
+  later run may then retire it.
+- A failed build whose only page is skipped isn't refused, so the site's unlinked files are retired.
+- If the state folder is lost, files that have left the build stay live, with no line. Files that
+  differ from the build's are conflicts.
+- Each site needs its own `HOST_URL`. If only the token differs, a mixed-up state folder isn't
+  noticed, and the wrong site gets the build's new files.
+
+### The host can't tell it everything
 - A download that has no length, and is cut off at the same byte twice running, looks whole.
-- The host can only make a write depend on that one file. So if the client starts to use an old
-  image during the final removals, or deletes one during the uploads, that's reported and not
-  prevented.
-- It believes a host that confirms a write. If the host then drops an image, the pages that show it
-  may already be up when the next survey notices. If it drops a merge, that looks as if the client
-  had undone the build's changes.
-- A merge knows nothing of HTML or CSS, so changes that don't clash can still make a wrong page.
-  If one side edits the start of a row and the other removes that row, the edit can land in the next
-  row, when the two rows begin alike.
 - If a write is never confirmed, and the client puts back just what was there before, with the same
   ETag or as no file at all, that looks like a write that didn't land, and it's sent again. A host
   that carries out such a write late can undo their change in the same way.
+
+### Harm that's reported, but not prevented
+A write can only depend on its own file. So a page can lose an image if the client starts to use it
+during the final removals or deletes it during the uploads, or if the host confirms it and drops it.
