@@ -164,7 +164,7 @@ that code prints or follows, or that data lists, counts as a use too. So a file 
 page shows it.
 
 An HTML file's name is a link, unless code has it after `include`, `require`, `readfile`, `fetch`,
-`load`, `get` or `GET`, in the same call or statement. Then it's used like an included server page.
+`load`, `get` or `GET`, in the same call or statement. Then it's used like included server code.
 
 ## Folders
 
