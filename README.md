@@ -149,7 +149,7 @@ HTTP 301.
 - Such a page only counts as a redirect if its refresh comes before any code. One that the code
   makes, as with `header("Location: …")`, isn't seen.
 - *Server code* means those two kinds of page, and also .phtml, .inc, .shtm, .asp, .aspx, .jsp and
-  .cfm files. These are read for names too, but aren't pages.
+  .cfm files. Those other kinds are read for names too, but aren't pages.
 
 ## What a page uses
 
@@ -214,10 +214,9 @@ latest survey and each file's references as given. `stet prove` checks them.
 - **A version only comes to count as published** if the publisher built it, set out to send it
   unmerged, or already had its contents on record. A file only leaves the record if the publisher
   set out to remove it.
-- **A merge has both sides' changes.** It cuts the three versions into sections, leaving out no
-  byte, and takes each side's version of the sections that it changed. Nothing is merged without
-  `--merge`, and then only an HTML, XHTML or CSS file that's in the build, on the host and on
-  record.
+- **A merge takes each side's version of the sections that it changed,** once the three versions are
+  cut into sections that leave out no byte. Nothing is merged without `--merge`, and then only an
+  HTML, XHTML or CSS file that's in the build, on the host and on record.
 - **A skipped file is never written or removed,** and `plan` never writes to the host.
 - **The record is saved before each round and after each confirmed write.** If a run may have left
   a write unanswered, the record says so, and the next `publish` waits before it surveys.
@@ -226,8 +225,8 @@ latest survey and each file's references as given. `stet prove` checks them.
 
 ## What's only tested
 
-Everything else is only tested. That includes a run doing its job at all, since most of the proofs
-would hold of one that changed nothing. These are the main jobs that have no proof:
+Take everything else as only tested. That includes a run doing its job at all, since most of the
+proofs would hold of one that changed nothing. These are the main jobs that have no proof:
 
 - The program has to read its options, patterns and moves, the host's answers and its saved record
   correctly. It has to notice a download that's cut short or a write that's in doubt, and keep to
